@@ -1,0 +1,88 @@
+// What a test records. Scopes and resources go by names of the test's choosing, and either kind can
+// own or borrow a resource.
+
+pub type Action =
+  | open(Text?)  // Opens a scope, inside the named one if there is one.
+  | close
+  | acquire(Text)         // This and the cases below name the owner that acts.
+  | transfer(Text, Text)  // Hands a resource from the first owner to the second.
+  | borrow(Text)
+  | give_back(Text)
+  | use(Text)
+  | release(Text)
+
+// The subject is a scope if the action opens or closes it, and otherwise a resource.
+pub data Event { subject: Text, action: Action, place: Text }
+
+pub Event is Shown {
+  fn text(self) -> Text {
+    what = match @action {
+      :open(none) => "{@subject} opens"
+      :open(some(parent)) => "{@subject} opens inside {parent}"
+      :close => "{@subject} closes"
+      :acquire(owner) => "{owner} acquires {@subject}"
+      :transfer(owner, heir) => "{owner} hands {@subject} to {heir}"
+      :borrow(owner) => "{owner} borrows {@subject}"
+      :give_back(owner) => "{owner} gives back {@subject}"
+      :use(owner) => "{owner} uses {@subject}"
+      :release(owner) => "{owner} releases {@subject}"
+    }
+
+    "{what} at {@place}"
+  }
+}
+
+// An event and its position in the trace, counted from 0.
+pub data Step { index: Size, event: Event }
+
+pub Step is Shown {
+  fn text(self) -> Text { "{@event} (event {@index})" }
+}
+
+// Records events in order. Recording never fails, so it can't disturb the code that's under test.
+// Each `at` is a place in that code, such as "pool.stet:12".
+pub type Trace { pub readonly events: List<Event> }
+
+pub fn Trace.new() -> Trace { Trace { events: [] } }
+
+// Opens a scope that's inside no other.
+pub fn Trace.open(edit self, scope: Str, at: Str) { @record(scope, :open(none), at) }
+
+// Opens a scope that will close when its parent does, at the latest.
+pub fn Trace.open_inside(edit self, scope: Str, parent: Str, at: Str) {
+  @record(scope, :open(parent), at)
+}
+
+// Closes a scope and those inside it. It doesn't release what they own.
+pub fn Trace.close(edit self, scope: Str, at: Str) { @record(scope, :close, at) }
+
+// Begins a resource's life. If it leaks, `at` is the origin that it's grouped by.
+pub fn Trace.acquire(edit self, resource: Str, owner: Str, at: Str) {
+  @record(resource, :acquire(owner), at)
+}
+
+// Hands a resource over to a new owner, which then has to release it.
+pub fn Trace.transfer(edit self, resource: Str, owner: Str, to: Str, at: Str) {
+  @record(resource, :transfer(owner, to), at)
+}
+
+// Shares a resource until the borrower gives it back or ends. A borrow doesn't keep it alive.
+pub fn Trace.borrow(edit self, resource: Str, borrower: Str, at: Str) {
+  @record(resource, :borrow(borrower), at)
+}
+
+// Ends the borrower's latest borrow of the resource.
+pub fn Trace.give_back(edit self, resource: Str, borrower: Str, at: Str) {
+  @record(resource, :give_back(borrower), at)
+}
+
+pub fn Trace.use(edit self, resource: Str, user: Str, at: Str) { @record(resource, :use(user), at) }
+
+// Ends a resource's life. It doesn't release what the resource owns.
+pub fn Trace.release(edit self, resource: Str, owner: Str, at: Str) {
+  @record(resource, :release(owner), at)
+}
+
+fn Trace.record(edit self, subject: Str, take action: Action, place: Str) {
+  @events.push(Event { subject, action, place })
+}
