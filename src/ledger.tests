@@ -1,0 +1,41 @@
+// The scope "test" owns the resource "file".
+fn with_a_file() -> Ledger {
+  var ledger = Ledger.new()
+  ledger.open("test", none)
+  ledger.acquire("file", ledger.find_owner("test"), 1)
+  ledger
+}
+
+test "a name has to be known, and of the right kind" {
+  ledger = with_a_file()
+  expect ledger.find_owner("tset") fails :unknown("tset")
+  expect ledger.find_scope("file") fails :not_a_scope("file")
+  expect ledger.find_resource("test") fails :not_a_resource("test")
+}
+
+test "a name is only free again once its bearer has ended" {
+  var ledger = with_a_file()
+  owner = ledger.find_owner("test")
+  first = ledger.find_resource("file")
+  expect ledger.acquire("file", owner, 2) fails :in_use("file")
+  expect ledger.acquire("test", owner, 2) fails :in_use("test")
+  expect ledger.open("file", none) fails :in_use("file")
+
+  ledger.release(first, 2)
+  expect ledger.find_resource("file") == first
+  ledger.acquire("file", owner, 3)
+  expect ledger.find_resource("file") != first
+}
+
+test "closing a scope closes the open ones inside it, and no others" {
+  var ledger = Ledger.new()
+  ledger.open("outer", none)
+  ledger.open("other", none)
+  ledger.open("early", ledger.find_scope("outer"))
+  ledger.open("middle", ledger.find_scope("outer"))
+  ledger.open("inner", ledger.find_scope("middle"))
+  expect ledger.close(ledger.find_scope("early"), 5).size == 1
+  expect ledger.close(ledger.find_scope("outer"), 6).size == 3
+  ledger.open("too late", ledger.find_scope("inner"))
+  expect ledger.scopes.map(scope => scope.closed) == [6, none, 5, 6, 6, 6]
+}
