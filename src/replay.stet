@@ -1,0 +1,123 @@
+// Replays a trace, and notes each fault. A trace says what really happened, so an event takes
+// effect even if it's a fault, except that nothing changes a resource that has been released.
+
+import ./events { Event, Step }
+import ./ledger { Ledger, NameProblem, Owner, ResourceId, ScopeId }
+
+pub table FaultKind | title: Str {
+  double_release    | "double release"
+  late_use          | "late use"
+  not_the_owner     | "not the owner"
+  owner_ended       | "owner had ended"
+}
+
+// The cause is the earlier event that makes this step wrong.
+pub data Fault { kind: FaultKind, step: Step, cause: Step }
+
+// The trace can't be understood, which is a mistake in the recording and not in what it records.
+pub data BadTrace { step: Step, problem: NameProblem }
+
+pub BadTrace is Shown {
+  fn text(self) -> Text { "can't audit \"{@step}\": {@problem}" }
+}
+
+pub data Outcome { ledger: Ledger, faults: List<Fault> }
+
+type Replay {
+  events: [Event],
+  now: Size = 0,
+  ledger: Ledger = Ledger.new(),
+  faults: List<Fault> = [],
+  // When each former owner of a resource last parted with it.
+  parted: Map<(ResourceId, Owner), Size> = Map(),
+}
+
+pub fn replay(events: [Event]) -> Outcome fails BadTrace {
+  var state = Replay { events }
+  for index, event in events {
+    state.now = index
+    state.apply(event) catch problem { fail BadTrace { step: Step { index, event }, problem } }
+  }
+
+  Outcome { ledger: state.ledger, faults: state.faults }
+}
+
+fn Replay.apply(edit self, event: Event) {
+  name = event.subject
+  match event.action {
+    :open(none) => @ledger.open(name, none)
+    :open(some(parent)) => @open_inside(name, @ledger.find_scope(parent))
+    :close => @close(@ledger.find_scope(name))
+    :acquire(owner) => @acquire(name, @ledger.find_owner(owner))
+    :transfer(giver, heir) => {
+      @transfer(@ledger.find_resource(name), @ledger.find_owner(giver), @ledger.find_owner(heir))
+    }
+    :borrow(_) | :give_back(_) => panic("borrows aren't replayed yet")
+    :use(user) => @use(@ledger.find_resource(name), @ledger.find_owner(user))
+    :release(releaser) => @release(@ledger.find_resource(name), @ledger.find_owner(releaser))
+  }
+}
+
+fn Replay.open_inside(edit self, name: Str, parent: ScopeId) {
+  if @ledger.end_of(:scope(parent)) is some(end) { @blame(:owner_ended, end) }
+  @ledger.open(name, parent)
+}
+
+fn Replay.close(edit self, scope: ScopeId) {
+  if @ledger.end_of(:scope(scope)) is some(end) { @blame(:owner_ended, end) }
+  _ = @ledger.close(scope, @now)
+}
+
+fn Replay.acquire(edit self, name: Str, owner: Owner) {
+  if @ledger.end_of(owner) is some(end) { @blame(:owner_ended, end) }
+  @ledger.acquire(name, owner, @now)
+}
+
+fn Replay.transfer(edit self, resource: ResourceId, giver: Owner, heir: Owner) {
+  if resource.released is some(release) { return @blame(:late_use, release) }
+
+  if giver != resource.owner {
+    @blame(:not_the_owner, resource.owned_since)
+  } else if (@ledger.end_of(giver) else @ledger.end_of(heir)) is some(end) {
+    @blame(:owner_ended, end)
+  }
+
+  @parted[(resource, resource.owner)] = @now
+  @ledger.transfer(resource, heir, @now)
+}
+
+fn Replay.use(edit self, resource: ResourceId, user: Owner) {
+  if (@expiry(resource, user) else @parting(resource, user)) is some(cause) {
+    @blame(:late_use, cause)
+  }
+}
+
+fn Replay.release(edit self, resource: ResourceId, releaser: Owner) {
+  if resource.released is some(release) { return @blame(:double_release, release) }
+
+  if releaser != resource.owner {
+    @blame(:not_the_owner, resource.owned_since)
+  } else if releaser is :scope(scope) and scope.closed is some(end) {
+    // Only a scope can be too late. A released resource may go on to release what it owns, as a
+    // destructor does.
+    @blame(:owner_ended, end)
+  }
+
+  @ledger.release(resource, @now)
+}
+
+// Returns when it became too late to touch a resource, because it, its user or its owner ended.
+fn Replay.expiry(self, resource: ResourceId, user: Owner) -> Size? {
+  resource.released else @ledger.end_of(user) else @ledger.end_of(resource.owner)
+}
+
+// Returns when a user parted with a resource, unless the user has it again.
+fn Replay.parting(self, resource: ResourceId, user: Owner) -> Size? {
+  if user == resource.owner { none } else { @parted.get((resource, user)) }
+}
+
+fn Replay.blame(edit self, kind: FaultKind, cause: Size) {
+  @faults.push(Fault { kind, step: @step(@now), cause: @step(cause) })
+}
+
+fn Replay.step(self, index: Size) -> Step { Step { index, event: @events[index] } }

@@ -1,0 +1,73 @@
+import ./script { script }
+
+// Returns each fault's kind, its index and its cause's index. Three events come before those that
+// are given: the scopes a and b open, and then a acquires the resource x.
+fn faults_of(text: Str) -> List<(FaultKind, Int, Int)> {
+  outcome = replay(script("open a; open b; acquire x a; {text}"))
+  outcome.faults.map(fault => (fault.kind, Int(fault.step.index), Int(fault.cause.index)))
+}
+
+test "a correct trace has no faults" {
+  expect faults_of("use x a; transfer x a b; close a; use x b; release x b; close b") == []
+}
+
+test "each further release is blamed on the first" {
+  expect faults_of("release x a; release x a; release x b")
+    == [(:double_release, 4, 3), (:double_release, 5, 3)]
+}
+
+test "a released resource can't be used or handed over" {
+  expect faults_of("release x a; use x a; transfer x a b") == [(:late_use, 4, 3), (:late_use, 5, 3)]
+}
+
+test "a use is late once the user or the owner has ended" {
+  expect faults_of("close b; use x b") == [(:late_use, 4, 3)]
+  expect faults_of("close a; use x b") == [(:late_use, 4, 3)]
+  expect faults_of("open c b; close b; use x c") == [(:late_use, 5, 4)]
+}
+
+test "a use is late after handing the resource over, until it comes back" {
+  expect faults_of("transfer x a b; use x a; transfer x b a; use x a") == [(:late_use, 4, 3)]
+}
+
+test "a use by one that never had the resource isn't late" {
+  expect faults_of("open c a; use x c; use x b") == []
+}
+
+test "a release or a transfer by another is a fault, and takes effect" {
+  expect faults_of("release x b; release x a") == [(:not_the_owner, 3, 2), (:double_release, 4, 3)]
+  expect faults_of("transfer x b b; release x a")
+    == [(:not_the_owner, 3, 2), (:not_the_owner, 4, 3)]
+}
+
+test "a closed scope can't act, or be given anything" {
+  late = each("acquire y a", "release x a", "transfer x a b", "open c a", "close a")
+  expect faults_of("close a; {late}") == [(:owner_ended, 4, 3)]
+  expect faults_of("close b; transfer x a b") == [(:owner_ended, 4, 3)]
+}
+
+test "a released resource may release what it owns, but can't acquire more" {
+  expect faults_of("acquire y x; release x a; release y x") == []
+  expect faults_of("release x a; acquire y x") == [(:owner_ended, 4, 3)]
+}
+
+test "a name that's used again means the new resource" {
+  expect faults_of("release x a; acquire x b; use x b; release x b") == []
+}
+
+test "a trace that can't be understood is refused, and says where" {
+  expect faults_of("use y a") fails BadTrace { problem: :unknown("y"), .. }
+  expect faults_of("transfer x a c") fails BadTrace { problem: :unknown("c"), .. }
+  expect faults_of("acquire x b") fails BadTrace { problem: :in_use("x"), .. }
+  expect faults_of("open c x") fails BadTrace { problem: :not_a_scope("x"), .. }
+  expect faults_of("release b a") fails BadTrace { problem: :not_a_resource("b"), .. }
+
+  message = {
+    _ = faults_of("close x @ a:9")
+    ""
+  } catch bad {
+    "{bad}"
+  }
+
+  expect message == `can't audit "x closes at a:9 (event 3)": x is a resource, and not a scope`
+}
