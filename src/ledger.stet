@@ -33,6 +33,8 @@ pub type Ledger {
   pub readonly scopes: List<Scope> = [],
   pub readonly resources: List<Resource> = [],
   latest_by_name: Map<Text, Owner> = Map(),
+  // All that each owner has acquired or been handed, even if it has since parted with it.
+  received: Map<Owner, List<ResourceId>> = Map(),
 }
 
 pub fn Ledger.new() -> Ledger { Ledger {} }
@@ -57,6 +59,12 @@ pub fn Ledger.end_of(self, owner: Owner) -> Size? {
     :scope(scope) => scope.closed
     :resource(resource) => resource.released
   }
+}
+
+// Returns the resources whose last owner this is. One that it received twice is there twice.
+pub fn Ledger.owned_by(self, owner: Owner) -> List<ResourceId> {
+  received = @received.get(owner) else return []
+  received.filter(resource => @resources[resource].owner == owner)
 }
 
 // A scope inside a closed one is closed from the start, so no scope outlives its parent.
@@ -87,11 +95,13 @@ pub fn Ledger.acquire(edit self, name: Str, owner: Owner, now: Size) {
   resource = ResourceId(@resources.size)
   @give_name(name, :resource(resource))
   @resources.push(Resource { name, acquired: now, owner, owned_since: now })
+  @received.get_or_insert(owner, []).push(resource)
 }
 
 pub fn Ledger.transfer(edit self, resource: ResourceId, heir: Owner, now: Size) {
   resource.owner = heir
   resource.owned_since = now
+  @received.get_or_insert(heir, []).push(resource)
 }
 
 pub fn Ledger.release(edit self, resource: ResourceId, now: Size) {

@@ -1,14 +1,18 @@
 // Replays a trace, and notes each fault. A trace says what really happened, so an event takes
 // effect even if it's a fault, except that nothing changes a resource that has been released.
 
+import ./borrows { Borrow, Borrows }
 import ./events { Event, Step }
 import ./ledger { Ledger, NameProblem, Owner, ResourceId, ScopeId }
 
-pub table FaultKind | title: Str {
-  double_release    | "double release"
-  late_use          | "late use"
-  not_the_owner     | "not the owner"
-  owner_ended       | "owner had ended"
+// README.md says when each is reported, and what its cause is.
+pub table FaultKind     | title: Str {
+  double_release        | "double release"
+  late_use              | "late use"
+  borrow_outlives_owner | "borrow outlives its owner"
+  not_the_owner         | "not the owner"
+  not_borrowed          | "not borrowed"
+  owner_ended           | "owner had ended"
 }
 
 // The cause is the earlier event that makes this step wrong.
@@ -27,8 +31,9 @@ type Replay {
   events: [Event],
   now: Size = 0,
   ledger: Ledger = Ledger.new(),
+  borrows: Borrows = Borrows.new(),
   faults: List<Fault> = [],
-  // When each former owner of a resource last parted with it.
+  // When each former owner or borrower of a resource last parted with it.
   parted: Map<(ResourceId, Owner), Size> = Map(),
 }
 
@@ -52,7 +57,8 @@ fn Replay.apply(edit self, event: Event) {
     :transfer(giver, heir) => {
       @transfer(@ledger.find_resource(name), @ledger.find_owner(giver), @ledger.find_owner(heir))
     }
-    :borrow(_) | :give_back(_) => panic("borrows aren't replayed yet")
+    :borrow(borrower) => @borrow(@ledger.find_resource(name), @ledger.find_owner(borrower))
+    :give_back(borrower) => @give_back(@ledger.find_resource(name), @ledger.find_owner(borrower))
     :use(user) => @use(@ledger.find_resource(name), @ledger.find_owner(user))
     :release(releaser) => @release(@ledger.find_resource(name), @ledger.find_owner(releaser))
   }
@@ -65,7 +71,8 @@ fn Replay.open_inside(edit self, name: Str, parent: ScopeId) {
 
 fn Replay.close(edit self, scope: ScopeId) {
   if @ledger.end_of(:scope(scope)) is some(end) { @blame(:owner_ended, end) }
-  _ = @ledger.close(scope, @now)
+  closed = @ledger.close(scope, @now)
+  @judge_borrows(closed.flat_map(inner => @ledger.owned_by(:scope(inner))))
 }
 
 fn Replay.acquire(edit self, name: Str, owner: Owner) {
@@ -84,6 +91,23 @@ fn Replay.transfer(edit self, resource: ResourceId, giver: Owner, heir: Owner) {
 
   @parted[(resource, resource.owner)] = @now
   @ledger.transfer(resource, heir, @now)
+  if @ledger.end_of(heir) is not none { @judge_borrows([resource]) }
+}
+
+fn Replay.borrow(edit self, resource: ResourceId, borrower: Owner) {
+  expiry = @expiry(resource, borrower)
+  if expiry is some(cause) { @blame(:late_use, cause) }
+
+  // A late borrow is kept too, so that giving it back isn't a second fault.
+  @borrows.begin(resource, Borrow { began: @now, borrower }, is_watched: expiry is none)
+}
+
+fn Replay.give_back(edit self, resource: ResourceId, borrower: Owner) {
+  if @borrows.give_back(resource, borrower) {
+    @parted[(resource, borrower)] = @now
+  } else {
+    @blame(:not_borrowed, @parted.get((resource, borrower)) else resource.acquired)
+  }
 }
 
 fn Replay.use(edit self, resource: ResourceId, user: Owner) {
@@ -104,6 +128,21 @@ fn Replay.release(edit self, resource: ResourceId, releaser: Owner) {
   }
 
   @ledger.release(resource, @now)
+  @judge_borrows(@ledger.owned_by(:resource(resource)) + [resource])
+}
+
+// Reports the borrows that go on although these resources, or their owners, have just ended. A
+// borrow ends with its borrower, so one whose borrower ends in this same event is in time.
+fn Replay.judge_borrows(edit self, resources: [ResourceId]) {
+  var outliving = List<Size>()
+  for resource in resources {
+    for borrow in @borrows.stop_watching(resource) {
+      if @ledger.end_of(borrow.borrower) is none { outliving.push(borrow.began) }
+    }
+  }
+
+  outliving.sort()
+  for began in outliving { @blame(:borrow_outlives_owner, began) }
 }
 
 // Returns when it became too late to touch a resource, because it, its user or its owner ended.
@@ -113,7 +152,8 @@ fn Replay.expiry(self, resource: ResourceId, user: Owner) -> Size? {
 
 // Returns when a user parted with a resource, unless the user has it again.
 fn Replay.parting(self, resource: ResourceId, user: Owner) -> Size? {
-  if user == resource.owner { none } else { @parted.get((resource, user)) }
+  if user == resource.owner or @borrows.has(resource, user) { return none }
+  @parted.get((resource, user))
 }
 
 fn Replay.blame(edit self, kind: FaultKind, cause: Size) {

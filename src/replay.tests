@@ -71,3 +71,48 @@ test "a trace that can't be understood is refused, and says where" {
 
   expect message == `can't audit "x closes at a:9 (event 3)": x is a resource, and not a scope`
 }
+
+test "a borrow is in time if it's given back, or its borrower ends first" {
+  expect faults_of("borrow x b; use x b; give_back x b; release x a; close a") == []
+  expect faults_of("borrow x b; close b; release x a") == []
+  expect faults_of("acquire y b; borrow x y; release y b; release x a") == []
+}
+
+test "a borrow that ends along with its owner is in time" {
+  expect faults_of("open c a; borrow x c; close a") == []
+  expect faults_of("open c b; transfer x a c; borrow x b; close b") == []
+}
+
+test "a borrow can't outlive the resource, its scope or the resource that owns it" {
+  expect faults_of("borrow x b; release x a") == [(:borrow_outlives_owner, 4, 3)]
+  expect faults_of("borrow x b; close a") == [(:borrow_outlives_owner, 4, 3)]
+  expect faults_of("acquire y x; borrow y b; release x a") == [(:borrow_outlives_owner, 5, 4)]
+  expect faults_of("open c a; acquire y c; borrow y b; close a") == [(:borrow_outlives_owner, 6, 5)]
+}
+
+test "a borrow follows the resource to its new owner" {
+  expect faults_of("open c; borrow x c; transfer x a b; close a; close b")
+    == [(:borrow_outlives_owner, 7, 4)]
+  expect faults_of("open c; borrow x c; close b; transfer x a b")
+    == [(:owner_ended, 6, 5), (:borrow_outlives_owner, 6, 4)]
+}
+
+test "each borrow is reported once, and can still be given back" {
+  expect faults_of("acquire y x; borrow y b; release x a; release y x; give_back y b")
+    == [(:borrow_outlives_owner, 5, 4)]
+  expect faults_of("release x a; borrow x b; give_back x b; close a") == [(:late_use, 4, 3)]
+}
+
+test "giving back ends only the latest of several borrows" {
+  expect faults_of("borrow x b; borrow x b; borrow x b; give_back x b; use x b; release x a")
+    == [(:borrow_outlives_owner, 8, 3), (:borrow_outlives_owner, 8, 4)]
+}
+
+test "a use after giving back is late, until the next borrow" {
+  expect faults_of("borrow x b; give_back x b; use x b; borrow x b; use x b") == [(:late_use, 5, 4)]
+}
+
+test "only what's borrowed can be given back" {
+  expect faults_of("give_back x b") == [(:not_borrowed, 3, 2)]
+  expect faults_of("borrow x b; give_back x b; give_back x b") == [(:not_borrowed, 5, 4)]
+}

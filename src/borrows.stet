@@ -1,0 +1,40 @@
+// The borrows that haven't been given back. Each is known by the index of the event that began it.
+
+import ./ledger { Owner, ResourceId }
+
+pub data Borrow { began: Size, borrower: Owner }
+
+pub type Borrows {
+  // A borrower can have several borrows of one resource, and the latest is last.
+  outstanding: Map<(ResourceId, Owner), List<Size>> = Map(),
+  // The outstanding borrows that may yet outlive their owner. A borrow leaves when it's judged, so
+  // that it's reported once at most, and so that a replay takes linear time.
+  watched: Map<ResourceId, Map<Size, Owner>> = Map(),
+}
+
+pub fn Borrows.new() -> Borrows { Borrows {} }
+
+pub fn Borrows.begin(edit self, resource: ResourceId, borrow: Borrow, is_watched: Bool) {
+  @outstanding.get_or_insert((resource, borrow.borrower), []).push(borrow.began)
+  if is_watched {
+    @watched.get_or_insert(resource, Map()).put(borrow.began, borrow.borrower)
+  }
+}
+
+// Ends the borrower's latest borrow of a resource, or returns false if it has none.
+pub fn Borrows.give_back(edit self, resource: ResourceId, borrower: Owner) -> Bool {
+  edit borrows = @outstanding.get((resource, borrower)) else return false
+  began = borrows.pop() else return false
+  if edit @watched.get(resource) is some(watched) { _ = watched.swap_remove(began) }
+  true
+}
+
+pub fn Borrows.has(self, resource: ResourceId, borrower: Owner) -> Bool {
+  @outstanding.get((resource, borrower)) is some(borrows) and not borrows.is_empty()
+}
+
+// Returns the watched borrows of a resource, in no particular order. They can still be given back.
+pub fn Borrows.stop_watching(edit self, resource: ResourceId) -> List<Borrow> {
+  watched = @watched.swap_remove(resource) else return []
+  watched.map((began, borrower) => Borrow { began, borrower })
+}
