@@ -44,7 +44,7 @@ pub proof fn leads_on(next: [Size], from: Int, at: Int) {
   leads_through(next, from, at, next[at])
 }
 
-spec fn is_closed(next: [Size], marks: [Bool]) -> Bool {
+pub spec fn is_closed(next: [Size], marks: [Bool]) -> Bool {
   marks.size == next.size and every node in 0..next.size {
     next[node] < next.size and if marks[node] { marks[next[node]] }
   }
@@ -58,7 +58,7 @@ proof fn stays_marked_for(next: [Size], marks: [Bool], from: Int, hops: Int) {
 }
 
 // A chain never leaves a set of nodes that no link leaves.
-proof fn stays_marked(next: [Size], marks: [Bool], from: Int, to: Int) {
+pub proof fn stays_marked(next: [Size], marks: [Bool], from: Int, to: Int) {
   require is_closed(next, marks), 0 <= from < next.size, marks[from], leads_to(next, from, to)
   claim 0 <= to < next.size and marks[to]
 
@@ -81,4 +81,31 @@ pub proof fn stops_at(next: [Size], node: Int, to: Int) {
   claim to == node
 
   stays_marked(next, range_list(0, next.size).map(other => other == node), node, to)
+}
+
+// Whatever a node on a cycle leads to leads back to it.
+pub proof fn cycle_is_closed(next: [Size], node: Int, to: Int) {
+  require are_links(next), 0 <= node < next.size
+  require leads_to(next, next[node], node), leads_to(next, node, to)
+  claim leads_to(next, to, node)
+
+  leads_to_itself(next, node)
+  prove every other in 0..next.size {
+    if leads_to(next, other, node) { leads_to(next, next[other], node) }
+  } by {
+    if other != node { leads_from_next(next, other, node) }
+  }
+
+  stays_marked(next, range_list(0, next.size).map(other => leads_to(next, other, node)), node, to)
+}
+
+proof fn leads_from_next(next: [Size], from: Int, to: Int) {
+  require 0 <= from < next.size, from != to, leads_to(next, from, to)
+  claim leads_to(next, next[from], to)
+
+  prove every hops: Hops {
+    if hops.count > 0 { leads_to(next, next[from], after(next, from, hops.count)) }
+  } by {
+    leads_by(next, next[from], Hops { count: hops.count - 1 })
+  }
 }
