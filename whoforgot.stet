@@ -1,10 +1,34 @@
-// Audits a trace of acquiring, sharing, handing over and releasing resources.
+// Audits a trace of acquiring, sharing, handing over and releasing resources. Record the events in
+// a Trace, and pass them to `audit`.
 
 pub module
 
 import ./src/events
+import ./src/leaks
+import ./src/ledger
+import ./src/replay
+import ./src/report
 
+// What goes in.
 pub type Trace = events.Trace
 pub type Event = events.Event
 pub type Action = events.Action
+
+// What comes out.
+pub type Report = report.Report
+pub type Resource = report.Resource
+pub type Class = leaks.Class
+pub type Origin = report.Origin
+pub type Leak = report.Leak
+pub type LeakKind = report.LeakKind
+pub type Fault = replay.Fault
+pub type FaultKind = replay.FaultKind
 pub type Step = events.Step
+
+// Why a trace is refused.
+pub type BadTrace = replay.BadTrace
+pub type NameProblem = ledger.NameProblem
+
+// Replays the events, and reports every fault and leak. It only fails if an event has a name that's
+// unknown, of the wrong kind or still in use.
+pub fn audit(trace: [Event]) -> Report fails BadTrace { report.report_on(trace) }

@@ -53,6 +53,13 @@ pub fn Ledger.find_resource(self, name: Str) -> ResourceId {
   resource
 }
 
+pub fn Ledger.name_of(self, owner: Owner) -> Str {
+  match owner {
+    :scope(scope) => scope.name
+    :resource(resource) => resource.name
+  }
+}
+
 // Returns when a scope was closed or a resource was released.
 pub fn Ledger.end_of(self, owner: Owner) -> Size? {
   match owner {

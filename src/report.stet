@@ -1,0 +1,104 @@
+// What an audit finds, in the trace's own names and places.
+
+import ./events { Event, Step }
+import ./leaks { Class, Group, Holder }
+import ./ledger { Ledger }
+import ./replay { BadTrace, Fault }
+
+// A name can be used again, so it's `acquired`, the index of an event, that tells resources apart.
+pub data Resource {
+  name: Text,
+  class: Class,
+  acquired: Size,
+  origin: Text,       // The place where it was acquired.
+  owner: Text,        // Its last owner.
+  received_at: Text,  // The place where that owner acquired it or was handed it.
+}
+
+pub type LeakKind = forgotten | ring
+
+// A forgotten resource is the only root of its leak, and the cause is the event that ended its
+// owner. A ring's roots are all its members, and the cause is the last transfer of any of them.
+// Both lists are in order of acquisition.
+pub data Leak { kind: LeakKind, roots: List<Resource>, cause: Step, keeps_alive: List<Resource> }
+
+// The leaks whose first root was acquired at one place, in the order of those roots.
+pub data Origin { place: Text, leaks: List<Leak> }
+
+pub data Report {
+  resources: List<Resource>,  // All of them, in order of acquisition.
+  faults: List<Fault>,        // In order of occurrence.
+  origins: List<Origin>,      // The one that lost the most resources is first.
+}
+
+// Whether there are no faults and no leaks. What an open scope still owns is neither.
+pub fn Report.is_clean(self) -> Bool { @faults.is_empty() and @origins.is_empty() }
+
+pub fn Report.count(self, class: Class) -> Int {
+  @resources.count(resource => resource.class == class)
+}
+
+// Counts the resources that were lost to this origin: the roots, and all that they keep alive.
+pub fn Origin.lost_count(self) -> Int {
+  @leaks.sum(leak => leak.roots.size + leak.keeps_alive.size)
+}
+
+pub fn report_on(events: [Event]) -> Report fails BadTrace {
+  outcome = replay.replay(events)
+  books = outcome.ledger
+  sorting = leaks.sort_out(books.resources.map(entry => holder_of(books, entry)))
+
+  var resources = List<Resource>()
+  for at, entry in books.resources {
+    resources.push(Resource {
+      name: entry.name,
+      class: sorting.classes[at],
+      acquired: entry.acquired,
+      origin: events[entry.acquired].place,
+      owner: books.name_of(entry.owner),
+      received_at: events[entry.owned_since].place,
+    })
+  }
+
+  found = sorting.groups.map(group => {
+    (kind, index) = diagnose(books, group)
+    Leak {
+      kind,
+      roots: group.roots.map(at => resources[at]),
+      cause: Step { index, event: events[index] },
+      keeps_alive: group.kept.map(at => resources[at]),
+    }
+  })
+
+  Report { resources, faults: outcome.faults, origins: group_by_origin(found) }
+}
+
+fn holder_of(books: Ledger, entry: ledger.Resource) -> Holder {
+  if entry.released is not none { return :released }
+  if books.end_of(entry.owner) is not none { return :ended_owner }
+  match entry.owner {
+    :scope(_) => :open_scope
+    :resource(holder) => :resource(Int(holder))
+  }
+}
+
+// Returns a leak's kind, and the index of its cause.
+fn diagnose(books: Ledger, group: Group) -> (LeakKind, Size) {
+  newest =
+    group.roots.max_by(at => books.resources[at].owned_since) else panic("every group has a root")
+  root = books.resources[newest]
+  if books.end_of(root.owner) is some(end) { (:forgotten, end) } else { (:ring, root.owned_since) }
+}
+
+fn group_by_origin(take found: List<Leak>) -> List<Origin> {
+  found.sort_by_int(leak => leak.roots[0].acquired)
+  var by_place = Map<Text, List<Leak>>()
+  for leak in take found {
+    place = leak.roots[0].origin
+    by_place.get_or_insert(place, []).push(leak)
+  }
+
+  var origins = by_place.map((place, group) => Origin { place, leaks: group })
+  origins.sort_by_int(origin => -origin.lost_count())
+  origins
+}

@@ -1,0 +1,94 @@
+import ./src/script { script }
+
+fn names(resources: [Resource]) -> Text { resources.map(resource => resource.name).join(" ") }
+
+// Returns each leak's kind, its roots, what they keep alive and the index of its cause.
+fn leaks_of(text: Str) -> List<(LeakKind, Text, Text, Int)> {
+  audit(script(text)).origins
+    .flat_map(origin => origin.leaks)
+    .map(leak => (leak.kind, names(leak.roots), names(leak.keeps_alive), Int(leak.cause.index)))
+}
+
+expect audit([]).is_clean()
+
+test "each resource is released, still owned or leaked" {
+  result =
+    audit(script("open a; open b a; acquire x a; acquire y a; acquire z b; release x a; close b"))
+  expect result.resources.map(resource => resource.class) == [:released, :owned, :leaked]
+  expect Class.all.all(class => result.count(class) == 1)
+}
+
+test "a report is clean unless it has a fault or a leak" {
+  expect audit(script("open a; acquire x a")).is_clean()
+  expect not audit(script("open a; acquire x a; close a")).is_clean()
+  expect not audit(script("open a; acquire x a; release x a; release x a")).is_clean()
+}
+
+test "a resource says where it came from, and who had it last" {
+  result = audit(script("open a; open b; acquire x a @ p:1; transfer x a b @ p:2; close b"))
+  expect result.resources == [
+    Resource {
+      name: "x",
+      class: :leaked,
+      acquired: 2,
+      origin: "p:1",
+      owner: "b",
+      received_at: "p:2",
+    },
+  ]
+}
+
+test "what a leak holds is listed under it" {
+  expect leaks_of("open a; acquire z a; acquire x a; acquire y x; transfer z a y; close a")
+    == [(:forgotten, "x", "z y", 5)]
+}
+
+test "what a released resource leaves behind is a root leak" {
+  expect leaks_of("open a; acquire x a; acquire y x; acquire z y; release x a")
+    == [(:forgotten, "y", "z", 4)]
+}
+
+test "what's handed out of a scope before it closes isn't leaked" {
+  expect leaks_of("open a; open b a; acquire x b; acquire y x; transfer x b a; close b") == []
+}
+
+test "a borrow keeps nothing alive" {
+  expect leaks_of("open a; open b a; acquire x b; borrow x a; close b")
+    == [(:forgotten, "x", "", 4)]
+}
+
+test "a ring is reported once, even while its scope is open" {
+  expect leaks_of("open a; acquire x a; acquire y x; acquire z y; acquire w y; transfer x a z")
+    == [(:ring, "x y z", "w", 5)]
+  expect leaks_of("open a; acquire x a; transfer x a x") == [(:ring, "x", "", 2)]
+}
+
+test "a ring that's been broken is no longer one" {
+  ring = "open a; acquire x a; acquire y x; transfer x a y"
+  expect leaks_of("{ring}; transfer y x a") == []
+  expect leaks_of("{ring}; release x y") == [(:forgotten, "y", "", 4)]
+  expect audit(script("{ring}; release x y; release y x")).is_clean()
+}
+
+test "a new scope with an old name doesn't inherit the old one's leaks" {
+  expect leaks_of("open a; acquire x a; close a; open a") == [(:forgotten, "x", "", 2)]
+}
+
+test "leaks are grouped by their root's origin, with the worst origin first" {
+  result = audit(
+    script(
+      "open a; acquire v a @ p:9; acquire w a @ p:2; acquire x a @ p:1; acquire y a @ p:2; "
+        + "acquire z y @ p:1; close a"
+    )
+  )
+
+  expect result.origins.map(origin => (origin.place, origin.leaks.size, origin.lost_count()))
+    == [("p:2", 2, 3), ("p:9", 1, 1), ("p:1", 1, 1)]
+}
+
+test "a trace that can't be understood gets no report" {
+  expect audit(script("open a; acquire x a; release z a")) fails BadTrace {
+    problem: :unknown("z"),
+    ..,
+  }
+}
