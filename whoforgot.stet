@@ -1,5 +1,5 @@
 // Audits a trace of acquiring, sharing, handing over and releasing resources. Record the events in
-// a Trace, and pass them to `audit`.
+// a Trace, and pass them to `audit`. Its Report prints as text.
 
 pub module
 

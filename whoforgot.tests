@@ -92,3 +92,9 @@ test "a trace that can't be understood gets no report" {
     ..,
   }
 }
+
+test "a clean report is one line" {
+  expect "{audit([])}" == "0 resources: 0 released, 0 still owned, 0 leaked. 0 faults."
+  expect "{audit(script("open a; acquire x a"))}"
+    == "1 resource: 0 released, 1 still owned, 0 leaked. 0 faults."
+}

@@ -102,3 +102,45 @@ fn group_by_origin(take found: List<Leak>) -> List<Origin> {
   origins.sort_by_int(origin => -origin.lost_count())
   origins
 }
+
+pub Report is Shown {
+  fn text(self) -> Text {
+    var out = "{@resources.size.with_noun("resource", "resources")}: {@count(:released)} released, "
+    out.add("{@count(:owned)} still owned, {@count(:leaked)} leaked. ")
+    out.add("{@faults.size.with_noun("fault", "faults")}.")
+
+    for fault in @faults {
+      out.add("\n\n{fault.kind.title}: {fault.step}\n  after {fault.cause}")
+    }
+
+    for origin in @origins {
+      out.add("\n\n{origin.leaks.size.with_noun("leak", "leaks")} from {origin.place}, ")
+      out.add("losing {origin.lost_count().with_noun("resource", "resources")}")
+      for leak in origin.leaks { write_leak(edit out, leak) }
+    }
+
+    out
+  }
+}
+
+// What's kept alive is a flat list that names each holder. Indenting it as a tree would make the
+// text of a long chain grow with the square of its length.
+fn write_leak(edit out: Text, leak: Leak) {
+  match leak.kind {
+    :forgotten => {
+      root = leak.roots[0]
+      out.add("\n  {root.owner} forgot {root.name}, which it got at {root.received_at}")
+      out.add("\n    left behind when {leak.cause}")
+    }
+    :ring => {
+      out.add("\n  a ring of {leak.roots.size}, formed when {leak.cause}")
+      for member in leak.roots { out.add("\n    in the ring: {describe_held(member)}") }
+    }
+  }
+
+  for held in leak.keeps_alive { out.add("\n    keeps alive: {describe_held(held)}") }
+}
+
+fn describe_held(resource: Resource) -> Text {
+  "{resource.name} from {resource.origin}, held by {resource.owner}"
+}
