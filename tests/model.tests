@@ -1,0 +1,197 @@
+// A slow and plain audit, written from the rules in README.md. It shares only types with the
+// package. Scopes and resources are "things" here, known by the index of the event that made them.
+import whoforgot { Class, Event, FaultKind, Leak, LeakKind, Resource, Step }
+
+// A scope's owner is its parent, or else itself.
+data Thing { name: Text, is_scope: Bool, owner: Size, since: Size, ended: Size? = none }
+data Loan { thing: Size, borrower: Size, began: Size, is_back: Bool = false, is_reported: Bool }
+data Parting { thing: Size, who: Size, when: Size }
+
+pub data Refused {}
+
+pub data Model {
+  events: List<Event> = [],
+  things: Map<Size, Thing> = Map(),
+  loans: List<Loan> = [],
+  partings: List<Parting> = [],
+  faults: List<(FaultKind, Size, Size)> = [],
+}
+
+pub fn Model.apply(edit self, event: Event) {
+  now = @events.size
+  name = event.subject
+  match event.action {
+    :open(parent) => {
+      @make(name, true, if parent is some(outer) { @named_as(outer, true) } else { now })
+    }
+    :acquire(owner) => @make(name, false, @named(owner))
+    :close => {
+      scope = @named_as(name, true)
+      @blame_first([(:owner_ended, @ended(scope))])
+      @end(scope)
+    }
+    :transfer(giver_name, heir_name) => {
+      (thing, giver, heir) = (@named_as(name, false), @named(giver_name), @named(heir_name))
+      @blame_first([
+        (:late_use, @ended(thing)),
+        (:not_the_owner, @unless_owner(thing, giver)),
+        (:owner_ended, @ended(giver)),
+        (:owner_ended, @ended(heir)),
+      ])
+
+      if @ended(thing) is none {
+        @partings.push(Parting { thing, who: @owner(thing), when: now })
+        @things[thing] = Thing { ..@thing(thing), owner: heir, since: now }
+      }
+    }
+    :borrow(who) => {
+      (thing, borrower) = (@named_as(name, false), @named(who))
+      ends = [thing, borrower, @owner(thing)].filter_map(id => @ended(id))
+      @blame_first([(:late_use, ends.first())])
+      @loans.push(Loan { thing, borrower, began: now, is_reported: not ends.is_empty() })
+    }
+    :give_back(who) => {
+      (thing, borrower) = (@named_as(name, false), @named(who))
+      if @latest_loan(thing, borrower) is some(at) {
+        @loans[at].is_back = true
+        @partings.push(Parting { thing, who: borrower, when: now })
+      } else {
+        @blame_first([(:not_borrowed, @parted(thing, borrower)), (:not_borrowed, thing)])
+      }
+    }
+    :use(who) => {
+      (thing, user) = (@named_as(name, false), @named(who))
+      has_it = @owner(thing) == user or @latest_loan(thing, user) is not none
+      @blame_first([
+        (:late_use, @ended(thing)),
+        (:late_use, @ended(user)),
+        (:late_use, @ended(@owner(thing))),
+        (:late_use, if has_it { none } else { @parted(thing, user) }),
+      ])
+    }
+    :release(who) => {
+      (thing, releaser) = (@named_as(name, false), @named(who))
+      @blame_first([
+        (:double_release, @ended(thing)),
+        (:not_the_owner, @unless_owner(thing, releaser)),
+        (:owner_ended, if @thing(releaser).is_scope { @ended(releaser) } else { none }),
+      ])
+
+      @end(thing)
+    }
+  }
+
+  // Whatever the event was, no scope may outlive its parent, and no borrow its owner. A parent
+  // comes before its children, so one pass is enough.
+  for id in @things.keys() {
+    if @thing(id).is_scope and @ended(id) is none {
+      @things[id] = Thing { ..@thing(id), ended: @ended(@owner(id)) }
+    }
+  }
+
+  for at, loan in copy @loans {
+    goes_on = not loan.is_back and @ended(loan.borrower) is none
+    is_stranded = @ended(loan.thing) is not none or @ended(@owner(loan.thing)) is not none
+    if goes_on and is_stranded and not loan.is_reported {
+      @loans[at].is_reported = true
+      @faults.push((:borrow_outlives_owner, now, loan.began))
+    }
+  }
+
+  @events.push(event)
+}
+
+pub fn Model.resources(self) -> List<Resource> { @resource_ids().map(id => @resource(id)) }
+
+// Returns the leaks in the order of their first roots.
+pub fn Model.leaks(self) -> List<Leak> {
+  leaked = @resource_ids().filter(id => @class(id) is :leaked)
+  leaked.filter_map(id => {
+    holders = @holders(id)
+    is_ring = holders.has(id) and holders.min() == id
+    if not is_ring and not holders.is_empty() { return none }
+
+    roots = leaked.filter(other => other == id or holders.has(other))
+    kept = leaked.filter(other => not roots.has(other) and @holders(other).has(id))
+    cause = if is_ring { roots.map(root => @thing(root).since).max() } else { @ended(@owner(id)) }
+    index = cause else panic("a leak has a cause")
+    Leak {
+      kind: if is_ring { LeakKind.ring } else { LeakKind.forgotten },
+      roots: roots.map(root => @resource(root)),
+      cause: Step { index, event: @events[index] },
+      keeps_alive: kept.map(other => @resource(other)),
+    }
+  })
+}
+
+// Returns the living things that hold this one, directly or through others.
+fn Model.holders(self, id: Size) -> List<Size> {
+  var holders = List<Size>(), at = @owner(id)
+  while @ended(at) is none and not holders.has(at) {
+    holders.push(at)
+    at = @owner(at)
+  }
+
+  holders
+}
+
+fn Model.class(self, id: Size) -> Class {
+  if @ended(id) is not none { return :released }
+  if @holders(id).any(holder => @thing(holder).is_scope) { :owned } else { :leaked }
+}
+
+fn Model.resource(self, id: Size) -> Resource {
+  Resource {
+    name: @thing(id).name,
+    class: @class(id),
+    acquired: id,
+    origin: @events[id].place,
+    owner: @thing(@owner(id)).name,
+    received_at: @events[@thing(id).since].place,
+  }
+}
+
+fn Model.make(edit self, name: Str, is_scope: Bool, owner: Size) {
+  if @things.any((_, thing) => thing.name == name and thing.ended is none) { fail Refused {} }
+  now = @events.size
+  @things[now] = Thing { name, is_scope, owner, since: now }
+  @blame_first([(:owner_ended, @ended(owner))])
+}
+
+fn Model.end(edit self, id: Size) {
+  if @ended(id) is none { @things[id] = Thing { ..@thing(id), ended: @events.size } }
+}
+
+// Notes the first of these faults that has a cause.
+fn Model.blame_first(edit self, candidates: [(FaultKind, Size?)]) {
+  for (kind, candidate) in candidates {
+    if candidate is some(cause) { return @faults.push((kind, @events.size, cause)) }
+  }
+}
+
+fn Model.named(self, name: Str) -> Size {
+  @things.keys().last_where(id => @thing(id).name == name) else fail Refused {}
+}
+
+fn Model.named_as(self, name: Str, is_scope: Bool) -> Size {
+  id = @named(name)
+  if @thing(id).is_scope != is_scope { fail Refused {} }
+  id
+}
+
+fn Model.latest_loan(self, thing: Size, who: Size) -> Size? {
+  @loans.find_last_where(loan => loan.thing == thing and loan.borrower == who and not loan.is_back)
+}
+
+fn Model.parted(self, thing: Size, who: Size) -> Size? {
+  @partings.last_where(parting => parting.thing == thing and parting.who == who)?.when
+}
+
+fn Model.unless_owner(self, thing: Size, who: Size) -> Size? {
+  if @owner(thing) == who { none } else { @thing(thing).since }
+}
+
+fn Model.resource_ids(self) -> List<Size> { @things.keys().filter(id => not @thing(id).is_scope) }
+fn Model.thing(self, id: Size) -> Thing { @things.get(id) else panic("an id comes from make") }
+fn Model.owner(self, id: Size) -> Size { @thing(id).owner }
+fn Model.ended(self, id: Size) -> Size? { @thing(id).ended }
