@@ -1,3 +1,96 @@
 # whoforgot
 
-A Stet package that audits a trace of acquiring, sharing, handing over and releasing resources.
+A Stet package that audits a trace of acquiring, sharing, handing over and releasing resources. It
+catches double releases, late uses and borrows that outlive their owners, and it separates the root
+leaks from what's merely held by one.
+
+Add it to your project with `stet add PATH/TO/THIS/FOLDER local/whoforgot`. Then record what your
+code does, usually from the fakes that hand out its handles, and audit the trace:
+
+```stet
+import local/whoforgot { Trace }
+
+fn main() {
+  var trace = Trace.new()
+  trace.open("request", at: "serve.stet:10")
+  trace.acquire("connection", owner: "request", at: "serve.stet:11")
+  trace.acquire("buffer", owner: "connection", at: "net.stet:40")
+  trace.close("request", at: "serve.stet:20")
+
+  report = whoforgot.audit(trace.events)
+  Console.print("{report}")  // A test would say: expect report.is_clean()
+}
+```
+```text
+2 resources: 0 released, 0 still owned, 2 leaked. 0 faults.
+
+1 leak from serve.stet:11, losing 2 resources
+  request forgot connection, which it got at serve.stet:11
+    left behind when request closes at serve.stet:20 (event 3)
+    keeps alive: buffer from net.stet:40, held by connection
+```
+[demo/main.stet](demo/main.stet) is a longer example, with faults and a ring.
+
+## Recording
+A resource has one owner at a time, which is a scope or another resource. A scope *ends* when it's
+closed, and a resource when it's released. Neither releases what it owns.
+
+| Call, with `at:` a place in your code | What it records |
+|-|-|
+| `open(scope)`, `open_inside(scope, parent)` | A scope begins. Several can be open side by side. |
+| `close(scope)` | It ends, along with the scopes inside it. |
+| `acquire(resource, owner)` | A resource begins. This place is its *origin*. |
+| `transfer(resource, owner, to)` | It's handed over. |
+| `borrow(resource, borrower)` | It's shared, until it's given back or the borrower ends. That doesn't keep it alive. |
+| `give_back(resource, borrower)` | That borrower's latest borrow of it ends. |
+| `use(resource, user)` | It's used. |
+| `release(resource, owner)` | It ends. |
+
+You choose the names. A name can be used again once its bearer has ended, and then means the new
+one. `audit` fails with a `BadTrace` if a name is unknown, still in use, or a scope's where a
+resource's is needed or the reverse. It takes any list of `Event`s, so you can also build one from a log.
+
+## The report
+`report.resources` has every resource that was acquired, with its class:
+- **released**, even if by the wrong owner or too late.
+- **owned**, if a scope that's still open holds it, directly or through unreleased resources. That
+  counts as clean, so close your outermost scope before you audit, to have everything accounted for.
+- **leaked**, otherwise.
+
+`report.origins` groups the leaks by the origin of their first root, and starts with the origin that
+lost the most resources. A leak's `roots` are one resource whose owner ended without releasing it,
+or all the members of a ring. Its `keeps_alive` is everything else that they hold.
+
+`report.faults` has each fault's `kind`, its `step`, and the earlier event that's its `cause`:
+
+| Kind | When | Its cause |
+|-|-|-|
+| `double_release` | A released resource is released. | The first release |
+| `late_use` | A released resource is used, borrowed or handed over. | The release |
+| | A resource is used or borrowed by one that has ended, or after its owner has. | That end |
+| | It's used by one that handed it over or gave it back, and doesn't have it again. | That event |
+| `not_the_owner` | It's released or handed over by anyone but its owner. | The event that gave it to its owner |
+| `owner_ended` | One that has ended acquires, hands over or is handed a resource. A closed scope releases one, is closed again or has a scope opened in it. | That end |
+| `not_borrowed` | It's given back by one that has no borrow of it. | When that one last parted with it, or else its acquisition |
+| `borrow_outlives_owner` | A borrow goes on after the resource or its owner has ended. | The borrow |
+
+An event gets the first of these that fits, and then a fault for each borrow that it strands. The
+audit goes on after a fault, and the event takes effect unless its resource was already released.
+
+Time and memory grow about linearly with the trace. A million events take about a second or less.
+
+## What's proved, and what's tested
+Given who holds each resource when the trace ends, these are proved for every arrangement
+(`sort_out` in [src/leaks.stet](src/leaks.stet)):
+- Each resource is in exactly one class. It's called released just if it was, and owned just if an
+  open scope holds it, however indirectly.
+- Each leaked resource is listed once, in one leak, and nothing else is listed.
+- Every leak has a root, and lists exactly what that root holds. So a ring is reported once, whole.
+- A leaked resource is called a root just if its owner has ended or it's in a ring.
+
+The rest is only tested: the replay that works out who holds what, every fault, the refusal of a bad
+trace, putting names and causes to the leaks, and grouping them by origin. Those are compared with a
+plain model after each event of generated traces. The printed text is tested by examples, and chains,
+rings and nests of 100,000 by a script.
+
+That a resource's holder exists and hasn't been released is checked on every audit.
