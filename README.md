@@ -48,7 +48,8 @@ closed, and a resource when it's released. Neither releases what it owns.
 
 You choose the names. A name can be used again once its bearer has ended, and then means the new
 one. `audit` fails with a `BadTrace` if a name is unknown, still in use, or a scope's where a
-resource's is needed or the reverse. It takes any list of `Event`s, so you can also build one from a log.
+resource's is needed or the reverse. It takes any list of `Event`s, so you can also build one from a
+log.
 
 ## The report
 `report.resources` has every resource that was acquired, with its class:

@@ -35,7 +35,7 @@ pub fn find_ends(next: [Size]) -> List<Size> {
   // A node starts as its own end, and so the first node that a new path meets again becomes one.
   var ends: List<Size> = List.filled_by(next.size, node => node)
   var is_seen = List.filled(next.size, false), path = List<Size>()
-  prove every node in 0..next.size { leads_to(next, node, node) } by { leads_to_itself(next, node) }
+  prove every node in 0..next.size { leads_to(next, node, node) }
   for start in 0..next.size {
     invariant ends.size == next.size and is_seen.size == next.size and are_links(ends)
     invariant every node in 0..start { is_seen[node] }
@@ -53,6 +53,8 @@ pub fn find_ends(next: [Size]) -> List<Size> {
       invariant every node in 0..next.size { is_seen[node] == (was_seen[node] or path.has(node)) }
       invariant every node in path { node < next.size and not was_seen[node] }
       invariant every node in path { next[node] == at or path.has(next[node]) }
+
+      // This is why the whole path can share the end of the node where it stops.
       invariant every node in path { leads_to(next, node, at) }
 
       is_seen[at] = true
@@ -65,7 +67,6 @@ pub fn find_ends(next: [Size]) -> List<Size> {
     spec earlier = ends
     prove every node in path { leads_to(next, node, end) } by { leads_through(next, node, at, end) }
     for done, node in path {
-      invariant ends.size == next.size
       invariant every other in 0..next.size {
         ends[other] == if path[..done].has(other) { end } else { earlier[other] }
       }
@@ -85,18 +86,12 @@ pub fn find_cycles(next: [Size], ends: [Size]) -> List<Bool> {
 
   var is_on_cycle = List.filled(next.size, false)
   for done, end in ends {
-    invariant is_on_cycle.size == next.size
     invariant every node in 0..done { is_on_cycle[ends[node]] }
-    invariant every node in 0..next.size {
-      if is_on_cycle[node] { is_on_cycle[next[node]] and leads_to(next, ends[node], node) }
-    }
 
-    proof leads_to_itself(next, end)
     proof share_an_end(next, ends, done, end)
     var at = end
     while not is_on_cycle[at] {
       decreases is_on_cycle.count(is_on => not is_on)
-      invariant is_on_cycle.size == next.size and at < next.size
       invariant ends[at] == end and leads_to(next, end, at) and (at == end or is_on_cycle[end])
       invariant every node in 0..done { is_on_cycle[ends[node]] }
       invariant every node in 0..next.size {

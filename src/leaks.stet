@@ -163,7 +163,6 @@ fn gather(classes: [Class], ends: [Size], is_on_cycle: [Bool]) -> List<Group> {
 
   var groups = List<Group>(), group_by_end: List<Size?> = List.filled(ends.size, none)
   for at, class in classes {
-    invariant group_by_end.size == ends.size
     invariant every slot in group_by_end {
       if slot is some(i) { i < groups.size }
     }
@@ -174,12 +173,9 @@ fn gather(classes: [Class], ends: [Size], is_on_cycle: [Bool]) -> List<Group> {
       }
     }
 
+    // Each leaked resource so far is in its end's group, and a group has no others.
     invariant every a in 0..at {
       if classes[a] is :leaked { group_by_end[ends[a]] is some(i) and groups[i].has(a) }
-    }
-
-    invariant every group in groups {
-      is_rising(group.roots) and is_rising(group.kept) and group.roots.size + group.kept.size > 0
     }
 
     invariant every i, group in groups {

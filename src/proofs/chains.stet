@@ -6,11 +6,7 @@ proof fn leads_by(next: [Size], from: Int, hops: Hops) {
   claim leads_to(next, from, after(next, from, hops.count))
 }
 
-pub proof fn leads_to_itself(next: [Size], node: Int) {
-  claim leads_to(next, node, node)
-
-  leads_by(next, node, Hops { count: 0 })
-}
+pub proof fn leads_to_itself(next: [Size], node: Int) { claim leads_to(next, node, node) }
 
 proof fn hops_add_up(next: [Size], from: Int, first: Int, second: Int) {
   require first >= 0, second >= 0
@@ -31,7 +27,6 @@ pub proof fn leads_through(next: [Size], from: Int, middle: Int, to: Int) {
     }
   } by {
     hops_add_up(next, from, first.count, second.count)
-    leads_by(next, from, Hops { count: first.count + second.count })
   }
 }
 
@@ -89,23 +84,5 @@ pub proof fn cycle_is_closed(next: [Size], node: Int, to: Int) {
   require leads_to(next, next[node], node), leads_to(next, node, to)
   claim leads_to(next, to, node)
 
-  leads_to_itself(next, node)
-  prove every other in 0..next.size {
-    if leads_to(next, other, node) { leads_to(next, next[other], node) }
-  } by {
-    if other != node { leads_from_next(next, other, node) }
-  }
-
   stays_marked(next, range_list(0, next.size).map(other => leads_to(next, other, node)), node, to)
-}
-
-proof fn leads_from_next(next: [Size], from: Int, to: Int) {
-  require 0 <= from < next.size, from != to, leads_to(next, from, to)
-  claim leads_to(next, next[from], to)
-
-  prove every hops: Hops {
-    if hops.count > 0 { leads_to(next, next[from], after(next, from, hops.count)) }
-  } by {
-    leads_by(next, next[from], Hops { count: hops.count - 1 })
-  }
 }

@@ -8,7 +8,6 @@ proof fn what_ends_mean(holders: [Holder], next: [Size], ends: [Size], is_on_cyc
 
   claim every at in 0..next.size { ends[ends[at]] == ends[at] and is_on_cycle[ends[at]] } by {
     chains.share_an_end(next, ends, at, ends[at])
-    chains.leads_to_itself(next, ends[at])
   }
 
   claim every at in 0..next.size {
@@ -27,8 +26,6 @@ proof fn what_ends_mean(holders: [Holder], next: [Size], ends: [Size], is_on_cyc
     every top in 0..next.size {
       if leads_to(next, at, top) { ends[top] == ends[at] }
     }
-  } by {
-    chains.share_an_end(next, ends, at, top)
   }
 
   claim every root in 0..next.size {
