@@ -1,70 +1,210 @@
 // Audits large traces, in the shapes that would make a careless audit take quadratic time or run
-// out of stack. An argument sets their size.
-import whoforgot { Trace }
+// out of stack. Each shape records its events, and returns the whole report that they should get.
+// An argument sets their size.
+import whoforgot { Class, Fault, FaultKind, Leak, Origin, Report, Resource, Step, Trace }
 
-data WrongCounts { shape: Text }
+// A trace is timed against one that's this many times smaller. If the time were quadratic, an event
+// would take that many times as long. Caches alone can make it take about three times as long.
+const scale = 50
+const max_slowdown = 12
+const timing_attempts = 5
 
-// Each resource is acquired by the one before it.
-fn add_chain(edit trace: Trace, size: Int) {
-  trace.acquire("r0", owner: "test", at: "first:1")
-  for n in 1..size { trace.acquire("r{n}", owner: "r{n - 1}", at: "next:1") }
+data WrongReport { shape: Text, part: Text }
+data NotLinear { shape: Text, small: Duration, large: Duration }
+
+fn last_step(trace: Trace) -> Step {
+  index = trace.events.size - 1
+  Step { index, event: trace.events[index] }
 }
 
-fn add_deep_scopes(edit trace: Trace, size: Int) {
-  for n in 0..size {
-    trace.open_inside("s{n}", parent: if n == 0 { "test" } else { "s{n - 1}" }, at: "scope:1")
-    trace.acquire("r{n}", owner: "s{n}", at: "origin:{n}")
+fn open(edit trace: Trace, scope: Str) { trace.open(scope, at: "scope:1") }
+
+fn close(edit trace: Trace, scope: Str) -> Step {
+  trace.close(scope, at: "scope:2")
+  last_step(trace)
+}
+
+// Returns what the report should say of the resource, if it's never handed over.
+fn acquire(edit trace: Trace, name: Str, owner: Str, origin: Str, class: Class) -> Resource {
+  trace.acquire(name, owner, at: origin)
+  Resource { name, class, acquired: last_step(trace).index, origin, owner, received_at: origin }
+}
+
+fn forgotten(take root: Resource, take cause: Step) -> Leak {
+  Leak { kind: :forgotten, roots: [root], cause, keeps_alive: [] }
+}
+
+// Each resource is acquired by the one before it.
+fn add_links(edit trace: Trace, size: Int) -> List<Resource> {
+  open(edit trace, "test")
+  var links: List<Resource> = [acquire(edit trace, "r0", "test", "first:1", :leaked)]
+  for n in 1..size {
+    links.push(acquire(edit trace, "r{n}", "r{n - 1}", "next:1", :leaked))
   }
+
+  links
+}
+
+fn chain(edit trace: Trace, size: Int) -> Report {
+  resources = add_links(edit trace, size)
+  cause = close(edit trace, "test")
+  leak = Leak { ..forgotten(resources[0], cause), keeps_alive: copy resources[1..] }
+  Report { resources, faults: [], origins: [Origin { place: "first:1", leaks: [leak] }] }
+}
+
+fn owned_chain(edit trace: Trace, size: Int) -> Report {
+  resources = add_links(edit trace, size).map(link => Resource { ..link, class: :owned })
+  Report { resources, faults: [], origins: [] }
+}
+
+// The first half of a chain is closed into a ring, and the rest hangs from it.
+fn ring(edit trace: Trace, size: Int) -> Report {
+  var resources = add_links(edit trace, size)
+  half = size / 2
+  trace.transfer("r0", owner: "test", to: "r{half - 1}", at: "ring:1")
+  resources[0].owner = "r{half - 1}"
+  resources[0].received_at = "ring:1"
+  leak = Leak {
+    kind: :ring,
+    roots: copy resources[..half],
+    cause: last_step(trace),
+    keeps_alive: copy resources[half..],
+  }
+
+  _ = close(edit trace, "test")
+  Report { resources, faults: [], origins: [Origin { place: "first:1", leaks: [leak] }] }
+}
+
+// Each scope forgets a resource. Those of the inner half share an origin, which so comes first.
+fn deep_scopes(edit trace: Trace, size: Int) -> Report {
+  var resources = List<Resource>()
+  half = size / 2
+  open(edit trace, "s0")
+  for n in 1..=size {
+    trace.open_inside("s{n}", parent: "s{n - 1}", at: "scope:1")
+    origin = if n <= half { "outer:{n}" } else { "inner:1" }
+    resources.push(acquire(edit trace, "r{n}", "s{n}", origin, :leaked))
+  }
+
+  cause = close(edit trace, "s0")
+  leaks = resources.map(root => forgotten(root, cause))
+  var origins: List<Origin> = [Origin { place: "inner:1", leaks: copy leaks[half..] }]
+  for n in 0..half {
+    origins.push(Origin { place: "outer:{n + 1}", leaks: [leaks[n]] })
+  }
+
+  Report { resources, faults: [], origins }
 }
 
 // One resource is borrowed by every scope, and handed through each as the one before it closes.
-fn add_relay(edit trace: Trace, size: Int) {
-  trace.open("s0", at: "scope:1")
-  trace.acquire("baton", owner: "s0", at: "baton:1")
+fn relay(edit trace: Trace, size: Int) -> Report {
+  open(edit trace, "s0")
+  baton = acquire(edit trace, "baton", "s0", "baton:1", :owned)
   for n in 1..=size {
-    trace.open("s{n}", at: "scope:1")
+    open(edit trace, "s{n}")
     trace.borrow("baton", borrower: "s{n}", at: "baton:2")
   }
 
   for n in 0..size {
     trace.transfer("baton", owner: "s{n}", to: "s{n + 1}", at: "baton:3")
-    trace.close("s{n}", at: "scope:2")
+    _ = close(edit trace, "s{n}")
   }
+
+  passed = Resource { ..baton, owner: "s{size}", received_at: "baton:3" }
+  Report { resources: [passed], faults: [], origins: [] }
 }
 
-fn add_stranded_borrows(edit trace: Trace, size: Int) {
-  trace.acquire("pool", owner: "test", at: "pool:1")
-  for _ in 0..size { trace.borrow("pool", borrower: "test", at: "pool:2") }
+fn stranded_borrows(edit trace: Trace, size: Int) -> Report {
+  open(edit trace, "test")
+  pool = acquire(edit trace, "pool", "test", "pool:1", :released)
+  var borrows = List<Step>()
+  for _ in 0..size {
+    trace.borrow("pool", borrower: "test", at: "pool:2")
+    borrows.push(last_step(trace))
+  }
+
   trace.release("pool", owner: "test", at: "pool:3")
+  step = last_step(trace)
   for _ in 0..size { trace.give_back("pool", borrower: "test", at: "pool:4") }
+  _ = close(edit trace, "test")
+  faults = borrows.map(cause => Fault { kind: :borrow_outlives_owner, step, cause })
+  Report { resources: [pool], faults, origins: [] }
 }
 
-fn add_tidy_requests(edit trace: Trace, size: Int) {
+// A resource that held many others is released again and again, and used in between.
+fn repeated_releases(edit trace: Trace, size: Int) -> Report {
+  open(edit trace, "test")
+  var resources: List<Resource> = [acquire(edit trace, "pool", "test", "pool:1", :released)]
+  for _ in 0..size {
+    resources.push(acquire(edit trace, "slot", "pool", "slot:1", :released))
+    trace.release("slot", owner: "pool", at: "slot:2")
+  }
+
+  trace.release("pool", owner: "test", at: "pool:2")
+  cause = last_step(trace)
+  var faults = List<Fault>()
+  for n in 0..size {
+    kind: FaultKind = if n % 2 == 0 { :double_release } else { :late_use }
+    if kind is :late_use {
+      trace.use("pool", user: "test", at: "pool:3")
+    } else {
+      trace.release("pool", owner: "test", at: "pool:4")
+    }
+
+    faults.push(Fault { kind, step: last_step(trace), cause })
+  }
+
+  Report { resources, faults, origins: [] }
+}
+
+fn tidy_requests(edit trace: Trace, size: Int) -> Report {
+  var resources = List<Resource>()
+  open(edit trace, "test")
   for _ in 0..size {
     trace.open_inside("request", parent: "test", at: "serve:1")
-    trace.acquire("socket", owner: "request", at: "serve:2")
+    resources.push(acquire(edit trace, "socket", "request", "serve:2", :released))
     trace.use("socket", user: "request", at: "serve:3")
     trace.release("socket", owner: "request", at: "serve:4")
-    trace.close("request", at: "serve:5")
+    _ = close(edit trace, "request")
   }
+
+  _ = close(edit trace, "test")
+  Report { resources, faults: [], origins: [] }
 }
 
-// The counts are of leaked resources, leaks and faults.
-fn check_shape(shape: Str, counts: (Int, Int, Int), record: fn(edit Trace)) {
+// The text has a summary, three lines for a fault, two for an origin, and for a leak a line for its
+// cause and one for each resource.
+fn line_count(report: Report) -> Int {
+  1 + 3 * report.faults.size + report.origins.sum(origin => {
+    2 + origin.leaks.sum(leak => 1 + leak.roots.size + leak.keeps_alive.size)
+  })
+}
+
+// Checks a shape's report, and returns how long it took to make and print it.
+fn check_report(shape: Str, size: Int, record: fn(edit Trace, Int) -> Report) -> Duration {
   var trace = Trace.new()
-  trace.open("test", at: "test:1")
-  record(edit trace)
-  trace.close("test", at: "test:2")
+  expected = record(edit trace, size)
 
   start = Clock.monotonic()
   report = whoforgot.audit(trace.events)
   text = "{report}"
   elapsed = Clock.monotonic() - start
-  Console.print("{shape}: {trace.events.size} events, {text.size} bytes of report, {elapsed}")
 
-  leak_count = report.origins.sum(origin => origin.leaks.size)
-  if (report.count(:leaked), leak_count, report.faults.size) != counts {
-    fail WrongCounts { shape }
+  if report.resources != expected.resources { fail WrongReport { shape, part: "resources" } }
+  if report.faults != expected.faults { fail WrongReport { shape, part: "faults" } }
+  if report.origins != expected.origins { fail WrongReport { shape, part: "origins" } }
+  if text.count("\n") + 1 != line_count(expected) { fail WrongReport { shape, part: "text" } }
+  elapsed
+}
+
+// A busy machine can spoil a timing, so it's tried again. Quadratic time would fail every attempt.
+fn check_shape(shape: Str, size: Int, record: fn(edit Trace, Int) -> Report) {
+  for attempt in 1..=timing_attempts {
+    small = check_report(shape, size / scale, record)
+    large = check_report(shape, size, record)
+    Console.print("{shape}: {small} for {size / scale}, and {large} for {size}")
+    if large <= small * (scale * max_slowdown) { return }
+    if attempt == timing_attempts { fail NotLinear { shape, small, large } }
   }
 }
 
@@ -75,14 +215,12 @@ fn main() {
     else => panic("the only argument is the size")
   }
 
-  check_shape("chain", (size, 1, 0), (edit trace) => add_chain(edit trace, size))
-  check_shape("ring", (size, 1, 0), (edit trace) => {
-    add_chain(edit trace, size)
-    trace.transfer("r0", owner: "test", to: "r{size - 1}", at: "ring:1")
-  })
-
-  check_shape("deep scopes", (size, size, 0), (edit trace) => add_deep_scopes(edit trace, size))
-  check_shape("relay", (0, 0, 0), (edit trace) => add_relay(edit trace, size))
-  check_shape("borrows", (0, 0, size), (edit trace) => add_stranded_borrows(edit trace, size))
-  check_shape("requests", (0, 0, 0), (edit trace) => add_tidy_requests(edit trace, size))
+  check_shape("chain", size, chain)
+  check_shape("owned chain", size, owned_chain)
+  check_shape("ring", size, ring)
+  check_shape("deep scopes", size, deep_scopes)
+  check_shape("relay", size, relay)
+  check_shape("stranded borrows", size, stranded_borrows)
+  check_shape("repeated releases", size, repeated_releases)
+  check_shape("tidy requests", size, tidy_requests)
 }
