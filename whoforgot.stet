@@ -3,6 +3,10 @@
 
 pub module
 
+// An audit has to give an answer for any trace, however wrong the code that recorded it.
+must not panic
+must terminate
+
 import ./src/events
 import ./src/leaks
 import ./src/ledger
@@ -30,5 +34,5 @@ pub type BadTrace = replay.BadTrace
 pub type NameProblem = ledger.NameProblem
 
 // Replays the events, and reports every fault and leak. It only fails if an event has a name that's
-// unknown, of the wrong kind or still in use.
+// unknown, of the wrong kind or still in use, or if there are 2^32 events or more.
 pub fn audit(trace: [Event]) -> Report fails BadTrace { report.report_on(trace) }

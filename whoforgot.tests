@@ -98,3 +98,10 @@ test "a clean report is one line" {
   expect "{audit(script("open a; acquire x a"))}"
     == "1 resource: 0 released, 1 still owned, 0 leaked. 0 faults."
 }
+
+test "a forgotten leak that a caller built prints all of its roots, however many" {
+  found = audit(script("open a; acquire x a; acquire y a; close a"))
+  leak = Leak { ..found.origins[0].leaks[0], roots: copy found.resources[..each(0..=2)] }
+  text = "{Report { ..found, origins: [Origin { place: "here", leaks: [leak] }] }}"
+  expect text.count(" forgot ") == leak.roots.size
+}

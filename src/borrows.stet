@@ -1,6 +1,6 @@
 // The borrows that haven't been given back. Each is known by the index of the event that began it.
 
-import ./ledger { Owner, ResourceId }
+import ./ledger { Ledger, Owner, ResourceId }
 
 pub data Borrow { began: Size, borrower: Owner }
 
@@ -10,6 +10,13 @@ pub type Borrows {
   // The outstanding borrows that may yet outlive their owner. A borrow leaves when it's judged, so
   // that it's reported once at most, and so that a replay takes linear time.
   watched: Map<ResourceId, Map<Size, Owner>> = Map(),
+}
+
+// Whether each watched borrow began before this time, and its borrower is in the ledger.
+pub spec fn Borrows.fit(self, books: Ledger, now: Int) -> Bool {
+  every _, borrows in @watched {
+    every began, borrower in borrows { began < now and books.has(borrower) }
+  }
 }
 
 pub fn Borrows.new() -> Borrows { Borrows {} }

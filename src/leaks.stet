@@ -15,11 +15,10 @@ pub data Group { roots: List<Size>, kept: List<Size> }
 
 pub data Sorting { classes: List<Class>, groups: List<Group> }
 
-pub fn are_sound(holders: [Holder]) -> Bool {
-  holders.all(holder => {
-    :resource(other) = holder else return true
-    other < holders.size and holders[other] is not :released
-  })
+pub spec fn are_sound(holders: [Holder]) -> Bool {
+  every holder in holders {
+    if holder is :resource(other) { other < holders.size and holders[other] is not :released }
+  }
 }
 
 // Links each resource to the one that holds it, or else to itself.
@@ -60,7 +59,7 @@ spec fn is_root(holders: [Holder], at: Int) -> Bool {
 }
 
 pub fn sort_out(holders: [Holder]) -> Sorting {
-  require are_sound(holders)
+  proved require are_sound(holders)
 
   // Each resource has one class. It's owned just if an open scope holds it, however indirectly.
   claim result.classes.size == holders.size

@@ -1,6 +1,9 @@
 // The scopes and resources that a trace has named so far, and who owns what. The ledger only keeps
 // the books, and it's the replay that decides what's a fault. A time is the index of an event.
 
+// An id has 32 bits, and each event makes at most one.
+pub const max_events = 0xffff_ffff
+
 pub type ScopeId = index of Ledger.scopes
 pub type ResourceId = index of Ledger.resources
 pub type Owner = scope(ScopeId) | resource(ResourceId)
@@ -16,7 +19,12 @@ pub data Resource {
   released: Size? = none,
 }
 
-pub type NameProblem = unknown(Text) | in_use(Text) | not_a_scope(Text) | not_a_resource(Text)
+pub type NameProblem =
+  | unknown(Text)
+  | in_use(Text)
+  | not_a_scope(Text)
+  | not_a_resource(Text)
+  | too_many_events
 
 pub NameProblem is Shown {
   fn text(self) -> Text {
@@ -25,6 +33,7 @@ pub NameProblem is Shown {
       :in_use(name) => "{name} is already the name of an open scope or an unreleased resource"
       :not_a_scope(name) => "{name} is a resource, and not a scope"
       :not_a_resource(name) => "{name} is a scope, and not a resource"
+      :too_many_events => "a trace can have at most {max_events} events"
     }
   }
 }
@@ -36,10 +45,43 @@ pub type Ledger {
   // All that each owner has acquired or been handed, even if it has since parted with it.
   received: Map<Owner, List<ResourceId>> = Map(),
 }
+  // No id dangles.
+  claim every scope in @scopes {
+    every child in scope.children { Int(child) < @scopes.size }
+  }
+  claim every resource in @resources { is_among(resource.owner, @scopes, @resources) }
+  claim every _, bearer in @latest_by_name { is_among(bearer, @scopes, @resources) }
+  claim every _, resources in @received {
+    every id in resources { Int(id) < @resources.size }
+  }
+
+spec fn is_among(owner: Owner, scopes: [Scope], resources: [Resource]) -> Bool {
+  match owner {
+    :scope(scope) => Int(scope) < scopes.size
+    :resource(resource) => Int(resource) < resources.size
+  }
+}
+
+pub spec fn Ledger.has(self, owner: Owner) -> Bool { is_among(owner, @scopes, @resources) }
+
+// Whether all that the ledger records happened before this time.
+pub spec fn Ledger.is_before(self, now: Int) -> Bool {
+  @scopes.size + @resources.size <= now
+    and (every scope in @scopes {
+      if scope.closed is some(end) { end < now }
+    })
+    and every resource in @resources {
+      resource.acquired < now
+        and resource.owned_since < now
+        and if resource.released is some(end) { end < now }
+    }
+}
 
 pub fn Ledger.new() -> Ledger { Ledger {} }
 
 pub fn Ledger.find_owner(self, name: Str) -> Owner {
+  claim if succeeds { @has(result) }
+
   @latest_by_name.get(name) else fail NameProblem.unknown(name)
 }
 
@@ -54,6 +96,8 @@ pub fn Ledger.find_resource(self, name: Str) -> ResourceId {
 }
 
 pub fn Ledger.name_of(self, owner: Owner) -> Str {
+  proved require @has(owner)
+
   match owner {
     :scope(scope) => scope.name
     :resource(resource) => resource.name
@@ -62,6 +106,8 @@ pub fn Ledger.name_of(self, owner: Owner) -> Str {
 
 // Returns when a scope was closed or a resource was released.
 pub fn Ledger.end_of(self, owner: Owner) -> Size? {
+  proved require @has(owner)
+
   match owner {
     :scope(scope) => scope.closed
     :resource(resource) => resource.released
@@ -70,15 +116,20 @@ pub fn Ledger.end_of(self, owner: Owner) -> Size? {
 
 // Returns the resources whose last owner this is. One that it received twice is there twice.
 pub fn Ledger.owned_by(self, owner: Owner) -> List<ResourceId> {
+  claim every resource in result { @has(:resource(resource)) }
+
   received = @received.get(owner) else return []
   received.filter(resource => @resources[resource].owner == owner)
 }
 
 // A scope inside a closed one is closed from the start, so no scope outlives its parent.
 pub fn Ledger.open(edit self, name: Str, parent: ScopeId?) {
+  proved require @scopes.size < max_events and if parent is some(outer) { @has(:scope(outer)) }
+
+  @refuse_if_in_use(name)
   scope = ScopeId(@scopes.size)
-  @give_name(name, :scope(scope))
   @scopes.push(Scope { name })
+  @latest_by_name[name] = :scope(scope)
   if parent is some(outer) {
     outer.children.push(scope)
     scope.closed = outer.closed
@@ -87,8 +138,26 @@ pub fn Ledger.open(edit self, name: Str, parent: ScopeId?) {
 
 // Closes a scope and those inside it, and returns the ones that were open.
 pub fn Ledger.close(edit self, outermost: ScopeId, now: Size) -> List<ScopeId> {
+  proved require @has(:scope(outermost))
+  claim terminates
+  claim identical(self, Ledger { ..old self, scopes: @scopes }) and @scopes.size == old @scopes.size
+  claim if (old self).is_before(now) { @is_before(now + 1) }
+
   var closed = List<ScopeId>(), pending: List<ScopeId> = [outermost]
   while pending.pop() is some(scope) {
+    decreases (@scopes.count(each => each.closed is none), pending.size)
+    invariant @scopes.size == old @scopes.size
+    invariant every id in pending { Int(id) < @scopes.size }
+    invariant every outer in @scopes {
+      every child in outer.children { Int(child) < @scopes.size }
+    }
+
+    invariant if (old self).is_before(now) {
+      every inner in @scopes {
+        if inner.closed is some(end) { end <= now }
+      }
+    }
+
     if scope.closed is not none { continue }
     scope.closed = now
     closed.push(scope)
@@ -99,30 +168,33 @@ pub fn Ledger.close(edit self, outermost: ScopeId, now: Size) -> List<ScopeId> {
 }
 
 pub fn Ledger.acquire(edit self, name: Str, owner: Owner, now: Size) {
+  proved require @resources.size < max_events and @has(owner)
+
+  @refuse_if_in_use(name)
   resource = ResourceId(@resources.size)
-  @give_name(name, :resource(resource))
   @resources.push(Resource { name, acquired: now, owner, owned_since: now })
+  @latest_by_name[name] = :resource(resource)
   @received.get_or_insert(owner, []).push(resource)
 }
 
 pub fn Ledger.transfer(edit self, resource: ResourceId, heir: Owner, now: Size) {
+  proved require @has(:resource(resource)) and @has(heir)
+
   resource.owner = heir
   resource.owned_since = now
   @received.get_or_insert(heir, []).push(resource)
 }
 
 pub fn Ledger.release(edit self, resource: ResourceId, now: Size) {
-  require @resources[resource].released is none
+  proved require @has(:resource(resource)) and @resources[resource].released is none
 
   resource.released = now
 }
 
 // A name can be used again once its bearer has ended, as a file descriptor's is. If two living
 // things shared one, the audit would have to guess which of them each later event is about.
-fn Ledger.give_name(edit self, name: Str, bearer: Owner) {
+fn Ledger.refuse_if_in_use(self, name: Str) {
   if @latest_by_name.get(name) is some(earlier) and @end_of(earlier) is none {
     fail NameProblem.in_use(name)
   }
-
-  @latest_by_name[name] = bearer
 }

@@ -3,7 +3,7 @@
 
 import ./borrows { Borrow, Borrows }
 import ./events { Event, Step }
-import ./ledger { Ledger, NameProblem, Owner, ResourceId, ScopeId }
+import ./ledger { Ledger, NameProblem, Owner, ResourceId, ScopeId, max_events }
 
 // README.md says when each is reported, and what its cause is.
 pub table FaultKind     | title: Str {
@@ -37,9 +37,38 @@ type Replay {
   parted: Map<(ResourceId, Owner), Size> = Map(),
 }
 
+// Whether all that the replay has noted happened before this time.
+spec fn Replay.is_before(self, time: Int) -> Bool {
+  @ledger.is_before(time)
+    and @borrows.fit(@ledger, time)
+    and every _, when in @parted { when < time }
+}
+
+// Whether the event at `now` is the next to be replayed.
+spec fn Replay.is_ready(self) -> Bool {
+  @now < @events.size and @now < max_events and @is_before(@now)
+}
+
+spec fn Replay.is_ready_for(self, resource: ResourceId, actor: Owner) -> Bool {
+  @is_ready() and @ledger.has(:resource(resource)) and @ledger.has(actor)
+}
+
+// Whether an event has been replayed since that state.
+spec fn Replay.follows(self, earlier: Replay) -> Bool {
+  identical(@events, earlier.events) and @now == earlier.now and @is_before(@now + 1)
+}
+
 pub fn replay(events: [Event]) -> Outcome fails BadTrace {
+  claim if succeeds { result.ledger.is_before(events.size) }
+
   var state = Replay { events }
   for index, event in events {
+    invariant identical(state.events, events) and index <= max_events and state.is_before(index)
+
+    if index == max_events {
+      fail BadTrace { step: Step { index, event }, problem: :too_many_events }
+    }
+
     state.now = index
     state.apply(event) catch problem { fail BadTrace { step: Step { index, event }, problem } }
   }
@@ -48,6 +77,9 @@ pub fn replay(events: [Event]) -> Outcome fails BadTrace {
 }
 
 fn Replay.apply(edit self, event: Event) {
+  proved require @is_ready()
+  claim if succeeds { @follows(old self) }
+
   name = event.subject
   match event.action {
     :open(none) => @ledger.open(name, none)
@@ -65,22 +97,34 @@ fn Replay.apply(edit self, event: Event) {
 }
 
 fn Replay.open_inside(edit self, name: Str, parent: ScopeId) {
+  proved require @is_ready() and @ledger.has(:scope(parent))
+  claim if succeeds { @follows(old self) }
+
   if @ledger.end_of(:scope(parent)) is some(end) { @blame(:owner_ended, end) }
   @ledger.open(name, parent)
 }
 
 fn Replay.close(edit self, scope: ScopeId) {
+  proved require @is_ready() and @ledger.has(:scope(scope))
+  claim @follows(old self)
+
   if @ledger.end_of(:scope(scope)) is some(end) { @blame(:owner_ended, end) }
   closed = @ledger.close(scope, @now)
   @judge_borrows(closed.flat_map(inner => @ledger.owned_by(:scope(inner))))
 }
 
 fn Replay.acquire(edit self, name: Str, owner: Owner) {
+  proved require @is_ready() and @ledger.has(owner)
+  claim if succeeds { @follows(old self) }
+
   if @ledger.end_of(owner) is some(end) { @blame(:owner_ended, end) }
   @ledger.acquire(name, owner, @now)
 }
 
 fn Replay.transfer(edit self, resource: ResourceId, giver: Owner, heir: Owner) {
+  proved require @is_ready_for(resource, giver) and @ledger.has(heir)
+  claim @follows(old self)
+
   if resource.released is some(release) { return @blame(:late_use, release) }
 
   if giver != resource.owner {
@@ -95,6 +139,9 @@ fn Replay.transfer(edit self, resource: ResourceId, giver: Owner, heir: Owner) {
 }
 
 fn Replay.borrow(edit self, resource: ResourceId, borrower: Owner) {
+  proved require @is_ready_for(resource, borrower)
+  claim @follows(old self)
+
   expiry = @expiry(resource, borrower)
   if expiry is some(cause) { @blame(:late_use, cause) }
 
@@ -103,6 +150,9 @@ fn Replay.borrow(edit self, resource: ResourceId, borrower: Owner) {
 }
 
 fn Replay.give_back(edit self, resource: ResourceId, borrower: Owner) {
+  proved require @is_ready_for(resource, borrower)
+  claim @follows(old self)
+
   if @borrows.give_back(resource, borrower) {
     @parted[(resource, borrower)] = @now
   } else {
@@ -111,12 +161,18 @@ fn Replay.give_back(edit self, resource: ResourceId, borrower: Owner) {
 }
 
 fn Replay.use(edit self, resource: ResourceId, user: Owner) {
+  proved require @is_ready_for(resource, user)
+  claim @follows(old self)
+
   if (@expiry(resource, user) else @parting(resource, user)) is some(cause) {
     @blame(:late_use, cause)
   }
 }
 
 fn Replay.release(edit self, resource: ResourceId, releaser: Owner) {
+  proved require @is_ready_for(resource, releaser)
+  claim @follows(old self)
+
   if resource.released is some(release) { return @blame(:double_release, release) }
 
   if releaser != resource.owner {
@@ -134,9 +190,17 @@ fn Replay.release(edit self, resource: ResourceId, releaser: Owner) {
 // Reports the borrows that go on although these resources, or their owners, have just ended. A
 // borrow ends with its borrower, so one whose borrower ends in this same event is in time.
 fn Replay.judge_borrows(edit self, resources: [ResourceId]) {
+  proved require @now < @events.size and @borrows.fit(@ledger, @now)
+  claim identical(self, Replay { ..old self, borrows: @borrows, faults: @faults })
+  claim @borrows.fit(@ledger, @now)
+
   var outliving = List<Size>()
   for resource in resources {
+    invariant @borrows.fit(@ledger, @now) and every began in outliving { began < @now }
+
     for borrow in @borrows.stop_watching(resource) {
+      invariant every began in outliving { began < @now }
+
       if @ledger.end_of(borrow.borrower) is none { outliving.push(borrow.began) }
     }
   }
@@ -147,17 +211,27 @@ fn Replay.judge_borrows(edit self, resources: [ResourceId]) {
 
 // Returns when it became too late to touch a resource, because it, its user or its owner ended.
 fn Replay.expiry(self, resource: ResourceId, user: Owner) -> Size? {
+  proved require @ledger.has(:resource(resource)) and @ledger.has(user)
+
   resource.released else @ledger.end_of(user) else @ledger.end_of(resource.owner)
 }
 
 // Returns when a user parted with a resource, unless the user has it again.
 fn Replay.parting(self, resource: ResourceId, user: Owner) -> Size? {
+  proved require @ledger.has(:resource(resource))
+
   if user == resource.owner or @borrows.has(resource, user) { return none }
   @parted.get((resource, user))
 }
 
 fn Replay.blame(edit self, kind: FaultKind, cause: Size) {
+  proved require cause < @now < @events.size
+
   @faults.push(Fault { kind, step: @step(@now), cause: @step(cause) })
 }
 
-fn Replay.step(self, index: Size) -> Step { Step { index, event: @events[index] } }
+fn Replay.step(self, index: Size) -> Step {
+  proved require index < @events.size
+
+  Step { index, event: @events[index] }
+}

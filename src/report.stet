@@ -38,9 +38,22 @@ pub fn Report.count(self, class: Class) -> Int {
   @resources.count(resource => resource.class == class)
 }
 
+fn Leak.size(self) -> Size { @roots.size + @keeps_alive.size }
+
 // Counts the resources that were lost to this origin: the roots, and all that they keep alive.
 pub fn Origin.lost_count(self) -> Int {
-  @leaks.sum(leak => leak.roots.size + leak.keeps_alive.size)
+  // No memory could hold enough to reach the limit, but a proof can't know that of an Origin that a
+  // caller has built.
+  claim result == min(@leaks.sum(leak => leak.size()), Int.max_value())
+
+  var count = 0
+  for done, leak in @leaks {
+    invariant count == min(@leaks[..done].sum(each => each.size()), Int.max_value())
+
+    count = count.saturating_add(leak.size())
+  }
+
+  count
 }
 
 pub fn report_on(events: [Event]) -> Report fails BadTrace {
@@ -74,6 +87,8 @@ pub fn report_on(events: [Event]) -> Report fails BadTrace {
 }
 
 fn holder_of(books: Ledger, entry: ledger.Resource) -> Holder {
+  proved require books.has(entry.owner)
+
   if entry.released is not none { return :released }
   if books.end_of(entry.owner) is not none { return :ended_owner }
   match entry.owner {
@@ -84,13 +99,16 @@ fn holder_of(books: Ledger, entry: ledger.Resource) -> Holder {
 
 // Returns a leak's kind, and the index of its cause.
 fn diagnose(books: Ledger, group: Group) -> (LeakKind, Size) {
-  newest =
-    group.roots.max_by(at => books.resources[at].owned_since) else panic("every group has a root")
+  proved require group.roots.size > 0 and every at in group.roots { at < books.resources.size }
+
+  newest = group.roots.max_by(at => books.resources[at].owned_since) else never
   root = books.resources[newest]
   if books.end_of(root.owner) is some(end) { (:forgotten, end) } else { (:ring, root.owned_since) }
 }
 
 fn group_by_origin(take found: List<Leak>) -> List<Origin> {
+  proved require every leak in found { leak.roots.size > 0 }
+
   found.sort_by_int(leak => leak.roots[0].acquired)
   var by_place = Map<Text, List<Leak>>()
   for leak in take found {
@@ -127,8 +145,7 @@ pub Report is Shown {
 // text of a long chain grow with the square of its length.
 fn write_leak(edit out: Text, leak: Leak) {
   match leak.kind {
-    :forgotten => {
-      root = leak.roots[0]
+    :forgotten => for root in leak.roots {
       out.add("\n  {root.owner} forgot {root.name}, which it got at {root.received_at}")
       out.add("\n    left behind when {leak.cause}")
     }
