@@ -47,8 +47,9 @@ pub fn find_ends(next: [Size]) -> List<Size> {
     spec was_seen = is_seen
     var at: Size = start
     path.clear()
-    while not is_seen[at] {
-      decreases is_seen.count(seen => not seen)
+    for hops in 0..next.size {
+      // Each hop sees a new node, so the path meets a seen one before the hops run out.
+      invariant is_seen.count(seen => not seen) <= next.size - hops
       invariant at < next.size and is_seen.size == next.size and (at == start or is_seen[start])
       invariant every node in 0..next.size { is_seen[node] == (was_seen[node] or path.has(node)) }
       invariant every node in path { node < next.size and not was_seen[node] }
@@ -57,6 +58,7 @@ pub fn find_ends(next: [Size]) -> List<Size> {
       // This is why the whole path can share the end of the node where it stops.
       invariant every node in path { leads_to(next, node, at) }
 
+      if is_seen[at] { break }
       is_seen[at] = true
       path.push(at)
       prove every node in path { leads_to(next, node, next[at]) } by { leads_on(next, node, at) }
@@ -90,8 +92,8 @@ pub fn find_cycles(next: [Size], ends: [Size]) -> List<Bool> {
 
     proof share_an_end(next, ends, done, end)
     var at = end
-    while not is_on_cycle[at] {
-      decreases is_on_cycle.count(is_on => not is_on)
+    for hops in 0..next.size {
+      invariant is_on_cycle.count(is_on => not is_on) <= next.size - hops
       invariant ends[at] == end and leads_to(next, end, at) and (at == end or is_on_cycle[end])
       invariant every node in 0..done { is_on_cycle[ends[node]] }
       invariant every node in 0..next.size {
@@ -100,6 +102,7 @@ pub fn find_cycles(next: [Size], ends: [Size]) -> List<Bool> {
         }
       }
 
+      if is_on_cycle[at] { break }
       proof leads_on(next, end, at)
       is_on_cycle[at] = true
       at = next[at]

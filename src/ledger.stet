@@ -1,6 +1,8 @@
 // The scopes and resources that a trace has named so far, and who owns what. The ledger only keeps
 // the books, and it's the replay that decides what's a fault. A time is the index of an event.
 
+part proofs/ledger
+
 // An id has 32 bits, and each event makes at most one.
 pub const max_events = 0xffff_ffff
 
@@ -8,7 +10,7 @@ pub type ScopeId = index of Ledger.scopes
 pub type ResourceId = index of Ledger.resources
 pub type Owner = scope(ScopeId) | resource(ResourceId)
 
-pub data Scope { name: Text, children: List<ScopeId> = [], closed: Size? = none }
+pub data Scope { name: Text, parent: ScopeId?, children: List<ScopeId> = [], closed: Size? = none }
 
 // A released resource keeps its last owner.
 pub data Resource {
@@ -46,14 +48,28 @@ pub type Ledger {
   received: Map<Owner, List<ResourceId>> = Map(),
 }
   // No id dangles.
-  claim every scope in @scopes {
-    every child in scope.children { Int(child) < @scopes.size }
-  }
+  claim are_nested(@scopes)
   claim every resource in @resources { is_among(resource.owner, @scopes, @resources) }
   claim every _, bearer in @latest_by_name { is_among(bearer, @scopes, @resources) }
   claim every _, resources in @received {
     every id in resources { Int(id) < @resources.size }
   }
+
+// Whether each scope comes after its parent, is one of its children, and doesn't outlive it.
+spec fn are_nested(scopes: [Scope]) -> Bool {
+  (every at, scope in scopes {
+    if scope.parent is some(outer) {
+      Int(outer) < at
+        and (any child in scopes[Int(outer)].children { Int(child) == at })
+        and (scopes[Int(outer)].closed is none or scope.closed is not none)
+    }
+  })
+    and every at, scope in scopes {
+      every child in scope.children {
+        Int(child) < scopes.size and scopes[Int(child)].parent is some(outer) and Int(outer) == at
+      }
+    }
+}
 
 spec fn is_among(owner: Owner, scopes: [Scope], resources: [Resource]) -> Bool {
   match owner {
@@ -128,7 +144,7 @@ pub fn Ledger.open(edit self, name: Str, parent: ScopeId?) {
 
   @refuse_if_in_use(name)
   scope = ScopeId(@scopes.size)
-  @scopes.push(Scope { name })
+  @scopes.push(Scope { name, parent })
   @latest_by_name[name] = :scope(scope)
   if parent is some(outer) {
     outer.children.push(scope)
@@ -139,32 +155,55 @@ pub fn Ledger.open(edit self, name: Str, parent: ScopeId?) {
 // Closes a scope and those inside it, and returns the ones that were open.
 pub fn Ledger.close(edit self, outermost: ScopeId, now: Size) -> List<ScopeId> {
   proved require @has(:scope(outermost))
-  claim terminates
-  claim identical(self, Ledger { ..old self, scopes: @scopes }) and @scopes.size == old @scopes.size
-  claim if (old self).is_before(now) { @is_before(now + 1) }
+  spec was = old @scopes
+  claim identical(self, Ledger { ..old self, scopes: @scopes })
+    and differ_by_closing(@scopes, was, now)
+  claim every at, scope in @scopes {
+    (scope.closed is not none)
+      == (was[at].closed is not none
+        or at == Int(outermost)
+        or scope.parent is some(outer) and @scopes[Int(outer)].closed is not none)
+  }
 
-  var closed = List<ScopeId>(), pending: List<ScopeId> = [outermost]
-  while pending.pop() is some(scope) {
-    decreases (@scopes.count(each => each.closed is none), pending.size)
-    invariant @scopes.size == old @scopes.size
-    invariant every id in pending { Int(id) < @scopes.size }
-    invariant every outer in @scopes {
-      every child in outer.children { Int(child) < @scopes.size }
+  claim every id in result {
+    @has(:scope(id)) and was[Int(id)].closed is none and @scopes[Int(id)].closed == now
+  }
+
+  claim every at, scope in @scopes {
+    scope.closed == was[at].closed or any id in result { Int(id) == at }
+  }
+
+  if outermost.closed is not none { return [] }
+  outermost.closed = now
+
+  // The list is also the queue of scopes whose children are yet to be closed.
+  var closed: List<ScopeId> = [outermost]
+  for done in 0..@scopes.size {
+    invariant is_closing(@scopes, was, closed, outermost, now) and done <= closed.size
+    invariant every i in 0..done { are_closed(@scopes, was[Int(closed[i])].children) }
+
+    scope = closed.get(done) else break
+    for nth in 0..scope.children.size {
+      invariant is_closing(@scopes, was, closed, outermost, now)
+      invariant done < closed.size and closed[done] == scope
+      invariant every i in 0..done { are_closed(@scopes, was[Int(closed[i])].children) }
+      invariant are_closed(@scopes, was[Int(scope)].children[..nth])
+
+      child = scope.children[nth]
+      if child.closed is not none { continue }
+      child.closed = now
+      closed.push(child)
     }
-
-    invariant if (old self).is_before(now) {
-      every inner in @scopes {
-        if inner.closed is some(end) { end <= now }
-      }
-    }
-
-    if scope.closed is not none { continue }
-    scope.closed = now
-    closed.push(scope)
-    pending.extend(scope.children)
   }
 
   closed
+}
+
+// Whether the scopes are as they were, except that some which were open have been closed now.
+spec fn differ_by_closing(scopes: [Scope], was: [Scope], now: Size) -> Bool {
+  scopes.size == was.size and every at, scope in scopes {
+    scope == was[at] or was[at].closed is none and scope == Scope { ..was[at], closed: now }
+  }
 }
 
 pub fn Ledger.acquire(edit self, name: Str, owner: Owner, now: Size) {
