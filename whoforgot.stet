@@ -35,4 +35,10 @@ pub type NameProblem = ledger.NameProblem
 
 // Replays the events, and reports every fault and leak. It only fails if an event has a name that's
 // unknown, of the wrong kind or still in use, or if there are 2^32 events or more.
-pub fn audit(trace: [Event]) -> Report fails BadTrace { report.report_on(trace) }
+pub fn audit(trace: [Event]) -> Report fails BadTrace {
+  // A trace is refused just if it can't be understood, and at the first event that can't.
+  claim fails == any at in 0..trace.size { replay.is_refused(trace, at) }
+  claim if fails BadTrace(bad) { replay.is_first_refused(trace, bad.step) }
+
+  report.report_on(trace)
+}

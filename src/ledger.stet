@@ -10,7 +10,13 @@ pub type ScopeId = index of Ledger.scopes
 pub type ResourceId = index of Ledger.resources
 pub type Owner = scope(ScopeId) | resource(ResourceId)
 
-pub data Scope { name: Text, parent: ScopeId?, children: List<ScopeId> = [], closed: Size? = none }
+pub data Scope {
+  name: Text,
+  opened: Size,
+  parent: ScopeId?,
+  children: List<ScopeId> = [],
+  closed: Size? = none,
+}
 
 // A released resource keeps its last owner.
 pub data Resource {
@@ -47,8 +53,8 @@ pub type Ledger {
   // All that each owner has acquired or been handed, even if it has since parted with it.
   received: Map<Owner, List<ResourceId>> = Map(),
 }
-  // No id dangles.
   claim are_nested(@scopes)
+  // No id dangles.
   claim every resource in @resources { is_among(resource.owner, @scopes, @resources) }
   claim every _, bearer in @latest_by_name { is_among(bearer, @scopes, @resources) }
   claim every _, resources in @received {
@@ -79,6 +85,8 @@ spec fn is_among(owner: Owner, scopes: [Scope], resources: [Resource]) -> Bool {
 }
 
 pub spec fn Ledger.has(self, owner: Owner) -> Bool { is_among(owner, @scopes, @resources) }
+
+pub spec fn Ledger.bearer_of(self, name: Str) -> Owner? { @latest_by_name.get(name) }
 
 // Whether all that the ledger records happened before this time.
 pub spec fn Ledger.is_before(self, now: Int) -> Bool {
@@ -139,12 +147,12 @@ pub fn Ledger.owned_by(self, owner: Owner) -> List<ResourceId> {
 }
 
 // A scope inside a closed one is closed from the start, so no scope outlives its parent.
-pub fn Ledger.open(edit self, name: Str, parent: ScopeId?) {
+pub fn Ledger.open(edit self, name: Str, parent: ScopeId?, now: Size) {
   proved require @scopes.size < max_events and if parent is some(outer) { @has(:scope(outer)) }
 
   @refuse_if_in_use(name)
   scope = ScopeId(@scopes.size)
-  @scopes.push(Scope { name, parent })
+  @scopes.push(Scope { name, opened: now, parent })
   @latest_by_name[name] = :scope(scope)
   if parent is some(outer) {
     outer.children.push(scope)
@@ -156,15 +164,7 @@ pub fn Ledger.open(edit self, name: Str, parent: ScopeId?) {
 pub fn Ledger.close(edit self, outermost: ScopeId, now: Size) -> List<ScopeId> {
   proved require @has(:scope(outermost))
   spec was = old @scopes
-  claim identical(self, Ledger { ..old self, scopes: @scopes })
-    and differ_by_closing(@scopes, was, now)
-  claim every at, scope in @scopes {
-    (scope.closed is not none)
-      == (was[at].closed is not none
-        or at == Int(outermost)
-        or scope.parent is some(outer) and @scopes[Int(outer)].closed is not none)
-  }
-
+  claim @is_after_closing(old self, outermost, now)
   claim every id in result {
     @has(:scope(id)) and was[Int(id)].closed is none and @scopes[Int(id)].closed == now
   }
@@ -197,6 +197,20 @@ pub fn Ledger.close(edit self, outermost: ScopeId, now: Size) -> List<ScopeId> {
   }
 
   closed
+}
+
+// Whether all that has changed is that one scope is closed, and so is each whose parent is.
+pub spec fn Ledger.is_after_closing(self, was: Ledger, outermost: ScopeId, now: Size) -> Bool {
+  identical(@resources, was.resources)
+    and identical(@latest_by_name, was.latest_by_name)
+    and identical(@received, was.received)
+    and differ_by_closing(@scopes, was.scopes, now)
+    and every at, scope in @scopes {
+      (scope.closed is not none)
+        == (was.scopes[at].closed is not none
+          or at == Int(outermost)
+          or scope.parent is some(outer) and @scopes.get(Int(outer))?.closed is not none)
+    }
 }
 
 // Whether the scopes are as they were, except that some which were open have been closed now.

@@ -1,7 +1,7 @@
 // The scope "test" owns the resource "file".
 fn with_a_file() -> Ledger {
   var ledger = Ledger.new()
-  ledger.open("test", none)
+  ledger.open("test", none, 0)
   ledger.acquire("file", ledger.find_owner("test"), 1)
   ledger
 }
@@ -19,7 +19,7 @@ test "a name is only free again once its bearer has ended" {
   first = ledger.find_resource("file")
   expect ledger.acquire("file", owner, 2) fails :in_use("file")
   expect ledger.acquire("test", owner, 2) fails :in_use("test")
-  expect ledger.open("file", none) fails :in_use("file")
+  expect ledger.open("file", none, 2) fails :in_use("file")
 
   ledger.release(first, 2)
   expect ledger.find_resource("file") == first
@@ -29,13 +29,13 @@ test "a name is only free again once its bearer has ended" {
 
 test "closing a scope closes the open ones inside it, and no others" {
   var ledger = Ledger.new()
-  ledger.open("outer", none)
-  ledger.open("other", none)
-  ledger.open("early", ledger.find_scope("outer"))
-  ledger.open("middle", ledger.find_scope("outer"))
-  ledger.open("inner", ledger.find_scope("middle"))
+  ledger.open("outer", none, 0)
+  ledger.open("other", none, 1)
+  ledger.open("early", ledger.find_scope("outer"), 2)
+  ledger.open("middle", ledger.find_scope("outer"), 3)
+  ledger.open("inner", ledger.find_scope("middle"), 4)
   expect ledger.close(ledger.find_scope("early"), 5).size == 1
   expect ledger.close(ledger.find_scope("outer"), 6).size == 3
-  ledger.open("too late", ledger.find_scope("inner"))
+  ledger.open("too late", ledger.find_scope("inner"), 7)
   expect ledger.scopes.map(scope => scope.closed) == [6, none, 5, 6, 6, 6]
 }

@@ -3,6 +3,8 @@
 
 import ./borrows { Borrow, Borrows }
 import ./events { Event, Step }
+import ./history
+import ./mirror { mirrors, thing_of }
 import ./ledger { Ledger, NameProblem, Owner, ResourceId, ScopeId, max_events }
 
 // README.md says when each is reported, and what its cause is.
@@ -37,9 +39,20 @@ type Replay {
   parted: Map<(ResourceId, Owner), Size> = Map(),
 }
 
-// Whether all that the replay has noted happened before this time.
+pub spec fn is_refused(events: [Event], at: Int) -> Bool {
+  at >= max_events or not history.is_understood(events, at)
+}
+
+pub spec fn is_first_refused(events: [Event], step: Step) -> Bool {
+  events.get(step.index) == step.event
+    and is_refused(events, step.index)
+    and every at in 0..step.index { not is_refused(events, at) }
+}
+
+// Whether the replay has noted what happened before this time, and nothing else.
 spec fn Replay.is_before(self, time: Int) -> Bool {
   @ledger.is_before(time)
+    and mirrors(@ledger, @events, time)
     and @borrows.fit(@ledger, time)
     and every _, when in @parted { when < time }
 }
@@ -50,7 +63,11 @@ spec fn Replay.is_ready(self) -> Bool {
 }
 
 spec fn Replay.is_ready_for(self, resource: ResourceId, actor: Owner) -> Bool {
-  @is_ready() and @ledger.has(:resource(resource)) and @ledger.has(actor)
+  @is_ready() and @is_named(:resource(resource), @events[@now].subject) and @ledger.has(actor)
+}
+
+spec fn Replay.is_named(self, id: Owner, name: Str) -> Bool {
+  @ledger.has(id) and thing_of(@ledger, id) == history.named(@events, @now, name)
 }
 
 // Whether an event has been replayed since that state.
@@ -59,11 +76,16 @@ spec fn Replay.follows(self, earlier: Replay) -> Bool {
 }
 
 pub fn replay(events: [Event]) -> Outcome fails BadTrace {
-  claim if succeeds { result.ledger.is_before(events.size) }
+  claim fails == any at in 0..events.size { is_refused(events, at) }
+  claim if fails BadTrace(bad) { is_first_refused(events, bad.step) }
+  claim if succeeds {
+    result.ledger.is_before(events.size) and mirrors(result.ledger, events, events.size)
+  }
 
   var state = Replay { events }
   for index, event in events {
     invariant identical(state.events, events) and index <= max_events and state.is_before(index)
+    invariant every at in 0..index { not is_refused(events, at) }
 
     if index == max_events {
       fail BadTrace { step: Step { index, event }, problem: :too_many_events }
@@ -77,12 +99,13 @@ pub fn replay(events: [Event]) -> Outcome fails BadTrace {
 }
 
 fn Replay.apply(edit self, event: Event) {
-  proved require @is_ready()
+  proved require @is_ready() and event == @events[@now]
+  claim succeeds == history.is_understood(old @events, old @now)
   claim if succeeds { @follows(old self) }
 
   name = event.subject
   match event.action {
-    :open(none) => @ledger.open(name, none)
+    :open(none) => @ledger.open(name, none, @now)
     :open(some(parent)) => @open_inside(name, @ledger.find_scope(parent))
     :close => @close(@ledger.find_scope(name))
     :acquire(owner) => @acquire(name, @ledger.find_owner(owner))
@@ -97,24 +120,37 @@ fn Replay.apply(edit self, event: Event) {
 }
 
 fn Replay.open_inside(edit self, name: Str, parent: ScopeId) {
-  proved require @is_ready() and @ledger.has(:scope(parent))
+  proved require @is_ready() and name == @events[@now].subject
+  proved require @events[@now].action is :open(some(outer)) and @is_named(:scope(parent), outer)
+  claim succeeds == history.is_understood(old @events, old @now)
   claim if succeeds { @follows(old self) }
 
   if @ledger.end_of(:scope(parent)) is some(end) { @blame(:owner_ended, end) }
-  @ledger.open(name, parent)
+  @ledger.open(name, parent, @now)
 }
 
 fn Replay.close(edit self, scope: ScopeId) {
-  proved require @is_ready() and @ledger.has(:scope(scope))
+  proved require @is_ready() and @events[@now].action is :close
+  proved require @is_named(:scope(scope), @events[@now].subject)
   claim @follows(old self)
 
   if @ledger.end_of(:scope(scope)) is some(end) { @blame(:owner_ended, end) }
+  spec was = @ledger
   closed = @ledger.close(scope, @now)
+  prove every at, inner in @ledger.scopes {
+    (inner.closed is not none)
+      == (was.scopes[at].closed is not none or history.closes(@events, @now, inner.opened))
+  } by {
+    mirror.closes_within(was, @ledger, @events, @now, scope, at)
+  }
+
   @judge_borrows(closed.flat_map(inner => @ledger.owned_by(:scope(inner))))
 }
 
 fn Replay.acquire(edit self, name: Str, owner: Owner) {
-  proved require @is_ready() and @ledger.has(owner)
+  proved require @is_ready() and name == @events[@now].subject
+  proved require @events[@now].action is :acquire(actor) and @is_named(owner, actor)
+  claim succeeds == history.is_understood(old @events, old @now)
   claim if succeeds { @follows(old self) }
 
   if @ledger.end_of(owner) is some(end) { @blame(:owner_ended, end) }
@@ -122,7 +158,8 @@ fn Replay.acquire(edit self, name: Str, owner: Owner) {
 }
 
 fn Replay.transfer(edit self, resource: ResourceId, giver: Owner, heir: Owner) {
-  proved require @is_ready_for(resource, giver) and @ledger.has(heir)
+  proved require @is_ready_for(resource, giver)
+  proved require @events[@now].action is :transfer(_, to) and @is_named(heir, to)
   claim @follows(old self)
 
   if resource.released is some(release) { return @blame(:late_use, release) }
@@ -139,7 +176,7 @@ fn Replay.transfer(edit self, resource: ResourceId, giver: Owner, heir: Owner) {
 }
 
 fn Replay.borrow(edit self, resource: ResourceId, borrower: Owner) {
-  proved require @is_ready_for(resource, borrower)
+  proved require @is_ready_for(resource, borrower) and @events[@now].action is :borrow(_)
   claim @follows(old self)
 
   expiry = @expiry(resource, borrower)
@@ -150,7 +187,7 @@ fn Replay.borrow(edit self, resource: ResourceId, borrower: Owner) {
 }
 
 fn Replay.give_back(edit self, resource: ResourceId, borrower: Owner) {
-  proved require @is_ready_for(resource, borrower)
+  proved require @is_ready_for(resource, borrower) and @events[@now].action is :give_back(_)
   claim @follows(old self)
 
   if @borrows.give_back(resource, borrower) {
@@ -161,7 +198,7 @@ fn Replay.give_back(edit self, resource: ResourceId, borrower: Owner) {
 }
 
 fn Replay.use(edit self, resource: ResourceId, user: Owner) {
-  proved require @is_ready_for(resource, user)
+  proved require @is_ready_for(resource, user) and @events[@now].action is :use(_)
   claim @follows(old self)
 
   if (@expiry(resource, user) else @parting(resource, user)) is some(cause) {
@@ -170,7 +207,7 @@ fn Replay.use(edit self, resource: ResourceId, user: Owner) {
 }
 
 fn Replay.release(edit self, resource: ResourceId, releaser: Owner) {
-  proved require @is_ready_for(resource, releaser)
+  proved require @is_ready_for(resource, releaser) and @events[@now].action is :release(_)
   claim @follows(old self)
 
   if resource.released is some(release) { return @blame(:double_release, release) }

@@ -1,0 +1,131 @@
+// What a trace means, said from its events alone, for the claims to judge the code by. None of this
+// is built, and it shares nothing with the replay.
+//
+// A scope or a resource is a "thing", known by the index of the event that began it. A function
+// that takes `now` answers for the moment before that event, so `events.size` is the trace's end.
+
+import ./events { Event }
+
+pub spec fn is_scope(events: [Event], thing: Int) -> Bool {
+  0 <= thing < events.size and events[thing].action is :open(_)
+}
+
+pub spec fn is_resource(events: [Event], thing: Int) -> Bool {
+  0 <= thing < events.size and events[thing].action is :acquire(_)
+}
+
+// The latest thing to be given this name.
+pub spec fn named(events: [Event], now: Int, name: Str) -> Int? {
+  claim if result is some(thing) { 0 <= thing < now and thing < events.size }
+
+  last = now - 1
+  if last < 0 { return none }
+  if (is_scope(events, last) or is_resource(events, last)) and events[last].subject == name {
+    return last
+  }
+
+  named(events, last, name)
+}
+
+// The scope that this one was opened inside.
+pub spec fn parent_of(events: [Event], scope: Int) -> Int? {
+  if is_scope(events, scope) and events[scope].action is :open(some(parent)) {
+    named(events, scope, parent)
+  } else {
+    none
+  }
+}
+
+// Whether a scope is the outer one, or is inside it at any depth.
+pub spec fn is_within(events: [Event], scope: Int, outer: Int) -> Bool {
+  decreases max(scope, 0)
+
+  scope == outer or parent_of(events, scope) is some(parent) and is_within(events, parent, outer)
+}
+
+pub spec fn closes(events: [Event], at: Int, scope: Int) -> Bool {
+  0 <= at < events.size
+    and events[at].action is :close
+    and named(events, at, events[at].subject) is some(outer)
+    and is_within(events, scope, outer)
+}
+
+// When a scope was closed. One that's opened inside a closed one counts as closed along with it.
+pub spec fn closed_at(events: [Event], now: Int, scope: Int) -> Int? {
+  last = now - 1
+  if not 0 <= scope <= last { return none }
+  if scope == last { return closed_at(events, last, try parent_of(events, scope)) }
+  closed_at(events, last, scope) else if closes(events, last, scope) { last } else { none }
+}
+
+pub spec fn releases(events: [Event], at: Int, resource: Int) -> Bool {
+  0 <= at < events.size
+    and events[at].action is :release(_)
+    and named(events, at, events[at].subject) == resource
+}
+
+// When a resource was first released.
+pub spec fn released_at(events: [Event], now: Int, resource: Int) -> Int? {
+  claim (result is none) == every at in 0..now { not releases(events, at, resource) }
+  claim if result is some(first) {
+    first < now
+      and releases(events, first, resource)
+      and every at in 0..first { not releases(events, at, resource) }
+  }
+
+  last = now - 1
+  if last < 0 { return none }
+  released_at(events, last, resource)
+    else if releases(events, last, resource) { last } else { none }
+}
+
+pub spec fn ended_at(events: [Event], now: Int, thing: Int) -> Int? {
+  if is_scope(events, thing) {
+    closed_at(events, now, thing)
+  } else {
+    released_at(events, now, thing)
+  }
+}
+
+// The event that gave a resource to its owner: its last transfer while unreleased, or else its
+// acquisition.
+pub spec fn received_at(events: [Event], now: Int, resource: Int) -> Int {
+  last = now - 1
+  if not 0 <= resource < last { return resource }
+  is_handed_over = last < events.size
+    and events[last].action is :transfer(_, _)
+    and named(events, last, events[last].subject) == resource
+    and released_at(events, last, resource) is none
+  if is_handed_over { last } else { received_at(events, last, resource) }
+}
+
+// Whoever an acquisition or a transfer gives its resource to.
+pub spec fn receiver(events: [Event], at: Int) -> Int? {
+  match (try events.get(at)).action {
+    :acquire(owner) | :transfer(_, owner) => named(events, at, owner)
+    else => none
+  }
+}
+
+pub spec fn owner_of(events: [Event], now: Int, resource: Int) -> Int? {
+  receiver(events, received_at(events, now, resource))
+}
+
+// Whether each name in an event is known, or else free, and of the kind that the event needs.
+pub spec fn is_understood(events: [Event], at: Int) -> Bool {
+  event = events.get(at) else return false
+  subject = named(events, at, event.subject)
+  is_free = subject is none or subject is some(bearer) and ended_at(events, at, bearer) is not none
+  is_a_resource = subject is some(thing) and is_resource(events, thing)
+  match event.action {
+    :open(none) => is_free
+    :open(some(name)) =>
+      is_free and named(events, at, name) is some(parent) and is_scope(events, parent)
+    :close => subject is some(scope) and is_scope(events, scope)
+    :acquire(owner) => is_free and named(events, at, owner) is not none
+    :transfer(giver, heir) =>
+      is_a_resource and named(events, at, giver) is not none and named(events, at, heir) is not none
+    :borrow(actor) | :give_back(actor) | :use(actor) | :release(actor) =>
+      is_a_resource and named(events, at, actor) is not none
+  }
+}
