@@ -12,6 +12,7 @@ import ./src/leaks
 import ./src/ledger
 import ./src/replay
 import ./src/report
+import ./src/rules
 
 // What goes in.
 pub type Trace = events.Trace
@@ -39,6 +40,16 @@ pub fn audit(trace: [Event]) -> Report fails BadTrace {
   // A trace is refused just if it can't be understood, and at the first event that can't.
   claim fails == any at in 0..trace.size { replay.is_refused(trace, at) }
   claim if fails BadTrace(bad) { replay.is_first_refused(trace, bad.step) }
+
+  // Every acquired resource is in the report once, in the one class that the trace leaves it in.
+  claim if succeeds { rules.are_the_acquisitions(result.resources, trace) }
+  claim if succeeds {
+    every resource in result.resources { rules.is_classed(resource, trace) }
+  }
+
+  claim if succeeds {
+    every resource in result.resources { rules.is_described(resource, trace) }
+  }
 
   report.report_on(trace)
 }

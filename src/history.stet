@@ -4,6 +4,7 @@
 // A scope or a resource is a "thing", known by the index of the event that began it. A function
 // that takes `now` answers for the moment before that event, so `events.size` is the trace's end.
 
+import ./chains { Hops }
 import ./events { Event }
 
 pub spec fn is_scope(events: [Event], thing: Int) -> Bool {
@@ -128,4 +129,50 @@ pub spec fn is_understood(events: [Event], at: Int) -> Bool {
     :borrow(actor) | :give_back(actor) | :use(actor) | :release(actor) =>
       is_a_resource and named(events, at, actor) is not none
   }
+}
+
+// The rest is about the end of the trace.
+
+pub spec fn is_unreleased(events: [Event], thing: Int) -> Bool {
+  is_resource(events, thing) and released_at(events, events.size, thing) is none
+}
+
+// The unreleased resource that owns an unreleased one.
+pub spec fn holder_of(events: [Event], resource: Int) -> Int? {
+  owner = try owner_of(events, events.size, resource)
+  if is_unreleased(events, resource) and is_unreleased(events, owner) { owner } else { none }
+}
+
+// Where a chain of holders has got to after some hops, or else where it stopped.
+pub spec fn above(events: [Event], resource: Int, hops: Int) -> Int {
+  if hops <= 0 {
+    resource
+  } else {
+    above(events, holder_of(events, resource) else resource, hops - 1)
+  }
+}
+
+// Whether one resource is the other, or holds it, directly or through others.
+pub spec fn holds(events: [Event], upper: Int, lower: Int) -> Bool {
+  opaque
+  any hops: Hops {
+    hops.count >= 0 and above(events, lower, hops.count) == upper
+  }
+}
+
+pub spec fn is_in_open_scope(events: [Event], resource: Int) -> Bool {
+  is_unreleased(events, resource)
+    and owner_of(events, events.size, resource) is some(owner)
+    and is_scope(events, owner)
+    and closed_at(events, events.size, owner) is none
+}
+
+// When an unreleased resource's owner ended.
+pub spec fn forgotten_at(events: [Event], resource: Int) -> Int? {
+  if not is_unreleased(events, resource) { return none }
+  ended_at(events, events.size, try owner_of(events, events.size, resource))
+}
+
+pub spec fn is_in_ring(events: [Event], resource: Int) -> Bool {
+  holder_of(events, resource) is some(holder) and holds(events, resource, holder)
 }

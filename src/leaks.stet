@@ -22,7 +22,7 @@ pub spec fn are_sound(holders: [Holder]) -> Bool {
 }
 
 // Links each resource to the one that holds it, or else to itself.
-fn links(holders: [Holder]) -> List<Size> {
+pub fn links(holders: [Holder]) -> List<Size> {
   claim result.size == holders.size
   claim every at, holder in holders {
     result[at] == if holder is :resource(other) { other } else { at }
@@ -32,7 +32,7 @@ fn links(holders: [Holder]) -> List<Size> {
 }
 
 // Whether one resource is the other, or holds it, directly or through others.
-spec fn holds(holders: [Holder], upper: Int, lower: Int) -> Bool {
+pub spec fn holds(holders: [Holder], upper: Int, lower: Int) -> Bool {
   leads_to(links(holders), lower, upper)
 }
 

@@ -1,9 +1,15 @@
 // What an audit finds, in the trace's own names and places.
 
+part proofs/report
+
+import ./chains
 import ./events { Event, Step }
+import ./history
 import ./leaks { Class, Group, Holder }
 import ./ledger { Ledger }
+import ./mirror
 import ./replay { BadTrace, Fault }
+import ./rules
 
 // A name can be used again, so it's `acquired`, the index of an event, that tells resources apart.
 pub data Resource {
@@ -57,21 +63,21 @@ pub fn Origin.lost_count(self) -> Int {
 }
 
 pub fn report_on(events: [Event]) -> Report fails BadTrace {
+  claim fails == any at in 0..events.size { replay.is_refused(events, at) }
+  claim if fails BadTrace(bad) { replay.is_first_refused(events, bad.step) }
+  claim if succeeds { rules.are_the_acquisitions(result.resources, events) }
+  claim if succeeds {
+    every resource in result.resources {
+      rules.is_described(resource, events) and rules.is_classed(resource, events)
+    }
+  }
+
   outcome = replay.replay(events)
   books = outcome.ledger
-  sorting = leaks.sort_out(books.resources.map(entry => holder_of(books, entry)))
-
-  var resources = List<Resource>()
-  for at, entry in books.resources {
-    resources.push(Resource {
-      name: entry.name,
-      class: sorting.classes[at],
-      acquired: entry.acquired,
-      origin: events[entry.acquired].place,
-      owner: books.name_of(entry.owner),
-      received_at: events[entry.owned_since].place,
-    })
-  }
+  holders = find_holders(books, proof_only(events))
+  sorting = leaks.sort_out(holders)
+  proof holding_agrees(holders, books.resources, events)
+  resources = describe_resources(books, events, sorting.classes)
 
   found = sorting.groups.map(group => {
     (kind, index) = diagnose(books, group)
@@ -84,6 +90,37 @@ pub fn report_on(events: [Event]) -> Report fails BadTrace {
   })
 
   Report { resources, faults: outcome.faults, origins: group_by_origin(found) }
+}
+
+fn describe_resources(books: Ledger, events: [Event], classes: [Class]) -> List<Resource> {
+  proved require is_final(books, events) and classes.size == books.resources.size
+  claim result.size == classes.size
+  claim every at, resource in result {
+    resource.acquired == books.resources[at].acquired
+      and resource.class == classes[at]
+      and rules.is_described(resource, events)
+  }
+
+  var resources = List<Resource>()
+  for at, entry in books.resources {
+    resources.push(Resource {
+      name: entry.name,
+      class: classes[at],
+      acquired: entry.acquired,
+      origin: events[entry.acquired].place,
+      owner: books.name_of(entry.owner),
+      received_at: events[entry.owned_since].place,
+    })
+  }
+
+  resources
+}
+
+fn find_holders(books: Ledger, events: ProofOnly<[Event]>) -> List<Holder> {
+  proved require is_final(books, events)
+  claim are_the_holders(result, books.resources, events)
+
+  books.resources.map(entry => holder_of(books, entry))
 }
 
 fn holder_of(books: Ledger, entry: ledger.Resource) -> Holder {
