@@ -36,7 +36,7 @@ pub spec fn holds(holders: [Holder], upper: Int, lower: Int) -> Bool {
   leads_to(links(holders), lower, upper)
 }
 
-spec fn Group.has(self, at: Int) -> Bool { @roots.has(at) or @kept.has(at) }
+pub spec fn Group.has(self, at: Int) -> Bool { @roots.has(at) or @kept.has(at) }
 
 // Whether the group lists nothing twice, and has its resources in order.
 spec fn Group.is_tidy(self) -> Bool {
@@ -50,12 +50,27 @@ spec fn is_rising(positions: [Size]) -> Bool {
 }
 
 // Whether a leak can be blamed on this resource: its owner has ended, or it's in a ring.
-spec fn is_root(holders: [Holder], at: Int) -> Bool {
+pub spec fn is_root(holders: [Holder], at: Int) -> Bool {
   0 <= at < holders.size and match holders[at] {
     :ended_owner => true
     :resource(holder) => holds(holders, at, holder)
     :released | :open_scope => false
   }
+}
+
+pub spec fn Group.times_listed(self, at: Size) -> Int { @roots.count_of(at) + @kept.count_of(at) }
+
+// Whether the group is one whole leak. Only a real root is blamed, and one whose owner has ended is
+// the only one. Each root holds just what the group lists, so a ring is never split.
+pub spec fn Group.is_leak(self, holders: [Holder]) -> Bool {
+  @roots.size > 0
+    and (every at in @roots {
+      is_root(holders, at) and (holders[at] is :resource(_) or @roots.size == 1)
+    })
+    and (every at in @kept { at < holders.size and not is_root(holders, at) })
+    and every root in @roots {
+      every at in 0..holders.size { @has(at) == holds(holders, root, at) }
+    }
 }
 
 pub fn sort_out(holders: [Holder]) -> Sorting {
@@ -90,19 +105,11 @@ pub fn sort_out(holders: [Holder]) -> Sorting {
     }
   }
 
-  // Every group has a root, which holds just what the group lists. So a ring is never split.
-  claim every group in result.groups { group.roots.size > 0 }
-  claim every group in result.groups {
-    every root in group.roots {
-      every at in 0..holders.size { group.has(at) == holds(holders, root, at) }
-    }
+  claim every at, class in result.classes {
+    result.groups.sum(group => group.times_listed(at)) == if class is :leaked { 1 } else { 0 }
   }
 
-  // Only a real root is blamed.
-  claim every group in result.groups {
-    (every at in group.roots { is_root(holders, at) })
-      and every at in group.kept { not is_root(holders, at) }
-  }
+  claim every group in result.groups { group.is_leak(holders) }
 
   next = links(holders)
   ends = chains.find_ends(next)
@@ -115,6 +122,20 @@ pub fn sort_out(holders: [Holder]) -> Sorting {
     every at in 0..holders.size {
       if group.has(at) { group.roots.has(ends[at]) }
     }
+  }
+
+  prove every group in groups {
+    every root in group.roots {
+      every at in 0..holders.size { group.has(at) == holds(holders, root, at) }
+    }
+  }
+
+  prove every group in groups {
+    every root in group.roots {
+      if holders[root] is :ended_owner { group.roots.size == 1 }
+    }
+  } by {
+    forgotten_root_is_alone(holders, group.roots, root)
   }
 
   Sorting { classes, groups }
@@ -160,6 +181,10 @@ fn gather(classes: [Class], ends: [Size], is_on_cycle: [Bool]) -> List<Group> {
     }
   }
 
+  claim every at, class in classes {
+    result.sum(group => group.times_listed(at)) == if class is :leaked { 1 } else { 0 }
+  }
+
   var groups = List<Group>(), group_by_end: List<Size?> = List.filled(ends.size, none)
   for at, class in classes {
     invariant every slot in group_by_end {
@@ -187,6 +212,11 @@ fn gather(classes: [Class], ends: [Size], is_on_cycle: [Bool]) -> List<Group> {
       every a in group.kept {
         a < at and classes[a] is :leaked and not is_on_cycle[a] and group_by_end[ends[a]] == i
       }
+    }
+
+    invariant every a in 0..classes.size {
+      groups.sum(group => group.times_listed(a))
+        == if a < at and classes[a] is :leaked { 1 } else { 0 }
     }
 
     if class is not :leaked { continue }

@@ -79,16 +79,7 @@ pub fn report_on(events: [Event]) -> Report fails BadTrace {
   proof holding_agrees(holders, books.resources, events)
   resources = describe_resources(books, events, sorting.classes)
 
-  found = sorting.groups.map(group => {
-    (kind, index) = diagnose(books, group)
-    Leak {
-      kind,
-      roots: group.roots.map(at => resources[at]),
-      cause: Step { index, event: events[index] },
-      keeps_alive: group.kept.map(at => resources[at]),
-    }
-  })
-
+  found = describe_leaks(books, events, proof_only(holders), resources, sorting.groups)
   Report { resources, faults: outcome.faults, origins: group_by_origin(found) }
 }
 
@@ -114,6 +105,71 @@ fn describe_resources(books: Ledger, events: [Event], classes: [Class]) -> List<
   }
 
   resources
+}
+
+fn describe_leaks(
+  books: Ledger,
+  events: [Event],
+  holders: ProofOnly<[Holder]>,
+  resources: [Resource],
+  groups: [Group],
+) -> List<Leak> {
+  proved require is_final(books, events) and agree_on_holding(holders, books.resources, events)
+  proved require are_of_entries(resources, books.resources)
+    and every group in groups { group.is_leak(holders) }
+  claim every leak in result {
+    rules.is_whole(leak, resources, events) and rules.is_diagnosed(leak, events)
+  }
+
+  claim every at, resource in resources {
+    rules.times_listed(result, resource) == groups.sum(group => group.times_listed(at))
+  }
+
+  var found = List<Leak>()
+  for done, group in groups {
+    invariant every leak in found {
+      rules.is_whole(leak, resources, events) and rules.is_diagnosed(leak, events)
+    }
+
+    invariant every at, resource in resources {
+      rules.times_listed(found, resource) == groups[..done].sum(each => each.times_listed(at))
+    }
+
+    found.push(describe_leak(books, events, holders, resources, group))
+  }
+
+  found
+}
+
+fn describe_leak(
+  books: Ledger,
+  events: [Event],
+  holders: ProofOnly<[Holder]>,
+  resources: [Resource],
+  group: Group,
+) -> Leak {
+  proved require is_final(books, events) and agree_on_holding(holders, books.resources, events)
+  proved require are_of_entries(resources, books.resources) and group.is_leak(holders)
+  claim rules.is_whole(result, resources, events) by {
+    picked_leak_is_whole(result, group, holders, books.resources, resources, events)
+  }
+
+  claim rules.is_diagnosed(result, events)
+  claim every at, resource in resources {
+    result.roots.count_of(resource) + result.keeps_alive.count_of(resource)
+      == group.times_listed(at)
+  } by {
+    picking_keeps_counts(result.roots, group.roots, resources, at)
+    picking_keeps_counts(result.keeps_alive, group.kept, resources, at)
+  }
+
+  (kind, index) = diagnose(books, group)
+  Leak {
+    kind,
+    roots: group.roots.map(at => resources[at]),
+    cause: Step { index, event: events[index] },
+    keeps_alive: group.kept.map(at => resources[at]),
+  }
 }
 
 fn find_holders(books: Ledger, events: ProofOnly<[Event]>) -> List<Holder> {

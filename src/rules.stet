@@ -2,7 +2,7 @@
 
 import ./events { Event }
 import ./history
-import ./report { Resource }
+import ./report { Leak, Resource }
 
 // Whether there's one resource for each acquisition, in order, and no other.
 pub spec fn are_the_acquisitions(resources: [Resource], events: [Event]) -> Bool {
@@ -38,4 +38,46 @@ pub spec fn is_classed(resource: Resource, events: [Event]) -> Bool {
     and (resource.class is :owned) == any top in 0..events.size {
       history.is_in_open_scope(events, top) and history.holds(events, top, resource.acquired)
     }
+}
+
+spec fn lists(leak: Leak, resource: Resource) -> Bool {
+  leak.roots.has(resource) or leak.keeps_alive.has(resource)
+}
+
+// Whether a leak has a root, and lists just what that root holds. So a ring is never split.
+pub spec fn is_whole(leak: Leak, resources: [Resource], events: [Event]) -> Bool {
+  leak.roots.size > 0
+    and (every listed in leak.roots + leak.keeps_alive { resources.has(listed) })
+    and every root in leak.roots {
+      every resource in resources {
+        lists(leak, resource) == history.holds(events, root.acquired, resource.acquired)
+      }
+    }
+}
+
+// Whether the roots are one forgotten resource or else a ring, as the leak's kind says, with the
+// right cause. What it keeps alive is neither.
+pub spec fn is_diagnosed(leak: Leak, events: [Event]) -> Bool {
+  events.get(leak.cause.index) == leak.cause.event
+    and (every root in leak.roots {
+      (leak.kind is :ring) == history.is_in_ring(events, root.acquired)
+    })
+    and (every held in leak.keeps_alive {
+      history.forgotten_at(events, held.acquired) is none
+        and not history.is_in_ring(events, held.acquired)
+    })
+    and match leak.kind {
+      :forgotten => leak.roots.size == 1
+        and history.forgotten_at(events, leak.roots[0].acquired) == Int(leak.cause.index)
+      :ring => (any member in leak.roots {
+        history.received_at(events, events.size, member.acquired) == leak.cause.index
+      })
+        and every member in leak.roots {
+          history.received_at(events, events.size, member.acquired) <= leak.cause.index
+        }
+    }
+}
+
+pub spec fn times_listed(leaks: [Leak], resource: Resource) -> Int {
+  leaks.sum(leak => leak.roots.count_of(resource) + leak.keeps_alive.count_of(resource))
 }

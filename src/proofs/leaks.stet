@@ -54,3 +54,14 @@ proof fn only_itself_leads_to_released(holders: [Holder], from: Int, to: Int) {
     chains.stays_marked(links(holders), holders.map(holder => holder is not :released), from, to)
   }
 }
+
+// Nothing holds a resource whose owner has ended, so no other root can share its group.
+proof fn forgotten_root_is_alone(holders: [Holder], roots: [Size], root: Size) {
+  require are_sound(holders), is_rising(roots), roots.size > 0
+  require root < holders.size, holders[root] is :ended_owner
+  require every other in roots { holds(holders, other, root) }
+  claim roots.size == 1
+
+  chains.stops_at(links(holders), root, roots[0])
+  chains.stops_at(links(holders), root, roots[roots.size - 1])
+}

@@ -52,7 +52,9 @@ proof fn hops_agree(
 
 proof fn holding_agrees(holders: [Holder], entries: [ledger.Resource], events: [Event]) {
   require are_the_holders(holders, entries, events)
-  claim every upper, top in entries {
+  claim agree_on_holding(holders, entries, events)
+
+  prove every upper, top in entries {
     every lower, entry in entries {
       leaks.holds(holders, upper, lower) == history.holds(events, top.acquired, entry.acquired)
     }
@@ -63,5 +65,64 @@ proof fn holding_agrees(holders: [Holder], entries: [ledger.Resource], events: [
     } by {
       hops_agree(holders, entries, events, lower, hops.count)
     }
+  }
+}
+
+// Whether the resources are the entries, in the same order.
+spec fn are_of_entries(resources: [Resource], entries: [ledger.Resource]) -> Bool {
+  resources.size == entries.size
+    and every at, resource in resources { resource.acquired == entries[at].acquired }
+}
+
+spec fn agree_on_holding(holders: [Holder], entries: [ledger.Resource], events: [Event]) -> Bool {
+  are_the_holders(holders, entries, events) and every upper, top in entries {
+    every lower, entry in entries {
+      leaks.holds(holders, upper, lower) == history.holds(events, top.acquired, entry.acquired)
+    }
+  }
+}
+
+// Whether the items are the resources at these positions.
+spec fn are_picked(items: [Resource], positions: [Size], resources: [Resource]) -> Bool {
+  items.size == positions.size
+    and every i, at in positions { at < resources.size and items[i] == resources[at] }
+}
+
+proof fn picking_keeps_counts(
+  items: [Resource],
+  positions: [Size],
+  resources: [Resource],
+  at: Size,
+) {
+  require are_picked(items, positions, resources), at < resources.size
+  require every other, resource in resources { other == at or resource != resources[at] }
+  claim items.count_of(resources[at]) == positions.count_of(at)
+
+  if items.size > 0 {
+    picking_keeps_counts(items[..items.size - 1], positions[..items.size - 1], resources, at)
+  }
+}
+
+proof fn picked_leak_is_whole(
+  leak: Leak,
+  group: Group,
+  holders: [Holder],
+  entries: [ledger.Resource],
+  resources: [Resource],
+  events: [Event],
+) {
+  require agree_on_holding(holders, entries, events),
+    are_of_entries(resources, entries),
+    group.is_leak(holders)
+  require are_picked(leak.roots, group.roots, resources),
+    are_picked(leak.keeps_alive, group.kept, resources)
+  claim rules.is_whole(leak, resources, events)
+
+  prove every at, resource in resources {
+    leak.roots.has(resource) == group.roots.has(at)
+      and leak.keeps_alive.has(resource) == group.kept.has(at)
+  } by {
+    picking_keeps_counts(leak.roots, group.roots, resources, at)
+    picking_keeps_counts(leak.keeps_alive, group.kept, resources, at)
   }
 }
