@@ -51,5 +51,34 @@ pub fn audit(trace: [Event]) -> Report fails BadTrace {
     every resource in result.resources { rules.is_described(resource, trace) }
   }
 
+  // Each leaked resource is listed once, under the root or the ring that holds it.
+  claim if succeeds {
+    every resource in result.resources {
+      result.origins.sum(origin => rules.times_listed(origin.leaks, resource))
+        == if resource.class is :leaked { 1 } else { 0 }
+    }
+  }
+
+  claim if succeeds {
+    every origin in result.origins {
+      every leak in origin.leaks {
+        rules.is_whole(leak, result.resources, trace) and rules.is_diagnosed(leak, trace)
+      }
+    }
+  }
+
+  claim if succeeds {
+    rules.are_grouped(result.origins) and rules.are_worst_first(result.origins)
+  }
+
+  // A test that expects a clean report never passes with a leak, nor fails for nothing.
+  claim if succeeds {
+    result.is_clean()
+      == (result.faults.is_empty()
+        and every resource in result.resources { resource.class is not :leaked })
+  } by {
+    report.an_origin_means_a_leak(result.origins, result.resources, trace)
+  }
+
   report.report_on(trace)
 }

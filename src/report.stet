@@ -72,6 +72,25 @@ pub fn report_on(events: [Event]) -> Report fails BadTrace {
     }
   }
 
+  claim if succeeds {
+    every resource in result.resources {
+      result.origins.sum(origin => rules.times_listed(origin.leaks, resource))
+        == if resource.class is :leaked { 1 } else { 0 }
+    }
+  }
+
+  claim if succeeds {
+    every origin in result.origins {
+      every leak in origin.leaks {
+        rules.is_whole(leak, result.resources, events) and rules.is_diagnosed(leak, events)
+      }
+    }
+  }
+
+  claim if succeeds {
+    rules.are_grouped(result.origins) and rules.are_worst_first(result.origins)
+  }
+
   outcome = replay.replay(events)
   books = outcome.ledger
   holders = find_holders(books, proof_only(events))
@@ -201,10 +220,30 @@ fn diagnose(books: Ledger, group: Group) -> (LeakKind, Size) {
 
 fn group_by_origin(take found: List<Leak>) -> List<Origin> {
   proved require every leak in found { leak.roots.size > 0 }
+  claim rules.are_grouped(result) and rules.are_worst_first(result)
+  claim every origin in result {
+    every leak in origin.leaks { (old found).has(leak) }
+  }
+
+  claim every resource: Resource {
+    result.sum(origin => rules.times_listed(origin.leaks, resource))
+      == rules.times_listed(old found, resource)
+  }
 
   found.sort_by_int(leak => leak.roots[0].acquired)
   var by_place = Map<Text, List<Leak>>()
-  for leak in take found {
+  spec sorted = found
+  for done, leak in take found {
+    invariant every place, group in by_place {
+      group.size > 0
+        and every each in group { sorted.has(each) and each.roots.first()?.origin == place }
+    }
+
+    invariant every resource: Resource {
+      by_place.values().sum(group => rules.times_listed(group, resource))
+        == rules.times_listed(sorted[..done], resource)
+    }
+
     place = leak.roots[0].origin
     by_place.get_or_insert(place, []).push(leak)
   }

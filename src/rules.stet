@@ -2,7 +2,7 @@
 
 import ./events { Event }
 import ./history
-import ./report { Leak, Resource }
+import ./report { Leak, Origin, Resource }
 
 // Whether there's one resource for each acquisition, in order, and no other.
 pub spec fn are_the_acquisitions(resources: [Resource], events: [Event]) -> Bool {
@@ -80,4 +80,17 @@ pub spec fn is_diagnosed(leak: Leak, events: [Event]) -> Bool {
 
 pub spec fn times_listed(leaks: [Leak], resource: Resource) -> Int {
   leaks.sum(leak => leak.roots.count_of(resource) + leak.keeps_alive.count_of(resource))
+}
+
+// Whether each place is one origin, with the leaks whose first root came from there.
+pub spec fn are_grouped(origins: [Origin]) -> Bool {
+  every at, origin in origins {
+    origin.leaks.size > 0
+      and (every leak in origin.leaks { leak.roots.first()?.origin == origin.place })
+      and every earlier in 0..at { origins[earlier].place != origin.place }
+  }
+}
+
+pub spec fn are_worst_first(origins: [Origin]) -> Bool {
+  every at in 1..origins.size { origins[at - 1].lost_count() >= origins[at].lost_count() }
 }

@@ -126,3 +126,25 @@ proof fn picked_leak_is_whole(
     picking_keeps_counts(leak.keeps_alive, group.kept, resources, at)
   }
 }
+
+// Any origin has a root, which is listed and so is leaked.
+pub proof fn an_origin_means_a_leak(origins: [Origin], resources: [Resource], events: [Event]) {
+  require rules.are_grouped(origins)
+  require every origin in origins {
+    every leak in origin.leaks { rules.is_whole(leak, resources, events) }
+  }
+
+  require every resource in resources {
+    origins.sum(origin => rules.times_listed(origin.leaks, resource))
+      == if resource.class is :leaked { 1 } else { 0 }
+  }
+
+  claim origins.is_empty() == every resource in resources { resource.class is not :leaked }
+
+  if origins.size > 0 {
+    root = origins[0].leaks[0].roots[0]
+    prove resources.has(root)
+    prove origins.sum(origin => rules.times_listed(origin.leaks, root)) > 0
+    prove root.class is :leaked
+  }
+}
