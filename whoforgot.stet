@@ -8,6 +8,7 @@ must not panic
 must terminate
 
 import ./src/events
+import ./src/findings
 import ./src/leaks
 import ./src/ledger
 import ./src/replay
@@ -69,6 +70,12 @@ pub fn audit(trace: [Event]) -> Report fails BadTrace {
 
   claim if succeeds {
     rules.are_grouped(result.origins) and rules.are_worst_first(result.origins)
+  }
+
+  // Apart from borrows that outlive their owners, the faults are just those that the trace has.
+  claim if succeeds {
+    replay.are_quoted(result.faults, trace)
+      and replay.own_findings(result.faults) == findings.all_before(trace, trace.size)
   }
 
   // A test that expects a clean report never passes with a leak, nor fails for nothing.

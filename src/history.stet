@@ -91,6 +91,8 @@ pub spec fn ended_at(events: [Event], now: Int, thing: Int) -> Int? {
 // The event that gave a resource to its owner: its last transfer while unreleased, or else its
 // acquisition.
 pub spec fn received_at(events: [Event], now: Int, resource: Int) -> Int {
+  claim result == resource or resource < result < now
+
   last = now - 1
   if not 0 <= resource < last { return resource }
   is_handed_over = last < events.size

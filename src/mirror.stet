@@ -1,8 +1,12 @@
 // Says when a ledger is right about a trace. The replay proves that it stays so after each event.
 
+part proofs/mirror
+
+import ./borrows { Borrows }
 import ./events { Event }
+import ./findings
 import ./history
-import ./ledger { Ledger, Owner, Resource, Scope, ScopeId }
+import ./ledger { Ledger, Owner, ResourceId, ScopeId }
 
 // The thing in the trace that an id stands for.
 pub spec fn thing_of(books: Ledger, id: Owner) -> Int? {
@@ -29,6 +33,10 @@ pub spec fn mirrors(books: Ledger, events: [Event], now: Int) -> Bool {
 
 spec fn is_time(noted: Size?, real: Int?) -> Bool {
   if noted is some(time) { real == Int(time) } else { real is none }
+}
+
+spec fn are_times(noted: [Size], real: [Int]) -> Bool {
+  noted.size == real.size and every i, time in noted { time == real[i] }
 }
 
 // Whether each entry is of a different event, and no acquisition is left out.
@@ -61,24 +69,59 @@ spec fn has_its_names(books: Ledger, events: [Event], now: Int) -> Bool {
   }
 }
 
-// If the scopes that were closed are those that the event closes at first hand, or by a parent,
-// they're those that are within its subject.
-pub proof fn closes_within(
-  was: Ledger,
+// Whether each owner has the borrows that the trace leaves it with.
+pub spec fn has_its_loans(lent: Borrows, books: Ledger, events: [Event], now: Int) -> Bool {
+  opaque
+  every resource: ResourceId {
+    every borrower: Owner {
+      noted = lent.outstanding_of(resource, borrower)
+      if thing_of(books, :resource(resource)) is some(thing)
+          and thing_of(books, borrower) is some(who) {
+        are_times(noted, findings.loans(events, now, thing, who))
+      } else {
+        noted.size == 0
+      }
+    }
+  }
+}
+
+pub spec fn has_its_partings(
+  parted: Map<(ResourceId, Owner), Size>,
   books: Ledger,
   events: [Event],
-  now: Size,
-  outermost: ScopeId,
-  at: Int,
-) {
-  require has_its_things(was, events, now), was.has(:scope(outermost)), 0 <= at < books.scopes.size
-  require books.is_after_closing(was, outermost, now)
-  claim (books.scopes[at].closed is not none)
-    == (was.scopes[at].closed is not none
-      or history.is_within(events, was.scopes[at].opened, was.scopes[Int(outermost)].opened))
-  decreases at
-
-  if was.scopes[at].parent is some(outer) and Int(outer) < at {
-    closes_within(was, books, events, now, outermost, Int(outer))
+  now: Int,
+) -> Bool {
+  opaque
+  every resource: ResourceId {
+    every former: Owner {
+      if thing_of(books, :resource(resource)) is some(thing)
+          and thing_of(books, former) is some(who) {
+        is_time(parted.get((resource, former)), findings.parted_at(events, now, thing, who))
+      } else {
+        not parted.has((resource, former))
+      }
+    }
   }
+}
+
+// Whether the ids stand for what they did, apart from a new one for the event at `now`.
+pub spec fn keeps_ids(books: Ledger, was: Ledger, now: Int) -> Bool {
+  every id: Owner {
+    thing_of(books, id) == thing_of(was, id)
+      or thing_of(was, id) is none and thing_of(books, id) == now
+  }
+}
+
+// Whether the ids are of the event's resource and of the one that acts.
+pub spec fn are_acting(
+  resource: ResourceId,
+  actor: Owner,
+  books: Ledger,
+  events: [Event],
+  now: Int,
+) -> Bool {
+  books.has(:resource(resource))
+    and thing_of(books, :resource(resource)) == findings.subject_of(events, now)
+    and books.has(actor)
+    and thing_of(books, actor) == findings.actor_of(events, now)
 }

@@ -1,8 +1,11 @@
 // Replays a trace, and notes each fault. A trace says what really happened, so an event takes
 // effect even if it's a fault, except that nothing changes a resource that has been released.
 
+part proofs/replay
+
 import ./borrows { Borrow, Borrows }
 import ./events { Event, Step }
+import ./findings { Finding }
 import ./history
 import ./mirror { mirrors, thing_of }
 import ./ledger { Ledger, NameProblem, Owner, ResourceId, ScopeId, max_events }
@@ -38,6 +41,7 @@ type Replay {
   // When each former owner or borrower of a resource last parted with it.
   parted: Map<(ResourceId, Owner), Size> = Map(),
 }
+  claim are_quoted(@faults, @events)
 
 pub spec fn is_refused(events: [Event], at: Int) -> Bool {
   at >= max_events or not history.is_understood(events, at)
@@ -49,30 +53,20 @@ pub spec fn is_first_refused(events: [Event], step: Step) -> Bool {
     and every at in 0..step.index { not is_refused(events, at) }
 }
 
-// Whether the replay has noted what happened before this time, and nothing else.
-spec fn Replay.is_before(self, time: Int) -> Bool {
-  @ledger.is_before(time)
-    and mirrors(@ledger, @events, time)
-    and @borrows.fit(@ledger, time)
-    and every _, when in @parted { when < time }
+pub spec fn own_findings(faults: [Fault]) -> [Finding] {
+  opaque
+  faults
+    .filter(fault => fault.kind is not :borrow_outlives_owner)
+    .map(fault => Finding { kind: fault.kind, at: fault.step.index, cause: fault.cause.index })
 }
 
-// Whether the event at `now` is the next to be replayed.
-spec fn Replay.is_ready(self) -> Bool {
-  @now < @events.size and @now < max_events and @is_before(@now)
-}
-
-spec fn Replay.is_ready_for(self, resource: ResourceId, actor: Owner) -> Bool {
-  @is_ready() and @is_named(:resource(resource), @events[@now].subject) and @ledger.has(actor)
-}
-
-spec fn Replay.is_named(self, id: Owner, name: Str) -> Bool {
-  @ledger.has(id) and thing_of(@ledger, id) == history.named(@events, @now, name)
-}
-
-// Whether an event has been replayed since that state.
-spec fn Replay.follows(self, earlier: Replay) -> Bool {
-  identical(@events, earlier.events) and @now == earlier.now and @is_before(@now + 1)
+// Whether each fault's step and cause are the trace's own events, and the cause is the earlier.
+pub spec fn are_quoted(faults: [Fault], events: [Event]) -> Bool {
+  every fault in faults {
+    fault.cause.index < fault.step.index
+      and events.get(fault.step.index) == fault.step.event
+      and events.get(fault.cause.index) == fault.cause.event
+  }
 }
 
 pub fn replay(events: [Event]) -> Outcome fails BadTrace {
@@ -80,6 +74,11 @@ pub fn replay(events: [Event]) -> Outcome fails BadTrace {
   claim if fails BadTrace(bad) { is_first_refused(events, bad.step) }
   claim if succeeds {
     result.ledger.is_before(events.size) and mirrors(result.ledger, events, events.size)
+  }
+
+  claim if succeeds {
+    are_quoted(result.faults, events)
+      and own_findings(result.faults) == findings.all_before(events, events.size)
   }
 
   var state = Replay { events }
@@ -105,7 +104,7 @@ fn Replay.apply(edit self, event: Event) {
 
   name = event.subject
   match event.action {
-    :open(none) => @ledger.open(name, none, @now)
+    :open(none) => @open(name)
     :open(some(parent)) => @open_inside(name, @ledger.find_scope(parent))
     :close => @close(@ledger.find_scope(name))
     :acquire(owner) => @acquire(name, @ledger.find_owner(owner))
@@ -119,22 +118,34 @@ fn Replay.apply(edit self, event: Event) {
   }
 }
 
+fn Replay.open(edit self, name: Str) {
+  proved require @is_ready()
+    and name == @events[@now].subject
+    and @events[@now].action is :open(none)
+  claim succeeds == history.is_understood(old @events, old @now)
+  claim if succeeds { @follows(old self) } by { event_is_replayed(old self, self) }
+
+  @ledger.open(name, none, @now)
+}
+
 fn Replay.open_inside(edit self, name: Str, parent: ScopeId) {
   proved require @is_ready() and name == @events[@now].subject
   proved require @events[@now].action is :open(some(outer)) and @is_named(:scope(parent), outer)
   claim succeeds == history.is_understood(old @events, old @now)
-  claim if succeeds { @follows(old self) }
+  claim if succeeds { @follows(old self) } by { event_is_replayed(old self, self) }
 
   if @ledger.end_of(:scope(parent)) is some(end) { @blame(:owner_ended, end) }
+  prove @has_blamed(old self)
   @ledger.open(name, parent, @now)
 }
 
 fn Replay.close(edit self, scope: ScopeId) {
   proved require @is_ready() and @events[@now].action is :close
   proved require @is_named(:scope(scope), @events[@now].subject)
-  claim @follows(old self)
+  claim @follows(old self) by { event_is_replayed(old self, self) }
 
   if @ledger.end_of(:scope(scope)) is some(end) { @blame(:owner_ended, end) }
+  prove @has_blamed(old self)
   spec was = @ledger
   closed = @ledger.close(scope, @now)
   prove every at, inner in @ledger.scopes {
@@ -151,16 +162,17 @@ fn Replay.acquire(edit self, name: Str, owner: Owner) {
   proved require @is_ready() and name == @events[@now].subject
   proved require @events[@now].action is :acquire(actor) and @is_named(owner, actor)
   claim succeeds == history.is_understood(old @events, old @now)
-  claim if succeeds { @follows(old self) }
+  claim if succeeds { @follows(old self) } by { event_is_replayed(old self, self) }
 
   if @ledger.end_of(owner) is some(end) { @blame(:owner_ended, end) }
+  prove @has_blamed(old self)
   @ledger.acquire(name, owner, @now)
 }
 
 fn Replay.transfer(edit self, resource: ResourceId, giver: Owner, heir: Owner) {
   proved require @is_ready_for(resource, giver)
   proved require @events[@now].action is :transfer(_, to) and @is_named(heir, to)
-  claim @follows(old self)
+  claim @follows(old self) by { event_is_replayed(old self, self) }
 
   if resource.released is some(release) { return @blame(:late_use, release) }
 
@@ -170,28 +182,56 @@ fn Replay.transfer(edit self, resource: ResourceId, giver: Owner, heir: Owner) {
     @blame(:owner_ended, end)
   }
 
+  prove @has_blamed(old self) by { mirror.ids_are_distinct(@ledger, @events, @now) }
+  spec was = self
   @parted[(resource, resource.owner)] = @now
   @ledger.transfer(resource, heir, @now)
+  prove @has_ledger_for(@now + 1)
+  proof mirror.parting_is_noted(
+    was.parted,
+    @parted,
+    was.ledger,
+    @ledger,
+    @events,
+    @now,
+    resource,
+    was.ledger.resources[Int(resource)].owner,
+  )
   if @ledger.end_of(heir) is not none { @judge_borrows([resource]) }
 }
 
 fn Replay.borrow(edit self, resource: ResourceId, borrower: Owner) {
   proved require @is_ready_for(resource, borrower) and @events[@now].action is :borrow(_)
-  claim @follows(old self)
+  claim @follows(old self) by { event_is_replayed(old self, self) }
 
   expiry = @expiry(resource, borrower)
   if expiry is some(cause) { @blame(:late_use, cause) }
 
   // A late borrow is kept too, so that giving it back isn't a second fault.
   @borrows.begin(resource, Borrow { began: @now, borrower }, is_watched: expiry is none)
+  proof mirror.loan_is_noted(old @borrows, @borrows, @ledger, @events, @now, resource, borrower)
 }
 
 fn Replay.give_back(edit self, resource: ResourceId, borrower: Owner) {
   proved require @is_ready_for(resource, borrower) and @events[@now].action is :give_back(_)
-  claim @follows(old self)
+  claim @follows(old self) by { event_is_replayed(old self, self) }
 
-  if @borrows.give_back(resource, borrower) {
+  proof mirror.actor_has_its_loans(@borrows, @ledger, @events, @now, resource, borrower)
+  had_it = @borrows.give_back(resource, borrower)
+  proof mirror.loan_is_noted(old @borrows, @borrows, @ledger, @events, @now, resource, borrower)
+  prove had_it == (findings.parter(@events, @now) is not none)
+  if had_it {
     @parted[(resource, borrower)] = @now
+    proof mirror.parting_is_noted(
+      old @parted,
+      @parted,
+      @ledger,
+      @ledger,
+      @events,
+      @now,
+      resource,
+      borrower,
+    )
   } else {
     @blame(:not_borrowed, @parted.get((resource, borrower)) else resource.acquired)
   }
@@ -199,8 +239,10 @@ fn Replay.give_back(edit self, resource: ResourceId, borrower: Owner) {
 
 fn Replay.use(edit self, resource: ResourceId, user: Owner) {
   proved require @is_ready_for(resource, user) and @events[@now].action is :use(_)
-  claim @follows(old self)
+  claim @follows(old self) by { event_is_replayed(old self, self) }
 
+  proof mirror.actor_has_its_loans(@borrows, @ledger, @events, @now, resource, user)
+  proof mirror.ids_are_distinct(@ledger, @events, @now)
   if (@expiry(resource, user) else @parting(resource, user)) is some(cause) {
     @blame(:late_use, cause)
   }
@@ -208,7 +250,7 @@ fn Replay.use(edit self, resource: ResourceId, user: Owner) {
 
 fn Replay.release(edit self, resource: ResourceId, releaser: Owner) {
   proved require @is_ready_for(resource, releaser) and @events[@now].action is :release(_)
-  claim @follows(old self)
+  claim @follows(old self) by { event_is_replayed(old self, self) }
 
   if resource.released is some(release) { return @blame(:double_release, release) }
 
@@ -220,7 +262,9 @@ fn Replay.release(edit self, resource: ResourceId, releaser: Owner) {
     @blame(:owner_ended, end)
   }
 
+  prove @has_blamed(old self) by { mirror.ids_are_distinct(@ledger, @events, @now) }
   @ledger.release(resource, @now)
+  prove @has_ledger_for(@now + 1)
   @judge_borrows(@ledger.owned_by(:resource(resource)) + [resource])
 }
 
@@ -229,10 +273,12 @@ fn Replay.release(edit self, resource: ResourceId, releaser: Owner) {
 fn Replay.judge_borrows(edit self, resources: [ResourceId]) {
   proved require @now < @events.size and @borrows.fit(@ledger, @now)
   claim identical(self, Replay { ..old self, borrows: @borrows, faults: @faults })
-  claim @borrows.fit(@ledger, @now)
+  claim @borrows.fit(@ledger, @now) and @borrows.has_the_loans_of(old @borrows)
+  claim own_findings(@faults) == own_findings(old @faults)
 
   var outliving = List<Size>()
   for resource in resources {
+    invariant @borrows.has_the_loans_of(old @borrows)
     invariant @borrows.fit(@ledger, @now) and every began in outliving { began < @now }
 
     for borrow in @borrows.stop_watching(resource) {
@@ -243,7 +289,11 @@ fn Replay.judge_borrows(edit self, resources: [ResourceId]) {
   }
 
   outliving.sort()
-  for began in outliving { @blame(:borrow_outlives_owner, began) }
+  for began in outliving {
+    invariant own_findings(@faults) == own_findings(old @faults)
+
+    @blame(:borrow_outlives_owner, began)
+  }
 }
 
 // Returns when it became too late to touch a resource, because it, its user or its owner ended.
@@ -263,6 +313,10 @@ fn Replay.parting(self, resource: ResourceId, user: Owner) -> Size? {
 
 fn Replay.blame(edit self, kind: FaultKind, cause: Size) {
   proved require cause < @now < @events.size
+  claim identical(self, Replay { ..old self, faults: @faults })
+  claim own_findings(@faults)
+    == own_findings(old @faults)
+      + if kind is :borrow_outlives_owner { [] } else { [Finding { kind, at: @now, cause }] }
 
   @faults.push(Fault { kind, step: @step(@now), cause: @step(cause) })
 }

@@ -4,6 +4,7 @@ part proofs/report
 
 import ./chains
 import ./events { Event, Step }
+import ./findings
 import ./history
 import ./leaks { Class, Group, Holder }
 import ./ledger { Ledger }
@@ -89,6 +90,11 @@ pub fn report_on(events: [Event]) -> Report fails BadTrace {
 
   claim if succeeds {
     rules.are_grouped(result.origins) and rules.are_worst_first(result.origins)
+  }
+
+  claim if succeeds {
+    replay.are_quoted(result.faults, events)
+      and replay.own_findings(result.faults) == findings.all_before(events, events.size)
   }
 
   outcome = replay.replay(events)
