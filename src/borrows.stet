@@ -12,10 +12,38 @@ pub type Borrows {
   watched: Map<ResourceId, Map<Size, Owner>> = Map(),
 }
 
-// Whether each watched borrow began before this time, and its borrower is in the ledger.
+// The borrower, if this borrow of the resource is being watched.
+pub spec fn Borrows.watcher(self, resource: ResourceId, began: Size) -> Owner? {
+  (try @watched.get(resource)).get(began)
+}
+
+// Whether each watched borrow is of one resource, and its borrower is in the ledger.
 pub spec fn Borrows.fit(self, books: Ledger, now: Int) -> Bool {
-  every _, borrows in @watched {
-    every began, borrower in borrows { began < now and books.has(borrower) }
+  every resource: ResourceId {
+    every began: Size {
+      if @watcher(resource, began) is some(borrower) {
+        began < now
+          and books.has(borrower)
+          and every other: ResourceId { other == resource or @watcher(other, began) is none }
+      }
+    }
+  }
+}
+
+// Whether the same borrows are watched, except for those of these resources.
+pub spec fn Borrows.has_stopped_watching(self, was: Borrows, resources: [ResourceId]) -> Bool {
+  @has_the_loans_of(was) and every resource: ResourceId {
+    every began: Size {
+      @watcher(resource, began)
+        == if resources.has(resource) { none } else { was.watcher(resource, began) }
+    }
+  }
+}
+
+// Whether a borrow of one of these resources is being watched, and its borrower hasn't ended.
+pub spec fn Borrows.goes_on(self, began: Size, resources: [ResourceId], books: Ledger) -> Bool {
+  any resource in resources {
+    @watcher(resource, began) is some(borrower) and books.is_living(borrower)
   }
 }
 
@@ -48,6 +76,16 @@ pub fn Borrows.begin(edit self, resource: ResourceId, borrow: Borrow, is_watched
   claim @outstanding_of(resource, borrow.borrower)
     == (old self).outstanding_of(resource, borrow.borrower) + [borrow.began]
   claim @differ_only_for(old self, resource, borrow.borrower)
+  claim every other: ResourceId {
+    every began: Size {
+      @watcher(other, began)
+        == if is_watched and other == resource and began == borrow.began {
+          some(borrow.borrower)
+        } else {
+          (old self).watcher(other, began)
+        }
+    }
+  }
 
   @outstanding.get_or_insert((resource, borrow.borrower), []).push(borrow.began)
   if is_watched {
@@ -61,6 +99,16 @@ pub fn Borrows.give_back(edit self, resource: ResourceId, borrower: Owner) -> Bo
   claim result == (had.size > 0)
     and @outstanding_of(resource, borrower) == had[..max(had.size - 1, 0)]
   claim @differ_only_for(old self, resource, borrower)
+  claim every other: ResourceId {
+    every began: Size {
+      @watcher(other, began)
+        == if other == resource and had.last() == began {
+          none
+        } else {
+          (old self).watcher(other, began)
+        }
+    }
+  }
 
   edit borrows = @outstanding.get((resource, borrower)) else return false
   began = borrows.pop() else return false
@@ -73,7 +121,72 @@ pub fn Borrows.has(self, resource: ResourceId, borrower: Owner) -> Bool {
 }
 
 // Returns the watched borrows of a resource, in no particular order. They can still be given back.
-pub fn Borrows.stop_watching(edit self, resource: ResourceId) -> List<Borrow> {
+fn Borrows.stop_watching(edit self, resource: ResourceId) -> List<Borrow> {
+  claim @has_stopped_watching(old self, [resource])
+  claim every borrow in result {
+    (old self).watcher(resource, borrow.began) == borrow.borrower
+  }
+
+  claim every began: Size {
+    (old self).watcher(resource, began) is none or any borrow in result { borrow.began == began }
+  }
+
+  claim every i in 0..result.size {
+    every j in 0..i { result[j].began != result[i].began }
+  }
+
   watched = @watched.swap_remove(resource) else return []
   watched.map((began, borrower) => Borrow { began, borrower })
+}
+
+// Stops watching the borrows of these resources, and returns those whose borrowers haven't ended,
+// in the order in which they began.
+pub fn Borrows.judge(
+  edit self,
+  resources: [ResourceId],
+  books: Ledger,
+  now: ProofOnly<Size>,
+) -> List<Size> {
+  proved require @fit(books, now)
+  spec was = old self
+  claim @has_stopped_watching(was, resources)
+  claim every began: Size { result.has(began) == was.goes_on(began, resources, books) }
+  claim every i in 0..result.size {
+    every j in 0..i { result[j] < result[i] }
+  }
+
+  var outliving = List<Size>()
+  for done, resource in resources {
+    invariant @has_stopped_watching(was, resources[..done]) and are_distinct(outliving)
+    invariant every began: Size {
+      outliving.has(began) == was.goes_on(began, resources[..done], books)
+    }
+
+    spec earlier = outliving
+    stopped = @stop_watching(resource)
+    prove every borrow in stopped {
+      was.watcher(resource, borrow.began) == borrow.borrower and not earlier.has(borrow.began)
+    }
+
+    for seen, borrow in stopped {
+      invariant are_distinct(outliving)
+      invariant every began: Size {
+        outliving.has(began)
+          == (earlier.has(began) or any i in 0..seen {
+            stopped[i].began == began and books.is_living(stopped[i].borrower)
+          })
+      }
+
+      if books.end_of(borrow.borrower) is none { outliving.push(borrow.began) }
+    }
+  }
+
+  outliving.sort()
+  outliving
+}
+
+spec fn are_distinct(times: [Size]) -> Bool {
+  every i in 0..times.size {
+    every j in 0..i { times[j] != times[i] }
+  }
 }

@@ -60,6 +60,12 @@ pub type Ledger {
   claim every _, resources in @received {
     every id in resources { Int(id) < @resources.size }
   }
+  // Each resource can be found from its owner.
+  claim every id: ResourceId {
+    if @resources.get(Int(id)) is some(resource) {
+      @received.get(resource.owner) is some(ids) and ids.has(id)
+    }
+  }
 
 // Whether each scope comes after its parent, is one of its children, and doesn't outlive it.
 spec fn are_nested(scopes: [Scope]) -> Bool {
@@ -85,6 +91,13 @@ spec fn is_among(owner: Owner, scopes: [Scope], resources: [Resource]) -> Bool {
 }
 
 pub spec fn Ledger.has(self, owner: Owner) -> Bool { is_among(owner, @scopes, @resources) }
+
+pub spec fn Ledger.is_living(self, owner: Owner) -> Bool {
+  match owner {
+    :scope(id) => @scopes.get(Int(id)) is some(scope) and scope.closed is none
+    :resource(id) => @resources.get(Int(id)) is some(resource) and resource.released is none
+  }
+}
 
 pub spec fn Ledger.bearer_of(self, name: Str) -> Owner? { @latest_by_name.get(name) }
 
@@ -140,7 +153,7 @@ pub fn Ledger.end_of(self, owner: Owner) -> Size? {
 
 // Returns the resources whose last owner this is. One that it received twice is there twice.
 pub fn Ledger.owned_by(self, owner: Owner) -> List<ResourceId> {
-  claim every resource in result { @has(:resource(resource)) }
+  claim every id: ResourceId { result.has(id) == (@resources.get(Int(id))?.owner == owner) }
 
   received = @received.get(owner) else return []
   received.filter(resource => @resources[resource].owner == owner)

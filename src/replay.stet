@@ -276,19 +276,7 @@ fn Replay.judge_borrows(edit self, resources: [ResourceId]) {
   claim @borrows.fit(@ledger, @now) and @borrows.has_the_loans_of(old @borrows)
   claim own_findings(@faults) == own_findings(old @faults)
 
-  var outliving = List<Size>()
-  for resource in resources {
-    invariant @borrows.has_the_loans_of(old @borrows)
-    invariant @borrows.fit(@ledger, @now) and every began in outliving { began < @now }
-
-    for borrow in @borrows.stop_watching(resource) {
-      invariant every began in outliving { began < @now }
-
-      if @ledger.end_of(borrow.borrower) is none { outliving.push(borrow.began) }
-    }
-  }
-
-  outliving.sort()
+  outliving = @borrows.judge(resources, @ledger, proof_only(@now))
   for began in outliving {
     invariant own_findings(@faults) == own_findings(old @faults)
 
