@@ -72,10 +72,10 @@ pub fn audit(trace: [Event]) -> Report fails BadTrace {
     rules.are_grouped(result.origins) and rules.are_worst_first(result.origins)
   }
 
-  // Apart from borrows that outlive their owners, the faults are just those that the trace has.
+  // The faults are just those that the trace has, in order, each with its cause.
   claim if succeeds {
     replay.are_quoted(result.faults, trace)
-      and replay.own_findings(result.faults) == findings.all_before(trace, trace.size)
+      and replay.as_findings(result.faults) == findings.all_before(trace, trace.size)
   }
 
   // A test that expects a clean report never passes with a leak, nor fails for nothing.

@@ -121,7 +121,60 @@ pub spec fn own_faults_at(events: [Event], at: Int) -> [Finding] {
   if own_fault(events, at) is some(finding) { [finding] } else { [] }
 }
 
+// Whether a resource or its owner has ended, so that nobody may go on borrowing it.
+pub spec fn is_lost(events: [Event], now: Int, resource: Int) -> Bool {
+  released_at(events, now, resource) is not none or orphaned_at(events, now, resource) is not none
+}
+
+// Whether an event gives back the borrow that began at another.
+pub spec fn gives_back(events: [Event], at: Int, began: Int) -> Bool {
+  subject_of(events, at) is some(resource)
+    and actor_of(events, at) is some(borrower)
+    and events[at].action is :give_back(_)
+    and loans(events, at, resource, borrower).last() == began
+}
+
+// Whether a borrow began in time, hasn't been given back, and its resource has never since been
+// lost.
+pub spec fn is_pending(events: [Event], now: Int, began: Int) -> Bool {
+  claim if result { 0 <= began < now and subject_of(events, began) is not none }
+
+  last = now - 1
+  resource = subject_of(events, began) else return false
+  if began > last { return false }
+  if began == last {
+    return events[began].action is :borrow(_) and own_fault(events, began) is none
+  }
+
+  is_pending(events, last, began)
+    and not gives_back(events, last, began)
+    and not is_lost(events, now, resource)
+}
+
+// Whether an event loses the resource of a pending borrow, whose borrower lives on.
+pub spec fn strands(events: [Event], at: Int, began: Int) -> Bool {
+  is_pending(events, at, began)
+    and subject_of(events, began) is some(resource)
+    and is_lost(events, at + 1, resource)
+    and actor_of(events, began) is some(borrower)
+    and ended_at(events, at + 1, borrower) is none
+}
+
+// A fault for each borrow that an event strands, among those that began before a time.
+pub spec fn stranded(events: [Event], at: Int, before: Int) -> [Finding] {
+  began = before - 1
+  if began < 0 { return [] }
+  stranded(events, at, began)
+    + if strands(events, at, began) {
+      [Finding { kind: :borrow_outlives_owner, at, cause: began }]
+    } else {
+      []
+    }
+}
+
 // The faults of the events so far, in order.
 pub spec fn all_before(events: [Event], now: Int) -> [Finding] {
-  if now <= 0 { [] } else { all_before(events, now - 1) + own_faults_at(events, now - 1) }
+  last = now - 1
+  if last < 0 { return [] }
+  all_before(events, last) + own_faults_at(events, last) + stranded(events, last, last)
 }

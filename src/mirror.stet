@@ -4,7 +4,7 @@ part proofs/mirror
 
 import ./borrows { Borrows }
 import ./events { Event }
-import ./findings
+import ./findings { Finding }
 import ./history
 import ./ledger { Ledger, Owner, ResourceId, ScopeId }
 
@@ -31,7 +31,7 @@ pub spec fn mirrors(books: Ledger, events: [Event], now: Int) -> Bool {
     }
 }
 
-spec fn is_time(noted: Size?, real: Int?) -> Bool {
+pub spec fn is_time(noted: Size?, real: Int?) -> Bool {
   if noted is some(time) { real == Int(time) } else { real is none }
 }
 
@@ -124,4 +124,79 @@ pub spec fn are_acting(
     and thing_of(books, :resource(resource)) == findings.subject_of(events, now)
     and books.has(actor)
     and thing_of(books, actor) == findings.actor_of(events, now)
+}
+
+// Whether the pending borrows are the ones that are watched.
+pub spec fn has_its_watch(lent: Borrows, books: Ledger, events: [Event], now: Int) -> Bool {
+  opaque
+  (every resource: ResourceId {
+    every began: Size {
+      if lent.watcher(resource, began) is some(borrower) {
+        findings.is_pending(events, now, began)
+          and are_acting(resource, borrower, books, events, began)
+      }
+    }
+  })
+    and every began: Size {
+      if findings.is_pending(events, now, began) {
+        any resource: ResourceId { lent.watcher(resource, began) is not none }
+      }
+    }
+}
+
+spec fn is_lost(books: Ledger, id: ResourceId) -> Bool {
+  books.resources.get(Int(id)) is some(resource)
+    and not (resource.released is none and books.is_living(resource.owner))
+}
+
+// Whether these resources are lost, and no others have become so.
+pub spec fn has_lost(books: Ledger, was: Ledger, resources: [ResourceId]) -> Bool {
+  every id: ResourceId {
+    if resources.has(id) {
+      is_lost(books, id)
+    } else {
+      if was.has(:resource(id)) and is_lost(books, id) { is_lost(was, id) }
+    }
+  }
+}
+
+// Whether the event loses these resources, and no other whose borrows are watched.
+pub spec fn are_lost(resources: [ResourceId], lent: Borrows, events: [Event], now: Int) -> Bool {
+  opaque
+  every id: ResourceId {
+    every began: Size {
+      if lent.watcher(id, began) is not none {
+        findings.subject_of(events, began) is some(resource)
+          and findings.is_lost(events, now + 1, resource) == resources.has(id)
+      }
+    }
+  }
+}
+
+// Whether the watch is as it was, but for the borrow that an event begins in time or gives back.
+pub spec fn follows_borrowing(
+  after: Borrows,
+  lent: Borrows,
+  books: Ledger,
+  events: [Event],
+  now: Size,
+) -> Bool {
+  (every resource: ResourceId {
+    every began: Size {
+      if began != now {
+        after.watcher(resource, began)
+          == if findings.gives_back(events, now, began) {
+            none
+          } else {
+            lent.watcher(resource, began)
+          }
+      } else {
+        if after.watcher(resource, now) is some(borrower) {
+          are_acting(resource, borrower, books, events, now)
+        }
+      }
+    }
+  })
+    and findings.is_pending(events, now + 1, now)
+      == any resource: ResourceId { after.watcher(resource, now) is not none }
 }

@@ -53,11 +53,9 @@ pub spec fn is_first_refused(events: [Event], step: Step) -> Bool {
     and every at in 0..step.index { not is_refused(events, at) }
 }
 
-pub spec fn own_findings(faults: [Fault]) -> [Finding] {
+pub spec fn as_findings(faults: [Fault]) -> [Finding] {
   opaque
-  faults
-    .filter(fault => fault.kind is not :borrow_outlives_owner)
-    .map(fault => Finding { kind: fault.kind, at: fault.step.index, cause: fault.cause.index })
+  faults.map(fault => Finding { kind: fault.kind, at: fault.step.index, cause: fault.cause.index })
 }
 
 // Whether each fault's step and cause are the trace's own events, and the cause is the earlier.
@@ -78,7 +76,7 @@ pub fn replay(events: [Event]) -> Outcome fails BadTrace {
 
   claim if succeeds {
     are_quoted(result.faults, events)
-      and own_findings(result.faults) == findings.all_before(events, events.size)
+      and as_findings(result.faults) == findings.all_before(events, events.size)
   }
 
   var state = Replay { events }
@@ -123,7 +121,7 @@ fn Replay.open(edit self, name: Str) {
     and name == @events[@now].subject
     and @events[@now].action is :open(none)
   claim succeeds == history.is_understood(old @events, old @now)
-  claim if succeeds { @follows(old self) } by { event_is_replayed(old self, self) }
+  claim if succeeds { @follows(old self) } by { quiet_event_is_replayed(old self, self) }
 
   @ledger.open(name, none, @now)
 }
@@ -132,7 +130,7 @@ fn Replay.open_inside(edit self, name: Str, parent: ScopeId) {
   proved require @is_ready() and name == @events[@now].subject
   proved require @events[@now].action is :open(some(outer)) and @is_named(:scope(parent), outer)
   claim succeeds == history.is_understood(old @events, old @now)
-  claim if succeeds { @follows(old self) } by { event_is_replayed(old self, self) }
+  claim if succeeds { @follows(old self) } by { quiet_event_is_replayed(old self, self) }
 
   if @ledger.end_of(:scope(parent)) is some(end) { @blame(:owner_ended, end) }
   prove @has_blamed(old self)
@@ -142,7 +140,7 @@ fn Replay.open_inside(edit self, name: Str, parent: ScopeId) {
 fn Replay.close(edit self, scope: ScopeId) {
   proved require @is_ready() and @events[@now].action is :close
   proved require @is_named(:scope(scope), @events[@now].subject)
-  claim @follows(old self) by { event_is_replayed(old self, self) }
+  claim @follows(old self)
 
   if @ledger.end_of(:scope(scope)) is some(end) { @blame(:owner_ended, end) }
   prove @has_blamed(old self)
@@ -155,14 +153,14 @@ fn Replay.close(edit self, scope: ScopeId) {
     mirror.closes_within(was, @ledger, @events, @now, scope, at)
   }
 
-  @judge_borrows(closed.flat_map(inner => @ledger.owned_by(:scope(inner))))
+  @judge_borrows(closed.flat_map(inner => @ledger.owned_by(:scope(inner))), proof_only(old self))
 }
 
 fn Replay.acquire(edit self, name: Str, owner: Owner) {
   proved require @is_ready() and name == @events[@now].subject
   proved require @events[@now].action is :acquire(actor) and @is_named(owner, actor)
   claim succeeds == history.is_understood(old @events, old @now)
-  claim if succeeds { @follows(old self) } by { event_is_replayed(old self, self) }
+  claim if succeeds { @follows(old self) } by { quiet_event_is_replayed(old self, self) }
 
   if @ledger.end_of(owner) is some(end) { @blame(:owner_ended, end) }
   prove @has_blamed(old self)
@@ -172,7 +170,9 @@ fn Replay.acquire(edit self, name: Str, owner: Owner) {
 fn Replay.transfer(edit self, resource: ResourceId, giver: Owner, heir: Owner) {
   proved require @is_ready_for(resource, giver)
   proved require @events[@now].action is :transfer(_, to) and @is_named(heir, to)
-  claim @follows(old self) by { event_is_replayed(old self, self) }
+  claim @follows(old self) by {
+    if not @follows(old self) { quiet_event_is_replayed(old self, self) }
+  }
 
   if resource.released is some(release) { return @blame(:late_use, release) }
 
@@ -197,15 +197,17 @@ fn Replay.transfer(edit self, resource: ResourceId, giver: Owner, heir: Owner) {
     resource,
     was.ledger.resources[Int(resource)].owner,
   )
-  if @ledger.end_of(heir) is not none { @judge_borrows([resource]) }
+  if @ledger.end_of(heir) is not none { @judge_borrows([resource], proof_only(old self)) }
 }
 
 fn Replay.borrow(edit self, resource: ResourceId, borrower: Owner) {
   proved require @is_ready_for(resource, borrower) and @events[@now].action is :borrow(_)
-  claim @follows(old self) by { event_is_replayed(old self, self) }
+  claim @follows(old self) by { quiet_event_is_replayed(old self, self) }
 
+  proof expiry_agrees(self, resource, borrower)
   expiry = @expiry(resource, borrower)
   if expiry is some(cause) { @blame(:late_use, cause) }
+  prove @has_blamed(old self)
 
   // A late borrow is kept too, so that giving it back isn't a second fault.
   @borrows.begin(resource, Borrow { began: @now, borrower }, is_watched: expiry is none)
@@ -214,11 +216,16 @@ fn Replay.borrow(edit self, resource: ResourceId, borrower: Owner) {
 
 fn Replay.give_back(edit self, resource: ResourceId, borrower: Owner) {
   proved require @is_ready_for(resource, borrower) and @events[@now].action is :give_back(_)
-  claim @follows(old self) by { event_is_replayed(old self, self) }
+  claim @follows(old self) by { quiet_event_is_replayed(old self, self) }
 
   proof mirror.actor_has_its_loans(@borrows, @ledger, @events, @now, resource, borrower)
   had_it = @borrows.give_back(resource, borrower)
   proof mirror.loan_is_noted(old @borrows, @borrows, @ledger, @events, @now, resource, borrower)
+  proof mirror.watch_fits(old @borrows, @ledger, @events, @now)
+  prove mirror.follows_borrowing(@borrows, old @borrows, @ledger, @events, @now) by {
+    mirror.ids_are_distinct(@ledger, @events, @now)
+  }
+
   prove had_it == (findings.parter(@events, @now) is not none)
   if had_it {
     @parted[(resource, borrower)] = @now
@@ -235,22 +242,29 @@ fn Replay.give_back(edit self, resource: ResourceId, borrower: Owner) {
   } else {
     @blame(:not_borrowed, @parted.get((resource, borrower)) else resource.acquired)
   }
+
+  prove @has_blamed(old self)
 }
 
 fn Replay.use(edit self, resource: ResourceId, user: Owner) {
   proved require @is_ready_for(resource, user) and @events[@now].action is :use(_)
-  claim @follows(old self) by { event_is_replayed(old self, self) }
+  claim @follows(old self) by { quiet_event_is_replayed(old self, self) }
 
   proof mirror.actor_has_its_loans(@borrows, @ledger, @events, @now, resource, user)
   proof mirror.ids_are_distinct(@ledger, @events, @now)
+  proof expiry_agrees(self, resource, user)
   if (@expiry(resource, user) else @parting(resource, user)) is some(cause) {
     @blame(:late_use, cause)
   }
+
+  prove @has_blamed(old self)
 }
 
 fn Replay.release(edit self, resource: ResourceId, releaser: Owner) {
   proved require @is_ready_for(resource, releaser) and @events[@now].action is :release(_)
-  claim @follows(old self) by { event_is_replayed(old self, self) }
+  claim @follows(old self) by {
+    if not @follows(old self) { quiet_event_is_replayed(old self, self) }
+  }
 
   if resource.released is some(release) { return @blame(:double_release, release) }
 
@@ -265,23 +279,31 @@ fn Replay.release(edit self, resource: ResourceId, releaser: Owner) {
   prove @has_blamed(old self) by { mirror.ids_are_distinct(@ledger, @events, @now) }
   @ledger.release(resource, @now)
   prove @has_ledger_for(@now + 1)
-  @judge_borrows(@ledger.owned_by(:resource(resource)) + [resource])
+  @judge_borrows(@ledger.owned_by(:resource(resource)) + [resource], proof_only(old self))
 }
 
 // Reports the borrows that go on although these resources, or their owners, have just ended. A
 // borrow ends with its borrower, so one whose borrower ends in this same event is in time.
-fn Replay.judge_borrows(edit self, resources: [ResourceId]) {
-  proved require @now < @events.size and @borrows.fit(@ledger, @now)
-  claim identical(self, Replay { ..old self, borrows: @borrows, faults: @faults })
-  claim @borrows.fit(@ledger, @now) and @borrows.has_the_loans_of(old @borrows)
-  claim own_findings(@faults) == own_findings(old @faults)
+fn Replay.judge_borrows(edit self, resources: [ResourceId], was: ProofOnly<Replay>) {
+  proved require @is_ready_to_judge(was, resources)
+  claim @follows(was)
 
+  spec lent = @borrows
+  proof mirror.watch_fits(lent, was.ledger, @events, @now)
+  proof mirror.losses_are_known(lent, was.ledger, @ledger, @events, @now, resources)
   outliving = @borrows.judge(resources, @ledger, proof_only(@now))
-  for began in outliving {
-    invariant own_findings(@faults) == own_findings(old @faults)
+  proof mirror.watch_is_judged(lent, @borrows, @ledger, @events, @now, resources)
+  proof mirror.stranded_are_listed(outliving, @events, @now, @now)
+  spec judged = self
+  for done, began in outliving {
+    invariant identical(self, Replay { ..judged, faults: @faults })
+    invariant as_findings(@faults)
+      == as_findings(judged.faults) + mirror.as_stranded(outliving[..done], @now)
 
     @blame(:borrow_outlives_owner, began)
   }
+
+  proof event_is_replayed(was, self)
 }
 
 // Returns when it became too late to touch a resource, because it, its user or its owner ended.
@@ -302,9 +324,7 @@ fn Replay.parting(self, resource: ResourceId, user: Owner) -> Size? {
 fn Replay.blame(edit self, kind: FaultKind, cause: Size) {
   proved require cause < @now < @events.size
   claim identical(self, Replay { ..old self, faults: @faults })
-  claim own_findings(@faults)
-    == own_findings(old @faults)
-      + if kind is :borrow_outlives_owner { [] } else { [Finding { kind, at: @now, cause }] }
+  claim as_findings(@faults) == as_findings(old @faults) + [Finding { kind, at: @now, cause }]
 
   @faults.push(Fault { kind, step: @step(@now), cause: @step(cause) })
 }

@@ -94,7 +94,7 @@ pub fn report_on(events: [Event]) -> Report fails BadTrace {
 
   claim if succeeds {
     replay.are_quoted(result.faults, events)
-      and replay.own_findings(result.faults) == findings.all_before(events, events.size)
+      and replay.as_findings(result.faults) == findings.all_before(events, events.size)
   }
 
   outcome = replay.replay(events)

@@ -122,3 +122,125 @@ pub proof fn loan_is_noted(
   ids_are_distinct(books, events, now)
   actor_has_its_loans(lent, books, events, now, resource, actor)
 }
+
+pub proof fn ends_agree(books: Ledger, events: [Event], now: Int, id: Owner) {
+  require mirrors(books, events, now), books.has(id)
+  claim thing_of(books, id) is some(thing)
+    and is_time(books.end_of(id), history.ended_at(events, now, thing))
+  claim books.is_living(id) == (books.end_of(id) is none)
+}
+
+proof fn losses_agree(books: Ledger, events: [Event], now: Int, id: ResourceId) {
+  require mirrors(books, events, now), books.has(:resource(id))
+  claim is_lost(books, id) == findings.is_lost(events, now, books.resources[Int(id)].acquired)
+
+  ends_agree(books, events, now, books.resources[Int(id)].owner)
+}
+
+proof fn pending_is_not_lost(events: [Event], now: Int, began: Int, resource: Int) {
+  require findings.is_pending(events, now, began), findings.subject_of(events, began) == resource
+  require findings.actor_of(events, began) is not none
+  claim not findings.is_lost(events, now, resource)
+}
+
+pub proof fn watch_fits(lent: Borrows, books: Ledger, events: [Event], now: Int) {
+  require has_its_watch(lent, books, events, now), has_its_things(books, events, now)
+  claim lent.fit(books, now)
+
+  ids_are_distinct(books, events, now)
+}
+
+pub proof fn losses_are_known(
+  lent: Borrows,
+  was: Ledger,
+  books: Ledger,
+  events: [Event],
+  now: Size,
+  resources: [ResourceId],
+) {
+  require mirrors(was, events, now), mirrors(books, events, now + 1), keeps_ids(books, was, now)
+  require has_its_watch(lent, was, events, now), has_lost(books, was, resources)
+  claim has_its_watch(lent, books, events, now)
+  claim are_lost(resources, lent, events, now)
+
+  prove every id: ResourceId {
+    every began: Size {
+      if lent.watcher(id, began) is not none {
+        findings.subject_of(events, began) is some(resource)
+          and findings.is_lost(events, now + 1, resource) == resources.has(id)
+      }
+    }
+  } by {
+    losses_agree(was, events, now, id)
+    losses_agree(books, events, now + 1, id)
+    pending_is_not_lost(events, now, began, was.resources[Int(id)].acquired)
+  }
+}
+
+pub proof fn watch_carries_over(
+  lent: Borrows,
+  after: Borrows,
+  books: Ledger,
+  events: [Event],
+  now: Size,
+) {
+  require has_its_watch(lent, books, events, now), are_lost([], lent, events, now)
+  require follows_borrowing(after, lent, books, events, now)
+  claim has_its_watch(after, books, events, now + 1)
+  claim findings.stranded(events, now, now) == []
+
+  stranded_are_listed([], events, now, now)
+}
+
+pub proof fn watch_is_judged(
+  lent: Borrows,
+  after: Borrows,
+  books: Ledger,
+  events: [Event],
+  now: Size,
+  resources: [ResourceId],
+) {
+  require mirrors(books, events, now + 1),
+    has_its_watch(lent, books, events, now),
+    are_lost(resources, lent, events, now)
+  require now < events.size, events[now].action is not :borrow(_) | :give_back(_)
+  require after.has_stopped_watching(lent, resources)
+  claim has_its_watch(after, books, events, now + 1)
+  claim every began: Size {
+    lent.goes_on(began, resources, books) == findings.strands(events, now, began)
+  }
+
+  prove every id: Owner {
+    if thing_of(books, id) is some(thing) {
+      books.is_living(id) == (history.ended_at(events, now + 1, thing) is none)
+    }
+  } by {
+    ends_agree(books, events, now + 1, id)
+  }
+}
+
+pub spec fn as_stranded(borrows: [Size], at: Int) -> [Finding] {
+  borrows.map(began => Finding { kind: :borrow_outlives_owner, at, cause: began })
+}
+
+pub proof fn stranded_are_listed(borrows: [Size], events: [Event], at: Size, before: Size) {
+  require every i in 0..borrows.size {
+    borrows[i] < before and every j in 0..i { borrows[j] < borrows[i] }
+  }
+
+  require every began: Size {
+    if began < before { borrows.has(began) == findings.strands(events, at, began) }
+  }
+
+  claim as_stranded(borrows, at) == findings.stranded(events, at, before)
+  decreases before
+
+  if before > 0 {
+    stranded_are_listed(
+      if borrows.last() == before - 1 { borrows[..borrows.size - 1] } else { borrows },
+      events,
+      at,
+      before - 1,
+    )
+  }
+}

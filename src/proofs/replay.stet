@@ -6,7 +6,7 @@ spec fn Replay.has_ledger_for(self, time: Int) -> Bool {
 }
 
 spec fn Replay.has_borrows_for(self, time: Int) -> Bool {
-  @borrows.fit(@ledger, time)
+  mirror.has_its_watch(@borrows, @ledger, @events, time)
     and mirror.has_its_loans(@borrows, @ledger, @events, time)
     and mirror.has_its_partings(@parted, @ledger, @events, time)
 }
@@ -15,7 +15,7 @@ spec fn Replay.has_borrows_for(self, time: Int) -> Bool {
 spec fn Replay.is_before(self, time: Int) -> Bool {
   @has_ledger_for(time)
     and @has_borrows_for(time)
-    and own_findings(@faults) == findings.all_before(@events, time)
+    and as_findings(@faults) == findings.all_before(@events, time)
 }
 
 // Whether the event at `now` is the next to be replayed.
@@ -39,29 +39,47 @@ spec fn Replay.follows(self, earlier: Replay) -> Bool {
 
 // Whether the event's own fault has been noted since that state, if it has one.
 spec fn Replay.has_blamed(self, earlier: Replay) -> Bool {
-  own_findings(@faults)
-    == own_findings(earlier.faults) + findings.own_faults_at(earlier.events, earlier.now)
+  as_findings(@faults)
+    == as_findings(earlier.faults) + findings.own_faults_at(earlier.events, earlier.now)
 }
 
-// An event has been replayed once its fault is noted, and whatever it changes is up to date.
+// Whether the ledger, the loans and the partings have been brought up to date since that state.
+spec fn Replay.has_applied(self, was: Replay) -> Bool {
+  was.is_ready()
+    and identical(@events, was.events)
+    and @now == was.now
+    and @has_ledger_for(@now + 1)
+    and mirror.keeps_ids(@ledger, was.ledger, @now)
+    and (if @events[@now].action is :borrow(_) | :give_back(_) {
+      mirror.has_its_loans(@borrows, @ledger, @events, @now + 1)
+    } else {
+      @borrows.has_the_loans_of(was.borrows)
+    })
+    and if findings.parter(@events, @now) is none {
+      identical(@parted, was.parted)
+    } else {
+      mirror.has_its_partings(@parted, @ledger, @events, @now + 1)
+    }
+}
+
+// Whether all that's left of an event is to judge the borrows of the resources that it lost.
+spec fn Replay.is_ready_to_judge(self, was: Replay, lost: [ResourceId]) -> Bool {
+  @has_applied(was)
+    and @has_blamed(was)
+    and identical(@borrows, was.borrows)
+    and @events[@now].action is :close | :transfer(_, _) | :release(_)
+    and mirror.has_lost(@ledger, was.ledger, lost)
+}
+
 proof fn event_is_replayed(was: Replay, state: Replay) {
   spec events = was.events
   spec now = was.now
 
-  require was.is_ready(), identical(state.events, events), state.now == now
-  require state.has_ledger_for(now + 1), mirror.keeps_ids(state.ledger, was.ledger, now)
-  require state.has_blamed(was), state.borrows.fit(state.ledger, now + 1)
-  require if events[now].action is :borrow(_) | :give_back(_) {
-    mirror.has_its_loans(state.borrows, state.ledger, events, now + 1)
-  } else {
-    state.borrows.has_the_loans_of(was.borrows)
-  }
-
-  require if findings.parter(events, now) is none {
-    identical(state.parted, was.parted)
-  } else {
-    mirror.has_its_partings(state.parted, state.ledger, events, now + 1)
-  }
+  require state.has_applied(was), mirror.has_its_watch(state.borrows, state.ledger, events, now + 1)
+  require as_findings(state.faults)
+    == as_findings(was.faults)
+      + findings.own_faults_at(events, now)
+      + findings.stranded(events, now, now)
 
   claim state.follows(was)
 
@@ -72,4 +90,45 @@ proof fn event_is_replayed(was: Replay, state: Replay) {
   if findings.parter(events, now) is none {
     mirror.partings_carry_over(was.parted, was.ledger, state.ledger, events, now)
   }
+}
+
+// An event that loses no resource strands no borrow.
+proof fn quiet_event_is_replayed(was: Replay, state: Replay) {
+  spec events = was.events
+  spec now = was.now
+
+  require state.has_applied(was),
+    state.has_blamed(was),
+    mirror.has_lost(state.ledger, was.ledger, [])
+  require if events[now].action is :borrow(_) | :give_back(_) {
+    mirror.follows_borrowing(state.borrows, was.borrows, state.ledger, events, now)
+  } else {
+    identical(state.borrows, was.borrows)
+  }
+
+  claim state.follows(was)
+
+  mirror.watch_fits(was.borrows, was.ledger, events, now)
+  mirror.losses_are_known(was.borrows, was.ledger, state.ledger, events, now, [])
+  mirror.watch_carries_over(was.borrows, state.borrows, state.ledger, events, now)
+  event_is_replayed(was, state)
+}
+
+proof fn expiry_agrees(state: Replay, id: ResourceId, user: Owner) {
+  spec events = state.events
+  spec now = state.now
+
+  require state.has_ledger_for(now), mirror.are_acting(id, user, state.ledger, events, now)
+
+  claim findings.subject_of(events, now) is some(resource)
+    and findings.actor_of(events, now) is some(actor)
+    and mirror.is_time(
+      state.expiry(id, user),
+      history.released_at(events, now, resource)
+        else history.ended_at(events, now, actor)
+        else findings.orphaned_at(events, now, resource),
+    )
+
+  mirror.ends_agree(state.ledger, events, now, user)
+  mirror.ends_agree(state.ledger, events, now, state.ledger.resources[Int(id)].owner)
 }
