@@ -9,6 +9,7 @@ must terminate
 
 import ./src/events
 import ./src/findings
+import ./src/harms
 import ./src/leaks
 import ./src/ledger
 import ./src/replay
@@ -76,6 +77,15 @@ pub fn audit(trace: [Event]) -> Report fails BadTrace {
   claim if succeeds {
     replay.are_quoted(result.faults, trace)
       and replay.as_findings(result.faults) == findings.all_before(trace, trace.size)
+  }
+
+  // So no double release, use of what's released or dangling borrow ever goes unreported.
+  claim if succeeds {
+    harms.catches_double_releases(result.faults, trace)
+      and harms.catches_late_uses(result.faults, trace)
+      and harms.catches_dangling_borrows(result.faults, trace)
+  } by {
+    harms.none_gets_past(result.faults, trace)
   }
 
   // A test that expects a clean report never passes with a leak, nor fails for nothing.

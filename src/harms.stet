@@ -1,0 +1,61 @@
+// Harms that must never get past an audit. They're said without the table of faults in
+// findings.stet, so that a slip that the table shared with the code would show here.
+
+part proofs/harms
+
+import ./events { Event }
+import ./findings { Finding, actor_of, subject_of }
+import ./history
+import ./replay { Fault }
+
+// Whether each release after a resource's first is a double release.
+pub spec fn catches_double_releases(faults: [Fault], events: [Event]) -> Bool {
+  every at, event in events {
+    if event.action is :release(_) and is_after_release(events, at) {
+      any fault in faults { fault.kind is :double_release and fault.step.index == at }
+    }
+  }
+}
+
+// Whether each use, borrow or transfer of a released resource is a late use.
+pub spec fn catches_late_uses(faults: [Fault], events: [Event]) -> Bool {
+  every at, event in events {
+    if event.action is :use(_) | :borrow(_) | :transfer(_, _) and is_after_release(events, at) {
+      any fault in faults { fault.kind is :late_use and fault.step.index == at }
+    }
+  }
+}
+
+// Whether each borrow that ever dangles is in a fault, as its cause or else for beginning too late.
+pub spec fn catches_dangling_borrows(faults: [Fault], events: [Event]) -> Bool {
+  every now in 0..=events.size {
+    every began in 0..now {
+      if dangles(events, now, began) {
+        any fault in faults {
+          fault.step.index == began
+            or fault.kind is :borrow_outlives_owner and fault.cause.index == began
+        }
+      }
+    }
+  }
+}
+
+spec fn is_after_release(events: [Event], at: Int) -> Bool {
+  subject_of(events, at) is some(resource)
+    and any earlier in 0..at { history.releases(events, earlier, resource) }
+}
+
+// Whether a borrow goes on, although its resource or that one's owner has ended.
+spec fn dangles(events: [Event], now: Int, began: Int) -> Bool {
+  goes_on(events, now, began)
+    and subject_of(events, began) is some(resource)
+    and findings.is_lost(events, now, resource)
+}
+
+// Whether a borrow hasn't been given back, and its borrower hasn't ended.
+spec fn goes_on(events: [Event], now: Int, began: Int) -> Bool {
+  subject_of(events, began) is some(resource)
+    and actor_of(events, began) is some(borrower)
+    and findings.loans(events, now, resource, borrower).has(began)
+    and history.ended_at(events, now, borrower) is none
+}
