@@ -39,3 +39,20 @@ test "closing a scope closes the open ones inside it, and no others" {
   ledger.open("too late", ledger.find_scope("inner"), 7)
   expect ledger.scopes.map(scope => scope.closed) == [6, none, 5, 6, 6, 6]
 }
+
+test "each problem says which name or limit it's about" {
+  problems: List<NameProblem> = [
+    :unknown("x"),
+    :in_use("x"),
+    :not_a_scope("x"),
+    :not_a_resource("x"),
+    :too_many_events,
+  ]
+  expect problems.map(problem => "{problem}") == [
+    "nothing called x has been opened or acquired",
+    "x is already the name of an open scope or an unreleased resource",
+    "x is a resource, and not a scope",
+    "x is a scope, and not a resource",
+    "a trace can have at most 4294967295 events",
+  ]
+}

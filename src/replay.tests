@@ -116,3 +116,14 @@ test "only what's borrowed can be given back" {
   expect faults_of("give_back x b") == [(:not_borrowed, 3, 2)]
   expect faults_of("borrow x b; give_back x b; give_back x b") == [(:not_borrowed, 5, 4)]
 }
+
+test "each kind of fault has its own title" {
+  expect FaultKind.all.map(kind => "{kind.title}") == [
+    "double release",
+    "late use",
+    "borrow outlives its owner",
+    "not the owner",
+    "not borrowed",
+    "owner had ended",
+  ]
+}

@@ -1,7 +1,9 @@
 // Compares the audit with the model, on traces that use a few names over and over.
 import random
-import whoforgot { Action, BadTrace, Event, FaultKind, LeakKind, Report, audit }
-import ./model { Model }
+import whoforgot {
+  Action, BadTrace, Class, Event, FaultKind, Leak, LeakKind, Report, Resource, Step, audit,
+}
+import ./model { Model, Refused }
 
 type Name = a | b | c | d | e | f | g
 type Place = here | there | elsewhere
@@ -31,19 +33,22 @@ fn compare(moves: [Move]) -> Report {
   var plain = Model {}
   for move in moves {
     event = move.event()
-    plain.apply(event) catch _ {
-      expect refused_at(plain.events + [event]) == plain.events.size
+    plain.apply(event) catch Refused { problem } {
+      step = Step { index: plain.events.size, event }
+      expect refusal(plain.events + [event]) == BadTrace { step, problem }
       continue
     }
 
     expect_agreement(audit(plain.events), plain)
   }
 
-  audit(plain.events)
+  report = audit(plain.events)
+  expect_printed(report)
+  report
 }
 
-fn refused_at(events: [Event]) -> Size? {
-  _ = audit(events) catch BadTrace(bad) { return bad.step.index }
+fn refusal(events: [Event]) -> BadTrace? {
+  _ = audit(events) catch BadTrace(bad) { return bad }
   none
 }
 
@@ -60,6 +65,47 @@ fn expect_agreement(report: Report, plain: Model) {
     ((_, group)) => -group.sum(leak => leak.roots.size + leak.keeps_alive.size)
   )
   expect report.is_clean() == (plain.faults.is_empty() and leaks.is_empty())
+}
+
+// Reads the text back. After its summary, it has a paragraph for each fault and each origin.
+fn expect_printed(report: Report) {
+  text = "{report}"
+  paragraphs = text.split_text("\n\n").list()
+  expect paragraphs.size == 1 + report.faults.size + report.origins.size
+
+  counts = Class.all.map(class => report.resources.count(resource => resource.class == class))
+  expect numbers_in(paragraphs[0]) == [report.resources.size] + counts + [report.faults.size]
+  for at, fault in report.faults {
+    expect paragraphs[1 + at] == "{fault.kind.title}: {fault.step}\n  after {fault.cause}"
+  }
+
+  for at, origin in report.origins {
+    lines = paragraphs[1 + report.faults.size + at].lines()
+    lost = origin.leaks.flat_map(leak => leak.roots + leak.keeps_alive)
+    expect lines[0].contains(" from {origin.place}, ")
+    expect numbers_in(lines[0]) == [origin.leaks.size, lost.size]
+    expect lines[1..].map(line => "{line}") == origin.leaks.flat_map(leak => lines_of(leak))
+  }
+}
+
+fn numbers_in(line: Str) -> List<Int> { line.words().filter_map(word => word.to_int()) }
+
+fn lines_of(leak: Leak) -> List<Text> {
+  first = leak.roots[0]
+  head: List<Text> = match leak.kind {
+    :forgotten => [
+      "  {first.owner} forgot {first.name}, which it got at {first.received_at}",
+      "    left behind when {leak.cause}",
+    ]
+    :ring => ["  a ring of {leak.roots.size}, formed when {leak.cause}"]
+      + held_lines("in the ring", leak.roots)
+  }
+
+  head + held_lines("keeps alive", leak.keeps_alive)
+}
+
+fn held_lines(label: Str, resources: [Resource]) -> List<Text> {
+  resources.map(held => "    {label}: {held.name} from {held.origin}, held by {held.owner}")
 }
 
 test "the audit agrees with the model on any trace" (moves: List<Move>) { _ = compare(moves) }

@@ -1,13 +1,13 @@
 // A slow and plain audit, written from the rules in README.md. It shares only types with the
 // package. Scopes and resources are "things" here, known by the index of the event that made them.
-import whoforgot { Class, Event, FaultKind, Leak, LeakKind, Resource, Step }
+import whoforgot { Class, Event, FaultKind, Leak, LeakKind, NameProblem, Resource, Step }
 
 // A scope's owner is its parent, or else itself.
 data Thing { name: Text, is_scope: Bool, owner: Size, since: Size, ended: Size? = none }
 data Loan { thing: Size, borrower: Size, began: Size, is_back: Bool = false, is_reported: Bool }
 data Parting { thing: Size, who: Size, when: Size }
 
-pub data Refused {}
+pub data Refused { problem: NameProblem }
 
 pub data Model {
   events: List<Event> = [],
@@ -152,7 +152,10 @@ fn Model.resource(self, id: Size) -> Resource {
 }
 
 fn Model.make(edit self, name: Str, is_scope: Bool, owner: Size) {
-  if @things.any((_, thing) => thing.name == name and thing.ended is none) { fail Refused {} }
+  if @things.any((_, thing) => thing.name == name and thing.ended is none) {
+    fail Refused { problem: :in_use(name) }
+  }
+
   now = @events.size
   @things[now] = Thing { name, is_scope, owner, since: now }
   @blame_first([(:owner_ended, @ended(owner))])
@@ -170,12 +173,16 @@ fn Model.blame_first(edit self, candidates: [(FaultKind, Size?)]) {
 }
 
 fn Model.named(self, name: Str) -> Size {
-  @things.keys().last_where(id => @thing(id).name == name) else fail Refused {}
+  @things.keys().last_where(id => @thing(id).name == name)
+    else fail Refused { problem: :unknown(name) }
 }
 
 fn Model.named_as(self, name: Str, is_scope: Bool) -> Size {
   id = @named(name)
-  if @thing(id).is_scope != is_scope { fail Refused {} }
+  if @thing(id).is_scope != is_scope {
+    fail Refused { problem: if is_scope { :not_a_scope(name) } else { :not_a_resource(name) } }
+  }
+
   id
 }
 
