@@ -169,7 +169,6 @@ pub fn Borrows.judge(
     }
 
     for seen, borrow in stopped {
-      invariant are_distinct(outliving)
       invariant every began: Size {
         outliving.has(began)
           == (earlier.has(began) or any i in 0..seen {

@@ -95,7 +95,6 @@ pub fn find_cycles(next: [Size], ends: [Size]) -> List<Bool> {
     for hops in 0..next.size {
       invariant is_on_cycle.count(is_on => not is_on) <= next.size - hops
       invariant ends[at] == end and leads_to(next, end, at) and (at == end or is_on_cycle[end])
-      invariant every node in 0..done { is_on_cycle[ends[node]] }
       invariant every node in 0..next.size {
         if is_on_cycle[node] {
           (next[node] == at or is_on_cycle[next[node]]) and leads_to(next, ends[node], node)

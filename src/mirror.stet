@@ -1,4 +1,5 @@
-// Says when a ledger is right about a trace. The replay proves that it stays so after each event.
+// Says when the replay's books are right about a trace. It proves that they stay so after each
+// event.
 
 part proofs/mirror
 
@@ -16,6 +17,7 @@ pub spec fn thing_of(books: Ledger, id: Owner) -> Int? {
   }
 }
 
+// Whether the ledger has the things, names, ends and owners that the trace has before this event.
 pub spec fn mirrors(books: Ledger, events: [Event], now: Int) -> Bool {
   has_its_things(books, events, now)
     and has_its_names(books, events, now)

@@ -7,8 +7,8 @@ import ./borrows { Borrow, Borrows }
 import ./events { Event, Step }
 import ./findings { Finding }
 import ./history
-import ./mirror { mirrors, thing_of }
 import ./ledger { Ledger, NameProblem, Owner, ResourceId, ScopeId, max_events }
+import ./mirror { mirrors, thing_of }
 
 // README.md says when each is reported, and what its cause is.
 pub table FaultKind     | title: Str {
@@ -171,6 +171,7 @@ fn Replay.transfer(edit self, resource: ResourceId, giver: Owner, heir: Owner) {
   proved require @is_ready_for(resource, giver)
   proved require @events[@now].action is :transfer(_, to) and @is_named(heir, to)
   claim @follows(old self) by {
+    // If no borrows were judged, it's because nothing was lost.
     if not @follows(old self) { quiet_event_is_replayed(old self, self) }
   }
 
@@ -263,6 +264,7 @@ fn Replay.use(edit self, resource: ResourceId, user: Owner) {
 fn Replay.release(edit self, resource: ResourceId, releaser: Owner) {
   proved require @is_ready_for(resource, releaser) and @events[@now].action is :release(_)
   claim @follows(old self) by {
+    // If no borrows were judged, it's because nothing was lost.
     if not @follows(old self) { quiet_event_is_replayed(old self, self) }
   }
 
@@ -284,6 +286,7 @@ fn Replay.release(edit self, resource: ResourceId, releaser: Owner) {
 
 // Reports the borrows that go on although these resources, or their owners, have just ended. A
 // borrow ends with its borrower, so one whose borrower ends in this same event is in time.
+// This comes last in an event, and `was` is the replay before that event.
 fn Replay.judge_borrows(edit self, resources: [ResourceId], was: ProofOnly<Replay>) {
   proved require @is_ready_to_judge(was, resources)
   claim @follows(was)
@@ -295,10 +298,8 @@ fn Replay.judge_borrows(edit self, resources: [ResourceId], was: ProofOnly<Repla
   proof mirror.watch_is_judged(lent, @borrows, @ledger, @events, @now, resources)
   proof mirror.stranded_are_listed(outliving, @events, @now, @now)
   spec judged = self
-  for done, began in outliving {
+  for began in outliving {
     invariant identical(self, Replay { ..judged, faults: @faults })
-    invariant as_findings(@faults)
-      == as_findings(judged.faults) + mirror.as_stranded(outliving[..done], @now)
 
     @blame(:borrow_outlives_owner, began)
   }

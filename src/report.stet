@@ -54,11 +54,7 @@ pub fn Origin.lost_count(self) -> Int {
   claim result == min(@leaks.sum(leak => leak.size()), Int.max_value())
 
   var count = 0
-  for done, leak in @leaks {
-    invariant count == min(@leaks[..done].sum(each => each.size()), Int.max_value())
-
-    count = count.saturating_add(leak.size())
-  }
+  for leak in @leaks { count = count.saturating_add(leak.size()) }
 
   count
 }
@@ -150,20 +146,7 @@ fn describe_leaks(
     rules.times_listed(result, resource) == groups.sum(group => group.times_listed(at))
   }
 
-  var found = List<Leak>()
-  for done, group in groups {
-    invariant every leak in found {
-      rules.is_whole(leak, resources, events) and rules.is_diagnosed(leak, events)
-    }
-
-    invariant every at, resource in resources {
-      rules.times_listed(found, resource) == groups[..done].sum(each => each.times_listed(at))
-    }
-
-    found.push(describe_leak(books, events, holders, resources, group))
-  }
-
-  found
+  groups.map(group => describe_leak(books, events, holders, resources, group))
 }
 
 fn describe_leak(
@@ -184,6 +167,7 @@ fn describe_leak(
     result.roots.count_of(resource) + result.keeps_alive.count_of(resource)
       == group.times_listed(at)
   } by {
+    // Resources all differ, so each is listed as often as its position is.
     picking_keeps_counts(result.roots, group.roots, resources, at)
     picking_keeps_counts(result.keeps_alive, group.kept, resources, at)
   }

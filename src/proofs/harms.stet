@@ -9,9 +9,6 @@ pub proof fn none_gets_past(faults: [Fault], events: [Event]) {
 
   prove every at in 0..events.size {
     if findings.own_fault(events, at) is some(found) { is_reported(faults, found) }
-  } by {
-    own_fault_is_listed(events, events.size, at)
-    listed_is_reported(faults)
   }
 
   prove every now in 0..=events.size {
@@ -26,7 +23,6 @@ pub proof fn none_gets_past(faults: [Fault], events: [Event]) {
   } by {
     is_pending_until_blamed(events, now, began)
     list_grows(events, now, events.size)
-    listed_is_reported(faults)
   }
 }
 
@@ -34,10 +30,6 @@ spec fn is_reported(faults: [Fault], found: Finding) -> Bool {
   any fault in faults {
     fault.kind == found.kind and fault.step.index == found.at and fault.cause.index == found.cause
   }
-}
-
-proof fn listed_is_reported(faults: [Fault]) {
-  claim every found in replay.as_findings(faults) { is_reported(faults, found) }
 }
 
 proof fn list_grows(events: [Event], now: Int, later: Int) {
@@ -51,15 +43,6 @@ proof fn list_grows(events: [Event], now: Int, later: Int) {
   if now < later { list_grows(events, now, later - 1) }
 }
 
-proof fn own_fault_is_listed(events: [Event], now: Int, at: Int) {
-  require 0 <= at < now
-  claim if findings.own_fault(events, at) is some(found) {
-    findings.all_before(events, now).has(found)
-  }
-
-  list_grows(events, at + 1, now)
-}
-
 proof fn stranded_is_listed(events: [Event], at: Int, before: Int, began: Int) {
   require 0 <= began < before, findings.strands(events, at, began)
   claim findings.stranded(events, at, before)
@@ -68,6 +51,7 @@ proof fn stranded_is_listed(events: [Event], at: Int, before: Int, began: Int) {
   if began < before - 1 { stranded_is_listed(events, at, before - 1, began) }
 }
 
+// A borrow that goes on is pending until it gets a fault, and a pending one doesn't dangle.
 proof fn is_pending_until_blamed(events: [Event], now: Int, began: Int) {
   require goes_on(events, now, began)
   claim findings.is_pending(events, now, began) and not dangles(events, now, began)
@@ -77,12 +61,8 @@ proof fn is_pending_until_blamed(events: [Event], now: Int, began: Int) {
 
   decreases now
 
-  if began == now - 1 {
-    own_fault_is_listed(events, now, began)
-  } else {
-    prove goes_on(events, now - 1, began) and not findings.gives_back(events, now - 1, began)
+  if began < now - 1 {
     is_pending_until_blamed(events, now - 1, began)
-    list_grows(events, now - 1, now)
     if findings.strands(events, now - 1, began) {
       stranded_is_listed(events, now - 1, now - 1, began)
     }

@@ -1,8 +1,7 @@
 // Lemmas that carry what the replay has noted over one event.
 part of mirror
 
-// If the scopes that were closed are those that the event closes at first hand, or by a parent,
-// they're those that are within its subject.
+// Closing one scope, and then each whose parent is closed, closes just those that are within it.
 pub proof fn closes_within(
   was: Ledger,
   books: Ledger,
@@ -47,18 +46,6 @@ pub proof fn loans_carry_over(
   claim has_its_loans(after, books, events, now + 1)
 }
 
-pub proof fn partings_carry_over(
-  parted: Map<(ResourceId, Owner), Size>,
-  was: Ledger,
-  books: Ledger,
-  events: [Event],
-  now: Size,
-) {
-  require has_its_partings(parted, was, events, now), keeps_ids(books, was, now)
-  require now < events.size, findings.parter(events, now) is none
-  claim has_its_partings(parted, books, events, now + 1)
-}
-
 pub proof fn parting_is_noted(
   parted: Map<(ResourceId, Owner), Size>,
   after: Map<(ResourceId, Owner), Size>,
@@ -79,8 +66,6 @@ pub proof fn parting_is_noted(
   }
 
   claim has_its_partings(after, books, events, now + 1)
-
-  ids_are_distinct(was, events, now)
 }
 
 pub proof fn actor_has_its_loans(
@@ -120,21 +105,11 @@ pub proof fn loan_is_noted(
   claim has_its_loans(after, books, events, now + 1)
 
   ids_are_distinct(books, events, now)
-  actor_has_its_loans(lent, books, events, now, resource, actor)
-}
-
-pub proof fn ends_agree(books: Ledger, events: [Event], now: Int, id: Owner) {
-  require mirrors(books, events, now), books.has(id)
-  claim thing_of(books, id) is some(thing)
-    and is_time(books.end_of(id), history.ended_at(events, now, thing))
-  claim books.is_living(id) == (books.end_of(id) is none)
 }
 
 proof fn losses_agree(books: Ledger, events: [Event], now: Int, id: ResourceId) {
   require mirrors(books, events, now), books.has(:resource(id))
   claim is_lost(books, id) == findings.is_lost(events, now, books.resources[Int(id)].acquired)
-
-  ends_agree(books, events, now, books.resources[Int(id)].owner)
 }
 
 proof fn pending_is_not_lost(events: [Event], now: Int, began: Int, resource: Int) {
@@ -146,10 +121,9 @@ proof fn pending_is_not_lost(events: [Event], now: Int, began: Int, resource: In
 pub proof fn watch_fits(lent: Borrows, books: Ledger, events: [Event], now: Int) {
   require has_its_watch(lent, books, events, now), has_its_things(books, events, now)
   claim lent.fit(books, now)
-
-  ids_are_distinct(books, events, now)
 }
 
+// What the ledger says an event has lost is what the trace says.
 pub proof fn losses_are_known(
   lent: Borrows,
   was: Ledger,
@@ -192,6 +166,7 @@ pub proof fn watch_carries_over(
   stranded_are_listed([], events, now, now)
 }
 
+// Judging the borrows of what an event has lost finds just those that it strands.
 pub proof fn watch_is_judged(
   lent: Borrows,
   after: Borrows,
@@ -214,8 +189,6 @@ pub proof fn watch_is_judged(
     if thing_of(books, id) is some(thing) {
       books.is_living(id) == (history.ended_at(events, now + 1, thing) is none)
     }
-  } by {
-    ends_agree(books, events, now + 1, id)
   }
 }
 
@@ -223,6 +196,7 @@ pub spec fn as_stranded(borrows: [Size], at: Int) -> [Finding] {
   borrows.map(began => Finding { kind: :borrow_outlives_owner, at, cause: began })
 }
 
+// There's only one way to put the stranded borrows in order.
 pub proof fn stranded_are_listed(borrows: [Size], events: [Event], at: Size, before: Size) {
   require every i in 0..borrows.size {
     borrows[i] < before and every j in 0..i { borrows[j] < borrows[i] }

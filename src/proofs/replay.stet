@@ -86,10 +86,6 @@ proof fn event_is_replayed(was: Replay, state: Replay) {
   if events[now].action is not :borrow(_) | :give_back(_) {
     mirror.loans_carry_over(was.borrows, state.borrows, was.ledger, state.ledger, events, now)
   }
-
-  if findings.parter(events, now) is none {
-    mirror.partings_carry_over(was.parted, was.ledger, state.ledger, events, now)
-  }
 }
 
 // An event that loses no resource strands no borrow.
@@ -108,7 +104,6 @@ proof fn quiet_event_is_replayed(was: Replay, state: Replay) {
 
   claim state.follows(was)
 
-  mirror.watch_fits(was.borrows, was.ledger, events, now)
   mirror.losses_are_known(was.borrows, was.ledger, state.ledger, events, now, [])
   mirror.watch_carries_over(was.borrows, state.borrows, state.ledger, events, now)
   event_is_replayed(was, state)
@@ -128,7 +123,4 @@ proof fn expiry_agrees(state: Replay, id: ResourceId, user: Owner) {
         else history.ended_at(events, now, actor)
         else findings.orphaned_at(events, now, resource),
     )
-
-  mirror.ends_agree(state.ledger, events, now, user)
-  mirror.ends_agree(state.ledger, events, now, state.ledger.resources[Int(id)].owner)
 }

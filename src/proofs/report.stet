@@ -121,9 +121,6 @@ proof fn picked_leak_is_whole(
   prove every at, resource in resources {
     leak.roots.has(resource) == group.roots.has(at)
       and leak.keeps_alive.has(resource) == group.kept.has(at)
-  } by {
-    picking_keeps_counts(leak.roots, group.roots, resources, at)
-    picking_keeps_counts(leak.keeps_alive, group.kept, resources, at)
   }
 }
 
@@ -144,7 +141,5 @@ pub proof fn an_origin_means_a_leak(origins: [Origin], resources: [Resource], ev
   if origins.size > 0 {
     root = origins[0].leaks[0].roots[0]
     prove resources.has(root)
-    prove origins.sum(origin => rules.times_listed(origin.leaks, root)) > 0
-    prove root.class is :leaked
   }
 }
