@@ -43,8 +43,10 @@ type Replay {
 }
   claim are_quoted(@faults, @events)
 
+// The limit is the one that README.md gives, and not `max_events`, so that lowering that would
+// show.
 pub spec fn is_refused(events: [Event], at: Int) -> Bool {
-  at >= max_events or not history.is_understood(events, at)
+  at + 1 >= 1 << 32 or not history.is_understood(events, at)
 }
 
 pub spec fn is_first_refused(events: [Event], step: Step) -> Bool {

@@ -45,16 +45,16 @@ pub fn Report.count(self, class: Class) -> Int {
   @resources.count(resource => resource.class == class)
 }
 
-fn Leak.size(self) -> Size { @roots.size + @keeps_alive.size }
-
 // Counts the resources that were lost to this origin: the roots, and all that they keep alive.
 pub fn Origin.lost_count(self) -> Int {
   // No memory could hold enough to reach the limit, but a proof can't know that of an Origin that a
   // caller has built.
-  claim result == min(@leaks.sum(leak => leak.size()), Int.max_value())
+  claim result == min(@leaks.sum(leak => leak.roots.size + leak.keeps_alive.size), Int.max_value())
 
   var count = 0
-  for leak in @leaks { count = count.saturating_add(leak.size()) }
+  for leak in @leaks {
+    count = count.saturating_add(leak.roots.size + leak.keeps_alive.size)
+  }
 
   count
 }
