@@ -48,8 +48,8 @@ closed, and a resource when it's released. Neither releases what it owns.
 
 You choose the names. A name can be used again once its bearer has ended, and then means the new
 one. `audit` fails with a `BadTrace` if a name is unknown, still in use, or a scope's where a
-resource's is needed or the reverse. It takes any list of `Event`s, so you can also build one from a
-log.
+resource's is needed or the reverse, and for a trace of 2^32 events or more. It takes any list of
+`Event`s, so you can also build one from a log.
 
 ## The report
 `report.resources` has every resource that was acquired, with its class:
@@ -81,17 +81,37 @@ audit goes on after a fault, and the event takes effect unless its resource was 
 Time and memory grow about linearly with the trace. A million events take about a second or less.
 
 ## What's proved, and what's tested
-Given who holds each resource when the trace ends, these are proved for every arrangement
-(`sort_out` in [src/leaks.stet](src/leaks.stet)):
-- Each resource is in exactly one class. It's called released just if it was, and owned just if an
-  open scope holds it, however indirectly.
-- Each leaked resource is listed once, in one leak, and nothing else is listed.
-- Every leak has a root, and lists exactly what that root holds. So a ring is reported once, whole.
-- A leaked resource is called a root just if its owner has ended or it's in a ring.
+These are proved of `audit` itself, for every list of events ([whoforgot.stet](whoforgot.stet)):
+- **It gives an answer.** It ends, and neither it nor the printing of a report can panic. It fails
+  just if a name is wrong or the trace is too long, and then points to the first such event.
+- **Each acquisition is one resource,** with the name, origin and last owner that the trace gave it.
+  It's called released just if the trace releases it, and owned just if an open scope holds it,
+  however indirectly. The rest are leaked.
+- **Each leaked resource is listed once,** and nothing else is listed. Every leak has a root, and
+  lists exactly what that root holds. So a ring is reported once, and whole.
+- **A leak is called a ring just if it is one.** Otherwise it has a single root, whose owner ended.
+  Its cause is that end, or else the last event that handed over one of the ring's members.
+- **Each leak is under its first root's origin.** No origin comes twice, and they're in order of how
+  many resources they lost.
+- **The faults are exactly those of the table above,** in order, each with its cause. So a correct
+  trace gets none. It's also proved, without that table, that a second release is always a double
+  release, that using, borrowing or handing over what's released is always a late use, and that a
+  borrow that goes on after its resource or that one's owner has ended always gets a fault.
+- **A report is clean just if** it has no fault and no resource is leaked.
 
-The rest is only tested: the replay that works out who holds what, every fault, the refusal of a bad
-trace, putting names and causes to the leaks, and grouping them by origin. Those are compared with a
-plain model after each event of generated traces. The printed text is tested by examples, and chains,
-rings and nests of 100,000 by a script.
+The proofs judge a report by what the trace means, which is written down apart from the code:
+[src/history.stet](src/history.stet) for names, scopes and owners,
+[src/findings.stet](src/findings.stet) for faults, and [src/rules.stet](src/rules.stet) and
+[src/harms.stet](src/harms.stet) for the report. They can't show that those say what this page does.
+For that, `audit` is compared with a plain model after each event of generated traces. The proofs
+also rely on Stet's standard library, and don't cover running out of memory.
 
-That a resource's holder exists and hasn't been released is checked on every audit.
+These are only tested:
+- Against that model: which `problem` a `BadTrace` gives, and the order of an origin's leaks, of the
+  resources in a leak and of origins that tie.
+- On the same traces, and by examples: the printed text, and `Report.count`.
+- By an example: that each of `Trace`'s calls records its event.
+- By a script: that time grows about linearly, for chains, rings, nests of scopes and crowds of
+  borrows or faults, of 100,000 each. It checks their whole reports too. Memory isn't tested.
+
+No rule is left to a check at run time.
