@@ -99,6 +99,24 @@ test "a clean report is one line" {
     == "1 resource: 0 released, 1 still owned, 0 leaked. 0 faults."
 }
 
+test "every count of a thousand or more is printed with commas" {
+  var trace = Trace.new()
+  trace.open("a", at: "here")
+  for n in 0..1000 {
+    trace.acquire("owned{n}", owner: "a", at: "here")
+    trace.acquire("freed", owner: "a", at: "here")
+    trace.release("freed", owner: "a", at: "here")
+    trace.release("freed", owner: "a", at: "here")
+    trace.acquire("link{n}", owner: if n == 0 { "a" } else { "link{n - 1}" }, at: "here")
+  }
+
+  trace.transfer("link0", owner: "a", to: "link999", at: "here")
+  text = "{audit(trace.events)}"
+  expect text.lines()[0]
+    == "3,000 resources: 1,000 released, 1,000 still owned, 1,000 leaked. 1,000 faults."
+  expect text.contains("1 leak from here, losing 1,000 resources\n  a ring of 1,000, formed when ")
+}
+
 test "a forgotten leak that a caller built prints all of its roots, however many" {
   found = audit(script("open a; acquire x a; acquire y a; close a"))
   leak = Leak { ..found.origins[0].leaks[0], roots: copy found.resources[..each(0..=2)] }
