@@ -245,8 +245,9 @@ fn group_by_origin(take found: List<Leak>) -> List<Origin> {
 
 pub Report is Shown {
   fn text(self) -> Text {
-    var out = "{@resources.size.with_noun("resource", "resources")}: {@count(:released)} released, "
-    out.add("{@count(:owned)} still owned, {@count(:leaked)} leaked. ")
+    var out = "{@resources.size.with_noun("resource", "resources")}: "
+    out.add("{@count(:released).with_commas()} released, ")
+    out.add("{@count(:owned).with_commas()} still owned, {@count(:leaked).with_commas()} leaked. ")
     out.add("{@faults.size.with_noun("fault", "faults")}.")
 
     for fault in @faults {
@@ -272,7 +273,7 @@ fn write_leak(edit out: Text, leak: Leak) {
       out.add("\n    left behind when {leak.cause}")
     }
     :ring => {
-      out.add("\n  a ring of {leak.roots.size}, formed when {leak.cause}")
+      out.add("\n  a ring of {leak.roots.size.with_commas()}, formed when {leak.cause}")
       for member in leak.roots { out.add("\n    in the ring: {describe_held(member)}") }
     }
   }
