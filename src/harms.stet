@@ -45,11 +45,14 @@ spec fn is_after_release(events: [Event], at: Int) -> Bool {
     and any earlier in 0..at { history.releases(events, earlier, resource) }
 }
 
-// Whether a borrow goes on, although its resource or that one's owner has ended.
+// Whether a borrow goes on, although its resource or that one's owner has ended. It mustn't call
+// `findings.is_lost`, which is the rule that it checks.
 spec fn dangles(events: [Event], now: Int, began: Int) -> Bool {
   goes_on(events, now, began)
     and subject_of(events, began) is some(resource)
-    and findings.is_lost(events, now, resource)
+    and (history.released_at(events, now, resource) is not none
+      or history.owner_of(events, now, resource) is some(owner)
+        and history.ended_at(events, now, owner) is not none)
 }
 
 // Whether a borrow hasn't been given back, and its borrower hasn't ended.
