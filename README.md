@@ -69,7 +69,7 @@ or all the members of a ring. Its `keeps_alive` is everything else that they hol
 | `double_release` | A released resource is released. | The first release |
 | `late_use` | A released resource is used, borrowed or handed over. | The release |
 | | A resource is used or borrowed by one that has ended, or after its owner has. | That end |
-| | It's used by one that handed it over or gave it back, and doesn't have it again. | That event |
+| | It's used by a former owner or borrower that doesn't have it again. | The transfer or giving back |
 | `not_the_owner` | It's released or handed over by anyone but its owner. | The event that gave it to its owner |
 | `owner_ended` | One that has ended acquires, hands over or is handed a resource. A closed scope releases one, is closed again or has a scope opened in it. | That end |
 | `not_borrowed` | It's given back by one that has no borrow of it. | When that one last parted with it, or else its acquisition |

@@ -40,6 +40,11 @@ test "a release or a transfer by another is a fault, and takes effect" {
     == [(:not_the_owner, 3, 2), (:not_the_owner, 4, 3)]
 }
 
+test "after a transfer by another, it's the former owner whose use is late" {
+  expect faults_of("open c; transfer x b c; use x a; use x b")
+    == [(:not_the_owner, 4, 2), (:late_use, 5, 4)]
+}
+
 test "a closed scope can't act, or be given anything" {
   late = each("acquire y a", "release x a", "transfer x a b", "open c a", "close a")
   expect faults_of("close a; {late}") == [(:owner_ended, 4, 3)]
