@@ -51,6 +51,14 @@ one. `audit` fails with a `BadTrace` if a name is unknown, still in use, or a sc
 resource's is needed or the reverse, and for a trace of 2^32 events or more. It takes any list of
 `Event`s, so you can also build one from a log.
 
+- **Give each resource a name of its own,** such as `"socket {serial}"`, and not just its file
+  descriptor. If a name is used again, a stale use or release of the old resource counts as one of
+  the new, and may go unreported. And a leaked resource keeps its name, so acquiring another by that
+  name gets a `BadTrace` in place of the report.
+- **Record a release after its destructor has run.** A released resource may still release what it
+  owns, but using that or handing it over is a fault. So is a borrow, by one of its parts, of it or
+  of another part.
+
 ## The report
 `report.resources` has every resource that was acquired, with its class:
 - **released**, even if by the wrong owner or too late.
@@ -78,7 +86,9 @@ or all the members of a ring. Its `keeps_alive` is everything else that they hol
 An event gets the first of these that fits, and then a fault for each borrow that it strands. The
 audit goes on after a fault, and the event takes effect unless its resource was already released.
 
-Time and memory grow about linearly with the trace. A million events take about a second or less.
+Time and memory grow about linearly with the number of events. A million take about a second. Keep
+names and places to a short line, since each fault and leak has its own copy of the events that it
+quotes, and they're printed as they are.
 
 ## What's proved, and what's tested
 These are proved of `audit` itself, for every list of events ([whoforgot.stet](whoforgot.stet)):
@@ -96,15 +106,16 @@ These are proved of `audit` itself, for every list of events ([whoforgot.stet](w
 - **The faults are exactly those of the table above,** in order, each with its cause. So a correct
   trace gets none. It's also proved, without that table, that a second release is always a double
   release, that using, borrowing or handing over what's released is always a late use, and that a
-  borrow that goes on after its resource or that one's owner has ended always gets a fault.
+  borrow that goes on after its resource or that one's direct owner has ended always gets a fault.
 - **A report is clean just if** it has no fault and no resource is leaked.
 
 The proofs judge a report by what the trace means, which is written down apart from the code:
 [src/history.stet](src/history.stet) for names, scopes and owners,
 [src/findings.stet](src/findings.stet) for faults, and [src/rules.stet](src/rules.stet) and
-[src/harms.stet](src/harms.stet) for the report. They can't show that those say what this page does.
-For that, `audit` is compared with a plain model after each event of generated traces. The proofs
-also rely on Stet's standard library, and don't cover running out of memory.
+[src/harms.stet](src/harms.stet) for the report. There, a name means its latest bearer. The
+proofs can't show that those files say what this page does. For that, `audit` is compared with a
+plain model after each event of generated traces. The proofs also rely on Stet's standard library,
+and don't cover running out of memory.
 
 These are only tested:
 - Against that model: which `problem` a `BadTrace` gives, and the order of an origin's leaks, of the
