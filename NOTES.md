@@ -1,6 +1,14 @@
 # Notes
 
 ## Open questions
+- **Should a released resource's name be free to use again?** It's taken to be, and then means the
+  new resource. So if a scope acquires `fd`, releases it, acquires `fd` again and then releases the
+  old one a second time, the report is clean. Refusing a resource's name the second time would stop
+  that, and make every caller number its resources.
+- **Should a leaked resource keep its name?** It's taken to, for as long as it's unreleased. So if
+  two requests each acquire `connection` and the first forgets it, the trace is refused, and no leak
+  is reported. The name could instead pass to the new resource, but a late release of the old one
+  would then be taken for the new one's.
 - **Is "sharing" a borrow?** SPEC.md speaks of sharing, and then lists five kinds of event, of which
   a borrow is the only one that shares. It's taken to be one. So a resource has one owner at a time,
   a borrow keeps nothing alive, and "that leak" is always a single leak. Several owners at once, as
@@ -8,7 +16,17 @@
 - **Does releasing a resource release what it holds?** It's taken not to, since the trace says what
   was really released. What's left behind is a root leak.
 - **Is a resource leaked if its scope is still open when the trace ends?** It's taken to be still
-  validly owned.
+  validly owned, so a test that never closes its scope is clean whatever that scope forgot.
+- **What may a released resource still do?** It's taken that it may release what it owns, as a
+  destructor does, and at any later time, even after every scope has closed. It may not use that or
+  hand it over, and others' borrows of what it owns have to be over by its own release. An event for
+  the end of a destructor would allow all of those until then, and none afterward.
+- **Is a borrow's "owner" only the direct one?** It's taken to be the direct owner of the moment. If
+  a scope closes and leaks a connection, a borrow or use of the connection's buffer gets no fault,
+  and only the leak is reported. It could be a fault as soon as any holder above it has ended.
+- **Does handing a resource to its present owner count as a transfer?** It's taken to. So that's
+  where the owner is said to have got it, or a ring to have "formed", though nothing changed there.
+  It could be ignored instead.
 
 ## Rules that must always hold
 1. Everything that I acquired is in exactly one class: released, still validly owned or leaked.
@@ -23,15 +41,10 @@
 ## Other rules that a user would notice
 - Using a living resource without ever having owned or borrowed it isn't a fault, so an inner scope
   can use what an outer one owns. To release it or hand it over, it has to be the owner.
-- A released resource may still release what it owns, as a destructor does. Others' borrows of what
-  it owns have to be over by its own release.
-- A borrow is judged against the resource's direct owner of the moment. If that owner is itself
-  leaked, the leak is reported and the borrow isn't.
 - A borrow is reported once at most, and not at all if its borrower ends in the same event as its
   owner. Giving a borrow back after it was reported, or after its borrower ended, isn't a fault.
 - A scope that's opened inside a closed one is closed from the start.
-- A leaked resource keeps its name for as long as it's unreleased.
 - A resource that's handed to itself is a ring of one. A ring is leaked even while the scope that
-  made it is open.
+  made it is open, but one whose members are later released isn't, even if that scope has closed.
 - Events are numbered from 0. Origins that lost equally many resources are in the order in which
   their first roots were acquired.
