@@ -9,6 +9,28 @@ fn leaks_of(text: Str) -> List<(LeakKind, Text, Text, Int)> {
     .map(leak => (leak.kind, names(leak.roots), names(leak.keeps_alive), Int(leak.cause.index)))
 }
 
+fn indexes(resources: [Resource]) -> List<Int> { resources.map(resource => Int(resource.acquired)) }
+
+// As leaks_of, for resources that share names. Each is given by the event that acquired it.
+fn indexed_leaks_of(text: Str) -> List<(LeakKind, List<Int>, List<Int>, Int)> {
+  audit(script(text)).origins
+    .flat_map(origin => origin.leaks)
+    .map(leak => (leak.kind, indexes(leak.roots), indexes(leak.keeps_alive), Int(leak.cause.index)))
+}
+
+fn classes_of(text: Str) -> List<Class> {
+  audit(script(text)).resources.map(resource => resource.class)
+}
+
+fn faults_of(text: Str) -> List<(FaultKind, Int, Int)> {
+  audit(script(text)).faults
+    .map(fault => (fault.kind, Int(fault.step.index), Int(fault.cause.index)))
+}
+
+// The start of README.md's example.
+const request = "open request @ serve.stet:10; acquire connection request @ serve.stet:11; "
+  + "acquire buffer connection @ net.stet:40"
+
 expect audit([]).is_clean()
 
 test "each resource is released, still owned or leaked" {
@@ -84,6 +106,34 @@ test "leaks are grouped by their root's origin, with the worst origin first" {
 
   expect result.origins.map(origin => (origin.place, origin.leaks.size, origin.lost_count()))
     == [("p:2", 2, 3), ("p:9", 1, 1), ("p:1", 1, 1)]
+}
+
+test "a leak that happens twice is reported twice" {
+  leaky = "{request}; close request @ serve.stet:20"
+  twice = "{leaky}; {leaky}"
+  expect indexed_leaks_of(twice) == [(:forgotten, [1], [2], 3), (:forgotten, [5], [6], 7)]
+  expect "{audit(script(twice))}" == """
+    4 resources: 0 released, 0 still owned, 4 leaked. 0 faults.
+
+    2 leaks from serve.stet:11, losing 4 resources
+      request forgot connection, which it got at serve.stet:11
+        left behind when request closes at serve.stet:20 (event 3)
+        keeps alive: buffer from net.stet:40, held by connection
+      request forgot connection, which it got at serve.stet:11
+        left behind when request closes at serve.stet:20 (event 7)
+        keeps alive: buffer from net.stet:40, held by connection
+    """
+}
+
+test "a handle that's overwritten is still owned, and leaks when its scope closes" {
+  overwritten = "open s; acquire buf s @ a:2; acquire buf s @ a:3; release buf s"
+  expect classes_of(overwritten) == [:owned, :released]
+  expect audit(script(overwritten)).is_clean()
+
+  closed = "{overwritten}; close s"
+  expect classes_of(closed) == [:leaked, :released] and faults_of(closed) == []
+  expect indexed_leaks_of(closed) == [(:forgotten, [1], [], 4)]
+  expect audit(script(closed)).origins.map(origin => origin.place) == ["a:2"]
 }
 
 test "a trace that can't be understood gets no report" {
