@@ -43,6 +43,13 @@ pub fn audit(trace: [Event]) -> Report fails BadTrace {
   claim fails == any at in 0..trace.size { replay.is_refused(trace, at) }
   claim if fails BadTrace(bad) { replay.is_first_refused(trace, bad.step) }
 
+  // A resource that was never released can't get the next acquisition refused, and so hide a leak.
+  claim if fails BadTrace(bad) {
+    bad.step.index + 1 >= 1 << 32 or not harms.is_plain_acquisition(trace, bad.step.index)
+  } by {
+    harms.plain_acquisitions_are_understood(trace)
+  }
+
   // Every acquired resource is in the report once, in the one class that the trace leaves it in.
   claim if succeeds { rules.are_the_acquisitions(result.resources, trace) }
   claim if succeeds {

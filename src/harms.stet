@@ -40,6 +40,20 @@ pub spec fn catches_dangling_borrows(faults: [Fault], events: [Event]) -> Bool {
   }
 }
 
+// Whether an event is an acquisition, by an owner that has been named, under a name that no scope
+// has had. That doesn't depend on what has been released, so to refuse it could hide a leak. It
+// mustn't call `history.is_understood`, which is the rule that it checks.
+pub spec fn is_plain_acquisition(events: [Event], at: Int) -> Bool {
+  events.get(at) is some(event)
+    and event.action is :acquire(owner)
+    and (any earlier in 0..at {
+      events[earlier].subject == owner and events[earlier].action is :open(_) | :acquire(_)
+    })
+    and every earlier in 0..at {
+      if events[earlier].action is :open(_) { events[earlier].subject != event.subject }
+    }
+}
+
 spec fn is_after_release(events: [Event], at: Int) -> Bool {
   subject_of(events, at) is some(resource)
     and any earlier in 0..at { history.releases(events, earlier, resource) }

@@ -114,7 +114,8 @@ pub spec fn owner_of(events: [Event], now: Int, resource: Int) -> Int? {
   receiver(events, received_at(events, now, resource))
 }
 
-// Whether each name in an event is known, or else free, and of the kind that the event needs.
+// Whether each name in an event is known and of the kind that the event needs, or else can be
+// taken. A scope can only take a name that's free, but a resource can also take another resource's.
 pub spec fn is_understood(events: [Event], at: Int) -> Bool {
   event = events.get(at) else return false
   subject = named(events, at, event.subject)
@@ -125,7 +126,7 @@ pub spec fn is_understood(events: [Event], at: Int) -> Bool {
     :open(some(name)) =>
       is_free and named(events, at, name) is some(parent) and is_scope(events, parent)
     :close => subject is some(scope) and is_scope(events, scope)
-    :acquire(owner) => is_free and named(events, at, owner) is not none
+    :acquire(owner) => (is_free or is_a_resource) and named(events, at, owner) is not none
     :transfer(giver, heir) =>
       is_a_resource and named(events, at, giver) is not none and named(events, at, heir) is not none
     :borrow(actor) | :give_back(actor) | :use(actor) | :release(actor) =>

@@ -152,8 +152,11 @@ fn Model.resource(self, id: Size) -> Resource {
 }
 
 fn Model.make(edit self, name: Str, is_scope: Bool, owner: Size) {
-  if @things.any((_, thing) => thing.name == name and thing.ended is none) {
-    fail Refused { problem: :in_use(name) }
+  // Only a name's latest bearer counts, and two resources never clash.
+  if @things.values().last_where(thing => thing.name == name) is some(bearer) {
+    if bearer.ended is none and (is_scope or bearer.is_scope) {
+      fail Refused { problem: :in_use(name) }
+    }
   }
 
   now = @events.size

@@ -1,4 +1,4 @@
-// Lemmas that show that the table of faults rules out each harm.
+// Lemmas that show that the rules for faults and names rule out each harm.
 part of harms
 
 pub proof fn none_gets_past(faults: [Fault], events: [Event]) {
@@ -67,4 +67,27 @@ proof fn is_pending_until_blamed(events: [Event], now: Int, began: Int) {
       stranded_is_listed(events, now - 1, now - 1, began)
     }
   }
+}
+
+pub proof fn plain_acquisitions_are_understood(events: [Event]) {
+  claim every at, event in events {
+    if is_plain_acquisition(events, at) { history.is_understood(events, at) }
+  } by {
+    name_finds_a_bearer(events, at, event.subject)
+    if event.action is :acquire(owner) { name_finds_a_bearer(events, at, owner) }
+  }
+}
+
+// A name means something that was given it, if anything was.
+proof fn name_finds_a_bearer(events: [Event], now: Int, name: Str) {
+  require 0 <= now <= events.size
+  claim if history.named(events, now, name) is some(thing) {
+    events[thing].subject == name and events[thing].action is :open(_) | :acquire(_)
+  } else {
+    every earlier in 0..now {
+      if events[earlier].action is :open(_) | :acquire(_) { events[earlier].subject != name }
+    }
+  }
+
+  if now > 0 { name_finds_a_bearer(events, now - 1, name) }
 }
