@@ -5,10 +5,6 @@
   new resource. So if a scope acquires `fd`, releases it, acquires `fd` again and then releases the
   old one a second time, the report is clean. Refusing a resource's name the second time would stop
   that, and make every caller number its resources.
-- **Should a leaked resource keep its name?** It's taken to, for as long as it's unreleased. So if
-  two requests each acquire `connection` and the first forgets it, the trace is refused, and no leak
-  is reported. The name could instead pass to the new resource, but a late release of the old one
-  would then be taken for the new one's.
 - **Is "sharing" a borrow?** SPEC.md speaks of sharing, and then lists five kinds of event, of which
   a borrow is the only one that shares. It's taken to be one. So a resource has one owner at a time,
   a borrow keeps nothing alive, and "that leak" is always a single leak. Several owners at once, as
@@ -29,14 +25,18 @@
   It could be ignored instead.
 
 ## Rules that must always hold
-1. Everything that I acquired is in exactly one class: released, still validly owned or leaked.
+1. Everything that I acquired is in exactly one class: released, still validly owned or leaked. That
+   goes for a resource whose name was taken, too.
 2. Nothing that an open scope still holds, however indirectly, is called a leak, and nothing else
    that's unreleased is called validly owned.
 3. Each leaked resource is listed once: as a root, or under the root that holds it.
 4. A ring of resources that only hold each other is reported once, with all of its members.
 5. Every double release, late use and borrow that outlives its owner is caught, with the earlier
-   event that makes it wrong, and a correct trace gets no complaint.
+   event that makes it wrong, and a correct trace gets no complaint. An event is about the latest
+   bearer of each of its names, whichever one the caller meant.
 6. A trace that can't be understood is refused, and never passes as clean.
+7. An acquisition is never refused, or a fault, for taking another resource's name.
+8. Time stays about linear in the number of events, however often a name is used.
 
 ## Other rules that a user would notice
 - Using a living resource without ever having owned or borrowed it isn't a fault, so an inner scope

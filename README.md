@@ -46,15 +46,24 @@ closed, and a resource when it's released. Neither releases what it owns.
 | `use(resource, user)` | It's used. |
 | `release(resource, owner)` | It ends. |
 
-You choose the names. A name can be used again once its bearer has ended, and then means the new
-one. `audit` fails with a `BadTrace` if a name is unknown, still in use, or a scope's where a
-resource's is needed or the reverse, and for a trace of 2^32 events or more. It takes any list of
+You choose the names, and a name means its latest bearer. It can be used again once that one has
+ended. An acquisition may also take the name of an unreleased resource, so a leak that happens twice
+is reported twice. If it gives that same name as its owner, the owner is the old resource. The old
+one loses nothing but its name, which it never gets back, and is reported under the name that it
+had.
+
+`audit` fails with a `BadTrace` if a name is unknown, or a scope's where a resource's is needed or
+the reverse. It also fails if an event takes the name of an open scope or opens a scope under the
+name of an unreleased resource, and for a trace of 2^32 events or more. It takes any list of
 `Event`s, so you can also build one from a log.
 
-- **Give each resource a name of its own,** such as `"socket {serial}"`, and not just its file
-  descriptor. If a name is used again, a stale use or release of the old resource counts as one of
-  the new, and may go unreported. And a leaked resource keeps its name, so acquiring another by that
-  name gets a `BadTrace` in place of the report.
+- **Give resources that live at once different names.** A trace can't show that two were meant to
+  share one, so it isn't refused, and every later event is taken to be about the newer. If two
+  scopes each acquire `c` and then each release it, you get false faults, such as a double release,
+  and a false leak once the first scope closes.
+- **It's safest never to use a name again,** as with `"socket {serial}"` and not just a file
+  descriptor. Otherwise a stale use or release of the old resource counts as one of the new, and may
+  go unreported.
 - **Record a release after its destructor has run.** A released resource may still release what it
   owns, but using that or handing it over is a fault. So is a borrow, by one of its parts, of it or
   of another part.
@@ -94,6 +103,8 @@ quotes, and they're printed as they are.
 These are proved of `audit` itself, for every list of events ([whoforgot.stet](whoforgot.stet)):
 - **It gives an answer.** It ends, and neither it nor the printing of a report can panic. It fails
   just if a name is wrong or the trace is too long, and then points to the first such event.
+- **A leak can't get an acquisition refused.** In a trace that isn't too long, one is never refused
+  if its owner is known and no scope has had its name. That's proved apart from the rule for names.
 - **Each acquisition is one resource,** with the name, origin and last owner that the trace gave it.
   It's called released just if the trace releases it, and owned just if an open scope holds it,
   however indirectly. The rest are leaked.

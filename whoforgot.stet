@@ -37,7 +37,8 @@ pub type BadTrace = replay.BadTrace
 pub type NameProblem = ledger.NameProblem
 
 // Replays the events, and reports every fault and leak. It only fails if an event has a name that's
-// unknown, of the wrong kind or still in use, or if there are 2^32 events or more.
+// unknown or of the wrong kind, if it takes an open scope's name or gives an unreleased resource's
+// to a scope, or if there are 2^32 events or more.
 pub fn audit(trace: [Event]) -> Report fails BadTrace {
   // A trace is refused just if it can't be understood, and at the first event that can't.
   claim fails == any at in 0..trace.size { replay.is_refused(trace, at) }

@@ -136,6 +136,55 @@ test "a handle that's overwritten is still owned, and leaks when its scope close
   expect audit(script(closed)).origins.map(origin => origin.place) == ["a:2"]
 }
 
+test "a request that tidies up doesn't release what an earlier one forgot" {
+  trace = "{request}; close request; "
+    + "{request}; release buffer connection; release connection request; close request"
+  expect classes_of(trace) == [:leaked, :leaked, :released, :released] and faults_of(trace) == []
+  expect indexed_leaks_of(trace) == [(:forgotten, [1], [2], 3)]
+}
+
+test "a ring that's made twice is reported twice" {
+  ring = "acquire a s; acquire b a; transfer a s b"
+  twice = "open s; {ring}; {ring}"
+  expect indexed_leaks_of(twice) == [(:ring, [1, 2], [], 3), (:ring, [4, 5], [], 6)]
+  expect faults_of(twice) == []
+}
+
+test "an acquisition that gives its own name as its owner is held by the old resource" {
+  expect indexed_leaks_of("open s; acquire node s; acquire node node; close s")
+    == [(:forgotten, [1], [2], 3)]
+}
+
+test "a resource that has lost its name is still borrowed" {
+  trace = "open s; open t; acquire buf s; borrow buf t; acquire buf s; release buf s; close s"
+  expect faults_of(trace) == [(:borrow_outlives_owner, 6, 3)]
+  expect classes_of(trace) == [:leaked, :released]
+}
+
+test "a resource that has lost its name still borrows" {
+  trace = "open s; acquire x s; acquire y s; borrow x y; acquire y s; release y s; release x s"
+  expect faults_of(trace) == [(:borrow_outlives_owner, 6, 3)]
+}
+
+test "a name doesn't go back to the old resource, even if both were meant to live at once" {
+  trace = "open s; open t; acquire c s; acquire c t; release c s; release c t; close s"
+  expect faults_of(trace) == [(:not_the_owner, 4, 3), (:double_release, 5, 4)]
+  expect classes_of(trace) == [:leaked, :released]
+  expect indexed_leaks_of(trace) == [(:forgotten, [2], [], 6)]
+}
+
+test "scopes stay strict about names, but only a name's latest bearer counts" {
+  start = "open s; acquire x s; acquire x s"
+  (event, name) = each(("open x", "x"), ("open x s", "x"), ("acquire s s", "s"), ("open s", "s"))
+  expect audit(script("{start}; {event}")) fails BadTrace {
+    step: Step { index: 3, .. },
+    problem: :in_use(taken),
+  } and taken == name
+
+  freed = "{start}; release x s; open x"
+  expect classes_of(freed) == [:owned, :released] and audit(script(freed)).is_clean()
+}
+
 test "a trace that can't be understood gets no report" {
   expect audit(script("open a; acquire x a; release z a")) fails BadTrace {
     problem: :unknown("z"),

@@ -56,7 +56,8 @@ pub fn Trace.open_inside(edit self, scope: Str, parent: Str, at: Str) {
 // Closes a scope and those inside it. It doesn't release what they own.
 pub fn Trace.close(edit self, scope: Str, at: Str) { @record(scope, :close, at) }
 
-// Begins a resource's life. If it leaks, `at` is the origin that it's grouped by.
+// Begins a resource's life. If it leaks, `at` is the origin that it's grouped by. Its name means it
+// from the next event on, even if an unreleased resource had that name.
 pub fn Trace.acquire(edit self, resource: Str, owner: Str, at: Str) {
   @record(resource, :acquire(owner), at)
 }

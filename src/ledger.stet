@@ -38,7 +38,8 @@ pub NameProblem is Shown {
   fn text(self) -> Text {
     match self {
       :unknown(name) => "nothing called {name} has been opened or acquired"
-      :in_use(name) => "{name} is already the name of an open scope or an unreleased resource"
+      :in_use(name) => "{name} is in use: nothing can take an open scope's name, and a scope can't "
+        + "take an unreleased resource's"
       :not_a_scope(name) => "{name} is a resource, and not a scope"
       :not_a_resource(name) => "{name} is a scope, and not a resource"
       :too_many_events => "a trace can have at most {max_events} events"
@@ -233,10 +234,12 @@ spec fn differ_by_closing(scopes: [Scope], was: [Scope], now: Size) -> Bool {
   }
 }
 
+// It may take the name of an unreleased resource, or a leak that happens twice would get no report.
+// The old one stays in the books, which know it by its id.
 pub fn Ledger.acquire(edit self, name: Str, owner: Owner, now: Size) {
   proved require @resources.size < max_events and @has(owner)
 
-  @refuse_if_in_use(name)
+  if @latest_by_name.get(name) is some(:scope(_)) { @refuse_if_in_use(name) }
   resource = ResourceId(@resources.size)
   @resources.push(Resource { name, acquired: now, owner, owned_since: now })
   @latest_by_name[name] = :resource(resource)
@@ -257,8 +260,7 @@ pub fn Ledger.release(edit self, resource: ResourceId, now: Size) {
   resource.released = now
 }
 
-// A name can be used again once its bearer has ended, as a file descriptor's is. If two living
-// things shared one, the audit would have to guess which of them each later event is about.
+// A scope can only take a name, or lose its own, once that name's latest bearer has ended.
 fn Ledger.refuse_if_in_use(self, name: Str) {
   if @latest_by_name.get(name) is some(earlier) and @end_of(earlier) is none {
     fail NameProblem.in_use(name)

@@ -13,18 +13,21 @@ test "a name has to be known, and of the right kind" {
   expect ledger.find_resource("test") fails :not_a_resource("test")
 }
 
-test "a name is only free again once its bearer has ended" {
+test "only a resource can take a name whose bearer hasn't ended, and only from a resource" {
   var ledger = with_a_file()
   owner = ledger.find_owner("test")
   first = ledger.find_resource("file")
-  expect ledger.acquire("file", owner, 2) fails :in_use("file")
   expect ledger.acquire("test", owner, 2) fails :in_use("test")
   expect ledger.open("file", none, 2) fails :in_use("file")
 
   ledger.release(first, 2)
   expect ledger.find_resource("file") == first
   ledger.acquire("file", owner, 3)
-  expect ledger.find_resource("file") != first
+  second = ledger.find_resource("file")
+  expect second != first
+
+  ledger.acquire("file", owner, 4)
+  expect ledger.find_resource("file") != first and ledger.find_resource("file") != second
 }
 
 test "closing a scope closes the open ones inside it, and no others" {
@@ -50,7 +53,8 @@ test "each problem says which name or limit it's about" {
   ]
   expect problems.map(problem => "{problem}") == [
     "nothing called x has been opened or acquired",
-    "x is already the name of an open scope or an unreleased resource",
+    "x is in use: nothing can take an open scope's name, and a scope can't take an unreleased "
+      + "resource's",
     "x is a resource, and not a scope",
     "x is a scope, and not a resource",
     "a trace can have at most 4294967295 events",

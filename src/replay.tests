@@ -63,7 +63,8 @@ test "a name that's used again means the new resource" {
 test "a trace that can't be understood is refused, and says where" {
   expect faults_of("use y a") fails BadTrace { problem: :unknown("y"), .. }
   expect faults_of("transfer x a c") fails BadTrace { problem: :unknown("c"), .. }
-  expect faults_of("acquire x b") fails BadTrace { problem: :in_use("x"), .. }
+  expect faults_of("open x") fails BadTrace { problem: :in_use("x"), .. }
+  expect faults_of("acquire a b") fails BadTrace { problem: :in_use("a"), .. }
   expect faults_of("open c x") fails BadTrace { problem: :not_a_scope("x"), .. }
   expect faults_of("release b a") fails BadTrace { problem: :not_a_resource("b"), .. }
 
