@@ -133,7 +133,8 @@ These are only tested:
   resources in a leak and of origins that tie.
 - On the same traces, and by examples: the printed text, and `Report.count`.
 - By an example: that each of `Trace`'s calls records its event.
-- By a script: that time grows about linearly, for chains, rings, nests of scopes and crowds of
-  borrows or faults, of 100,000 each. It checks their whole reports too. Memory isn't tested.
+- By a script: that time grows about linearly, for chains, rings, nests of scopes, crowds of borrows
+  or faults and leaks under one name, of 100,000 each. It checks their whole reports too. Memory
+  isn't tested.
 
 No rule is left to a check at run time.

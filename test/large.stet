@@ -172,6 +172,53 @@ fn tidy_requests(edit trace: Trace, size: Int) -> Report {
   Report { resources, faults: [], origins: [] }
 }
 
+// README.md's example request, over and over.
+fn leaky_requests(edit trace: Trace, size: Int) -> Report {
+  var resources = List<Resource>(), leaks = List<Leak>()
+  for _ in 0..size {
+    open(edit trace, "request")
+    connection = acquire(edit trace, "connection", "request", "serve:1", :leaked)
+    buffer = acquire(edit trace, "buffer", "connection", "net:1", :leaked)
+    resources.extend([connection, buffer])
+    leaks.push(Leak {
+      ..forgotten(connection, close(edit trace, "request")),
+      keeps_alive: [buffer],
+    })
+  }
+
+  Report { resources, faults: [], origins: [Origin { place: "serve:1", leaks }] }
+}
+
+// One scope overwrites a handle again and again, and another has borrowed each of its values.
+fn overwritten_handle(edit trace: Trace, size: Int) -> Report {
+  var resources = List<Resource>(), borrows = List<Step>()
+  open(edit trace, "test")
+  open(edit trace, "reader")
+  for _ in 0..size {
+    resources.push(acquire(edit trace, "handle", "test", "handle:1", :leaked))
+    trace.borrow("handle", borrower: "reader", at: "handle:2")
+    borrows.push(last_step(trace))
+  }
+
+  step = close(edit trace, "test")
+  faults = borrows.map(cause => Fault { kind: :borrow_outlives_owner, step, cause })
+  leaks = resources.map(root => forgotten(root, step))
+  Report { resources, faults, origins: [Origin { place: "handle:1", leaks }] }
+}
+
+// Each resource takes the name of the one that acquires it.
+fn chain_of_one_name(edit trace: Trace, size: Int) -> Report {
+  open(edit trace, "test")
+  var resources: List<Resource> = [acquire(edit trace, "node", "test", "first:1", :leaked)]
+  for _ in 1..size {
+    resources.push(acquire(edit trace, "node", "node", "next:1", :leaked))
+  }
+
+  cause = close(edit trace, "test")
+  leak = Leak { ..forgotten(resources[0], cause), keeps_alive: copy resources[1..] }
+  Report { resources, faults: [], origins: [Origin { place: "first:1", leaks: [leak] }] }
+}
+
 // The text has a summary, three lines for a fault, two for an origin, and for a leak a line for its
 // cause and one for each resource.
 fn line_count(report: Report) -> Int {
@@ -223,4 +270,7 @@ fn main() {
   check_shape("stranded borrows", size, stranded_borrows)
   check_shape("repeated releases", size, repeated_releases)
   check_shape("tidy requests", size, tidy_requests)
+  check_shape("leaky requests", size, leaky_requests)
+  check_shape("overwritten handle", size, overwritten_handle)
+  check_shape("chain of one name", size, chain_of_one_name)
 }
