@@ -1,28 +1,7 @@
 # Notes
 
 ## Open questions
-- **Should a released resource's name be free to use again?** It's taken to be, and then means the
-  new resource. So if a scope acquires `fd`, releases it, acquires `fd` again and then releases the
-  old one a second time, the report is clean. Refusing a resource's name the second time would stop
-  that, and make every caller number its resources.
-- **Is "sharing" a borrow?** SPEC.md speaks of sharing, and then lists five kinds of event, of which
-  a borrow is the only one that shares. It's taken to be one. So a resource has one owner at a time,
-  a borrow keeps nothing alive, and "that leak" is always a single leak. Several owners at once, as
-  with a reference count, can't be recorded.
-- **Does releasing a resource release what it holds?** It's taken not to, since the trace says what
-  was really released. What's left behind is a root leak.
-- **Is a resource leaked if its scope is still open when the trace ends?** It's taken to be still
-  validly owned, so a test that never closes its scope is clean whatever that scope forgot.
-- **What may a released resource still do?** It's taken that it may release what it owns, as a
-  destructor does, and at any later time, even after every scope has closed. It may not use that or
-  hand it over, and others' borrows of what it owns have to be over by its own release. An event for
-  the end of a destructor would allow all of those until then, and none afterward.
-- **Is a borrow's "owner" only the direct one?** It's taken to be the direct owner of the moment. If
-  a scope closes and leaks a connection, a borrow or use of the connection's buffer gets no fault,
-  and only the leak is reported. It could be a fault as soon as any holder above it has ended.
-- **Does handing a resource to its present owner count as a transfer?** It's taken to. So that's
-  where the owner is said to have got it, or a ring to have "formed", though nothing changed there.
-  It could be ignored instead.
+None.
 
 ## Rules that must always hold
 1. Everything that I acquired is in exactly one class: released, still validly owned or leaked. That
@@ -41,6 +20,11 @@
 ## Other rules that a user would notice
 - Using a living resource without ever having owned or borrowed it isn't a fault, so an inner scope
   can use what an outer one owns. To release it or hand it over, it has to be the owner.
+- A borrow or a use is judged by the resource's direct owner of the moment. If a scope closes and
+  leaks a connection, a borrow or use of the connection's buffer gets no fault.
+- A released resource may release what it owns at any later time, even after every scope has closed.
+- Handing a resource to its present owner counts as a transfer. So that's where the owner is said to
+  have got it, or a ring to have formed.
 - A borrow is reported once at most, and not at all if its borrower ends in the same event as its
   owner. Giving a borrow back after it was reported, or after its borrower ended, isn't a fault.
 - A scope that's opened inside a closed one is closed from the start.
