@@ -53,9 +53,9 @@ one loses nothing but its name, which it never gets back, and is reported under 
 had.
 
 `audit` fails with a `BadTrace` if a name is unknown, or a scope's where a resource's is needed or
-the reverse. It also fails if an event takes the name of an open scope or opens a scope under the
-name of an unreleased resource, and for a trace of 2^32 events or more. It takes any list of
-`Event`s, so you can also build one from a log.
+the reverse. It also fails if an event takes a name whose latest bearer is an open scope, or opens a
+scope under one whose latest bearer is an unreleased resource, and for a trace of 2^32 events or
+more. It takes any list of `Event`s, so you can also build one from a log.
 
 - **Give resources that live at once different names.** A trace can't show that two were meant to
   share one, so it isn't refused, and every later event is taken to be about the newer. If two
