@@ -73,7 +73,10 @@ pub proof fn plain_acquisitions_are_understood(events: [Event]) {
   claim every at, event in events {
     if is_plain_acquisition(events, at) { history.is_understood(events, at) }
   } by {
+    // No scope has had the name, so it's free or a resource's.
     name_finds_a_bearer(events, at, event.subject)
+
+    // Something was given the owner's name, so the owner is known.
     if event.action is :acquire(owner) { name_finds_a_bearer(events, at, owner) }
   }
 }
