@@ -6,27 +6,38 @@ None.
 ## Rules that must always hold
 1. Everything that I acquired is in exactly one class: released, still validly owned or leaked. That
    goes for a resource whose name was taken, too.
-2. Nothing that an open scope still holds, however indirectly, is called a leak, and nothing else
-   that's unreleased is called validly owned.
-3. Each leaked resource is listed once: as a root, or under the root that holds it.
-4. A ring of resources that only hold each other is reported once, with all of its members.
+2. Nothing that an open scope still holds, by any path, is called a leak, even if another owner forgot
+   its hold. Nothing else that's unreleased is called validly owned.
+3. Each leaked resource is listed once: as a root, or under the earliest leak that holds it.
+4. A ring that nothing unreleased outside it holds is reported once, with all of its members. Loops
+   that share a member are one ring, and a loop that another leak holds is merely kept alive.
 5. Every double release, late use and borrow that outlives its owner is caught, with the earlier
    event that makes it wrong, and a correct trace gets no complaint. An event is about the latest
    bearer of each of its names, whichever one the caller meant.
 6. A trace that can't be understood is refused, and never passes as clean.
 7. An acquisition is never refused, or a fault, for taking another resource's name.
-8. Time stays about linear in the number of events, however often a name is used.
+8. Time stays about linear in the number of events, however often a name is used, however many holds
+   a resource has, and however many leaks share what they hold.
+9. A resource is released just when its releases catch up with its acquisition and retains, whoever
+   makes them.
 
 ## Other rules that a user would notice
 - Using a living resource without ever having owned or borrowed it isn't a fault, so an inner scope
-  can use what an outer one owns. To release it or hand it over, it has to be the owner.
-- A borrow or a use is judged by the resource's direct owner of the moment. If a scope closes and
+  can use what an outer one owns. To release it or hand it over, it has to have a hold.
+- A borrow or a use is judged by the resource's direct owners of the moment. If a scope closes and
   leaks a connection, a borrow or use of the connection's buffer gets no fault.
 - A released resource may release what it owns at any later time, even after every scope has closed.
 - Handing a resource to its present owner counts as a transfer. So that's where the owner is said to
   have got it, or a ring to have formed.
 - A borrow is reported once at most, and not at all if its borrower ends in the same event as its
-  owner. Giving a borrow back after it was reported, or after its borrower ended, isn't a fault.
+  last living owner. Giving it back after it was reported, or after its borrower ended, isn't a fault.
+- A release by one with no hold counts as its release, so its next one is a double release.
+- Once a resource is released, a double release is caused by the release that dropped its last hold,
+  even if the releaser made an earlier one.
+- A retain after all the owners have ended is late, but gives the resource a living owner again. Later
+  uses are then in time.
+- A resource that holds itself is one of its own living owners. So when its other owners have ended,
+  it's a ring of one and not forgotten, and using or borrowing it isn't late.
 - A scope that's opened inside a closed one is closed from the start.
 - A resource that's handed to itself is a ring of one. A ring is leaked even while the scope that
   made it is open, but one whose members are later released isn't, even if that scope has closed.
