@@ -4,8 +4,8 @@
 // A scope or a resource is a "thing", known by the index of the event that began it. A function
 // that takes `now` answers for the moment before that event, so `events.size` is the trace's end.
 
-import ./chains { Hops }
 import ./events { Event }
+import ./paths { Hops }
 
 pub spec fn is_scope(events: [Event], thing: Int) -> Bool {
   0 <= thing < events.size and events[thing].action is :open(_)
@@ -140,27 +140,24 @@ pub spec fn is_unreleased(events: [Event], thing: Int) -> Bool {
   is_resource(events, thing) and released_at(events, events.size, thing) is none
 }
 
-// The unreleased resource that owns an unreleased one.
-pub spec fn holder_of(events: [Event], resource: Int) -> Int? {
-  owner = try owner_of(events, events.size, resource)
-  if is_unreleased(events, resource) and is_unreleased(events, owner) { owner } else { none }
+// Whether one unreleased resource is an owner of another.
+pub spec fn holds_directly(events: [Event], upper: Int, lower: Int) -> Bool {
+  is_unreleased(events, upper)
+    and is_unreleased(events, lower)
+    and owner_of(events, events.size, lower) == upper
 }
 
-// Where a chain of holders has got to after some hops, or else where it stopped.
-pub spec fn above(events: [Event], resource: Int, hops: Int) -> Int {
-  if hops <= 0 {
-    resource
-  } else {
-    above(events, holder_of(events, resource) else resource, hops - 1)
-  }
+pub spec fn holds_within(events: [Event], upper: Int, lower: Int, hops: Int) -> Bool {
+  upper == lower
+    or hops > 0 and any next in 0..events.size {
+      holds_directly(events, upper, next) and holds_within(events, next, lower, hops - 1)
+    }
 }
 
 // Whether one resource is the other, or holds it, directly or through others.
 pub spec fn holds(events: [Event], upper: Int, lower: Int) -> Bool {
   opaque
-  any hops: Hops {
-    hops.count >= 0 and above(events, lower, hops.count) == upper
-  }
+  any hops: Hops { holds_within(events, upper, lower, hops.count) }
 }
 
 pub spec fn is_in_open_scope(events: [Event], resource: Int) -> Bool {
@@ -177,5 +174,19 @@ pub spec fn forgotten_at(events: [Event], resource: Int) -> Int? {
 }
 
 pub spec fn is_in_ring(events: [Event], resource: Int) -> Bool {
-  holder_of(events, resource) is some(holder) and holds(events, resource, holder)
+  any holder in 0..events.size {
+    holds_directly(events, holder, resource) and holds(events, resource, holder)
+  }
+}
+
+// Whether a resource holds every resource that holds it. If it has leaked, it's to blame.
+pub spec fn is_root(events: [Event], resource: Int) -> Bool {
+  every upper in 0..events.size {
+    if holds(events, upper, resource) { holds(events, resource, upper) }
+  }
+}
+
+// Whether a resource is held by a root that was acquired before this time.
+pub spec fn is_held_before(events: [Event], resource: Int, time: Int) -> Bool {
+  any root in 0..time { is_root(events, root) and holds(events, root, resource) }
 }

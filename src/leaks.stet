@@ -1,39 +1,30 @@
 // Decides each resource's class from what holds it, and groups the leaked ones under their roots.
-// A resource is known here by its position in the list of holders.
+// A resource is known here by its position, and `holders[at]` lists the unreleased resources that
+// have a hold on one when the trace ends.
 
-part proofs/leaks
+import ./paths { is_graph, leads_to }
 
-import ./chains { are_ends, are_links, leads_to }
-
-// What holds a resource when the trace ends. A `resource` is one that hasn't been released.
-pub type Holder = released | open_scope | ended_owner | resource(Size)
+// An `unscoped` resource is unreleased, and no open scope has a hold on it.
+pub type Standing = released | in_open_scope | unscoped
 
 pub type Class = released | owned | leaked
 
-// The roots are one resource whose owner has ended, or else all the members of a ring.
+// The roots are one resource whose owners have all ended, or else all the members of a ring.
 pub data Group { roots: List<Size>, kept: List<Size> }
 
 pub data Sorting { classes: List<Class>, groups: List<Group> }
 
-pub spec fn are_sound(holders: [Holder]) -> Bool {
-  every holder in holders {
-    if holder is :resource(other) { other < holders.size and holders[other] is not :released }
+pub spec fn are_sound(standings: [Standing], holders: [List<Size>]) -> Bool {
+  standings.size == holders.size and is_graph(holders) and every at, uppers in holders {
+    every upper in uppers {
+      standings[at] is not :released and standings[upper] is not :released
+    }
   }
-}
-
-// Links each resource to the one that holds it, or else to itself.
-pub fn links(holders: [Holder]) -> List<Size> {
-  claim result.size == holders.size
-  claim every at, holder in holders {
-    result[at] == if holder is :resource(other) { other } else { at }
-  }
-
-  List.filled_by(holders.size, at => if holders[at] is :resource(other) { other } else { at })
 }
 
 // Whether one resource is the other, or holds it, directly or through others.
-pub spec fn holds(holders: [Holder], upper: Int, lower: Int) -> Bool {
-  leads_to(links(holders), lower, upper)
+pub spec fn holds(holders: [List<Size>], upper: Int, lower: Int) -> Bool {
+  leads_to(holders, lower, upper)
 }
 
 pub spec fn Group.has(self, at: Int) -> Bool { @roots.has(at) or @kept.has(at) }
@@ -49,39 +40,48 @@ spec fn is_rising(positions: [Size]) -> Bool {
   }
 }
 
-// Whether a leak can be blamed on this resource: its owner has ended, or it's in a ring.
-pub spec fn is_root(holders: [Holder], at: Int) -> Bool {
-  0 <= at < holders.size and match holders[at] {
-    :ended_owner => true
-    :resource(holder) => holds(holders, at, holder)
-    :released | :open_scope => false
+// Whether a resource holds all that hold it, so that it's to blame if it has leaked.
+pub spec fn is_root(holders: [List<Size>], at: Int) -> Bool {
+  every upper in 0..holders.size {
+    if holds(holders, upper, at) { holds(holders, at, upper) }
   }
+}
+
+// Whether a resource is held by a root that comes before this position.
+pub spec fn is_held_before(holders: [List<Size>], at: Int, limit: Int) -> Bool {
+  any root in 0..limit { is_root(holders, root) and holds(holders, root, at) }
 }
 
 pub spec fn Group.times_listed(self, at: Size) -> Int { @roots.count_of(at) + @kept.count_of(at) }
 
-// Whether the group is one whole leak. Only a real root is blamed, and one whose owner has ended is
-// the only one. Each root holds just what the group lists, so a ring is never split.
-pub spec fn Group.is_leak(self, holders: [Holder]) -> Bool {
-  @roots.size > 0
-    and (every at in @roots {
-      is_root(holders, at) and (holders[at] is :resource(_) or @roots.size == 1)
-    })
+// Whether the group is one whole leak. Only real roots are blamed, and a ring is never split. It
+// lists just the leaked resources that its roots hold, and that no earlier root does.
+pub spec fn Group.is_leak(self, holders: [List<Size>], classes: [Class]) -> Bool {
+  classes.size == holders.size
+    and @roots.size > 0
+    and is_rising(@roots)
+    and (every at in @roots { at < holders.size and is_root(holders, at) })
     and (every at in @kept { at < holders.size and not is_root(holders, at) })
     and every root in @roots {
-      every at in 0..holders.size { @has(at) == holds(holders, root, at) }
+      every at in 0..holders.size {
+        @roots.has(at) == holds(holders, at, root)
+          and @has(at)
+            == (classes[at] is :leaked
+              and holds(holders, root, at)
+              and not is_held_before(holders, at, @roots[0]))
+      }
     }
 }
 
-pub fn sort_out(holders: [Holder]) -> Sorting {
-  proved require are_sound(holders)
+pub fn sort_out(standings: [Standing], holders: [List<Size>]) -> Sorting {
+  proved require are_sound(standings, holders)
 
   // Each resource has one class. It's owned just if an open scope holds it, however indirectly.
   claim result.classes.size == holders.size
-  claim every at, class in result.classes { (class is :released) == (holders[at] is :released) }
+  claim every at, class in result.classes { (class is :released) == (standings[at] is :released) }
   claim every at, class in result.classes {
     (class is :owned)
-      == any top, holder in holders { holder is :open_scope and holds(holders, top, at) }
+      == any top, standing in standings { standing is :in_open_scope and holds(holders, top, at) }
   }
 
   // The groups list each leaked resource once, and nothing else.
@@ -109,124 +109,47 @@ pub fn sort_out(holders: [Holder]) -> Sorting {
     result.groups.sum(group => group.times_listed(at)) == if class is :leaked { 1 } else { 0 }
   }
 
-  claim every group in result.groups { group.is_leak(holders) }
+  claim every group in result.groups { group.is_leak(holders, result.classes) }
 
-  next = links(holders)
-  ends = chains.find_ends(next)
-  is_on_cycle = chains.find_cycles(next, ends)
-  classes = ends.map(end => class_below(holders[end]))
-  groups = gather(classes, ends, is_on_cycle)
-
-  proof what_ends_mean(holders, next, ends, is_on_cycle)
-  prove every group in groups {
-    every at in 0..holders.size {
-      if group.has(at) { group.roots.has(ends[at]) }
-    }
-  }
-
-  prove every group in groups {
-    every root in group.roots {
-      every at in 0..holders.size { group.has(at) == holds(holders, root, at) }
-    }
-  }
-
-  prove every group in groups {
-    every root in group.roots {
-      if holders[root] is :ended_owner { group.roots.size == 1 }
-    }
-  } by {
-    forgotten_root_is_alone(holders, group.roots, root)
-  }
-
-  Sorting { classes, groups }
+  held = paths.reversed(holders)
+  classes = classify(standings, held)
+  first_roots = paths.find_sources(held).filter(at => classes[at] is :leaked)
+  leak_above = paths.find_first_starts(held, first_roots)
+  leak_below = paths.find_first_starts(holders, first_roots)
+  Sorting { groups: gather(classes, first_roots.size, leak_above, leak_below), classes }
 }
 
-// Returns the class of all the resources whose chain of holders ends with this one.
-table class_below(last: Holder) -> Class {
-  :released    => :released
-  :open_scope  => :owned
-  :ended_owner => :leaked
-  :resource(_) => :leaked  // The chain has come round in a ring.
+fn classify(standings: [Standing], held: [List<Size>]) -> List<Class> {
+  proved require is_graph(held) and standings.size == held.size
+
+  var tops = List<Size>()
+  for at, standing in standings {
+    if standing is :in_open_scope { tops.push(at) }
+  }
+
+  top_above = paths.find_first_starts(held, tops)
+  List.filled_by(standings.size, at => class_of(standings[at], top_above[at] is not none))
 }
 
-// Groups the leaked resources that share an end, in the order of each group's first resource.
-fn gather(classes: [Class], ends: [Size], is_on_cycle: [Bool]) -> List<Group> {
-  proved require classes.size == ends.size and is_on_cycle.size == ends.size and are_links(ends)
-  claim every at, class in classes {
-    if class is :leaked {
-      any group in result { group.has(at) }
-    }
+table class_of(standing: Standing, is_under_open_scope: Bool) -> Class {
+  :released | _     => :released
+  _         | true  => :owned
+  _         | false => :leaked
+}
+
+// Puts each leaked resource under the first leak that's above it. One that also has a leak's first
+// root below it is a root too.
+fn gather(classes: [Class], count: Size, leak_above: [Size?], leak_below: [Size?]) -> List<Group> {
+  proved require leak_above.size == classes.size and leak_below.size == classes.size
+  proved require every at, class in classes {
+    if class is :leaked { leak_above[at] is some(nth) and nth < count }
   }
 
-  claim every group in result {
-    is_rising(group.roots) and is_rising(group.kept) and group.roots.size + group.kept.size > 0
-  }
-
-  claim every group in result {
-    (every at in group.roots {
-      at < ends.size and classes[at] is :leaked and is_on_cycle[at]
-    })
-      and every at in group.kept {
-        at < ends.size and classes[at] is :leaked and not is_on_cycle[at]
-      }
-  }
-
-  claim every i, first in result {
-    every j, second in result {
-      every a in 0..ends.size {
-        every b in 0..ends.size {
-          if first.has(a) and second.has(b) { (i == j) == (ends[a] == ends[b]) }
-        }
-      }
-    }
-  }
-
-  claim every at, class in classes {
-    result.sum(group => group.times_listed(at)) == if class is :leaked { 1 } else { 0 }
-  }
-
-  var groups = List<Group>(), group_by_end: List<Size?> = List.filled(ends.size, none)
+  var groups = List.filled(count, Group { roots: [], kept: [] })
   for at, class in classes {
-    invariant every slot in group_by_end {
-      if slot is some(i) { i < groups.size }
-    }
-
-    invariant every a in 0..ends.size {
-      every b in 0..a {
-        group_by_end[a] is none or group_by_end[a] != group_by_end[b]
-      }
-    }
-
-    // Each leaked resource so far is in its end's group, and a group has no others.
-    invariant every a in 0..at {
-      if classes[a] is :leaked { group_by_end[ends[a]] is some(i) and groups[i].has(a) }
-    }
-
-    invariant every i, group in groups {
-      every a in group.roots {
-        a < at and classes[a] is :leaked and is_on_cycle[a] and group_by_end[ends[a]] == i
-      }
-    }
-
-    invariant every i, group in groups {
-      every a in group.kept {
-        a < at and classes[a] is :leaked and not is_on_cycle[a] and group_by_end[ends[a]] == i
-      }
-    }
-
-    invariant every a in 0..classes.size {
-      groups.sum(group => group.times_listed(a))
-        == if a < at and classes[a] is :leaked { 1 } else { 0 }
-    }
-
     if class is not :leaked { continue }
-    slot = group_by_end[ends[at]] else {
-      groups.push(Group { roots: [], kept: [] })
-      groups.size - 1
-    }
-
-    group_by_end[ends[at]] = slot
-    if is_on_cycle[at] { groups[slot].roots.push(at) } else { groups[slot].kept.push(at) }
+    nth = leak_above[at] else never
+    if leak_below[at] is none { groups[nth].kept.push(at) } else { groups[nth].roots.push(at) }
   }
 
   groups

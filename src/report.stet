@@ -2,13 +2,13 @@
 
 part proofs/report
 
-import ./chains
 import ./events { Event, Step }
 import ./findings
 import ./history
-import ./leaks { Class, Group, Holder }
+import ./leaks { Class, Group, Standing }
 import ./ledger { Ledger }
 import ./mirror
+import ./paths
 import ./replay { BadTrace, Fault }
 import ./rules
 
@@ -96,7 +96,7 @@ pub fn report_on(events: [Event]) -> Report fails BadTrace {
   outcome = replay.replay(events)
   books = outcome.ledger
   holders = find_holders(books, proof_only(events))
-  sorting = leaks.sort_out(holders)
+  sorting = leaks.sort_out(books.resources.map(entry => standing_of(books, entry)), holders)
   proof holding_agrees(holders, books.resources, events)
   resources = describe_resources(books, events, sorting.classes)
 
@@ -131,13 +131,13 @@ fn describe_resources(books: Ledger, events: [Event], classes: [Class]) -> List<
 fn describe_leaks(
   books: Ledger,
   events: [Event],
-  holders: ProofOnly<[Holder]>,
+  holders: ProofOnly<[List<Size>]>,
   resources: [Resource],
   groups: [Group],
 ) -> List<Leak> {
   proved require is_final(books, events) and agree_on_holding(holders, books.resources, events)
   proved require are_of_entries(resources, books.resources)
-    and every group in groups { group.is_leak(holders) }
+    and every group in groups { group.is_leak(holders, classes_of(resources)) }
   claim every leak in result {
     rules.is_whole(leak, resources, events) and rules.is_diagnosed(leak, events)
   }
@@ -152,12 +152,13 @@ fn describe_leaks(
 fn describe_leak(
   books: Ledger,
   events: [Event],
-  holders: ProofOnly<[Holder]>,
+  holders: ProofOnly<[List<Size>]>,
   resources: [Resource],
   group: Group,
 ) -> Leak {
   proved require is_final(books, events) and agree_on_holding(holders, books.resources, events)
-  proved require are_of_entries(resources, books.resources) and group.is_leak(holders)
+  proved require are_of_entries(resources, books.resources)
+    and group.is_leak(holders, classes_of(resources))
   claim rules.is_whole(result, resources, events) by {
     picked_leak_is_whole(result, group, holders, books.resources, resources, events)
   }
@@ -181,21 +182,29 @@ fn describe_leak(
   }
 }
 
-fn find_holders(books: Ledger, events: ProofOnly<[Event]>) -> List<Holder> {
+// Returns, for each resource, the unreleased resources that have a hold on it.
+fn find_holders(books: Ledger, events: ProofOnly<[Event]>) -> List<List<Size>> {
   proved require is_final(books, events)
   claim are_the_holders(result, books.resources, events)
 
-  books.resources.map(entry => holder_of(books, entry))
+  books.resources.map(entry => holders_of(books, entry))
 }
 
-fn holder_of(books: Ledger, entry: ledger.Resource) -> Holder {
+fn holders_of(books: Ledger, entry: ledger.Resource) -> List<Size> {
+  proved require books.has(entry.owner)
+
+  :resource(holder) = entry.owner else return []
+  if entry.released is none and books.end_of(entry.owner) is none { [Int(holder)] } else { [] }
+}
+
+fn standing_of(books: Ledger, entry: ledger.Resource) -> Standing {
   proved require books.has(entry.owner)
 
   if entry.released is not none { return :released }
-  if books.end_of(entry.owner) is not none { return :ended_owner }
-  match entry.owner {
-    :scope(_) => :open_scope
-    :resource(holder) => :resource(Int(holder))
+  if entry.owner is :scope(_) and books.end_of(entry.owner) is none {
+    :in_open_scope
+  } else {
+    :unscoped
   }
 }
 

@@ -44,19 +44,24 @@ spec fn lists(leak: Leak, resource: Resource) -> Bool {
   leak.roots.has(resource) or leak.keeps_alive.has(resource)
 }
 
-// Whether a leak has a root, and lists just what that root holds. So a ring is never split.
+// Whether a leak has a root, and its roots are just what holds that one. So a ring is never split.
+// It lists just the leaked resources that they hold, and that no earlier leak's roots do.
 pub spec fn is_whole(leak: Leak, resources: [Resource], events: [Event]) -> Bool {
   leak.roots.size > 0
     and (every listed in leak.roots + leak.keeps_alive { resources.has(listed) })
     and every root in leak.roots {
       every resource in resources {
-        lists(leak, resource) == history.holds(events, root.acquired, resource.acquired)
+        leak.roots.has(resource) == history.holds(events, resource.acquired, root.acquired)
+          and lists(leak, resource)
+            == (resource.class is :leaked
+              and history.holds(events, root.acquired, resource.acquired)
+              and not history.is_held_before(events, resource.acquired, leak.roots[0].acquired))
       }
     }
 }
 
 // Whether the roots are one forgotten resource or else a ring, as the leak's kind says, with the
-// right cause. What it keeps alive is neither.
+// right cause. What it keeps alive is neither, though it may be in a loop that the roots hold.
 pub spec fn is_diagnosed(leak: Leak, events: [Event]) -> Bool {
   events.get(leak.cause.index) == leak.cause.event
     and (every root in leak.roots {
@@ -64,7 +69,7 @@ pub spec fn is_diagnosed(leak: Leak, events: [Event]) -> Bool {
     })
     and (every held in leak.keeps_alive {
       history.forgotten_at(events, held.acquired) is none
-        and not history.is_in_ring(events, held.acquired)
+        and not history.is_root(events, held.acquired)
     })
     and match leak.kind {
       :forgotten => leak.roots.size == 1

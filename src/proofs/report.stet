@@ -7,66 +7,36 @@ spec fn is_final(books: Ledger, events: [Event]) -> Bool {
 }
 
 // Whether the holders say what the trace does.
-spec fn are_the_holders(holders: [Holder], entries: [ledger.Resource], events: [Event]) -> Bool {
-  leaks.are_sound(holders)
-    and holders.size == entries.size
-    and (every at, entry in entries {
-      every earlier in 0..at { entries[earlier].acquired < entry.acquired }
-    })
-    and every at, entry in entries { is_holder(holders[at], entry.acquired, entries, events) }
-}
-
-spec fn is_holder(
-  holder: Holder,
-  resource: Int,
+spec fn are_the_holders(
+  holders: [List<Size>],
   entries: [ledger.Resource],
   events: [Event],
 ) -> Bool {
-  (holder is :released) == not history.is_unreleased(events, resource)
-    and (holder is :open_scope) == history.is_in_open_scope(events, resource)
-    and (holder is :ended_owner) == (history.forgotten_at(events, resource) is not none)
-    and if holder is :resource(other) {
-      other < entries.size and history.holder_of(events, resource) == Int(entries[other].acquired)
-    } else {
-      history.holder_of(events, resource) is none
+  paths.is_graph(holders)
+    and holders.size == entries.size
+    and (every at, entry in entries {
+      history.is_resource(events, entry.acquired)
+        and every earlier in 0..at { entries[earlier].acquired < entry.acquired }
+    })
+    and (every thing in 0..events.size {
+      if history.is_resource(events, thing) {
+        any entry in entries { entry.acquired == thing }
+      }
+    })
+    and every upper, top in entries {
+      every lower, entry in entries {
+        paths.has_edge(holders, lower, upper)
+          == history.holds_directly(events, top.acquired, entry.acquired)
+      }
     }
 }
 
-proof fn hops_agree(
-  holders: [Holder],
-  entries: [ledger.Resource],
-  events: [Event],
-  from: Int,
-  hops: Int,
-) {
-  require are_the_holders(holders, entries, events), 0 <= from < holders.size
-
-  spec to = chains.after(leaks.links(holders), from, hops)
-  claim 0 <= to < entries.size
-    and entries[to].acquired == history.above(events, entries[from].acquired, hops)
-
-  if hops > 0 {
-    hops_agree(holders, entries, events, leaks.links(holders)[from], hops - 1)
-  }
-}
-
-proof fn holding_agrees(holders: [Holder], entries: [ledger.Resource], events: [Event]) {
+proof fn holding_agrees(holders: [List<Size>], entries: [ledger.Resource], events: [Event]) {
   require are_the_holders(holders, entries, events)
   claim agree_on_holding(holders, entries, events)
-
-  prove every upper, top in entries {
-    every lower, entry in entries {
-      leaks.holds(holders, upper, lower) == history.holds(events, top.acquired, entry.acquired)
-    }
-  } by {
-    prove every hops: chains.Hops {
-      (chains.after(leaks.links(holders), lower, hops.count) == upper)
-        == (history.above(events, entry.acquired, hops.count) == top.acquired)
-    } by {
-      hops_agree(holders, entries, events, lower, hops.count)
-    }
-  }
 }
+
+spec fn classes_of(resources: [Resource]) -> [Class] { resources.map(resource => resource.class) }
 
 // Whether the resources are the entries, in the same order.
 spec fn are_of_entries(resources: [Resource], entries: [ledger.Resource]) -> Bool {
@@ -74,7 +44,11 @@ spec fn are_of_entries(resources: [Resource], entries: [ledger.Resource]) -> Boo
     and every at, resource in resources { resource.acquired == entries[at].acquired }
 }
 
-spec fn agree_on_holding(holders: [Holder], entries: [ledger.Resource], events: [Event]) -> Bool {
+spec fn agree_on_holding(
+  holders: [List<Size>],
+  entries: [ledger.Resource],
+  events: [Event],
+) -> Bool {
   are_the_holders(holders, entries, events) and every upper, top in entries {
     every lower, entry in entries {
       leaks.holds(holders, upper, lower) == history.holds(events, top.acquired, entry.acquired)
@@ -106,14 +80,14 @@ proof fn picking_keeps_counts(
 proof fn picked_leak_is_whole(
   leak: Leak,
   group: Group,
-  holders: [Holder],
+  holders: [List<Size>],
   entries: [ledger.Resource],
   resources: [Resource],
   events: [Event],
 ) {
   require agree_on_holding(holders, entries, events),
     are_of_entries(resources, entries),
-    group.is_leak(holders)
+    group.is_leak(holders, classes_of(resources))
   require are_picked(leak.roots, group.roots, resources),
     are_picked(leak.keeps_alive, group.kept, resources)
   claim rules.is_whole(leak, resources, events)
