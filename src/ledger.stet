@@ -3,6 +3,8 @@
 
 part proofs/ledger
 
+import ./holds { Hold, Holds }
+
 // An id has 32 bits, and each event makes at most one.
 pub const max_events = 0xffff_ffff
 
@@ -18,7 +20,7 @@ pub data Scope {
   closed: Size? = none,
 }
 
-// A released resource keeps its last owner.
+// `owner` and `owned_since` are of its newest hold, or of the last to go if it has been released.
 pub data Resource {
   name: Text,
   acquired: Size,
@@ -26,6 +28,8 @@ pub data Resource {
   owned_since: Size,
   released: Size? = none,
 }
+
+fn Resource.newest(self) -> Hold { Hold { owner: @owner, since: @owned_since } }
 
 pub type NameProblem =
   | unknown(Text)
@@ -51,8 +55,12 @@ pub type Ledger {
   pub readonly scopes: List<Scope> = [],
   pub readonly resources: List<Resource> = [],
   latest_by_name: Map<Text, Owner> = Map(),
-  // All that each owner has acquired or been handed, even if it has since parted with it.
+  // All that each owner has been given a hold on, even if it has since parted with it.
   received: Map<Owner, List<ResourceId>> = Map(),
+  // The holds before a resource's newest. One that has never been shared needs no entry.
+  older: Map<ResourceId, Holds> = Map(),
+  // The owners of those holds, less some that were found to have ended or let go.
+  sharers: Map<ResourceId, List<Owner>> = Map(),
 }
   claim are_nested(@scopes)
   // No id dangles.
@@ -152,12 +160,49 @@ pub fn Ledger.end_of(self, owner: Owner) -> Size? {
   }
 }
 
-// Returns the resources whose last owner this is. One that it received twice is there twice.
-pub fn Ledger.owned_by(self, owner: Owner) -> List<ResourceId> {
-  claim every id: ResourceId { result.has(id) == (@resources.get(Int(id))?.owner == owner) }
+// Returns the resources that an owner has ever had a hold on, once for each hold.
+pub fn Ledger.received_by(self, owner: Owner) -> List<ResourceId> { @received.get(owner) else [] }
 
-  received = @received.get(owner) else return []
-  received.filter(resource => @resources[resource].owner == owner)
+// Returns the holds that remain on a resource, oldest first.
+pub fn Ledger.holds_on(self, resource: ResourceId) -> List<Hold> {
+  proved require @has(:resource(resource))
+
+  if resource.released is not none { return [] }
+  older = @older.get(resource) else return [@resources[resource].newest()]
+  older.oldest_first() + [@resources[resource].newest()]
+}
+
+pub fn Ledger.is_owner(self, resource: ResourceId, who: Owner) -> Bool {
+  proved require @has(:resource(resource))
+
+  resource.released is none
+    and (who == resource.owner or @older.get(resource) is some(older) and older.has_owner(who))
+}
+
+// Returns when a resource's last owner ended, if all its other owners have ended too. It forgets
+// the sharers that it rules out, so that asking again and again takes linear time in all.
+pub fn Ledger.orphaned_at(edit self, resource: ResourceId) -> Size? {
+  proved require @has(:resource(resource))
+
+  end = try @end_of(resource.owner)
+  while @sharers.get(resource)?.last() is some(sharer) {
+    if @end_of(sharer) is none and @is_owner(resource, sharer) { return none }
+    if edit @sharers.get(resource) is some(sharers) { _ = sharers.pop() }
+  }
+
+  end
+}
+
+// Returns those of the resources that have been released, or whose owners have all ended.
+pub fn Ledger.find_lost(edit self, resources: [ResourceId]) -> List<ResourceId> {
+  proved require every id in resources { @has(:resource(id)) }
+
+  var lost = List<ResourceId>()
+  for resource in resources {
+    if (resource.released else @orphaned_at(resource)) is not none { lost.push(resource) }
+  }
+
+  lost
 }
 
 // A scope inside a closed one is closed from the start, so no scope outlives its parent.
@@ -246,18 +291,49 @@ pub fn Ledger.acquire(edit self, name: Str, owner: Owner, now: Size) {
   @received.get_or_insert(owner, []).push(resource)
 }
 
-pub fn Ledger.transfer(edit self, resource: ResourceId, heir: Owner, now: Size) {
-  proved require @has(:resource(resource)) and @has(heir)
+pub fn Ledger.retain(edit self, resource: ResourceId, owner: Owner, now: Size) {
+  proved require @is_living(:resource(resource)) and @has(owner)
 
-  resource.owner = heir
-  resource.owned_since = now
-  @received.get_or_insert(heir, []).push(resource)
+  @older.get_or_insert(resource, Holds.new()).push(@resources[resource].newest())
+  @sharers.get_or_insert(resource, []).push(resource.owner)
+  @replace_newest(resource, owner, now)
 }
 
-pub fn Ledger.release(edit self, resource: ResourceId, now: Size) {
-  proved require @has(:resource(resource)) and @resources[resource].released is none
+// Moves the giver's newest hold.
+pub fn Ledger.transfer(edit self, resource: ResourceId, giver: Owner, heir: Owner, now: Size) {
+  proved require @has(:resource(resource)) and @is_owner(resource, giver) and @has(heir)
+
+  if giver == resource.owner { return @replace_newest(resource, heir, now) }
+  @release(resource, giver, now)
+  @retain(resource, heir, now)
+}
+
+// Drops an owner's newest hold, and releases the resource if no other remains.
+pub fn Ledger.release(edit self, resource: ResourceId, owner: Owner, now: Size) {
+  proved require @has(:resource(resource)) and @is_owner(resource, owner)
+
+  if edit @older.get(resource) is some(older) {
+    if owner != resource.owner {
+      _ = older.drop_newest_of(owner)
+      return
+    }
+
+    if older.drop_newest() is some(next) {
+      resource.owner = next.owner
+      resource.owned_since = next.since
+      return
+    }
+  }
 
   resource.released = now
+}
+
+fn Ledger.replace_newest(edit self, resource: ResourceId, owner: Owner, now: Size) {
+  proved require @is_living(:resource(resource)) and @has(owner)
+
+  resource.owner = owner
+  resource.owned_since = now
+  @received.get_or_insert(owner, []).push(resource)
 }
 
 // A scope can only take a name, or lose its own, once that name's latest bearer has ended.

@@ -20,7 +20,7 @@ test "only a resource can take a name whose bearer hasn't ended, and only from a
   expect ledger.acquire("test", owner, 2) fails :in_use("test")
   expect ledger.open("file", none, 2) fails :in_use("file")
 
-  ledger.release(first, 2)
+  ledger.release(first, owner, 2)
   expect ledger.find_resource("file") == first
   ledger.acquire("file", owner, 3)
   second = ledger.find_resource("file")
@@ -41,6 +41,56 @@ test "closing a scope closes the open ones inside it, and no others" {
   expect ledger.close(ledger.find_scope("outer"), 6).size == 3
   ledger.open("too late", ledger.find_scope("inner"), 7)
   expect ledger.scopes.map(scope => scope.closed) == [6, none, 5, 6, 6, 6]
+}
+
+// The scopes a and b hold a file: a since events 2 and 4, and b since 3 and 5.
+fn with_a_shared_file() -> (Ledger, ResourceId, Owner, Owner) {
+  var ledger = Ledger.new()
+  ledger.open("a", none, 0)
+  ledger.open("b", none, 1)
+  (a, b) = (ledger.find_owner("a"), ledger.find_owner("b"))
+  ledger.acquire("file", a, 2)
+  file = ledger.find_resource("file")
+  for nth, owner in [b, a, b] { ledger.retain(file, owner, 3 + nth) }
+  (ledger, file, a, b)
+}
+
+fn Ledger.times(self, file: ResourceId) -> List<Size> { @holds_on(file).map(hold => hold.since) }
+
+test "a release drops its owner's newest hold, and only the last one ends the resource" {
+  (start, file, a, b) = with_a_shared_file()
+  var ledger = start
+  ledger.release(file, a, 6)
+  expect ledger.times(file) == [2, 3, 5]
+  ledger.release(file, b, 7)
+  expect ledger.times(file) == [2, 3]
+  ledger.release(file, a, 8)
+  expect ledger.is_owner(file, b) and not ledger.is_owner(file, a)
+  expect ledger.end_of(:resource(file)) is none
+  ledger.release(file, b, 9)
+  expect ledger.times(file) == [] and ledger.end_of(:resource(file)) == 9
+}
+
+test "a transfer makes the giver's newest hold the resource's newest" {
+  (start, file, a, b) = with_a_shared_file()
+  var ledger = start
+  ledger.transfer(file, a, b, 6)
+  expect ledger.times(file) == [2, 3, 5, 6]
+  ledger.transfer(file, b, a, 7)
+  expect ledger.times(file) == [2, 3, 5, 7]
+  expect ledger.holds_on(file).map(hold => hold.owner) == [a, b, b, a]
+}
+
+test "a resource is orphaned once each owner has ended or let go" {
+  (start, file, a, _) = with_a_shared_file()
+  var ledger = start
+  _ = ledger.close(ledger.find_scope("b"), 6)
+  for now in 7..=8 {
+    expect ledger.orphaned_at(file) is none
+    ledger.release(file, a, now)
+  }
+
+  expect ledger.orphaned_at(file) == 6
 }
 
 test "each problem says which name or limit it's about" {

@@ -155,7 +155,7 @@ fn Replay.close(edit self, scope: ScopeId) {
     mirror.closes_within(was, @ledger, @events, @now, scope, at)
   }
 
-  @judge_borrows(closed.flat_map(inner => @ledger.owned_by(:scope(inner))), proof_only(old self))
+  @judge_borrows(closed.flat_map(inner => @ledger.received_by(:scope(inner))), proof_only(old self))
 }
 
 fn Replay.acquire(edit self, name: Str, owner: Owner) {
@@ -188,7 +188,7 @@ fn Replay.transfer(edit self, resource: ResourceId, giver: Owner, heir: Owner) {
   prove @has_blamed(old self) by { mirror.ids_are_distinct(@ledger, @events, @now) }
   spec was = self
   @parted[(resource, resource.owner)] = @now
-  @ledger.transfer(resource, heir, @now)
+  @ledger.transfer(resource, resource.owner, heir, @now)
   prove @has_ledger_for(@now + 1)
   proof mirror.parting_is_noted(
     was.parted,
@@ -281,18 +281,19 @@ fn Replay.release(edit self, resource: ResourceId, releaser: Owner) {
   }
 
   prove @has_blamed(old self) by { mirror.ids_are_distinct(@ledger, @events, @now) }
-  @ledger.release(resource, @now)
+  @ledger.release(resource, resource.owner, @now)
   prove @has_ledger_for(@now + 1)
-  @judge_borrows(@ledger.owned_by(:resource(resource)) + [resource], proof_only(old self))
+  @judge_borrows(@ledger.received_by(:resource(resource)) + [resource], proof_only(old self))
 }
 
-// Reports the borrows that go on although these resources, or their owners, have just ended. A
-// borrow ends with its borrower, so one whose borrower ends in this same event is in time.
+// Reports the borrows that go on although one of these resources, or all of its owners, have ended.
+// A borrow ends with its borrower, so one whose borrower ends in this same event is in time.
 // This comes last in an event, and `was` is the replay before that event.
-fn Replay.judge_borrows(edit self, resources: [ResourceId], was: ProofOnly<Replay>) {
-  proved require @is_ready_to_judge(was, resources)
+fn Replay.judge_borrows(edit self, affected: [ResourceId], was: ProofOnly<Replay>) {
+  proved require @is_ready_to_judge(was, affected)
   claim @follows(was)
 
+  resources = @ledger.find_lost(affected)
   spec lent = @borrows
   proof mirror.watch_fits(lent, was.ledger, @events, @now)
   proof mirror.losses_are_known(lent, was.ledger, @ledger, @events, @now, resources)
