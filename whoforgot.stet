@@ -24,6 +24,7 @@ pub type Action = events.Action
 // What comes out.
 pub type Report = report.Report
 pub type Resource = report.Resource
+pub type Hold = report.Hold
 pub type Class = leaks.Class
 pub type Origin = report.Origin
 pub type Leak = report.Leak

@@ -46,9 +46,15 @@ test "a report is clean unless it has a fault or a leak" {
   expect not audit(script("open a; acquire x a; release x a; release x a")).is_clean()
 }
 
-test "a resource says where it came from, and who had it last" {
-  result = audit(script("open a; open b; acquire x a @ p:1; transfer x a b @ p:2; close b"))
-  expect result.resources == [
+test "a resource says where it came from, who had it last, and who still has a hold" {
+  trace = script("open a; open b; acquire x a @ p:1; transfer x a b @ p:2; close b")
+  hold = Hold {
+    owner: "b",
+    given: Step { index: 3, event: trace[3] },
+    owner_ended: Step { index: 4, event: trace[4] },
+  }
+
+  expect audit(trace).resources == [
     Resource {
       name: "x",
       class: :leaked,
@@ -56,6 +62,7 @@ test "a resource says where it came from, and who had it last" {
       origin: "p:1",
       owner: "b",
       received_at: "p:2",
+      holds: [hold],
     },
   ]
 }

@@ -5,28 +5,37 @@ part proofs/report
 import ./events { Event, Step }
 import ./findings
 import ./history
+import ./holds
 import ./leaks { Class, Group, Standing }
-import ./ledger { Ledger }
+import ./ledger { Ledger, ResourceId }
 import ./mirror
 import ./paths
 import ./replay { BadTrace, Fault }
 import ./rules
+
+// One owner's share in a resource, which that owner has yet to release.
+pub data Hold {
+  owner: Text,
+  given: Step,         // The acquisition, retain or transfer that gave it to that owner.
+  owner_ended: Step?,  // The event that closed or released that owner, if any has.
+}
 
 // A name can be used again, so it's `acquired`, the index of an event, that tells resources apart.
 pub data Resource {
   name: Text,
   class: Class,
   acquired: Size,
-  origin: Text,       // The place where it was acquired.
-  owner: Text,        // Its last owner.
-  received_at: Text,  // The place where that owner acquired it or was handed it.
+  origin: Text,            // The place where it was acquired.
+  owner: Text,             // Its last owner: that of its newest hold, or of the last to go.
+  received_at: Text,       // The place where that owner got that hold.
+  holds: List<Hold> = [],  // Those that remain, oldest first. A released resource has none.
 }
 
 pub type LeakKind = forgotten | ring
 
-// A forgotten resource is the only root of its leak, and the cause is the event that ended its
-// owner. A ring's roots are all its members, and the cause is the last transfer of any of them.
-// Both lists are in order of acquisition.
+// A forgotten resource is the only root of its leak, and the cause is the event that ended its last
+// owner. A ring's roots are all its members, and the cause is the event that gave the newest hold
+// of a member on a member. Both lists are in order of acquisition.
 pub data Leak { kind: LeakKind, roots: List<Resource>, cause: Step, keeps_alive: List<Resource> }
 
 // The leaks whose first root was acquired at one place, in the order of those roots.
@@ -96,7 +105,7 @@ pub fn report_on(events: [Event]) -> Report fails BadTrace {
   outcome = replay.replay(events)
   books = outcome.ledger
   holders = find_holders(books, proof_only(events))
-  sorting = leaks.sort_out(books.resources.map(entry => standing_of(books, entry)), holders)
+  sorting = leaks.sort_out(find_standings(books, proof_only(events)), holders)
   proof holding_agrees(holders, books.resources, events)
   resources = describe_resources(books, events, sorting.classes)
 
@@ -122,10 +131,21 @@ fn describe_resources(books: Ledger, events: [Event], classes: [Class]) -> List<
       origin: events[entry.acquired].place,
       owner: books.name_of(entry.owner),
       received_at: events[entry.owned_since].place,
+      holds: books.holds_on(ResourceId(at)).map(hold => describe_hold(books, events, hold)),
     })
   }
 
   resources
+}
+
+fn describe_hold(books: Ledger, events: [Event], hold: holds.Hold) -> Hold {
+  proved require is_final(books, events) and books.has(hold.owner) and hold.since < events.size
+
+  Hold {
+    owner: books.name_of(hold.owner),
+    given: Step { index: hold.since, event: events[hold.since] },
+    owner_ended: books.end_of(hold.owner).map(index => Step { index, event: events[index] }),
+  }
 }
 
 fn describe_leaks(
@@ -173,10 +193,11 @@ fn describe_leak(
     picking_keeps_counts(result.keeps_alive, group.kept, resources, at)
   }
 
-  (kind, index) = diagnose(books, group)
+  roots = group.roots.map(at => resources[at])
+  (kind, index) = diagnose(roots)
   Leak {
     kind,
-    roots: group.roots.map(at => resources[at]),
+    roots,
     cause: Step { index, event: events[index] },
     keeps_alive: group.kept.map(at => resources[at]),
   }
@@ -187,34 +208,50 @@ fn find_holders(books: Ledger, events: ProofOnly<[Event]>) -> List<List<Size>> {
   proved require is_final(books, events)
   claim are_the_holders(result, books.resources, events)
 
-  books.resources.map(entry => holders_of(books, entry))
+  List.filled_by(books.resources.size, at => holders_of(books, ResourceId(at)))
 }
 
-fn holders_of(books: Ledger, entry: ledger.Resource) -> List<Size> {
-  proved require books.has(entry.owner)
+fn holders_of(books: Ledger, resource: ResourceId) -> List<Size> {
+  proved require books.has(:resource(resource))
 
-  :resource(holder) = entry.owner else return []
-  if entry.released is none and books.end_of(entry.owner) is none { [Int(holder)] } else { [] }
-}
-
-fn standing_of(books: Ledger, entry: ledger.Resource) -> Standing {
-  proved require books.has(entry.owner)
-
-  if entry.released is not none { return :released }
-  if entry.owner is :scope(_) and books.end_of(entry.owner) is none {
-    :in_open_scope
-  } else {
-    :unscoped
+  var holders = List<Size>()
+  for hold in books.holds_on(resource) {
+    if hold.owner is :resource(holder) and books.end_of(hold.owner) is none {
+      holders.push(Int(holder))
+    }
   }
+
+  holders
 }
 
-// Returns a leak's kind, and the index of its cause.
-fn diagnose(books: Ledger, group: Group) -> (LeakKind, Size) {
-  proved require group.roots.size > 0 and every at in group.roots { at < books.resources.size }
+fn find_standings(books: Ledger, events: ProofOnly<[Event]>) -> List<Standing> {
+  proved require is_final(books, events)
 
-  newest = group.roots.max_by(at => books.resources[at].owned_since) else never
-  root = books.resources[newest]
-  if books.end_of(root.owner) is some(end) { (:forgotten, end) } else { (:ring, root.owned_since) }
+  List.filled_by(books.resources.size, at => standing_of(books, ResourceId(at)))
+}
+
+fn standing_of(books: Ledger, resource: ResourceId) -> Standing {
+  proved require books.has(:resource(resource))
+
+  if books.end_of(:resource(resource)) is not none { return :released }
+  is_scoped = books.holds_on(resource)
+    .any(hold => hold.owner is :scope(_) and books.end_of(hold.owner) is none)
+  if is_scoped { :in_open_scope } else { :unscoped }
+}
+
+// Returns a leak's kind, and the index of its cause. A root's owner that hasn't ended can only be a
+// member of its ring.
+fn diagnose(roots: [Resource]) -> (LeakKind, Size) {
+  if roots.filter_map(root => newest_living_hold(root)).max() is some(index) {
+    return (:ring, index)
+  }
+
+  (:forgotten, roots[0].holds.last()?.owner_ended?.index else never)
+}
+
+// Returns the index of the event that gave the newest hold whose owner hasn't ended.
+fn newest_living_hold(resource: Resource) -> Size? {
+  resource.holds.last_where(hold => hold.owner_ended is none)?.given.index
 }
 
 fn group_by_origin(take found: List<Leak>) -> List<Origin> {

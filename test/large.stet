@@ -1,7 +1,7 @@
 // Audits large traces, in the shapes that would make a careless audit take quadratic time or run
 // out of stack. Each shape records its events, and returns the whole report that they should get.
 // An argument sets their size.
-import whoforgot { Class, Fault, FaultKind, Leak, Origin, Report, Resource, Step, Trace }
+import whoforgot { Class, Fault, FaultKind, Hold, Leak, Origin, Report, Resource, Step, Trace }
 
 // A trace is timed against one that's this many times smaller. If the time were quadratic, an event
 // would take that many times as long. Caches alone can make it take about three times as long.
@@ -24,10 +24,29 @@ fn close(edit trace: Trace, scope: Str) -> Step {
   last_step(trace)
 }
 
-// Returns what the report should say of the resource, if it's never handed over.
+// Returns what the report should say of the resource, if it's never handed over or left behind.
 fn acquire(edit trace: Trace, name: Str, owner: Str, origin: Str, class: Class) -> Resource {
   trace.acquire(name, owner, at: origin)
-  Resource { name, class, acquired: last_step(trace).index, origin, owner, received_at: origin }
+  holds: List<Hold> = if class is :released { [] } else { [last_hold(trace, owner)] }
+  Resource {
+    name,
+    class,
+    acquired: last_step(trace).index,
+    origin,
+    owner,
+    received_at: origin,
+    holds,
+  }
+}
+
+// The hold that the last event gave.
+fn last_hold(trace: Trace, owner: Str) -> Hold {
+  Hold { owner, given: last_step(trace), owner_ended: none }
+}
+
+// Notes that a step ended all of a resource's owners.
+fn leave_behind(edit resource: Resource, end: Step) {
+  for edit hold in resource.holds { hold.owner_ended = end }
 }
 
 fn forgotten(take root: Resource, take cause: Step) -> Leak {
@@ -46,8 +65,9 @@ fn add_links(edit trace: Trace, size: Int) -> List<Resource> {
 }
 
 fn chain(edit trace: Trace, size: Int) -> Report {
-  resources = add_links(edit trace, size)
+  var resources = add_links(edit trace, size)
   cause = close(edit trace, "test")
+  leave_behind(edit resources[0], cause)
   leak = Leak { ..forgotten(resources[0], cause), keeps_alive: copy resources[1..] }
   Report { resources, faults: [], origins: [Origin { place: "first:1", leaks: [leak] }] }
 }
@@ -64,6 +84,7 @@ fn ring(edit trace: Trace, size: Int) -> Report {
   trace.transfer("r0", owner: "test", to: "r{half - 1}", at: "ring:1")
   resources[0].owner = "r{half - 1}"
   resources[0].received_at = "ring:1"
+  resources[0].holds = [last_hold(trace, "r{half - 1}")]
   leak = Leak {
     kind: :ring,
     roots: copy resources[..half],
@@ -87,6 +108,7 @@ fn deep_scopes(edit trace: Trace, size: Int) -> Report {
   }
 
   cause = close(edit trace, "s0")
+  for edit resource in resources { leave_behind(edit resource, cause) }
   leaks = resources.map(root => forgotten(root, cause))
   var origins: List<Origin> = [Origin { place: "inner:1", leaks: copy leaks[half..] }]
   for n in 0..half {
@@ -99,7 +121,7 @@ fn deep_scopes(edit trace: Trace, size: Int) -> Report {
 // One resource is borrowed by every scope, and handed through each as the one before it closes.
 fn relay(edit trace: Trace, size: Int) -> Report {
   open(edit trace, "s0")
-  baton = acquire(edit trace, "baton", "s0", "baton:1", :owned)
+  var baton = acquire(edit trace, "baton", "s0", "baton:1", :owned)
   for n in 1..=size {
     open(edit trace, "s{n}")
     trace.borrow("baton", borrower: "s{n}", at: "baton:2")
@@ -107,6 +129,7 @@ fn relay(edit trace: Trace, size: Int) -> Report {
 
   for n in 0..size {
     trace.transfer("baton", owner: "s{n}", to: "s{n + 1}", at: "baton:3")
+    baton.holds = [last_hold(trace, "s{n + 1}")]
     _ = close(edit trace, "s{n}")
   }
 
@@ -177,13 +200,12 @@ fn leaky_requests(edit trace: Trace, size: Int) -> Report {
   var resources = List<Resource>(), leaks = List<Leak>()
   for _ in 0..size {
     open(edit trace, "request")
-    connection = acquire(edit trace, "connection", "request", "serve:1", :leaked)
+    var connection = acquire(edit trace, "connection", "request", "serve:1", :leaked)
     buffer = acquire(edit trace, "buffer", "connection", "net:1", :leaked)
+    cause = close(edit trace, "request")
+    leave_behind(edit connection, cause)
     resources.extend([connection, buffer])
-    leaks.push(Leak {
-      ..forgotten(connection, close(edit trace, "request")),
-      keeps_alive: [buffer],
-    })
+    leaks.push(Leak { ..forgotten(connection, cause), keeps_alive: [buffer] })
   }
 
   Report { resources, faults: [], origins: [Origin { place: "serve:1", leaks }] }
@@ -201,6 +223,7 @@ fn overwritten_handle(edit trace: Trace, size: Int) -> Report {
   }
 
   step = close(edit trace, "test")
+  for edit resource in resources { leave_behind(edit resource, step) }
   faults = borrows.map(cause => Fault { kind: :borrow_outlives_owner, step, cause })
   leaks = resources.map(root => forgotten(root, step))
   Report { resources, faults, origins: [Origin { place: "handle:1", leaks }] }
@@ -215,6 +238,7 @@ fn chain_of_one_name(edit trace: Trace, size: Int) -> Report {
   }
 
   cause = close(edit trace, "test")
+  leave_behind(edit resources[0], cause)
   leak = Leak { ..forgotten(resources[0], cause), keeps_alive: copy resources[1..] }
   Report { resources, faults: [], origins: [Origin { place: "first:1", leaks: [leak] }] }
 }

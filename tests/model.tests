@@ -1,6 +1,6 @@
 // A slow and plain audit, written from the rules in README.md. It shares only types with the
 // package. Scopes and resources are "things" here, known by the index of the event that made them.
-import whoforgot { Class, Event, FaultKind, Leak, LeakKind, NameProblem, Resource, Step }
+import whoforgot { Class, Event, FaultKind, Hold, Leak, LeakKind, NameProblem, Resource, Step }
 
 // A scope's owner is its parent, or else itself.
 data Thing { name: Text, is_scope: Bool, owner: Size, since: Size, ended: Size? = none }
@@ -118,7 +118,7 @@ pub fn Model.leaks(self) -> List<Leak> {
     Leak {
       kind: if is_ring { LeakKind.ring } else { LeakKind.forgotten },
       roots: roots.map(root => @resource(root)),
-      cause: Step { index, event: @events[index] },
+      cause: @step(index),
       keeps_alive: kept.map(other => @resource(other)),
     }
   })
@@ -148,8 +148,19 @@ fn Model.resource(self, id: Size) -> Resource {
     origin: @events[id].place,
     owner: @thing(@owner(id)).name,
     received_at: @events[@thing(id).since].place,
+    holds: if @ended(id) is none { [@hold(@owner(id), @thing(id).since)] } else { [] },
   }
 }
+
+fn Model.hold(self, owner: Size, since: Size) -> Hold {
+  Hold {
+    owner: @thing(owner).name,
+    given: @step(since),
+    owner_ended: @ended(owner).map(end => @step(end)),
+  }
+}
+
+fn Model.step(self, index: Size) -> Step { Step { index, event: @events[index] } }
 
 fn Model.make(edit self, name: Str, is_scope: Bool, owner: Size) {
   // Only a name's latest bearer counts, and two resources never clash.
