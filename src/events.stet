@@ -6,6 +6,7 @@ pub type Action =
   | close
   | acquire(Text)         // This and the cases below name the owner that acts.
   | transfer(Text, Text)  // Hands a resource from the first owner to the second.
+  | retain(Text)
   | borrow(Text)
   | give_back(Text)
   | use(Text)
@@ -22,6 +23,7 @@ pub Event is Shown {
       :close => "{@subject} closes"
       :acquire(owner) => "{owner} acquires {@subject}"
       :transfer(owner, heir) => "{owner} hands {@subject} to {heir}"
+      :retain(owner) => "{owner} retains {@subject}"
       :borrow(owner) => "{owner} borrows {@subject}"
       :give_back(owner) => "{owner} gives back {@subject}"
       :use(owner) => "{owner} uses {@subject}"
@@ -62,7 +64,12 @@ pub fn Trace.acquire(edit self, resource: Str, owner: Str, at: Str) {
   @record(resource, :acquire(owner), at)
 }
 
-// Hands a resource over to a new owner, which then has to release it.
+// Gives an owner one more hold on a resource, even if it has one. Each hold needs its own release.
+pub fn Trace.retain(edit self, resource: Str, owner: Str, at: Str) {
+  @record(resource, :retain(owner), at)
+}
+
+// Hands an owner's newest hold on a resource over to another, which then has to release it.
 pub fn Trace.transfer(edit self, resource: Str, owner: Str, to: Str, at: Str) {
   @record(resource, :transfer(owner, to), at)
 }
@@ -79,7 +86,8 @@ pub fn Trace.give_back(edit self, resource: Str, borrower: Str, at: Str) {
 
 pub fn Trace.use(edit self, resource: Str, user: Str, at: Str) { @record(resource, :use(user), at) }
 
-// Ends a resource's life. It doesn't release what the resource owns.
+// Drops an owner's newest hold on a resource, whose life ends with its last hold. That doesn't
+// release what the resource owns.
 pub fn Trace.release(edit self, resource: Str, owner: Str, at: Str) {
   @record(resource, :release(owner), at)
 }

@@ -9,6 +9,7 @@ test "a trace keeps each kind of event in order, with its owner and its place" {
   trace.give_back("file", borrower: "request", at: "a:7")
   trace.release("file", owner: "test", at: "a:8")
   trace.close("test", at: "a:9")
+  trace.retain("file", owner: "request", at: "a:10")
 
   expect trace.events.map(event => "{event}") == [
     "test opens at a:1",
@@ -20,5 +21,6 @@ test "a trace keeps each kind of event in order, with its owner and its place" {
     "request gives back file at a:7",
     "test releases file at a:8",
     "test closes at a:9",
+    "request retains file at a:10",
   ]
 }

@@ -19,6 +19,7 @@ pub spec fn actor_of(events: [Event], at: Int) -> Int? {
     :close => subject_of(events, at)
     :acquire(name)
       | :transfer(name, _)
+      | :retain(name)
       | :borrow(name)
       | :give_back(name)
       | :use(name)
@@ -108,7 +109,7 @@ pub spec fn own_fault(events: [Event], at: Int) -> Finding? {
         at,
         actor_end else ended_at(events, at, try history.receiver(events, at)),
       )
-    :borrow(_) => blame(:late_use, at, expiry)
+    :retain(_) | :borrow(_) => blame(:late_use, at, expiry)
     :use(_) =>
       blame(:late_use, at, expiry else if is_owner or is_borrower { none } else { parting })
     :give_back(_) =>

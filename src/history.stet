@@ -129,7 +129,7 @@ pub spec fn is_understood(events: [Event], at: Int) -> Bool {
     :acquire(owner) => (is_free or is_a_resource) and named(events, at, owner) is not none
     :transfer(giver, heir) =>
       is_a_resource and named(events, at, giver) is not none and named(events, at, heir) is not none
-    :borrow(actor) | :give_back(actor) | :use(actor) | :release(actor) =>
+    :retain(actor) | :borrow(actor) | :give_back(actor) | :use(actor) | :release(actor) =>
       is_a_resource and named(events, at, actor) is not none
   }
 }

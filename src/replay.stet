@@ -40,6 +40,8 @@ type Replay {
   faults: List<Fault> = [],
   // When each former owner or borrower of a resource last parted with it.
   parted: Map<(ResourceId, Owner), Size> = Map(),
+  // When each releaser last released a resource that outlived that release.
+  let_go: Map<(ResourceId, Owner), Size> = Map(),
 }
   claim are_quoted(@faults, @events)
 
@@ -111,6 +113,7 @@ fn Replay.apply(edit self, event: Event) {
     :transfer(giver, heir) => {
       @transfer(@ledger.find_resource(name), @ledger.find_owner(giver), @ledger.find_owner(heir))
     }
+    :retain(owner) => @retain(@ledger.find_resource(name), @ledger.find_owner(owner))
     :borrow(borrower) => @borrow(@ledger.find_resource(name), @ledger.find_owner(borrower))
     :give_back(borrower) => @give_back(@ledger.find_resource(name), @ledger.find_owner(borrower))
     :use(user) => @use(@ledger.find_resource(name), @ledger.find_owner(user))
@@ -179,7 +182,8 @@ fn Replay.transfer(edit self, resource: ResourceId, giver: Owner, heir: Owner) {
 
   if resource.released is some(release) { return @blame(:late_use, release) }
 
-  if giver != resource.owner {
+  former = @loser(resource, giver)
+  if giver != former {
     @blame(:not_the_owner, resource.owned_since)
   } else if (@ledger.end_of(giver) else @ledger.end_of(heir)) is some(end) {
     @blame(:owner_ended, end)
@@ -187,27 +191,27 @@ fn Replay.transfer(edit self, resource: ResourceId, giver: Owner, heir: Owner) {
 
   prove @has_blamed(old self) by { mirror.ids_are_distinct(@ledger, @events, @now) }
   spec was = self
-  @parted[(resource, resource.owner)] = @now
-  @ledger.transfer(resource, resource.owner, heir, @now)
+  @parted[(resource, former)] = @now
+  @ledger.transfer(resource, former, heir, @now)
   prove @has_ledger_for(@now + 1)
   proof mirror.parting_is_noted(
-    was.parted,
-    @parted,
-    was.ledger,
-    @ledger,
-    @events,
-    @now,
-    resource,
-    was.ledger.resources[Int(resource)].owner,
+    was.parted, @parted, was.ledger, @ledger, @events, @now, resource, former,
   )
   if @ledger.end_of(heir) is not none { @judge_borrows([resource], proof_only(old self)) }
+}
+
+fn Replay.retain(edit self, resource: ResourceId, owner: Owner) {
+  proved require @is_ready_for(resource, owner) and @events[@now].action is :retain(_)
+  claim @follows(old self) by { quiet_event_is_replayed(old self, self) }
+
+  if @expiry(resource, owner) is some(cause) { @blame(:late_use, cause) }
+  if resource.released is none { @ledger.retain(resource, owner, @now) }
 }
 
 fn Replay.borrow(edit self, resource: ResourceId, borrower: Owner) {
   proved require @is_ready_for(resource, borrower) and @events[@now].action is :borrow(_)
   claim @follows(old self) by { quiet_event_is_replayed(old self, self) }
 
-  proof expiry_agrees(self, resource, borrower)
   expiry = @expiry(resource, borrower)
   if expiry is some(cause) { @blame(:late_use, cause) }
   prove @has_blamed(old self)
@@ -255,7 +259,6 @@ fn Replay.use(edit self, resource: ResourceId, user: Owner) {
 
   proof mirror.actor_has_its_loans(@borrows, @ledger, @events, @now, resource, user)
   proof mirror.ids_are_distinct(@ledger, @events, @now)
-  proof expiry_agrees(self, resource, user)
   if (@expiry(resource, user) else @parting(resource, user)) is some(cause) {
     @blame(:late_use, cause)
   }
@@ -272,7 +275,10 @@ fn Replay.release(edit self, resource: ResourceId, releaser: Owner) {
 
   if resource.released is some(release) { return @blame(:double_release, release) }
 
-  if releaser != resource.owner {
+  former = @loser(resource, releaser)
+  if releaser != former and @let_go.get((resource, releaser)) is some(release) {
+    @blame(:double_release, release)
+  } else if releaser != former {
     @blame(:not_the_owner, resource.owned_since)
   } else if releaser is :scope(scope) and scope.closed is some(end) {
     // Only a scope can be too late. A released resource may go on to release what it owns, as a
@@ -281,8 +287,14 @@ fn Replay.release(edit self, resource: ResourceId, releaser: Owner) {
   }
 
   prove @has_blamed(old self) by { mirror.ids_are_distinct(@ledger, @events, @now) }
-  @ledger.release(resource, resource.owner, @now)
+  @ledger.release(resource, former, @now)
   prove @has_ledger_for(@now + 1)
+  if resource.released is none {
+    @parted[(resource, former)] = @now
+    @let_go[(resource, releaser)] = @now
+    return @judge_borrows([resource], proof_only(old self))
+  }
+
   @judge_borrows(@ledger.received_by(:resource(resource)) + [resource], proof_only(old self))
 }
 
@@ -310,18 +322,28 @@ fn Replay.judge_borrows(edit self, affected: [ResourceId], was: ProofOnly<Replay
   proof event_is_replayed(was, self)
 }
 
-// Returns when it became too late to touch a resource, because it, its user or its owner ended.
-fn Replay.expiry(self, resource: ResourceId, user: Owner) -> Size? {
-  proved require @ledger.has(:resource(resource)) and @ledger.has(user)
+// Returns who loses a hold when one releases a resource or hands it over. If the actor has none,
+// the newest goes, as a real count would drop.
+fn Replay.loser(self, resource: ResourceId, actor: Owner) -> Owner {
+  proved require @ledger.has(:resource(resource))
 
-  resource.released else @ledger.end_of(user) else @ledger.end_of(resource.owner)
+  if @ledger.is_owner(resource, actor) { actor } else { resource.owner }
+}
+
+// Returns when it became too late to touch a resource, because it, its user or all its owners
+// ended.
+fn Replay.expiry(edit self, resource: ResourceId, user: Owner) -> Size? {
+  proved require @is_ready_for(resource, user)
+  claim is_expiry(result, @events, @now)
+
+  resource.released else @ledger.end_of(user) else @ledger.orphaned_at(resource)
 }
 
 // Returns when a user parted with a resource, unless the user has it again.
 fn Replay.parting(self, resource: ResourceId, user: Owner) -> Size? {
   proved require @ledger.has(:resource(resource))
 
-  if user == resource.owner or @borrows.has(resource, user) { return none }
+  if @ledger.is_owner(resource, user) or @borrows.has(resource, user) { return none }
   @parted.get((resource, user))
 }
 

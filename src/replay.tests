@@ -133,3 +133,63 @@ test "each kind of fault has its own title" {
     "owner had ended",
   ]
 }
+
+test "each hold needs its own release, even if one owner has them all" {
+  expect faults_of("retain x b; release x a; close a; use x b; release x b") == []
+  expect faults_of("retain x a; release x a; use x a; release x a; release x a")
+    == [(:double_release, 7, 6)]
+}
+
+test "a retain is late, or refused, just when a borrow is" {
+  verb = each("retain", "borrow")
+  end = each("release x a", "close a", "close b")
+  expect faults_of("{end}; {verb} x b") == [(:late_use, 4, 3)]
+  expect faults_of("transfer x a b; {verb} x a") == []
+  expect faults_of("{verb} y a") fails BadTrace { problem: :unknown("y"), .. }
+  expect faults_of("{verb} x c") fails BadTrace { problem: :unknown("c"), .. }
+  expect faults_of("{verb} b a") fails BadTrace { problem: :not_a_resource("b"), .. }
+}
+
+test "a late retain takes effect, unless the resource has been released" {
+  expect faults_of("close a; retain x b; use x b") == [(:late_use, 4, 3)]
+  expect faults_of("release x a; retain x b; use x b") == [(:late_use, 4, 3), (:late_use, 5, 3)]
+}
+
+test "one with no hold releases or hands over the newest, whose owner so parts with it" {
+  theft = each("release x c", "transfer x c c")
+  expect faults_of("open c; retain x b; {theft}; use x a; use x b")
+    == [(:not_the_owner, 5, 4), (:late_use, 7, 5)]
+}
+
+test "one with no hold that has released before is blamed for its own latest release" {
+  shared = "retain x a; retain x a; retain x a; release x b"
+  expect faults_of("{shared}; release x b; release x b; release x a; release x b") == [
+    (:not_the_owner, 6, 5),
+    (:double_release, 7, 6),
+    (:double_release, 8, 7),
+    (:double_release, 10, 9),
+  ]
+  expect faults_of("{shared}; transfer x b b") == [(:not_the_owner, 6, 5), (:not_the_owner, 7, 4)]
+}
+
+test "a use after letting go is late, without another hold or a borrow" {
+  expect faults_of("retain x b; borrow x a; release x a; use x a") == []
+  expect faults_of("retain x b; release x a; use x a; retain x a; use x a") == [(:late_use, 5, 4)]
+}
+
+test "letting go is only a parting if other holds remain" {
+  expect faults_of("retain x b; release x a; give_back x a") == [(:not_borrowed, 5, 4)]
+  expect faults_of("release x a; give_back x a") == [(:not_borrowed, 4, 2)]
+}
+
+test "a use is late once all the owners have ended, and the newest one's end is the cause" {
+  expect faults_of("open c; retain x b; close b; use x c; close a; use x c") == [(:late_use, 8, 5)]
+}
+
+test "a borrow is stranded when the last living owner ends, lets go or hands over to an ended one" {
+  lent = "open c; retain x b; borrow x c; close b"
+  expect faults_of(lent) == []
+  expect faults_of("{lent}; {each("close a", "release x a")}") == [(:borrow_outlives_owner, 7, 5)]
+  expect faults_of("{lent}; transfer x a b")
+    == [(:owner_ended, 7, 6), (:borrow_outlives_owner, 7, 5)]
+}

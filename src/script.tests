@@ -14,6 +14,7 @@ fn event_of(line: Str) -> Event {
     ["close", _] => :close
     ["acquire", _, owner] => :acquire(owner)
     ["transfer", _, giver, heir] => :transfer(giver, heir)
+    ["retain", _, owner] => :retain(owner)
     ["borrow", _, borrower] => :borrow(borrower)
     ["give_back", _, borrower] => :give_back(borrower)
     ["use", _, user] => :use(user)

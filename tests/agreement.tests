@@ -7,7 +7,19 @@ import ./model { Model, Refused }
 
 type Name = a | b | c | d | e | f | g
 type Place = here | there | elsewhere
-type Verb = open | open_inside | close | acquire | transfer | borrow | give_back | use | release
+
+type Verb =
+  | open
+  | open_inside
+  | close
+  | acquire
+  | transfer
+  | borrow
+  | give_back
+  | use
+  | release
+  | retain
+
 data Move { verb: Verb, subject: Name, owner: Name, heir: Name, place: Place }
 
 fn Move.event(self) -> Event {
@@ -18,6 +30,7 @@ fn Move.event(self) -> Event {
     :close => :close
     :acquire => :acquire(owner)
     :transfer => :transfer(owner, @heir.name)
+    :retain => :retain(owner)
     :borrow => :borrow(owner)
     :give_back => :give_back(owner)
     :use => :use(owner)
@@ -110,22 +123,25 @@ fn held_lines(label: Str, resources: [Resource]) -> List<Text> {
 
 test "the audit agrees with the model on any trace" (moves: List<Move>) { _ = compare(moves) }
 
+fn random_moves(seed: Int, verbs: [Verb]) -> List<Move> {
+  var rng = random.new(u64(seed))
+  List.filled_by(80, _ => Move {
+    verb: verbs[rng.below(verbs.size)],
+    subject: Name.all[rng.below(Name.all.size)],
+    owner: Name.all[rng.below(Name.all.size)],
+    heir: Name.all[rng.below(Name.all.size)],
+    place: Place.all[rng.below(Place.all.size)],
+  })
+}
+
 // Generated traces are mostly too short for rings and borrows to meet, so these are longer.
 test "the audit agrees with the model on long traces, which show every kind of trouble" {
   set_time_limit(120s)
-  verbs: List<Verb> = Verb.all + [:acquire, :acquire, :transfer, :transfer, :borrow]
+  verbs: List<Verb> =
+    Verb.all.filter(verb => verb != :retain) + [:acquire, :acquire, :transfer, :transfer, :borrow]
   var fault_kinds = Set<FaultKind>(), leak_shapes = Set<(LeakKind, Bool, Bool)>()
   for seed in 0..300 {
-    var rng = random.new(u64(seed))
-    moves = List.filled_by(80, _ => Move {
-      verb: verbs[rng.below(verbs.size)],
-      subject: Name.all[rng.below(Name.all.size)],
-      owner: Name.all[rng.below(Name.all.size)],
-      heir: Name.all[rng.below(Name.all.size)],
-      place: Place.all[rng.below(Place.all.size)],
-    })
-
-    report = compare(moves)
+    report = compare(random_moves(seed, verbs))
     for fault in report.faults { fault_kinds.add(fault.kind) }
     for leak in report.origins.flat_map(origin => origin.leaks) {
       leak_shapes.add((leak.kind, leak.roots.size > 1, leak.keeps_alive.size > 1))
@@ -134,4 +150,18 @@ test "the audit agrees with the model on long traces, which show every kind of t
 
   expect fault_kinds == Set.of(FaultKind.all)
   expect leak_shapes.has((:forgotten, false, true)) and leak_shapes.has((:ring, true, true))
+}
+
+test "the audit agrees with the model on long traces that share resources" {
+  set_time_limit(120s)
+  verbs: List<Verb> = Verb.all + [:acquire, :retain, :retain, :retain, :release, :transfer, :borrow]
+  var shared_roots = Set<LeakKind>(), shared_below = Set<LeakKind>()
+  for seed in 0..300 {
+    for leak in compare(random_moves(seed, verbs)).origins.flat_map(origin => origin.leaks) {
+      if leak.roots.any(root => root.holds.size > 1) { shared_roots.add(leak.kind) }
+      if leak.keeps_alive.any(held => held.holds.size > 1) { shared_below.add(leak.kind) }
+    }
+  }
+
+  expect shared_roots == Set.of(LeakKind.all) and shared_below == Set.of(LeakKind.all)
 }

@@ -2,8 +2,10 @@
 // package. Scopes and resources are "things" here, known by the index of the event that made them.
 import whoforgot { Class, Event, FaultKind, Hold, Leak, LeakKind, NameProblem, Resource, Step }
 
-// A scope's owner is its parent, or else itself.
-data Thing { name: Text, is_scope: Bool, owner: Size, since: Size, ended: Size? = none }
+data Share { owner: Size, since: Size }
+
+// A scope's one owner is its parent, or else itself. A released resource keeps its last share.
+data Thing { name: Text, is_scope: Bool, shares: List<Share>, ended: Size? = none }
 data Loan { thing: Size, borrower: Size, began: Size, is_back: Bool = false, is_reported: Bool }
 data Parting { thing: Size, who: Size, when: Size }
 
@@ -14,6 +16,7 @@ pub data Model {
   things: Map<Size, Thing> = Map(),
   loans: List<Loan> = [],
   partings: List<Parting> = [],
+  releases: List<Parting> = [],
   faults: List<(FaultKind, Size, Size)> = [],
 }
 
@@ -40,15 +43,20 @@ pub fn Model.apply(edit self, event: Event) {
       ])
 
       if @ended(thing) is none {
-        @partings.push(Parting { thing, who: @owner(thing), when: now })
-        @things[thing] = Thing { ..@thing(thing), owner: heir, since: now }
+        @drop_share(thing, giver)
+        @add_share(thing, heir)
       }
+    }
+    :retain(who) => {
+      (thing, owner) = (@named_as(name, false), @named(who))
+      @blame_first([(:late_use, @too_late(thing, owner))])
+      if @ended(thing) is none { @add_share(thing, owner) }
     }
     :borrow(who) => {
       (thing, borrower) = (@named_as(name, false), @named(who))
-      ends = [thing, borrower, @owner(thing)].filter_map(id => @ended(id))
-      @blame_first([(:late_use, ends.first())])
-      @loans.push(Loan { thing, borrower, began: now, is_reported: not ends.is_empty() })
+      end = @too_late(thing, borrower)
+      @blame_first([(:late_use, end)])
+      @loans.push(Loan { thing, borrower, began: now, is_reported: end is not none })
     }
     :give_back(who) => {
       (thing, borrower) = (@named_as(name, false), @named(who))
@@ -61,23 +69,25 @@ pub fn Model.apply(edit self, event: Event) {
     }
     :use(who) => {
       (thing, user) = (@named_as(name, false), @named(who))
-      has_it = @owner(thing) == user or @latest_loan(thing, user) is not none
+      has_it = @owners(thing).has(user) or @latest_loan(thing, user) is not none
       @blame_first([
-        (:late_use, @ended(thing)),
-        (:late_use, @ended(user)),
-        (:late_use, @ended(@owner(thing))),
+        (:late_use, @too_late(thing, user)),
         (:late_use, if has_it { none } else { @parted(thing, user) }),
       ])
     }
     :release(who) => {
       (thing, releaser) = (@named_as(name, false), @named(who))
+      earlier =
+        @releases.last_where(release => release.thing == thing and release.who == releaser)?.when
       @blame_first([
         (:double_release, @ended(thing)),
+        (:double_release, if @owners(thing).has(releaser) { none } else { earlier }),
         (:not_the_owner, @unless_owner(thing, releaser)),
         (:owner_ended, if @thing(releaser).is_scope { @ended(releaser) } else { none }),
       ])
 
-      @end(thing)
+      @releases.push(Parting { thing, who: releaser, when: now })
+      if @owners(thing).size > 1 { @drop_share(thing, releaser) } else { @end(thing) }
     }
   }
 
@@ -91,7 +101,7 @@ pub fn Model.apply(edit self, event: Event) {
 
   for at, loan in copy @loans {
     goes_on = not loan.is_back and @ended(loan.borrower) is none
-    is_stranded = @ended(loan.thing) is not none or @ended(@owner(loan.thing)) is not none
+    is_stranded = @ended(loan.thing) is not none or @orphaned(loan.thing) is not none
     if goes_on and is_stranded and not loan.is_reported {
       @loans[at].is_reported = true
       @faults.push((:borrow_outlives_owner, now, loan.began))
@@ -106,30 +116,36 @@ pub fn Model.resources(self) -> List<Resource> { @resource_ids().map(id => @reso
 // Returns the leaks in the order of their first roots.
 pub fn Model.leaks(self) -> List<Leak> {
   leaked = @resource_ids().filter(id => @class(id) is :leaked)
-  leaked.filter_map(id => {
+  var leaks = List<Leak>(), listed = List<Size>()
+  for id in leaked {
     holders = @holders(id)
-    is_ring = holders.has(id) and holders.min() == id
-    if not is_ring and not holders.is_empty() { return none }
+    if listed.has(id) or holders.any(holder => not @holders(holder).has(id)) { continue }
 
     roots = leaked.filter(other => other == id or holders.has(other))
-    kept = leaked.filter(other => not roots.has(other) and @holders(other).has(id))
-    cause = if is_ring { roots.map(root => @thing(root).since).max() } else { @ended(@owner(id)) }
-    index = cause else panic("a leak has a cause")
-    Leak {
-      kind: if is_ring { LeakKind.ring } else { LeakKind.forgotten },
+    listed.extend(roots)
+    kept = leaked.filter(other => not listed.has(other) and @holders(other).has(id))
+    listed.extend(kept)
+
+    inner = roots.flat_map(root => @thing(root).shares).filter(share => roots.has(share.owner))
+    cause = if holders.is_empty() { @orphaned(id) } else { inner.map(share => share.since).max() }
+    leaks.push(Leak {
+      kind: if holders.is_empty() { LeakKind.forgotten } else { LeakKind.ring },
       roots: roots.map(root => @resource(root)),
-      cause: @step(index),
+      cause: @step(cause else panic("a leak has a cause")),
       keeps_alive: kept.map(other => @resource(other)),
-    }
-  })
+    })
+  }
+
+  leaks
 }
 
 // Returns the living things that hold this one, directly or through others.
 fn Model.holders(self, id: Size) -> List<Size> {
-  var holders = List<Size>(), at = @owner(id)
-  while @ended(at) is none and not holders.has(at) {
+  var holders = List<Size>(), waiting = @owners(id)
+  while waiting.pop() is some(at) {
+    if @ended(at) is not none or holders.has(at) { continue }
     holders.push(at)
-    at = @owner(at)
+    waiting.extend(@owners(at))
   }
 
   holders
@@ -147,8 +163,12 @@ fn Model.resource(self, id: Size) -> Resource {
     acquired: id,
     origin: @events[id].place,
     owner: @thing(@owner(id)).name,
-    received_at: @events[@thing(id).since].place,
-    holds: if @ended(id) is none { [@hold(@owner(id), @thing(id).since)] } else { [] },
+    received_at: @events[@newest(id).since].place,
+    holds: if @ended(id) is none {
+      @thing(id).shares.map(share => @hold(share.owner, share.since))
+    } else {
+      []
+    },
   }
 }
 
@@ -171,8 +191,22 @@ fn Model.make(edit self, name: Str, is_scope: Bool, owner: Size) {
   }
 
   now = @events.size
-  @things[now] = Thing { name, is_scope, owner, since: now }
+  @things[now] = Thing { name, is_scope, shares: [Share { owner, since: now }] }
   @blame_first([(:owner_ended, @ended(owner))])
+}
+
+fn Model.add_share(edit self, id: Size, owner: Size) {
+  @things[id] = Thing {
+    ..@thing(id),
+    shares: @thing(id).shares + [Share { owner, since: @events.size }],
+  }
+}
+
+fn Model.drop_share(edit self, id: Size, actor: Size) {
+  var shares = copy @thing(id).shares
+  gone = shares.remove(shares.find_last_where(share => share.owner == actor) else (shares.size - 1))
+  @things[id] = Thing { ..@thing(id), shares }
+  @partings.push(Parting { thing: id, who: gone.owner, when: @events.size })
 }
 
 fn Model.end(edit self, id: Size) {
@@ -208,11 +242,21 @@ fn Model.parted(self, thing: Size, who: Size) -> Size? {
   @partings.last_where(parting => parting.thing == thing and parting.who == who)?.when
 }
 
+fn Model.orphaned(self, id: Size) -> Size? {
+  if @owners(id).all(owner => @ended(owner) is not none) { @ended(@owner(id)) } else { none }
+}
+
+fn Model.too_late(self, thing: Size, who: Size) -> Size? {
+  @ended(thing) else @ended(who) else @orphaned(thing)
+}
+
 fn Model.unless_owner(self, thing: Size, who: Size) -> Size? {
-  if @owner(thing) == who { none } else { @thing(thing).since }
+  if @owners(thing).has(who) { none } else { @newest(thing).since }
 }
 
 fn Model.resource_ids(self) -> List<Size> { @things.keys().filter(id => not @thing(id).is_scope) }
 fn Model.thing(self, id: Size) -> Thing { @things.get(id) else panic("an id comes from make") }
-fn Model.owner(self, id: Size) -> Size { @thing(id).owner }
+fn Model.newest(self, id: Size) -> Share { @thing(id).shares.last() else panic("one always stays") }
+fn Model.owner(self, id: Size) -> Size { @newest(id).owner }
+fn Model.owners(self, id: Size) -> List<Size> { @thing(id).shares.map(share => share.owner) }
 fn Model.ended(self, id: Size) -> Size? { @thing(id).ended }

@@ -109,16 +109,12 @@ proof fn quiet_event_is_replayed(was: Replay, state: Replay) {
   event_is_replayed(was, state)
 }
 
-proof fn expiry_agrees(state: Replay, id: ResourceId, user: Owner) {
-  spec events = state.events
-  spec now = state.now
-
-  require state.has_ledger_for(now), mirror.are_acting(id, user, state.ledger, events, now)
-
-  claim findings.subject_of(events, now) is some(resource)
+// Whether this is when it became too late for an event's actor to touch its resource.
+spec fn is_expiry(time: Size?, events: [Event], now: Int) -> Bool {
+  findings.subject_of(events, now) is some(resource)
     and findings.actor_of(events, now) is some(actor)
     and mirror.is_time(
-      state.expiry(id, user),
+      time,
       history.released_at(events, now, resource)
         else history.ended_at(events, now, actor)
         else findings.orphaned_at(events, now, resource),
