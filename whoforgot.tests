@@ -229,3 +229,127 @@ test "a forgotten leak that a caller built prints all of its roots, however many
   text = "{Report { ..found, origins: [Origin { place: "here", leaks: [leak] }] }}"
   expect text.count(" forgot ") == leak.roots.size
 }
+
+// Audits a script, in which each event's place is p: and its index.
+fn placed(text: Str) -> Report {
+  var trace = script(text)
+  for at in 0..trace.size { trace[at].place = "p:{at}" }
+  audit(trace)
+}
+
+// Returns the first resource's holds: each one's owner, the event that gave it and the owner's end.
+fn holds_of(text: Str) -> List<(Text, Size, Size?)> {
+  placed(text).resources[0].holds
+    .map(hold => (hold.owner, hold.given.index, hold.owner_ended?.index))
+}
+
+test "a buffer that two scopes share and each release is clean" {
+  shared = "open s; open t; acquire buf s; retain buf t; release buf s; close s; use buf t"
+  expect classes_of(shared) == [:owned] and holds_of(shared) == [("t", 3, none)]
+
+  done = "{shared}; release buf t; close t"
+  expect classes_of(done) == [:released] and holds_of(done) == []
+  expect placed(done).resources[0] is Resource { owner: "t", received_at: "p:3", .. }
+  expect placed(shared).is_clean() and placed(done).is_clean()
+}
+
+test "a second release by one owner takes the other's hold" {
+  trace = "open s; open t; acquire buf s; retain buf t; release buf s; use buf s; release buf s; "
+    + "use buf t"
+  expect faults_of(trace) == [(:late_use, 5, 4), (:double_release, 6, 4), (:late_use, 7, 6)]
+  expect classes_of(trace) == [:released]
+}
+
+test "every owner that forgot a hold is blamed" {
+  trace = "open s; open t; acquire buf s; retain buf s; retain buf s; release buf s; "
+    + "transfer buf s t; close t; close s"
+  expect indexed_leaks_of(trace) == [(:forgotten, [2], [], 7)]
+  expect holds_of(trace) == [("s", 2, 8), ("t", 6, 7)]
+  expect "{placed(trace)}" == """
+    1 resource: 0 released, 0 still owned, 1 leaked. 0 faults.
+
+    1 leak from p:2, losing 1 resource
+      t forgot buf, which it got at p:6
+        left behind when t closes at p:7 (event 7)
+        s got a hold at p:2, and ended without releasing buf when s closes at p:8 (event 8)
+        t got a hold at p:6, and ended without releasing buf when t closes at p:7 (event 7)
+    """
+}
+
+test "an object whose callback captures it is a ring once its scope lets go or ends" {
+  captured = "open s; acquire view s; acquire callback view; retain view callback"
+  expect classes_of(captured) == [:owned, :owned] and placed(captured).is_clean()
+
+  trace = "{captured}; {each("release view s", "close s")}"
+  expect indexed_leaks_of(trace) == [(:ring, [1, 2], [], 3)] and faults_of(trace) == []
+  expect "{placed("{captured}; close s")}" == """
+    2 resources: 0 released, 0 still owned, 2 leaked. 0 faults.
+
+    1 leak from p:1, losing 2 resources
+      a ring of 2, formed when callback retains view at p:3 (event 3)
+        in the ring: view from p:1, with 2 holds
+          s got a hold at p:1, and ended without releasing view when s closes at p:4 (event 4)
+          callback got a hold at p:3
+        in the ring: callback from p:2, held by view
+    """
+}
+
+test "what two leaks hold is listed and counted under the first alone" {
+  trace = "open s; acquire a s; acquire b s; acquire buf b; retain buf a; retain buf s; close s"
+  expect indexed_leaks_of(trace) == [(:forgotten, [1], [3], 6), (:forgotten, [2], [], 6)]
+  expect "{placed(trace)}" == """
+    3 resources: 0 released, 0 still owned, 3 leaked. 0 faults.
+
+    1 leak from p:1, losing 2 resources
+      s forgot a, which it got at p:1
+        left behind when s closes at p:6 (event 6)
+        keeps alive: buf from p:3, with 3 holds
+          b got a hold at p:3
+          a got a hold at p:4
+          s got a hold at p:5, and ended without releasing buf when s closes at p:6 (event 6)
+
+    1 leak from p:2, losing 1 resource
+      s forgot b, which it got at p:2
+        left behind when s closes at p:6 (event 6)
+    """
+}
+
+test "loops that share a member are one ring, until another leak holds them" {
+  loops = "open s; acquire a s; acquire b a; acquire c a; retain a b; retain a c; release a s"
+  expect indexed_leaks_of(loops) == [(:ring, [1, 2, 3], [], 5)]
+
+  held = "{loops}; acquire x s; retain c x; close s"
+  expect indexed_leaks_of(held) == [(:forgotten, [7], [1, 2, 3], 9)] and faults_of(held) == []
+}
+
+test "a borrow lasts as long as any owner does" {
+  lent = "open s; open t; open u; acquire buf s; retain buf t; borrow buf u; close s; use buf u"
+  expect classes_of(lent) == [:owned] and placed(lent).is_clean()
+
+  dropped = "{lent}; release buf t"
+  expect faults_of(dropped) == [(:borrow_outlives_owner, 8, 5)]
+  expect indexed_leaks_of(dropped) == [(:forgotten, [3], [], 6)]
+}
+
+test "a stranger's release counts, and a retain doesn't bring back what's released" {
+  trace = "open s; open t; open u; acquire buf s; retain buf t; release buf u; release buf s; "
+    + "retain buf t"
+  expect faults_of(trace) == [(:not_the_owner, 5, 4), (:late_use, 7, 6)]
+  expect classes_of(trace) == [:released] and placed(trace).resources[0].owner == "s"
+  expect placed("{trace}; retain t s") fails BadTrace {
+    step: Step { index: 8, .. },
+    problem: :not_a_resource("t"),
+  }
+}
+
+test "what an open scope holds by any path is owned, whoever else forgot it" {
+  trace =
+    "open s; open t; acquire a s; acquire b t; acquire buf a; retain buf b; retain buf t; close t"
+  expect classes_of(trace) == [:owned, :leaked, :owned]
+  expect indexed_leaks_of(trace) == [(:forgotten, [3], [], 7)]
+}
+
+test "a ring's cause is a member's hold, even if an ended owner has a newer one" {
+  expect indexed_leaks_of("open s; acquire x s; retain x x; retain x s; close s")
+    == [(:ring, [1], [], 2)]
+}

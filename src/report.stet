@@ -317,16 +317,29 @@ fn write_leak(edit out: Text, leak: Leak) {
     :forgotten => for root in leak.roots {
       out.add("\n  {root.owner} forgot {root.name}, which it got at {root.received_at}")
       out.add("\n    left behind when {leak.cause}")
+      if root.holds.size > 1 { write_holds(edit out, root, indent: "    ") }
     }
     :ring => {
       out.add("\n  a ring of {leak.roots.size.with_commas()}, formed when {leak.cause}")
-      for member in leak.roots { out.add("\n    in the ring: {describe_held(member)}") }
+      for member in leak.roots { write_held(edit out, "in the ring", member) }
     }
   }
 
-  for held in leak.keeps_alive { out.add("\n    keeps alive: {describe_held(held)}") }
+  for held in leak.keeps_alive { write_held(edit out, "keeps alive", held) }
 }
 
-fn describe_held(resource: Resource) -> Text {
-  "{resource.name} from {resource.origin}, held by {resource.owner}"
+fn write_held(edit out: Text, label: Str, resource: Resource) {
+  out.add("\n    {label}: {resource.name} from {resource.origin}, ")
+  if resource.holds.size <= 1 { return out.add("held by {resource.owner}") }
+  out.add("with {resource.holds.size.with_commas()} holds")
+  write_holds(edit out, resource, indent: "      ")
+}
+
+fn write_holds(edit out: Text, resource: Resource, indent: Str) {
+  for hold in resource.holds {
+    out.add("\n{indent}{hold.owner} got a hold at {hold.given.event.place}")
+    if hold.owner_ended is some(end) {
+      out.add(", and ended without releasing {resource.name} when {end}")
+    }
+  }
 }

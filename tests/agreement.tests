@@ -109,7 +109,7 @@ fn lines_of(leak: Leak) -> List<Text> {
     :forgotten => [
       "  {first.owner} forgot {first.name}, which it got at {first.received_at}",
       "    left behind when {leak.cause}",
-    ]
+    ] + hold_lines(first)
     :ring => ["  a ring of {leak.roots.size}, formed when {leak.cause}"]
       + held_lines("in the ring", leak.roots)
   }
@@ -118,7 +118,24 @@ fn lines_of(leak: Leak) -> List<Text> {
 }
 
 fn held_lines(label: Str, resources: [Resource]) -> List<Text> {
-  resources.map(held => "    {label}: {held.name} from {held.origin}, held by {held.owner}")
+  resources.flat_map(held => {
+    holders = if held.holds.size == 1 {
+      "held by {held.owner}"
+    } else {
+      "with {held.holds.size} holds"
+    }
+
+    head: List<Text> = ["    {label}: {held.name} from {held.origin}, {holders}"]
+    head + hold_lines(held).map(line => "  {line}")
+  })
+}
+
+fn hold_lines(resource: Resource) -> List<Text> {
+  if resource.holds.size == 1 { return [] }
+  resource.holds.map(hold => {
+    blame = hold.owner_ended.map(end => ", and ended without releasing {resource.name} when {end}")
+    "    {hold.owner} got a hold at {hold.given.event.place}{blame else ""}"
+  })
 }
 
 test "the audit agrees with the model on any trace" (moves: List<Move>) { _ = compare(moves) }
