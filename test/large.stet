@@ -39,6 +39,13 @@ fn acquire(edit trace: Trace, name: Str, owner: Str, origin: Str, class: Class) 
   }
 }
 
+fn retain(edit trace: Trace, edit resource: Resource, owner: Str) {
+  trace.retain(resource.name, owner, at: "retain:1")
+  resource.owner = owner
+  resource.received_at = "retain:1"
+  resource.holds.push(last_hold(trace, owner))
+}
+
 // The hold that the last event gave.
 fn last_hold(trace: Trace, owner: Str) -> Hold {
   Hold { owner, given: last_step(trace), owner_ended: none }
@@ -243,12 +250,94 @@ fn chain_of_one_name(edit trace: Trace, size: Int) -> Report {
   Report { resources, faults: [], origins: [Origin { place: "first:1", leaks: [leak] }] }
 }
 
+// Every scope retains one buffer. The oldest third release it, oldest first. The rest close, newest
+// first, and it's used after each of them and as often again when it's too late.
+fn crowd_of_owners(edit trace: Trace, size: Int) -> Report {
+  open(edit trace, "reader")
+  open(edit trace, "s0")
+  var buffer = acquire(edit trace, "buffer", "s0", "buffer:1", :leaked)
+  for n in 1..size {
+    open(edit trace, "s{n}")
+    retain(edit trace, edit buffer, "s{n}")
+  }
+
+  third = size / 3
+  for n in 0..third { trace.release("buffer", owner: "s{n}", at: "buffer:2") }
+  for n in reverse third..size {
+    trace.use("buffer", user: "reader", at: "buffer:3")
+    buffer.holds[n].owner_ended = close(edit trace, "s{n}")
+  }
+
+  cause = buffer.holds[size - 1].owner_ended else panic("the newest owner has closed")
+  var faults = List<Fault>()
+  for _ in third..size {
+    trace.use("buffer", user: "reader", at: "buffer:4")
+    faults.push(Fault { kind: :late_use, step: last_step(trace), cause })
+  }
+
+  buffer.holds.remove_range(0, third)
+  leak = forgotten(buffer, cause)
+  Report { resources: [buffer], faults, origins: [Origin { place: "buffer:1", leaks: [leak] }] }
+}
+
+// One scope's holds lie under as many of another's. It hands them all over, and then that one
+// closes.
+fn buried_holds(edit trace: Trace, size: Int) -> Report {
+  open(edit trace, "giver")
+  open(edit trace, "heir")
+  var buffer = acquire(edit trace, "buffer", "giver", "buffer:1", :leaked)
+  for n in 1..2 * size {
+    retain(edit trace, edit buffer, if n < size { "giver" } else { "heir" })
+  }
+
+  buffer.holds.remove_range(0, size)
+  for _ in 0..size {
+    trace.transfer("buffer", owner: "giver", to: "heir", at: buffer.received_at)
+    buffer.holds.push(last_hold(trace, "heir"))
+  }
+
+  cause = close(edit trace, "heir")
+  leave_behind(edit buffer, cause)
+  leak = forgotten(buffer, cause)
+  Report { resources: [buffer], faults: [], origins: [Origin { place: "buffer:1", leaks: [leak] }] }
+}
+
+// Each leak retains the start of one chain, which only the first of them lists.
+fn shared_chain(edit trace: Trace, size: Int) -> Report {
+  var resources = add_links(edit trace, size)
+  for _ in 0..size {
+    resources.push(acquire(edit trace, "user", "test", "user:1", :leaked))
+    retain(edit trace, edit resources[0], "user")
+  }
+
+  cause = close(edit trace, "test")
+  resources[0].holds[0].owner_ended = cause
+  for edit user in resources[size..] { leave_behind(edit user, cause) }
+  var leaks = resources[size..].map(root => forgotten(root, cause))
+  leaks[0].keeps_alive = copy resources[..size]
+  Report { resources, faults: [], origins: [Origin { place: "user:1", leaks }] }
+}
+
+// Each link of a chain retains the one before it, and all those loops are one ring.
+fn ring_of_loops(edit trace: Trace, size: Int) -> Report {
+  var resources = add_links(edit trace, size)
+  for n in 1..size { retain(edit trace, edit resources[n - 1], "r{n}") }
+  cause = last_step(trace)
+  resources[0].holds[0].owner_ended = close(edit trace, "test")
+  leak = Leak { kind: :ring, roots: resources, cause, keeps_alive: [] }
+  Report { resources, faults: [], origins: [Origin { place: "first:1", leaks: [leak] }] }
+}
+
 // The text has a summary, three lines for a fault, two for an origin, and for a leak a line for its
-// cause and one for each resource.
+// cause, one for each resource, and one for each hold of a resource that has several.
 fn line_count(report: Report) -> Int {
   1 + 3 * report.faults.size + report.origins.sum(origin => {
-    2 + origin.leaks.sum(leak => 1 + leak.roots.size + leak.keeps_alive.size)
+    2 + origin.leaks.sum(leak => 1 + lines_for(leak.roots) + lines_for(leak.keeps_alive))
   })
+}
+
+fn lines_for(resources: [Resource]) -> Int {
+  resources.sum(resource => if resource.holds.size > 1 { 1 + resource.holds.size } else { 1 })
 }
 
 // Checks a shape's report, and returns how long it took to make and print it.
@@ -297,4 +386,8 @@ fn main() {
   check_shape("leaky requests", size, leaky_requests)
   check_shape("overwritten handle", size, overwritten_handle)
   check_shape("chain of one name", size, chain_of_one_name)
+  check_shape("crowd of owners", size, crowd_of_owners)
+  check_shape("buried holds", size, buried_holds)
+  check_shape("shared chain", size, shared_chain)
+  check_shape("ring of loops", size, ring_of_loops)
 }
