@@ -284,7 +284,9 @@ fn group_by_origin(take found: List<Leak>) -> List<Origin> {
     by_place.get_or_insert(place, []).push(leak)
   }
 
-  var origins = by_place.map((place, group) => Origin { place, leaks: group })
+  // A `map` would copy every leak.
+  var origins = List<Origin>()
+  for place, group in take by_place { origins.push(Origin { place, leaks: group }) }
   origins.sort_by_int(origin => -origin.lost_count())
   origins
 }
