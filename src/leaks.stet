@@ -2,7 +2,7 @@
 // A resource is known here by its position, and `holders[at]` lists the unreleased resources that
 // have a hold on one when the trace ends.
 
-import ./paths { is_graph, leads_to }
+import ./paths { is_graph, is_rising, leads_to }
 
 // An `unscoped` resource is unreleased, and no open scope has a hold on it.
 pub type Standing = released | in_open_scope | unscoped
@@ -32,12 +32,6 @@ pub spec fn Group.has(self, at: Int) -> Bool { @roots.has(at) or @kept.has(at) }
 // Whether the group lists nothing twice, and has its resources in order.
 spec fn Group.is_tidy(self) -> Bool {
   is_rising(@roots) and is_rising(@kept) and every at in @roots { not @kept.has(at) }
-}
-
-spec fn is_rising(positions: [Size]) -> Bool {
-  every later in 0..positions.size {
-    every earlier in 0..later { positions[earlier] < positions[later] }
-  }
 }
 
 // Whether a resource holds all that hold it, so that it's to blame if it has leaked.
