@@ -2,6 +2,8 @@
 // A resource is known here by its position, and `holders[at]` lists the unreleased resources that
 // have a hold on one when the trace ends.
 
+part proofs/leaks
+
 import ./paths { is_graph, is_rising, leads_to }
 
 // An `unscoped` resource is unreleased, and no open scope has a hold on it.
@@ -106,18 +108,61 @@ pub fn sort_out(standings: [Standing], holders: [List<Size>]) -> Sorting {
   claim every group in result.groups { group.is_leak(holders, result.classes) }
 
   held = paths.reversed(holders)
-  classes = classify(standings, held)
-  first_roots = paths.find_sources(held).filter(at => classes[at] is :leaked)
+  classes = classify(standings, held, proof_only(holders))
+  first_roots = find_first_roots(classes, held, proof_only(holders))
   leak_above = paths.find_first_starts(held, first_roots)
   leak_below = paths.find_first_starts(holders, first_roots)
-  Sorting { groups: gather(classes, first_roots.size, leak_above, leak_below), classes }
+  prove are_neighbors(leak_above, leak_below, first_roots, holders)
+  groups = gather(classes, first_roots.size, leak_above, leak_below)
+  prove every nth, group in groups { group.is_leak(holders, classes) } by {
+    gathered_group_is_leak(group, nth, holders, classes, first_roots, leak_above, leak_below)
+  }
+
+  Sorting { classes, groups }
 }
 
-fn classify(standings: [Standing], held: [List<Size>]) -> List<Class> {
-  proved require is_graph(held) and standings.size == held.size
+fn classify(
+  standings: [Standing],
+  held: [List<Size>],
+  holders: ProofOnly<[List<Size>]>,
+) -> List<Class> {
+  proved require are_sound(standings, holders) and are_opposite(held, holders)
+  claim result.size == holders.size
+  claim every at, class in result { (class is :released) == (standings[at] is :released) }
+  claim every at, class in result {
+    (class is :owned)
+      == any top, standing in standings { standing is :in_open_scope and holds(holders, top, at) }
+  }
+
+  claim are_leaked_upward(result, holders) by {
+    holding_is_transitive(holders)
+    prove every upper in 0..holders.size {
+      every at in 0..holders.size {
+        if standings[at] is not :released and holds(holders, upper, at) {
+          standings[upper] is not :released
+        }
+      }
+    } by {
+      holder_is_unreleased(standings, holders, upper, at)
+    }
+  }
+
+  prove every upper in 0..holders.size {
+    every at in 0..holders.size {
+      if standings[at] is :released and holds(holders, upper, at) { upper == at }
+    }
+  } by {
+    prove holders[at].first() is none
+    paths.stops_at(holders, at, upper)
+  }
 
   var tops = List<Size>()
   for at, standing in standings {
+    invariant every top in tops { top < at and standings[top] is :in_open_scope }
+    invariant every top in 0..at {
+      if standings[top] is :in_open_scope { tops.has(top) }
+    }
+
     if standing is :in_open_scope { tops.push(at) }
   }
 
@@ -131,6 +176,17 @@ table class_of(standing: Standing, is_under_open_scope: Bool) -> Class {
   _         | false => :leaked
 }
 
+fn find_first_roots(
+  classes: [Class],
+  held: [List<Size>],
+  holders: ProofOnly<[List<Size>]>,
+) -> List<Size> {
+  proved require are_opposite(held, holders) and are_leaked_upward(classes, holders)
+  claim are_first_roots(result, holders, classes)
+
+  paths.find_sources(held).filter(at => classes[at] is :leaked)
+}
+
 // Puts each leaked resource under the first leak that's above it. One that also has a leak's first
 // root below it is a root too.
 fn gather(classes: [Class], count: Size, leak_above: [Size?], leak_below: [Size?]) -> List<Group> {
@@ -139,8 +195,24 @@ fn gather(classes: [Class], count: Size, leak_above: [Size?], leak_below: [Size?
     if class is :leaked { leak_above[at] is some(nth) and nth < count }
   }
 
+  claim result.size == count
+  claim every nth, group in result {
+    group.is_gathered(nth, classes.size, classes, leak_above, leak_below)
+  }
+
+  claim every at, class in classes {
+    result.sum(group => group.times_listed(at)) == if class is :leaked { 1 } else { 0 }
+  }
+
   var groups = List.filled(count, Group { roots: [], kept: [] })
   for at, class in classes {
+    invariant groups.size == count
+    invariant every i, group in groups { group.is_gathered(i, at, classes, leak_above, leak_below) }
+    invariant every a in 0..classes.size {
+      groups.sum(group => group.times_listed(a))
+        == if a < at and classes[a] is :leaked { 1 } else { 0 }
+    }
+
     if class is not :leaked { continue }
     nth = leak_above[at] else never
     if leak_below[at] is none { groups[nth].kept.push(at) } else { groups[nth].roots.push(at) }

@@ -29,7 +29,7 @@ pub data Resource {
   released: Size? = none,
 }
 
-fn Resource.newest(self) -> Hold { Hold { owner: @owner, since: @owned_since } }
+pub fn Resource.newest(self) -> Hold { Hold { owner: @owner, since: @owned_since } }
 
 pub type NameProblem =
   | unknown(Text)
@@ -75,6 +75,30 @@ pub type Ledger {
       @received.get(resource.owner) is some(ids) and ids.has(id)
     }
   }
+  // The same goes for its older holds, whose living owners are all among its sharers.
+  claim every id: ResourceId {
+    every hold: Hold {
+      if is_older(@older, id, hold) {
+        @resources.get(Int(id)) is some(resource)
+          and resource.released is none
+          and hold.since < resource.owned_since
+          and is_among(hold.owner, @scopes, @resources)
+          and @received.get(hold.owner) is some(ids)
+          and ids.has(id)
+      }
+    }
+  }
+  claim every id: ResourceId {
+    every hold: Hold {
+      if is_older(@older, id, hold) and lives(hold.owner, @scopes, @resources) {
+        @sharers.get(id) is some(owners) and owners.has(hold.owner)
+      }
+    }
+  }
+
+spec fn is_older(older: Map<ResourceId, Holds>, id: ResourceId, hold: Hold) -> Bool {
+  older.get(id) is some(held) and held.has(hold)
+}
 
 // Whether each scope comes after its parent, is one of its children, and doesn't outlive it.
 spec fn are_nested(scopes: [Scope]) -> Bool {
@@ -101,11 +125,117 @@ spec fn is_among(owner: Owner, scopes: [Scope], resources: [Resource]) -> Bool {
 
 pub spec fn Ledger.has(self, owner: Owner) -> Bool { is_among(owner, @scopes, @resources) }
 
-pub spec fn Ledger.is_living(self, owner: Owner) -> Bool {
+spec fn lives(owner: Owner, scopes: [Scope], resources: [Resource]) -> Bool {
   match owner {
-    :scope(id) => @scopes.get(Int(id)) is some(scope) and scope.closed is none
-    :resource(id) => @resources.get(Int(id)) is some(resource) and resource.released is none
+    :scope(id) => scopes.get(Int(id)) is some(scope) and scope.closed is none
+    :resource(id) => resources.get(Int(id)) is some(resource) and resource.released is none
   }
+}
+
+pub spec fn Ledger.is_living(self, owner: Owner) -> Bool { lives(owner, @scopes, @resources) }
+
+// Whether a hold on a resource remains.
+pub spec fn Ledger.has_hold(self, id: ResourceId, hold: Hold) -> Bool {
+  opaque
+  @resources.get(Int(id)) is some(resource)
+    and resource.released is none
+    and (hold == resource.newest() or is_older(@older, id, hold))
+}
+
+// Whether the holds are as they were, except that one resource may have lost one and gained one.
+pub spec fn Ledger.has_moved_hold(
+  self,
+  was: Ledger,
+  resource: ResourceId,
+  dropped: Hold?,
+  added: Hold?,
+) -> Bool {
+  every id: ResourceId {
+    every hold: Hold {
+      @has_hold(id, hold)
+        == if id == resource {
+          added == hold or was.has_hold(id, hold) and dropped != hold
+        } else {
+          was.has_hold(id, hold)
+        }
+    }
+  }
+}
+
+pub spec fn Ledger.has_the_holds_of(self, was: Ledger) -> Bool {
+  every id: ResourceId {
+    every hold: Hold { @has_hold(id, hold) == was.has_hold(id, hold) }
+  }
+}
+
+// Whether a hold remains, and its owner has no newer one on that resource.
+pub spec fn Ledger.is_owners_newest(self, id: ResourceId, hold: Hold) -> Bool {
+  @has_hold(id, hold) and every other: Hold {
+    if @has_hold(id, other) and other.owner == hold.owner { other.since <= hold.since }
+  }
+}
+
+// Whether nothing has changed but one resource's holds, and whether it's released.
+pub spec fn Ledger.differs_only_for(self, was: Ledger, id: ResourceId) -> Bool {
+  identical(@scopes, was.scopes)
+    and identical(@latest_by_name, was.latest_by_name)
+    and @resources.size == was.resources.size
+    and every at, resource in @resources {
+      resource.name == was.resources[at].name
+        and resource.acquired == was.resources[at].acquired
+        and (at == Int(id) or resource == was.resources[at])
+    }
+}
+
+pub spec fn Ledger.can_give(self, id: ResourceId, owner: Owner, now: Size) -> Bool {
+  @is_living(:resource(id)) and @resources[Int(id)].owned_since < now and @has(owner)
+}
+
+// Whether all that has changed is that a resource has a new hold, perhaps in place of another.
+pub spec fn Ledger.has_given(
+  self,
+  was: Ledger,
+  id: ResourceId,
+  dropped: Hold?,
+  added: Hold,
+) -> Bool {
+  @differs_only_for(was, id)
+    and @has_moved_hold(was, id, dropped, added)
+    and @is_living(:resource(id))
+    and @resources[Int(id)].newest() == added
+}
+
+// Whether all that has changed is that a hold has gone, and with it the resource if it was the
+// last.
+pub spec fn Ledger.has_dropped(
+  self,
+  was: Ledger,
+  id: ResourceId,
+  dropped: Hold,
+  now: Size,
+) -> Bool {
+  @differs_only_for(was, id)
+    and @has_moved_hold(was, id, dropped, none)
+    and @resources.get(Int(id)) is some(resource)
+    and resource.owned_since <= was.resources[Int(id)].owned_since
+    and (resource.released is none
+      or resource == Resource { ..was.resources[Int(id)], released: now })
+}
+
+// Whether a resource has been released, or all its owners have ended.
+pub spec fn Ledger.is_lost(self, id: ResourceId) -> Bool {
+  opaque
+  every hold: Hold {
+    if @has_hold(id, hold) { not @is_living(hold.owner) }
+  }
+}
+
+// Whether the ledger says all that it did, though it may have ruled out some sharers.
+pub spec fn Ledger.says_the_same_as(self, was: Ledger) -> Bool {
+  identical(@scopes, was.scopes)
+    and identical(@resources, was.resources)
+    and identical(@latest_by_name, was.latest_by_name)
+    and identical(@older, was.older)
 }
 
 pub spec fn Ledger.bearer_of(self, name: Str) -> Owner? { @latest_by_name.get(name) }
@@ -161,11 +291,22 @@ pub fn Ledger.end_of(self, owner: Owner) -> Size? {
 }
 
 // Returns the resources that an owner has ever had a hold on, once for each hold.
-pub fn Ledger.received_by(self, owner: Owner) -> List<ResourceId> { @received.get(owner) else [] }
+pub fn Ledger.received_by(self, owner: Owner) -> List<ResourceId> {
+  claim every id in result { @has(:resource(id)) }
+  claim every id: ResourceId {
+    every hold: Hold {
+      if @has_hold(id, hold) and hold.owner == owner { result.has(id) }
+    }
+  }
+
+  @received.get(owner) else []
+}
 
 // Returns the holds that remain on a resource, oldest first.
 pub fn Ledger.holds_on(self, resource: ResourceId) -> List<Hold> {
   proved require @has(:resource(resource))
+  claim holds.are_in_order(result)
+  claim every hold: Hold { result.has(hold) == @has_hold(resource, hold) }
 
   if resource.released is not none { return [] }
   older = @older.get(resource) else return [@resources[resource].newest()]
@@ -174,7 +315,9 @@ pub fn Ledger.holds_on(self, resource: ResourceId) -> List<Hold> {
 
 pub fn Ledger.is_owner(self, resource: ResourceId, who: Owner) -> Bool {
   proved require @has(:resource(resource))
+  claim result == any hold: Hold { @has_hold(resource, hold) and hold.owner == who }
 
+  proof holds_are_sound(self)
   resource.released is none
     and (who == resource.owner or @older.get(resource) is some(older) and older.has_owner(who))
 }
@@ -182,11 +325,18 @@ pub fn Ledger.is_owner(self, resource: ResourceId, who: Owner) -> Bool {
 // Returns when a resource's last owner ended, if all its other owners have ended too. It forgets
 // the sharers that it rules out, so that asking again and again takes linear time in all.
 pub fn Ledger.orphaned_at(edit self, resource: ResourceId) -> Size? {
-  proved require @has(:resource(resource))
+  proved require @is_living(:resource(resource))
+  claim @says_the_same_as(old self)
+  claim result
+    == if (old self).is_lost(resource) { @end_of(@resources[Int(resource)].owner) } else { none }
 
+  proof holds_are_sound(self)
   end = try @end_of(resource.owner)
   while @sharers.get(resource)?.last() is some(sharer) {
-    if @end_of(sharer) is none and @is_owner(resource, sharer) { return none }
+    decreases @sharers.get(resource)?.size else 0
+    invariant @says_the_same_as(old self)
+
+    if @is_owner(resource, sharer) and @end_of(sharer) is none { return none }
     if edit @sharers.get(resource) is some(sharers) { _ = sharers.pop() }
   }
 
@@ -196,9 +346,19 @@ pub fn Ledger.orphaned_at(edit self, resource: ResourceId) -> Size? {
 // Returns those of the resources that have been released, or whose owners have all ended.
 pub fn Ledger.find_lost(edit self, resources: [ResourceId]) -> List<ResourceId> {
   proved require every id in resources { @has(:resource(id)) }
+  claim @says_the_same_as(old self)
+  claim every id: ResourceId {
+    result.has(id) == (resources.has(id) and (old self).is_lost(id))
+  }
 
   var lost = List<ResourceId>()
-  for resource in resources {
+  for done, resource in resources {
+    invariant @says_the_same_as(old self)
+    invariant every id: ResourceId {
+      lost.has(id) == (resources[..done].has(id) and (old self).is_lost(id))
+    }
+
+    proof sharers_change_nothing(self, old self)
     if (resource.released else @orphaned_at(resource)) is not none { lost.push(resource) }
   }
 
@@ -208,6 +368,7 @@ pub fn Ledger.find_lost(edit self, resources: [ResourceId]) -> List<ResourceId> 
 // A scope inside a closed one is closed from the start, so no scope outlives its parent.
 pub fn Ledger.open(edit self, name: Str, parent: ScopeId?, now: Size) {
   proved require @scopes.size < max_events and if parent is some(outer) { @has(:scope(outer)) }
+  claim @has_the_holds_of(old self)
 
   @refuse_if_in_use(name)
   scope = ScopeId(@scopes.size)
@@ -223,7 +384,7 @@ pub fn Ledger.open(edit self, name: Str, parent: ScopeId?, now: Size) {
 pub fn Ledger.close(edit self, outermost: ScopeId, now: Size) -> List<ScopeId> {
   proved require @has(:scope(outermost))
   spec was = old @scopes
-  claim @is_after_closing(old self, outermost, now)
+  claim @is_after_closing(old self, outermost, now) and @has_the_holds_of(old self)
   claim every id in result {
     @has(:scope(id)) and was[Int(id)].closed is none and @scopes[Int(id)].closed == now
   }
@@ -263,6 +424,7 @@ pub spec fn Ledger.is_after_closing(self, was: Ledger, outermost: ScopeId, now: 
   identical(@resources, was.resources)
     and identical(@latest_by_name, was.latest_by_name)
     and identical(@received, was.received)
+    and identical(@older, was.older)
     and differ_by_closing(@scopes, was.scopes, now)
     and every at, scope in @scopes {
       (scope.closed is not none)
@@ -283,6 +445,9 @@ spec fn differ_by_closing(scopes: [Scope], was: [Scope], now: Size) -> Bool {
 // The old one stays in the books, which know it by its id.
 pub fn Ledger.acquire(edit self, name: Str, owner: Owner, now: Size) {
   proved require @resources.size < max_events and @has(owner)
+  claim if succeeds {
+    @has_moved_hold(old self, ResourceId(old @resources.size), none, Hold { owner, since: now })
+  }
 
   if @latest_by_name.get(name) is some(:scope(_)) { @refuse_if_in_use(name) }
   resource = ResourceId(@resources.size)
@@ -292,44 +457,62 @@ pub fn Ledger.acquire(edit self, name: Str, owner: Owner, now: Size) {
 }
 
 pub fn Ledger.retain(edit self, resource: ResourceId, owner: Owner, now: Size) {
-  proved require @is_living(:resource(resource)) and @has(owner)
+  proved require @can_give(resource, owner, now)
+  claim @has_given(old self, resource, none, Hold { owner, since: now })
 
-  @older.get_or_insert(resource, Holds.new()).push(@resources[resource].newest())
-  @sharers.get_or_insert(resource, []).push(resource.owner)
+  newest = @resources[resource].newest()
   @replace_newest(resource, owner, now)
+  @sharers.get_or_insert(resource, []).push(newest.owner)
+  @older.get_or_insert(resource, Holds.new()).push(newest)
 }
 
-// Moves the giver's newest hold.
-pub fn Ledger.transfer(edit self, resource: ResourceId, giver: Owner, heir: Owner, now: Size) {
-  proved require @has(:resource(resource)) and @is_owner(resource, giver) and @has(heir)
+// Moves the giver's newest hold, and returns it as it was.
+pub fn Ledger.transfer(
+  edit self,
+  resource: ResourceId,
+  giver: Owner,
+  heir: Owner,
+  now: Size,
+) -> Hold {
+  proved require @can_give(resource, heir, now) and @is_owner(resource, giver)
+  claim result.owner == giver and (old self).is_owners_newest(resource, result)
+  claim @has_given(old self, resource, result, Hold { owner: heir, since: now })
 
-  if giver == resource.owner { return @replace_newest(resource, heir, now) }
-  @release(resource, giver, now)
+  proof holds_are_sound(self)
+  newest = @resources[resource].newest()
+  if giver == newest.owner {
+    @replace_newest(resource, heir, now)
+    return newest
+  }
+
+  moved = @release(resource, giver, now)
   @retain(resource, heir, now)
+  moved
 }
 
-// Drops an owner's newest hold, and releases the resource if no other remains.
-pub fn Ledger.release(edit self, resource: ResourceId, owner: Owner, now: Size) {
+// Drops an owner's newest hold and returns it. The resource is released if no other remains.
+pub fn Ledger.release(edit self, resource: ResourceId, owner: Owner, now: Size) -> Hold {
   proved require @has(:resource(resource)) and @is_owner(resource, owner)
+  claim result.owner == owner and (old self).is_owners_newest(resource, result)
+  claim @has_dropped(old self, resource, result, now)
 
+  newest = @resources[resource].newest()
   if edit @older.get(resource) is some(older) {
-    if owner != resource.owner {
-      _ = older.drop_newest_of(owner)
-      return
-    }
+    if owner != newest.owner { return older.drop_newest_of(owner) else never }
 
     if older.drop_newest() is some(next) {
       resource.owner = next.owner
       resource.owned_since = next.since
-      return
+      return newest
     }
   }
 
   resource.released = now
+  newest
 }
 
 fn Ledger.replace_newest(edit self, resource: ResourceId, owner: Owner, now: Size) {
-  proved require @is_living(:resource(resource)) and @has(owner)
+  proved require @can_give(resource, owner, now)
 
   resource.owner = owner
   resource.owned_since = now

@@ -20,7 +20,7 @@ test "only a resource can take a name whose bearer hasn't ended, and only from a
   expect ledger.acquire("test", owner, 2) fails :in_use("test")
   expect ledger.open("file", none, 2) fails :in_use("file")
 
-  ledger.release(first, owner, 2)
+  _ = ledger.release(first, owner, 2)
   expect ledger.find_resource("file") == first
   ledger.acquire("file", owner, 3)
   second = ledger.find_resource("file")
@@ -60,23 +60,23 @@ fn Ledger.times(self, file: ResourceId) -> List<Size> { @holds_on(file).map(hold
 test "a release drops its owner's newest hold, and only the last one ends the resource" {
   (start, file, a, b) = with_a_shared_file()
   var ledger = start
-  ledger.release(file, a, 6)
+  _ = ledger.release(file, a, 6)
   expect ledger.times(file) == [2, 3, 5]
-  ledger.release(file, b, 7)
+  _ = ledger.release(file, b, 7)
   expect ledger.times(file) == [2, 3]
-  ledger.release(file, a, 8)
+  _ = ledger.release(file, a, 8)
   expect ledger.is_owner(file, b) and not ledger.is_owner(file, a)
   expect ledger.end_of(:resource(file)) is none
-  ledger.release(file, b, 9)
+  _ = ledger.release(file, b, 9)
   expect ledger.times(file) == [] and ledger.end_of(:resource(file)) == 9
 }
 
 test "a transfer makes the giver's newest hold the resource's newest" {
   (start, file, a, b) = with_a_shared_file()
   var ledger = start
-  ledger.transfer(file, a, b, 6)
+  _ = ledger.transfer(file, a, b, 6)
   expect ledger.times(file) == [2, 3, 5, 6]
-  ledger.transfer(file, b, a, 7)
+  _ = ledger.transfer(file, b, a, 7)
   expect ledger.times(file) == [2, 3, 5, 7]
   expect ledger.holds_on(file).map(hold => hold.owner) == [a, b, b, a]
 }
@@ -87,7 +87,7 @@ test "a resource is orphaned once each owner has ended or let go" {
   _ = ledger.close(ledger.find_scope("b"), 6)
   for now in 7..=8 {
     expect ledger.orphaned_at(file) is none
-    ledger.release(file, a, now)
+    _ = ledger.release(file, a, now)
   }
 
   expect ledger.orphaned_at(file) == 6

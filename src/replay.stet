@@ -191,8 +191,8 @@ fn Replay.transfer(edit self, resource: ResourceId, giver: Owner, heir: Owner) {
 
   prove @has_blamed(old self) by { mirror.ids_are_distinct(@ledger, @events, @now) }
   spec was = self
-  @parted[(resource, former)] = @now
-  @ledger.transfer(resource, former, heir, @now)
+  moved = @ledger.transfer(resource, former, heir, @now)
+  @parted[(resource, moved.owner)] = @now
   prove @has_ledger_for(@now + 1)
   proof mirror.parting_is_noted(
     was.parted, @parted, was.ledger, @ledger, @events, @now, resource, former,
@@ -287,10 +287,10 @@ fn Replay.release(edit self, resource: ResourceId, releaser: Owner) {
   }
 
   prove @has_blamed(old self) by { mirror.ids_are_distinct(@ledger, @events, @now) }
-  @ledger.release(resource, former, @now)
+  dropped = @ledger.release(resource, former, @now)
   prove @has_ledger_for(@now + 1)
   if resource.released is none {
-    @parted[(resource, former)] = @now
+    @parted[(resource, dropped.owner)] = @now
     @let_go[(resource, releaser)] = @now
     return @judge_borrows([resource], proof_only(old self))
   }
