@@ -50,12 +50,13 @@ pub spec fn loans(events: [Event], now: Int, resource: Int, borrower: Int) -> [I
   }
 }
 
-// Who parts with a resource in an event: the owner that it's handed over from, or a borrower that
-// gives it back.
+// Who parts with a resource in an event: the owner of a hold that's moved, or that's dropped while
+// others remain, or else a borrower that gives it back.
 pub spec fn parter(events: [Event], at: Int) -> Int? {
   resource = try subject_of(events, at)
   match events[at].action {
-    :transfer(_, _) if released_at(events, at, resource) is none => owner_of(events, at, resource)
+    :transfer(_, _) | :release(_) if released_at(events, at + 1, resource) is none =>
+      history.receiver(events, try history.hold_taken(events, at, resource))
     :give_back(_) => {
       borrower = try actor_of(events, at)
       if loans(events, at, resource, borrower).size > 0 { borrower } else { none }
@@ -74,8 +75,19 @@ pub spec fn parted_at(events: [Event], now: Int, resource: Int, who: Int) -> Int
   parted_at(events, last, resource, who)
 }
 
-// When a resource's owner of the moment ended.
+// When one last released a resource, whether or not it had a hold.
+pub spec fn let_go_at(events: [Event], now: Int, resource: Int, who: Int) -> Int? {
+  claim if result is some(at) { resource < now and who < now and at < now }
+
+  last = now - 1
+  if last < 0 { return none }
+  if history.releases(events, last, resource) and actor_of(events, last) == who { return last }
+  let_go_at(events, last, resource, who)
+}
+
+// When a resource's last owner ended, if all its owners of the moment have.
 pub spec fn orphaned_at(events: [Event], now: Int, resource: Int) -> Int? {
+  if history.has_living_owner(events, now, resource) { return none }
   ended_at(events, now, try owner_of(events, now, resource))
 }
 
@@ -92,7 +104,7 @@ pub spec fn own_fault(events: [Event], at: Int) -> Finding? {
 
   resource = try subject_of(events, at)
   release = released_at(events, at, resource)
-  is_owner = owner_of(events, at, resource) == actor
+  is_owner = history.is_owner(events, at, resource, actor)
   not_the_owner =
     blame(:not_the_owner, at, if is_owner { none } else { received_at(events, at, resource) })
   is_borrower = loans(events, at, resource, actor).size > 0
@@ -100,6 +112,11 @@ pub spec fn own_fault(events: [Event], at: Int) -> Finding? {
   parting = parted_at(events, at, resource, actor)
   match action {
     :release(_) => blame(:double_release, at, release)
+      else blame(
+        :double_release,
+        at,
+        if is_owner { none } else { let_go_at(events, at, resource, actor) },
+      )
       else not_the_owner
       else blame(:owner_ended, at, if history.is_scope(events, actor) { actor_end } else { none })
     :transfer(_, _) => blame(:late_use, at, release)
@@ -122,7 +139,7 @@ pub spec fn own_faults_at(events: [Event], at: Int) -> [Finding] {
   if own_fault(events, at) is some(finding) { [finding] } else { [] }
 }
 
-// Whether a resource or its owner has ended, so that nobody may go on borrowing it.
+// Whether a resource or all its owners have ended, so that nobody may go on borrowing it.
 pub spec fn is_lost(events: [Event], now: Int, resource: Int) -> Bool {
   released_at(events, now, resource) is not none or orphaned_at(events, now, resource) is not none
 }

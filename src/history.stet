@@ -4,6 +4,8 @@
 // A scope or a resource is a "thing", known by the index of the event that began it. A function
 // that takes `now` answers for the moment before that event, so `events.size` is the trace's end.
 
+part proofs/history
+
 import ./events { Event }
 import ./paths { Hops }
 
@@ -65,19 +67,64 @@ pub spec fn releases(events: [Event], at: Int, resource: Int) -> Bool {
     and named(events, at, events[at].subject) == resource
 }
 
-// When a resource was first released.
-pub spec fn released_at(events: [Event], now: Int, resource: Int) -> Int? {
-  claim (result is none) == every at in 0..now { not releases(events, at, resource) }
-  claim if result is some(first) {
-    first < now
-      and releases(events, first, resource)
-      and every at in 0..first { not releases(events, at, resource) }
+// Whether an event retains a resource, hands it over or releases it.
+pub spec fn moves_holds(events: [Event], at: Int, resource: Int) -> Bool {
+  0 <= at < events.size
+    and events[at].action is :retain(_) | :transfer(_, _) | :release(_)
+    and named(events, at, events[at].subject) == resource
+}
+
+// The holds that remain on a resource, oldest first. Each is known by the event that gave it.
+pub spec fn holds_on(events: [Event], now: Int, resource: Int) -> [Int] {
+  opaque
+
+  claim every hold in result { 0 <= resource <= hold < now }
+  claim every i in 0..result.size {
+    every j in 0..i { result[j] < result[i] }
   }
 
   last = now - 1
+  if not is_resource(events, resource) or resource > last { return [] }
+  if resource == last { return [resource] }
+  before = holds_on(events, last, resource)
+  if before.size == 0 or not moves_holds(events, last, resource) { return before }
+  match events[last].action {
+    :release(name) => before.without(position_taken(events, before, named(events, last, name)))
+    :transfer(name, _) =>
+      before.without(position_taken(events, before, named(events, last, name))) + [last]
+    else => before + [last]
+  }
+}
+
+// Which of these holds goes when one releases or hands over: its own newest, or else the newest.
+pub spec fn position_taken(events: [Event], held: [Int], actor: Int?) -> Int {
+  held.find_last_where(hold => receiver(events, hold) == actor) else (held.size - 1)
+}
+
+// The hold that an event drops from a resource, or moves.
+pub spec fn hold_taken(events: [Event], at: Int, resource: Int) -> Int? {
+  opaque
+  if not moves_holds(events, at, resource) { return none }
+  held = holds_on(events, at, resource)
+  match events[at].action {
+    :release(name) | :transfer(name, _) =>
+      held.get(position_taken(events, held, named(events, at, name)))
+    else => none
+  }
+}
+
+// Whether an event drops a resource's last hold.
+pub spec fn frees(events: [Event], at: Int, resource: Int) -> Bool {
+  releases(events, at, resource) and holds_on(events, at, resource).size == 1
+}
+
+// When a resource's last hold went.
+pub spec fn released_at(events: [Event], now: Int, resource: Int) -> Int? {
+  claim if result is some(at) { at < now and releases(events, at, resource) }
+
+  last = now - 1
   if last < 0 { return none }
-  released_at(events, last, resource)
-    else if releases(events, last, resource) { last } else { none }
+  released_at(events, last, resource) else if frees(events, last, resource) { last } else { none }
 }
 
 pub spec fn ended_at(events: [Event], now: Int, thing: Int) -> Int? {
@@ -88,30 +135,40 @@ pub spec fn ended_at(events: [Event], now: Int, thing: Int) -> Int? {
   }
 }
 
-// The event that gave a resource to its owner: its last transfer while unreleased, or else its
-// acquisition.
+// The event that gave a resource's newest hold, or else the last of its holds to go.
 pub spec fn received_at(events: [Event], now: Int, resource: Int) -> Int {
   claim result == resource or resource < result < now
 
   last = now - 1
   if not 0 <= resource < last { return resource }
-  is_handed_over = last < events.size
-    and events[last].action is :transfer(_, _)
-    and named(events, last, events[last].subject) == resource
-    and released_at(events, last, resource) is none
-  if is_handed_over { last } else { received_at(events, last, resource) }
+  has_changed = moves_holds(events, last, resource) and released_at(events, last, resource) is none
+  if has_changed and holds_on(events, now, resource).last() is some(newest) { return newest }
+  received_at(events, last, resource)
 }
 
-// Whoever an acquisition or a transfer gives its resource to.
+// Whoever an acquisition, a retain or a transfer gives a hold to.
 pub spec fn receiver(events: [Event], at: Int) -> Int? {
   match (try events.get(at)).action {
-    :acquire(owner) | :transfer(_, owner) => named(events, at, owner)
+    :acquire(owner) | :retain(owner) | :transfer(_, owner) => named(events, at, owner)
     else => none
   }
 }
 
+// A resource's last owner.
 pub spec fn owner_of(events: [Event], now: Int, resource: Int) -> Int? {
   receiver(events, received_at(events, now, resource))
+}
+
+pub spec fn is_owner(events: [Event], now: Int, resource: Int, who: Int) -> Bool {
+  opaque
+  any hold in holds_on(events, now, resource) { receiver(events, hold) == who }
+}
+
+pub spec fn has_living_owner(events: [Event], now: Int, resource: Int) -> Bool {
+  opaque
+  any hold in holds_on(events, now, resource) {
+    receiver(events, hold) is some(owner) and ended_at(events, now, owner) is none
+  }
 }
 
 // Whether each name in an event is known and of the kind that the event needs, or else can be
@@ -144,7 +201,7 @@ pub spec fn is_unreleased(events: [Event], thing: Int) -> Bool {
 pub spec fn holds_directly(events: [Event], upper: Int, lower: Int) -> Bool {
   is_unreleased(events, upper)
     and is_unreleased(events, lower)
-    and owner_of(events, events.size, lower) == upper
+    and is_owner(events, events.size, lower, upper)
 }
 
 pub spec fn holds_within(events: [Event], upper: Int, lower: Int, hops: Int) -> Bool {
@@ -161,15 +218,19 @@ pub spec fn holds(events: [Event], upper: Int, lower: Int) -> Bool {
 }
 
 pub spec fn is_in_open_scope(events: [Event], resource: Int) -> Bool {
-  is_unreleased(events, resource)
-    and owner_of(events, events.size, resource) is some(owner)
-    and is_scope(events, owner)
-    and closed_at(events, events.size, owner) is none
+  is_unreleased(events, resource) and any hold in holds_on(events, events.size, resource) {
+    receiver(events, hold) is some(owner)
+      and is_scope(events, owner)
+      and closed_at(events, events.size, owner) is none
+  }
 }
 
-// When an unreleased resource's owner ended.
+// When an unreleased resource's last owner ended, if all its owners have.
 pub spec fn forgotten_at(events: [Event], resource: Int) -> Int? {
-  if not is_unreleased(events, resource) { return none }
+  if not is_unreleased(events, resource) or has_living_owner(events, events.size, resource) {
+    return none
+  }
+
   ended_at(events, events.size, try owner_of(events, events.size, resource))
 }
 

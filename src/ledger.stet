@@ -142,6 +142,11 @@ pub spec fn Ledger.has_hold(self, id: ResourceId, hold: Hold) -> Bool {
     and (hold == resource.newest() or is_older(@older, id, hold))
 }
 
+pub spec fn Ledger.has_hold_by(self, id: ResourceId, owner: Owner) -> Bool {
+  opaque
+  any hold: Hold { @has_hold(id, hold) and hold.owner == owner }
+}
+
 // Whether the holds are as they were, except that one resource may have lost one and gained one.
 pub spec fn Ledger.has_moved_hold(
   self,
@@ -315,7 +320,7 @@ pub fn Ledger.holds_on(self, resource: ResourceId) -> List<Hold> {
 
 pub fn Ledger.is_owner(self, resource: ResourceId, who: Owner) -> Bool {
   proved require @has(:resource(resource))
-  claim result == any hold: Hold { @has_hold(resource, hold) and hold.owner == who }
+  claim result == @has_hold_by(resource, who)
 
   proof holds_are_sound(self)
   resource.released is none
@@ -474,7 +479,7 @@ pub fn Ledger.transfer(
   heir: Owner,
   now: Size,
 ) -> Hold {
-  proved require @can_give(resource, heir, now) and @is_owner(resource, giver)
+  proved require @can_give(resource, heir, now) and @has_hold_by(resource, giver)
   claim result.owner == giver and (old self).is_owners_newest(resource, result)
   claim @has_given(old self, resource, result, Hold { owner: heir, since: now })
 
@@ -492,7 +497,7 @@ pub fn Ledger.transfer(
 
 // Drops an owner's newest hold and returns it. The resource is released if no other remains.
 pub fn Ledger.release(edit self, resource: ResourceId, owner: Owner, now: Size) -> Hold {
-  proved require @has(:resource(resource)) and @is_owner(resource, owner)
+  proved require @has(:resource(resource)) and @has_hold_by(resource, owner)
   claim result.owner == owner and (old self).is_owners_newest(resource, result)
   claim @has_dropped(old self, resource, result, now)
 

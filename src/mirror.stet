@@ -1,12 +1,13 @@
 // Says when the replay's books are right about a trace. It proves that they stay so after each
 // event.
 
-part proofs/mirror
+part proofs/mirror, proofs/mirror_holds
 
 import ./borrows { Borrows }
 import ./events { Event }
 import ./findings { Finding }
 import ./history
+import ./holds { Hold }
 import ./ledger { Ledger, Owner, ResourceId, ScopeId }
 
 // The thing in the trace that an id stands for.
@@ -71,6 +72,29 @@ spec fn has_its_names(books: Ledger, events: [Event], now: Int) -> Bool {
   }
 }
 
+// Whether each resource has the holds that the trace leaves it with.
+pub spec fn has_its_holds(books: Ledger, events: [Event], now: Int) -> Bool {
+  opaque
+  every id: ResourceId {
+    if books.resources.get(Int(id)) is some(resource) {
+      are_holds_of(books, id, history.holds_on(events, now, resource.acquired), events)
+    }
+  }
+}
+
+pub spec fn are_holds_of(books: Ledger, id: ResourceId, real: [Int], events: [Event]) -> Bool {
+  (every hold: Hold {
+    if books.has_hold(id, hold) {
+      real.has(hold.since)
+        and books.has(hold.owner)
+        and thing_of(books, hold.owner) == history.receiver(events, hold.since)
+    }
+  })
+    and every since in real {
+      any hold: Hold { books.has_hold(id, hold) and hold.since == since }
+    }
+}
+
 // Whether each owner has the borrows that the trace leaves it with.
 pub spec fn has_its_loans(lent: Borrows, books: Ledger, events: [Event], now: Int) -> Bool {
   opaque
@@ -104,6 +128,42 @@ pub spec fn has_its_partings(
       }
     }
   }
+}
+
+// Whether each one's latest release of each unreleased resource has been noted.
+pub spec fn has_its_releases(
+  let_go: Map<(ResourceId, Owner), Size>,
+  books: Ledger,
+  events: [Event],
+  now: Int,
+) -> Bool {
+  opaque
+  every resource: ResourceId {
+    every releaser: Owner {
+      if thing_of(books, :resource(resource)) is some(thing)
+          and thing_of(books, releaser) is some(who) {
+        history.released_at(events, now, thing) is not none
+          or is_time(let_go.get((resource, releaser)), findings.let_go_at(events, now, thing, who))
+      } else {
+        not let_go.has((resource, releaser))
+      }
+    }
+  }
+}
+
+// Whether an event is a release that leaves other holds.
+pub spec fn is_partial_release(events: [Event], now: Int) -> Bool {
+  findings.subject_of(events, now) is some(resource)
+    and events[now].action is :release(_)
+    and history.released_at(events, now + 1, resource) is none
+}
+
+// Whether an event gives, moves or drops a hold.
+pub spec fn changes_holds(events: [Event], now: Int) -> Bool {
+  history.is_resource(events, now)
+    or findings.subject_of(events, now) is some(resource)
+      and history.moves_holds(events, now, resource)
+      and history.released_at(events, now, resource) is none
 }
 
 // Whether the ids stand for what they did, apart from a new one for the event at `now`.
@@ -146,18 +206,24 @@ pub spec fn has_its_watch(lent: Borrows, books: Ledger, events: [Event], now: In
     }
 }
 
-spec fn is_lost(books: Ledger, id: ResourceId) -> Bool {
-  books.resources.get(Int(id)) is some(resource)
-    and not (resource.released is none and books.is_living(resource.owner))
+// Whether each hold of a living owner still is one, unless it's on one of these resources.
+pub spec fn affects_only(books: Ledger, was: Ledger, resources: [ResourceId]) -> Bool {
+  every id: ResourceId {
+    every hold: Hold {
+      if was.has_hold(id, hold) and was.is_living(hold.owner) {
+        resources.has(id) or books.has_hold(id, hold) and books.is_living(hold.owner)
+      }
+    }
+  }
 }
 
 // Whether these resources are lost, and no others have become so.
 pub spec fn has_lost(books: Ledger, was: Ledger, resources: [ResourceId]) -> Bool {
   every id: ResourceId {
     if resources.has(id) {
-      is_lost(books, id)
+      books.is_lost(id)
     } else {
-      if was.has(:resource(id)) and is_lost(books, id) { is_lost(was, id) }
+      if books.is_lost(id) { was.is_lost(id) }
     }
   }
 }

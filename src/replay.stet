@@ -7,6 +7,7 @@ import ./borrows { Borrow, Borrows }
 import ./events { Event, Step }
 import ./findings { Finding }
 import ./history
+import ./holds { Hold }
 import ./ledger { Ledger, NameProblem, Owner, ResourceId, ScopeId, max_events }
 import ./mirror { mirrors, thing_of }
 
@@ -75,7 +76,9 @@ pub fn replay(events: [Event]) -> Outcome fails BadTrace {
   claim fails == any at in 0..events.size { is_refused(events, at) }
   claim if fails BadTrace(bad) { is_first_refused(events, bad.step) }
   claim if succeeds {
-    result.ledger.is_before(events.size) and mirrors(result.ledger, events, events.size)
+    result.ledger.is_before(events.size)
+      and mirrors(result.ledger, events, events.size)
+      and mirror.has_its_holds(result.ledger, events, events.size)
   }
 
   claim if succeeds {
@@ -170,6 +173,14 @@ fn Replay.acquire(edit self, name: Str, owner: Owner) {
   if @ledger.end_of(owner) is some(end) { @blame(:owner_ended, end) }
   prove @has_blamed(old self)
   @ledger.acquire(name, owner, @now)
+  proof mirror.first_hold_is_noted(
+    old @ledger,
+    @ledger,
+    @events,
+    @now,
+    ResourceId(old @ledger.resources.size),
+    Hold { owner, since: @now },
+  )
 }
 
 fn Replay.transfer(edit self, resource: ResourceId, giver: Owner, heir: Owner) {
@@ -180,31 +191,46 @@ fn Replay.transfer(edit self, resource: ResourceId, giver: Owner, heir: Owner) {
     if not @follows(old self) { quiet_event_is_replayed(old self, self) }
   }
 
-  if resource.released is some(release) { return @blame(:late_use, release) }
+  @judge_transfer(resource, giver, heir)
+  if resource.released is not none { return }
 
-  former = @loser(resource, giver)
-  if giver != former {
+  moved = @ledger.transfer(resource, @loser(resource, giver), heir, @now)
+  @parted[(resource, moved.owner)] = @now
+  proof transfer_is_applied(old self, self, resource, giver, moved, Hold {
+    owner: heir,
+    since: @now,
+  })
+
+  @judge_borrows([resource], proof_only(old self))
+}
+
+fn Replay.judge_transfer(edit self, resource: ResourceId, giver: Owner, heir: Owner) {
+  proved require @is_ready_for(resource, giver)
+  proved require @events[@now].action is :transfer(_, to) and @is_named(heir, to)
+  claim @has_only_blamed(old self)
+
+  proof mirror.owners_agree(@ledger, @events, @now, resource, giver)
+  if resource.released is some(release) {
+    @blame(:late_use, release)
+  } else if not @ledger.is_owner(resource, giver) {
     @blame(:not_the_owner, resource.owned_since)
   } else if (@ledger.end_of(giver) else @ledger.end_of(heir)) is some(end) {
     @blame(:owner_ended, end)
   }
-
-  prove @has_blamed(old self) by { mirror.ids_are_distinct(@ledger, @events, @now) }
-  spec was = self
-  moved = @ledger.transfer(resource, former, heir, @now)
-  @parted[(resource, moved.owner)] = @now
-  prove @has_ledger_for(@now + 1)
-  proof mirror.parting_is_noted(
-    was.parted, @parted, was.ledger, @ledger, @events, @now, resource, former,
-  )
-  if @ledger.end_of(heir) is not none { @judge_borrows([resource], proof_only(old self)) }
 }
 
 fn Replay.retain(edit self, resource: ResourceId, owner: Owner) {
   proved require @is_ready_for(resource, owner) and @events[@now].action is :retain(_)
-  claim @follows(old self) by { quiet_event_is_replayed(old self, self) }
+  claim @follows(old self) by {
+    if (old @ledger).is_living(:resource(resource)) {
+      retain_is_replayed(old self, self, resource, Hold { owner, since: @now })
+    } else {
+      quiet_event_is_replayed(old self, self)
+    }
+  }
 
   if @expiry(resource, owner) is some(cause) { @blame(:late_use, cause) }
+  prove @has_blamed(old self)
   if resource.released is none { @ledger.retain(resource, owner, @now) }
 }
 
@@ -258,11 +284,9 @@ fn Replay.use(edit self, resource: ResourceId, user: Owner) {
   claim @follows(old self) by { quiet_event_is_replayed(old self, self) }
 
   proof mirror.actor_has_its_loans(@borrows, @ledger, @events, @now, resource, user)
-  proof mirror.ids_are_distinct(@ledger, @events, @now)
-  if (@expiry(resource, user) else @parting(resource, user)) is some(cause) {
-    @blame(:late_use, cause)
-  }
-
+  expiry = @expiry(resource, user)
+  proof mirror.owners_agree(@ledger, @events, @now, resource, user)
+  if (expiry else @parting(resource, user)) is some(cause) { @blame(:late_use, cause) }
   prove @has_blamed(old self)
 }
 
@@ -273,29 +297,39 @@ fn Replay.release(edit self, resource: ResourceId, releaser: Owner) {
     if not @follows(old self) { quiet_event_is_replayed(old self, self) }
   }
 
-  if resource.released is some(release) { return @blame(:double_release, release) }
+  @judge_release(resource, releaser)
+  if resource.released is not none { return }
 
-  former = @loser(resource, releaser)
-  if releaser != former and @let_go.get((resource, releaser)) is some(release) {
+  dropped = @ledger.release(resource, @loser(resource, releaser), @now)
+  var affected: List<ResourceId> = [resource]
+  if resource.released is none {
+    @parted[(resource, dropped.owner)] = @now
+    @let_go[(resource, releaser)] = @now
+  } else {
+    affected.append(@ledger.received_by(:resource(resource)))
+  }
+
+  proof release_is_applied(old self, self, resource, releaser, dropped)
+  @judge_borrows(affected, proof_only(old self))
+}
+
+fn Replay.judge_release(edit self, resource: ResourceId, releaser: Owner) {
+  proved require @is_ready_for(resource, releaser) and @events[@now].action is :release(_)
+  claim @has_only_blamed(old self)
+
+  proof mirror.owners_agree(@ledger, @events, @now, resource, releaser)
+  if resource.released is some(release) {
     @blame(:double_release, release)
-  } else if releaser != former {
-    @blame(:not_the_owner, resource.owned_since)
+  } else if not @ledger.is_owner(resource, releaser) {
+    match @let_go.get((resource, releaser)) {
+      some(release) => @blame(:double_release, release)
+      none => @blame(:not_the_owner, resource.owned_since)
+    }
   } else if releaser is :scope(scope) and scope.closed is some(end) {
     // Only a scope can be too late. A released resource may go on to release what it owns, as a
     // destructor does.
     @blame(:owner_ended, end)
   }
-
-  prove @has_blamed(old self) by { mirror.ids_are_distinct(@ledger, @events, @now) }
-  dropped = @ledger.release(resource, former, @now)
-  prove @has_ledger_for(@now + 1)
-  if resource.released is none {
-    @parted[(resource, dropped.owner)] = @now
-    @let_go[(resource, releaser)] = @now
-    return @judge_borrows([resource], proof_only(old self))
-  }
-
-  @judge_borrows(@ledger.received_by(:resource(resource)) + [resource], proof_only(old self))
 }
 
 // Reports the borrows that go on although one of these resources, or all of its owners, have ended.
@@ -306,6 +340,12 @@ fn Replay.judge_borrows(edit self, affected: [ResourceId], was: ProofOnly<Replay
   claim @follows(was)
 
   resources = @ledger.find_lost(affected)
+  proof stays_applied(was, old self, self)
+  proof holds_are_applied(was, self)
+  prove mirror.has_lost(@ledger, was.ledger, resources) by {
+    ledger.sharers_change_nothing(@ledger, old @ledger)
+  }
+
   spec lent = @borrows
   proof mirror.watch_fits(lent, was.ledger, @events, @now)
   proof mirror.losses_are_known(lent, was.ledger, @ledger, @events, @now, resources)
@@ -325,7 +365,8 @@ fn Replay.judge_borrows(edit self, affected: [ResourceId], was: ProofOnly<Replay
 // Returns who loses a hold when one releases a resource or hands it over. If the actor has none,
 // the newest goes, as a real count would drop.
 fn Replay.loser(self, resource: ResourceId, actor: Owner) -> Owner {
-  proved require @ledger.has(:resource(resource))
+  proved require @ledger.is_living(:resource(resource))
+  claim @ledger.has_hold_by(resource, result) by { ledger.holds_are_sound(@ledger) }
 
   if @ledger.is_owner(resource, actor) { actor } else { resource.owner }
 }
@@ -334,8 +375,10 @@ fn Replay.loser(self, resource: ResourceId, actor: Owner) -> Owner {
 // ended.
 fn Replay.expiry(edit self, resource: ResourceId, user: Owner) -> Size? {
   proved require @is_ready_for(resource, user)
-  claim is_expiry(result, @events, @now)
+  claim is_expiry(result, @events, @now) and @says_the_same_as(old self)
+  claim @is_ready() and @ledger.has_the_holds_of(old @ledger) by { stays_ready(old self, self) }
 
+  proof mirror.losses_agree(@ledger, @events, @now, resource)
   resource.released else @ledger.end_of(user) else @ledger.orphaned_at(resource)
 }
 

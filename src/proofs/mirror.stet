@@ -107,9 +107,25 @@ pub proof fn loan_is_noted(
   ids_are_distinct(books, events, now)
 }
 
-proof fn losses_agree(books: Ledger, events: [Event], now: Int, id: ResourceId) {
-  require mirrors(books, events, now), books.has(:resource(id))
-  claim is_lost(books, id) == findings.is_lost(events, now, books.resources[Int(id)].acquired)
+pub proof fn losses_agree(books: Ledger, events: [Event], now: Int, id: ResourceId) {
+  require mirrors(books, events, now), has_its_holds(books, events, now), books.has(:resource(id))
+
+  spec thing = books.resources[Int(id)].acquired
+  claim books.is_lost(id) == not history.has_living_owner(events, now, thing)
+  claim books.is_lost(id) == findings.is_lost(events, now, thing)
+
+  holds_agree(books, events, now, id)
+  ends_agree(books, events, now)
+  ledger.holds_are_sound(books)
+}
+
+pub proof fn ends_agree(books: Ledger, events: [Event], now: Int) {
+  require mirrors(books, events, now)
+  claim every id: Owner {
+    if thing_of(books, id) is some(thing) {
+      books.is_living(id) == (history.ended_at(events, now, thing) is none)
+    }
+  }
 }
 
 proof fn pending_is_not_lost(events: [Event], now: Int, began: Int, resource: Int) {
@@ -133,6 +149,7 @@ pub proof fn losses_are_known(
   resources: [ResourceId],
 ) {
   require mirrors(was, events, now), mirrors(books, events, now + 1), keeps_ids(books, was, now)
+  require has_its_holds(was, events, now), has_its_holds(books, events, now + 1)
   require has_its_watch(lent, was, events, now), has_lost(books, was, resources)
   claim has_its_watch(lent, books, events, now)
   claim are_lost(resources, lent, events, now)
@@ -185,11 +202,7 @@ pub proof fn watch_is_judged(
     lent.goes_on(began, resources, books) == findings.strands(events, now, began)
   }
 
-  prove every id: Owner {
-    if thing_of(books, id) is some(thing) {
-      books.is_living(id) == (history.ended_at(events, now + 1, thing) is none)
-    }
-  }
+  ends_agree(books, events, now + 1)
 }
 
 pub spec fn as_stranded(borrows: [Size], at: Int) -> [Finding] {

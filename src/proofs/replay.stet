@@ -14,6 +14,8 @@ spec fn Replay.has_borrows_for(self, time: Int) -> Bool {
 // Whether the replay has noted what happened before this time, and nothing else.
 spec fn Replay.is_before(self, time: Int) -> Bool {
   @has_ledger_for(time)
+    and mirror.has_its_holds(@ledger, @events, time)
+    and mirror.has_its_releases(@let_go, @ledger, @events, time)
     and @has_borrows_for(time)
     and as_findings(@faults) == findings.all_before(@events, time)
 }
@@ -43,13 +45,34 @@ spec fn Replay.has_blamed(self, earlier: Replay) -> Bool {
     == as_findings(earlier.faults) + findings.own_faults_at(earlier.events, earlier.now)
 }
 
-// Whether the ledger, the loans and the partings have been brought up to date since that state.
+// Whether that fault is all that has been noted.
+spec fn Replay.has_only_blamed(self, earlier: Replay) -> Bool {
+  identical(self, Replay { ..earlier, faults: @faults }) and @has_blamed(earlier)
+}
+
+// Whether all that has changed is that the ledger has ruled out some sharers.
+spec fn Replay.says_the_same_as(self, earlier: Replay) -> Bool {
+  identical(self, Replay { ..earlier, ledger: @ledger })
+    and @ledger.says_the_same_as(earlier.ledger)
+}
+
+// Whether all but the faults and the watch on borrows is up to date since that state.
 spec fn Replay.has_applied(self, was: Replay) -> Bool {
   was.is_ready()
     and identical(@events, was.events)
     and @now == was.now
     and @has_ledger_for(@now + 1)
     and mirror.keeps_ids(@ledger, was.ledger, @now)
+    and (if mirror.changes_holds(@events, @now) {
+      mirror.has_its_holds(@ledger, @events, @now + 1)
+    } else {
+      @ledger.has_the_holds_of(was.ledger) and @ledger.resources.size == was.ledger.resources.size
+    })
+    and (if mirror.is_partial_release(@events, @now) {
+      mirror.has_its_releases(@let_go, @ledger, @events, @now + 1)
+    } else {
+      identical(@let_go, was.let_go)
+    })
     and (if @events[@now].action is :borrow(_) | :give_back(_) {
       mirror.has_its_loans(@borrows, @ledger, @events, @now + 1)
     } else {
@@ -62,13 +85,37 @@ spec fn Replay.has_applied(self, was: Replay) -> Bool {
     }
 }
 
-// Whether all that's left of an event is to judge the borrows of the resources that it lost.
-spec fn Replay.is_ready_to_judge(self, was: Replay, lost: [ResourceId]) -> Bool {
+// Whether all that's left of an event is to judge the borrows of the resources that it affected.
+spec fn Replay.is_ready_to_judge(self, was: Replay, affected: [ResourceId]) -> Bool {
   @has_applied(was)
     and @has_blamed(was)
     and identical(@borrows, was.borrows)
     and @events[@now].action is :close | :transfer(_, _) | :release(_)
-    and mirror.has_lost(@ledger, was.ledger, lost)
+    and mirror.affects_only(@ledger, was.ledger, affected)
+    and every id in affected { @ledger.has(:resource(id)) }
+}
+
+proof fn stays_ready(earlier: Replay, state: Replay) {
+  require earlier.is_ready(), state.says_the_same_as(earlier)
+  claim state.is_ready() and state.ledger.has_the_holds_of(earlier.ledger)
+
+  ledger.sharers_change_nothing(state.ledger, earlier.ledger)
+}
+
+proof fn stays_applied(was: Replay, earlier: Replay, state: Replay) {
+  require earlier.has_applied(was), state.says_the_same_as(earlier)
+  claim state.has_applied(was)
+
+  ledger.sharers_change_nothing(state.ledger, earlier.ledger)
+}
+
+proof fn holds_are_applied(was: Replay, state: Replay) {
+  require state.has_applied(was)
+  claim mirror.has_its_holds(state.ledger, was.events, was.now + 1)
+
+  if not mirror.changes_holds(was.events, was.now) {
+    mirror.holds_carry_over(was.ledger, state.ledger, was.events, was.now)
+  }
 }
 
 proof fn event_is_replayed(was: Replay, state: Replay) {
@@ -83,6 +130,11 @@ proof fn event_is_replayed(was: Replay, state: Replay) {
 
   claim state.follows(was)
 
+  holds_are_applied(was, state)
+  if not mirror.is_partial_release(events, now) {
+    mirror.releases_carry_over(was.let_go, was.ledger, state.ledger, events, now)
+  }
+
   if events[now].action is not :borrow(_) | :give_back(_) {
     mirror.loans_carry_over(was.borrows, state.borrows, was.ledger, state.ledger, events, now)
   }
@@ -95,7 +147,7 @@ proof fn quiet_event_is_replayed(was: Replay, state: Replay) {
 
   require state.has_applied(was),
     state.has_blamed(was),
-    mirror.has_lost(state.ledger, was.ledger, [])
+    mirror.affects_only(state.ledger, was.ledger, [])
   require if events[now].action is :borrow(_) | :give_back(_) {
     mirror.follows_borrowing(state.borrows, was.borrows, state.ledger, events, now)
   } else {
@@ -104,6 +156,7 @@ proof fn quiet_event_is_replayed(was: Replay, state: Replay) {
 
   claim state.follows(was)
 
+  holds_are_applied(was, state)
   mirror.losses_are_known(was.borrows, was.ledger, state.ledger, events, now, [])
   mirror.watch_carries_over(was.borrows, state.borrows, state.ledger, events, now)
   event_is_replayed(was, state)
@@ -119,4 +172,119 @@ spec fn is_expiry(time: Size?, events: [Event], now: Int) -> Bool {
         else history.ended_at(events, now, actor)
         else findings.orphaned_at(events, now, resource),
     )
+}
+
+// Whether a map is as it was, but for the time of one key.
+spec fn has_noted(
+  after: Map<(ResourceId, Owner), Size>,
+  before: Map<(ResourceId, Owner), Size>,
+  resource: ResourceId,
+  who: Owner,
+  now: Size,
+) -> Bool {
+  every key: (ResourceId, Owner) {
+    after.get(key) == if key == (resource, who) { some(now) } else { before.get(key) }
+  }
+}
+
+// Whether it's the same event as in that state, whose fault has been noted, and no borrow touched.
+spec fn Replay.is_partway_from(self, was: Replay) -> Bool {
+  identical(@events, was.events)
+    and @now == was.now
+    and identical(@borrows, was.borrows)
+    and @has_blamed(was)
+}
+
+// Whether this is the hold that goes if the actor releases the resource or hands it over.
+spec fn Replay.would_take(self, resource: ResourceId, actor: Owner, hold: Hold) -> Bool {
+  @ledger.is_living(:resource(resource))
+    and @ledger.is_owners_newest(resource, hold)
+    and hold.owner
+      == if @ledger.has_hold_by(resource, actor) {
+        actor
+      } else {
+        @ledger.resources[Int(resource)].owner
+      }
+}
+
+proof fn retain_is_replayed(was: Replay, state: Replay, resource: ResourceId, added: Hold) {
+  spec events = was.events
+  spec now = was.now
+
+  require was.is_ready_for(resource, added.owner),
+    events[now].action is :retain(_),
+    added.since == now
+  require state.is_partway_from(was),
+    identical(state.parted, was.parted),
+    identical(state.let_go, was.let_go)
+  require was.ledger.is_living(:resource(resource)),
+    state.ledger.has_given(was.ledger, resource, none, added)
+
+  claim state.follows(was)
+
+  mirror.moved_hold_is_noted(was.ledger, state.ledger, events, now, resource, none, added)
+  mirror.books_follow_holds(was.ledger, state.ledger, events, now, resource)
+  quiet_event_is_replayed(was, state)
+}
+
+proof fn transfer_is_applied(
+  was: Replay,
+  state: Replay,
+  resource: ResourceId,
+  giver: Owner,
+  moved: Hold,
+  added: Hold,
+) {
+  spec events = was.events
+  spec now = was.now
+
+  require was.is_ready_for(resource, giver), events[now].action is :transfer(_, _)
+  require was.would_take(resource, giver, moved), mirror.is_given(added, was.ledger, events, now)
+  require state.is_partway_from(was), state.ledger.has_given(was.ledger, resource, moved, added)
+  require has_noted(state.parted, was.parted, resource, moved.owner, now),
+    identical(state.let_go, was.let_go)
+
+  claim state.is_ready_to_judge(was, [resource])
+
+  mirror.taken_hold_agrees(was.ledger, events, now, resource, giver, moved)
+  mirror.moved_hold_is_noted(was.ledger, state.ledger, events, now, resource, moved, added)
+  mirror.books_follow_holds(was.ledger, state.ledger, events, now, resource)
+  mirror.parting_is_noted(
+    was.parted, state.parted, was.ledger, state.ledger, events, now, resource, moved.owner,
+  )
+}
+
+proof fn release_is_applied(
+  was: Replay,
+  state: Replay,
+  resource: ResourceId,
+  releaser: Owner,
+  dropped: Hold,
+) {
+  spec events = was.events
+  spec now = was.now
+
+  require was.is_ready_for(resource, releaser), events[now].action is :release(_)
+  require was.would_take(resource, releaser, dropped)
+  require state.is_partway_from(was), state.ledger.has_dropped(was.ledger, resource, dropped, now)
+  require if state.ledger.is_living(:resource(resource)) {
+    has_noted(state.parted, was.parted, resource, dropped.owner, now)
+      and has_noted(state.let_go, was.let_go, resource, releaser, now)
+  } else {
+    identical(state.parted, was.parted) and identical(state.let_go, was.let_go)
+  }
+
+  claim state.has_applied(was)
+
+  mirror.taken_hold_agrees(was.ledger, events, now, resource, releaser, dropped)
+  mirror.moved_hold_is_noted(was.ledger, state.ledger, events, now, resource, dropped, none)
+  mirror.books_follow_holds(was.ledger, state.ledger, events, now, resource)
+  if state.ledger.is_living(:resource(resource)) {
+    mirror.parting_is_noted(
+      was.parted, state.parted, was.ledger, state.ledger, events, now, resource, dropped.owner,
+    )
+    mirror.release_is_noted(
+      was.let_go, state.let_go, was.ledger, state.ledger, events, now, resource, releaser,
+    )
+  }
 }

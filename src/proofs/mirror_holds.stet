@@ -1,0 +1,247 @@
+// Lemmas that carry the ledger's holds, and who has released what, over one event.
+part of mirror
+
+pub proof fn holds_agree(books: Ledger, events: [Event], now: Int, id: ResourceId) {
+  require has_its_holds(books, events, now), books.has(:resource(id))
+  claim are_holds_of(
+    books,
+    id,
+    history.holds_on(events, now, books.resources[Int(id)].acquired),
+    events,
+  )
+}
+
+pub proof fn owners_agree(books: Ledger, events: [Event], now: Int, id: ResourceId, owner: Owner) {
+  require has_its_things(books, events, now), has_its_holds(books, events, now)
+  require books.has(:resource(id)), books.has(owner)
+  claim thing_of(books, owner) is some(who)
+    and books.has_hold_by(id, owner)
+      == history.is_owner(events, now, books.resources[Int(id)].acquired, who)
+
+  holds_agree(books, events, now, id)
+  ids_are_distinct(books, events, now)
+}
+
+// A resource keeps its holds through an event that doesn't move them.
+proof fn holds_are_kept(was: Ledger, books: Ledger, events: [Event], now: Size, id: ResourceId) {
+  require mirrors(was, events, now), has_its_holds(was, events, now), keeps_ids(books, was, now)
+  require was.has(:resource(id)),
+    every hold: Hold { books.has_hold(id, hold) == was.has_hold(id, hold) }
+
+  spec thing = was.resources[Int(id)].acquired
+
+  require not (history.moves_holds(events, now, thing) and was.is_living(:resource(id)))
+
+  claim thing_of(books, :resource(id)) == Int(thing)
+  claim are_holds_of(books, id, history.holds_on(events, now + 1, thing), events)
+
+  holds_agree(was, events, now, id)
+  history.holds_keep_alive(events, now, thing)
+  history.holds_stay(events, now, thing)
+}
+
+pub proof fn holds_carry_over(was: Ledger, books: Ledger, events: [Event], now: Size) {
+  require mirrors(was, events, now), has_its_holds(was, events, now), keeps_ids(books, was, now)
+  require books.has_the_holds_of(was),
+    books.resources.size == was.resources.size,
+    not changes_holds(events, now)
+  claim has_its_holds(books, events, now + 1)
+
+  prove every id: ResourceId {
+    if books.has(:resource(id)) {
+      are_holds_of(
+        books,
+        id,
+        history.holds_on(events, now + 1, books.resources[Int(id)].acquired),
+        events,
+      )
+    }
+  } by {
+    holds_are_kept(was, books, events, now, id)
+  }
+}
+
+pub proof fn first_hold_is_noted(
+  was: Ledger,
+  books: Ledger,
+  events: [Event],
+  now: Size,
+  resource: ResourceId,
+  added: Hold,
+) {
+  require mirrors(was, events, now), has_its_holds(was, events, now), keeps_ids(books, was, now)
+  require Int(resource) == was.resources.size, books.resources.size == was.resources.size + 1
+  require history.is_resource(events, now), books.resources[Int(resource)].acquired == now
+  require books.has_moved_hold(was, resource, none, added), is_given(added, was, events, now)
+  claim has_its_holds(books, events, now + 1)
+
+  prove history.holds_on(events, now + 1, now) == [now] and books.has_hold(resource, added)
+  prove every id: ResourceId {
+    if books.has(:resource(id)) {
+      are_holds_of(
+        books,
+        id,
+        history.holds_on(events, now + 1, books.resources[Int(id)].acquired),
+        events,
+      )
+    }
+  } by {
+    if id != resource { holds_are_kept(was, books, events, now, id) }
+  }
+}
+
+pub spec fn is_given(hold: Hold, books: Ledger, events: [Event], now: Int) -> Bool {
+  hold.since == now
+    and books.has(hold.owner)
+    and thing_of(books, hold.owner) == history.receiver(events, now)
+}
+
+// The newest hold of the actor, or else of the last owner, is the one that the trace takes.
+pub proof fn taken_hold_agrees(
+  books: Ledger,
+  events: [Event],
+  now: Size,
+  id: ResourceId,
+  actor: Owner,
+  taken: Hold,
+) {
+  require has_its_things(books, events, now), has_its_holds(books, events, now)
+  require are_acting(id, actor, books, events, now),
+    events[now].action is :transfer(_, _) | :release(_)
+  require books.is_owners_newest(id, taken)
+  require taken.owner
+    == if books.has_hold_by(id, actor) { actor } else { books.resources[Int(id)].owner }
+
+  spec thing = books.resources[Int(id)].acquired
+  claim history.hold_taken(events, now, thing) == Int(taken.since)
+  claim books.has(taken.owner)
+    and thing_of(books, taken.owner) == history.receiver(events, taken.since)
+
+  holds_agree(books, events, now, id)
+  ids_are_distinct(books, events, now)
+  ledger.holds_are_sound(books)
+  held = history.holds_on(events, now, thing)
+  at = history.position_taken(events, held, thing_of(books, actor))
+  prove held.has(taken.since) and 0 <= at < held.size
+  prove history.hold_taken(events, now, thing) == held[at]
+  prove held[at] <= taken.since
+  prove held[at] >= taken.since
+}
+
+pub proof fn moved_hold_is_noted(
+  was: Ledger,
+  books: Ledger,
+  events: [Event],
+  now: Size,
+  resource: ResourceId,
+  dropped: Hold?,
+  added: Hold?,
+) {
+  require mirrors(was, events, now),
+    has_its_holds(was, events, now),
+    was.is_living(:resource(resource))
+  require books.differs_only_for(was, resource), books.has_moved_hold(was, resource, dropped, added)
+
+  spec thing = was.resources[Int(resource)].acquired
+
+  require if dropped is some(hold) { was.has_hold(resource, hold) }
+  require history.moves_holds(events, now, thing),
+    is_time(dropped?.since, history.hold_taken(events, now, thing))
+  require if added is some(hold) {
+    is_given(hold, was, events, now)
+  } else {
+    events[now].action is :release(_)
+  }
+
+  claim every id: Owner { thing_of(books, id) == thing_of(was, id) }
+  claim has_its_holds(books, events, now + 1)
+
+  prove every id: Owner { thing_of(books, id) == thing_of(was, id) }
+  prove are_holds_of(books, resource, history.holds_on(events, now + 1, thing), events) by {
+    holds_agree(was, events, now, resource)
+    history.holds_keep_alive(events, now, thing)
+    history.holds_move(events, now, thing)
+    ids_are_distinct(was, events, now)
+    prove if added is some(hold) { books.has_hold(resource, hold) }
+  }
+
+  prove every id: ResourceId {
+    if books.has(:resource(id)) {
+      are_holds_of(
+        books,
+        id,
+        history.holds_on(events, now + 1, books.resources[Int(id)].acquired),
+        events,
+      )
+    }
+  } by {
+    if id != resource { holds_are_kept(was, books, events, now, id) }
+  }
+}
+
+// Once a resource's holds are right, so are its last owner and whether it's released.
+pub proof fn books_follow_holds(
+  was: Ledger,
+  books: Ledger,
+  events: [Event],
+  now: Size,
+  id: ResourceId,
+) {
+  require mirrors(was, events, now), has_its_holds(books, events, now + 1)
+  require was.is_living(:resource(id)), books.differs_only_for(was, id)
+
+  spec earlier = was.resources[Int(id)]
+  spec entry = books.resources[Int(id)]
+
+  require history.moves_holds(events, now, earlier.acquired)
+  require entry.released is none or entry == ledger.Resource { ..earlier, released: now }
+
+  claim mirrors(books, events, now + 1)
+
+  prove every owner: Owner { thing_of(books, owner) == thing_of(was, owner) }
+  prove is_time(entry.released, history.released_at(events, now + 1, entry.acquired))
+      and entry.owned_since == history.received_at(events, now + 1, entry.acquired)
+      and thing_of(books, entry.owner) == history.receiver(events, entry.owned_since) by {
+    holds_agree(books, events, now + 1, id)
+    ledger.holds_are_sound(books)
+    history.holds_keep_alive(events, now, entry.acquired)
+    history.holds_keep_alive(events, now + 1, entry.acquired)
+    prove (entry.released is none)
+      == (history.holds_on(events, now + 1, entry.acquired).last() is not none)
+  }
+}
+
+pub proof fn releases_carry_over(
+  let_go: Map<(ResourceId, Owner), Size>,
+  was: Ledger,
+  books: Ledger,
+  events: [Event],
+  now: Size,
+) {
+  require has_its_releases(let_go, was, events, now),
+    keeps_ids(books, was, now),
+    not is_partial_release(events, now)
+  claim has_its_releases(let_go, books, events, now + 1)
+}
+
+pub proof fn release_is_noted(
+  let_go: Map<(ResourceId, Owner), Size>,
+  after: Map<(ResourceId, Owner), Size>,
+  was: Ledger,
+  books: Ledger,
+  events: [Event],
+  now: Size,
+  resource: ResourceId,
+  releaser: Owner,
+) {
+  require has_its_releases(let_go, was, events, now), has_its_things(was, events, now)
+  require every id: Owner { thing_of(books, id) == thing_of(was, id) }
+  require are_acting(resource, releaser, was, events, now), events[now].action is :release(_)
+  require every key: (ResourceId, Owner) {
+    after.get(key) == if key == (resource, releaser) { some(now) } else { let_go.get(key) }
+  }
+
+  claim has_its_releases(after, books, events, now + 1)
+
+  ids_are_distinct(was, events, now)
+}
