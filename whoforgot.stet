@@ -62,6 +62,19 @@ pub fn audit(trace: [Event]) -> Report fails BadTrace {
     every resource in result.resources { rules.is_described(resource, trace) }
   }
 
+  claim if succeeds {
+    every resource in result.resources { rules.gives_its_holds(resource, trace) }
+  }
+
+  // A resource is released just if its releases catch up with its acquisition and its retains.
+  claim if succeeds {
+    every resource in result.resources {
+      (resource.class is :released) == harms.has_caught_up(trace, trace.size, resource.acquired)
+    }
+  } by {
+    harms.releases_are_counted(trace)
+  }
+
   // Each leaked resource is listed once, under the root or the ring that holds it.
   claim if succeeds {
     every resource in result.resources {

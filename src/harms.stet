@@ -8,7 +8,27 @@ import ./findings { Finding, actor_of, subject_of }
 import ./history
 import ./replay { Fault }
 
-// Whether each release after a resource's first is a double release.
+// Whether a resource's releases have, at some time up to now, caught up with its acquisition and
+// its retains. It only counts them, and mustn't call `history.holds_on`, which is the rule that it
+// checks.
+pub spec fn has_caught_up(events: [Event], now: Int, resource: Int) -> Bool {
+  any time in 0..=now { balance(events, time, resource) <= 0 }
+}
+
+// One for a resource's acquisition and each retain, less one for each release, whoever made it.
+spec fn balance(events: [Event], now: Int, resource: Int) -> Int {
+  last = now - 1
+  if last < 0 { return 1 }
+  before = balance(events, last, resource)
+  if subject_of(events, last) != resource { return before }
+  match events[last].action {
+    :retain(_) => before + 1
+    :release(_) => before - 1
+    else => before
+  }
+}
+
+// Whether each release that comes after they've caught up is a double release.
 pub spec fn catches_double_releases(faults: [Fault], events: [Event]) -> Bool {
   every at, event in events {
     if event.action is :release(_) and is_after_release(events, at) {
@@ -17,10 +37,11 @@ pub spec fn catches_double_releases(faults: [Fault], events: [Event]) -> Bool {
   }
 }
 
-// Whether each use, borrow or transfer of a released resource is a late use.
+// Whether each use, borrow, retain or transfer of a released resource is a late use.
 pub spec fn catches_late_uses(faults: [Fault], events: [Event]) -> Bool {
   every at, event in events {
-    if event.action is :use(_) | :borrow(_) | :transfer(_, _) and is_after_release(events, at) {
+    if event.action is :use(_) | :borrow(_) | :retain(_) | :transfer(_, _)
+        and is_after_release(events, at) {
       any fault in faults { fault.kind is :late_use and fault.step.index == at }
     }
   }
@@ -55,18 +76,19 @@ pub spec fn is_plain_acquisition(events: [Event], at: Int) -> Bool {
 }
 
 spec fn is_after_release(events: [Event], at: Int) -> Bool {
-  subject_of(events, at) is some(resource)
-    and any earlier in 0..at { history.releases(events, earlier, resource) }
+  subject_of(events, at) is some(resource) and has_caught_up(events, at, resource)
 }
 
-// Whether a borrow goes on, although its resource or that one's owner has ended. It mustn't call
-// `findings.is_lost`, which is the rule that it checks.
+// Whether a borrow goes on, although its resource or all that one's owners have ended. It mustn't
+// call `findings.is_lost`, which is the rule that it checks.
 spec fn dangles(events: [Event], now: Int, began: Int) -> Bool {
   goes_on(events, now, began)
     and subject_of(events, began) is some(resource)
     and (history.released_at(events, now, resource) is not none
-      or history.owner_of(events, now, resource) is some(owner)
-        and history.ended_at(events, now, owner) is not none)
+      or every hold in history.holds_on(events, now, resource) {
+        history.receiver(events, hold) is some(owner)
+          and history.ended_at(events, now, owner) is not none
+      })
 }
 
 // Whether a borrow hasn't been given back, and its borrower hasn't ended.

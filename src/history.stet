@@ -19,7 +19,9 @@ pub spec fn is_resource(events: [Event], thing: Int) -> Bool {
 
 // The latest thing to be given this name.
 pub spec fn named(events: [Event], now: Int, name: Str) -> Int? {
-  claim if result is some(thing) { 0 <= thing < now and thing < events.size }
+  claim if result is some(thing) {
+    0 <= thing < now and (is_scope(events, thing) or is_resource(events, thing))
+  }
 
   last = now - 1
   if last < 0 { return none }
@@ -120,7 +122,12 @@ pub spec fn frees(events: [Event], at: Int, resource: Int) -> Bool {
 
 // When a resource's last hold went.
 pub spec fn released_at(events: [Event], now: Int, resource: Int) -> Int? {
-  claim if result is some(at) { at < now and releases(events, at, resource) }
+  claim (result is none) == every at in 0..now { not frees(events, at, resource) }
+  claim if result is some(first) {
+    first < now
+      and frees(events, first, resource)
+      and every at in 0..first { not frees(events, at, resource) }
+  }
 
   last = now - 1
   if last < 0 { return none }

@@ -76,7 +76,8 @@ pub fn replay(events: [Event]) -> Outcome fails BadTrace {
   claim fails == any at in 0..events.size { is_refused(events, at) }
   claim if fails BadTrace(bad) { is_first_refused(events, bad.step) }
   claim if succeeds {
-    result.ledger.is_before(events.size)
+    events.size <= max_events
+      and result.ledger.is_before(events.size)
       and mirrors(result.ledger, events, events.size)
       and mirror.has_its_holds(result.ledger, events, events.size)
   }

@@ -74,7 +74,9 @@ pub fn report_on(events: [Event]) -> Report fails BadTrace {
   claim if succeeds { rules.are_the_acquisitions(result.resources, events) }
   claim if succeeds {
     every resource in result.resources {
-      rules.is_described(resource, events) and rules.is_classed(resource, events)
+      rules.is_described(resource, events)
+        and rules.gives_its_holds(resource, events)
+        and rules.is_classed(resource, events)
     }
   }
 
@@ -105,11 +107,18 @@ pub fn report_on(events: [Event]) -> Report fails BadTrace {
   outcome = replay.replay(events)
   books = outcome.ledger
   holders = find_holders(books, proof_only(events))
-  sorting = leaks.sort_out(find_standings(books, proof_only(events)), holders)
+  standings = find_standings(books, proof_only(events))
+  prove every at, uppers in holders {
+    every upper in uppers { paths.has_edge(holders, at, upper) }
+  }
+
+  sorting = leaks.sort_out(standings, holders)
   proof holding_agrees(holders, books.resources, events)
   resources = describe_resources(books, events, sorting.classes)
+  prove classes_of(resources) == sorting.classes
+  proof classes_agree(resources, standings, holders, books.resources, events)
 
-  found = describe_leaks(books, events, proof_only(holders), resources, sorting.groups)
+  found = describe_leaks(books, events, holders, resources, sorting.groups)
   Report { resources, faults: outcome.faults, origins: group_by_origin(found) }
 }
 
@@ -120,6 +129,7 @@ fn describe_resources(books: Ledger, events: [Event], classes: [Class]) -> List<
     resource.acquired == books.resources[at].acquired
       and resource.class == classes[at]
       and rules.is_described(resource, events)
+      and rules.gives_its_holds(resource, events)
   }
 
   var resources = List<Resource>()
@@ -131,15 +141,28 @@ fn describe_resources(books: Ledger, events: [Event], classes: [Class]) -> List<
       origin: events[entry.acquired].place,
       owner: books.name_of(entry.owner),
       received_at: events[entry.owned_since].place,
-      holds: books.holds_on(ResourceId(at)).map(hold => describe_hold(books, events, hold)),
+      holds: describe_holds(books, events, ResourceId(at)),
     })
   }
 
   resources
 }
 
+fn describe_holds(books: Ledger, events: [Event], resource: ResourceId) -> List<Hold> {
+  proved require is_final(books, events) and books.has(:resource(resource))
+  spec real = history.holds_on(events, events.size, books.resources[Int(resource)].acquired)
+  claim result.size == real.size
+    and every nth, hold in result { rules.is_hold(hold, real[nth], events) }
+
+  remaining = books.holds_on(resource)
+  proof holds_are_listed(books, events, resource, remaining)
+  remaining.map(hold => describe_hold(books, events, hold))
+}
+
 fn describe_hold(books: Ledger, events: [Event], hold: holds.Hold) -> Hold {
   proved require is_final(books, events) and books.has(hold.owner) and hold.since < events.size
+  proved require mirror.thing_of(books, hold.owner) == history.receiver(events, hold.since)
+  claim rules.is_hold(result, hold.since, events)
 
   Hold {
     owner: books.name_of(hold.owner),
@@ -151,12 +174,12 @@ fn describe_hold(books: Ledger, events: [Event], hold: holds.Hold) -> Hold {
 fn describe_leaks(
   books: Ledger,
   events: [Event],
-  holders: ProofOnly<[List<Size>]>,
+  holders: [List<Size>],
   resources: [Resource],
   groups: [Group],
 ) -> List<Leak> {
   proved require is_final(books, events) and agree_on_holding(holders, books.resources, events)
-  proved require are_of_entries(resources, books.resources)
+  proved require are_reported(resources, books.resources, events)
     and every group in groups { group.is_leak(holders, classes_of(resources)) }
   claim every leak in result {
     rules.is_whole(leak, resources, events) and rules.is_diagnosed(leak, events)
@@ -172,18 +195,21 @@ fn describe_leaks(
 fn describe_leak(
   books: Ledger,
   events: [Event],
-  holders: ProofOnly<[List<Size>]>,
+  holders: [List<Size>],
   resources: [Resource],
   group: Group,
 ) -> Leak {
   proved require is_final(books, events) and agree_on_holding(holders, books.resources, events)
-  proved require are_of_entries(resources, books.resources)
+  proved require are_reported(resources, books.resources, events)
     and group.is_leak(holders, classes_of(resources))
   claim rules.is_whole(result, resources, events) by {
     picked_leak_is_whole(result, group, holders, books.resources, resources, events)
   }
 
-  claim rules.is_diagnosed(result, events)
+  claim rules.is_diagnosed(result, events) by {
+    kept_are_blameless(result.keeps_alive, group.kept, holders, books.resources, resources, events)
+  }
+
   claim every at, resource in resources {
     result.roots.count_of(resource) + result.keeps_alive.count_of(resource)
       == group.times_listed(at)
@@ -194,7 +220,8 @@ fn describe_leak(
   }
 
   roots = group.roots.map(at => resources[at])
-  (kind, index) = diagnose(roots)
+  proof picked_roots_are_roots(roots, group, holders, books.resources, resources, events)
+  (kind, index) = diagnose(roots, proof_only(events))
   Leak {
     kind,
     roots,
@@ -208,14 +235,30 @@ fn find_holders(books: Ledger, events: ProofOnly<[Event]>) -> List<List<Size>> {
   proved require is_final(books, events)
   claim are_the_holders(result, books.resources, events)
 
-  List.filled_by(books.resources.size, at => holders_of(books, ResourceId(at)))
+  List.filled_by(books.resources.size, at => holders_of(books, events, ResourceId(at)))
 }
 
-fn holders_of(books: Ledger, resource: ResourceId) -> List<Size> {
-  proved require books.has(:resource(resource))
+fn holders_of(books: Ledger, events: ProofOnly<[Event]>, resource: ResourceId) -> List<Size> {
+  proved require is_final(books, events) and books.has(:resource(resource))
+  claim every upper in result { upper < books.resources.size }
+  claim every upper, top in books.resources {
+    result.has(upper)
+      == history.holds_directly(events, top.acquired, books.resources[Int(resource)].acquired)
+  } by {
+    mirror.owners_agree(books, events, events.size, resource, :resource(ResourceId(upper)))
+    ledger.holds_are_sound(books)
+  }
 
   var holders = List<Size>()
-  for hold in books.holds_on(resource) {
+  remaining = books.holds_on(resource)
+  for done, hold in remaining {
+    invariant every upper in holders { upper < books.resources.size }
+    invariant every upper, top in books.resources {
+      holders.has(upper)
+        == (top.released is none
+          and any nth in 0..done { remaining[nth].owner == :resource(ResourceId(upper)) })
+    }
+
     if hold.owner is :resource(holder) and books.end_of(hold.owner) is none {
       holders.push(Int(holder))
     }
@@ -226,13 +269,16 @@ fn holders_of(books: Ledger, resource: ResourceId) -> List<Size> {
 
 fn find_standings(books: Ledger, events: ProofOnly<[Event]>) -> List<Standing> {
   proved require is_final(books, events)
+  claim are_the_standings(result, books.resources, events)
 
-  List.filled_by(books.resources.size, at => standing_of(books, ResourceId(at)))
+  List.filled_by(books.resources.size, at => standing_of(books, events, ResourceId(at)))
 }
 
-fn standing_of(books: Ledger, resource: ResourceId) -> Standing {
-  proved require books.has(:resource(resource))
+fn standing_of(books: Ledger, events: ProofOnly<[Event]>, resource: ResourceId) -> Standing {
+  proved require is_final(books, events) and books.has(:resource(resource))
+  claim is_standing(result, books.resources[Int(resource)].acquired, events)
 
+  proof mirror.holds_agree(books, events, events.size, resource)
   if books.end_of(:resource(resource)) is not none { return :released }
   is_scoped = books.holds_on(resource)
     .any(hold => hold.owner is :scope(_) and books.end_of(hold.owner) is none)
@@ -241,7 +287,21 @@ fn standing_of(books: Ledger, resource: ResourceId) -> Standing {
 
 // Returns a leak's kind, and the index of its cause. A root's owner that hasn't ended can only be a
 // member of its ring.
-fn diagnose(roots: [Resource]) -> (LeakKind, Size) {
+fn diagnose(roots: [Resource], events: ProofOnly<[Event]>) -> (LeakKind, Size) {
+  proved require are_roots(roots, events)
+  claim result.1 < events.size
+  claim every root in roots {
+    (result.0 is :ring) == history.is_in_ring(events, root.acquired)
+  }
+
+  claim if result.0 is :ring {
+    rules.is_inner_hold(roots, result.1, events)
+      and every later in result.1 + 1..events.size { not rules.is_inner_hold(roots, later, events) }
+  } else {
+    roots.size == 1 and history.forgotten_at(events, roots[0].acquired) == Int(result.1)
+  }
+
+  proof inner_holds_are_living(roots, events)
   if roots.filter_map(root => newest_living_hold(root)).max() is some(index) {
     return (:ring, index)
   }
@@ -286,7 +346,9 @@ fn group_by_origin(take found: List<Leak>) -> List<Origin> {
 
   // A `map` would copy every leak.
   var origins = List<Origin>()
+  spec entries = by_place.entry_list()
   for place, group in take by_place { origins.push(Origin { place, leaks: group }) }
+  prove origins == entries.map(entry => Origin { place: entry.key, leaks: entry.value })
   origins.sort_by_int(origin => -origin.lost_count())
   origins
 }

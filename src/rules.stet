@@ -1,8 +1,8 @@
 // The rules that a report has to keep, for `audit` to claim. They judge it by the trace alone.
 
-import ./events { Event }
+import ./events { Event, Step }
 import ./history
-import ./report { Leak, Origin, Resource }
+import ./report { Hold, Leak, Origin, Resource }
 
 // Whether there's one resource for each acquisition, in order, and no other.
 pub spec fn are_the_acquisitions(resources: [Resource], events: [Event]) -> Bool {
@@ -30,11 +30,34 @@ pub spec fn is_described(resource: Resource, events: [Event]) -> Bool {
     and resource.owner == beginning.subject
 }
 
-// Whether it's called released just if the trace releases it, and owned just if an open scope holds
-// it, however indirectly. That leaves the leaked ones.
+// Whether a resource gives just the holds that the trace leaves on it, oldest first.
+pub spec fn gives_its_holds(resource: Resource, events: [Event]) -> Bool {
+  real = history.holds_on(events, events.size, resource.acquired)
+  resource.holds.size == real.size
+    and every nth, hold in resource.holds { is_hold(hold, real[nth], events) }
+}
+
+// Whether a hold is the one that this event gave, with its owner and that one's end.
+pub spec fn is_hold(hold: Hold, given: Int, events: [Event]) -> Bool {
+  is_step(hold.given, given, events)
+    and history.receiver(events, given) is some(owner)
+    and events.get(owner)?.subject == hold.owner
+    and is_step(hold.owner_ended, history.ended_at(events, events.size, owner), events)
+}
+
+spec fn is_step(quoted: Step?, at: Int?, events: [Event]) -> Bool {
+  if quoted is some(step) {
+    at == Int(step.index) and events.get(step.index) == step.event
+  } else {
+    at is none
+  }
+}
+
+// Whether it's called released just if the trace drops its last hold, and owned just if an open
+// scope holds it, however indirectly. That leaves the leaked ones.
 pub spec fn is_classed(resource: Resource, events: [Event]) -> Bool {
   (resource.class is :released)
-      == (any at in 0..events.size { history.releases(events, at, resource.acquired) })
+      == (any at in 0..events.size { history.frees(events, at, resource.acquired) })
     and (resource.class is :owned) == any top in 0..events.size {
       history.is_in_open_scope(events, top) and history.holds(events, top, resource.acquired)
     }
@@ -74,13 +97,19 @@ pub spec fn is_diagnosed(leak: Leak, events: [Event]) -> Bool {
     and match leak.kind {
       :forgotten => leak.roots.size == 1
         and history.forgotten_at(events, leak.roots[0].acquired) == Int(leak.cause.index)
-      :ring => (any member in leak.roots {
-        history.received_at(events, events.size, member.acquired) == leak.cause.index
-      })
-        and every member in leak.roots {
-          history.received_at(events, events.size, member.acquired) <= leak.cause.index
+      :ring => is_inner_hold(leak.roots, leak.cause.index, events)
+        and every later in leak.cause.index + 1..events.size {
+          not is_inner_hold(leak.roots, later, events)
         }
     }
+}
+
+// Whether an event gave one of the members a hold that remains on one of them.
+pub spec fn is_inner_hold(members: [Resource], given: Int, events: [Event]) -> Bool {
+  opaque
+  (any member in members {
+    history.holds_on(events, events.size, member.acquired).has(given)
+  }) and any member in members { history.receiver(events, given) == Int(member.acquired) }
 }
 
 pub spec fn times_listed(leaks: [Leak], resource: Resource) -> Int {

@@ -7,6 +7,7 @@ pub proof fn none_gets_past(faults: [Fault], events: [Event]) {
   claim catches_double_releases(faults, events) and catches_late_uses(faults, events)
   claim catches_dangling_borrows(faults, events)
 
+  releases_are_counted(events)
   prove every at in 0..events.size {
     if findings.own_fault(events, at) is some(found) { is_reported(faults, found) }
   }
@@ -24,6 +25,37 @@ pub proof fn none_gets_past(faults: [Fault], events: [Event]) {
     is_pending_until_blamed(events, now, began)
     list_grows(events, now, events.size)
   }
+}
+
+pub proof fn releases_are_counted(events: [Event]) {
+  claim every now in 0..=events.size {
+    every resource in 0..now {
+      if history.is_resource(events, resource) {
+        has_caught_up(events, now, resource)
+          == (history.released_at(events, now, resource) is not none)
+      }
+    }
+  } by {
+    holds_are_counted(events, now, resource)
+  }
+}
+
+// Until it's released, a resource has as many holds as its balance says.
+proof fn holds_are_counted(events: [Event], now: Int, resource: Int) {
+  require history.is_resource(events, resource), 0 <= now
+  claim has_caught_up(events, now, resource)
+    == (history.released_at(events, now, resource) is not none)
+  claim if history.released_at(events, now, resource) is none {
+    balance(events, now, resource)
+      == if resource < now { history.holds_on(events, now, resource).size } else { 1 }
+  }
+
+  decreases now
+
+  if now > 0 { holds_are_counted(events, now - 1, resource) }
+  if resource < now - 1 { history.holds_keep_alive(events, now - 1, resource) }
+  prove has_caught_up(events, now, resource)
+    == (has_caught_up(events, now - 1, resource) or balance(events, now, resource) <= 0)
 }
 
 spec fn is_reported(faults: [Fault], found: Finding) -> Bool {
@@ -54,12 +86,18 @@ proof fn stranded_is_listed(events: [Event], at: Int, before: Int, began: Int) {
 // A borrow that goes on is pending until it gets a fault, and a pending one doesn't dangle.
 proof fn is_pending_until_blamed(events: [Event], now: Int, began: Int) {
   require goes_on(events, now, began)
+  require subject_of(events, began) is some(thing) and history.is_resource(events, thing)
   claim findings.is_pending(events, now, began) and not dangles(events, now, began)
     or any found in findings.all_before(events, now) {
       found.at == began or found.kind is :borrow_outlives_owner and found.cause == began
     }
 
   decreases now
+
+  if subject_of(events, began) is some(resource) { history.holds_keep_alive(events, now, resource) }
+  if began == now - 1 and subject_of(events, began) is some(resource) {
+    history.holds_stay(events, began, resource)
+  }
 
   if began < now - 1 {
     is_pending_until_blamed(events, now - 1, began)

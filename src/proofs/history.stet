@@ -40,3 +40,25 @@ pub proof fn holds_stay(events: [Event], now: Int, resource: Int) {
     not moves_holds(events, now, resource) or holds_on(events, now, resource).size == 0
   claim holds_on(events, now + 1, resource) == holds_on(events, now, resource)
 }
+
+proof fn holds_by(events: [Event], upper: Int, lower: Int, hops: Hops) {
+  require holds_within(events, upper, lower, hops.count)
+  claim holds(events, upper, lower)
+}
+
+pub proof fn holds_itself(events: [Event], resource: Int) {
+  claim holds(events, resource, resource)
+
+  holds_by(events, resource, resource, Hops { count: 0 })
+}
+
+pub proof fn holds_through(events: [Event], upper: Int, next: Int, lower: Int) {
+  require holds_directly(events, upper, next), holds(events, next, lower)
+  claim holds(events, upper, lower)
+
+  prove every hops: Hops {
+    if holds_within(events, next, lower, hops.count) { holds(events, upper, lower) }
+  } by {
+    holds_by(events, upper, lower, Hops { count: max(hops.count, 0) + 1 })
+  }
+}
