@@ -6,8 +6,8 @@ None.
 ## Rules that must always hold
 1. Everything that I acquired is in exactly one class: released, still validly owned or leaked. That
    goes for a resource whose name was taken, too.
-2. Nothing that an open scope still holds, by any path, is called a leak, even if another owner forgot
-   its hold. Nothing else that's unreleased is called validly owned.
+2. Nothing that an open scope still holds, by any path, is called a leak, even if another owner
+   forgot its hold. Nothing else that's unreleased is called validly owned.
 3. Each leaked resource is listed once: as a root, or under the earliest leak that holds it.
 4. A ring that nothing unreleased outside it holds is reported once, with all of its members. Loops
    that share a member are one ring, and a loop that another leak holds is merely kept alive.
@@ -30,12 +30,13 @@ None.
 - Handing a resource to its present owner counts as a transfer. So that's where the owner is said to
   have got it, or a ring to have formed.
 - A borrow is reported once at most, and not at all if its borrower ends in the same event as its
-  last living owner. Giving it back after it was reported, or after its borrower ended, isn't a fault.
+  last living owner. Giving it back after it was reported, or after its borrower ended, isn't a
+  fault.
 - A release by one with no hold counts as its release, so its next one is a double release.
 - Once a resource is released, a double release is caused by the release that dropped its last hold,
   even if the releaser made an earlier one.
-- A retain after all the owners have ended is late, but gives the resource a living owner again. Later
-  uses are then in time.
+- A retain after all the owners have ended is late, but gives the resource a living owner again.
+  Later uses are then in time.
 - A resource that holds itself is one of its own living owners. So when its other owners have ended,
   it's a ring of one and not forgotten, and using or borrowing it isn't late.
 - A scope that's opened inside a closed one is closed from the start.

@@ -32,19 +32,21 @@ fn main() {
 [demo/main.stet](demo/main.stet) is a longer example, with faults and a ring.
 
 ## Recording
-A resource has one owner at a time, which is a scope or another resource. A scope *ends* when it's
-closed, and a resource when it's released. Neither releases what it owns.
+A resource's *owners* are the scopes and resources that have a *hold* on it. A scope *ends* when
+it's closed, and a resource when it's released, which is when its last hold goes. Neither releases
+what it owns.
 
 | Call, with `at:` a place in your code | What it records |
 |-|-|
 | `open(scope)`, `open_inside(scope, parent)` | A scope begins. Several can be open side by side. |
 | `close(scope)` | It ends, along with the scopes inside it. |
-| `acquire(resource, owner)` | A resource begins. This place is its *origin*. |
-| `transfer(resource, owner, to)` | It's handed over. |
-| `borrow(resource, borrower)` | It's shared, until it's given back or the borrower ends. That doesn't keep it alive. |
+| `acquire(resource, owner)` | A resource begins, with its first hold. This place is its *origin*. |
+| `retain(resource, owner)` | That owner gets a hold on it, even if it has one already. |
+| `transfer(resource, owner, to)` | That owner's newest hold is handed over, and dates from now. |
+| `borrow(resource, borrower)` | It's lent, until it's given back or the borrower ends. That doesn't keep it alive. |
 | `give_back(resource, borrower)` | That borrower's latest borrow of it ends. |
 | `use(resource, user)` | It's used. |
-| `release(resource, owner)` | It ends. |
+| `release(resource, owner)` | That owner's newest hold goes. If no other remains, the resource ends. |
 
 You choose the names, and a name means its latest bearer. It can be used again once that one has
 ended. An acquisition may also take the name of an unreleased resource, so a leak that happens twice
@@ -68,36 +70,73 @@ more. It takes any list of `Event`s, so you can also build one from a log.
   owns, but using that or handing it over is a fault. So is a borrow, by one of its parts, of it or
   of another part.
 
+## Several owners
+Record a `retain` wherever a reference count goes up. Here a view's callback captures the view:
+
+```stet
+trace.open("screen", at: "ui.stet:5")
+trace.acquire("view", owner: "screen", at: "ui.stet:6")
+trace.acquire("callback", owner: "view", at: "view.stet:20")
+trace.retain("view", owner: "callback", at: "view.stet:21")
+trace.close("screen", at: "ui.stet:9")
+```
+```text
+2 resources: 0 released, 0 still owned, 2 leaked. 0 faults.
+
+1 leak from ui.stet:6, losing 2 resources
+  a ring of 2, formed when callback retains view at view.stet:21 (event 3)
+    in the ring: view from ui.stet:6, with 2 holds
+      screen got a hold at ui.stet:6, and ended without releasing view when screen closes at ui.stet:9 (event 4)
+      callback got a hold at view.stet:21
+    in the ring: callback from view.stet:20, held by view
+```
+A leaked resource with several holds gets a line for each, so you see everyone who has to let go.
+
 ## The report
 `report.resources` has every resource that was acquired, with its class:
 - **released**, even if by the wrong owner or too late.
-- **owned**, if a scope that's still open holds it, directly or through unreleased resources. That
-  counts as clean, so close your outermost scope before you audit, to have everything accounted for.
+- **owned**, if a scope that's still open holds it, directly or through unreleased resources, even
+  if another owner forgot its hold. That counts as clean, so close your outermost scope before you
+  audit, to have everything accounted for.
 - **leaked**, otherwise.
 
+A resource's `holds` are those that remain, oldest first. Each has its `owner`, the step at which it
+was `given`, and the step at which that `owner_ended`, if it has. The resource's own `owner` is its
+*last owner*. That and `received_at` are of its newest hold, or of the last to go.
+
 `report.origins` groups the leaks by the origin of their first root, and starts with the origin that
-lost the most resources. A leak's `roots` are one resource whose owner ended without releasing it,
-or all the members of a ring. Its `keeps_alive` is everything else that they hold.
+lost the most resources. A leak's `kind` says what its `roots` are:
+- **forgotten:** one resource whose owners have all ended. The `cause` is its last owner's end.
+- **ring:** resources that each hold all the others, however indirectly, and that no unreleased
+  resource outside them holds. Loops that share a member are one ring. The `cause` is the event that
+  gave the newest hold of a member on a member.
+
+A leak's `keeps_alive` is the other leaked resources that its roots hold, which may include loops.
+What several leaks hold is listed and counted only under the one whose first root was acquired
+first.
 
 `report.faults` has each fault's `kind`, its `step`, and the earlier event that's its `cause`:
 
 | Kind | When | Its cause |
 |-|-|-|
-| `double_release` | A released resource is released. | The first release |
-| `late_use` | A released resource is used, borrowed or handed over. | The release |
-| | A resource is used or borrowed by one that has ended, or after its owner has. | That end |
-| | It's used by a former owner or borrower that doesn't have it again. | The transfer or giving back |
-| `not_the_owner` | It's released or handed over by anyone but its owner. | The event that gave it to its owner |
+| `double_release` | A released resource is released. | The release that ended it |
+| | It's released by one that has no hold on it, and has released it before. | That one's latest release |
+| `late_use` | A released resource is used, borrowed, retained or handed over. | The release that ended it |
+| | A resource is used, borrowed or retained by one that has ended, or after all its owners have. | That one's end, or else its last owner's |
+| | It's used by a former owner or borrower that has no hold or borrow now. | The transfer, release or giving back by which that one parted with it |
+| `not_the_owner` | It's released or handed over by one that has no hold on it. | The event that gave its newest hold |
 | `owner_ended` | One that has ended acquires, hands over or is handed a resource. A closed scope releases one, is closed again or has a scope opened in it. | That end |
 | `not_borrowed` | It's given back by one that has no borrow of it. | When that one last parted with it, or else its acquisition |
-| `borrow_outlives_owner` | A borrow goes on after the resource or its owner has ended. | The borrow |
+| `borrow_outlives_owner` | A borrow goes on after the resource or all its owners have ended. | The borrow |
 
 An event gets the first of these that fits, and then a fault for each borrow that it strands. The
-audit goes on after a fault, and the event takes effect unless its resource was already released.
+audit goes on after a fault, and the event takes effect unless its resource was already released. A
+release or a transfer by one that has no hold takes the resource's newest, as a real count would
+drop.
 
 Time and memory grow about linearly with the number of events. A million take about a second. Keep
-names and places to a short line, since each fault and leak has its own copy of the events that it
-quotes, and they're printed as they are.
+names and places to a short line, since each fault, leak and hold has its own copy of the events
+that it quotes, and they're printed as they are.
 
 ## What's proved, and what's tested
 These are proved of `audit` itself, for every list of events ([whoforgot.stet](whoforgot.stet)):
@@ -105,23 +144,27 @@ These are proved of `audit` itself, for every list of events ([whoforgot.stet](w
   just if a name is wrong or the trace is too long, and then points to the first such event.
 - **A leak can't get an acquisition refused.** In a trace that isn't too long, one is never refused
   if its owner is known and no scope has had its name. That's proved apart from the rule for names.
-- **Each acquisition is one resource,** with the name, origin and last owner that the trace gave it.
-  It's called released just if the trace releases it, and owned just if an open scope holds it,
-  however indirectly. The rest are leaked.
+- **Each acquisition is one resource,** with the name, origin, last owner and remaining holds that
+  the trace gave it. It's called released just if its last hold goes, and owned just if an open
+  scope holds it by some path. The rest are leaked.
+- **A resource is released just if its releases catch up** with its acquisition and retains, whoever
+  makes them. That's proved by counting those events, apart from the rules for holds.
 - **Each leaked resource is listed once,** and nothing else is listed. Every leak has a root, and
-  lists exactly what that root holds. So a ring is reported once, and whole.
-- **A leak is called a ring just if it is one.** Otherwise it has a single root, whose owner ended.
-  Its cause is that end, or else the last event that handed over one of the ring's members.
+  lists exactly the leaked resources that its roots hold and no earlier leak's do. Whatever holds a
+  root is a root of the same leak, so a ring is reported once, and whole.
+- **A leak is called a ring just if it is one.** Otherwise it has a single root, whose owners all
+  ended. Its cause is its last owner's end, or else the newest hold of a member on a member.
 - **Each leak is under its first root's origin.** No origin comes twice, and they're in order of how
   many resources they lost.
 - **The faults are exactly those of the table above,** in order, each with its cause. So a correct
-  trace gets none. It's also proved, without that table, that a second release is always a double
-  release, that using, borrowing or handing over what's released is always a late use, and that a
-  borrow that goes on after its resource or that one's direct owner has ended always gets a fault.
+  trace gets none. It's also proved, without that table, that once a resource's releases have caught
+  up, another is always a double release, and using, borrowing, retaining or handing it over is
+  always a late use. Likewise, a borrow that goes on after its resource or all that one's direct
+  owners have ended always gets a fault.
 - **A report is clean just if** it has no fault and no resource is leaked.
 
 The proofs judge a report by what the trace means, which is written down apart from the code:
-[src/history.stet](src/history.stet) for names, scopes and owners,
+[src/history.stet](src/history.stet) for names, scopes and holds,
 [src/findings.stet](src/findings.stet) for faults, and [src/rules.stet](src/rules.stet) and
 [src/harms.stet](src/harms.stet) for the report. There, a name means its latest bearer. The
 proofs can't show that those files say what this page does. For that, `audit` is compared with a
@@ -134,7 +177,7 @@ These are only tested:
 - On the same traces, and by examples: the printed text, and `Report.count`.
 - By an example: that each of `Trace`'s calls records its event.
 - By a script: that time grows about linearly, for chains, rings, nests of scopes, crowds of borrows
-  or faults and leaks under one name, of 100,000 each. It checks their whole reports too. Memory
-  isn't tested.
+  or faults, leaks under one name, holds on one resource and leaks that share a chain, of 100,000
+  each. It checks their whole reports too. Memory isn't tested.
 
 No rule is left to a check at run time.
