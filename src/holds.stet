@@ -50,10 +50,6 @@ pub fn Holds.new() -> Holds { Holds {} }
 pub fn Holds.has_owner(self, owner: Owner) -> Bool {
   claim result == any hold: Hold { @has(hold) and hold.owner == owner }
 
-  prove if @slots_by_owner.get(owner) is some(own) and own.size > 0 {
-    @slots[own[0]] is some(hold) and @has(hold) and hold.owner == owner
-  }
-
   @slots_by_owner.get(owner) is some(slots) and not slots.is_empty()
 }
 
@@ -69,10 +65,6 @@ pub fn Holds.push(edit self, hold: Hold) {
   }
 
   claim every other: Hold { @has(other) == (other == hold or (old self).has(other)) }
-
-  prove every slot in @slots {
-    if slot is some(other) { @has(other) }
-  }
 
   @slots_by_owner.get_or_insert(hold.owner, []).push(@slots.size)
   @slots.push(hold)

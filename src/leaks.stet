@@ -112,7 +112,6 @@ pub fn sort_out(standings: [Standing], holders: [List<Size>]) -> Sorting {
   first_roots = find_first_roots(classes, held, proof_only(holders))
   leak_above = paths.find_first_starts(held, first_roots)
   leak_below = paths.find_first_starts(holders, first_roots)
-  prove are_neighbors(leak_above, leak_below, first_roots, holders)
   groups = gather(classes, first_roots.size, leak_above, leak_below)
   prove every nth, group in groups { group.is_leak(holders, classes) } by {
     gathered_group_is_leak(group, nth, holders, classes, first_roots, leak_above, leak_below)
@@ -134,25 +133,13 @@ fn classify(
       == any top, standing in standings { standing is :in_open_scope and holds(holders, top, at) }
   }
 
-  claim are_leaked_upward(result, holders) by {
-    holding_is_transitive(holders)
-    prove every upper in 0..holders.size {
-      every at in 0..holders.size {
-        if standings[at] is not :released and holds(holders, upper, at) {
-          standings[upper] is not :released
-        }
-      }
-    } by {
-      holder_is_unreleased(standings, holders, upper, at)
-    }
-  }
+  claim are_leaked_upward(result, holders) by { holding_is_transitive(holders) }
 
   prove every upper in 0..holders.size {
     every at in 0..holders.size {
       if standings[at] is :released and holds(holders, upper, at) { upper == at }
     }
   } by {
-    prove holders[at].first() is none
     paths.stops_at(holders, at, upper)
   }
 

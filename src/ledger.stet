@@ -410,7 +410,6 @@ pub fn Ledger.close(edit self, outermost: ScopeId, now: Size) -> List<ScopeId> {
     scope = closed.get(done) else break
     for nth in 0..scope.children.size {
       invariant is_closing(@scopes, was, closed, outermost, now)
-      invariant done < closed.size and closed[done] == scope
       invariant every i in 0..done { are_closed(@scopes, was[Int(closed[i])].children) }
       invariant are_closed(@scopes, was[Int(scope)].children[..nth])
 
@@ -483,7 +482,6 @@ pub fn Ledger.transfer(
   claim result.owner == giver and (old self).is_owners_newest(resource, result)
   claim @has_given(old self, resource, result, Hold { owner: heir, since: now })
 
-  proof holds_are_sound(self)
   newest = @resources[resource].newest()
   if giver == newest.owner {
     @replace_newest(resource, heir, now)

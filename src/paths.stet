@@ -117,18 +117,13 @@ pub fn find_sources(edges: [List<Size>]) -> List<Size> {
     and every node in result { node < edges.size and heads_a_source(edges, node) }
   claim every node in 0..edges.size { is_reached(edges, result, node) }
 
-  // No lesser node leads to such a node. Of those that pass that test, it's the ones that no
-  // greater one leads to either.
+  // A candidate is a node that no lesser one leads to, so each source has just one. Any other
+  // candidate lies below a source, and so a greater candidate leads to it.
   nodes: List<Size> = List.filled_by(edges.size, node => node)
   candidates = unreached(edges, nodes).reversed()
   heads = unreached(edges, candidates)
   prove every node in 0..edges.size { is_reached(edges, nodes, node) } by {
     leads_to_itself(edges, nodes[node])
-  }
-
-  prove every node in 0..edges.size { is_reached(edges, candidates, node) }
-  prove every node in candidates {
-    every lesser in 0..node { not leads_to(edges, nodes[lesser], node) }
   }
 
   prove every head in heads {
@@ -171,9 +166,6 @@ fn unreached(edges: [List<Size>], starts: [Size]) -> List<Size> {
       if firsts[starts[at]] == at { found.has(starts[at]) }
     }
 
-    invariant (if is_rising(starts) { is_rising(found) })
-      and if is_falling(starts) { is_falling(found) }
-
     if firsts[start] == nth { found.push(start) }
   }
 
@@ -199,6 +191,7 @@ pub fn reversed(edges: [List<Size>]) -> List<List<Size>> {
   claim every from in 0..edges.size {
     every to in 0..edges.size { leads_to(result, to, from) == leads_to(edges, from, to) }
   } by {
+    // Each graph has the reverse of the other's edges, and so of its paths.
     leads_back(edges, result, from, to)
     leads_back(result, edges, to, from)
   }
@@ -210,9 +203,6 @@ pub fn reversed(edges: [List<Size>]) -> List<List<Size>> {
       and are_turned(edges, back, node)
 
     for done, target in targets {
-      invariant back.size == edges.size
-        and are_turned(back, edges, back.size)
-        and are_turned(edges, back, node)
       invariant every seen in 0..done { has_edge(back, targets[seen], node) }
 
       back[target].push(node)

@@ -367,7 +367,7 @@ fn Replay.judge_borrows(edit self, affected: [ResourceId], was: ProofOnly<Replay
 // the newest goes, as a real count would drop.
 fn Replay.loser(self, resource: ResourceId, actor: Owner) -> Owner {
   proved require @ledger.is_living(:resource(resource))
-  claim @ledger.has_hold_by(resource, result) by { ledger.holds_are_sound(@ledger) }
+  claim @ledger.has_hold_by(resource, result)
 
   if @ledger.is_owner(resource, actor) { actor } else { resource.owner }
 }

@@ -115,7 +115,6 @@ pub fn report_on(events: [Event]) -> Report fails BadTrace {
   sorting = leaks.sort_out(standings, holders)
   proof holding_agrees(holders, books.resources, events)
   resources = describe_resources(books, events, sorting.classes)
-  prove classes_of(resources) == sorting.classes
   proof classes_agree(resources, standings, holders, books.resources, events)
 
   found = describe_leaks(books, events, holders, resources, sorting.groups)
@@ -252,7 +251,6 @@ fn holders_of(books: Ledger, events: ProofOnly<[Event]>, resource: ResourceId) -
   var holders = List<Size>()
   remaining = books.holds_on(resource)
   for done, hold in remaining {
-    invariant every upper in holders { upper < books.resources.size }
     invariant every upper, top in books.resources {
       holders.has(upper)
         == (top.released is none

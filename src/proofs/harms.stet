@@ -53,9 +53,6 @@ proof fn holds_are_counted(events: [Event], now: Int, resource: Int) {
   decreases now
 
   if now > 0 { holds_are_counted(events, now - 1, resource) }
-  if resource < now - 1 { history.holds_keep_alive(events, now - 1, resource) }
-  prove has_caught_up(events, now, resource)
-    == (has_caught_up(events, now - 1, resource) or balance(events, now, resource) <= 0)
 }
 
 spec fn is_reported(faults: [Fault], found: Finding) -> Bool {

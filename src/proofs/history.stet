@@ -46,12 +46,6 @@ proof fn holds_by(events: [Event], upper: Int, lower: Int, hops: Hops) {
   claim holds(events, upper, lower)
 }
 
-pub proof fn holds_itself(events: [Event], resource: Int) {
-  claim holds(events, resource, resource)
-
-  holds_by(events, resource, resource, Hops { count: 0 })
-}
-
 pub proof fn holds_through(events: [Event], upper: Int, next: Int, lower: Int) {
   require holds_directly(events, upper, next), holds(events, next, lower)
   claim holds(events, upper, lower)

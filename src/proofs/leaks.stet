@@ -102,23 +102,6 @@ proof fn holding_is_transitive(holders: [List<Size>]) {
   }
 }
 
-proof fn holder_is_unreleased(standings: [Standing], holders: [List<Size>], upper: Int, at: Int) {
-  require are_sound(standings, holders), 0 <= at < holders.size, 0 <= upper < holders.size
-  require standings[at] is not :released, holds(holders, upper, at)
-  claim standings[upper] is not :released
-
-  paths.stays_marked(holders, standings.map(standing => standing is not :released), at, upper)
-}
-
-// A leaked resource is a root just if it holds the first root of a leak.
-proof fn roots_hold_a_first(holders: [List<Size>], classes: [Class], firsts: [Size], at: Int) {
-  require is_graph(holders), classes.size == holders.size, are_first_roots(firsts, holders, classes)
-  require 0 <= at < holders.size, classes[at] is :leaked
-  claim is_root(holders, at) == any first in firsts { holds(holders, at, first) }
-
-  holding_is_transitive(holders)
-}
-
 // If an earlier root holds a leaked resource, so does the first root of an earlier leak.
 proof fn earlier_root_has_a_leak(
   holders: [List<Size>],
@@ -162,12 +145,6 @@ proof fn gathered_group_is_leak(
   claim group.is_leak(holders, classes)
 
   first = firsts[nth]
-  paths.leads_to_itself(holders, first)
-  prove every at, class in classes {
-    if class is :leaked { is_root(holders, at) == (below[at] is not none) }
-  } by {
-    roots_hold_a_first(holders, classes, firsts, at)
-  }
 
   prove every at, class in classes {
     if class is :leaked {
@@ -180,12 +157,11 @@ proof fn gathered_group_is_leak(
   prove every at in 0..holders.size {
     if holds(holders, at, first) { group.roots.has(at) }
   } by {
-    prove holds(holders, first, at)
     if above[at] is some(leak) { paths.leads_through(holders, first, at, firsts[leak]) }
   }
 
+  // The roots all hold each other, so what's true of the first is true of each.
   prove every root in group.roots { holds(holders, first, root) and holds(holders, root, first) }
-  prove group.roots.has(first) and group.roots[0] == first
   prove every root in group.roots {
     every at in 0..holders.size {
       holds(holders, at, root) == holds(holders, at, first)

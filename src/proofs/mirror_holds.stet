@@ -37,7 +37,6 @@ proof fn holds_are_kept(was: Ledger, books: Ledger, events: [Event], now: Size, 
 
   holds_agree(was, events, now, id)
   history.holds_keep_alive(events, now, thing)
-  history.holds_stay(events, now, thing)
 }
 
 pub proof fn holds_carry_over(was: Ledger, books: Ledger, events: [Event], now: Size) {
@@ -75,7 +74,6 @@ pub proof fn first_hold_is_noted(
   require books.has_moved_hold(was, resource, none, added), is_given(added, was, events, now)
   claim has_its_holds(books, events, now + 1)
 
-  prove history.holds_on(events, now + 1, now) == [now] and books.has_hold(resource, added)
   prove every id: ResourceId {
     if books.has(:resource(id)) {
       are_holds_of(
@@ -123,7 +121,6 @@ pub proof fn taken_hold_agrees(
   held = history.holds_on(events, now, thing)
   at = history.position_taken(events, held, thing_of(books, actor))
   prove held.has(taken.since) and 0 <= at < held.size
-  prove history.hold_taken(events, now, thing) == held[at]
   prove held[at] <= taken.since
   prove held[at] >= taken.since
 }
@@ -204,10 +201,7 @@ pub proof fn books_follow_holds(
       and thing_of(books, entry.owner) == history.receiver(events, entry.owned_since) by {
     holds_agree(books, events, now + 1, id)
     ledger.holds_are_sound(books)
-    history.holds_keep_alive(events, now, entry.acquired)
     history.holds_keep_alive(events, now + 1, entry.acquired)
-    prove (entry.released is none)
-      == (history.holds_on(events, now + 1, entry.acquired).last() is not none)
   }
 }
 
@@ -242,6 +236,4 @@ pub proof fn release_is_noted(
   }
 
   claim has_its_releases(after, books, events, now + 1)
-
-  ids_are_distinct(was, events, now)
 }

@@ -6,11 +6,7 @@ proof fn leads_by(edges: [List<Size>], from: Int, to: Int, hops: Hops) {
   claim leads_to(edges, from, to)
 }
 
-pub proof fn leads_to_itself(edges: [List<Size>], node: Int) {
-  claim leads_to(edges, node, node)
-
-  leads_by(edges, node, node, Hops { count: 0 })
-}
+pub proof fn leads_to_itself(edges: [List<Size>], node: Int) { claim leads_to(edges, node, node) }
 
 pub proof fn leads_on(edges: [List<Size>], from: Int, last: Int, to: Int) {
   require leads_to(edges, from, last), has_edge(edges, last, to)
@@ -83,7 +79,6 @@ pub proof fn edge_leads(edges: [List<Size>], from: Int, to: Int) {
   require has_edge(edges, from, to)
   claim leads_to(edges, from, to)
 
-  leads_to_itself(edges, from)
   leads_on(edges, from, from, to)
 }
 
@@ -100,7 +95,6 @@ proof fn leads_back(edges: [List<Size>], back: [List<Size>], from: Int, to: Int)
   require is_graph(edges), is_graph(back), back.size == edges.size, 0 <= from < edges.size
   require are_turned(edges, back, edges.size)
   claim if leads_to(edges, from, to) { leads_to(back, to, from) } by {
-    leads_to_itself(back, from)
     stays_marked(edges, range_list(0, edges.size).map(node => leads_to(back, node, from)), from, to)
   }
 
@@ -109,7 +103,6 @@ proof fn leads_back(edges: [List<Size>], back: [List<Size>], from: Int, to: Int)
       if leads_to(back, node, from) { leads_to(back, target, from) }
     }
   } by {
-    edge_leads(back, target, node)
     leads_through(back, target, node, from)
   }
 }

@@ -23,7 +23,6 @@ proof fn holds_are_listed(books: Ledger, events: [Event], id: ResourceId, listed
   }
 
   mirror.holds_agree(books, events, events.size, id)
-  prove every hold in listed { books.has_hold(id, hold) }
   same_members_sorted(listed.map(hold => Int(hold.since)), real, (a, b) => a < b)
 }
 
@@ -89,7 +88,6 @@ proof fn hops_agree(
   claim is_above(holders, entries, thing, lower)
   decreases max(hops, 0)
 
-  paths.leads_to_itself(holders, lower)
   prove every upper, top in entries {
     every middle, next in entries {
       if hops > 0
@@ -119,7 +117,6 @@ proof fn path_is_real(
   spec thing = entries[lower].acquired
   claim history.holds(events, entries[upper].acquired, thing)
 
-  history.holds_itself(events, thing)
   prove every at, uppers in holders {
     every other in uppers {
       if history.holds(events, entries[at].acquired, thing) {
@@ -127,7 +124,6 @@ proof fn path_is_real(
       }
     }
   } by {
-    prove paths.has_edge(holders, at, other)
     history.holds_through(events, entries[other].acquired, entries[at].acquired, thing)
   }
 
@@ -272,7 +268,6 @@ proof fn kept_are_blameless(
     history.forgotten_at(events, held.acquired) is none
       and not history.is_root(events, held.acquired)
   } by {
-    roots_agree(holders, entries, events)
     held_has_an_owner(holders, entries, events, positions[nth])
   }
 }
@@ -350,8 +345,6 @@ proof fn root_has_its_owners(root: Resource, roots: [Resource], events: [Event])
     root.holds[nth].given.index == given
   }
 
-  prove history.has_living_owner(events, events.size, thing)
-    == any hold in root.holds { hold.owner_ended is none }
   prove history.is_in_ring(events, thing) == history.has_living_owner(events, events.size, thing)
 }
 
@@ -370,9 +363,6 @@ proof fn picked_roots_are_roots(
   prove every at in group.roots {
     history.is_unreleased(events, entries[at].acquired)
       and not history.is_in_open_scope(events, entries[at].acquired)
-  } by {
-    prove group.has(at) and classes_of(resources)[at] is :leaked and resources[at].class is :leaked
-    history.holds_itself(events, entries[at].acquired)
   }
 
   prove every nth, root in roots { is_among_roots(root, roots, events) } by {
@@ -455,9 +445,4 @@ pub proof fn an_origin_means_a_leak(origins: [Origin], resources: [Resource], ev
   }
 
   claim origins.is_empty() == every resource in resources { resource.class is not :leaked }
-
-  if origins.size > 0 {
-    root = origins[0].leaks[0].roots[0]
-    prove resources.has(root)
-  }
 }
