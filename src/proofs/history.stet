@@ -46,6 +46,10 @@ proof fn holds_by(events: [Event], upper: Int, lower: Int, hops: Hops) {
   claim holds(events, upper, lower)
 }
 
+pub proof fn holds_itself(events: [Event], resource: Int) {
+  claim holds(events, resource, resource)
+}
+
 pub proof fn holds_through(events: [Event], upper: Int, next: Int, lower: Int) {
   require holds_directly(events, upper, next), holds(events, next, lower)
   claim holds(events, upper, lower)

@@ -363,6 +363,12 @@ proof fn picked_roots_are_roots(
   prove every at in group.roots {
     history.is_unreleased(events, entries[at].acquired)
       and not history.is_in_open_scope(events, entries[at].acquired)
+  } by {
+    // A root has leaked.
+    prove group.has(at) and classes_of(resources)[at] is :leaked and resources[at].class is :leaked
+
+    // It holds itself, so an open scope's hold on it would have made it owned.
+    history.holds_itself(events, entries[at].acquired)
   }
 
   prove every nth, root in roots { is_among_roots(root, roots, events) } by {
@@ -429,6 +435,25 @@ proof fn picked_leak_is_whole(
   prove every at, resource in resources {
     leak.roots.has(resource) == group.roots.has(at)
       and leak.keeps_alive.has(resource) == group.kept.has(at)
+  }
+
+  // The leak and the group agree on each resource's class, and on which root is first.
+  prove (every at, resource in resources { classes_of(resources)[at] == resource.class })
+    and leak.roots[0].acquired == entries[group.roots[0]].acquired
+
+  // So what the group says of each root and each resource carries over.
+  prove every nth, root in leak.roots {
+    every at, resource in resources {
+      group.roots.has(at) == history.holds(events, resource.acquired, root.acquired)
+        and group.has(at)
+          == (resource.class is :leaked
+            and history.holds(events, root.acquired, resource.acquired)
+            and not history.is_held_before(events, resource.acquired, leak.roots[0].acquired))
+    }
+  } by {
+    // The same resources hold each other.
+    prove leaks.holds(holders, group.roots[nth], at)
+      == history.holds(events, root.acquired, resource.acquired)
   }
 }
 
