@@ -1,14 +1,20 @@
 # Notes
 
 ## Open questions
-None.
+- **Should an accepted leak also list what an earlier leak holds?** You asked that it list and count
+  all the leaked resources that it holds. But rule 3 lists each resource once, under the earliest
+  leak that holds it, and you didn't ask to change that. They clash just where an earlier leak,
+  accepted or not, holds the same resource. There rule 3 is kept, so only the earlier leak lists and
+  counts it, and a known leak that grows by such a resource shows no larger count. Listing it under
+  each would break rule 8 too, when many accepted leaks share a long chain.
 
 ## Rules that must always hold
 1. Everything that I acquired is in exactly one class: released, still validly owned or leaked. That
    goes for a resource whose name was taken, too.
 2. Nothing that an open scope still holds, by any path, is called a leak, even if another owner
    forgot its hold. Nothing else that's unreleased is called validly owned.
-3. Each leaked resource is listed once: as a root, or under the earliest leak that holds it.
+3. Each leaked resource is listed once: as a root, or under the earliest leak that holds it,
+   whichever leaks are accepted.
 4. A ring that nothing unreleased outside it holds is reported once, with all of its members. Loops
    that share a member are one ring, and a loop that another leak holds is merely kept alive.
 5. Every double release, late use and borrow that outlives its owner is caught, with the earlier
@@ -20,6 +26,10 @@ None.
    a resource has, and however many leaks share what they hold.
 9. A resource is released just when its releases catch up with its acquisition and retains, whoever
    makes them.
+10. Accepting a place never changes a fault, a refusal or a resource's class.
+11. A leak with a root from a place that I didn't accept always keeps the report from being clean.
+12. With no accepted places, no leak is accepted, and the text doesn't mention accepting. A call
+    needn't give any.
 
 ## Other rules that a user would notice
 - Using a living resource without ever having owned or borrowed it isn't a fault, so an inner scope
@@ -44,3 +54,5 @@ None.
   made it is open, but one whose members are later released isn't, even if that scope has closed.
 - Events are numbered from 0. Origins that lost equally many resources are in the order in which
   their first roots were acquired.
+- A place can be the origin of both accepted leaks and others, if it gave the first root of a ring
+  that isn't accepted. It's then in both lists, and each counts and ranks only its own leaks.
