@@ -40,7 +40,10 @@ pub type NameProblem = ledger.NameProblem
 // Replays the events, and reports every fault and leak. It only fails if an event has a name that's
 // unknown or of the wrong kind, if it takes an open scope's name or gives an unreleased resource's
 // to a scope, or if there are 2^32 events or more.
-pub fn audit(trace: [Event]) -> Report fails BadTrace {
+//
+// A leak is accepted if each of its roots was acquired at one of the `accepted` places, which match
+// by their exact text. It's then reported apart, and doesn't keep the report from being clean.
+pub fn audit(trace: [Event], accepted: [Str] = []) -> Report fails BadTrace {
   // A trace is refused just if it can't be understood, and at the first event that can't.
   claim fails == any at in 0..trace.size { replay.is_refused(trace, at) }
   claim if fails BadTrace(bad) { replay.is_first_refused(trace, bad.step) }
@@ -119,5 +122,5 @@ pub fn audit(trace: [Event]) -> Report fails BadTrace {
     report.an_origin_means_a_leak(result.origins, result.resources, trace)
   }
 
-  report.report_on(trace)
+  report.report_on(trace, accepted)
 }

@@ -353,3 +353,90 @@ test "a ring's cause is a member's hold, even if an ended owner has a newer one"
   expect indexed_leaks_of("open s; acquire x s; retain x x; retain x s; close s")
     == [(:ring, [1], [], 2)]
 }
+
+// Returns each origin's place, the first roots of its leaks, and how many resources it lost.
+fn outline(origins: [Origin]) -> List<(Text, List<Int>, Int)> {
+  origins.map(origin => {
+    (origin.place, origin.leaks.map(leak => Int(leak.roots[0].acquired)), origin.lost_count())
+  })
+}
+
+const logger = "open s; acquire log s @ lib:1; acquire buf log @ lib:2; close s"
+
+test "an accepted leak takes what it holds with it, and leaves the report clean" {
+  result = audit(script(logger), accepted: ["lib:1"])
+  expect result.is_clean() and result.origins == [] and result.count(:leaked) == 2
+  expect outline(result.accepted) == [("lib:1", [1], 2)]
+
+  leak = result.accepted[0].leaks[0]
+  expect leak.kind is :forgotten and leak.cause.index == 3
+  expect indexes(leak.roots) == [1] and indexes(leak.keeps_alive) == [2]
+}
+
+test "only the exact place of a root accepts its leak" {
+  result = audit(script(logger), accepted: ["lib:2", "lib:", "lib:10", "LIB:1", "lib:1 ", ""])
+  expect result.accepted == [] and not result.is_clean()
+  expect result == audit(script(logger))
+}
+
+test "a new leak shows among accepted ones" {
+  trace =
+    script("open s; acquire log s @ lib:1; acquire file s @ app:1; acquire log s @ lib:1; close s")
+  result = audit(trace, accepted: ["lib:1", "lib:1"])
+  expect outline(result.accepted) == [("lib:1", [1, 3], 2)]
+  expect outline(result.origins) == [("app:1", [2], 1)] and not result.is_clean()
+}
+
+const captured_view = "open s; acquire view s @ lib:1; acquire callback view @ app:1; "
+  + "retain view callback; release view s"
+
+test "a ring is accepted only if all of its members' places are" {
+  trace = script(captured_view)
+  expect indexed_leaks_of(captured_view) == [(:ring, [1, 2], [], 3)]
+
+  partly = audit(trace, accepted: [each("lib:1", "app:1")])
+  expect partly == audit(trace) and not partly.is_clean()
+
+  wholly = audit(trace, accepted: ["lib:1", "app:1"])
+  expect wholly.is_clean() and wholly.accepted == partly.origins
+}
+
+test "an accepted place doesn't excuse a fault" {
+  trace = script("open s; acquire log s @ lib:1; close s; use log s @ lib:1")
+  result = audit(trace, accepted: ["lib:1"])
+  expect outline(result.accepted) == [("lib:1", [1], 1)] and result.origins == []
+  expect result.faults.map(fault => (fault.kind, fault.step.index, fault.cause.index))
+    == [(:late_use, 3, 2)]
+  expect not result.is_clean()
+}
+
+test "what's still owned isn't accepted, and the worst accepted origin is first" {
+  trace = "open s; acquire a s @ lib:1; acquire b s @ lib:2; acquire c b @ app:1"
+  owned = audit(script(trace), accepted: ["lib:1", "lib:2"])
+  expect owned.count(:owned) == 3 and owned.accepted == [] and owned.is_clean()
+
+  closed = audit(script("{trace}; close s"), accepted: ["lib:1", "lib:2"])
+  expect outline(closed.accepted) == [("lib:2", [2], 2), ("lib:1", [1], 1)] and closed.is_clean()
+}
+
+test "one place can have both accepted leaks and others, which are ranked apart" {
+  trace = "{captured_view}; acquire log s @ lib:1; acquire x s @ app:2; acquire y x; acquire z x; "
+    + "acquire cache s @ lib:2; acquire entry cache; close s"
+  result = audit(script(trace), accepted: ["lib:1", "lib:2"])
+  expect outline(result.origins) == [("app:2", [6], 3), ("lib:1", [1], 2)]
+  expect outline(result.accepted) == [("lib:2", [9], 2), ("lib:1", [5], 1)]
+}
+
+test "what two leaks hold stays under the first, whichever is accepted" {
+  trace =
+    script("open s; acquire a s @ p:1; acquire b s @ p:2; acquire buf b; retain buf a; close s")
+  first = audit(trace, accepted: ["p:1"])
+  expect outline(first.accepted) == [("p:1", [1], 2)]
+  expect outline(first.origins) == [("p:2", [2], 1)]
+
+  second = audit(trace, accepted: ["p:2"])
+  expect second.origins == first.accepted and second.accepted == first.origins
+
+  both = audit(trace, accepted: ["p:1", "p:2"])
+  expect both.accepted == first.accepted + second.accepted
+}

@@ -42,12 +42,13 @@ pub data Leak { kind: LeakKind, roots: List<Resource>, cause: Step, keeps_alive:
 pub data Origin { place: Text, leaks: List<Leak> }
 
 pub data Report {
-  resources: List<Resource>,  // All of them, in order of acquisition.
-  faults: List<Fault>,        // In order of occurrence.
-  origins: List<Origin>,      // The one that lost the most resources is first.
+  resources: List<Resource>,    // All of them, in order of acquisition.
+  faults: List<Fault>,          // In order of occurrence.
+  origins: List<Origin>,        // Of unaccepted leaks. The one that lost the most is first.
+  accepted: List<Origin> = [],  // Of the accepted leaks, ordered in the same way.
 }
 
-// Whether there are no faults and no leaks. What an open scope still owns is neither.
+// Whether there are no faults and every leak is accepted. What's still owned is not a leak.
 pub fn Report.is_clean(self) -> Bool { @faults.is_empty() and @origins.is_empty() }
 
 pub fn Report.count(self, class: Class) -> Int {
@@ -68,7 +69,7 @@ pub fn Origin.lost_count(self) -> Int {
   count
 }
 
-pub fn report_on(events: [Event]) -> Report fails BadTrace {
+pub fn report_on(events: [Event], accepted_places: [Str]) -> Report fails BadTrace {
   claim fails == any at in 0..events.size { replay.is_refused(events, at) }
   claim if fails BadTrace(bad) { replay.is_first_refused(events, bad.step) }
   claim if succeeds { rules.are_the_acquisitions(result.resources, events) }
@@ -118,7 +119,13 @@ pub fn report_on(events: [Event]) -> Report fails BadTrace {
   proof classes_agree(resources, standings, holders, books.resources, events)
 
   found = describe_leaks(books, events, holders, resources, sorting.groups)
-  Report { resources, faults: outcome.faults, origins: group_by_origin(found) }
+  (accepted, others) = split_accepted(found, accepted_places)
+  Report {
+    resources,
+    faults: outcome.faults,
+    origins: group_by_origin(others),
+    accepted: group_by_origin(accepted),
+  }
 }
 
 fn describe_resources(books: Ledger, events: [Event], classes: [Class]) -> List<Resource> {
@@ -310,6 +317,22 @@ fn diagnose(roots: [Resource], events: ProofOnly<[Event]>) -> (LeakKind, Size) {
 // Returns the index of the event that gave the newest hold whose owner hasn't ended.
 fn newest_living_hold(resource: Resource) -> Size? {
   resource.holds.last_where(hold => hold.owner_ended is none)?.given.index
+}
+
+// Returns the accepted leaks, and then the others. Each keeps just what it lists, so a resource
+// that several leaks hold stays under the earliest, whichever of them are accepted.
+fn split_accepted(take found: List<Leak>, accepted_places: [Str]) -> (List<Leak>, List<Leak>) {
+  places = Set.of(accepted_places)
+  var accepted = List<Leak>(), others = List<Leak>()
+  for leak in take found {
+    if leak.roots.all(root => places.has(root.origin)) {
+      accepted.push(leak)
+    } else {
+      others.push(leak)
+    }
+  }
+
+  (accepted, others)
 }
 
 fn group_by_origin(take found: List<Leak>) -> List<Origin> {
