@@ -371,12 +371,17 @@ test "an accepted leak takes what it holds with it, and leaves the report clean"
   leak = result.accepted[0].leaks[0]
   expect leak.kind is :forgotten and leak.cause.index == 3
   expect indexes(leak.roots) == [1] and indexes(leak.keeps_alive) == [2]
+  expect "{result}" == """
+    2 resources: 0 released, 0 still owned, 2 leaked. 0 faults.
+
+    1 accepted leak from lib:1, losing 2 resources
+    """
 }
 
 test "only the exact place of a root accepts its leak" {
   result = audit(script(logger), accepted: ["lib:2", "lib:", "lib:10", "LIB:1", "lib:1 ", ""])
   expect result.accepted == [] and not result.is_clean()
-  expect result == audit(script(logger))
+  expect result == audit(script(logger)) and "{result}" == "{audit(script(logger))}"
 }
 
 test "a new leak shows among accepted ones" {
@@ -385,6 +390,15 @@ test "a new leak shows among accepted ones" {
   result = audit(trace, accepted: ["lib:1", "lib:1"])
   expect outline(result.accepted) == [("lib:1", [1, 3], 2)]
   expect outline(result.origins) == [("app:1", [2], 1)] and not result.is_clean()
+  expect "{result}" == """
+    3 resources: 0 released, 0 still owned, 3 leaked. 0 faults.
+
+    1 leak from app:1, losing 1 resource
+      s forgot file, which it got at app:1
+        left behind when s closes at here (event 4)
+
+    2 accepted leaks from lib:1, losing 2 resources
+    """
 }
 
 const captured_view = "open s; acquire view s @ lib:1; acquire callback view @ app:1; "
@@ -399,6 +413,7 @@ test "a ring is accepted only if all of its members' places are" {
 
   wholly = audit(trace, accepted: ["lib:1", "app:1"])
   expect wholly.is_clean() and wholly.accepted == partly.origins
+  expect "{wholly}".ends_with("\n\n1 accepted leak from lib:1, losing 2 resources")
 }
 
 test "an accepted place doesn't excuse a fault" {
@@ -417,6 +432,13 @@ test "what's still owned isn't accepted, and the worst accepted origin is first"
 
   closed = audit(script("{trace}; close s"), accepted: ["lib:1", "lib:2"])
   expect outline(closed.accepted) == [("lib:2", [2], 2), ("lib:1", [1], 1)] and closed.is_clean()
+  expect "{closed}" == """
+    3 resources: 0 released, 0 still owned, 3 leaked. 0 faults.
+
+    1 accepted leak from lib:2, losing 2 resources
+
+    1 accepted leak from lib:1, losing 1 resource
+    """
 }
 
 test "one place can have both accepted leaks and others, which are ranked apart" {
@@ -439,4 +461,10 @@ test "what two leaks hold stays under the first, whichever is accepted" {
 
   both = audit(trace, accepted: ["p:1", "p:2"])
   expect both.accepted == first.accepted + second.accepted
+}
+
+test "a thousand accepted leaks are one line, with commas" {
+  trace = script("open s; {"acquire log s @ lib:1; ".repeat(1000)}close s")
+  expect "{audit(trace, accepted: ["lib:1"])}".lines()[1..]
+    == ["", "1,000 accepted leaks from lib:1, losing 1,000 resources"]
 }

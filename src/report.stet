@@ -391,6 +391,12 @@ pub Report is Shown {
       for leak in origin.leaks { write_leak(edit out, leak) }
     }
 
+    for origin in @accepted {
+      out.add("\n\n{origin.leaks.size.with_noun("accepted leak", "accepted leaks")} ")
+      out.add("from {origin.place}, ")
+      out.add("losing {origin.lost_count().with_noun("resource", "resources")}")
+    }
+
     out
   }
 }
