@@ -1,7 +1,7 @@
 // Compares the audit with the model, on traces that use a few names over and over.
 import random
 import whoforgot {
-  Action, BadTrace, Class, Event, FaultKind, Leak, LeakKind, Report, Resource, Step, audit,
+  Action, BadTrace, Class, Event, FaultKind, Leak, LeakKind, Origin, Report, Resource, Step, audit,
 }
 import ./model { Model, Refused }
 
@@ -42,49 +42,55 @@ fn Move.event(self) -> Event {
 
 // Plays the moves, and returns the last report. A move that the model refuses has to be refused by
 // the audit too, and is then left out so that the trace can go on.
-fn compare(moves: [Move]) -> Report {
+fn compare(moves: [Move], accepted: [Str] = []) -> Report {
   var plain = Model {}
   for move in moves {
     event = move.event()
     plain.apply(event) catch Refused { problem } {
       step = Step { index: plain.events.size, event }
-      expect refusal(plain.events + [event]) == BadTrace { step, problem }
+      expect refusal(plain.events + [event], accepted) == BadTrace { step, problem }
       continue
     }
 
-    expect_agreement(audit(plain.events), plain)
+    expect_agreement(audit(plain.events, accepted), plain, accepted)
   }
 
-  report = audit(plain.events)
+  report = audit(plain.events, accepted)
   expect_printed(report)
   report
 }
 
-fn refusal(events: [Event]) -> BadTrace? {
-  _ = audit(events) catch BadTrace(bad) { return bad }
+fn refusal(events: [Event], accepted: [Str]) -> BadTrace? {
+  _ = audit(events, accepted) catch BadTrace(bad) { return bad }
   none
 }
 
-fn expect_agreement(report: Report, plain: Model) {
+fn expect_agreement(report: Report, plain: Model, accepted: [Str]) {
   expect report.resources == plain.resources()
   expect report.faults.map(fault => (fault.kind, fault.step.index, fault.cause.index))
     == plain.faults
 
   leaks = plain.leaks()
+  others = leaks.filter(leak => not plain.accepts(accepted, leak))
+  expect report.origins == grouped(others)
+  expect report.accepted == grouped(leaks.filter(leak => plain.accepts(accepted, leak)))
+  expect report.is_clean() == (plain.faults.is_empty() and others.is_empty())
+}
+
+fn grouped(leaks: [Leak]) -> List<Origin> {
   var places = List<Text>()
   for leak in leaks { _ = places.push_unique(leak.roots[0].origin) }
-  origins = places.map(place => (place, leaks.filter(leak => leak.roots[0].origin == place)))
-  expect report.origins.map(origin => (origin.place, origin.leaks)) == origins.sorted_by(
-    ((_, group)) => -group.sum(leak => leak.roots.size + leak.keeps_alive.size)
-  )
-  expect report.is_clean() == (plain.faults.is_empty() and leaks.is_empty())
+  places
+    .map(place => Origin { place, leaks: leaks.filter(leak => leak.roots[0].origin == place) })
+    .sorted_by(origin => -origin.leaks.sum(leak => leak.roots.size + leak.keeps_alive.size))
 }
 
 // Reads the text back. After its summary, it has a paragraph for each fault and each origin.
 fn expect_printed(report: Report) {
   text = "{report}"
   paragraphs = text.split_text("\n\n").list()
-  expect paragraphs.size == 1 + report.faults.size + report.origins.size
+  first_accepted = 1 + report.faults.size + report.origins.size
+  expect paragraphs.size == first_accepted + report.accepted.size
 
   counts = Class.all.map(class => report.resources.count(resource => resource.class == class))
   expect numbers_in(paragraphs[0]) == [report.resources.size] + counts + [report.faults.size]
@@ -98,6 +104,12 @@ fn expect_printed(report: Report) {
     expect lines[0].contains(" from {origin.place}, ")
     expect numbers_in(lines[0]) == [origin.leaks.size, lost.size]
     expect lines[1..].map(line => "{line}") == origin.leaks.flat_map(leak => lines_of(leak))
+  }
+
+  for at, origin in report.accepted {
+    lost = origin.leaks.flat_map(leak => leak.roots + leak.keeps_alive)
+    expect paragraphs[first_accepted + at].replace("leaks", "leak").trim_suffix("s")
+      == "{origin.leaks.size} accepted leak from {origin.place}, losing {lost.size} resource"
   }
 }
 
@@ -140,6 +152,13 @@ fn hold_lines(resource: Resource) -> List<Text> {
 
 test "the audit agrees with the model on any trace" (moves: List<Move>) { _ = compare(moves) }
 
+test "the audit agrees with the model whatever is accepted" (
+  moves: List<Move>,
+  accepted: List<Place>,
+) {
+  _ = compare(moves, accepted.map(place => place.name))
+}
+
 fn random_moves(seed: Int, verbs: [Verb]) -> List<Move> {
   var rng = random.new(u64(seed))
   List.filled_by(80, _ => Move {
@@ -181,4 +200,20 @@ test "the audit agrees with the model on long traces that share resources" {
   }
 
   expect shared_roots == Set.of(LeakKind.all) and shared_below == Set.of(LeakKind.all)
+}
+
+test "the audit agrees with the model on long traces with accepted places" {
+  set_time_limit(120s)
+  verbs: List<Verb> = Verb.all + [:acquire, :acquire, :retain, :retain, :transfer, :transfer]
+  var has_accepted_ring = false, has_divided_place = false
+  for seed in 0..300 {
+    accepted: List<Str> = if seed % 2 == 0 { ["here"] } else { ["here", "there"] }
+    report = compare(random_moves(seed, verbs), accepted)
+    for origin in report.accepted {
+      if origin.leaks.any(leak => leak.roots.size > 1) { has_accepted_ring = true }
+      if report.origins.any(other => other.place == origin.place) { has_divided_place = true }
+    }
+  }
+
+  expect has_accepted_ring and has_divided_place
 }

@@ -139,6 +139,11 @@ pub fn Model.leaks(self) -> List<Leak> {
   leaks
 }
 
+// Whether none of a leak's roots was acquired anywhere but at these places.
+pub fn Model.accepts(self, places: [Str], leak: Leak) -> Bool {
+  leak.roots.all(root => places.any(place => place == @events[root.acquired].place))
+}
+
 // Returns the living things that hold this one, directly or through others.
 fn Model.holders(self, id: Size) -> List<Size> {
   var holders = List<Size>(), waiting = @owners(id)
