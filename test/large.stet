@@ -328,10 +328,47 @@ fn ring_of_loops(edit trace: Trace, size: Int) -> Report {
   Report { resources, faults: [], origins: [Origin { place: "first:1", leaks: [leak] }] }
 }
 
-// The text has a summary, three lines for a fault, two for an origin, and for a leak a line for its
-// cause, one for each resource, and one for each hold of a resource that has several.
+// Each leak has a place of its own, and every other one is accepted.
+fn many_accepted_places(edit trace: Trace, size: Int) -> Report {
+  open(edit trace, "test")
+  var resources = List<Resource>()
+  for n in 0..size {
+    resources.push(acquire(edit trace, "log", "test", "lib:{n}", :leaked))
+  }
+
+  cause = close(edit trace, "test")
+  for edit resource in resources { leave_behind(edit resource, cause) }
+
+  var origins = List<Origin>(), accepted = List<Origin>()
+  for n, root in resources {
+    origin = Origin { place: root.origin, leaks: [forgotten(root, cause)] }
+    if n % 2 == 0 { accepted.push(origin) } else { origins.push(origin) }
+  }
+
+  Report { resources, faults: [], origins, accepted }
+}
+
+fn all_accepted(take report: Report) -> Report {
+  Report {
+    resources: report.resources,
+    faults: report.faults,
+    origins: [],
+    accepted: report.origins,
+  }
+}
+
+// The place of each root of an accepted leak, with any repeats.
+fn accepted_places(report: Report) -> List<Text> {
+  report.accepted.flat_map(
+    origin => origin.leaks.flat_map(leak => leak.roots.map(root => root.origin))
+  )
+}
+
+// The text has a summary, three lines for a fault, and two for an origin. A leak that isn't
+// accepted has a line for its cause, one for each resource, and one for each hold of a resource
+// with several.
 fn line_count(report: Report) -> Int {
-  1 + 3 * report.faults.size + report.origins.sum(origin => {
+  1 + 3 * report.faults.size + 2 * report.accepted.size + report.origins.sum(origin => {
     2 + origin.leaks.sum(leak => 1 + lines_for(leak.roots) + lines_for(leak.keeps_alive))
   })
 }
@@ -344,15 +381,17 @@ fn lines_for(resources: [Resource]) -> Int {
 fn check_report(shape: Str, size: Int, record: fn(edit Trace, Int) -> Report) -> Duration {
   var trace = Trace.new()
   expected = record(edit trace, size)
+  accepted = accepted_places(expected)
 
   start = Clock.monotonic()
-  report = whoforgot.audit(trace.events)
+  report = whoforgot.audit(trace.events, accepted)
   text = "{report}"
   elapsed = Clock.monotonic() - start
 
   if report.resources != expected.resources { fail WrongReport { shape, part: "resources" } }
   if report.faults != expected.faults { fail WrongReport { shape, part: "faults" } }
   if report.origins != expected.origins { fail WrongReport { shape, part: "origins" } }
+  if report.accepted != expected.accepted { fail WrongReport { shape, part: "accepted" } }
   if text.count("\n") + 1 != line_count(expected) { fail WrongReport { shape, part: "text" } }
   elapsed
 }
@@ -390,4 +429,11 @@ fn main() {
   check_shape("buried holds", size, buried_holds)
   check_shape("shared chain", size, shared_chain)
   check_shape("ring of loops", size, ring_of_loops)
+  check_shape("many accepted places", size, many_accepted_places)
+  check_shape(
+    "accepted shared chain",
+    size,
+    (edit trace, n) => all_accepted(shared_chain(edit trace, n)),
+  )
+  check_shape("accepted ring", size, (edit trace, n) => all_accepted(ring(edit trace, n)))
 }
