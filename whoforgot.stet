@@ -82,12 +82,13 @@ pub fn audit(trace: [Event], accepted: [Str] = []) -> Report fails BadTrace {
   claim if succeeds {
     every resource in result.resources {
       result.origins.sum(origin => rules.times_listed(origin.leaks, resource))
+          + result.accepted.sum(origin => rules.times_listed(origin.leaks, resource))
         == if resource.class is :leaked { 1 } else { 0 }
     }
   }
 
   claim if succeeds {
-    every origin in result.origins {
+    every origin in result.origins + result.accepted {
       every leak in origin.leaks {
         rules.is_whole(leak, result.resources, trace) and rules.is_diagnosed(leak, trace)
       }
@@ -97,6 +98,13 @@ pub fn audit(trace: [Event], accepted: [Str] = []) -> Report fails BadTrace {
   claim if succeeds {
     rules.are_grouped(result.origins) and rules.are_worst_first(result.origins)
   }
+
+  claim if succeeds {
+    rules.are_grouped(result.accepted) and rules.are_worst_first(result.accepted)
+  }
+
+  // A leak is accepted just if each of its roots was acquired at an accepted place.
+  claim if succeeds { rules.are_set_apart(result, accepted) }
 
   // The faults are just those that the trace has, in order, each with its cause.
   claim if succeeds {
@@ -113,12 +121,34 @@ pub fn audit(trace: [Event], accepted: [Str] = []) -> Report fails BadTrace {
     harms.none_gets_past(result.faults, trace)
   }
 
-  // A test that expects a clean report never passes with a leak, nor fails for nothing.
+  // A test that expects a clean report never passes with a root leak from a place that it didn't
+  // accept, nor fails for nothing.
   claim if succeeds {
     result.is_clean()
-      == (result.faults.is_empty()
-        and every resource in result.resources { resource.class is not :leaked })
+      == (result.faults.is_empty() and every resource in result.resources {
+        not rules.is_unaccepted_root(resource, accepted, trace)
+      })
   } by {
+    report.an_origin_means_an_unaccepted_root(result, accepted, trace)
+  }
+
+  // Accepting a place never hides a leaked resource that nothing from that place holds.
+  claim if succeeds and result.is_clean() {
+    every resource in result.resources {
+      if resource.class is :leaked { harms.is_held_from(accepted, trace, resource.acquired) }
+    }
+  } by {
+    report.accepted_roots_hold_the_rest(result, accepted, trace)
+  }
+
+  // With no accepted places, no leak is accepted, and any leaked resource spoils the report.
+  claim if succeeds and accepted.is_empty() {
+    result.accepted.is_empty()
+      and result.is_clean()
+        == (result.faults.is_empty()
+          and every resource in result.resources { resource.class is not :leaked })
+  } by {
+    prove result.accepted.is_empty()
     report.an_origin_means_a_leak(result.origins, result.resources, trace)
   }
 

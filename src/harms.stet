@@ -75,6 +75,14 @@ pub spec fn is_plain_acquisition(events: [Event], at: Int) -> Bool {
     }
 }
 
+// Whether a resource, or one that holds it, was acquired at one of these places. It mustn't call
+// `rules.is_accepted`, which is the rule that it checks.
+pub spec fn is_held_from(places: [Str], events: [Event], resource: Int) -> Bool {
+  any upper, event in events {
+    places.has(event.place) and history.holds(events, upper, resource)
+  }
+}
+
 spec fn is_after_release(events: [Event], at: Int) -> Bool {
   subject_of(events, at) is some(resource) and has_caught_up(events, at, resource)
 }

@@ -4,6 +4,7 @@ part proofs/report
 
 import ./events { Event, Step }
 import ./findings
+import ./harms
 import ./history
 import ./holds
 import ./leaks { Class, Group, Standing }
@@ -84,12 +85,13 @@ pub fn report_on(events: [Event], accepted_places: [Str]) -> Report fails BadTra
   claim if succeeds {
     every resource in result.resources {
       result.origins.sum(origin => rules.times_listed(origin.leaks, resource))
+          + result.accepted.sum(origin => rules.times_listed(origin.leaks, resource))
         == if resource.class is :leaked { 1 } else { 0 }
     }
   }
 
   claim if succeeds {
-    every origin in result.origins {
+    every origin in result.origins + result.accepted {
       every leak in origin.leaks {
         rules.is_whole(leak, result.resources, events) and rules.is_diagnosed(leak, events)
       }
@@ -99,6 +101,12 @@ pub fn report_on(events: [Event], accepted_places: [Str]) -> Report fails BadTra
   claim if succeeds {
     rules.are_grouped(result.origins) and rules.are_worst_first(result.origins)
   }
+
+  claim if succeeds {
+    rules.are_grouped(result.accepted) and rules.are_worst_first(result.accepted)
+  }
+
+  claim if succeeds { rules.are_set_apart(result, accepted_places) }
 
   claim if succeeds {
     replay.are_quoted(result.faults, events)
@@ -322,9 +330,35 @@ fn newest_living_hold(resource: Resource) -> Size? {
 // Returns the accepted leaks, and then the others. Each keeps just what it lists, so a resource
 // that several leaks hold stays under the earliest, whichever of them are accepted.
 fn split_accepted(take found: List<Leak>, accepted_places: [Str]) -> (List<Leak>, List<Leak>) {
+  claim every leak in result.0 {
+    (old found).has(leak) and rules.is_accepted(leak, accepted_places)
+  }
+
+  claim every leak in result.1 {
+    (old found).has(leak) and not rules.is_accepted(leak, accepted_places)
+  }
+
+  claim every resource: Resource {
+    rules.times_listed(result.0, resource) + rules.times_listed(result.1, resource)
+      == rules.times_listed(old found, resource)
+  }
+
   places = Set.of(accepted_places)
   var accepted = List<Leak>(), others = List<Leak>()
-  for leak in take found {
+  for done, leak in take found {
+    invariant every each in accepted {
+      (old found).has(each) and rules.is_accepted(each, accepted_places)
+    }
+
+    invariant every each in others {
+      (old found).has(each) and not rules.is_accepted(each, accepted_places)
+    }
+
+    invariant every resource: Resource {
+      rules.times_listed(accepted, resource) + rules.times_listed(others, resource)
+        == rules.times_listed((old found)[..done], resource)
+    }
+
     if leak.roots.all(root => places.has(root.origin)) {
       accepted.push(leak)
     } else {

@@ -2,7 +2,7 @@
 
 import ./events { Event, Step }
 import ./history
-import ./report { Hold, Leak, Origin, Resource }
+import ./report { Hold, Leak, Origin, Report, Resource }
 
 // Whether there's one resource for each acquisition, in order, and no other.
 pub spec fn are_the_acquisitions(resources: [Resource], events: [Event]) -> Bool {
@@ -127,4 +127,25 @@ pub spec fn are_grouped(origins: [Origin]) -> Bool {
 
 pub spec fn are_worst_first(origins: [Origin]) -> Bool {
   every at in 1..origins.size { origins[at - 1].lost_count() >= origins[at].lost_count() }
+}
+
+pub spec fn is_accepted(leak: Leak, places: [Str]) -> Bool {
+  every root in leak.roots { places.has(root.origin) }
+}
+
+// Whether the leaks that a report gives as accepted are so, and none of its others is.
+pub spec fn are_set_apart(found: Report, places: [Str]) -> Bool {
+  (every origin in found.accepted {
+    every leak in origin.leaks { is_accepted(leak, places) }
+  })
+    and every origin in found.origins {
+      every leak in origin.leaks { not is_accepted(leak, places) }
+    }
+}
+
+// Whether a resource is to blame for a leak, and came from none of these places.
+pub spec fn is_unaccepted_root(resource: Resource, places: [Str], events: [Event]) -> Bool {
+  resource.class is :leaked
+    and history.is_root(events, resource.acquired)
+    and not places.has(resource.origin)
 }

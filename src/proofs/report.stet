@@ -471,3 +471,62 @@ pub proof fn an_origin_means_a_leak(origins: [Origin], resources: [Resource], ev
 
   claim origins.is_empty() == every resource in resources { resource.class is not :leaked }
 }
+
+// Whether each leaked resource is listed once, in a whole leak that's on the right side.
+pub spec fn lists_its_leaks(found: Report, places: [Str], events: [Event]) -> Bool {
+  rules.are_grouped(found.origins)
+    and rules.are_set_apart(found, places)
+    and (every origin in found.origins + found.accepted {
+      every leak in origin.leaks {
+        rules.is_whole(leak, found.resources, events) and rules.is_diagnosed(leak, events)
+      }
+    })
+    and every resource in found.resources {
+      found.origins.sum(origin => rules.times_listed(origin.leaks, resource))
+          + found.accepted.sum(origin => rules.times_listed(origin.leaks, resource))
+        == if resource.class is :leaked { 1 } else { 0 }
+    }
+}
+
+// Whatever holds a leak's root is another of its roots, which that one holds in turn.
+proof fn roots_are_to_blame(leak: Leak, resources: [Resource], events: [Event]) {
+  require rules.is_whole(leak, resources, events), rules.are_the_acquisitions(resources, events)
+  claim every root in leak.roots {
+    resources.has(root) and root.class is :leaked and history.is_root(events, root.acquired)
+  }
+
+  prove every root in leak.roots { resources.has(root) }
+  prove every root in leak.roots {
+    every upper in 0..events.size {
+      if history.holds(events, upper, root.acquired) { history.holds(events, root.acquired, upper) }
+    }
+  } by {
+    prove if history.holds(events, upper, root.acquired) { history.is_resource(events, upper) }
+  }
+}
+
+pub proof fn an_origin_means_an_unaccepted_root(found: Report, places: [Str], events: [Event]) {
+  require lists_its_leaks(found, places, events)
+  require rules.are_the_acquisitions(found.resources, events)
+  claim found.origins.is_empty()
+    == every resource in found.resources { not rules.is_unaccepted_root(resource, places, events) }
+
+  if found.origins.first() is some(origin) {
+    leak = origin.leaks[0]
+    prove (found.origins + found.accepted)[0] == origin
+    prove rules.is_whole(leak, found.resources, events) and not rules.is_accepted(leak, places)
+    prove every root in leak.roots {
+      found.resources.has(root) and root.class is :leaked and history.is_root(events, root.acquired)
+    } by {
+      roots_are_to_blame(leak, found.resources, events)
+    }
+  }
+}
+
+pub proof fn accepted_roots_hold_the_rest(found: Report, places: [Str], events: [Event]) {
+  require lists_its_leaks(found, places, events), found.origins.is_empty()
+  require every resource in found.resources { rules.is_described(resource, events) }
+  claim every resource in found.resources {
+    if resource.class is :leaked { harms.is_held_from(places, events, resource.acquired) }
+  }
+}
