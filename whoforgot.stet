@@ -149,6 +149,8 @@ pub fn audit(trace: [Event], accepted: [Str] = []) -> Report fails BadTrace {
           and every resource in result.resources { resource.class is not :leaked })
   } by {
     prove result.accepted.is_empty()
+
+    // So every leaked resource is listed under one of the other origins.
     report.an_origin_means_a_leak(result.origins, result.resources, trace)
   }
 

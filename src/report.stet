@@ -346,14 +346,6 @@ fn split_accepted(take found: List<Leak>, accepted_places: [Str]) -> (List<Leak>
   places = Set.of(accepted_places)
   var accepted = List<Leak>(), others = List<Leak>()
   for done, leak in take found {
-    invariant every each in accepted {
-      (old found).has(each) and rules.is_accepted(each, accepted_places)
-    }
-
-    invariant every each in others {
-      (old found).has(each) and not rules.is_accepted(each, accepted_places)
-    }
-
     invariant every resource: Resource {
       rules.times_listed(accepted, resource) + rules.times_listed(others, resource)
         == rules.times_listed((old found)[..done], resource)

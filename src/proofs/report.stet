@@ -494,17 +494,9 @@ proof fn roots_are_to_blame(leak: Leak, resources: [Resource], events: [Event]) 
   claim every root in leak.roots {
     resources.has(root) and root.class is :leaked and history.is_root(events, root.acquired)
   }
-
-  prove every root in leak.roots { resources.has(root) }
-  prove every root in leak.roots {
-    every upper in 0..events.size {
-      if history.holds(events, upper, root.acquired) { history.holds(events, root.acquired, upper) }
-    }
-  } by {
-    prove if history.holds(events, upper, root.acquired) { history.is_resource(events, upper) }
-  }
 }
 
+// A leak that isn't accepted has such a root, and any such root is in a leak that isn't.
 pub proof fn an_origin_means_an_unaccepted_root(found: Report, places: [Str], events: [Event]) {
   require lists_its_leaks(found, places, events)
   require rules.are_the_acquisitions(found.resources, events)
@@ -513,7 +505,6 @@ pub proof fn an_origin_means_an_unaccepted_root(found: Report, places: [Str], ev
 
   if found.origins.first() is some(origin) {
     leak = origin.leaks[0]
-    prove (found.origins + found.accepted)[0] == origin
     prove rules.is_whole(leak, found.resources, events) and not rules.is_accepted(leak, places)
     prove every root in leak.roots {
       found.resources.has(root) and root.class is :leaked and history.is_root(events, root.acquired)
