@@ -92,6 +92,29 @@ trace.close("screen", at: "ui.stet:9")
 ```
 A leaked resource with several holds gets a line for each, so you see everyone who has to let go.
 
+## Accepting a known leak
+If you can't mend a leak, give the place where its root is acquired. Here a library never frees its
+logger:
+
+```stet
+trace.open("test", at: "app.stet:5")
+trace.acquire("logger", owner: "test", at: "lib.stet:1")
+trace.acquire("buffer", owner: "logger", at: "lib.stet:2")
+trace.close("test", at: "app.stet:9")
+
+report = whoforgot.audit(trace.events, accepted: ["lib.stet:1"])  // This report is clean.
+```
+```text
+2 resources: 0 released, 0 still owned, 2 leaked. 0 faults.
+
+1 accepted leak from lib.stet:1, losing 2 resources
+```
+A leak is *accepted* if every one of its roots was acquired at an accepted place, so a ring needs
+the places of all its members. Places match by their exact text, and one that matches nothing or is
+given twice does no harm. An accepted leak takes with it what it keeps alive, wherever that was
+acquired, so watch its count to see whether it grows. Its resources are still classed as leaked, and
+a fault is never accepted.
+
 ## The report
 `report.resources` has every resource that was acquired, with its class:
 - **released**, even if by the wrong owner or too late.
@@ -104,8 +127,9 @@ A resource's `holds` are those that remain, oldest first. Each has its `owner`, 
 was `given`, and the step at which that `owner_ended`, if it has. The resource's own `owner` is its
 *last owner*. That and `received_at` are of its newest hold, or of the last to go.
 
-`report.origins` groups the leaks by the origin of their first root, and starts with the origin that
-lost the most resources. A leak's `kind` says what its `roots` are:
+`report.origins` groups the leaks that aren't accepted by the origin of their first root, and starts
+with the origin that lost the most resources. `report.accepted` does the same for the accepted ones.
+A leak's `kind` says what its `roots` are:
 - **forgotten:** one resource whose owners have all ended. The `cause` is its last owner's end.
 - **ring:** resources that each hold all the others, however indirectly, and that no unreleased
   resource outside them holds. Loops that share a member are one ring. The `cause` is the event that
@@ -113,7 +137,7 @@ lost the most resources. A leak's `kind` says what its `roots` are:
 
 A leak's `keeps_alive` is the other leaked resources that its roots hold, which may include loops.
 What several leaks hold is listed and counted only under the one whose first root was acquired
-first.
+first, whichever of them are accepted.
 
 `report.faults` has each fault's `kind`, its `step`, and the earlier event that's its `cause`:
 
@@ -139,7 +163,8 @@ names and places to a short line, since each fault, leak and hold has its own co
 that it quotes, and they're printed as they are.
 
 ## What's proved, and what's tested
-These are proved of `audit` itself, for every list of events ([whoforgot.stet](whoforgot.stet)):
+These are proved of `audit` itself, for every list of events and of accepted places
+([whoforgot.stet](whoforgot.stet)):
 - **It gives an answer.** It ends, and neither it nor the printing of a report can panic. It fails
   just if a name is wrong or the trace is too long, and then points to the first such event.
 - **A leak can't get an acquisition refused.** In a trace that isn't too long, one is never refused
@@ -154,14 +179,19 @@ These are proved of `audit` itself, for every list of events ([whoforgot.stet](w
   root is a root of the same leak, so a ring is reported once, and whole.
 - **A leak is called a ring just if it is one.** Otherwise it has a single root, whose owners all
   ended. Its cause is its last owner's end, or else the newest hold of a member on a member.
-- **Each leak is under its first root's origin.** No origin comes twice, and they're in order of how
-  many resources they lost.
+- **Each leak is under its first root's origin.** Among the accepted leaks, and among the others, no
+  origin comes twice, and they're in order of how many resources they lost.
+- **A leak is accepted just if all its roots are from accepted places.** With no such places, none
+  is. The rules here for refusals, classes and faults depend on the trace alone, so accepting a
+  place can't change whether or where it's refused, a class or a fault.
 - **The faults are exactly those of the table above,** in order, each with its cause. So a correct
   trace gets none. It's also proved, without that table, that once a resource's releases have caught
   up, another is always a double release, and using, borrowing, retaining or handing it over is
   always a late use. Likewise, a borrow that goes on after its resource or all that one's direct
   owners have ended always gets a fault.
-- **A report is clean just if** it has no fault and no resource is leaked.
+- **A report is clean just if** it has no fault and every leaked root is from an accepted place.
+  It's also proved, without that rule, that each leaked resource of a clean report is from an
+  accepted place, or is held by a resource that is.
 
 The proofs judge a report by what the trace means, which is written down apart from the code:
 [src/history.stet](src/history.stet) for names, scopes and holds,
@@ -177,7 +207,7 @@ These are only tested:
 - On the same traces, and by examples: the printed text, and `Report.count`.
 - By an example: that each of `Trace`'s calls records its event.
 - By a script: that time grows about linearly, for chains, rings, nests of scopes, crowds of borrows
-  or faults, leaks under one name, holds on one resource and leaks that share a chain, of 100,000
-  each. It checks their whole reports too. Memory isn't tested.
+  or faults, leaks under one name, holds on one resource, leaks that share a chain and leaks with
+  accepted places, of 100,000 each. It checks their whole reports too. Memory isn't tested.
 
 No rule is left to a check at run time.
