@@ -111,9 +111,12 @@ report = whoforgot.audit(trace.events, accepted: ["lib.stet:1"])  // This report
 ```
 A leak is *accepted* if every one of its roots was acquired at an accepted place, so a ring needs
 the places of all its members. Places match by their exact text, and one that matches nothing or is
-given twice does no harm. An accepted leak takes with it what it keeps alive, wherever that was
-acquired, so watch its count to see whether it grows. Its resources are still classed as leaked, and
-a fault is never accepted.
+given twice does no harm. An accepted leak's resources are still classed as leaked, and a fault is
+never accepted.
+
+An accepted leak takes with it what it keeps alive, even a resource of yours that you also forgot to
+release. So watch its count to see whether it grows. That count leaves out whatever an earlier leak
+holds too, which is counted under the earlier one.
 
 ## The report
 `report.resources` has every resource that was acquired, with its class:
@@ -156,7 +159,8 @@ first, whichever of them are accepted.
 An event gets the first of these that fits, and then a fault for each borrow that it strands. The
 audit goes on after a fault, and the event takes effect unless its resource was already released. A
 release or a transfer by one that has no hold takes the resource's newest, as a real count would
-drop.
+drop. One *parts with* a resource by giving back a borrow, or by losing a hold to a transfer or a
+release. The release that ends the resource doesn't count as parting with it.
 
 Time and memory grow about linearly with the number of events. A million take about a second. Keep
 names and places to a short line, since each fault, leak and hold has its own copy of the events
@@ -165,41 +169,40 @@ that it quotes, and they're printed as they are.
 ## What's proved, and what's tested
 These are proved of `audit` itself, for every list of events and of accepted places
 ([whoforgot.stet](whoforgot.stet)):
-- **It gives an answer.** It ends, and neither it nor the printing of a report can panic. It fails
-  just if a name is wrong or the trace is too long, and then points to the first such event.
-- **A leak can't get an acquisition refused.** In a trace that isn't too long, one is never refused
-  if its owner is known and no scope has had its name. That's proved apart from the rule for names.
+- **It always gives an answer.** It ends, and neither it nor the printing of a report can panic. It
+  refuses a trace exactly when a name is wrong or the trace is too long, and points to the first
+  such event.
+- **A leak can't get an acquisition refused.** An acquisition is always allowed if its owner is
+  known, no scope has had its name, and the trace isn't too long.
 - **Each acquisition is one resource,** with the name, origin, last owner and remaining holds that
-  the trace gave it. It's called released just if its last hold goes, and owned just if an open
-  scope holds it by some path. The rest are leaked.
-- **A resource is released just if its releases catch up** with its acquisition and retains, whoever
-  makes them. That's proved by counting those events, apart from the rules for holds.
-- **Each leaked resource is listed once,** and nothing else is listed. Every leak has a root, and
-  lists exactly the leaked resources that its roots hold and no earlier leak's do. Whatever holds a
-  root is a root of the same leak, so a ring is reported once, and whole.
-- **A leak is called a ring just if it is one.** Otherwise it has a single root, whose owners all
-  ended. Its cause is its last owner's end, or else the newest hold of a member on a member.
+  the trace gave it.
+- **Each resource is in the right class.** It's released exactly when its last hold goes, which is
+  when its releases catch up with its acquisition and retains, whoever makes them. It's owned
+  exactly when an open scope holds it, directly or not. The rest are leaked.
+- **Each leaked resource is listed once,** as a root or under the earliest leak that holds it. No
+  released or owned resource is listed in a leak.
+- **Each leak is one forgotten resource or one whole ring,** and has the kind and the cause given
+  above. So a ring is reported once, with all its members.
 - **Each leak is under its first root's origin.** Among the accepted leaks, and among the others, no
-  origin comes twice, and they're in order of how many resources they lost.
-- **A leak is accepted just if all its roots are from accepted places.** With no such places, none
-  is. The rules here for refusals, classes and faults depend on the trace alone, so accepting a
-  place can't change whether or where it's refused, a class or a fault.
-- **The faults are exactly those of the table above,** in order, each with its cause. So a correct
-  trace gets none. It's also proved, without that table, that once a resource's releases have caught
-  up, another is always a double release, and using, borrowing, retaining or handing it over is
-  always a late use. Likewise, a borrow that goes on after its resource or all that one's direct
-  owners have ended always gets a fault.
-- **A report is clean just if** it has no fault and every leaked root is from an accepted place.
-  It's also proved, without that rule, that each leaked resource of a clean report is from an
-  accepted place, or is held by a resource that is.
+  origin comes twice, and those that lost more resources come first.
+- **A leak is accepted exactly when all its roots are from accepted places.** Accepting a place
+  never changes a class, a fault, or whether and where a trace is refused.
+- **The faults are exactly those of the table above,** in order, each with its cause. Once a
+  resource is released, releasing it is always a double release, and using, borrowing, retaining or
+  handing it over is always a late use. A borrow always gets a fault if it goes on after the
+  resource, or all of the resource's direct owners, have ended.
+- **A report is clean exactly when it has no fault and every leak is accepted.** So each leaked
+  resource in a clean report is from an accepted place, or is kept alive by one that is.
 
-The proofs judge a report by what the trace means, which is written down apart from the code:
+All of these take a name to mean its latest bearer. If you meant an earlier one, a real fault or
+leak can be missed, or a false one reported, as [Recording](#recording) explains.
+
+The proofs judge a report by rules that are written apart from the code:
 [src/history.stet](src/history.stet) for names, scopes and holds,
 [src/findings.stet](src/findings.stet) for faults, and [src/rules.stet](src/rules.stet) and
-[src/harms.stet](src/harms.stet) for the report. There, a name means its latest bearer. The
-proofs can't show that those files say what this page does. For that, `audit` is compared with a
-plain model after each event of generated traces. The proofs also rely on Stet's standard library,
-and don't cover running out of memory.
+[src/harms.stet](src/harms.stet) for the report. They can't show that those files say what this page
+does. For that, `audit` is compared with a plain model after each event of generated traces. The
+proofs also rely on Stet's standard library, and don't cover running out of memory.
 
 These are only tested:
 - Against that model: which `problem` a `BadTrace` gives, and the order of an origin's leaks, of the
