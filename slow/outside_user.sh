@@ -1,5 +1,5 @@
 #!/bin/sh
-# Tries the package as an outside user gets it. A program is set up in a new project, with nothing
+# Tries the package as an outside user gets it. Each program is set up in a new project, with nothing
 # but what `stet add` gives it, and then has to be proved, be released and print the right text.
 # It takes some minutes, because each proof starts from an empty cache.
 set -eu
@@ -17,6 +17,11 @@ readme_block() {
     is_inside { print }
     $0 == fence { is_inside = 1 }
   ' "$package/README.md"
+}
+
+# Prints one of this folder's programs, with the import that an outside user would write.
+users_program() {
+  sed 's|^import whoforgot|import local/whoforgot|' "$package/slow/$1.stet"
 }
 
 # Makes a project whose program is standard input, and moves into it.
@@ -52,5 +57,37 @@ readme_block stet > "$work/program"
 new_project readme < "$work/program"
 prove_and_release
 readme_block text | expect_run "" 0
+
+users_program audit_log > "$work/program"
+new_project audit_log < "$work/program"
+prove_and_release
+
+log="app:1 open s
+lib:1 acquire log s
+lib:2 acquire buf log
+app:2 close s"
+
+expect_run "$log" 0 << END
+2 resources: 0 released, 0 still owned, 2 leaked. 0 faults.
+
+1 leak from lib:1, losing 2 resources
+  s forgot log, which it got at lib:1
+    left behind when s closes at app:2 (event 3)
+    keeps alive: buf from lib:2, held by log
+not clean
+END
+
+expect_run "$log
+accept lib:1" 0 << END
+2 resources: 0 released, 0 still owned, 2 leaked. 0 faults.
+
+1 accepted leak from lib:1, losing 2 resources
+clean
+END
+
+expect_run "$log
+app:3 use file s" 2 << END
+can't audit "s uses file at app:3 (event 4)": nothing called file has been opened or acquired
+END
 
 echo "An outside user can prove and release each program."
