@@ -137,6 +137,7 @@ proof fn gathered_group_is_leak(
   above: [Size?],
   below: [Size?],
 ) {
+  require holders.size <= Size.largest()  // So that each position is a Size.
   require is_graph(holders),
     are_leaked_upward(classes, holders),
     are_first_roots(firsts, holders, classes)

@@ -356,6 +356,7 @@ proof fn picked_roots_are_roots(
   resources: [Resource],
   events: [Event],
 ) {
+  require holders.size <= Size.largest()  // So that each position is a Size.
   require agree_on_holding(holders, entries, events), are_reported(resources, entries, events)
   require group.is_leak(holders, classes_of(resources)), are_picked(roots, group.roots, resources)
   claim are_roots(roots, events)
@@ -424,6 +425,7 @@ proof fn picked_leak_is_whole(
   resources: [Resource],
   events: [Event],
 ) {
+  require holders.size <= Size.largest()  // So that each position is a Size.
   require agree_on_holding(holders, entries, events),
     are_of_entries(resources, entries),
     group.is_leak(holders, classes_of(resources))
