@@ -90,4 +90,9 @@ app:3 use file s" 2 << END
 can't audit "s uses file at app:3 (event 4)": nothing called file has been opened or acquired
 END
 
+users_program strict > "$work/program"
+new_project strict < "$work/program"
+prove_and_release
+echo "1 resource: 1 released, 0 still owned, 0 leaked. 0 faults." | expect_run "" 0
+
 echo "An outside user can prove and release each program."
