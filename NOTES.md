@@ -31,7 +31,8 @@
 12. With no accepted places, no leak is accepted, and the text doesn't mention accepting. A call
     needn't give any.
 13. A program that imports the package and audits a trace can be proved and released, from an empty
-    cache, with no change to the package by its user.
+    cache, with no change to the package by its user. That goes for one that says `must not panic`
+    or `must terminate`, too.
 
 ## Other rules that a user would notice
 - Using a living resource without ever having owned or borrowed it isn't a fault, so an inner scope

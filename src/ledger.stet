@@ -134,12 +134,15 @@ spec fn lives(owner: Owner, scopes: [Scope], resources: [Resource]) -> Bool {
 
 pub spec fn Ledger.is_living(self, owner: Owner) -> Bool { lives(owner, @scopes, @resources) }
 
-// Whether a hold on a resource remains.
+// Whether a hold on a resource remains. It mustn't call code, even `Resource.newest`, since it's in
+// `proved require` lines. An importer would have to assume that the call returns, and then couldn't
+// prove `must not panic` or `must terminate`.
 pub spec fn Ledger.has_hold(self, id: ResourceId, hold: Hold) -> Bool {
   opaque
   @resources.get(Int(id)) is some(resource)
     and resource.released is none
-    and (hold == resource.newest() or is_older(@older, id, hold))
+    and (hold == Hold { owner: resource.owner, since: resource.owned_since }
+      or is_older(@older, id, hold))
 }
 
 pub spec fn Ledger.has_hold_by(self, id: ResourceId, owner: Owner) -> Bool {
