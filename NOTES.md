@@ -1,20 +1,15 @@
 # Notes
 
 ## Open questions
-- **Should an accepted leak also list what an earlier leak holds?** You asked that it list and count
-  all the leaked resources that it holds. But rule 3 lists each resource once, under the earliest
-  leak that holds it, and you didn't ask to change that. They clash just where an earlier leak,
-  accepted or not, holds the same resource. There rule 3 is kept, so only the earlier leak lists and
-  counts it, and a known leak that grows by such a resource shows no larger count. Listing it under
-  each would break rule 8 too, when many accepted leaks share a long chain.
+None.
 
 ## Rules that must always hold
 1. Everything that I acquired is in exactly one class: released, still validly owned or leaked. That
    goes for a resource whose name was taken, too.
 2. Nothing that an open scope still holds, by any path, is called a leak, even if another owner
    forgot its hold. Nothing else that's unreleased is called validly owned.
-3. Each leaked resource is listed once: as a root, or under the earliest leak that holds it,
-   whichever leaks are accepted.
+3. Each leaked resource is listed and counted once: as a root, or under the earliest leak that holds
+   it, whichever leaks are accepted.
 4. A ring that nothing unreleased outside it holds is reported once, with all of its members. Loops
    that share a member are one ring, and a loop that another leak holds is merely kept alive.
 5. Every double release, late use and borrow that outlives its owner is caught, with the earlier

@@ -468,3 +468,12 @@ test "a thousand accepted leaks are one line, with commas" {
   expect "{audit(trace, accepted: ["lib:1"])}".lines()[1..]
     == ["", "1,000 accepted leaks from lib:1, losing 1,000 resources"]
 }
+
+test "what an earlier leak holds too isn't counted under an accepted one" {
+  trace = "open s; acquire file s @ app:1; acquire log s @ lib:1; acquire buf log; "
+    + "retain buf file; close s"
+  result = audit(script(trace), accepted: ["lib:1"])
+  expect outline(result.origins) == [("app:1", [1], 2)] and result.faults == []
+  expect names(result.origins[0].leaks[0].keeps_alive) == "buf"
+  expect "{result}".ends_with("\n\n1 accepted leak from lib:1, losing 1 resource")
+}
