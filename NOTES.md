@@ -30,10 +30,6 @@ None.
     or `must terminate`, too.
 
 ## Other rules that a user would notice
-- Using a living resource without ever having owned or borrowed it isn't a fault, so an inner scope
-  can use what an outer one owns. To release it or hand it over, it has to have a hold.
-- A borrow or a use is judged by the resource's direct owners of the moment. If a scope closes and
-  leaks a connection, a borrow or use of the connection's buffer gets no fault.
 - A released resource may release what it owns at any later time, even after every scope has closed.
 - Handing a resource to its present owner counts as a transfer. So that's where the owner is said to
   have got it, or a ring to have formed.

@@ -69,6 +69,14 @@ more. It takes any list of `Event`s, so you can also build one from a log.
 - **Record a release after its destructor has run.** A released resource may still release what it
   owns, but using that or handing it over is a fault. So is a borrow, by one of its parts, of it or
   of another part.
+- **A use is judged by what the user itself has had.** One that never owned or borrowed a living
+  resource gets no fault for using it, so long as neither the user nor all the owners have ended.
+  That goes even for an inner scope whose parent has handed it away. One that has parted with it
+  gets a late use, even if it still holds it through another resource. Record a borrow to avoid
+  that.
+- **A borrow is judged by the resource's direct owners.** If a scope closes and leaks a logger,
+  another scope can go on borrowing and using the logger's buffer with no fault. If that leak is
+  [accepted](#accepting-a-known-leak), the report is clean.
 
 ## Several owners
 Record a `retain` wherever a reference count goes up. Here a view's callback captures the view:
@@ -116,7 +124,12 @@ never accepted.
 
 An accepted leak takes with it what it keeps alive, even a resource of yours that you also forgot to
 release. So watch its count to see whether it grows. That count leaves out whatever an earlier leak
-holds too, which is counted under the earlier one.
+holds too, which is counted under the earlier one. Nor is there a fault if another scope goes on
+borrowing what it keeps alive, since [only direct owners count](#recording).
+
+**A known leak with a borrow inside it is never clean.** If a leaked logger's buffer borrows the
+logger, that borrow outlives its owner, and accepting the leak doesn't remove the fault. To avoid
+that, give the logger to a scope that stays open, such as one for the whole process.
 
 ## The report
 `report.resources` has every resource that was acquired, with its class:

@@ -477,3 +477,39 @@ test "what an earlier leak holds too isn't counted under an accepted one" {
   expect names(result.origins[0].leaks[0].keeps_alive) == "buf"
   expect "{result}".ends_with("\n\n1 accepted leak from lib:1, losing 1 resource")
 }
+
+// The rest are limits that README.md gives. In each, the trace can't show what was meant.
+
+test "an inner scope gets no fault for using what its parent has handed away" {
+  trace = "open s; open t; open i s; acquire buf s; transfer buf s t; use buf i"
+  expect audit(script(trace)).is_clean()
+  expect faults_of("{trace}; use buf s") == [(:late_use, 6, 4)]
+}
+
+test "a use of what's held through another resource is late, unless it's borrowed" {
+  handed = "open s; acquire conn s; acquire buf s; transfer buf s conn"
+  expect faults_of("{handed}; use buf s") == [(:late_use, 4, 3)]
+  expect audit(script("{handed}; borrow buf s; use buf s")).is_clean()
+}
+
+test "a known leak with a borrow inside it isn't clean, unless an open scope is given it" {
+  inside = "acquire buf log; borrow log buf; close s"
+  leaked = "open s; acquire log s @ lib:1; {inside}"
+  result = audit(script(leaked), accepted: ["lib:1"])
+  expect outline(result.accepted) == [("lib:1", [1], 2)] and result.origins == []
+  expect faults_of(leaked) == [(:borrow_outlives_owner, 4, 3)]
+  expect result.faults == audit(script(leaked)).faults and not result.is_clean()
+
+  kept = "open process; open s; acquire log process @ lib:1; {inside}"
+  expect classes_of(kept) == [:owned, :owned]
+  expect audit(script(kept), accepted: ["lib:1"]).is_clean()
+}
+
+test "a borrow of a leak's part gets no fault while its direct owner lasts" {
+  trace = "open s; open t; acquire log s @ lib:1; acquire buf log; borrow buf t; close s; use buf t"
+  expect audit(script(trace), accepted: ["lib:1"]).is_clean()
+
+  result = audit(script("{trace}; release buf log"), accepted: ["lib:1"])
+  expect result.faults.map(fault => (fault.kind, fault.step.index, fault.cause.index))
+    == [(:borrow_outlives_owner, 7, 4)]
+}
