@@ -31,6 +31,10 @@ fn main() {
 ```
 [demo/main.stet](demo/main.stet) is a longer example, with faults and a ring.
 
+A program that audits a trace can be proved and released like any other, even if it says
+`must not panic` or `must terminate`. Stet proves again what it relies on from this package, so with
+an empty cache, `stet add` and your first `stet prove` or `stet release` take a minute or two each.
+
 ## Recording
 A resource's *owners* are the scopes and resources that have a *hold* on it. A scope *ends* when
 it's closed, and a resource when it's released, which is when its last hold goes. Neither releases
@@ -225,5 +229,14 @@ These are only tested:
 - By a script: that time grows about linearly, for chains, rings, nests of scopes, crowds of borrows
   or faults, leaks under one name, holds on one resource, leaks that share a chain and leaks with
   accepted places, of 100,000 each. It checks their whole reports too. Memory isn't tested.
+- By a script: that an outside user can prove and release a program that audits a trace.
 
 No rule is left to a check at run time.
+
+## Checking the package
+`stet prove --thorough` and then `stet test --thorough --scripts` check it from the inside. To try
+it as an outside user gets it, run [slow/outside_user.sh](slow/outside_user.sh), which takes about a
+quarter of an hour. It puts three programs in new projects, each with only what `stet add` gives it:
+this page's first example, [one that reads a log](slow/audit_log.stet) and
+[one that mustn't panic or hang](slow/strict.stet). Each has to be proved and released from an empty
+cache, and then print the right text. Run it after a change to src/, or to a new version of Stet.
