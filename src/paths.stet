@@ -198,6 +198,7 @@ pub fn reversed(edges: [List<Size>]) -> List<List<Size>> {
 
   var back = List.filled(edges.size, List<Size>())
   for node, targets in edges {
+    // `back` has only turned edges, and has all those of the nodes that are done.
     invariant back.size == edges.size
       and are_turned(back, edges, back.size)
       and are_turned(edges, back, node)

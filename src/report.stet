@@ -230,6 +230,8 @@ fn describe_leak(
   } by {
     // Resources all differ, so each is listed as often as its position is.
     picking_keeps_counts(result.roots, group.roots, resources, at)
+
+    // The same goes for what's kept alive.
     picking_keeps_counts(result.keeps_alive, group.kept, resources, at)
   }
 

@@ -169,6 +169,7 @@ proof fn gathered_group_is_leak(
         and holds(holders, root, at) == holds(holders, first, at)
     }
   } by {
+    // A path to or from one root goes on to any other.
     holding_is_transitive(holders)
   }
 }
