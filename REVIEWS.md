@@ -1,6 +1,6 @@
 # Reviews
-The second review's bug has since been fixed. The owner has decided that each case that either review
-raised stands as it is, so none is open.
+The second review's bug has since been fixed. The owner has decided that each case that either
+review raised stands as it is, so none is open.
 
 ## 2027-01-06, at ee66ad4: no bug found
 

@@ -1,7 +1,7 @@
 #!/bin/sh
-# Tries the package as an outside user gets it. Each program is set up in a new project, with nothing
-# but what `stet add` gives it, and then has to be proved, be released and print the right text.
-# It takes some minutes, because each proof starts from an empty cache.
+# Tries the package as an outside user gets it. Each program is set up in a new project, with
+# nothing but what `stet add` gives it, and then has to be proved, be released and print the right
+# text. It takes some minutes, because each proof starts from an empty cache.
 set -eu
 
 package=$(cd "$(dirname "$0")/.." && pwd)
