@@ -513,3 +513,68 @@ test "a borrow of a leak's part gets no fault while its direct owner lasts" {
   expect result.faults.map(fault => (fault.kind, fault.step.index, fault.cause.index))
     == [(:borrow_outlives_owner, 7, 4)]
 }
+
+test "a resource that retains itself is a ring of one, which can still be borrowed and used" {
+  trace = "open s; open t; acquire x s; retain x x; close s; borrow x t; use x t"
+  expect faults_of(trace) == [] and leaks_of(trace) == [(:ring, "x", "", 3)]
+}
+
+test "handing a resource to its present owner is where that owner got it" {
+  trace = "open s; acquire x s @ a:1; transfer x s s @ a:2; close s"
+  expect faults_of(trace) == [] and leaks_of(trace) == [(:forgotten, "x", "", 3)]
+
+  result = audit(script(trace))
+  expect outline(result.origins) == [("a:1", [1], 1)]
+  expect "{result}".lines().has("  s forgot x, which it got at a:2")
+}
+
+test "a released resource may release its part after every scope has closed, but not use it" {
+  start = "open s; acquire conn s; acquire buf conn; release conn s; close s"
+  tidy = "{start}; release buf conn"
+  expect classes_of(tidy) == [:released, :released] and audit(script(tidy)).is_clean()
+
+  late = "{start}; use buf conn; release buf conn"
+  expect classes_of(late) == [:released, :released] and faults_of(late) == [(:late_use, 5, 3)]
+}
+
+test "a scope that's opened inside a closed one is closed from the start" {
+  trace = "open s; close s; open i s; acquire x i"
+  expect faults_of(trace) == [(:owner_ended, 2, 1), (:owner_ended, 3, 1)]
+  expect leaks_of(trace) == [(:forgotten, "x", "", 1)]
+}
+
+test "a borrower that has ended can give back what it borrowed, but only once" {
+  trace = "open s; open t; acquire x s; borrow x t; close t; give_back x t"
+  expect audit(script(trace)).is_clean()
+  expect faults_of("{trace}; give_back x t") == [(:not_borrowed, 6, 5)]
+}
+
+test "a ring whose members are released isn't a leak, even after its scope has closed" {
+  ring = "open s; acquire a s; acquire b a; retain a b; release a s; close s"
+  expect faults_of(ring) == [] and leaks_of(ring) == [(:ring, "a b", "", 3)]
+
+  undone = "{ring}; release a b; release b a"
+  expect classes_of(undone) == [:released, :released] and audit(script(undone)).is_clean()
+}
+
+test "borrows of accepted leaks are faults, in order, and are printed before those leaks" {
+  trace =
+    "open s; open t; acquire x s @ lib:2; acquire y s @ lib:1; borrow y t; borrow x t; close s"
+  result = audit(script(trace), accepted: ["lib:1", "lib:2"])
+  expect result.faults.map(fault => (fault.kind, fault.step.index, fault.cause.index))
+    == [(:borrow_outlives_owner, 6, 4), (:borrow_outlives_owner, 6, 5)]
+  expect not result.is_clean()
+  expect "{result}" == """
+    2 resources: 0 released, 0 still owned, 2 leaked. 2 faults.
+
+    borrow outlives its owner: s closes at here (event 6)
+      after t borrows y at here (event 4)
+
+    borrow outlives its owner: s closes at here (event 6)
+      after t borrows x at here (event 5)
+
+    1 accepted leak from lib:2, losing 1 resource
+
+    1 accepted leak from lib:1, losing 1 resource
+    """
+}
