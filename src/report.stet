@@ -1,6 +1,6 @@
 // What an audit finds, in the trace's own names and places.
 
-part proofs/report
+part report_text, proofs/report
 
 import ./events { Event, Step }
 import ./findings
@@ -400,65 +400,4 @@ fn group_by_origin(take found: List<Leak>) -> List<Origin> {
   prove origins == entries.map(entry => Origin { place: entry.key, leaks: entry.value })
   origins.sort_by_int(origin => -origin.lost_count())
   origins
-}
-
-pub Report is Shown {
-  fn text(self) -> Text {
-    var out = "{@resources.size.with_noun("resource", "resources")}: "
-    out.add("{@count(:released).with_commas()} released, ")
-    out.add("{@count(:owned).with_commas()} still owned, {@count(:leaked).with_commas()} leaked. ")
-    out.add("{@faults.size.with_noun("fault", "faults")}.")
-
-    for fault in @faults {
-      out.add("\n\n{fault.kind.title}: {fault.step}\n  after {fault.cause}")
-    }
-
-    for origin in @origins {
-      out.add("\n\n{origin.leaks.size.with_noun("leak", "leaks")} from {origin.place}, ")
-      out.add("losing {origin.lost_count().with_noun("resource", "resources")}")
-      for leak in origin.leaks { write_leak(edit out, leak) }
-    }
-
-    for origin in @accepted {
-      out.add("\n\n{origin.leaks.size.with_noun("accepted leak", "accepted leaks")} ")
-      out.add("from {origin.place}, ")
-      out.add("losing {origin.lost_count().with_noun("resource", "resources")}")
-    }
-
-    out
-  }
-}
-
-// What's kept alive is a flat list that names each holder. Indenting it as a tree would make the
-// text of a long chain grow with the square of its length.
-fn write_leak(edit out: Text, leak: Leak) {
-  match leak.kind {
-    :forgotten => for root in leak.roots {
-      out.add("\n  {root.owner} forgot {root.name}, which it got at {root.received_at}")
-      out.add("\n    left behind when {leak.cause}")
-      if root.holds.size > 1 { write_holds(edit out, root, indent: "    ") }
-    }
-    :ring => {
-      out.add("\n  a ring of {leak.roots.size.with_commas()}, formed when {leak.cause}")
-      for member in leak.roots { write_held(edit out, "in the ring", member) }
-    }
-  }
-
-  for held in leak.keeps_alive { write_held(edit out, "keeps alive", held) }
-}
-
-fn write_held(edit out: Text, label: Str, resource: Resource) {
-  out.add("\n    {label}: {resource.name} from {resource.origin}, ")
-  if resource.holds.size <= 1 { return out.add("held by {resource.owner}") }
-  out.add("with {resource.holds.size.with_commas()} holds")
-  write_holds(edit out, resource, indent: "      ")
-}
-
-fn write_holds(edit out: Text, resource: Resource, indent: Str) {
-  for hold in resource.holds {
-    out.add("\n{indent}{hold.owner} got a hold at {hold.given.event.place}")
-    if hold.owner_ended is some(end) {
-      out.add(", and ended without releasing {resource.name} when {end}")
-    }
-  }
 }
