@@ -4,12 +4,12 @@
 import ./ledger { Owner }
 import ./paths { is_rising }
 
-// `since` is the event that gave the hold.
-pub data Hold { owner: Owner, since: Size }
+// A hold as the ledger records it. `since` is the event that gave it.
+pub data HoldEntry { owner: Owner, since: Size }
 
 pub type Holds {
   // A dropped hold leaves a gap, so that the later ones needn't move.
-  slots: List<Hold?> = [],
+  slots: List<HoldEntry?> = [],
   slots_by_owner: Map<Owner, List<Size>> = Map(),
 }
   claim every at, slot in @slots {
@@ -29,50 +29,50 @@ pub type Holds {
     }
   }
 
-pub spec fn are_in_order(holds: [Hold]) -> Bool {
+pub spec fn are_in_order(holds: [HoldEntry]) -> Bool {
   every at, hold in holds {
     every earlier in 0..at { holds[earlier].since < hold.since }
   }
 }
 
-pub spec fn Holds.has(self, hold: Hold) -> Bool {
+pub spec fn Holds.has(self, hold: HoldEntry) -> Bool {
   any slot in @slots { slot == hold }
 }
 
 // Whether just this hold has gone, or none has.
-pub spec fn Holds.has_dropped(self, was: Holds, dropped: Hold?) -> Bool {
+pub spec fn Holds.has_dropped(self, was: Holds, dropped: HoldEntry?) -> Bool {
   (if dropped is some(hold) { was.has(hold) })
-    and every hold: Hold { @has(hold) == (was.has(hold) and dropped != hold) }
+    and every hold: HoldEntry { @has(hold) == (was.has(hold) and dropped != hold) }
 }
 
 pub fn Holds.new() -> Holds { Holds {} }
 
 pub fn Holds.has_owner(self, owner: Owner) -> Bool {
-  claim result == any hold: Hold { @has(hold) and hold.owner == owner }
+  claim result == any hold: HoldEntry { @has(hold) and hold.owner == owner }
 
   @slots_by_owner.get(owner) is some(slots) and not slots.is_empty()
 }
 
-pub fn Holds.oldest_first(self) -> List<Hold> {
-  claim are_in_order(result) and every hold: Hold { result.has(hold) == @has(hold) }
+pub fn Holds.oldest_first(self) -> List<HoldEntry> {
+  claim are_in_order(result) and every hold: HoldEntry { result.has(hold) == @has(hold) }
 
   @slots.filter_map(slot => slot)
 }
 
-pub fn Holds.push(edit self, hold: Hold) {
-  proved require every other: Hold {
+pub fn Holds.push(edit self, hold: HoldEntry) {
+  proved require every other: HoldEntry {
     if @has(other) { other.since < hold.since }
   }
 
-  claim every other: Hold { @has(other) == (other == hold or (old self).has(other)) }
+  claim every other: HoldEntry { @has(other) == (other == hold or (old self).has(other)) }
 
   @slots_by_owner.get_or_insert(hold.owner, []).push(@slots.size)
   @slots.push(hold)
 }
 
-pub fn Holds.drop_newest_of(edit self, owner: Owner) -> Hold? {
+pub fn Holds.drop_newest_of(edit self, owner: Owner) -> HoldEntry? {
   claim @has_dropped(old self, result) and if result is some(dropped) { dropped.owner == owner }
-  claim every hold: Hold {
+  claim every hold: HoldEntry {
     if (old self).has(hold) and hold.owner == owner {
       result is some(dropped) and (hold == dropped or hold.since < dropped.since)
     }
@@ -83,9 +83,9 @@ pub fn Holds.drop_newest_of(edit self, owner: Owner) -> Hold? {
   @slots[at].take()
 }
 
-pub fn Holds.drop_newest(edit self) -> Hold? {
+pub fn Holds.drop_newest(edit self) -> HoldEntry? {
   claim @has_dropped(old self, result)
-  claim every hold: Hold {
+  claim every hold: HoldEntry {
     if (old self).has(hold) {
       result is some(dropped) and (hold == dropped or hold.since < dropped.since)
     }

@@ -3,7 +3,7 @@
 
 part proofs/ledger
 
-import ./holds { Hold, Holds }
+import ./holds { HoldEntry, Holds }
 
 // An id has 32 bits, and each event makes at most one.
 pub const max_events = 0xffff_ffff
@@ -12,7 +12,7 @@ pub type ScopeId = index of Ledger.scopes
 pub type ResourceId = index of Ledger.resources
 pub type Owner = scope(ScopeId) | resource(ResourceId)
 
-pub data Scope {
+pub data ScopeEntry {
   name: Text,
   opened: Size,
   parent: ScopeId?,
@@ -21,7 +21,7 @@ pub data Scope {
 }
 
 // `owner` and `owned_since` are of its newest hold, or of the last to go if it has been released.
-pub data Resource {
+pub data ResourceEntry {
   name: Text,
   acquired: Size,
   owner: Owner,
@@ -29,7 +29,7 @@ pub data Resource {
   released: Size? = none,
 }
 
-pub fn Resource.newest(self) -> Hold { Hold { owner: @owner, since: @owned_since } }
+pub fn ResourceEntry.newest(self) -> HoldEntry { HoldEntry { owner: @owner, since: @owned_since } }
 
 pub type NameProblem =
   | unknown(Text)
@@ -52,8 +52,8 @@ pub NameProblem is Shown {
 }
 
 pub type Ledger {
-  pub readonly scopes: List<Scope> = [],
-  pub readonly resources: List<Resource> = [],
+  pub readonly scopes: List<ScopeEntry> = [],
+  pub readonly resources: List<ResourceEntry> = [],
   latest_by_name: Map<Text, Owner> = Map(),
   // All that each owner has been given a hold on, even if it has since parted with it.
   received: Map<Owner, List<ResourceId>> = Map(),
@@ -77,7 +77,7 @@ pub type Ledger {
   }
   // The same goes for its older holds, whose living owners are all among its sharers.
   claim every id: ResourceId {
-    every hold: Hold {
+    every hold: HoldEntry {
       if is_older(@older, id, hold) {
         @resources.get(Int(id)) is some(resource)
           and resource.released is none
@@ -89,19 +89,19 @@ pub type Ledger {
     }
   }
   claim every id: ResourceId {
-    every hold: Hold {
+    every hold: HoldEntry {
       if is_older(@older, id, hold) and lives(hold.owner, @scopes, @resources) {
         @sharers.get(id) is some(owners) and owners.has(hold.owner)
       }
     }
   }
 
-spec fn is_older(older: Map<ResourceId, Holds>, id: ResourceId, hold: Hold) -> Bool {
+spec fn is_older(older: Map<ResourceId, Holds>, id: ResourceId, hold: HoldEntry) -> Bool {
   older.get(id) is some(held) and held.has(hold)
 }
 
 // Whether each scope comes after its parent, is one of its children, and doesn't outlive it.
-spec fn are_nested(scopes: [Scope]) -> Bool {
+spec fn are_nested(scopes: [ScopeEntry]) -> Bool {
   (every at, scope in scopes {
     if scope.parent is some(outer) {
       Int(outer) < at
@@ -116,7 +116,7 @@ spec fn are_nested(scopes: [Scope]) -> Bool {
     }
 }
 
-spec fn is_among(owner: Owner, scopes: [Scope], resources: [Resource]) -> Bool {
+spec fn is_among(owner: Owner, scopes: [ScopeEntry], resources: [ResourceEntry]) -> Bool {
   match owner {
     :scope(scope) => Int(scope) < scopes.size
     :resource(resource) => Int(resource) < resources.size
@@ -125,7 +125,7 @@ spec fn is_among(owner: Owner, scopes: [Scope], resources: [Resource]) -> Bool {
 
 pub spec fn Ledger.has(self, owner: Owner) -> Bool { is_among(owner, @scopes, @resources) }
 
-spec fn lives(owner: Owner, scopes: [Scope], resources: [Resource]) -> Bool {
+spec fn lives(owner: Owner, scopes: [ScopeEntry], resources: [ResourceEntry]) -> Bool {
   match owner {
     :scope(id) => scopes.get(Int(id)) is some(scope) and scope.closed is none
     :resource(id) => resources.get(Int(id)) is some(resource) and resource.released is none
@@ -137,17 +137,17 @@ pub spec fn Ledger.is_living(self, owner: Owner) -> Bool { lives(owner, @scopes,
 // Whether a hold on a resource remains. It mustn't call code, even `Resource.newest`, since it's in
 // `proved require` lines. An importer would have to assume that the call returns, and then couldn't
 // prove `must not panic` or `must terminate`.
-pub spec fn Ledger.has_hold(self, id: ResourceId, hold: Hold) -> Bool {
+pub spec fn Ledger.has_hold(self, id: ResourceId, hold: HoldEntry) -> Bool {
   opaque
   @resources.get(Int(id)) is some(resource)
     and resource.released is none
-    and (hold == Hold { owner: resource.owner, since: resource.owned_since }
+    and (hold == HoldEntry { owner: resource.owner, since: resource.owned_since }
       or is_older(@older, id, hold))
 }
 
 pub spec fn Ledger.has_hold_by(self, id: ResourceId, owner: Owner) -> Bool {
   opaque
-  any hold: Hold { @has_hold(id, hold) and hold.owner == owner }
+  any hold: HoldEntry { @has_hold(id, hold) and hold.owner == owner }
 }
 
 // Whether the holds are as they were, except that one resource may have lost one and gained one.
@@ -155,11 +155,11 @@ pub spec fn Ledger.has_moved_hold(
   self,
   was: Ledger,
   resource: ResourceId,
-  dropped: Hold?,
-  added: Hold?,
+  dropped: HoldEntry?,
+  added: HoldEntry?,
 ) -> Bool {
   every id: ResourceId {
-    every hold: Hold {
+    every hold: HoldEntry {
       @has_hold(id, hold)
         == if id == resource {
           added == hold or was.has_hold(id, hold) and dropped != hold
@@ -172,13 +172,13 @@ pub spec fn Ledger.has_moved_hold(
 
 pub spec fn Ledger.has_the_holds_of(self, was: Ledger) -> Bool {
   every id: ResourceId {
-    every hold: Hold { @has_hold(id, hold) == was.has_hold(id, hold) }
+    every hold: HoldEntry { @has_hold(id, hold) == was.has_hold(id, hold) }
   }
 }
 
 // Whether a hold remains, and its owner has no newer one on that resource.
-pub spec fn Ledger.is_owners_newest(self, id: ResourceId, hold: Hold) -> Bool {
-  @has_hold(id, hold) and every other: Hold {
+pub spec fn Ledger.is_owners_newest(self, id: ResourceId, hold: HoldEntry) -> Bool {
+  @has_hold(id, hold) and every other: HoldEntry {
     if @has_hold(id, other) and other.owner == hold.owner { other.since <= hold.since }
   }
 }
@@ -204,8 +204,8 @@ pub spec fn Ledger.has_given(
   self,
   was: Ledger,
   id: ResourceId,
-  dropped: Hold?,
-  added: Hold,
+  dropped: HoldEntry?,
+  added: HoldEntry,
 ) -> Bool {
   @differs_only_for(was, id)
     and @has_moved_hold(was, id, dropped, added)
@@ -219,7 +219,7 @@ pub spec fn Ledger.has_dropped(
   self,
   was: Ledger,
   id: ResourceId,
-  dropped: Hold,
+  dropped: HoldEntry,
   now: Size,
 ) -> Bool {
   @differs_only_for(was, id)
@@ -227,13 +227,13 @@ pub spec fn Ledger.has_dropped(
     and @resources.get(Int(id)) is some(resource)
     and resource.owned_since <= was.resources[Int(id)].owned_since
     and (resource.released is none
-      or resource == Resource { ..was.resources[Int(id)], released: now })
+      or resource == ResourceEntry { ..was.resources[Int(id)], released: now })
 }
 
 // Whether a resource has been released, or all its owners have ended.
 pub spec fn Ledger.is_lost(self, id: ResourceId) -> Bool {
   opaque
-  every hold: Hold {
+  every hold: HoldEntry {
     if @has_hold(id, hold) { not @is_living(hold.owner) }
   }
 }
@@ -302,7 +302,7 @@ pub fn Ledger.end_of(self, owner: Owner) -> Size? {
 pub fn Ledger.received_by(self, owner: Owner) -> List<ResourceId> {
   claim every id in result { @has(:resource(id)) }
   claim every id: ResourceId {
-    every hold: Hold {
+    every hold: HoldEntry {
       if @has_hold(id, hold) and hold.owner == owner { result.has(id) }
     }
   }
@@ -311,10 +311,10 @@ pub fn Ledger.received_by(self, owner: Owner) -> List<ResourceId> {
 }
 
 // Returns the holds that remain on a resource, oldest first.
-pub fn Ledger.holds_on(self, resource: ResourceId) -> List<Hold> {
+pub fn Ledger.holds_on(self, resource: ResourceId) -> List<HoldEntry> {
   proved require @has(:resource(resource))
   claim holds.are_in_order(result)
-  claim every hold: Hold { result.has(hold) == @has_hold(resource, hold) }
+  claim every hold: HoldEntry { result.has(hold) == @has_hold(resource, hold) }
 
   if resource.released is not none { return [] }
   older = @older.get(resource) else return [@resources[resource].newest()]
@@ -380,7 +380,7 @@ pub fn Ledger.open(edit self, name: Str, parent: ScopeId?, now: Size) {
 
   @refuse_if_in_use(name)
   scope = ScopeId(@scopes.size)
-  @scopes.push(Scope { name, opened: now, parent })
+  @scopes.push(ScopeEntry { name, opened: now, parent })
   @latest_by_name[name] = :scope(scope)
   if parent is some(outer) {
     outer.children.push(scope)
@@ -442,9 +442,9 @@ pub spec fn Ledger.is_after_closing(self, was: Ledger, outermost: ScopeId, now: 
 }
 
 // Whether the scopes are as they were, except that some which were open have been closed now.
-spec fn differ_by_closing(scopes: [Scope], was: [Scope], now: Size) -> Bool {
+spec fn differ_by_closing(scopes: [ScopeEntry], was: [ScopeEntry], now: Size) -> Bool {
   scopes.size == was.size and every at, scope in scopes {
-    scope == was[at] or was[at].closed is none and scope == Scope { ..was[at], closed: now }
+    scope == was[at] or was[at].closed is none and scope == ScopeEntry { ..was[at], closed: now }
   }
 }
 
@@ -453,19 +453,22 @@ spec fn differ_by_closing(scopes: [Scope], was: [Scope], now: Size) -> Bool {
 pub fn Ledger.acquire(edit self, name: Str, owner: Owner, now: Size) {
   proved require @resources.size < max_events and @has(owner)
   claim if succeeds {
-    @has_moved_hold(old self, ResourceId(old @resources.size), none, Hold { owner, since: now })
+    @has_moved_hold(old self, ResourceId(old @resources.size), none, HoldEntry {
+      owner,
+      since: now,
+    })
   }
 
   if @latest_by_name.get(name) is some(:scope(_)) { @refuse_if_in_use(name) }
   resource = ResourceId(@resources.size)
-  @resources.push(Resource { name, acquired: now, owner, owned_since: now })
+  @resources.push(ResourceEntry { name, acquired: now, owner, owned_since: now })
   @latest_by_name[name] = :resource(resource)
   @received.get_or_insert(owner, []).push(resource)
 }
 
 pub fn Ledger.retain(edit self, resource: ResourceId, owner: Owner, now: Size) {
   proved require @can_give(resource, owner, now)
-  claim @has_given(old self, resource, none, Hold { owner, since: now })
+  claim @has_given(old self, resource, none, HoldEntry { owner, since: now })
 
   newest = @resources[resource].newest()
   @replace_newest(resource, owner, now)
@@ -480,10 +483,10 @@ pub fn Ledger.transfer(
   giver: Owner,
   heir: Owner,
   now: Size,
-) -> Hold {
+) -> HoldEntry {
   proved require @can_give(resource, heir, now) and @has_hold_by(resource, giver)
   claim result.owner == giver and (old self).is_owners_newest(resource, result)
-  claim @has_given(old self, resource, result, Hold { owner: heir, since: now })
+  claim @has_given(old self, resource, result, HoldEntry { owner: heir, since: now })
 
   newest = @resources[resource].newest()
   if giver == newest.owner {
@@ -497,7 +500,7 @@ pub fn Ledger.transfer(
 }
 
 // Drops an owner's newest hold and returns it. The resource is released if no other remains.
-pub fn Ledger.release(edit self, resource: ResourceId, owner: Owner, now: Size) -> Hold {
+pub fn Ledger.release(edit self, resource: ResourceId, owner: Owner, now: Size) -> HoldEntry {
   proved require @has(:resource(resource)) and @has_hold_by(resource, owner)
   claim result.owner == owner and (old self).is_owners_newest(resource, result)
   claim @has_dropped(old self, resource, result, now)

@@ -7,8 +7,8 @@ import ./borrows { Borrows }
 import ./events { Event }
 import ./findings { Finding }
 import ./history
-import ./holds { Hold }
-import ./ledger { Ledger, Owner, ResourceId, ScopeId }
+import ./holds { HoldEntry }
+import ./ledger { Ledger, Owner, ResourceEntry, ResourceId, ScopeId }
 
 // The thing in the trace that an id stands for.
 pub spec fn thing_of(books: Ledger, id: Owner) -> Int? {
@@ -83,7 +83,7 @@ pub spec fn has_its_holds(books: Ledger, events: [Event], now: Int) -> Bool {
 }
 
 pub spec fn are_holds_of(books: Ledger, id: ResourceId, real: [Int], events: [Event]) -> Bool {
-  (every hold: Hold {
+  (every hold: HoldEntry {
     if books.has_hold(id, hold) {
       real.has(hold.since)
         and books.has(hold.owner)
@@ -91,7 +91,7 @@ pub spec fn are_holds_of(books: Ledger, id: ResourceId, real: [Int], events: [Ev
     }
   })
     and every since in real {
-      any hold: Hold { books.has_hold(id, hold) and hold.since == since }
+      any hold: HoldEntry { books.has_hold(id, hold) and hold.since == since }
     }
 }
 
@@ -209,7 +209,7 @@ pub spec fn has_its_watch(lent: Borrows, books: Ledger, events: [Event], now: In
 // Whether each hold of a living owner still is one, unless it's on one of these resources.
 pub spec fn affects_only(books: Ledger, was: Ledger, resources: [ResourceId]) -> Bool {
   every id: ResourceId {
-    every hold: Hold {
+    every hold: HoldEntry {
       if was.has_hold(id, hold) and was.is_living(hold.owner) {
         resources.has(id) or books.has_hold(id, hold) and books.is_living(hold.owner)
       }

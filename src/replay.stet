@@ -7,7 +7,7 @@ import ./borrows { Borrow, Borrows }
 import ./events { Event, Step }
 import ./findings { Finding }
 import ./history
-import ./holds { Hold }
+import ./holds { HoldEntry }
 import ./ledger { Ledger, NameProblem, Owner, ResourceId, ScopeId, max_events }
 import ./mirror { mirrors, thing_of }
 
@@ -180,7 +180,7 @@ fn Replay.acquire(edit self, name: Str, owner: Owner) {
     @events,
     @now,
     ResourceId(old @ledger.resources.size),
-    Hold { owner, since: @now },
+    HoldEntry { owner, since: @now },
   )
 }
 
@@ -197,7 +197,7 @@ fn Replay.transfer(edit self, resource: ResourceId, giver: Owner, heir: Owner) {
 
   moved = @ledger.transfer(resource, @loser(resource, giver), heir, @now)
   @parted[(resource, moved.owner)] = @now
-  proof transfer_is_applied(old self, self, resource, giver, moved, Hold {
+  proof transfer_is_applied(old self, self, resource, giver, moved, HoldEntry {
     owner: heir,
     since: @now,
   })
@@ -224,7 +224,7 @@ fn Replay.retain(edit self, resource: ResourceId, owner: Owner) {
   proved require @is_ready_for(resource, owner) and @events[@now].action is :retain(_)
   claim @follows(old self) by {
     if (old @ledger).is_living(:resource(resource)) {
-      retain_is_replayed(old self, self, resource, Hold { owner, since: @now })
+      retain_is_replayed(old self, self, resource, HoldEntry { owner, since: @now })
     } else {
       quiet_event_is_replayed(old self, self)
     }

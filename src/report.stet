@@ -6,9 +6,9 @@ import ./events { Event, Step }
 import ./findings
 import ./harms
 import ./history
-import ./holds
+import ./holds { HoldEntry }
 import ./leaks { Class, Group, Standing }
-import ./ledger { Ledger, ResourceId }
+import ./ledger { Ledger, ResourceEntry, ResourceId }
 import ./mirror
 import ./origins
 import ./paths
@@ -174,7 +174,7 @@ fn describe_holds(books: Ledger, events: [Event], resource: ResourceId) -> List<
   remaining.map(hold => describe_hold(books, events, hold))
 }
 
-fn describe_hold(books: Ledger, events: [Event], hold: holds.Hold) -> Hold {
+fn describe_hold(books: Ledger, events: [Event], hold: HoldEntry) -> Hold {
   proved require is_final(books, events) and books.has(hold.owner) and hold.since < events.size
   proved require mirror.thing_of(books, hold.owner) == history.receiver(events, hold.since)
   claim rules.is_hold(result, hold.since, events)

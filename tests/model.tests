@@ -2,10 +2,10 @@
 // package. Scopes and resources are "things" here, known by the index of the event that made them.
 import whoforgot { Class, Event, FaultKind, Hold, Leak, LeakKind, NameProblem, Resource, Step }
 
-data Share { owner: Size, since: Size }
+data PlainHold { owner: Size, since: Size }
 
-// A scope's one owner is its parent, or else itself. A released resource keeps its last share.
-data Thing { name: Text, is_scope: Bool, shares: List<Share>, ended: Size? = none }
+// A scope's one owner is its parent, or else itself. A released resource keeps its last hold.
+data Thing { name: Text, is_scope: Bool, holds: List<PlainHold>, ended: Size? = none }
 data Loan { thing: Size, borrower: Size, began: Size, is_back: Bool = false, is_reported: Bool }
 data Parting { thing: Size, who: Size, when: Size }
 
@@ -43,14 +43,14 @@ pub fn Model.apply(edit self, event: Event) {
       ])
 
       if @ended(thing) is none {
-        @drop_share(thing, giver)
-        @add_share(thing, heir)
+        @drop_hold(thing, giver)
+        @add_hold(thing, heir)
       }
     }
     :retain(who) => {
       (thing, owner) = (@named_as(name, false), @named(who))
       @blame_first([(:late_use, @too_late(thing, owner))])
-      if @ended(thing) is none { @add_share(thing, owner) }
+      if @ended(thing) is none { @add_hold(thing, owner) }
     }
     :borrow(who) => {
       (thing, borrower) = (@named_as(name, false), @named(who))
@@ -87,7 +87,7 @@ pub fn Model.apply(edit self, event: Event) {
       ])
 
       @releases.push(Parting { thing, who: releaser, when: now })
-      if @owners(thing).size > 1 { @drop_share(thing, releaser) } else { @end(thing) }
+      if @owners(thing).size > 1 { @drop_hold(thing, releaser) } else { @end(thing) }
     }
   }
 
@@ -126,8 +126,8 @@ pub fn Model.leaks(self) -> List<Leak> {
     kept = leaked.filter(other => not listed.has(other) and @holders(other).has(id))
     listed.extend(kept)
 
-    inner = roots.flat_map(root => @thing(root).shares).filter(share => roots.has(share.owner))
-    cause = if holders.is_empty() { @orphaned(id) } else { inner.map(share => share.since).max() }
+    inner = roots.flat_map(root => @thing(root).holds).filter(hold => roots.has(hold.owner))
+    cause = if holders.is_empty() { @orphaned(id) } else { inner.map(hold => hold.since).max() }
     leaks.push(Leak {
       kind: if holders.is_empty() { LeakKind.forgotten } else { LeakKind.ring },
       roots: roots.map(root => @resource(root)),
@@ -170,7 +170,7 @@ fn Model.resource(self, id: Size) -> Resource {
     owner: @thing(@owner(id)).name,
     received_at: @events[@newest(id).since].place,
     holds: if @ended(id) is none {
-      @thing(id).shares.map(share => @hold(share.owner, share.since))
+      @thing(id).holds.map(hold => @hold(hold.owner, hold.since))
     } else {
       []
     },
@@ -196,21 +196,21 @@ fn Model.make(edit self, name: Str, is_scope: Bool, owner: Size) {
   }
 
   now = @events.size
-  @things[now] = Thing { name, is_scope, shares: [Share { owner, since: now }] }
+  @things[now] = Thing { name, is_scope, holds: [PlainHold { owner, since: now }] }
   @blame_first([(:owner_ended, @ended(owner))])
 }
 
-fn Model.add_share(edit self, id: Size, owner: Size) {
+fn Model.add_hold(edit self, id: Size, owner: Size) {
   @things[id] = Thing {
     ..@thing(id),
-    shares: @thing(id).shares + [Share { owner, since: @events.size }],
+    holds: @thing(id).holds + [PlainHold { owner, since: @events.size }],
   }
 }
 
-fn Model.drop_share(edit self, id: Size, actor: Size) {
-  var shares = copy @thing(id).shares
-  gone = shares.remove(shares.find_last_where(share => share.owner == actor) else (shares.size - 1))
-  @things[id] = Thing { ..@thing(id), shares }
+fn Model.drop_hold(edit self, id: Size, actor: Size) {
+  var holds = copy @thing(id).holds
+  gone = holds.remove(holds.find_last_where(hold => hold.owner == actor) else (holds.size - 1))
+  @things[id] = Thing { ..@thing(id), holds }
   @partings.push(Parting { thing: id, who: gone.owner, when: @events.size })
 }
 
@@ -261,7 +261,11 @@ fn Model.unless_owner(self, thing: Size, who: Size) -> Size? {
 
 fn Model.resource_ids(self) -> List<Size> { @things.keys().filter(id => not @thing(id).is_scope) }
 fn Model.thing(self, id: Size) -> Thing { @things.get(id) else panic("an id comes from make") }
-fn Model.newest(self, id: Size) -> Share { @thing(id).shares.last() else panic("one always stays") }
+
+fn Model.newest(self, id: Size) -> PlainHold {
+  @thing(id).holds.last() else panic("one always stays")
+}
+
 fn Model.owner(self, id: Size) -> Size { @newest(id).owner }
-fn Model.owners(self, id: Size) -> List<Size> { @thing(id).shares.map(share => share.owner) }
+fn Model.owners(self, id: Size) -> List<Size> { @thing(id).holds.map(hold => hold.owner) }
 fn Model.ended(self, id: Size) -> Size? { @thing(id).ended }

@@ -8,7 +8,7 @@ pub proof fn holds_are_sound(books: Ledger) {
   }
 
   claim every id: ResourceId {
-    every hold: Hold {
+    every hold: HoldEntry {
       if books.has_hold(id, hold) {
         books.is_living(:resource(id))
           and books.has(hold.owner)
@@ -26,8 +26,8 @@ pub proof fn sharers_change_nothing(books: Ledger, was: Ledger) {
 
 // Whether the list has just the scopes that have been closed so far, and each had to be.
 spec fn is_closing(
-  scopes: [Scope],
-  was: [Scope],
+  scopes: [ScopeEntry],
+  was: [ScopeEntry],
   closed: [ScopeId],
   outermost: ScopeId,
   now: Size,
@@ -46,6 +46,6 @@ spec fn is_closing(
     }
 }
 
-spec fn are_closed(scopes: [Scope], ids: [ScopeId]) -> Bool {
+spec fn are_closed(scopes: [ScopeEntry], ids: [ScopeId]) -> Bool {
   every id in ids { Int(id) < scopes.size and scopes[Int(id)].closed is not none }
 }

@@ -26,7 +26,7 @@ pub proof fn owners_agree(books: Ledger, events: [Event], now: Int, id: Resource
 proof fn holds_are_kept(was: Ledger, books: Ledger, events: [Event], now: Size, id: ResourceId) {
   require mirrors(was, events, now), has_its_holds(was, events, now), keeps_ids(books, was, now)
   require was.has(:resource(id)),
-    every hold: Hold { books.has_hold(id, hold) == was.has_hold(id, hold) }
+    every hold: HoldEntry { books.has_hold(id, hold) == was.has_hold(id, hold) }
 
   spec thing = was.resources[Int(id)].acquired
 
@@ -66,7 +66,7 @@ pub proof fn first_hold_is_noted(
   events: [Event],
   now: Size,
   resource: ResourceId,
-  added: Hold,
+  added: HoldEntry,
 ) {
   require mirrors(was, events, now), has_its_holds(was, events, now), keeps_ids(books, was, now)
   require Int(resource) == was.resources.size, books.resources.size == was.resources.size + 1
@@ -88,7 +88,7 @@ pub proof fn first_hold_is_noted(
   }
 }
 
-pub spec fn is_given(hold: Hold, books: Ledger, events: [Event], now: Int) -> Bool {
+pub spec fn is_given(hold: HoldEntry, books: Ledger, events: [Event], now: Int) -> Bool {
   hold.since == now
     and books.has(hold.owner)
     and thing_of(books, hold.owner) == history.receiver(events, now)
@@ -101,7 +101,7 @@ pub proof fn taken_hold_agrees(
   now: Size,
   id: ResourceId,
   actor: Owner,
-  taken: Hold,
+  taken: HoldEntry,
 ) {
   require has_its_things(books, events, now), has_its_holds(books, events, now)
   require are_acting(id, actor, books, events, now),
@@ -131,8 +131,8 @@ pub proof fn moved_hold_is_noted(
   events: [Event],
   now: Size,
   resource: ResourceId,
-  dropped: Hold?,
-  added: Hold?,
+  dropped: HoldEntry?,
+  added: HoldEntry?,
 ) {
   require mirrors(was, events, now),
     has_its_holds(was, events, now),
@@ -191,7 +191,7 @@ pub proof fn books_follow_holds(
   spec entry = books.resources[Int(id)]
 
   require history.moves_holds(events, now, earlier.acquired)
-  require entry.released is none or entry == ledger.Resource { ..earlier, released: now }
+  require entry.released is none or entry == ResourceEntry { ..earlier, released: now }
 
   claim mirrors(books, events, now + 1)
 

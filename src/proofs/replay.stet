@@ -196,7 +196,7 @@ spec fn Replay.is_partway_from(self, was: Replay) -> Bool {
 }
 
 // Whether this is the hold that goes if the actor releases the resource or hands it over.
-spec fn Replay.would_take(self, resource: ResourceId, actor: Owner, hold: Hold) -> Bool {
+spec fn Replay.would_take(self, resource: ResourceId, actor: Owner, hold: HoldEntry) -> Bool {
   @ledger.is_living(:resource(resource))
     and @ledger.is_owners_newest(resource, hold)
     and hold.owner
@@ -207,7 +207,7 @@ spec fn Replay.would_take(self, resource: ResourceId, actor: Owner, hold: Hold) 
       }
 }
 
-proof fn retain_is_replayed(was: Replay, state: Replay, resource: ResourceId, added: Hold) {
+proof fn retain_is_replayed(was: Replay, state: Replay, resource: ResourceId, added: HoldEntry) {
   spec events = was.events
   spec now = was.now
 
@@ -232,8 +232,8 @@ proof fn transfer_is_applied(
   state: Replay,
   resource: ResourceId,
   giver: Owner,
-  moved: Hold,
-  added: Hold,
+  moved: HoldEntry,
+  added: HoldEntry,
 ) {
   spec events = was.events
   spec now = was.now
@@ -259,7 +259,7 @@ proof fn release_is_applied(
   state: Replay,
   resource: ResourceId,
   releaser: Owner,
-  dropped: Hold,
+  dropped: HoldEntry,
 ) {
   spec events = was.events
   spec now = was.now

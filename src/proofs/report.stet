@@ -10,10 +10,10 @@ spec fn is_final(books: Ledger, events: [Event]) -> Bool {
 }
 
 // There's only one way to put a resource's holds in order.
-proof fn holds_are_listed(books: Ledger, events: [Event], id: ResourceId, listed: [holds.Hold]) {
+proof fn holds_are_listed(books: Ledger, events: [Event], id: ResourceId, listed: [HoldEntry]) {
   require is_final(books, events), books.has(:resource(id))
   require holds.are_in_order(listed),
-    every hold: holds.Hold { listed.has(hold) == books.has_hold(id, hold) }
+    every hold: HoldEntry { listed.has(hold) == books.has_hold(id, hold) }
 
   spec real = history.holds_on(events, events.size, books.resources[Int(id)].acquired)
   claim listed.size == real.size and every nth, hold in listed {
@@ -27,11 +27,7 @@ proof fn holds_are_listed(books: Ledger, events: [Event], id: ResourceId, listed
 }
 
 // Whether the holders say what the trace does.
-spec fn are_the_holders(
-  holders: [List<Size>],
-  entries: [ledger.Resource],
-  events: [Event],
-) -> Bool {
+spec fn are_the_holders(holders: [List<Size>], entries: [ResourceEntry], events: [Event]) -> Bool {
   paths.is_graph(holders)
     and holders.size == entries.size
     and (every at, entry in entries {
@@ -53,7 +49,7 @@ spec fn are_the_holders(
 
 spec fn are_the_standings(
   standings: [Standing],
-  entries: [ledger.Resource],
+  entries: [ResourceEntry],
   events: [Event],
 ) -> Bool {
   standings.size == entries.size
@@ -66,18 +62,13 @@ spec fn is_standing(standing: Standing, resource: Int, events: [Event]) -> Bool 
 }
 
 // Whether a thing in the trace is one of the entries, and holds another.
-spec fn is_above(
-  holders: [List<Size>],
-  entries: [ledger.Resource],
-  thing: Int,
-  lower: Int,
-) -> Bool {
+spec fn is_above(holders: [List<Size>], entries: [ResourceEntry], thing: Int, lower: Int) -> Bool {
   any upper, top in entries { top.acquired == thing and leaks.holds(holders, upper, lower) }
 }
 
 proof fn hops_agree(
   holders: [List<Size>],
-  entries: [ledger.Resource],
+  entries: [ResourceEntry],
   events: [Event],
   thing: Int,
   lower: Int,
@@ -104,7 +95,7 @@ proof fn hops_agree(
 
 proof fn path_is_real(
   holders: [List<Size>],
-  entries: [ledger.Resource],
+  entries: [ResourceEntry],
   events: [Event],
   upper: Int,
   lower: Int,
@@ -135,7 +126,7 @@ proof fn path_is_real(
   )
 }
 
-proof fn holding_agrees(holders: [List<Size>], entries: [ledger.Resource], events: [Event]) {
+proof fn holding_agrees(holders: [List<Size>], entries: [ResourceEntry], events: [Event]) {
   require are_the_holders(holders, entries, events)
   claim agree_on_holding(holders, entries, events)
 
@@ -165,16 +156,12 @@ proof fn holding_agrees(holders: [List<Size>], entries: [ledger.Resource], event
 spec fn classes_of(resources: [Resource]) -> [Class] { resources.map(resource => resource.class) }
 
 // Whether the resources are the entries, in the same order.
-spec fn are_of_entries(resources: [Resource], entries: [ledger.Resource]) -> Bool {
+spec fn are_of_entries(resources: [Resource], entries: [ResourceEntry]) -> Bool {
   resources.size == entries.size
     and every at, resource in resources { resource.acquired == entries[at].acquired }
 }
 
-spec fn agree_on_holding(
-  holders: [List<Size>],
-  entries: [ledger.Resource],
-  events: [Event],
-) -> Bool {
+spec fn agree_on_holding(holders: [List<Size>], entries: [ResourceEntry], events: [Event]) -> Bool {
   are_the_holders(holders, entries, events)
     and every upper, top in entries {
       every lower, entry in entries {
@@ -188,7 +175,7 @@ spec fn agree_on_holding(
     }
 }
 
-spec fn are_reported(resources: [Resource], entries: [ledger.Resource], events: [Event]) -> Bool {
+spec fn are_reported(resources: [Resource], entries: [ResourceEntry], events: [Event]) -> Bool {
   are_of_entries(resources, entries) and every resource in resources {
     rules.gives_its_holds(resource, events) and rules.is_classed(resource, events)
   }
@@ -198,7 +185,7 @@ proof fn classes_agree(
   resources: [Resource],
   standings: [Standing],
   holders: [List<Size>],
-  entries: [ledger.Resource],
+  entries: [ResourceEntry],
   events: [Event],
 ) {
   require agree_on_holding(holders, entries, events),
@@ -214,7 +201,7 @@ proof fn classes_agree(
   claim every resource in resources { rules.is_classed(resource, events) }
 }
 
-proof fn roots_agree(holders: [List<Size>], entries: [ledger.Resource], events: [Event]) {
+proof fn roots_agree(holders: [List<Size>], entries: [ResourceEntry], events: [Event]) {
   require agree_on_holding(holders, entries, events)
   claim every at, entry in entries {
     leaks.is_root(holders, at) == history.is_root(events, entry.acquired)
@@ -231,7 +218,7 @@ proof fn roots_agree(holders: [List<Size>], entries: [ledger.Resource], events: 
 // Only a resource with a living owner can be held by another.
 proof fn held_has_an_owner(
   holders: [List<Size>],
-  entries: [ledger.Resource],
+  entries: [ResourceEntry],
   events: [Event],
   at: Int,
 ) {
@@ -257,7 +244,7 @@ proof fn kept_are_blameless(
   kept: [Resource],
   positions: [Size],
   holders: [List<Size>],
-  entries: [ledger.Resource],
+  entries: [ResourceEntry],
   resources: [Resource],
   events: [Event],
 ) {
@@ -352,7 +339,7 @@ proof fn picked_roots_are_roots(
   roots: [Resource],
   group: Group,
   holders: [List<Size>],
-  entries: [ledger.Resource],
+  entries: [ResourceEntry],
   resources: [Resource],
   events: [Event],
 ) {
@@ -421,7 +408,7 @@ proof fn picked_leak_is_whole(
   leak: Leak,
   group: Group,
   holders: [List<Size>],
-  entries: [ledger.Resource],
+  entries: [ResourceEntry],
   resources: [Resource],
   events: [Event],
 ) {
