@@ -18,12 +18,12 @@ pub spec fn Borrows.watcher(self, resource: ResourceId, began: Size) -> Owner? {
 }
 
 // Whether each watched borrow is of one resource, and its borrower is in the ledger.
-pub spec fn Borrows.fit(self, books: Ledger, now: Int) -> Bool {
+pub spec fn Borrows.fit(self, ledger: Ledger, now: Int) -> Bool {
   every resource: ResourceId {
     every began: Size {
       if @watcher(resource, began) is some(borrower) {
         began < now
-          and books.has(borrower)
+          and ledger.has(borrower)
           and every other: ResourceId { other == resource or @watcher(other, began) is none }
       }
     }
@@ -41,9 +41,9 @@ pub spec fn Borrows.has_stopped_watching(self, was: Borrows, resources: [Resourc
 }
 
 // Whether a borrow of one of these resources is being watched, and its borrower hasn't ended.
-pub spec fn Borrows.goes_on(self, began: Size, resources: [ResourceId], books: Ledger) -> Bool {
+pub spec fn Borrows.goes_on(self, began: Size, resources: [ResourceId], ledger: Ledger) -> Bool {
   any resource in resources {
-    @watcher(resource, began) is some(borrower) and books.is_living(borrower)
+    @watcher(resource, began) is some(borrower) and ledger.is_living(borrower)
   }
 }
 
@@ -144,13 +144,13 @@ fn Borrows.stop_watching(edit self, resource: ResourceId) -> List<Borrow> {
 pub fn Borrows.judge(
   edit self,
   resources: [ResourceId],
-  books: Ledger,
+  ledger: Ledger,
   now: ProofOnly<Size>,
 ) -> List<Size> {
-  proved require @fit(books, now)
+  proved require @fit(ledger, now)
   spec was = old self
   claim @has_stopped_watching(was, resources)
-  claim every began: Size { result.has(began) == was.goes_on(began, resources, books) }
+  claim every began: Size { result.has(began) == was.goes_on(began, resources, ledger) }
   claim every i in 0..result.size {
     every j in 0..i { result[j] < result[i] }
   }
@@ -159,7 +159,7 @@ pub fn Borrows.judge(
   for done, resource in resources {
     invariant @has_stopped_watching(was, resources[..done]) and are_distinct(outliving)
     invariant every began: Size {
-      outliving.has(began) == was.goes_on(began, resources[..done], books)
+      outliving.has(began) == was.goes_on(began, resources[..done], ledger)
     }
 
     spec earlier = outliving
@@ -172,11 +172,11 @@ pub fn Borrows.judge(
       invariant every began: Size {
         outliving.has(began)
           == (earlier.has(began) or any i in 0..seen {
-            stopped[i].began == began and books.is_living(stopped[i].borrower)
+            stopped[i].began == began and ledger.is_living(stopped[i].borrower)
           })
       }
 
-      if books.end_of(borrow.borrower) is none { outliving.push(borrow.began) }
+      if ledger.end_of(borrow.borrower) is none { outliving.push(borrow.began) }
     }
   }
 

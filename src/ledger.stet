@@ -1,5 +1,5 @@
-// The scopes and resources that a trace has named so far, and who owns what. The ledger only keeps
-// the books, and it's the replay that decides what's a fault. A time is the index of an event.
+// The scopes and resources that a trace has named so far, and who owns what. The ledger only
+// records, and it's the replay that decides what's a fault. A time is the index of an event.
 
 part proofs/ledger
 
@@ -325,7 +325,7 @@ pub fn Ledger.is_owner(self, resource: ResourceId, who: Owner) -> Bool {
   proved require @has(:resource(resource))
   claim result == @has_hold_by(resource, who)
 
-  proof holds_are_sound(self)
+  proof @holds_are_sound()
   resource.released is none
     and (who == resource.owner or @older.get(resource) is some(older) and older.has_owner(who))
 }
@@ -338,7 +338,7 @@ pub fn Ledger.orphaned_at(edit self, resource: ResourceId) -> Size? {
   claim result
     == if (old self).is_lost(resource) { @end_of(@resources[Int(resource)].owner) } else { none }
 
-  proof holds_are_sound(self)
+  proof @holds_are_sound()
   end = try @end_of(resource.owner)
   while @sharers.get(resource)?.last() is some(sharer) {
     decreases @sharers.get(resource)?.size else 0
@@ -366,7 +366,7 @@ pub fn Ledger.find_lost(edit self, resources: [ResourceId]) -> List<ResourceId> 
       lost.has(id) == (resources[..done].has(id) and (old self).is_lost(id))
     }
 
-    proof sharers_change_nothing(self, old self)
+    proof @sharers_change_nothing(old self)
     if (resource.released else @orphaned_at(resource)) is not none { lost.push(resource) }
   }
 
@@ -449,7 +449,7 @@ spec fn differ_by_closing(scopes: [ScopeEntry], was: [ScopeEntry], now: Size) ->
 }
 
 // It may take the name of an unreleased resource, or a leak that happens twice would get no report.
-// The old one stays in the books, which know it by its id.
+// The old one stays in the ledger, which knows it by its id.
 pub fn Ledger.acquire(edit self, name: Str, owner: Owner, now: Size) {
   proved require @resources.size < max_events and @has(owner)
   claim if succeeds {

@@ -1,4 +1,4 @@
-// Says when the replay's books are right about a trace. It proves that they stay so after each
+// Says when what the replay has noted is right about a trace. It proves that it stays so after each
 // event.
 
 part proofs/mirror, proofs/mirror_holds
@@ -11,26 +11,26 @@ import ./holds { HoldEntry }
 import ./ledger { Ledger, Owner, ResourceEntry, ResourceId, ScopeId }
 
 // The thing in the trace that an id stands for.
-pub spec fn thing_of(books: Ledger, id: Owner) -> Int? {
+pub spec fn thing_of(ledger: Ledger, id: Owner) -> Int? {
   match id {
-    :scope(scope) => Int((try books.scopes.get(Int(scope))).opened)
-    :resource(resource) => Int((try books.resources.get(Int(resource))).acquired)
+    :scope(scope) => Int((try ledger.scopes.get(Int(scope))).opened)
+    :resource(resource) => Int((try ledger.resources.get(Int(resource))).acquired)
   }
 }
 
 // Whether the ledger has the things, names, ends and owners that the trace has before this event.
-pub spec fn mirrors(books: Ledger, events: [Event], now: Int) -> Bool {
-  has_its_things(books, events, now)
-    and has_its_names(books, events, now)
-    and (every scope in books.scopes {
+pub spec fn mirrors(ledger: Ledger, events: [Event], now: Int) -> Bool {
+  has_its_things(ledger, events, now)
+    and has_its_names(ledger, events, now)
+    and (every scope in ledger.scopes {
       is_time(scope.closed, history.closed_at(events, now, scope.opened))
     })
-    and (every resource in books.resources {
+    and (every resource in ledger.resources {
       is_time(resource.released, history.released_at(events, now, resource.acquired))
     })
-    and every resource in books.resources {
+    and every resource in ledger.resources {
       resource.owned_since == history.received_at(events, now, resource.acquired)
-        and thing_of(books, resource.owner) == history.receiver(events, resource.owned_since)
+        and thing_of(ledger, resource.owner) == history.receiver(events, resource.owned_since)
     }
 }
 
@@ -43,66 +43,66 @@ spec fn are_times(noted: [Size], real: [Int]) -> Bool {
 }
 
 // Whether each entry is of a different event, and no acquisition is left out.
-spec fn has_its_things(books: Ledger, events: [Event], now: Int) -> Bool {
-  (every at, scope in books.scopes {
+spec fn has_its_things(ledger: Ledger, events: [Event], now: Int) -> Bool {
+  (every at, scope in ledger.scopes {
     scope.opened < now
       and history.is_scope(events, scope.opened)
       and scope.name == events[scope.opened].subject
       and history.parent_of(events, scope.opened)
-        == (if scope.parent is some(outer) { thing_of(books, :scope(outer)) } else { none })
-      and every earlier in 0..at { books.scopes[earlier].opened < scope.opened }
+        == (if scope.parent is some(outer) { thing_of(ledger, :scope(outer)) } else { none })
+      and every earlier in 0..at { ledger.scopes[earlier].opened < scope.opened }
   })
-    and (every at, resource in books.resources {
+    and (every at, resource in ledger.resources {
       resource.acquired < now
         and history.is_resource(events, resource.acquired)
         and resource.name == events[resource.acquired].subject
-        and every earlier in 0..at { books.resources[earlier].acquired < resource.acquired }
+        and every earlier in 0..at { ledger.resources[earlier].acquired < resource.acquired }
     })
     and every thing in 0..now {
       if history.is_resource(events, thing) {
-        any resource in books.resources { resource.acquired == thing }
+        any resource in ledger.resources { resource.acquired == thing }
       }
     }
 }
 
-spec fn has_its_names(books: Ledger, events: [Event], now: Int) -> Bool {
+spec fn has_its_names(ledger: Ledger, events: [Event], now: Int) -> Bool {
   every name: Text {
     history.named(events, now, name)
-      == if books.bearer_of(name) is some(id) { thing_of(books, id) } else { none }
+      == if ledger.bearer_of(name) is some(id) { thing_of(ledger, id) } else { none }
   }
 }
 
 // Whether each resource has the holds that the trace leaves it with.
-pub spec fn has_its_holds(books: Ledger, events: [Event], now: Int) -> Bool {
+pub spec fn has_its_holds(ledger: Ledger, events: [Event], now: Int) -> Bool {
   opaque
   every id: ResourceId {
-    if books.resources.get(Int(id)) is some(resource) {
-      are_holds_of(books, id, history.holds_on(events, now, resource.acquired), events)
+    if ledger.resources.get(Int(id)) is some(resource) {
+      are_holds_of(ledger, id, history.holds_on(events, now, resource.acquired), events)
     }
   }
 }
 
-pub spec fn are_holds_of(books: Ledger, id: ResourceId, real: [Int], events: [Event]) -> Bool {
+pub spec fn are_holds_of(ledger: Ledger, id: ResourceId, real: [Int], events: [Event]) -> Bool {
   (every hold: HoldEntry {
-    if books.has_hold(id, hold) {
+    if ledger.has_hold(id, hold) {
       real.has(hold.since)
-        and books.has(hold.owner)
-        and thing_of(books, hold.owner) == history.receiver(events, hold.since)
+        and ledger.has(hold.owner)
+        and thing_of(ledger, hold.owner) == history.receiver(events, hold.since)
     }
   })
     and every since in real {
-      any hold: HoldEntry { books.has_hold(id, hold) and hold.since == since }
+      any hold: HoldEntry { ledger.has_hold(id, hold) and hold.since == since }
     }
 }
 
 // Whether each owner has the borrows that the trace leaves it with.
-pub spec fn has_its_loans(lent: Borrows, books: Ledger, events: [Event], now: Int) -> Bool {
+pub spec fn has_its_loans(lent: Borrows, ledger: Ledger, events: [Event], now: Int) -> Bool {
   opaque
   every resource: ResourceId {
     every borrower: Owner {
       noted = lent.outstanding_of(resource, borrower)
-      if thing_of(books, :resource(resource)) is some(thing)
-          and thing_of(books, borrower) is some(who) {
+      if thing_of(ledger, :resource(resource)) is some(thing)
+          and thing_of(ledger, borrower) is some(who) {
         are_times(noted, findings.loans(events, now, thing, who))
       } else {
         noted.size == 0
@@ -113,15 +113,15 @@ pub spec fn has_its_loans(lent: Borrows, books: Ledger, events: [Event], now: In
 
 pub spec fn has_its_partings(
   parted: Map<(ResourceId, Owner), Size>,
-  books: Ledger,
+  ledger: Ledger,
   events: [Event],
   now: Int,
 ) -> Bool {
   opaque
   every resource: ResourceId {
     every former: Owner {
-      if thing_of(books, :resource(resource)) is some(thing)
-          and thing_of(books, former) is some(who) {
+      if thing_of(ledger, :resource(resource)) is some(thing)
+          and thing_of(ledger, former) is some(who) {
         is_time(parted.get((resource, former)), findings.parted_at(events, now, thing, who))
       } else {
         not parted.has((resource, former))
@@ -133,15 +133,15 @@ pub spec fn has_its_partings(
 // Whether each one's latest release of each unreleased resource has been noted.
 pub spec fn has_its_releases(
   let_go: Map<(ResourceId, Owner), Size>,
-  books: Ledger,
+  ledger: Ledger,
   events: [Event],
   now: Int,
 ) -> Bool {
   opaque
   every resource: ResourceId {
     every releaser: Owner {
-      if thing_of(books, :resource(resource)) is some(thing)
-          and thing_of(books, releaser) is some(who) {
+      if thing_of(ledger, :resource(resource)) is some(thing)
+          and thing_of(ledger, releaser) is some(who) {
         history.released_at(events, now, thing) is not none
           or is_time(let_go.get((resource, releaser)), findings.let_go_at(events, now, thing, who))
       } else {
@@ -167,10 +167,10 @@ pub spec fn changes_holds(events: [Event], now: Int) -> Bool {
 }
 
 // Whether the ids stand for what they did, apart from a new one for the event at `now`.
-pub spec fn keeps_ids(books: Ledger, was: Ledger, now: Int) -> Bool {
+pub spec fn keeps_ids(ledger: Ledger, was: Ledger, now: Int) -> Bool {
   every id: Owner {
-    thing_of(books, id) == thing_of(was, id)
-      or thing_of(was, id) is none and thing_of(books, id) == now
+    thing_of(ledger, id) == thing_of(was, id)
+      or thing_of(was, id) is none and thing_of(ledger, id) == now
   }
 }
 
@@ -178,24 +178,24 @@ pub spec fn keeps_ids(books: Ledger, was: Ledger, now: Int) -> Bool {
 pub spec fn are_acting(
   resource: ResourceId,
   actor: Owner,
-  books: Ledger,
+  ledger: Ledger,
   events: [Event],
   now: Int,
 ) -> Bool {
-  books.has(:resource(resource))
-    and thing_of(books, :resource(resource)) == findings.subject_of(events, now)
-    and books.has(actor)
-    and thing_of(books, actor) == findings.actor_of(events, now)
+  ledger.has(:resource(resource))
+    and thing_of(ledger, :resource(resource)) == findings.subject_of(events, now)
+    and ledger.has(actor)
+    and thing_of(ledger, actor) == findings.actor_of(events, now)
 }
 
 // Whether the pending borrows are the ones that are watched.
-pub spec fn has_its_watch(lent: Borrows, books: Ledger, events: [Event], now: Int) -> Bool {
+pub spec fn has_its_watch(lent: Borrows, ledger: Ledger, events: [Event], now: Int) -> Bool {
   opaque
   (every resource: ResourceId {
     every began: Size {
       if lent.watcher(resource, began) is some(borrower) {
         findings.is_pending(events, now, began)
-          and are_acting(resource, borrower, books, events, began)
+          and are_acting(resource, borrower, ledger, events, began)
       }
     }
   })
@@ -207,23 +207,23 @@ pub spec fn has_its_watch(lent: Borrows, books: Ledger, events: [Event], now: In
 }
 
 // Whether each hold of a living owner still is one, unless it's on one of these resources.
-pub spec fn affects_only(books: Ledger, was: Ledger, resources: [ResourceId]) -> Bool {
+pub spec fn affects_only(ledger: Ledger, was: Ledger, resources: [ResourceId]) -> Bool {
   every id: ResourceId {
     every hold: HoldEntry {
       if was.has_hold(id, hold) and was.is_living(hold.owner) {
-        resources.has(id) or books.has_hold(id, hold) and books.is_living(hold.owner)
+        resources.has(id) or ledger.has_hold(id, hold) and ledger.is_living(hold.owner)
       }
     }
   }
 }
 
 // Whether these resources are lost, and no others have become so.
-pub spec fn has_lost(books: Ledger, was: Ledger, resources: [ResourceId]) -> Bool {
+pub spec fn has_lost(ledger: Ledger, was: Ledger, resources: [ResourceId]) -> Bool {
   every id: ResourceId {
     if resources.has(id) {
-      books.is_lost(id)
+      ledger.is_lost(id)
     } else {
-      if books.is_lost(id) { was.is_lost(id) }
+      if ledger.is_lost(id) { was.is_lost(id) }
     }
   }
 }
@@ -245,7 +245,7 @@ pub spec fn are_lost(resources: [ResourceId], lent: Borrows, events: [Event], no
 pub spec fn follows_borrowing(
   after: Borrows,
   lent: Borrows,
-  books: Ledger,
+  ledger: Ledger,
   events: [Event],
   now: Size,
 ) -> Bool {
@@ -260,7 +260,7 @@ pub spec fn follows_borrowing(
           }
       } else {
         if after.watcher(resource, now) is some(borrower) {
-          are_acting(resource, borrower, books, events, now)
+          are_acting(resource, borrower, ledger, events, now)
         }
       }
     }

@@ -344,7 +344,7 @@ fn Replay.judge_borrows(edit self, affected: [ResourceId], was: ProofOnly<Replay
   proof stays_applied(was, old self, self)
   proof holds_are_applied(was, self)
   prove mirror.has_lost(@ledger, was.ledger, resources) by {
-    ledger.sharers_change_nothing(@ledger, old @ledger)
+    @ledger.sharers_change_nothing(old @ledger)
   }
 
   spec lent = @borrows

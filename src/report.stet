@@ -8,7 +8,7 @@ import ./harms
 import ./history
 import ./holds { HoldEntry }
 import ./leaks { Class, Group, Standing }
-import ./ledger { Ledger, ResourceEntry, ResourceId }
+import ./ledger { Ledger, ResourceEntry, ResourceId, max_events }
 import ./mirror
 import ./origins
 import ./paths
@@ -115,19 +115,19 @@ pub fn report_on(events: [Event], accepted_places: [Str]) -> Report fails BadTra
   }
 
   outcome = replay.replay(events)
-  books = outcome.ledger
-  holders = find_holders(books, proof_only(events))
-  standings = find_standings(books, proof_only(events))
+  ledger = outcome.ledger
+  holders = find_holders(ledger, proof_only(events))
+  standings = find_standings(ledger, proof_only(events))
   prove every at, uppers in holders {
     every upper in uppers { paths.has_edge(holders, at, upper) }
   }
 
   sorting = leaks.sort_out(standings, holders)
-  proof holding_agrees(holders, books.resources, events)
-  resources = describe_resources(books, events, sorting.classes)
-  proof classes_agree(resources, standings, holders, books.resources, events)
+  proof holding_agrees(holders, ledger.resources, events)
+  resources = describe_resources(ledger, events, sorting.classes)
+  proof classes_agree(resources, standings, holders, ledger.resources, events)
 
-  found = describe_leaks(books, events, holders, resources, sorting.groups)
+  found = describe_leaks(ledger, events, holders, resources, sorting.groups)
   (accepted, others) = origins.split_accepted(found, accepted_places)
   Report {
     resources,
@@ -137,64 +137,64 @@ pub fn report_on(events: [Event], accepted_places: [Str]) -> Report fails BadTra
   }
 }
 
-fn describe_resources(books: Ledger, events: [Event], classes: [Class]) -> List<Resource> {
-  proved require is_final(books, events) and classes.size == books.resources.size
+fn describe_resources(ledger: Ledger, events: [Event], classes: [Class]) -> List<Resource> {
+  proved require is_final(ledger, events) and classes.size == ledger.resources.size
   claim result.size == classes.size
   claim every at, resource in result {
-    resource.acquired == books.resources[at].acquired
+    resource.acquired == ledger.resources[at].acquired
       and resource.class == classes[at]
       and rules.is_described(resource, events)
       and rules.gives_its_holds(resource, events)
   }
 
   var resources = List<Resource>()
-  for at, entry in books.resources {
+  for at, entry in ledger.resources {
     resources.push(Resource {
       name: entry.name,
       class: classes[at],
       acquired: entry.acquired,
       origin: events[entry.acquired].place,
-      owner: books.name_of(entry.owner),
+      owner: ledger.name_of(entry.owner),
       received_at: events[entry.owned_since].place,
-      holds: describe_holds(books, events, ResourceId(at)),
+      holds: describe_holds(ledger, events, ResourceId(at)),
     })
   }
 
   resources
 }
 
-fn describe_holds(books: Ledger, events: [Event], resource: ResourceId) -> List<Hold> {
-  proved require is_final(books, events) and books.has(:resource(resource))
-  spec real = history.holds_on(events, events.size, books.resources[Int(resource)].acquired)
+fn describe_holds(ledger: Ledger, events: [Event], resource: ResourceId) -> List<Hold> {
+  proved require is_final(ledger, events) and ledger.has(:resource(resource))
+  spec real = history.holds_on(events, events.size, ledger.resources[Int(resource)].acquired)
   claim result.size == real.size
     and every nth, hold in result { rules.is_hold(hold, real[nth], events) }
 
-  remaining = books.holds_on(resource)
-  proof holds_are_listed(books, events, resource, remaining)
-  remaining.map(hold => describe_hold(books, events, hold))
+  remaining = ledger.holds_on(resource)
+  proof holds_are_listed(ledger, events, resource, remaining)
+  remaining.map(hold => describe_hold(ledger, events, hold))
 }
 
-fn describe_hold(books: Ledger, events: [Event], hold: HoldEntry) -> Hold {
-  proved require is_final(books, events) and books.has(hold.owner) and hold.since < events.size
-  proved require mirror.thing_of(books, hold.owner) == history.receiver(events, hold.since)
+fn describe_hold(ledger: Ledger, events: [Event], hold: HoldEntry) -> Hold {
+  proved require is_final(ledger, events) and ledger.has(hold.owner) and hold.since < events.size
+  proved require mirror.thing_of(ledger, hold.owner) == history.receiver(events, hold.since)
   claim rules.is_hold(result, hold.since, events)
 
   Hold {
-    owner: books.name_of(hold.owner),
+    owner: ledger.name_of(hold.owner),
     given: Step { index: hold.since, event: events[hold.since] },
-    owner_ended: books.end_of(hold.owner).map(index => Step { index, event: events[index] }),
+    owner_ended: ledger.end_of(hold.owner).map(index => Step { index, event: events[index] }),
   }
 }
 
 fn describe_leaks(
-  books: Ledger,
+  ledger: Ledger,
   events: [Event],
   holders: [List<Size>],
   resources: [Resource],
   groups: [Group],
 ) -> List<Leak> {
-  proved require is_final(books, events) and agree_on_holding(holders, books.resources, events)
-  proved require are_reported(resources, books.resources, events)
+  proved require is_final(ledger, events) and agree_on_holding(holders, ledger.resources, events)
+  proved require are_reported(resources, ledger.resources, events)
     and every group in groups { group.is_leak(holders, classes_of(resources)) }
   claim every leak in result {
     rules.is_whole(leak, resources, events) and rules.is_diagnosed(leak, events)
@@ -204,25 +204,25 @@ fn describe_leaks(
     rules.times_listed(result, resource) == groups.sum(group => group.times_listed(at))
   }
 
-  groups.map(group => describe_leak(books, events, holders, resources, group))
+  groups.map(group => describe_leak(ledger, events, holders, resources, group))
 }
 
 fn describe_leak(
-  books: Ledger,
+  ledger: Ledger,
   events: [Event],
   holders: [List<Size>],
   resources: [Resource],
   group: Group,
 ) -> Leak {
-  proved require is_final(books, events) and agree_on_holding(holders, books.resources, events)
-  proved require are_reported(resources, books.resources, events)
+  proved require is_final(ledger, events) and agree_on_holding(holders, ledger.resources, events)
+  proved require are_reported(resources, ledger.resources, events)
     and group.is_leak(holders, classes_of(resources))
   claim rules.is_whole(result, resources, events) by {
-    picked_leak_is_whole(result, group, holders, books.resources, resources, events)
+    picked_leak_is_whole(result, group, holders, ledger.resources, resources, events)
   }
 
   claim rules.is_diagnosed(result, events) by {
-    kept_are_blameless(result.keeps_alive, group.kept, holders, books.resources, resources, events)
+    kept_are_blameless(result.keeps_alive, group.kept, holders, ledger.resources, resources, events)
   }
 
   claim every at, resource in resources {
@@ -237,7 +237,7 @@ fn describe_leak(
   }
 
   roots = group.roots.map(at => resources[at])
-  proof picked_roots_are_roots(roots, group, holders, books.resources, resources, events)
+  proof picked_roots_are_roots(roots, group, holders, ledger.resources, resources, events)
   (kind, index) = diagnose(roots, proof_only(events))
   Leak {
     kind,
@@ -248,34 +248,34 @@ fn describe_leak(
 }
 
 // Returns, for each resource, the unreleased resources that have a hold on it.
-fn find_holders(books: Ledger, events: ProofOnly<[Event]>) -> List<List<Size>> {
-  proved require is_final(books, events)
-  claim are_the_holders(result, books.resources, events)
+fn find_holders(ledger: Ledger, events: ProofOnly<[Event]>) -> List<List<Size>> {
+  proved require is_final(ledger, events)
+  claim are_the_holders(result, ledger.resources, events)
 
-  List.filled_by(books.resources.size, at => holders_of(books, events, ResourceId(at)))
+  List.filled_by(ledger.resources.size, at => holders_of(ledger, events, ResourceId(at)))
 }
 
-fn holders_of(books: Ledger, events: ProofOnly<[Event]>, resource: ResourceId) -> List<Size> {
-  proved require is_final(books, events) and books.has(:resource(resource))
-  claim every upper in result { upper < books.resources.size }
-  claim every upper, top in books.resources {
+fn holders_of(ledger: Ledger, events: ProofOnly<[Event]>, resource: ResourceId) -> List<Size> {
+  proved require is_final(ledger, events) and ledger.has(:resource(resource))
+  claim every upper in result { upper < ledger.resources.size }
+  claim every upper, top in ledger.resources {
     result.has(upper)
-      == history.holds_directly(events, top.acquired, books.resources[Int(resource)].acquired)
+      == history.holds_directly(events, top.acquired, ledger.resources[Int(resource)].acquired)
   } by {
-    mirror.owners_agree(books, events, events.size, resource, :resource(ResourceId(upper)))
-    ledger.holds_are_sound(books)
+    mirror.owners_agree(ledger, events, events.size, resource, :resource(ResourceId(upper)))
+    ledger.holds_are_sound()
   }
 
   var holders = List<Size>()
-  remaining = books.holds_on(resource)
+  remaining = ledger.holds_on(resource)
   for done, hold in remaining {
-    invariant every upper, top in books.resources {
+    invariant every upper, top in ledger.resources {
       holders.has(upper)
         == (top.released is none
           and any nth in 0..done { remaining[nth].owner == :resource(ResourceId(upper)) })
     }
 
-    if hold.owner is :resource(holder) and books.end_of(hold.owner) is none {
+    if hold.owner is :resource(holder) and ledger.end_of(hold.owner) is none {
       holders.push(Int(holder))
     }
   }
@@ -283,21 +283,21 @@ fn holders_of(books: Ledger, events: ProofOnly<[Event]>, resource: ResourceId) -
   holders
 }
 
-fn find_standings(books: Ledger, events: ProofOnly<[Event]>) -> List<Standing> {
-  proved require is_final(books, events)
-  claim are_the_standings(result, books.resources, events)
+fn find_standings(ledger: Ledger, events: ProofOnly<[Event]>) -> List<Standing> {
+  proved require is_final(ledger, events)
+  claim are_the_standings(result, ledger.resources, events)
 
-  List.filled_by(books.resources.size, at => standing_of(books, events, ResourceId(at)))
+  List.filled_by(ledger.resources.size, at => standing_of(ledger, events, ResourceId(at)))
 }
 
-fn standing_of(books: Ledger, events: ProofOnly<[Event]>, resource: ResourceId) -> Standing {
-  proved require is_final(books, events) and books.has(:resource(resource))
-  claim is_standing(result, books.resources[Int(resource)].acquired, events)
+fn standing_of(ledger: Ledger, events: ProofOnly<[Event]>, resource: ResourceId) -> Standing {
+  proved require is_final(ledger, events) and ledger.has(:resource(resource))
+  claim is_standing(result, ledger.resources[Int(resource)].acquired, events)
 
-  proof mirror.holds_agree(books, events, events.size, resource)
-  if books.end_of(:resource(resource)) is not none { return :released }
-  is_scoped = books.holds_on(resource)
-    .any(hold => hold.owner is :scope(_) and books.end_of(hold.owner) is none)
+  proof mirror.holds_agree(ledger, events, events.size, resource)
+  if ledger.end_of(:resource(resource)) is not none { return :released }
+  is_scoped = ledger.holds_on(resource)
+    .any(hold => hold.owner is :scope(_) and ledger.end_of(hold.owner) is none)
   if is_scoped { :in_open_scope } else { :unscoped }
 }
 

@@ -2,26 +2,26 @@
 part of ledger
 
 // A resource has holds just while it's unreleased, and the one that it calls its newest is so.
-pub proof fn holds_are_sound(books: Ledger) {
+pub proof fn Ledger.holds_are_sound(self) {
   claim every id: ResourceId {
-    if books.is_living(:resource(id)) { books.has_hold(id, books.resources[Int(id)].newest()) }
+    if @is_living(:resource(id)) { @has_hold(id, @resources[Int(id)].newest()) }
   }
 
   claim every id: ResourceId {
     every hold: HoldEntry {
-      if books.has_hold(id, hold) {
-        books.is_living(:resource(id))
-          and books.has(hold.owner)
-          and hold.since <= books.resources[Int(id)].owned_since
+      if @has_hold(id, hold) {
+        @is_living(:resource(id))
+          and @has(hold.owner)
+          and hold.since <= @resources[Int(id)].owned_since
       }
     }
   }
 }
 
-pub proof fn sharers_change_nothing(books: Ledger, was: Ledger) {
-  require books.says_the_same_as(was)
-  claim books.has_the_holds_of(was)
-  claim every id: ResourceId { books.is_lost(id) == was.is_lost(id) }
+pub proof fn Ledger.sharers_change_nothing(self, was: Ledger) {
+  require @says_the_same_as(was)
+  claim @has_the_holds_of(was)
+  claim every id: ResourceId { @is_lost(id) == was.is_lost(id) }
 }
 
 // Whether the list has just the scopes that have been closed so far, and each had to be.

@@ -4,29 +4,29 @@ part of mirror
 // Closing one scope, and then each whose parent is closed, closes just those that are within it.
 pub proof fn closes_within(
   was: Ledger,
-  books: Ledger,
+  ledger: Ledger,
   events: [Event],
   now: Size,
   outermost: ScopeId,
   at: Int,
 ) {
-  require has_its_things(was, events, now), was.has(:scope(outermost)), 0 <= at < books.scopes.size
-  require books.is_after_closing(was, outermost, now)
-  claim (books.scopes[at].closed is not none)
+  require has_its_things(was, events, now), was.has(:scope(outermost)), 0 <= at < ledger.scopes.size
+  require ledger.is_after_closing(was, outermost, now)
+  claim (ledger.scopes[at].closed is not none)
     == (was.scopes[at].closed is not none
       or history.is_within(events, was.scopes[at].opened, was.scopes[Int(outermost)].opened))
   decreases at
 
   if was.scopes[at].parent is some(outer) and Int(outer) < at {
-    closes_within(was, books, events, now, outermost, Int(outer))
+    closes_within(was, ledger, events, now, outermost, Int(outer))
   }
 }
 
-pub proof fn ids_are_distinct(books: Ledger, events: [Event], now: Int) {
-  require has_its_things(books, events, now)
+pub proof fn ids_are_distinct(ledger: Ledger, events: [Event], now: Int) {
+  require has_its_things(ledger, events, now)
   claim every a: Owner {
     every b: Owner {
-      if books.has(a) and thing_of(books, a) == thing_of(books, b) { a == b }
+      if ledger.has(a) and thing_of(ledger, a) == thing_of(ledger, b) { a == b }
     }
   }
 }
@@ -35,29 +35,29 @@ pub proof fn loans_carry_over(
   lent: Borrows,
   after: Borrows,
   was: Ledger,
-  books: Ledger,
+  ledger: Ledger,
   events: [Event],
   now: Size,
 ) {
   require has_its_loans(lent, was, events, now),
-    keeps_ids(books, was, now),
+    keeps_ids(ledger, was, now),
     after.has_the_loans_of(lent)
   require now < events.size, events[now].action is not :borrow(_) | :give_back(_)
-  claim has_its_loans(after, books, events, now + 1)
+  claim has_its_loans(after, ledger, events, now + 1)
 }
 
 pub proof fn parting_is_noted(
   parted: Map<(ResourceId, Owner), Size>,
   after: Map<(ResourceId, Owner), Size>,
   was: Ledger,
-  books: Ledger,
+  ledger: Ledger,
   events: [Event],
   now: Size,
   resource: ResourceId,
   former: Owner,
 ) {
   require has_its_partings(parted, was, events, now), has_its_things(was, events, now)
-  require every id: Owner { thing_of(books, id) == thing_of(was, id) }
+  require every id: Owner { thing_of(ledger, id) == thing_of(was, id) }
   require was.has(:resource(resource)),
     thing_of(was, :resource(resource)) == findings.subject_of(events, now)
   require was.has(former), thing_of(was, former) == findings.parter(events, now)
@@ -65,18 +65,18 @@ pub proof fn parting_is_noted(
     after.get(key) == if key == (resource, former) { some(now) } else { parted.get(key) }
   }
 
-  claim has_its_partings(after, books, events, now + 1)
+  claim has_its_partings(after, ledger, events, now + 1)
 }
 
 pub proof fn actor_has_its_loans(
   lent: Borrows,
-  books: Ledger,
+  ledger: Ledger,
   events: [Event],
   now: Size,
   resource: ResourceId,
   actor: Owner,
 ) {
-  require has_its_loans(lent, books, events, now), are_acting(resource, actor, books, events, now)
+  require has_its_loans(lent, ledger, events, now), are_acting(resource, actor, ledger, events, now)
   claim findings.subject_of(events, now) is some(thing)
     and findings.actor_of(events, now) is some(who)
     and are_times(lent.outstanding_of(resource, actor), findings.loans(events, now, thing, who))
@@ -85,7 +85,7 @@ pub proof fn actor_has_its_loans(
 pub proof fn loan_is_noted(
   lent: Borrows,
   after: Borrows,
-  books: Ledger,
+  ledger: Ledger,
   events: [Event],
   now: Size,
   resource: ResourceId,
@@ -93,8 +93,8 @@ pub proof fn loan_is_noted(
 ) {
   spec had = lent.outstanding_of(resource, actor)
 
-  require has_its_loans(lent, books, events, now), has_its_things(books, events, now)
-  require are_acting(resource, actor, books, events, now),
+  require has_its_loans(lent, ledger, events, now), has_its_things(ledger, events, now)
+  require are_acting(resource, actor, ledger, events, now),
     after.differ_only_for(lent, resource, actor)
   require match events[now].action {
     :borrow(_) => after.outstanding_of(resource, actor) == had + [now]
@@ -102,28 +102,30 @@ pub proof fn loan_is_noted(
     else => false
   }
 
-  claim has_its_loans(after, books, events, now + 1)
+  claim has_its_loans(after, ledger, events, now + 1)
 
-  ids_are_distinct(books, events, now)
+  ids_are_distinct(ledger, events, now)
 }
 
-pub proof fn losses_agree(books: Ledger, events: [Event], now: Int, id: ResourceId) {
-  require mirrors(books, events, now), has_its_holds(books, events, now), books.has(:resource(id))
+pub proof fn losses_agree(ledger: Ledger, events: [Event], now: Int, id: ResourceId) {
+  require mirrors(ledger, events, now),
+    has_its_holds(ledger, events, now),
+    ledger.has(:resource(id))
 
-  spec thing = books.resources[Int(id)].acquired
-  claim books.is_lost(id) == not history.has_living_owner(events, now, thing)
-  claim books.is_lost(id) == findings.is_lost(events, now, thing)
+  spec thing = ledger.resources[Int(id)].acquired
+  claim ledger.is_lost(id) == not history.has_living_owner(events, now, thing)
+  claim ledger.is_lost(id) == findings.is_lost(events, now, thing)
 
-  holds_agree(books, events, now, id)
-  ends_agree(books, events, now)
-  ledger.holds_are_sound(books)
+  holds_agree(ledger, events, now, id)
+  ends_agree(ledger, events, now)
+  ledger.holds_are_sound()
 }
 
-pub proof fn ends_agree(books: Ledger, events: [Event], now: Int) {
-  require mirrors(books, events, now)
+pub proof fn ends_agree(ledger: Ledger, events: [Event], now: Int) {
+  require mirrors(ledger, events, now)
   claim every id: Owner {
-    if thing_of(books, id) is some(thing) {
-      books.is_living(id) == (history.ended_at(events, now, thing) is none)
+    if thing_of(ledger, id) is some(thing) {
+      ledger.is_living(id) == (history.ended_at(events, now, thing) is none)
     }
   }
 }
@@ -134,24 +136,24 @@ proof fn pending_is_not_lost(events: [Event], now: Int, began: Int, resource: In
   claim not findings.is_lost(events, now, resource)
 }
 
-pub proof fn watch_fits(lent: Borrows, books: Ledger, events: [Event], now: Int) {
-  require has_its_watch(lent, books, events, now), has_its_things(books, events, now)
-  claim lent.fit(books, now)
+pub proof fn watch_fits(lent: Borrows, ledger: Ledger, events: [Event], now: Int) {
+  require has_its_watch(lent, ledger, events, now), has_its_things(ledger, events, now)
+  claim lent.fit(ledger, now)
 }
 
 // What the ledger says an event has lost is what the trace says.
 pub proof fn losses_are_known(
   lent: Borrows,
   was: Ledger,
-  books: Ledger,
+  ledger: Ledger,
   events: [Event],
   now: Size,
   resources: [ResourceId],
 ) {
-  require mirrors(was, events, now), mirrors(books, events, now + 1), keeps_ids(books, was, now)
-  require has_its_holds(was, events, now), has_its_holds(books, events, now + 1)
-  require has_its_watch(lent, was, events, now), has_lost(books, was, resources)
-  claim has_its_watch(lent, books, events, now)
+  require mirrors(was, events, now), mirrors(ledger, events, now + 1), keeps_ids(ledger, was, now)
+  require has_its_holds(was, events, now), has_its_holds(ledger, events, now + 1)
+  require has_its_watch(lent, was, events, now), has_lost(ledger, was, resources)
+  claim has_its_watch(lent, ledger, events, now)
   claim are_lost(resources, lent, events, now)
 
   prove every id: ResourceId {
@@ -163,7 +165,7 @@ pub proof fn losses_are_known(
     }
   } by {
     losses_agree(was, events, now, id)
-    losses_agree(books, events, now + 1, id)
+    losses_agree(ledger, events, now + 1, id)
     pending_is_not_lost(events, now, began, was.resources[Int(id)].acquired)
   }
 }
@@ -171,13 +173,13 @@ pub proof fn losses_are_known(
 pub proof fn watch_carries_over(
   lent: Borrows,
   after: Borrows,
-  books: Ledger,
+  ledger: Ledger,
   events: [Event],
   now: Size,
 ) {
-  require has_its_watch(lent, books, events, now), are_lost([], lent, events, now)
-  require follows_borrowing(after, lent, books, events, now)
-  claim has_its_watch(after, books, events, now + 1)
+  require has_its_watch(lent, ledger, events, now), are_lost([], lent, events, now)
+  require follows_borrowing(after, lent, ledger, events, now)
+  claim has_its_watch(after, ledger, events, now + 1)
   claim findings.stranded(events, now, now) == []
 
   stranded_are_listed([], events, now, now)
@@ -187,22 +189,22 @@ pub proof fn watch_carries_over(
 pub proof fn watch_is_judged(
   lent: Borrows,
   after: Borrows,
-  books: Ledger,
+  ledger: Ledger,
   events: [Event],
   now: Size,
   resources: [ResourceId],
 ) {
-  require mirrors(books, events, now + 1),
-    has_its_watch(lent, books, events, now),
+  require mirrors(ledger, events, now + 1),
+    has_its_watch(lent, ledger, events, now),
     are_lost(resources, lent, events, now)
   require now < events.size, events[now].action is not :borrow(_) | :give_back(_)
   require after.has_stopped_watching(lent, resources)
-  claim has_its_watch(after, books, events, now + 1)
+  claim has_its_watch(after, ledger, events, now + 1)
   claim every began: Size {
-    lent.goes_on(began, resources, books) == findings.strands(events, now, began)
+    lent.goes_on(began, resources, ledger) == findings.strands(events, now, began)
   }
 
-  ends_agree(books, events, now + 1)
+  ends_agree(ledger, events, now + 1)
 }
 
 pub spec fn as_stranded(borrows: [Size], at: Int) -> [Finding] {

@@ -1,125 +1,125 @@
 // Lemmas that carry the ledger's holds, and who has released what, over one event.
 part of mirror
 
-pub proof fn holds_agree(books: Ledger, events: [Event], now: Int, id: ResourceId) {
-  require has_its_holds(books, events, now), books.has(:resource(id))
+pub proof fn holds_agree(ledger: Ledger, events: [Event], now: Int, id: ResourceId) {
+  require has_its_holds(ledger, events, now), ledger.has(:resource(id))
   claim are_holds_of(
-    books,
+    ledger,
     id,
-    history.holds_on(events, now, books.resources[Int(id)].acquired),
+    history.holds_on(events, now, ledger.resources[Int(id)].acquired),
     events,
   )
 }
 
-pub proof fn owners_agree(books: Ledger, events: [Event], now: Int, id: ResourceId, owner: Owner) {
-  require has_its_things(books, events, now), has_its_holds(books, events, now)
-  require books.has(:resource(id)), books.has(owner)
-  claim thing_of(books, owner) is some(who)
-    and books.has_hold_by(id, owner)
-      == history.is_owner(events, now, books.resources[Int(id)].acquired, who)
+pub proof fn owners_agree(ledger: Ledger, events: [Event], now: Int, id: ResourceId, owner: Owner) {
+  require has_its_things(ledger, events, now), has_its_holds(ledger, events, now)
+  require ledger.has(:resource(id)), ledger.has(owner)
+  claim thing_of(ledger, owner) is some(who)
+    and ledger.has_hold_by(id, owner)
+      == history.is_owner(events, now, ledger.resources[Int(id)].acquired, who)
 
-  holds_agree(books, events, now, id)
-  ids_are_distinct(books, events, now)
+  holds_agree(ledger, events, now, id)
+  ids_are_distinct(ledger, events, now)
 }
 
 // A resource keeps its holds through an event that doesn't move them.
-proof fn holds_are_kept(was: Ledger, books: Ledger, events: [Event], now: Size, id: ResourceId) {
-  require mirrors(was, events, now), has_its_holds(was, events, now), keeps_ids(books, was, now)
+proof fn holds_are_kept(was: Ledger, ledger: Ledger, events: [Event], now: Size, id: ResourceId) {
+  require mirrors(was, events, now), has_its_holds(was, events, now), keeps_ids(ledger, was, now)
   require was.has(:resource(id)),
-    every hold: HoldEntry { books.has_hold(id, hold) == was.has_hold(id, hold) }
+    every hold: HoldEntry { ledger.has_hold(id, hold) == was.has_hold(id, hold) }
 
   spec thing = was.resources[Int(id)].acquired
 
   require not (history.moves_holds(events, now, thing) and was.is_living(:resource(id)))
 
-  claim thing_of(books, :resource(id)) == Int(thing)
-  claim are_holds_of(books, id, history.holds_on(events, now + 1, thing), events)
+  claim thing_of(ledger, :resource(id)) == Int(thing)
+  claim are_holds_of(ledger, id, history.holds_on(events, now + 1, thing), events)
 
   holds_agree(was, events, now, id)
   history.holds_keep_alive(events, now, thing)
 }
 
-pub proof fn holds_carry_over(was: Ledger, books: Ledger, events: [Event], now: Size) {
-  require mirrors(was, events, now), has_its_holds(was, events, now), keeps_ids(books, was, now)
-  require books.has_the_holds_of(was),
-    books.resources.size == was.resources.size,
+pub proof fn holds_carry_over(was: Ledger, ledger: Ledger, events: [Event], now: Size) {
+  require mirrors(was, events, now), has_its_holds(was, events, now), keeps_ids(ledger, was, now)
+  require ledger.has_the_holds_of(was),
+    ledger.resources.size == was.resources.size,
     not changes_holds(events, now)
-  claim has_its_holds(books, events, now + 1)
+  claim has_its_holds(ledger, events, now + 1)
 
   prove every id: ResourceId {
-    if books.has(:resource(id)) {
+    if ledger.has(:resource(id)) {
       are_holds_of(
-        books,
+        ledger,
         id,
-        history.holds_on(events, now + 1, books.resources[Int(id)].acquired),
+        history.holds_on(events, now + 1, ledger.resources[Int(id)].acquired),
         events,
       )
     }
   } by {
-    holds_are_kept(was, books, events, now, id)
+    holds_are_kept(was, ledger, events, now, id)
   }
 }
 
 pub proof fn first_hold_is_noted(
   was: Ledger,
-  books: Ledger,
+  ledger: Ledger,
   events: [Event],
   now: Size,
   resource: ResourceId,
   added: HoldEntry,
 ) {
-  require mirrors(was, events, now), has_its_holds(was, events, now), keeps_ids(books, was, now)
-  require Int(resource) == was.resources.size, books.resources.size == was.resources.size + 1
-  require history.is_resource(events, now), books.resources[Int(resource)].acquired == now
-  require books.has_moved_hold(was, resource, none, added), is_given(added, was, events, now)
-  claim has_its_holds(books, events, now + 1)
+  require mirrors(was, events, now), has_its_holds(was, events, now), keeps_ids(ledger, was, now)
+  require Int(resource) == was.resources.size, ledger.resources.size == was.resources.size + 1
+  require history.is_resource(events, now), ledger.resources[Int(resource)].acquired == now
+  require ledger.has_moved_hold(was, resource, none, added), is_given(added, was, events, now)
+  claim has_its_holds(ledger, events, now + 1)
 
   prove every id: ResourceId {
-    if books.has(:resource(id)) {
+    if ledger.has(:resource(id)) {
       are_holds_of(
-        books,
+        ledger,
         id,
-        history.holds_on(events, now + 1, books.resources[Int(id)].acquired),
+        history.holds_on(events, now + 1, ledger.resources[Int(id)].acquired),
         events,
       )
     }
   } by {
-    if id != resource { holds_are_kept(was, books, events, now, id) }
+    if id != resource { holds_are_kept(was, ledger, events, now, id) }
   }
 }
 
-pub spec fn is_given(hold: HoldEntry, books: Ledger, events: [Event], now: Int) -> Bool {
+pub spec fn is_given(hold: HoldEntry, ledger: Ledger, events: [Event], now: Int) -> Bool {
   hold.since == now
-    and books.has(hold.owner)
-    and thing_of(books, hold.owner) == history.receiver(events, now)
+    and ledger.has(hold.owner)
+    and thing_of(ledger, hold.owner) == history.receiver(events, now)
 }
 
 // The newest hold of the actor, or else of the last owner, is the one that the trace takes.
 pub proof fn taken_hold_agrees(
-  books: Ledger,
+  ledger: Ledger,
   events: [Event],
   now: Size,
   id: ResourceId,
   actor: Owner,
   taken: HoldEntry,
 ) {
-  require has_its_things(books, events, now), has_its_holds(books, events, now)
-  require are_acting(id, actor, books, events, now),
+  require has_its_things(ledger, events, now), has_its_holds(ledger, events, now)
+  require are_acting(id, actor, ledger, events, now),
     events[now].action is :transfer(_, _) | :release(_)
-  require books.is_owners_newest(id, taken)
+  require ledger.is_owners_newest(id, taken)
   require taken.owner
-    == if books.has_hold_by(id, actor) { actor } else { books.resources[Int(id)].owner }
+    == if ledger.has_hold_by(id, actor) { actor } else { ledger.resources[Int(id)].owner }
 
-  spec thing = books.resources[Int(id)].acquired
+  spec thing = ledger.resources[Int(id)].acquired
   claim history.hold_taken(events, now, thing) == Int(taken.since)
-  claim books.has(taken.owner)
-    and thing_of(books, taken.owner) == history.receiver(events, taken.since)
+  claim ledger.has(taken.owner)
+    and thing_of(ledger, taken.owner) == history.receiver(events, taken.since)
 
-  holds_agree(books, events, now, id)
-  ids_are_distinct(books, events, now)
-  ledger.holds_are_sound(books)
+  holds_agree(ledger, events, now, id)
+  ids_are_distinct(ledger, events, now)
+  ledger.holds_are_sound()
   held = history.holds_on(events, now, thing)
-  at = history.position_taken(events, held, thing_of(books, actor))
+  at = history.position_taken(events, held, thing_of(ledger, actor))
   prove held.has(taken.since) and 0 <= at < held.size
   prove held[at] <= taken.since
   prove held[at] >= taken.since
@@ -127,7 +127,7 @@ pub proof fn taken_hold_agrees(
 
 pub proof fn moved_hold_is_noted(
   was: Ledger,
-  books: Ledger,
+  ledger: Ledger,
   events: [Event],
   now: Size,
   resource: ResourceId,
@@ -137,7 +137,8 @@ pub proof fn moved_hold_is_noted(
   require mirrors(was, events, now),
     has_its_holds(was, events, now),
     was.is_living(:resource(resource))
-  require books.differs_only_for(was, resource), books.has_moved_hold(was, resource, dropped, added)
+  require ledger.differs_only_for(was, resource),
+    ledger.has_moved_hold(was, resource, dropped, added)
 
   spec thing = was.resources[Int(resource)].acquired
 
@@ -150,57 +151,57 @@ pub proof fn moved_hold_is_noted(
     events[now].action is :release(_)
   }
 
-  claim every id: Owner { thing_of(books, id) == thing_of(was, id) }
-  claim has_its_holds(books, events, now + 1)
+  claim every id: Owner { thing_of(ledger, id) == thing_of(was, id) }
+  claim has_its_holds(ledger, events, now + 1)
 
-  prove every id: Owner { thing_of(books, id) == thing_of(was, id) }
-  prove are_holds_of(books, resource, history.holds_on(events, now + 1, thing), events) by {
+  prove every id: Owner { thing_of(ledger, id) == thing_of(was, id) }
+  prove are_holds_of(ledger, resource, history.holds_on(events, now + 1, thing), events) by {
     holds_agree(was, events, now, resource)
     history.holds_keep_alive(events, now, thing)
     history.holds_move(events, now, thing)
     ids_are_distinct(was, events, now)
-    prove if added is some(hold) { books.has_hold(resource, hold) }
+    prove if added is some(hold) { ledger.has_hold(resource, hold) }
   }
 
   prove every id: ResourceId {
-    if books.has(:resource(id)) {
+    if ledger.has(:resource(id)) {
       are_holds_of(
-        books,
+        ledger,
         id,
-        history.holds_on(events, now + 1, books.resources[Int(id)].acquired),
+        history.holds_on(events, now + 1, ledger.resources[Int(id)].acquired),
         events,
       )
     }
   } by {
-    if id != resource { holds_are_kept(was, books, events, now, id) }
+    if id != resource { holds_are_kept(was, ledger, events, now, id) }
   }
 }
 
 // Once a resource's holds are right, so are its last owner and whether it's released.
-pub proof fn books_follow_holds(
+pub proof fn ledger_follows_holds(
   was: Ledger,
-  books: Ledger,
+  ledger: Ledger,
   events: [Event],
   now: Size,
   id: ResourceId,
 ) {
-  require mirrors(was, events, now), has_its_holds(books, events, now + 1)
-  require was.is_living(:resource(id)), books.differs_only_for(was, id)
+  require mirrors(was, events, now), has_its_holds(ledger, events, now + 1)
+  require was.is_living(:resource(id)), ledger.differs_only_for(was, id)
 
   spec earlier = was.resources[Int(id)]
-  spec entry = books.resources[Int(id)]
+  spec entry = ledger.resources[Int(id)]
 
   require history.moves_holds(events, now, earlier.acquired)
   require entry.released is none or entry == ResourceEntry { ..earlier, released: now }
 
-  claim mirrors(books, events, now + 1)
+  claim mirrors(ledger, events, now + 1)
 
-  prove every owner: Owner { thing_of(books, owner) == thing_of(was, owner) }
+  prove every owner: Owner { thing_of(ledger, owner) == thing_of(was, owner) }
   prove is_time(entry.released, history.released_at(events, now + 1, entry.acquired))
       and entry.owned_since == history.received_at(events, now + 1, entry.acquired)
-      and thing_of(books, entry.owner) == history.receiver(events, entry.owned_since) by {
-    holds_agree(books, events, now + 1, id)
-    ledger.holds_are_sound(books)
+      and thing_of(ledger, entry.owner) == history.receiver(events, entry.owned_since) by {
+    holds_agree(ledger, events, now + 1, id)
+    ledger.holds_are_sound()
     history.holds_keep_alive(events, now + 1, entry.acquired)
   }
 }
@@ -208,32 +209,32 @@ pub proof fn books_follow_holds(
 pub proof fn releases_carry_over(
   let_go: Map<(ResourceId, Owner), Size>,
   was: Ledger,
-  books: Ledger,
+  ledger: Ledger,
   events: [Event],
   now: Size,
 ) {
   require has_its_releases(let_go, was, events, now),
-    keeps_ids(books, was, now),
+    keeps_ids(ledger, was, now),
     not is_partial_release(events, now)
-  claim has_its_releases(let_go, books, events, now + 1)
+  claim has_its_releases(let_go, ledger, events, now + 1)
 }
 
 pub proof fn release_is_noted(
   let_go: Map<(ResourceId, Owner), Size>,
   after: Map<(ResourceId, Owner), Size>,
   was: Ledger,
-  books: Ledger,
+  ledger: Ledger,
   events: [Event],
   now: Size,
   resource: ResourceId,
   releaser: Owner,
 ) {
   require has_its_releases(let_go, was, events, now), has_its_things(was, events, now)
-  require every id: Owner { thing_of(books, id) == thing_of(was, id) }
+  require every id: Owner { thing_of(ledger, id) == thing_of(was, id) }
   require are_acting(resource, releaser, was, events, now), events[now].action is :release(_)
   require every key: (ResourceId, Owner) {
     after.get(key) == if key == (resource, releaser) { some(now) } else { let_go.get(key) }
   }
 
-  claim has_its_releases(after, books, events, now + 1)
+  claim has_its_releases(after, ledger, events, now + 1)
 }

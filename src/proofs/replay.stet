@@ -99,14 +99,14 @@ proof fn stays_ready(earlier: Replay, state: Replay) {
   require earlier.is_ready(), state.says_the_same_as(earlier)
   claim state.is_ready() and state.ledger.has_the_holds_of(earlier.ledger)
 
-  ledger.sharers_change_nothing(state.ledger, earlier.ledger)
+  state.ledger.sharers_change_nothing(earlier.ledger)
 }
 
 proof fn stays_applied(was: Replay, earlier: Replay, state: Replay) {
   require earlier.has_applied(was), state.says_the_same_as(earlier)
   claim state.has_applied(was)
 
-  ledger.sharers_change_nothing(state.ledger, earlier.ledger)
+  state.ledger.sharers_change_nothing(earlier.ledger)
 }
 
 proof fn holds_are_applied(was: Replay, state: Replay) {
@@ -223,7 +223,7 @@ proof fn retain_is_replayed(was: Replay, state: Replay, resource: ResourceId, ad
   claim state.follows(was)
 
   mirror.moved_hold_is_noted(was.ledger, state.ledger, events, now, resource, none, added)
-  mirror.books_follow_holds(was.ledger, state.ledger, events, now, resource)
+  mirror.ledger_follows_holds(was.ledger, state.ledger, events, now, resource)
   quiet_event_is_replayed(was, state)
 }
 
@@ -248,7 +248,7 @@ proof fn transfer_is_applied(
 
   mirror.taken_hold_agrees(was.ledger, events, now, resource, giver, moved)
   mirror.moved_hold_is_noted(was.ledger, state.ledger, events, now, resource, moved, added)
-  mirror.books_follow_holds(was.ledger, state.ledger, events, now, resource)
+  mirror.ledger_follows_holds(was.ledger, state.ledger, events, now, resource)
   mirror.parting_is_noted(
     was.parted, state.parted, was.ledger, state.ledger, events, now, resource, moved.owner,
   )
@@ -278,7 +278,7 @@ proof fn release_is_applied(
 
   mirror.taken_hold_agrees(was.ledger, events, now, resource, releaser, dropped)
   mirror.moved_hold_is_noted(was.ledger, state.ledger, events, now, resource, dropped, none)
-  mirror.books_follow_holds(was.ledger, state.ledger, events, now, resource)
+  mirror.ledger_follows_holds(was.ledger, state.ledger, events, now, resource)
   if state.ledger.is_living(:resource(resource)) {
     mirror.parting_is_noted(
       was.parted, state.parted, was.ledger, state.ledger, events, now, resource, dropped.owner,

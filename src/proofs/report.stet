@@ -2,27 +2,27 @@
 part of report
 
 // Whether the ledger has replayed the whole trace.
-spec fn is_final(books: Ledger, events: [Event]) -> Bool {
-  books.is_before(events.size)
-    and mirror.mirrors(books, events, events.size)
-    and mirror.has_its_holds(books, events, events.size)
-    and events.size <= ledger.max_events
+spec fn is_final(ledger: Ledger, events: [Event]) -> Bool {
+  ledger.is_before(events.size)
+    and mirror.mirrors(ledger, events, events.size)
+    and mirror.has_its_holds(ledger, events, events.size)
+    and events.size <= max_events
 }
 
 // There's only one way to put a resource's holds in order.
-proof fn holds_are_listed(books: Ledger, events: [Event], id: ResourceId, listed: [HoldEntry]) {
-  require is_final(books, events), books.has(:resource(id))
+proof fn holds_are_listed(ledger: Ledger, events: [Event], id: ResourceId, listed: [HoldEntry]) {
+  require is_final(ledger, events), ledger.has(:resource(id))
   require holds.are_in_order(listed),
-    every hold: HoldEntry { listed.has(hold) == books.has_hold(id, hold) }
+    every hold: HoldEntry { listed.has(hold) == ledger.has_hold(id, hold) }
 
-  spec real = history.holds_on(events, events.size, books.resources[Int(id)].acquired)
+  spec real = history.holds_on(events, events.size, ledger.resources[Int(id)].acquired)
   claim listed.size == real.size and every nth, hold in listed {
     hold.since == real[nth]
-      and books.has(hold.owner)
-      and mirror.thing_of(books, hold.owner) == history.receiver(events, hold.since)
+      and ledger.has(hold.owner)
+      and mirror.thing_of(ledger, hold.owner) == history.receiver(events, hold.since)
   }
 
-  mirror.holds_agree(books, events, events.size, id)
+  mirror.holds_agree(ledger, events, events.size, id)
   same_members_sorted(listed.map(hold => Int(hold.since)), real, (a, b) => a < b)
 }
 
