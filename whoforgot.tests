@@ -323,10 +323,10 @@ test "loops that share a member are one ring, until another leak holds them" {
 }
 
 test "a borrow lasts as long as any owner does" {
-  lent = "open s; open t; open u; acquire buf s; retain buf t; borrow buf u; close s; use buf u"
-  expect classes_of(lent) == [:owned] and placed(lent).is_clean()
+  borrowed = "open s; open t; open u; acquire buf s; retain buf t; borrow buf u; close s; use buf u"
+  expect classes_of(borrowed) == [:owned] and placed(borrowed).is_clean()
 
-  dropped = "{lent}; release buf t"
+  dropped = "{borrowed}; release buf t"
   expect faults_of(dropped) == [(:borrow_outlives_owner, 8, 5)]
   expect indexed_leaks_of(dropped) == [(:forgotten, [3], [], 6)]
 }

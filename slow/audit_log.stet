@@ -1,7 +1,7 @@
 // A user's program, for outside_user.sh to release. It audits a log from standard input, so nothing
 // is known of its events or its accepted places when it's proved.
 //
-// A line is "accept PLACE", or else a place, a verb, its subject and then its owners.
+// A line is "accept PLACE", or else a place, a verb, its subject and then who takes part.
 import io
 import whoforgot { Action, Event }
 

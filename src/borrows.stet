@@ -32,7 +32,7 @@ pub spec fn Borrows.fit(self, ledger: Ledger, now: Int) -> Bool {
 
 // Whether the same borrows are watched, except for those of these resources.
 pub spec fn Borrows.has_stopped_watching(self, was: Borrows, resources: [ResourceId]) -> Bool {
-  @has_the_loans_of(was) and every resource: ResourceId {
+  @has_the_borrows_of(was) and every resource: ResourceId {
     every began: Size {
       @watcher(resource, began)
         == if resources.has(resource) { none } else { was.watcher(resource, began) }
@@ -51,7 +51,7 @@ pub spec fn Borrows.outstanding_of(self, resource: ResourceId, borrower: Owner) 
   @outstanding.get((resource, borrower)) else []
 }
 
-pub spec fn Borrows.has_the_loans_of(self, other: Borrows) -> Bool {
+pub spec fn Borrows.has_the_borrows_of(self, other: Borrows) -> Bool {
   identical(@outstanding, other.outstanding)
 }
 

@@ -4,13 +4,13 @@
 pub type Action =
   | open(Text?)  // Opens a scope, inside the named one if there is one.
   | close
-  | acquire(Text)         // This and the cases below name the owner that acts.
-  | transfer(Text, Text)  // Hands a resource from the first owner to the second.
-  | retain(Text)
-  | borrow(Text)
-  | give_back(Text)
-  | use(Text)
-  | release(Text)
+  | acquire(Text)         // Names the resource's first owner.
+  | transfer(Text, Text)  // Names the owner that hands it over, and then the one that gets it.
+  | retain(Text)          // Names the owner that gets a hold.
+  | borrow(Text)          // Names the borrower.
+  | give_back(Text)       // Names the borrower.
+  | use(Text)             // Names the user.
+  | release(Text)         // Names the owner that drops a hold.
 
 // The subject is a scope if the action opens or closes it, and otherwise a resource.
 pub data Event { subject: Text, action: Action, place: Text }
@@ -24,9 +24,9 @@ pub Event is Shown {
       :acquire(owner) => "{owner} acquires {@subject}"
       :transfer(owner, heir) => "{owner} hands {@subject} to {heir}"
       :retain(owner) => "{owner} retains {@subject}"
-      :borrow(owner) => "{owner} borrows {@subject}"
-      :give_back(owner) => "{owner} gives back {@subject}"
-      :use(owner) => "{owner} uses {@subject}"
+      :borrow(borrower) => "{borrower} borrows {@subject}"
+      :give_back(borrower) => "{borrower} gives back {@subject}"
+      :use(user) => "{user} uses {@subject}"
       :release(owner) => "{owner} releases {@subject}"
     }
 
@@ -74,7 +74,8 @@ pub fn Trace.transfer(edit self, resource: Str, owner: Str, to: Str, at: Str) {
   @record(resource, :transfer(owner, to), at)
 }
 
-// Shares a resource until the borrower gives it back or ends. A borrow doesn't keep it alive.
+// Begins a borrow, which lasts until the borrower gives the resource back or ends. It isn't a hold,
+// so it doesn't keep the resource alive.
 pub fn Trace.borrow(edit self, resource: Str, borrower: Str, at: Str) {
   @record(resource, :borrow(borrower), at)
 }

@@ -1,4 +1,4 @@
-test "a trace keeps each kind of event in order, with its owner and its place" {
+test "a trace keeps each kind of event in order, with its names and its place" {
   var trace = Trace.new()
   trace.open("test", at: "a:1")
   trace.open_inside("request", parent: "test", at: "a:2")

@@ -28,7 +28,7 @@ pub spec fn actor_of(events: [Event], at: Int) -> Int? {
 }
 
 // The events at which a borrower began the borrows of a resource that it hasn't given back.
-pub spec fn loans(events: [Event], now: Int, resource: Int, borrower: Int) -> [Int] {
+pub spec fn outstanding(events: [Event], now: Int, resource: Int, borrower: Int) -> [Int] {
   claim every began in result {
     0 <= began < now
       and subject_of(events, began) == resource
@@ -41,7 +41,7 @@ pub spec fn loans(events: [Event], now: Int, resource: Int, borrower: Int) -> [I
 
   last = now - 1
   if last < 0 { return [] }
-  before = loans(events, last, resource, borrower)
+  before = outstanding(events, last, resource, borrower)
   if subject_of(events, last) != resource or actor_of(events, last) != borrower { return before }
   match events[last].action {
     :borrow(_) => before + [last]
@@ -59,7 +59,7 @@ pub spec fn parter(events: [Event], at: Int) -> Int? {
       history.receiver(events, try history.hold_taken(events, at, resource))
     :give_back(_) => {
       borrower = try actor_of(events, at)
-      if loans(events, at, resource, borrower).size > 0 { borrower } else { none }
+      if outstanding(events, at, resource, borrower).size > 0 { borrower } else { none }
     }
     else => none
   }
@@ -107,7 +107,7 @@ pub spec fn own_fault(events: [Event], at: Int) -> Finding? {
   is_owner = history.is_owner(events, at, resource, actor)
   not_the_owner =
     blame(:not_the_owner, at, if is_owner { none } else { received_at(events, at, resource) })
-  is_borrower = loans(events, at, resource, actor).size > 0
+  is_borrower = outstanding(events, at, resource, actor).size > 0
   expiry = release else actor_end else orphaned_at(events, at, resource)
   parting = parted_at(events, at, resource, actor)
   match action {
@@ -149,7 +149,7 @@ pub spec fn gives_back(events: [Event], at: Int, began: Int) -> Bool {
   subject_of(events, at) is some(resource)
     and actor_of(events, at) is some(borrower)
     and events[at].action is :give_back(_)
-    and loans(events, at, resource, borrower).last() == began
+    and outstanding(events, at, resource, borrower).last() == began
 }
 
 // Whether a borrow began in time, hasn't been given back, and its resource has never since been

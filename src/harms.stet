@@ -103,6 +103,6 @@ spec fn dangles(events: [Event], now: Int, began: Int) -> Bool {
 spec fn goes_on(events: [Event], now: Int, began: Int) -> Bool {
   subject_of(events, began) is some(resource)
     and actor_of(events, began) is some(borrower)
-    and findings.loans(events, now, resource, borrower).has(began)
+    and findings.outstanding(events, now, resource, borrower).has(began)
     and history.ended_at(events, now, borrower) is none
 }

@@ -96,14 +96,14 @@ pub spec fn are_holds_of(ledger: Ledger, id: ResourceId, real: [Int], events: [E
 }
 
 // Whether each owner has the borrows that the trace leaves it with.
-pub spec fn has_its_loans(lent: Borrows, ledger: Ledger, events: [Event], now: Int) -> Bool {
+pub spec fn has_its_borrows(borrows: Borrows, ledger: Ledger, events: [Event], now: Int) -> Bool {
   opaque
   every resource: ResourceId {
     every borrower: Owner {
-      noted = lent.outstanding_of(resource, borrower)
+      noted = borrows.outstanding_of(resource, borrower)
       if thing_of(ledger, :resource(resource)) is some(thing)
           and thing_of(ledger, borrower) is some(who) {
-        are_times(noted, findings.loans(events, now, thing, who))
+        are_times(noted, findings.outstanding(events, now, thing, who))
       } else {
         noted.size == 0
       }
@@ -189,11 +189,11 @@ pub spec fn are_acting(
 }
 
 // Whether the pending borrows are the ones that are watched.
-pub spec fn has_its_watch(lent: Borrows, ledger: Ledger, events: [Event], now: Int) -> Bool {
+pub spec fn has_its_watch(borrows: Borrows, ledger: Ledger, events: [Event], now: Int) -> Bool {
   opaque
   (every resource: ResourceId {
     every began: Size {
-      if lent.watcher(resource, began) is some(borrower) {
+      if borrows.watcher(resource, began) is some(borrower) {
         findings.is_pending(events, now, began)
           and are_acting(resource, borrower, ledger, events, began)
       }
@@ -201,7 +201,7 @@ pub spec fn has_its_watch(lent: Borrows, ledger: Ledger, events: [Event], now: I
   })
     and every began: Size {
       if findings.is_pending(events, now, began) {
-        any resource: ResourceId { lent.watcher(resource, began) is not none }
+        any resource: ResourceId { borrows.watcher(resource, began) is not none }
       }
     }
 }
@@ -229,11 +229,11 @@ pub spec fn has_lost(ledger: Ledger, was: Ledger, resources: [ResourceId]) -> Bo
 }
 
 // Whether the event loses these resources, and no other whose borrows are watched.
-pub spec fn are_lost(resources: [ResourceId], lent: Borrows, events: [Event], now: Int) -> Bool {
+pub spec fn are_lost(resources: [ResourceId], borrows: Borrows, events: [Event], now: Int) -> Bool {
   opaque
   every id: ResourceId {
     every began: Size {
-      if lent.watcher(id, began) is not none {
+      if borrows.watcher(id, began) is not none {
         findings.subject_of(events, began) is some(resource)
           and findings.is_lost(events, now + 1, resource) == resources.has(id)
       }
@@ -244,7 +244,7 @@ pub spec fn are_lost(resources: [ResourceId], lent: Borrows, events: [Event], no
 // Whether the watch is as it was, but for the borrow that an event begins in time or gives back.
 pub spec fn follows_borrowing(
   after: Borrows,
-  lent: Borrows,
+  borrows: Borrows,
   ledger: Ledger,
   events: [Event],
   now: Size,
@@ -256,7 +256,7 @@ pub spec fn follows_borrowing(
           == if findings.gives_back(events, now, began) {
             none
           } else {
-            lent.watcher(resource, began)
+            borrows.watcher(resource, began)
           }
       } else {
         if after.watcher(resource, now) is some(borrower) {

@@ -245,16 +245,16 @@ fn Replay.borrow(edit self, resource: ResourceId, borrower: Owner) {
 
   // A late borrow is kept too, so that giving it back isn't a second fault.
   @borrows.begin(resource, Borrow { began: @now, borrower }, is_watched: expiry is none)
-  proof mirror.loan_is_noted(old @borrows, @borrows, @ledger, @events, @now, resource, borrower)
+  proof mirror.borrow_is_noted(old @borrows, @borrows, @ledger, @events, @now, resource, borrower)
 }
 
 fn Replay.give_back(edit self, resource: ResourceId, borrower: Owner) {
   proved require @is_ready_for(resource, borrower) and @events[@now].action is :give_back(_)
   claim @follows(old self) by { quiet_event_is_replayed(old self, self) }
 
-  proof mirror.actor_has_its_loans(@borrows, @ledger, @events, @now, resource, borrower)
+  proof mirror.actor_has_its_borrows(@borrows, @ledger, @events, @now, resource, borrower)
   had_it = @borrows.give_back(resource, borrower)
-  proof mirror.loan_is_noted(old @borrows, @borrows, @ledger, @events, @now, resource, borrower)
+  proof mirror.borrow_is_noted(old @borrows, @borrows, @ledger, @events, @now, resource, borrower)
   proof mirror.watch_fits(old @borrows, @ledger, @events, @now)
   prove mirror.follows_borrowing(@borrows, old @borrows, @ledger, @events, @now) by {
     mirror.ids_are_distinct(@ledger, @events, @now)
@@ -284,7 +284,7 @@ fn Replay.use(edit self, resource: ResourceId, user: Owner) {
   proved require @is_ready_for(resource, user) and @events[@now].action is :use(_)
   claim @follows(old self) by { quiet_event_is_replayed(old self, self) }
 
-  proof mirror.actor_has_its_loans(@borrows, @ledger, @events, @now, resource, user)
+  proof mirror.actor_has_its_borrows(@borrows, @ledger, @events, @now, resource, user)
   expiry = @expiry(resource, user)
   proof mirror.owners_agree(@ledger, @events, @now, resource, user)
   if (expiry else @parting(resource, user)) is some(cause) { @blame(:late_use, cause) }
@@ -347,11 +347,11 @@ fn Replay.judge_borrows(edit self, affected: [ResourceId], was: ProofOnly<Replay
     @ledger.sharers_change_nothing(old @ledger)
   }
 
-  spec lent = @borrows
-  proof mirror.watch_fits(lent, was.ledger, @events, @now)
-  proof mirror.losses_are_known(lent, was.ledger, @ledger, @events, @now, resources)
+  spec unjudged = @borrows
+  proof mirror.watch_fits(unjudged, was.ledger, @events, @now)
+  proof mirror.losses_are_known(unjudged, was.ledger, @ledger, @events, @now, resources)
   outliving = @borrows.judge(resources, @ledger, proof_only(@now))
-  proof mirror.watch_is_judged(lent, @borrows, @ledger, @events, @now, resources)
+  proof mirror.watch_is_judged(unjudged, @borrows, @ledger, @events, @now, resources)
   proof mirror.stranded_are_listed(outliving, @events, @now, @now)
   spec judged = self
   for began in outliving {

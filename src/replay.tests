@@ -187,9 +187,10 @@ test "a use is late once all the owners have ended, and the newest one's end is 
 }
 
 test "a borrow is stranded when the last living owner ends, lets go or hands over to an ended one" {
-  lent = "open c; retain x b; borrow x c; close b"
-  expect faults_of(lent) == []
-  expect faults_of("{lent}; {each("close a", "release x a")}") == [(:borrow_outlives_owner, 7, 5)]
-  expect faults_of("{lent}; transfer x a b")
+  borrowed = "open c; retain x b; borrow x c; close b"
+  expect faults_of(borrowed) == []
+  expect faults_of("{borrowed}; {each("close a", "release x a")}")
+    == [(:borrow_outlives_owner, 7, 5)]
+  expect faults_of("{borrowed}; transfer x a b")
     == [(:owner_ended, 7, 6), (:borrow_outlives_owner, 7, 5)]
 }

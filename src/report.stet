@@ -15,7 +15,7 @@ import ./paths
 import ./replay { BadTrace, Fault }
 import ./rules
 
-// One owner's share in a resource, which that owner has yet to release.
+// One owner's hold on a resource, which that owner has yet to release.
 pub data Hold {
   owner: Text,
   given: Step,         // The acquisition, retain or transfer that gave it to that owner.

@@ -2,7 +2,7 @@
 import ./events { Action, Event }
 
 // Reads events such as "open a; open b a; acquire file b; transfer file b a". Each has a verb, its
-// subject and then its owners. Its place is what follows an @, or else "here".
+// subject and then who takes part. Its place is what follows an @, or else "here".
 pub fn script(text: Str) -> List<Event> { text.split(';').map(line => event_of(line)) }
 
 fn event_of(line: Str) -> Event {

@@ -6,7 +6,7 @@ data PlainHold { owner: Size, since: Size }
 
 // A scope's one owner is its parent, or else itself. A released resource keeps its last hold.
 data Thing { name: Text, is_scope: Bool, holds: List<PlainHold>, ended: Size? = none }
-data Loan { thing: Size, borrower: Size, began: Size, is_back: Bool = false, is_reported: Bool }
+data Borrow { thing: Size, borrower: Size, began: Size, is_back: Bool = false, is_reported: Bool }
 data Parting { thing: Size, who: Size, when: Size }
 
 pub data Refused { problem: NameProblem }
@@ -14,7 +14,7 @@ pub data Refused { problem: NameProblem }
 pub data Model {
   events: List<Event> = [],
   things: Map<Size, Thing> = Map(),
-  loans: List<Loan> = [],
+  borrows: List<Borrow> = [],
   partings: List<Parting> = [],
   releases: List<Parting> = [],
   faults: List<(FaultKind, Size, Size)> = [],
@@ -56,12 +56,12 @@ pub fn Model.apply(edit self, event: Event) {
       (thing, borrower) = (@named_as(name, false), @named(who))
       end = @too_late(thing, borrower)
       @blame_first([(:late_use, end)])
-      @loans.push(Loan { thing, borrower, began: now, is_reported: end is not none })
+      @borrows.push(Borrow { thing, borrower, began: now, is_reported: end is not none })
     }
     :give_back(who) => {
       (thing, borrower) = (@named_as(name, false), @named(who))
-      if @latest_loan(thing, borrower) is some(at) {
-        @loans[at].is_back = true
+      if @latest_borrow(thing, borrower) is some(at) {
+        @borrows[at].is_back = true
         @partings.push(Parting { thing, who: borrower, when: now })
       } else {
         @blame_first([(:not_borrowed, @parted(thing, borrower)), (:not_borrowed, thing)])
@@ -69,7 +69,7 @@ pub fn Model.apply(edit self, event: Event) {
     }
     :use(who) => {
       (thing, user) = (@named_as(name, false), @named(who))
-      has_it = @owners(thing).has(user) or @latest_loan(thing, user) is not none
+      has_it = @owners(thing).has(user) or @latest_borrow(thing, user) is not none
       @blame_first([
         (:late_use, @too_late(thing, user)),
         (:late_use, if has_it { none } else { @parted(thing, user) }),
@@ -99,12 +99,12 @@ pub fn Model.apply(edit self, event: Event) {
     }
   }
 
-  for at, loan in copy @loans {
-    goes_on = not loan.is_back and @ended(loan.borrower) is none
-    is_stranded = @ended(loan.thing) is not none or @orphaned(loan.thing) is not none
-    if goes_on and is_stranded and not loan.is_reported {
-      @loans[at].is_reported = true
-      @faults.push((:borrow_outlives_owner, now, loan.began))
+  for at, borrow in copy @borrows {
+    goes_on = not borrow.is_back and @ended(borrow.borrower) is none
+    is_stranded = @ended(borrow.thing) is not none or @orphaned(borrow.thing) is not none
+    if goes_on and is_stranded and not borrow.is_reported {
+      @borrows[at].is_reported = true
+      @faults.push((:borrow_outlives_owner, now, borrow.began))
     }
   }
 
@@ -239,8 +239,10 @@ fn Model.named_as(self, name: Str, is_scope: Bool) -> Size {
   id
 }
 
-fn Model.latest_loan(self, thing: Size, who: Size) -> Size? {
-  @loans.find_last_where(loan => loan.thing == thing and loan.borrower == who and not loan.is_back)
+fn Model.latest_borrow(self, thing: Size, who: Size) -> Size? {
+  @borrows.find_last_where(
+    borrow => borrow.thing == thing and borrow.borrower == who and not borrow.is_back
+  )
 }
 
 fn Model.parted(self, thing: Size, who: Size) -> Size? {

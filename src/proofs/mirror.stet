@@ -31,19 +31,19 @@ pub proof fn ids_are_distinct(ledger: Ledger, events: [Event], now: Int) {
   }
 }
 
-pub proof fn loans_carry_over(
-  lent: Borrows,
+pub proof fn borrows_carry_over(
+  borrows: Borrows,
   after: Borrows,
   was: Ledger,
   ledger: Ledger,
   events: [Event],
   now: Size,
 ) {
-  require has_its_loans(lent, was, events, now),
+  require has_its_borrows(borrows, was, events, now),
     keeps_ids(ledger, was, now),
-    after.has_the_loans_of(lent)
+    after.has_the_borrows_of(borrows)
   require now < events.size, events[now].action is not :borrow(_) | :give_back(_)
-  claim has_its_loans(after, ledger, events, now + 1)
+  claim has_its_borrows(after, ledger, events, now + 1)
 }
 
 pub proof fn parting_is_noted(
@@ -68,22 +68,26 @@ pub proof fn parting_is_noted(
   claim has_its_partings(after, ledger, events, now + 1)
 }
 
-pub proof fn actor_has_its_loans(
-  lent: Borrows,
+pub proof fn actor_has_its_borrows(
+  borrows: Borrows,
   ledger: Ledger,
   events: [Event],
   now: Size,
   resource: ResourceId,
   actor: Owner,
 ) {
-  require has_its_loans(lent, ledger, events, now), are_acting(resource, actor, ledger, events, now)
+  require has_its_borrows(borrows, ledger, events, now),
+    are_acting(resource, actor, ledger, events, now)
   claim findings.subject_of(events, now) is some(thing)
     and findings.actor_of(events, now) is some(who)
-    and are_times(lent.outstanding_of(resource, actor), findings.loans(events, now, thing, who))
+    and are_times(
+      borrows.outstanding_of(resource, actor),
+      findings.outstanding(events, now, thing, who),
+    )
 }
 
-pub proof fn loan_is_noted(
-  lent: Borrows,
+pub proof fn borrow_is_noted(
+  borrows: Borrows,
   after: Borrows,
   ledger: Ledger,
   events: [Event],
@@ -91,18 +95,18 @@ pub proof fn loan_is_noted(
   resource: ResourceId,
   actor: Owner,
 ) {
-  spec had = lent.outstanding_of(resource, actor)
+  spec had = borrows.outstanding_of(resource, actor)
 
-  require has_its_loans(lent, ledger, events, now), has_its_things(ledger, events, now)
+  require has_its_borrows(borrows, ledger, events, now), has_its_things(ledger, events, now)
   require are_acting(resource, actor, ledger, events, now),
-    after.differ_only_for(lent, resource, actor)
+    after.differ_only_for(borrows, resource, actor)
   require match events[now].action {
     :borrow(_) => after.outstanding_of(resource, actor) == had + [now]
     :give_back(_) => after.outstanding_of(resource, actor) == had[..max(had.size - 1, 0)]
     else => false
   }
 
-  claim has_its_loans(after, ledger, events, now + 1)
+  claim has_its_borrows(after, ledger, events, now + 1)
 
   ids_are_distinct(ledger, events, now)
 }
@@ -136,14 +140,14 @@ proof fn pending_is_not_lost(events: [Event], now: Int, began: Int, resource: In
   claim not findings.is_lost(events, now, resource)
 }
 
-pub proof fn watch_fits(lent: Borrows, ledger: Ledger, events: [Event], now: Int) {
-  require has_its_watch(lent, ledger, events, now), has_its_things(ledger, events, now)
-  claim lent.fit(ledger, now)
+pub proof fn watch_fits(borrows: Borrows, ledger: Ledger, events: [Event], now: Int) {
+  require has_its_watch(borrows, ledger, events, now), has_its_things(ledger, events, now)
+  claim borrows.fit(ledger, now)
 }
 
 // What the ledger says an event has lost is what the trace says.
 pub proof fn losses_are_known(
-  lent: Borrows,
+  borrows: Borrows,
   was: Ledger,
   ledger: Ledger,
   events: [Event],
@@ -152,13 +156,13 @@ pub proof fn losses_are_known(
 ) {
   require mirrors(was, events, now), mirrors(ledger, events, now + 1), keeps_ids(ledger, was, now)
   require has_its_holds(was, events, now), has_its_holds(ledger, events, now + 1)
-  require has_its_watch(lent, was, events, now), has_lost(ledger, was, resources)
-  claim has_its_watch(lent, ledger, events, now)
-  claim are_lost(resources, lent, events, now)
+  require has_its_watch(borrows, was, events, now), has_lost(ledger, was, resources)
+  claim has_its_watch(borrows, ledger, events, now)
+  claim are_lost(resources, borrows, events, now)
 
   prove every id: ResourceId {
     every began: Size {
-      if lent.watcher(id, began) is not none {
+      if borrows.watcher(id, began) is not none {
         findings.subject_of(events, began) is some(resource)
           and findings.is_lost(events, now + 1, resource) == resources.has(id)
       }
@@ -171,14 +175,14 @@ pub proof fn losses_are_known(
 }
 
 pub proof fn watch_carries_over(
-  lent: Borrows,
+  borrows: Borrows,
   after: Borrows,
   ledger: Ledger,
   events: [Event],
   now: Size,
 ) {
-  require has_its_watch(lent, ledger, events, now), are_lost([], lent, events, now)
-  require follows_borrowing(after, lent, ledger, events, now)
+  require has_its_watch(borrows, ledger, events, now), are_lost([], borrows, events, now)
+  require follows_borrowing(after, borrows, ledger, events, now)
   claim has_its_watch(after, ledger, events, now + 1)
   claim findings.stranded(events, now, now) == []
 
@@ -187,7 +191,7 @@ pub proof fn watch_carries_over(
 
 // Judging the borrows of what an event has lost finds just those that it strands.
 pub proof fn watch_is_judged(
-  lent: Borrows,
+  borrows: Borrows,
   after: Borrows,
   ledger: Ledger,
   events: [Event],
@@ -195,13 +199,13 @@ pub proof fn watch_is_judged(
   resources: [ResourceId],
 ) {
   require mirrors(ledger, events, now + 1),
-    has_its_watch(lent, ledger, events, now),
-    are_lost(resources, lent, events, now)
+    has_its_watch(borrows, ledger, events, now),
+    are_lost(resources, borrows, events, now)
   require now < events.size, events[now].action is not :borrow(_) | :give_back(_)
-  require after.has_stopped_watching(lent, resources)
+  require after.has_stopped_watching(borrows, resources)
   claim has_its_watch(after, ledger, events, now + 1)
   claim every began: Size {
-    lent.goes_on(began, resources, ledger) == findings.strands(events, now, began)
+    borrows.goes_on(began, resources, ledger) == findings.strands(events, now, began)
   }
 
   ends_agree(ledger, events, now + 1)

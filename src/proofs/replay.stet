@@ -7,7 +7,7 @@ spec fn Replay.has_ledger_for(self, time: Int) -> Bool {
 
 spec fn Replay.has_borrows_for(self, time: Int) -> Bool {
   mirror.has_its_watch(@borrows, @ledger, @events, time)
-    and mirror.has_its_loans(@borrows, @ledger, @events, time)
+    and mirror.has_its_borrows(@borrows, @ledger, @events, time)
     and mirror.has_its_partings(@parted, @ledger, @events, time)
 }
 
@@ -74,9 +74,9 @@ spec fn Replay.has_applied(self, was: Replay) -> Bool {
       identical(@let_go, was.let_go)
     })
     and (if @events[@now].action is :borrow(_) | :give_back(_) {
-      mirror.has_its_loans(@borrows, @ledger, @events, @now + 1)
+      mirror.has_its_borrows(@borrows, @ledger, @events, @now + 1)
     } else {
-      @borrows.has_the_loans_of(was.borrows)
+      @borrows.has_the_borrows_of(was.borrows)
     })
     and if findings.parter(@events, @now) is none {
       identical(@parted, was.parted)
@@ -136,7 +136,7 @@ proof fn event_is_replayed(was: Replay, state: Replay) {
   }
 
   if events[now].action is not :borrow(_) | :give_back(_) {
-    mirror.loans_carry_over(was.borrows, state.borrows, was.ledger, state.ledger, events, now)
+    mirror.borrows_carry_over(was.borrows, state.borrows, was.ledger, state.ledger, events, now)
   }
 }
 
