@@ -76,13 +76,13 @@ pub spec fn parted_at(events: [Event], now: Int, resource: Int, who: Int) -> Int
 }
 
 // When one last released a resource, whether or not it had a hold.
-pub spec fn let_go_at(events: [Event], now: Int, resource: Int, who: Int) -> Int? {
+pub spec fn release_called_at(events: [Event], now: Int, resource: Int, who: Int) -> Int? {
   claim if result is some(at) { resource < now and who < now and at < now }
 
   last = now - 1
   if last < 0 { return none }
   if history.releases(events, last, resource) and actor_of(events, last) == who { return last }
-  let_go_at(events, last, resource, who)
+  release_called_at(events, last, resource, who)
 }
 
 // When a resource's last owner ended, if all its owners of the moment have.
@@ -115,7 +115,7 @@ pub spec fn own_fault(events: [Event], at: Int) -> Finding? {
       else blame(
         :double_release,
         at,
-        if is_owner { none } else { let_go_at(events, at, resource, actor) },
+        if is_owner { none } else { release_called_at(events, at, resource, actor) },
       )
       else not_the_owner
       else blame(:owner_ended, at, if history.is_scope(events, actor) { actor_end } else { none })
@@ -140,7 +140,7 @@ pub spec fn own_faults_at(events: [Event], at: Int) -> [Finding] {
 }
 
 // Whether a resource or all its owners have ended, so that nobody may go on borrowing it.
-pub spec fn is_lost(events: [Event], now: Int, resource: Int) -> Bool {
+pub spec fn is_ownerless(events: [Event], now: Int, resource: Int) -> Bool {
   released_at(events, now, resource) is not none or orphaned_at(events, now, resource) is not none
 }
 
@@ -153,7 +153,7 @@ pub spec fn gives_back(events: [Event], at: Int, began: Int) -> Bool {
 }
 
 // Whether a borrow began in time, hasn't been given back, and its resource has never since been
-// lost.
+// ownerless.
 pub spec fn is_pending(events: [Event], now: Int, began: Int) -> Bool {
   claim if result { 0 <= began < now and subject_of(events, began) is not none }
 
@@ -166,14 +166,14 @@ pub spec fn is_pending(events: [Event], now: Int, began: Int) -> Bool {
 
   is_pending(events, last, began)
     and not gives_back(events, last, began)
-    and not is_lost(events, now, resource)
+    and not is_ownerless(events, now, resource)
 }
 
-// Whether an event loses the resource of a pending borrow, whose borrower lives on.
+// Whether an event leaves a pending borrow's resource ownerless, and its borrower lives on.
 pub spec fn strands(events: [Event], at: Int, began: Int) -> Bool {
   is_pending(events, at, began)
     and subject_of(events, began) is some(resource)
-    and is_lost(events, at + 1, resource)
+    and is_ownerless(events, at + 1, resource)
     and actor_of(events, began) is some(borrower)
     and ended_at(events, at + 1, borrower) is none
 }

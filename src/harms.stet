@@ -88,7 +88,7 @@ spec fn is_after_release(events: [Event], at: Int) -> Bool {
 }
 
 // Whether a borrow goes on, although its resource or all that one's owners have ended. It mustn't
-// call `findings.is_lost`, which is the rule that it checks.
+// call `findings.is_ownerless`, which is the rule that it checks.
 spec fn dangles(events: [Event], now: Int, began: Int) -> Bool {
   goes_on(events, now, began)
     and subject_of(events, began) is some(resource)

@@ -150,7 +150,8 @@ pub spec fn Ledger.has_hold_by(self, id: ResourceId, owner: Owner) -> Bool {
   any hold: HoldEntry { @has_hold(id, hold) and hold.owner == owner }
 }
 
-// Whether the holds are as they were, except that one resource may have lost one and gained one.
+// Whether the holds are as they were, except that one resource may have ownerless one and gained
+// one.
 pub spec fn Ledger.has_moved_hold(
   self,
   was: Ledger,
@@ -231,7 +232,7 @@ pub spec fn Ledger.has_dropped(
 }
 
 // Whether a resource has been released, or all its owners have ended.
-pub spec fn Ledger.is_lost(self, id: ResourceId) -> Bool {
+pub spec fn Ledger.is_ownerless(self, id: ResourceId) -> Bool {
   opaque
   every hold: HoldEntry {
     if @has_hold(id, hold) { not @is_living(hold.owner) }
@@ -336,7 +337,11 @@ pub fn Ledger.orphaned_at(edit self, resource: ResourceId) -> Size? {
   proved require @is_living(:resource(resource))
   claim @says_the_same_as(old self)
   claim result
-    == if (old self).is_lost(resource) { @end_of(@resources[Int(resource)].owner) } else { none }
+    == if (old self).is_ownerless(resource) {
+      @end_of(@resources[Int(resource)].owner)
+    } else {
+      none
+    }
 
   proof @holds_are_sound()
   end = try @end_of(resource.owner)
@@ -352,25 +357,25 @@ pub fn Ledger.orphaned_at(edit self, resource: ResourceId) -> Size? {
 }
 
 // Returns those of the resources that have been released, or whose owners have all ended.
-pub fn Ledger.find_lost(edit self, resources: [ResourceId]) -> List<ResourceId> {
+pub fn Ledger.find_ownerless(edit self, resources: [ResourceId]) -> List<ResourceId> {
   proved require every id in resources { @has(:resource(id)) }
   claim @says_the_same_as(old self)
   claim every id: ResourceId {
-    result.has(id) == (resources.has(id) and (old self).is_lost(id))
+    result.has(id) == (resources.has(id) and (old self).is_ownerless(id))
   }
 
-  var lost = List<ResourceId>()
+  var ownerless = List<ResourceId>()
   for done, resource in resources {
     invariant @says_the_same_as(old self)
     invariant every id: ResourceId {
-      lost.has(id) == (resources[..done].has(id) and (old self).is_lost(id))
+      ownerless.has(id) == (resources[..done].has(id) and (old self).is_ownerless(id))
     }
 
     proof @sharers_change_nothing(old self)
-    if (resource.released else @orphaned_at(resource)) is not none { lost.push(resource) }
+    if (resource.released else @orphaned_at(resource)) is not none { ownerless.push(resource) }
   }
 
-  lost
+  ownerless
 }
 
 // A scope inside a closed one is closed from the start, so no scope outlives its parent.

@@ -112,7 +112,7 @@ pub spec fn has_its_borrows(borrows: Borrows, ledger: Ledger, events: [Event], n
 }
 
 pub spec fn has_its_partings(
-  parted: Map<(ResourceId, Owner), Size>,
+  last_partings: Map<(ResourceId, Owner), Size>,
   ledger: Ledger,
   events: [Event],
   now: Int,
@@ -122,17 +122,17 @@ pub spec fn has_its_partings(
     every former: Owner {
       if thing_of(ledger, :resource(resource)) is some(thing)
           and thing_of(ledger, former) is some(who) {
-        is_time(parted.get((resource, former)), findings.parted_at(events, now, thing, who))
+        is_time(last_partings.get((resource, former)), findings.parted_at(events, now, thing, who))
       } else {
-        not parted.has((resource, former))
+        not last_partings.has((resource, former))
       }
     }
   }
 }
 
 // Whether each one's latest release of each unreleased resource has been noted.
-pub spec fn has_its_releases(
-  let_go: Map<(ResourceId, Owner), Size>,
+pub spec fn has_its_release_calls(
+  last_release_calls: Map<(ResourceId, Owner), Size>,
   ledger: Ledger,
   events: [Event],
   now: Int,
@@ -143,9 +143,12 @@ pub spec fn has_its_releases(
       if thing_of(ledger, :resource(resource)) is some(thing)
           and thing_of(ledger, releaser) is some(who) {
         history.released_at(events, now, thing) is not none
-          or is_time(let_go.get((resource, releaser)), findings.let_go_at(events, now, thing, who))
+          or is_time(
+            last_release_calls.get((resource, releaser)),
+            findings.release_called_at(events, now, thing, who),
+          )
       } else {
-        not let_go.has((resource, releaser))
+        not last_release_calls.has((resource, releaser))
       }
     }
   }
@@ -217,25 +220,30 @@ pub spec fn affects_only(ledger: Ledger, was: Ledger, resources: [ResourceId]) -
   }
 }
 
-// Whether these resources are lost, and no others have become so.
-pub spec fn has_lost(ledger: Ledger, was: Ledger, resources: [ResourceId]) -> Bool {
+// Whether these resources are ownerless, and no others have become so.
+pub spec fn leaves_ownerless(ledger: Ledger, was: Ledger, resources: [ResourceId]) -> Bool {
   every id: ResourceId {
     if resources.has(id) {
-      ledger.is_lost(id)
+      ledger.is_ownerless(id)
     } else {
-      if ledger.is_lost(id) { was.is_lost(id) }
+      if ledger.is_ownerless(id) { was.is_ownerless(id) }
     }
   }
 }
 
-// Whether the event loses these resources, and no other whose borrows are watched.
-pub spec fn are_lost(resources: [ResourceId], borrows: Borrows, events: [Event], now: Int) -> Bool {
+// Whether the event leaves these resources ownerless, and no other whose borrows are watched.
+pub spec fn are_left_ownerless(
+  resources: [ResourceId],
+  borrows: Borrows,
+  events: [Event],
+  now: Int,
+) -> Bool {
   opaque
   every id: ResourceId {
     every began: Size {
       if borrows.watcher(id, began) is not none {
         findings.subject_of(events, began) is some(resource)
-          and findings.is_lost(events, now + 1, resource) == resources.has(id)
+          and findings.is_ownerless(events, now + 1, resource) == resources.has(id)
       }
     }
   }

@@ -39,10 +39,10 @@ type Replay {
   ledger: Ledger = Ledger.new(),
   borrows: Borrows = Borrows.new(),
   faults: List<Fault> = [],
-  // When each former owner or borrower of a resource last parted with it.
-  parted: Map<(ResourceId, Owner), Size> = Map(),
-  // When each releaser last released a resource that outlived that release.
-  let_go: Map<(ResourceId, Owner), Size> = Map(),
+  // When each one last gave back a borrow of a resource or had a hold on it taken, by whoever.
+  last_partings: Map<(ResourceId, Owner), Size> = Map(),
+  // When each one last called release on a resource that outlived the call, whoever's hold went.
+  last_release_calls: Map<(ResourceId, Owner), Size> = Map(),
 }
   claim are_quoted(@faults, @events)
 
@@ -188,15 +188,15 @@ fn Replay.transfer(edit self, resource: ResourceId, giver: Owner, heir: Owner) {
   proved require @is_ready_for(resource, giver)
   proved require @events[@now].action is :transfer(_, to) and @is_named(heir, to)
   claim @follows(old self) by {
-    // If no borrows were judged, it's because nothing was lost.
+    // If no borrows were judged, it's because nothing was left ownerless.
     if not @follows(old self) { quiet_event_is_replayed(old self, self) }
   }
 
   @judge_transfer(resource, giver, heir)
   if resource.released is not none { return }
 
-  moved = @ledger.transfer(resource, @loser(resource, giver), heir, @now)
-  @parted[(resource, moved.owner)] = @now
+  moved = @ledger.transfer(resource, @owner_to_take_from(resource, giver), heir, @now)
+  @last_partings[(resource, moved.owner)] = @now
   proof transfer_is_applied(old self, self, resource, giver, moved, HoldEntry {
     owner: heir,
     since: @now,
@@ -262,10 +262,10 @@ fn Replay.give_back(edit self, resource: ResourceId, borrower: Owner) {
 
   prove had_it == (findings.parter(@events, @now) is not none)
   if had_it {
-    @parted[(resource, borrower)] = @now
+    @last_partings[(resource, borrower)] = @now
     proof mirror.parting_is_noted(
-      old @parted,
-      @parted,
+      old @last_partings,
+      @last_partings,
       @ledger,
       @ledger,
       @events,
@@ -274,7 +274,7 @@ fn Replay.give_back(edit self, resource: ResourceId, borrower: Owner) {
       borrower,
     )
   } else {
-    @blame(:not_borrowed, @parted.get((resource, borrower)) else resource.acquired)
+    @blame(:not_borrowed, @last_partings.get((resource, borrower)) else resource.acquired)
   }
 
   prove @has_blamed(old self)
@@ -294,18 +294,18 @@ fn Replay.use(edit self, resource: ResourceId, user: Owner) {
 fn Replay.release(edit self, resource: ResourceId, releaser: Owner) {
   proved require @is_ready_for(resource, releaser) and @events[@now].action is :release(_)
   claim @follows(old self) by {
-    // If no borrows were judged, it's because nothing was lost.
+    // If no borrows were judged, it's because nothing was left ownerless.
     if not @follows(old self) { quiet_event_is_replayed(old self, self) }
   }
 
   @judge_release(resource, releaser)
   if resource.released is not none { return }
 
-  dropped = @ledger.release(resource, @loser(resource, releaser), @now)
+  dropped = @ledger.release(resource, @owner_to_take_from(resource, releaser), @now)
   var affected: List<ResourceId> = [resource]
   if resource.released is none {
-    @parted[(resource, dropped.owner)] = @now
-    @let_go[(resource, releaser)] = @now
+    @last_partings[(resource, dropped.owner)] = @now
+    @last_release_calls[(resource, releaser)] = @now
   } else {
     affected.append(@ledger.received_by(:resource(resource)))
   }
@@ -322,7 +322,7 @@ fn Replay.judge_release(edit self, resource: ResourceId, releaser: Owner) {
   if resource.released is some(release) {
     @blame(:double_release, release)
   } else if not @ledger.is_owner(resource, releaser) {
-    match @let_go.get((resource, releaser)) {
+    match @last_release_calls.get((resource, releaser)) {
       some(release) => @blame(:double_release, release)
       none => @blame(:not_the_owner, resource.owned_since)
     }
@@ -340,16 +340,16 @@ fn Replay.judge_borrows(edit self, affected: [ResourceId], was: ProofOnly<Replay
   proved require @is_ready_to_judge(was, affected)
   claim @follows(was)
 
-  resources = @ledger.find_lost(affected)
+  resources = @ledger.find_ownerless(affected)
   proof stays_applied(was, old self, self)
   proof holds_are_applied(was, self)
-  prove mirror.has_lost(@ledger, was.ledger, resources) by {
+  prove mirror.leaves_ownerless(@ledger, was.ledger, resources) by {
     @ledger.sharers_change_nothing(old @ledger)
   }
 
   spec unjudged = @borrows
   proof mirror.watch_fits(unjudged, was.ledger, @events, @now)
-  proof mirror.losses_are_known(unjudged, was.ledger, @ledger, @events, @now, resources)
+  proof mirror.ownerless_are_known(unjudged, was.ledger, @ledger, @events, @now, resources)
   outliving = @borrows.judge(resources, @ledger, proof_only(@now))
   proof mirror.watch_is_judged(unjudged, @borrows, @ledger, @events, @now, resources)
   proof mirror.stranded_are_listed(outliving, @events, @now, @now)
@@ -363,9 +363,9 @@ fn Replay.judge_borrows(edit self, affected: [ResourceId], was: ProofOnly<Replay
   proof event_is_replayed(was, self)
 }
 
-// Returns who loses a hold when one releases a resource or hands it over. If the actor has none,
+// Returns whose hold is taken when one releases a resource or hands it over. If the actor has none,
 // the newest goes, as a real count would drop.
-fn Replay.loser(self, resource: ResourceId, actor: Owner) -> Owner {
+fn Replay.owner_to_take_from(self, resource: ResourceId, actor: Owner) -> Owner {
   proved require @ledger.is_living(:resource(resource))
   claim @ledger.has_hold_by(resource, result)
 
@@ -379,7 +379,7 @@ fn Replay.expiry(edit self, resource: ResourceId, user: Owner) -> Size? {
   claim is_expiry(result, @events, @now) and @says_the_same_as(old self)
   claim @is_ready() and @ledger.has_the_holds_of(old @ledger) by { stays_ready(old self, self) }
 
-  proof mirror.losses_agree(@ledger, @events, @now, resource)
+  proof mirror.ownerless_agree(@ledger, @events, @now, resource)
   resource.released else @ledger.end_of(user) else @ledger.orphaned_at(resource)
 }
 
@@ -388,7 +388,7 @@ fn Replay.parting(self, resource: ResourceId, user: Owner) -> Size? {
   proved require @ledger.has(:resource(resource))
 
   if @ledger.is_owner(resource, user) or @borrows.has(resource, user) { return none }
-  @parted.get((resource, user))
+  @last_partings.get((resource, user))
 }
 
 fn Replay.blame(edit self, kind: FaultKind, cause: Size) {

@@ -21,7 +21,7 @@ pub proof fn Ledger.holds_are_sound(self) {
 pub proof fn Ledger.sharers_change_nothing(self, was: Ledger) {
   require @says_the_same_as(was)
   claim @has_the_holds_of(was)
-  claim every id: ResourceId { @is_lost(id) == was.is_lost(id) }
+  claim every id: ResourceId { @is_ownerless(id) == was.is_ownerless(id) }
 }
 
 // Whether the list has just the scopes that have been closed so far, and each had to be.

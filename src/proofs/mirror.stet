@@ -47,7 +47,7 @@ pub proof fn borrows_carry_over(
 }
 
 pub proof fn parting_is_noted(
-  parted: Map<(ResourceId, Owner), Size>,
+  last_partings: Map<(ResourceId, Owner), Size>,
   after: Map<(ResourceId, Owner), Size>,
   was: Ledger,
   ledger: Ledger,
@@ -56,13 +56,13 @@ pub proof fn parting_is_noted(
   resource: ResourceId,
   former: Owner,
 ) {
-  require has_its_partings(parted, was, events, now), has_its_things(was, events, now)
+  require has_its_partings(last_partings, was, events, now), has_its_things(was, events, now)
   require every id: Owner { thing_of(ledger, id) == thing_of(was, id) }
   require was.has(:resource(resource)),
     thing_of(was, :resource(resource)) == findings.subject_of(events, now)
   require was.has(former), thing_of(was, former) == findings.parter(events, now)
   require every key: (ResourceId, Owner) {
-    after.get(key) == if key == (resource, former) { some(now) } else { parted.get(key) }
+    after.get(key) == if key == (resource, former) { some(now) } else { last_partings.get(key) }
   }
 
   claim has_its_partings(after, ledger, events, now + 1)
@@ -111,14 +111,14 @@ pub proof fn borrow_is_noted(
   ids_are_distinct(ledger, events, now)
 }
 
-pub proof fn losses_agree(ledger: Ledger, events: [Event], now: Int, id: ResourceId) {
+pub proof fn ownerless_agree(ledger: Ledger, events: [Event], now: Int, id: ResourceId) {
   require mirrors(ledger, events, now),
     has_its_holds(ledger, events, now),
     ledger.has(:resource(id))
 
   spec thing = ledger.resources[Int(id)].acquired
-  claim ledger.is_lost(id) == not history.has_living_owner(events, now, thing)
-  claim ledger.is_lost(id) == findings.is_lost(events, now, thing)
+  claim ledger.is_ownerless(id) == not history.has_living_owner(events, now, thing)
+  claim ledger.is_ownerless(id) == findings.is_ownerless(events, now, thing)
 
   holds_agree(ledger, events, now, id)
   ends_agree(ledger, events, now)
@@ -134,10 +134,10 @@ pub proof fn ends_agree(ledger: Ledger, events: [Event], now: Int) {
   }
 }
 
-proof fn pending_is_not_lost(events: [Event], now: Int, began: Int, resource: Int) {
+proof fn pending_has_an_owner(events: [Event], now: Int, began: Int, resource: Int) {
   require findings.is_pending(events, now, began), findings.subject_of(events, began) == resource
   require findings.actor_of(events, began) is not none
-  claim not findings.is_lost(events, now, resource)
+  claim not findings.is_ownerless(events, now, resource)
 }
 
 pub proof fn watch_fits(borrows: Borrows, ledger: Ledger, events: [Event], now: Int) {
@@ -145,8 +145,8 @@ pub proof fn watch_fits(borrows: Borrows, ledger: Ledger, events: [Event], now: 
   claim borrows.fit(ledger, now)
 }
 
-// What the ledger says an event has lost is what the trace says.
-pub proof fn losses_are_known(
+// What the ledger says an event has left ownerless is what the trace says.
+pub proof fn ownerless_are_known(
   borrows: Borrows,
   was: Ledger,
   ledger: Ledger,
@@ -156,21 +156,21 @@ pub proof fn losses_are_known(
 ) {
   require mirrors(was, events, now), mirrors(ledger, events, now + 1), keeps_ids(ledger, was, now)
   require has_its_holds(was, events, now), has_its_holds(ledger, events, now + 1)
-  require has_its_watch(borrows, was, events, now), has_lost(ledger, was, resources)
+  require has_its_watch(borrows, was, events, now), leaves_ownerless(ledger, was, resources)
   claim has_its_watch(borrows, ledger, events, now)
-  claim are_lost(resources, borrows, events, now)
+  claim are_left_ownerless(resources, borrows, events, now)
 
   prove every id: ResourceId {
     every began: Size {
       if borrows.watcher(id, began) is not none {
         findings.subject_of(events, began) is some(resource)
-          and findings.is_lost(events, now + 1, resource) == resources.has(id)
+          and findings.is_ownerless(events, now + 1, resource) == resources.has(id)
       }
     }
   } by {
-    losses_agree(was, events, now, id)
-    losses_agree(ledger, events, now + 1, id)
-    pending_is_not_lost(events, now, began, was.resources[Int(id)].acquired)
+    ownerless_agree(was, events, now, id)
+    ownerless_agree(ledger, events, now + 1, id)
+    pending_has_an_owner(events, now, began, was.resources[Int(id)].acquired)
   }
 }
 
@@ -181,7 +181,7 @@ pub proof fn watch_carries_over(
   events: [Event],
   now: Size,
 ) {
-  require has_its_watch(borrows, ledger, events, now), are_lost([], borrows, events, now)
+  require has_its_watch(borrows, ledger, events, now), are_left_ownerless([], borrows, events, now)
   require follows_borrowing(after, borrows, ledger, events, now)
   claim has_its_watch(after, ledger, events, now + 1)
   claim findings.stranded(events, now, now) == []
@@ -189,7 +189,7 @@ pub proof fn watch_carries_over(
   stranded_are_listed([], events, now, now)
 }
 
-// Judging the borrows of what an event has lost finds just those that it strands.
+// Judging the borrows of what an event has left ownerless finds just those that it strands.
 pub proof fn watch_is_judged(
   borrows: Borrows,
   after: Borrows,
@@ -200,7 +200,7 @@ pub proof fn watch_is_judged(
 ) {
   require mirrors(ledger, events, now + 1),
     has_its_watch(borrows, ledger, events, now),
-    are_lost(resources, borrows, events, now)
+    are_left_ownerless(resources, borrows, events, now)
   require now < events.size, events[now].action is not :borrow(_) | :give_back(_)
   require after.has_stopped_watching(borrows, resources)
   claim has_its_watch(after, ledger, events, now + 1)

@@ -206,21 +206,21 @@ pub proof fn ledger_follows_holds(
   }
 }
 
-pub proof fn releases_carry_over(
-  let_go: Map<(ResourceId, Owner), Size>,
+pub proof fn release_calls_carry_over(
+  last_release_calls: Map<(ResourceId, Owner), Size>,
   was: Ledger,
   ledger: Ledger,
   events: [Event],
   now: Size,
 ) {
-  require has_its_releases(let_go, was, events, now),
+  require has_its_release_calls(last_release_calls, was, events, now),
     keeps_ids(ledger, was, now),
     not is_partial_release(events, now)
-  claim has_its_releases(let_go, ledger, events, now + 1)
+  claim has_its_release_calls(last_release_calls, ledger, events, now + 1)
 }
 
-pub proof fn release_is_noted(
-  let_go: Map<(ResourceId, Owner), Size>,
+pub proof fn release_call_is_noted(
+  last_release_calls: Map<(ResourceId, Owner), Size>,
   after: Map<(ResourceId, Owner), Size>,
   was: Ledger,
   ledger: Ledger,
@@ -229,12 +229,14 @@ pub proof fn release_is_noted(
   resource: ResourceId,
   releaser: Owner,
 ) {
-  require has_its_releases(let_go, was, events, now), has_its_things(was, events, now)
+  require has_its_release_calls(last_release_calls, was, events, now),
+    has_its_things(was, events, now)
   require every id: Owner { thing_of(ledger, id) == thing_of(was, id) }
   require are_acting(resource, releaser, was, events, now), events[now].action is :release(_)
   require every key: (ResourceId, Owner) {
-    after.get(key) == if key == (resource, releaser) { some(now) } else { let_go.get(key) }
+    after.get(key)
+      == if key == (resource, releaser) { some(now) } else { last_release_calls.get(key) }
   }
 
-  claim has_its_releases(after, ledger, events, now + 1)
+  claim has_its_release_calls(after, ledger, events, now + 1)
 }

@@ -8,14 +8,14 @@ spec fn Replay.has_ledger_for(self, time: Int) -> Bool {
 spec fn Replay.has_borrows_for(self, time: Int) -> Bool {
   mirror.has_its_watch(@borrows, @ledger, @events, time)
     and mirror.has_its_borrows(@borrows, @ledger, @events, time)
-    and mirror.has_its_partings(@parted, @ledger, @events, time)
+    and mirror.has_its_partings(@last_partings, @ledger, @events, time)
 }
 
 // Whether the replay has noted what happened before this time, and nothing else.
 spec fn Replay.is_before(self, time: Int) -> Bool {
   @has_ledger_for(time)
     and mirror.has_its_holds(@ledger, @events, time)
-    and mirror.has_its_releases(@let_go, @ledger, @events, time)
+    and mirror.has_its_release_calls(@last_release_calls, @ledger, @events, time)
     and @has_borrows_for(time)
     and as_findings(@faults) == findings.all_before(@events, time)
 }
@@ -69,9 +69,9 @@ spec fn Replay.has_applied(self, was: Replay) -> Bool {
       @ledger.has_the_holds_of(was.ledger) and @ledger.resources.size == was.ledger.resources.size
     })
     and (if mirror.is_partial_release(@events, @now) {
-      mirror.has_its_releases(@let_go, @ledger, @events, @now + 1)
+      mirror.has_its_release_calls(@last_release_calls, @ledger, @events, @now + 1)
     } else {
-      identical(@let_go, was.let_go)
+      identical(@last_release_calls, was.last_release_calls)
     })
     and (if @events[@now].action is :borrow(_) | :give_back(_) {
       mirror.has_its_borrows(@borrows, @ledger, @events, @now + 1)
@@ -79,9 +79,9 @@ spec fn Replay.has_applied(self, was: Replay) -> Bool {
       @borrows.has_the_borrows_of(was.borrows)
     })
     and if findings.parter(@events, @now) is none {
-      identical(@parted, was.parted)
+      identical(@last_partings, was.last_partings)
     } else {
-      mirror.has_its_partings(@parted, @ledger, @events, @now + 1)
+      mirror.has_its_partings(@last_partings, @ledger, @events, @now + 1)
     }
 }
 
@@ -132,7 +132,7 @@ proof fn event_is_replayed(was: Replay, state: Replay) {
 
   holds_are_applied(was, state)
   if not mirror.is_partial_release(events, now) {
-    mirror.releases_carry_over(was.let_go, was.ledger, state.ledger, events, now)
+    mirror.release_calls_carry_over(was.last_release_calls, was.ledger, state.ledger, events, now)
   }
 
   if events[now].action is not :borrow(_) | :give_back(_) {
@@ -140,7 +140,7 @@ proof fn event_is_replayed(was: Replay, state: Replay) {
   }
 }
 
-// An event that loses no resource strands no borrow.
+// An event that leaves no resource ownerless strands no borrow.
 proof fn quiet_event_is_replayed(was: Replay, state: Replay) {
   spec events = was.events
   spec now = was.now
@@ -157,7 +157,7 @@ proof fn quiet_event_is_replayed(was: Replay, state: Replay) {
   claim state.follows(was)
 
   holds_are_applied(was, state)
-  mirror.losses_are_known(was.borrows, was.ledger, state.ledger, events, now, [])
+  mirror.ownerless_are_known(was.borrows, was.ledger, state.ledger, events, now, [])
   mirror.watch_carries_over(was.borrows, state.borrows, state.ledger, events, now)
   event_is_replayed(was, state)
 }
@@ -215,8 +215,8 @@ proof fn retain_is_replayed(was: Replay, state: Replay, resource: ResourceId, ad
     events[now].action is :retain(_),
     added.since == now
   require state.is_partway_from(was),
-    identical(state.parted, was.parted),
-    identical(state.let_go, was.let_go)
+    identical(state.last_partings, was.last_partings),
+    identical(state.last_release_calls, was.last_release_calls)
   require was.ledger.is_living(:resource(resource)),
     state.ledger.has_given(was.ledger, resource, none, added)
 
@@ -241,8 +241,8 @@ proof fn transfer_is_applied(
   require was.is_ready_for(resource, giver), events[now].action is :transfer(_, _)
   require was.would_take(resource, giver, moved), mirror.is_given(added, was.ledger, events, now)
   require state.is_partway_from(was), state.ledger.has_given(was.ledger, resource, moved, added)
-  require has_noted(state.parted, was.parted, resource, moved.owner, now),
-    identical(state.let_go, was.let_go)
+  require has_noted(state.last_partings, was.last_partings, resource, moved.owner, now),
+    identical(state.last_release_calls, was.last_release_calls)
 
   claim state.is_ready_to_judge(was, [resource])
 
@@ -250,7 +250,8 @@ proof fn transfer_is_applied(
   mirror.moved_hold_is_noted(was.ledger, state.ledger, events, now, resource, moved, added)
   mirror.ledger_follows_holds(was.ledger, state.ledger, events, now, resource)
   mirror.parting_is_noted(
-    was.parted, state.parted, was.ledger, state.ledger, events, now, resource, moved.owner,
+    was.last_partings, state.last_partings, was.ledger, state.ledger, events, now, resource,
+    moved.owner,
   )
 }
 
@@ -268,10 +269,11 @@ proof fn release_is_applied(
   require was.would_take(resource, releaser, dropped)
   require state.is_partway_from(was), state.ledger.has_dropped(was.ledger, resource, dropped, now)
   require if state.ledger.is_living(:resource(resource)) {
-    has_noted(state.parted, was.parted, resource, dropped.owner, now)
-      and has_noted(state.let_go, was.let_go, resource, releaser, now)
+    has_noted(state.last_partings, was.last_partings, resource, dropped.owner, now)
+      and has_noted(state.last_release_calls, was.last_release_calls, resource, releaser, now)
   } else {
-    identical(state.parted, was.parted) and identical(state.let_go, was.let_go)
+    identical(state.last_partings, was.last_partings)
+      and identical(state.last_release_calls, was.last_release_calls)
   }
 
   claim state.has_applied(was)
@@ -281,10 +283,12 @@ proof fn release_is_applied(
   mirror.ledger_follows_holds(was.ledger, state.ledger, events, now, resource)
   if state.ledger.is_living(:resource(resource)) {
     mirror.parting_is_noted(
-      was.parted, state.parted, was.ledger, state.ledger, events, now, resource, dropped.owner,
+      was.last_partings, state.last_partings, was.ledger, state.ledger, events, now, resource,
+      dropped.owner,
     )
-    mirror.release_is_noted(
-      was.let_go, state.let_go, was.ledger, state.ledger, events, now, resource, releaser,
+    mirror.release_call_is_noted(
+      was.last_release_calls, state.last_release_calls, was.ledger, state.ledger, events, now,
+      resource, releaser,
     )
   }
 }
