@@ -8,7 +8,7 @@ import ./events { Event }
 import ./findings { Finding }
 import ./history
 import ./holds { HoldEntry }
-import ./ledger { Ledger, Owner, ResourceEntry, ResourceId, ScopeId }
+import ./ledger { Ledger, Owner, ResourceEntry, ResourceId, ScopeId, max_events }
 
 // The thing in the trace that an id stands for.
 pub spec fn thing_of(ledger: Ledger, id: Owner) -> Int? {
@@ -32,6 +32,14 @@ pub spec fn mirrors(ledger: Ledger, events: [Event], now: Int) -> Bool {
       resource.owned_since == history.received_at(events, now, resource.acquired)
         and thing_of(ledger, resource.owner) == history.receiver(events, resource.owned_since)
     }
+}
+
+// Whether the ledger has replayed the whole trace.
+pub spec fn is_final(ledger: Ledger, events: [Event]) -> Bool {
+  ledger.is_before(events.size)
+    and mirrors(ledger, events, events.size)
+    and has_its_holds(ledger, events, events.size)
+    and events.size <= max_events
 }
 
 pub spec fn is_time(noted: Size?, real: Int?) -> Bool {

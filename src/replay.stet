@@ -75,13 +75,7 @@ pub spec fn are_quoted(faults: [Fault], events: [Event]) -> Bool {
 pub fn replay(events: [Event]) -> Outcome fails BadTrace {
   claim fails == any at in 0..events.size { is_refused(events, at) }
   claim if fails BadTrace(bad) { is_first_refused(events, bad.step) }
-  claim if succeeds {
-    events.size <= max_events
-      and result.ledger.is_before(events.size)
-      and mirrors(result.ledger, events, events.size)
-      and mirror.has_its_holds(result.ledger, events, events.size)
-  }
-
+  claim if succeeds { mirror.is_final(result.ledger, events) }
   claim if succeeds {
     are_quoted(result.faults, events)
       and as_findings(result.faults) == findings.all_before(events, events.size)

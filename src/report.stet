@@ -4,12 +4,13 @@ part report_text, proofs/report
 
 import ./events { Event, Step }
 import ./findings
+import ./graph { Graph }
 import ./harms
 import ./history
 import ./holds { HoldEntry }
-import ./leaks { Class, Group, Standing }
-import ./ledger { Ledger, ResourceEntry, ResourceId, max_events }
-import ./mirror
+import ./leaks { Class, Group }
+import ./ledger { Ledger, ResourceId }
+import ./mirror { is_final }
 import ./origins
 import ./paths
 import ./replay { BadTrace, Fault }
@@ -115,19 +116,11 @@ pub fn report_on(events: [Event], accepted_places: [Str]) -> Report fails BadTra
   }
 
   outcome = replay.replay(events)
-  ledger = outcome.ledger
-  holders = find_holders(ledger, proof_only(events))
-  standings = find_standings(ledger, proof_only(events))
-  prove every at, uppers in holders {
-    every upper in uppers { paths.has_edge(holders, at, upper) }
-  }
-
-  sorting = leaks.sort_out(standings, holders)
-  proof holding_agrees(holders, ledger.resources, events)
-  resources = describe_resources(ledger, events, sorting.classes)
-  proof classes_agree(resources, standings, holders, ledger.resources, events)
-
-  found = describe_leaks(ledger, events, holders, resources, sorting.groups)
+  graph = Graph.new(outcome.ledger, events)
+  sorting = leaks.sort_out(graph.standings, graph.holders)
+  resources = describe_resources(outcome.ledger, events, sorting.classes)
+  proof classes_are_true(resources, graph)
+  found = describe_leaks(graph, resources, sorting.groups)
   (accepted, others) = origins.split_accepted(found, accepted_places)
   Report {
     resources,
@@ -186,43 +179,29 @@ fn describe_hold(ledger: Ledger, events: [Event], hold: HoldEntry) -> Hold {
   }
 }
 
-fn describe_leaks(
-  ledger: Ledger,
-  events: [Event],
-  holders: [List<Size>],
-  resources: [Resource],
-  groups: [Group],
-) -> List<Leak> {
-  proved require is_final(ledger, events) and agree_on_holding(holders, ledger.resources, events)
-  proved require are_reported(resources, ledger.resources, events)
-    and every group in groups { group.is_leak(holders, classes_of(resources)) }
+fn describe_leaks(graph: Graph, resources: [Resource], groups: [Group]) -> List<Leak> {
+  proved require are_reported(resources, graph)
+    and every group in groups { group.is_leak(graph.holders, classes_of(resources)) }
   claim every leak in result {
-    rules.is_whole(leak, resources, events) and rules.is_diagnosed(leak, events)
+    rules.is_whole(leak, resources, graph.events) and rules.is_diagnosed(leak, graph.events)
   }
 
   claim every at, resource in resources {
     rules.times_listed(result, resource) == groups.sum(group => group.times_listed(at))
   }
 
-  groups.map(group => describe_leak(ledger, events, holders, resources, group))
+  groups.map(group => describe_leak(graph, resources, group))
 }
 
-fn describe_leak(
-  ledger: Ledger,
-  events: [Event],
-  holders: [List<Size>],
-  resources: [Resource],
-  group: Group,
-) -> Leak {
-  proved require is_final(ledger, events) and agree_on_holding(holders, ledger.resources, events)
-  proved require are_reported(resources, ledger.resources, events)
-    and group.is_leak(holders, classes_of(resources))
-  claim rules.is_whole(result, resources, events) by {
-    picked_leak_is_whole(result, group, holders, ledger.resources, resources, events)
+fn describe_leak(graph: Graph, resources: [Resource], group: Group) -> Leak {
+  proved require are_reported(resources, graph)
+    and group.is_leak(graph.holders, classes_of(resources))
+  claim rules.is_whole(result, resources, graph.events) by {
+    picked_leak_is_whole(result, group, resources, graph)
   }
 
-  claim rules.is_diagnosed(result, events) by {
-    kept_are_blameless(result.keeps_alive, group.kept, holders, ledger.resources, resources, events)
+  claim rules.is_diagnosed(result, graph.events) by {
+    kept_are_blameless(result.keeps_alive, group.kept, resources, graph)
   }
 
   claim every at, resource in resources {
@@ -237,68 +216,14 @@ fn describe_leak(
   }
 
   roots = group.roots.map(at => resources[at])
-  proof picked_roots_are_roots(roots, group, holders, ledger.resources, resources, events)
-  (kind, index) = diagnose(roots, proof_only(events))
+  proof picked_roots_are_roots(roots, group, resources, graph)
+  (kind, index) = diagnose(roots, proof_only(graph.events))
   Leak {
     kind,
     roots,
-    cause: Step { index, event: events[index] },
+    cause: Step { index, event: graph.events[index] },
     keeps_alive: group.kept.map(at => resources[at]),
   }
-}
-
-// Returns, for each resource, the unreleased resources that have a hold on it.
-fn find_holders(ledger: Ledger, events: ProofOnly<[Event]>) -> List<List<Size>> {
-  proved require is_final(ledger, events)
-  claim are_the_holders(result, ledger.resources, events)
-
-  List.filled_by(ledger.resources.size, at => holders_of(ledger, events, ResourceId(at)))
-}
-
-fn holders_of(ledger: Ledger, events: ProofOnly<[Event]>, resource: ResourceId) -> List<Size> {
-  proved require is_final(ledger, events) and ledger.has(:resource(resource))
-  claim every upper in result { upper < ledger.resources.size }
-  claim every upper, top in ledger.resources {
-    result.has(upper)
-      == history.holds_directly(events, top.acquired, ledger.resources[Int(resource)].acquired)
-  } by {
-    mirror.owners_agree(ledger, events, events.size, resource, :resource(ResourceId(upper)))
-    ledger.holds_are_sound()
-  }
-
-  var holders = List<Size>()
-  remaining = ledger.holds_on(resource)
-  for done, hold in remaining {
-    invariant every upper, top in ledger.resources {
-      holders.has(upper)
-        == (top.released is none
-          and any nth in 0..done { remaining[nth].owner == :resource(ResourceId(upper)) })
-    }
-
-    if hold.owner is :resource(holder) and ledger.end_of(hold.owner) is none {
-      holders.push(Int(holder))
-    }
-  }
-
-  holders
-}
-
-fn find_standings(ledger: Ledger, events: ProofOnly<[Event]>) -> List<Standing> {
-  proved require is_final(ledger, events)
-  claim are_the_standings(result, ledger.resources, events)
-
-  List.filled_by(ledger.resources.size, at => standing_of(ledger, events, ResourceId(at)))
-}
-
-fn standing_of(ledger: Ledger, events: ProofOnly<[Event]>, resource: ResourceId) -> Standing {
-  proved require is_final(ledger, events) and ledger.has(:resource(resource))
-  claim is_standing(result, ledger.resources[Int(resource)].acquired, events)
-
-  proof mirror.holds_agree(ledger, events, events.size, resource)
-  if ledger.end_of(:resource(resource)) is not none { return :released }
-  is_scoped = ledger.holds_on(resource)
-    .any(hold => hold.owner is :scope(_) and ledger.end_of(hold.owner) is none)
-  if is_scoped { :in_open_scope } else { :unscoped }
 }
 
 // Returns a leak's kind, and the index of its cause. A root's owner that hasn't ended can only be a

@@ -1,14 +1,6 @@
 // Lemmas that turn facts about holders, by position, into facts about the trace.
 part of report
 
-// Whether the ledger has replayed the whole trace.
-spec fn is_final(ledger: Ledger, events: [Event]) -> Bool {
-  ledger.is_before(events.size)
-    and mirror.mirrors(ledger, events, events.size)
-    and mirror.has_its_holds(ledger, events, events.size)
-    and events.size <= max_events
-}
-
 // There's only one way to put a resource's holds in order.
 proof fn holds_are_listed(ledger: Ledger, events: [Event], id: ResourceId, listed: [HoldEntry]) {
   require is_final(ledger, events), ledger.has(:resource(id))
@@ -26,237 +18,51 @@ proof fn holds_are_listed(ledger: Ledger, events: [Event], id: ResourceId, liste
   same_members_sorted(listed.map(hold => Int(hold.since)), real, (a, b) => a < b)
 }
 
-// Whether the holders say what the trace does.
-spec fn are_the_holders(holders: [List<Size>], entries: [ResourceEntry], events: [Event]) -> Bool {
-  paths.is_graph(holders)
-    and holders.size == entries.size
-    and (every at, entry in entries {
-      history.is_resource(events, entry.acquired)
-        and every earlier in 0..at { entries[earlier].acquired < entry.acquired }
-    })
-    and (every thing in 0..events.size {
-      if history.is_resource(events, thing) {
-        any entry in entries { entry.acquired == thing }
-      }
-    })
-    and every upper, top in entries {
-      every lower, entry in entries {
-        paths.has_edge(holders, lower, upper)
-          == history.holds_directly(events, top.acquired, entry.acquired)
-      }
-    }
-}
-
-spec fn are_the_standings(
-  standings: [Standing],
-  entries: [ResourceEntry],
-  events: [Event],
-) -> Bool {
-  standings.size == entries.size
-    and every at, entry in entries { is_standing(standings[at], entry.acquired, events) }
-}
-
-spec fn is_standing(standing: Standing, resource: Int, events: [Event]) -> Bool {
-  (standing is :released) == not history.is_unreleased(events, resource)
-    and (standing is :in_open_scope) == history.is_in_open_scope(events, resource)
-}
-
-// Whether a thing in the trace is one of the entries, and holds another.
-spec fn is_above(holders: [List<Size>], entries: [ResourceEntry], thing: Int, lower: Int) -> Bool {
-  any upper, top in entries { top.acquired == thing and leaks.holds(holders, upper, lower) }
-}
-
-proof fn hops_agree(
-  holders: [List<Size>],
-  entries: [ResourceEntry],
-  events: [Event],
-  thing: Int,
-  lower: Int,
-  hops: Int,
-) {
-  require are_the_holders(holders, entries, events), 0 <= lower < holders.size
-  require history.holds_within(events, thing, entries[lower].acquired, hops)
-  claim is_above(holders, entries, thing, lower)
-  decreases max(hops, 0)
-
-  prove every upper, top in entries {
-    every middle, next in entries {
-      if hops > 0
-          and history.holds_directly(events, top.acquired, next.acquired)
-          and history.holds_within(events, next.acquired, entries[lower].acquired, hops - 1) {
-        leaks.holds(holders, upper, lower)
-      }
-    }
-  } by {
-    hops_agree(holders, entries, events, next.acquired, lower, hops - 1)
-    paths.leads_on(holders, lower, middle, upper)
-  }
-}
-
-proof fn path_is_real(
-  holders: [List<Size>],
-  entries: [ResourceEntry],
-  events: [Event],
-  upper: Int,
-  lower: Int,
-) {
-  require are_the_holders(holders, entries, events),
-    0 <= lower < holders.size,
-    0 <= upper < holders.size
-  require leaks.holds(holders, upper, lower)
-
-  spec thing = entries[lower].acquired
-  claim history.holds(events, entries[upper].acquired, thing)
-
-  prove every at, uppers in holders {
-    every other in uppers {
-      if history.holds(events, entries[at].acquired, thing) {
-        history.holds(events, entries[other].acquired, thing)
-      }
-    }
-  } by {
-    history.holds_through(events, entries[other].acquired, entries[at].acquired, thing)
-  }
-
-  paths.stays_marked(
-    holders,
-    entries.map(entry => history.holds(events, entry.acquired, thing)),
-    lower,
-    upper,
-  )
-}
-
-proof fn holding_agrees(holders: [List<Size>], entries: [ResourceEntry], events: [Event]) {
-  require are_the_holders(holders, entries, events)
-  claim agree_on_holding(holders, entries, events)
-
-  prove every lower, entry in entries {
-    every thing in 0..events.size {
-      if history.holds(events, thing, entry.acquired) { is_above(holders, entries, thing, lower) }
-    }
-  } by {
-    prove every hops: paths.Hops {
-      if history.holds_within(events, thing, entry.acquired, hops.count) {
-        is_above(holders, entries, thing, lower)
-      }
-    } by {
-      hops_agree(holders, entries, events, thing, lower, hops.count)
-    }
-  }
-
-  prove every upper, top in entries {
-    every lower, entry in entries {
-      leaks.holds(holders, upper, lower) == history.holds(events, top.acquired, entry.acquired)
-    }
-  } by {
-    if leaks.holds(holders, upper, lower) { path_is_real(holders, entries, events, upper, lower) }
-  }
-}
-
 spec fn classes_of(resources: [Resource]) -> [Class] { resources.map(resource => resource.class) }
 
-// Whether the resources are the entries, in the same order.
-spec fn are_of_entries(resources: [Resource], entries: [ResourceEntry]) -> Bool {
-  resources.size == entries.size
-    and every at, resource in resources { resource.acquired == entries[at].acquired }
+// Whether the resources are the graph's, in the same order.
+spec fn are_in_graph(resources: [Resource], graph: Graph) -> Bool {
+  resources.size == graph.entries.size
+    and every at, resource in resources { resource.acquired == graph.entries[at].acquired }
 }
 
-spec fn agree_on_holding(holders: [List<Size>], entries: [ResourceEntry], events: [Event]) -> Bool {
-  are_the_holders(holders, entries, events)
-    and every upper, top in entries {
-      every lower, entry in entries {
-        leaks.holds(holders, upper, lower) == history.holds(events, top.acquired, entry.acquired)
-      }
-    }
-    and every lower, entry in entries {
-      every thing in 0..events.size {
-        if history.holds(events, thing, entry.acquired) { is_above(holders, entries, thing, lower) }
-      }
-    }
-}
-
-spec fn are_reported(resources: [Resource], entries: [ResourceEntry], events: [Event]) -> Bool {
-  are_of_entries(resources, entries) and every resource in resources {
-    rules.gives_its_holds(resource, events) and rules.is_classed(resource, events)
+// Whether they also have the holds and the classes that the trace gives them.
+spec fn are_reported(resources: [Resource], graph: Graph) -> Bool {
+  are_in_graph(resources, graph) and every resource in resources {
+    rules.gives_its_holds(resource, graph.events) and rules.is_classed(resource, graph.events)
   }
 }
 
-proof fn classes_agree(
-  resources: [Resource],
-  standings: [Standing],
-  holders: [List<Size>],
-  entries: [ResourceEntry],
-  events: [Event],
-) {
-  require agree_on_holding(holders, entries, events),
-    are_the_standings(standings, entries, events),
-    are_of_entries(resources, entries)
+proof fn classes_are_true(resources: [Resource], graph: Graph) {
+  require are_in_graph(resources, graph)
   require every at, resource in resources {
-    (resource.class is :released) == (standings[at] is :released)
-      and (resource.class is :owned) == any top, standing in standings {
-        standing is :in_open_scope and leaks.holds(holders, top, at)
+    (resource.class is :released) == (graph.standings[at] is :released)
+      and (resource.class is :owned) == any top, standing in graph.standings {
+        standing is :in_open_scope and leaks.holds(graph.holders, top, at)
       }
   }
 
-  claim every resource in resources { rules.is_classed(resource, events) }
-}
+  claim every resource in resources { rules.is_classed(resource, graph.events) }
 
-proof fn roots_agree(holders: [List<Size>], entries: [ResourceEntry], events: [Event]) {
-  require agree_on_holding(holders, entries, events)
-  claim every at, entry in entries {
-    leaks.is_root(holders, at) == history.is_root(events, entry.acquired)
-  }
-
-  claim every at, entry in entries {
-    every limit, first in entries {
-      leaks.is_held_before(holders, at, limit)
-        == history.is_held_before(events, entry.acquired, first.acquired)
-    }
-  }
-}
-
-// Only a resource with a living owner can be held by another.
-proof fn held_has_an_owner(
-  holders: [List<Size>],
-  entries: [ResourceEntry],
-  events: [Event],
-  at: Int,
-) {
-  require are_the_holders(holders, entries, events), 0 <= at < holders.size
-  claim history.has_living_owner(events, events.size, entries[at].acquired)
-    or every upper in 0..holders.size {
-      if leaks.holds(holders, upper, at) { upper == at }
-    }
-
-  if holders[at].first() is some(holder) {
-    prove paths.has_edge(holders, at, holder)
-      and history.holds_directly(events, entries[holder].acquired, entries[at].acquired)
-  } else {
-    prove every upper in 0..holders.size {
-      if leaks.holds(holders, upper, at) { upper == at }
-    } by {
-      paths.stops_at(holders, at, upper)
-    }
-  }
+  graph.paths_are_true()
 }
 
 proof fn kept_are_blameless(
   kept: [Resource],
   positions: [Size],
-  holders: [List<Size>],
-  entries: [ResourceEntry],
   resources: [Resource],
-  events: [Event],
+  graph: Graph,
 ) {
-  require agree_on_holding(holders, entries, events), are_of_entries(resources, entries)
-  require are_picked(kept, positions, resources),
-    every at in positions { not leaks.is_root(holders, at) }
+  require are_in_graph(resources, graph), are_picked(kept, positions, resources)
+  require every at in positions { not leaks.is_root(graph.holders, at) }
   claim every nth, held in kept {
-    history.forgotten_at(events, held.acquired) is none
-      and not history.is_root(events, held.acquired)
+    history.forgotten_at(graph.events, held.acquired) is none
+      and not history.is_root(graph.events, held.acquired)
   } by {
-    held_has_an_owner(holders, entries, events, positions[nth])
+    graph.held_has_an_owner(positions[nth])
   }
+
+  graph.roots_are_true()
 }
 
 // Whether a root's living owners are just the roots that hold it, and it has one just if it's in a
@@ -338,47 +144,50 @@ proof fn root_has_its_owners(root: Resource, roots: [Resource], events: [Event])
 proof fn picked_roots_are_roots(
   roots: [Resource],
   group: Group,
-  holders: [List<Size>],
-  entries: [ResourceEntry],
   resources: [Resource],
-  events: [Event],
+  graph: Graph,
 ) {
-  require holders.size <= Size.largest()  // So that each position is a Size.
-  require agree_on_holding(holders, entries, events), are_reported(resources, entries, events)
-  require group.is_leak(holders, classes_of(resources)), are_picked(roots, group.roots, resources)
+  spec events = graph.events
+
+  require graph.holders.size <= Size.largest()  // So that each position is a Size.
+  require are_reported(resources, graph)
+  require group.is_leak(graph.holders, classes_of(resources)),
+    are_picked(roots, group.roots, resources)
+
   claim are_roots(roots, events)
 
+  graph.paths_are_true()
   prove every at in group.roots {
-    history.is_unreleased(events, entries[at].acquired)
-      and not history.is_in_open_scope(events, entries[at].acquired)
+    history.is_unreleased(events, graph.entries[at].acquired)
+      and not history.is_in_open_scope(events, graph.entries[at].acquired)
   } by {
     // A root has leaked.
     prove group.has(at) and classes_of(resources)[at] is :leaked and resources[at].class is :leaked
 
     // It holds itself, so an open scope's hold on it would have made it owned.
-    history.holds_itself(events, entries[at].acquired)
+    history.holds_itself(events, graph.entries[at].acquired)
   }
 
   prove every nth, root in roots { is_among_roots(root, roots, events) } by {
     at = group.roots[nth]
-    prove every upper, top in entries {
+    prove every upper, top in graph.entries {
       if history.holds_directly(events, top.acquired, root.acquired) {
         any other in roots { other.acquired == top.acquired }
       }
     } by {
-      paths.edge_leads(holders, at, upper)
+      paths.edge_leads(graph.holders, at, upper)
       prove group.roots.has(upper)
     }
 
     prove every i, other in roots {
-      leaks.holds(holders, at, group.roots[i])
-        and leaks.holds(holders, group.roots[i], at)
+      leaks.holds(graph.holders, at, group.roots[i])
+        and leaks.holds(graph.holders, group.roots[i], at)
         and history.holds(events, root.acquired, other.acquired)
     }
 
-    held_has_an_owner(holders, entries, events, at)
-    prove leaks.holds(holders, group.roots[0], at)
-      and leaks.holds(holders, group.roots[roots.size - 1], at)
+    graph.held_has_an_owner(at)
+    prove leaks.holds(graph.holders, group.roots[0], at)
+      and leaks.holds(graph.holders, group.roots[roots.size - 1], at)
     root_has_its_owners(root, roots, events)
   }
 }
@@ -404,23 +213,18 @@ proof fn picking_keeps_counts(
   }
 }
 
-proof fn picked_leak_is_whole(
-  leak: Leak,
-  group: Group,
-  holders: [List<Size>],
-  entries: [ResourceEntry],
-  resources: [Resource],
-  events: [Event],
-) {
-  require holders.size <= Size.largest()  // So that each position is a Size.
-  require agree_on_holding(holders, entries, events),
-    are_of_entries(resources, entries),
-    group.is_leak(holders, classes_of(resources))
+proof fn picked_leak_is_whole(leak: Leak, group: Group, resources: [Resource], graph: Graph) {
+  spec events = graph.events
+
+  require graph.holders.size <= Size.largest()  // So that each position is a Size.
+  require are_in_graph(resources, graph), group.is_leak(graph.holders, classes_of(resources))
   require are_picked(leak.roots, group.roots, resources),
     are_picked(leak.keeps_alive, group.kept, resources)
+
   claim rules.is_whole(leak, resources, events)
 
-  roots_agree(holders, entries, events)
+  graph.paths_are_true()
+  graph.roots_are_true()
   prove every at, resource in resources {
     leak.roots.has(resource) == group.roots.has(at)
       and leak.keeps_alive.has(resource) == group.kept.has(at)
@@ -428,7 +232,7 @@ proof fn picked_leak_is_whole(
 
   // The leak and the group agree on each resource's class, and on which root is first.
   prove (every at, resource in resources { classes_of(resources)[at] == resource.class })
-    and leak.roots[0].acquired == entries[group.roots[0]].acquired
+    and leak.roots[0].acquired == graph.entries[group.roots[0]].acquired
 
   // So what the group says of each root and each resource carries over.
   prove every nth, root in leak.roots {
@@ -441,7 +245,7 @@ proof fn picked_leak_is_whole(
     }
   } by {
     // The same resources hold each other.
-    prove leaks.holds(holders, group.roots[nth], at)
+    prove leaks.holds(graph.holders, group.roots[nth], at)
       == history.holds(events, root.acquired, resource.acquired)
   }
 }
