@@ -7,11 +7,14 @@ pub module
 must not panic
 must terminate
 
+import ./src/describe { describe_leaks, describe_resources }
 import ./src/events
 import ./src/findings
+import ./src/graph { Graph }
 import ./src/harms
 import ./src/leaks
 import ./src/ledger
+import ./src/origins { group_by_origin, split_accepted }
 import ./src/replay
 import ./src/report
 import ./src/rules
@@ -154,5 +157,18 @@ pub fn audit(trace: [Event], accepted: [Str] = []) -> Report fails BadTrace {
     report.an_origin_means_a_leak(result.origins, result.resources, trace)
   }
 
-  report.report_on(trace, accepted)
+  outcome = replay.replay(trace)
+  graph = Graph.new(outcome.ledger, trace)
+  sorting = leaks.sort_out(graph.standings, graph.holders)
+  resources = describe_resources(outcome.ledger, trace, sorting.classes)
+  proof describe.classes_are_true(resources, graph)
+
+  found = describe_leaks(graph, resources, sorting.groups)
+  (accepted_leaks, other_leaks) = split_accepted(found, accepted)
+  Report {
+    resources,
+    faults: outcome.faults,
+    origins: group_by_origin(other_leaks),
+    accepted: group_by_origin(accepted_leaks),
+  }
 }
