@@ -82,14 +82,7 @@ pub fn audit(trace: [Event], accepted: [Str] = []) -> Report fails BadTrace {
   }
 
   // Each leaked resource is listed once, under the root or the ring that holds it.
-  claim if succeeds {
-    every resource in result.resources {
-      result.origins.sum(origin => rules.times_listed(origin.leaks, resource))
-          + result.accepted.sum(origin => rules.times_listed(origin.leaks, resource))
-        == if resource.class is :leaked { 1 } else { 0 }
-    }
-  }
-
+  claim if succeeds { rules.lists_each_once(result) }
   claim if succeeds {
     every origin in result.origins + result.accepted {
       every leak in origin.leaks {
@@ -151,10 +144,12 @@ pub fn audit(trace: [Event], accepted: [Str] = []) -> Report fails BadTrace {
         == (result.faults.is_empty()
           and every resource in result.resources { resource.class is not :leaked })
   } by {
+    // An accepted leak would have a root, and so an accepted place.
     prove result.accepted.is_empty()
 
-    // So every leaked resource is listed under one of the other origins.
-    report.an_origin_means_a_leak(result.origins, result.resources, trace)
+    // The rest is the two claims above, when no place is accepted.
+    report.an_origin_means_an_unaccepted_root(result, accepted, trace)
+    if result.is_clean() { report.accepted_roots_hold_the_rest(result, accepted, trace) }
   }
 
   outcome = replay.replay(trace)

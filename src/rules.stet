@@ -116,6 +116,15 @@ pub spec fn times_listed(leaks: [Leak], resource: Resource) -> Int {
   leaks.sum(leak => leak.roots.count_of(resource) + leak.keeps_alive.count_of(resource))
 }
 
+// Whether a report's leaks, accepted or not, list each leaked resource once, and no other at all.
+pub spec fn lists_each_once(found: Report) -> Bool {
+  every resource in found.resources {
+    found.origins.sum(origin => times_listed(origin.leaks, resource))
+        + found.accepted.sum(origin => times_listed(origin.leaks, resource))
+      == if resource.class is :leaked { 1 } else { 0 }
+  }
+}
+
 // Whether each place is one origin, with the leaks whose first root came from there.
 pub spec fn are_grouped(origins: [Origin]) -> Bool {
   every at, origin in origins {

@@ -1,21 +1,6 @@
 // Lemmas that say when a report that keeps the rules is clean.
 part of report
 
-// Any origin has a root, which is listed and so is leaked.
-pub proof fn an_origin_means_a_leak(origins: [Origin], resources: [Resource], events: [Event]) {
-  require rules.are_grouped(origins)
-  require every origin in origins {
-    every leak in origin.leaks { rules.is_whole(leak, resources, events) }
-  }
-
-  require every resource in resources {
-    origins.sum(origin => rules.times_listed(origin.leaks, resource))
-      == if resource.class is :leaked { 1 } else { 0 }
-  }
-
-  claim origins.is_empty() == every resource in resources { resource.class is not :leaked }
-}
-
 // Whether each leaked resource is listed once, in a whole leak that's on the right side.
 pub spec fn lists_its_leaks(found: Report, places: [Str], events: [Event]) -> Bool {
   rules.are_grouped(found.origins)
@@ -25,11 +10,7 @@ pub spec fn lists_its_leaks(found: Report, places: [Str], events: [Event]) -> Bo
         rules.is_whole(leak, found.resources, events) and rules.is_diagnosed(leak, events)
       }
     })
-    and every resource in found.resources {
-      found.origins.sum(origin => rules.times_listed(origin.leaks, resource))
-          + found.accepted.sum(origin => rules.times_listed(origin.leaks, resource))
-        == if resource.class is :leaked { 1 } else { 0 }
-    }
+    and rules.lists_each_once(found)
 }
 
 // Whatever holds a leak's root is another of its roots, which that one holds in turn.
@@ -63,5 +44,18 @@ pub proof fn accepted_roots_hold_the_rest(found: Report, places: [Str], events: 
   require every resource in found.resources { rules.is_described(resource, events) }
   claim every resource in found.resources {
     if resource.class is :leaked { harms.is_held_from(places, events, resource.acquired) }
+  } by {
+    // The leak that lists it is accepted, and that one's first root holds it.
+    prove every origin in found.accepted {
+      every leak in origin.leaks {
+        if leak.roots.has(resource) or leak.keeps_alive.has(resource) {
+          harms.is_held_from(places, events, resource.acquired)
+        }
+      }
+    } by {
+      root = leak.roots[0]
+      prove found.resources.has(root) and places.has(events[root.acquired].place)
+      prove history.holds(events, root.acquired, resource.acquired)
+    }
   }
 }
