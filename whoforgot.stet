@@ -13,7 +13,7 @@ import ./src/findings
 import ./src/graph { Graph }
 import ./src/harms
 import ./src/leaks
-import ./src/ledger
+import ./src/names
 import ./src/origins { group_by_origin, split_accepted }
 import ./src/replay
 import ./src/report
@@ -38,7 +38,7 @@ pub type Step = events.Step
 
 // Why a trace is refused.
 pub type BadTrace = replay.BadTrace
-pub type NameProblem = ledger.NameProblem
+pub type NameProblem = names.NameProblem
 
 // Replays the events, and reports every fault and leak. It only fails if an event has a name that's
 // unknown or of the wrong kind, if it takes an open scope's name or gives an unreleased resource's

@@ -4,6 +4,7 @@
 part proofs/ledger
 
 import ./holds { HoldEntry, Holds }
+import ./names { NameProblem, Names }
 
 // An id has 32 bits, and each event makes at most one.
 pub const max_events = 0xffff_ffff
@@ -31,30 +32,10 @@ pub data ResourceEntry {
 
 pub fn ResourceEntry.newest(self) -> HoldEntry { HoldEntry { owner: @owner, since: @owned_since } }
 
-pub type NameProblem =
-  | unknown(Text)
-  | in_use(Text)
-  | not_a_scope(Text)
-  | not_a_resource(Text)
-  | too_many_events
-
-pub NameProblem is Shown {
-  fn text(self) -> Text {
-    match self {
-      :unknown(name) => "nothing called {name} has been opened or acquired"
-      :in_use(name) => "{name} is in use: nothing can take an open scope's name, and a scope can't "
-        + "take an unreleased resource's"
-      :not_a_scope(name) => "{name} is a resource, and not a scope"
-      :not_a_resource(name) => "{name} is a scope, and not a resource"
-      :too_many_events => "a trace can have at most {max_events} events"
-    }
-  }
-}
-
 pub type Ledger {
   pub readonly scopes: List<ScopeEntry> = [],
   pub readonly resources: List<ResourceEntry> = [],
-  latest_by_name: Map<Text, Owner> = Map(),
+  pub readonly names: Names = Names.new(),
   // All that each owner has been given a hold on, even if it has since parted with it.
   received: Map<Owner, List<ResourceId>> = Map(),
   // The holds before a resource's newest. One that has never been shared needs no entry.
@@ -65,7 +46,7 @@ pub type Ledger {
   claim are_nested(@scopes)
   // No id dangles.
   claim every resource in @resources { is_among(resource.owner, @scopes, @resources) }
-  claim every _, bearer in @latest_by_name { is_among(bearer, @scopes, @resources) }
+  claim every _, bearer in @names.bearers { is_among(bearer, @scopes, @resources) }
   claim every _, resources in @received {
     every id in resources { Int(id) < @resources.size }
   }
@@ -187,7 +168,7 @@ pub spec fn Ledger.is_owners_newest(self, id: ResourceId, hold: HoldEntry) -> Bo
 // Whether nothing has changed but one resource's holds, and whether it's released.
 pub spec fn Ledger.differs_only_for(self, was: Ledger, id: ResourceId) -> Bool {
   identical(@scopes, was.scopes)
-    and identical(@latest_by_name, was.latest_by_name)
+    and identical(@names, was.names)
     and @resources.size == was.resources.size
     and every at, resource in @resources {
       resource.name == was.resources[at].name
@@ -243,11 +224,9 @@ pub spec fn Ledger.is_ownerless(self, id: ResourceId) -> Bool {
 pub spec fn Ledger.says_the_same_as(self, was: Ledger) -> Bool {
   identical(@scopes, was.scopes)
     and identical(@resources, was.resources)
-    and identical(@latest_by_name, was.latest_by_name)
+    and identical(@names, was.names)
     and identical(@older, was.older)
 }
-
-pub spec fn Ledger.bearer_of(self, name: Str) -> Owner? { @latest_by_name.get(name) }
 
 // Whether all that the ledger records happened before this time.
 pub spec fn Ledger.is_before(self, now: Int) -> Bool {
@@ -263,22 +242,6 @@ pub spec fn Ledger.is_before(self, now: Int) -> Bool {
 }
 
 pub fn Ledger.new() -> Ledger { Ledger {} }
-
-pub fn Ledger.find_owner(self, name: Str) -> Owner {
-  claim if succeeds { @has(result) }
-
-  @latest_by_name.get(name) else fail NameProblem.unknown(name)
-}
-
-pub fn Ledger.find_scope(self, name: Str) -> ScopeId {
-  :scope(scope) = @find_owner(name) else fail NameProblem.not_a_scope(name)
-  scope
-}
-
-pub fn Ledger.find_resource(self, name: Str) -> ResourceId {
-  :resource(resource) = @find_owner(name) else fail NameProblem.not_a_resource(name)
-  resource
-}
 
 pub fn Ledger.name_of(self, owner: Owner) -> Str {
   proved require @has(owner)
@@ -386,7 +349,7 @@ pub fn Ledger.open(edit self, name: Str, parent: ScopeId?, now: Size) {
   @refuse_if_in_use(name)
   scope = ScopeId(@scopes.size)
   @scopes.push(ScopeEntry { name, opened: now, parent })
-  @latest_by_name[name] = :scope(scope)
+  @names.give(name, :scope(scope))
   if parent is some(outer) {
     outer.children.push(scope)
     scope.closed = outer.closed
@@ -434,7 +397,7 @@ pub fn Ledger.close(edit self, outermost: ScopeId, now: Size) -> List<ScopeId> {
 // Whether all that has changed is that one scope is closed, and so is each whose parent is.
 pub spec fn Ledger.is_after_closing(self, was: Ledger, outermost: ScopeId, now: Size) -> Bool {
   identical(@resources, was.resources)
-    and identical(@latest_by_name, was.latest_by_name)
+    and identical(@names, was.names)
     and identical(@received, was.received)
     and identical(@older, was.older)
     and differ_by_closing(@scopes, was.scopes, now)
@@ -464,10 +427,10 @@ pub fn Ledger.acquire(edit self, name: Str, owner: Owner, now: Size) {
     })
   }
 
-  if @latest_by_name.get(name) is some(:scope(_)) { @refuse_if_in_use(name) }
+  if @names.bearers.get(name) is some(:scope(_)) { @refuse_if_in_use(name) }
   resource = ResourceId(@resources.size)
   @resources.push(ResourceEntry { name, acquired: now, owner, owned_since: now })
-  @latest_by_name[name] = :resource(resource)
+  @names.give(name, :resource(resource))
   @received.get_or_insert(owner, []).push(resource)
 }
 
@@ -535,7 +498,7 @@ fn Ledger.replace_newest(edit self, resource: ResourceId, owner: Owner, now: Siz
 
 // A scope can only take a name, or lose its own, once that name's latest bearer has ended.
 fn Ledger.refuse_if_in_use(self, name: Str) {
-  if @latest_by_name.get(name) is some(earlier) and @end_of(earlier) is none {
+  if @names.bearers.get(name) is some(earlier) and @end_of(earlier) is none {
     fail NameProblem.in_use(name)
   }
 }

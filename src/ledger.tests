@@ -2,44 +2,45 @@
 fn with_a_file() -> Ledger {
   var ledger = Ledger.new()
   ledger.open("test", none, 0)
-  ledger.acquire("file", ledger.find_owner("test"), 1)
+  ledger.acquire("file", ledger.names.find_owner("test"), 1)
   ledger
 }
 
 test "a name has to be known, and of the right kind" {
   ledger = with_a_file()
-  expect ledger.find_owner("tset") fails :unknown("tset")
-  expect ledger.find_scope("file") fails :not_a_scope("file")
-  expect ledger.find_resource("test") fails :not_a_resource("test")
+  expect ledger.names.find_owner("tset") fails :unknown("tset")
+  expect ledger.names.find_scope("file") fails :not_a_scope("file")
+  expect ledger.names.find_resource("test") fails :not_a_resource("test")
 }
 
 test "only a resource can take a name whose bearer hasn't ended, and only from a resource" {
   var ledger = with_a_file()
-  owner = ledger.find_owner("test")
-  first = ledger.find_resource("file")
+  owner = ledger.names.find_owner("test")
+  first = ledger.names.find_resource("file")
   expect ledger.acquire("test", owner, 2) fails :in_use("test")
   expect ledger.open("file", none, 2) fails :in_use("file")
 
   _ = ledger.release(first, owner, 2)
-  expect ledger.find_resource("file") == first
+  expect ledger.names.find_resource("file") == first
   ledger.acquire("file", owner, 3)
-  second = ledger.find_resource("file")
+  second = ledger.names.find_resource("file")
   expect second != first
 
   ledger.acquire("file", owner, 4)
-  expect ledger.find_resource("file") != first and ledger.find_resource("file") != second
+  expect ledger.names.find_resource("file") != first
+    and ledger.names.find_resource("file") != second
 }
 
 test "closing a scope closes the open ones inside it, and no others" {
   var ledger = Ledger.new()
   ledger.open("outer", none, 0)
   ledger.open("other", none, 1)
-  ledger.open("early", ledger.find_scope("outer"), 2)
-  ledger.open("middle", ledger.find_scope("outer"), 3)
-  ledger.open("inner", ledger.find_scope("middle"), 4)
-  expect ledger.close(ledger.find_scope("early"), 5).size == 1
-  expect ledger.close(ledger.find_scope("outer"), 6).size == 3
-  ledger.open("too late", ledger.find_scope("inner"), 7)
+  ledger.open("early", ledger.names.find_scope("outer"), 2)
+  ledger.open("middle", ledger.names.find_scope("outer"), 3)
+  ledger.open("inner", ledger.names.find_scope("middle"), 4)
+  expect ledger.close(ledger.names.find_scope("early"), 5).size == 1
+  expect ledger.close(ledger.names.find_scope("outer"), 6).size == 3
+  ledger.open("too late", ledger.names.find_scope("inner"), 7)
   expect ledger.scopes.map(scope => scope.closed) == [6, none, 5, 6, 6, 6]
 }
 
@@ -48,9 +49,9 @@ fn with_a_shared_file() -> (Ledger, ResourceId, Owner, Owner) {
   var ledger = Ledger.new()
   ledger.open("a", none, 0)
   ledger.open("b", none, 1)
-  (a, b) = (ledger.find_owner("a"), ledger.find_owner("b"))
+  (a, b) = (ledger.names.find_owner("a"), ledger.names.find_owner("b"))
   ledger.acquire("file", a, 2)
-  file = ledger.find_resource("file")
+  file = ledger.names.find_resource("file")
   for nth, owner in [b, a, b] { ledger.retain(file, owner, 3 + nth) }
   (ledger, file, a, b)
 }
@@ -84,29 +85,11 @@ test "a transfer makes the giver's newest hold the resource's newest" {
 test "a resource is orphaned once each owner has ended or let go" {
   (start, file, a, _) = with_a_shared_file()
   var ledger = start
-  _ = ledger.close(ledger.find_scope("b"), 6)
+  _ = ledger.close(ledger.names.find_scope("b"), 6)
   for now in 7..=8 {
     expect ledger.orphaned_at(file) is none
     _ = ledger.release(file, a, now)
   }
 
   expect ledger.orphaned_at(file) == 6
-}
-
-test "each problem says which name or limit it's about" {
-  problems: List<NameProblem> = [
-    :unknown("x"),
-    :in_use("x"),
-    :not_a_scope("x"),
-    :not_a_resource("x"),
-    :too_many_events,
-  ]
-  expect problems.map(problem => "{problem}") == [
-    "nothing called x has been opened or acquired",
-    "x is in use: nothing can take an open scope's name, and a scope can't take an unreleased "
-      + "resource's",
-    "x is a resource, and not a scope",
-    "x is a scope, and not a resource",
-    "a trace can have at most 4294967295 events",
-  ]
 }

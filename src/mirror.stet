@@ -76,7 +76,7 @@ spec fn has_its_things(ledger: Ledger, events: [Event], now: Int) -> Bool {
 spec fn has_its_names(ledger: Ledger, events: [Event], now: Int) -> Bool {
   every name: Text {
     history.named(events, now, name)
-      == if ledger.bearer_of(name) is some(id) { thing_of(ledger, id) } else { none }
+      == if ledger.names.bearers.get(name) is some(id) { thing_of(ledger, id) } else { none }
   }
 }
 

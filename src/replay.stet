@@ -8,8 +8,9 @@ import ./events { Event, Step }
 import ./findings { Finding }
 import ./history
 import ./holds { HoldEntry }
-import ./ledger { Ledger, NameProblem, Owner, ResourceId, ScopeId, max_events }
+import ./ledger { Ledger, Owner, ResourceId, ScopeId, max_events }
 import ./mirror { mirrors, thing_of }
+import ./names { NameProblem }
 
 // README.md says when each is reported, and what its cause is.
 pub table FaultKind     | title: Str {
@@ -103,19 +104,20 @@ fn Replay.apply(edit self, event: Event) {
   claim if succeeds { @follows(old self) }
 
   name = event.subject
+  names = @ledger.names
   match event.action {
     :open(none) => @open(name)
-    :open(some(parent)) => @open_inside(name, @ledger.find_scope(parent))
-    :close => @close(@ledger.find_scope(name))
-    :acquire(owner) => @acquire(name, @ledger.find_owner(owner))
+    :open(some(parent)) => @open_inside(name, names.find_scope(parent))
+    :close => @close(names.find_scope(name))
+    :acquire(owner) => @acquire(name, names.find_owner(owner))
     :transfer(giver, heir) => {
-      @transfer(@ledger.find_resource(name), @ledger.find_owner(giver), @ledger.find_owner(heir))
+      @transfer(names.find_resource(name), names.find_owner(giver), names.find_owner(heir))
     }
-    :retain(owner) => @retain(@ledger.find_resource(name), @ledger.find_owner(owner))
-    :borrow(borrower) => @borrow(@ledger.find_resource(name), @ledger.find_owner(borrower))
-    :give_back(borrower) => @give_back(@ledger.find_resource(name), @ledger.find_owner(borrower))
-    :use(user) => @use(@ledger.find_resource(name), @ledger.find_owner(user))
-    :release(releaser) => @release(@ledger.find_resource(name), @ledger.find_owner(releaser))
+    :retain(owner) => @retain(names.find_resource(name), names.find_owner(owner))
+    :borrow(borrower) => @borrow(names.find_resource(name), names.find_owner(borrower))
+    :give_back(borrower) => @give_back(names.find_resource(name), names.find_owner(borrower))
+    :use(user) => @use(names.find_resource(name), names.find_owner(user))
+    :release(releaser) => @release(names.find_resource(name), names.find_owner(releaser))
   }
 }
 
