@@ -5,21 +5,13 @@ part proofs/ledger
 
 import ./holds { HoldEntry, Holds }
 import ./names { NameProblem, Names }
+import ./scopes { ScopeId, Scopes }
 
 // An id has 32 bits, and each event makes at most one.
 pub const max_events = 0xffff_ffff
 
-pub type ScopeId = index of Ledger.scopes
 pub type ResourceId = index of Ledger.resources
 pub type Owner = scope(ScopeId) | resource(ResourceId)
-
-pub data ScopeEntry {
-  name: Text,
-  opened: Size,
-  parent: ScopeId?,
-  children: List<ScopeId> = [],
-  closed: Size? = none,
-}
 
 // `owner` and `owned_since` are of its newest hold, or of the last to go if it has been released.
 pub data ResourceEntry {
@@ -33,7 +25,7 @@ pub data ResourceEntry {
 pub fn ResourceEntry.newest(self) -> HoldEntry { HoldEntry { owner: @owner, since: @owned_since } }
 
 pub type Ledger {
-  pub readonly scopes: List<ScopeEntry> = [],
+  pub readonly scopes: Scopes = Scopes.new(),
   pub readonly resources: List<ResourceEntry> = [],
   pub readonly names: Names = Names.new(),
   // All that each owner has been given a hold on, even if it has since parted with it.
@@ -43,7 +35,6 @@ pub type Ledger {
   // The owners of those holds, less some that were found to have ended or let go.
   sharers: Map<ResourceId, List<Owner>> = Map(),
 }
-  claim are_nested(@scopes)
   // No id dangles.
   claim every resource in @resources { is_among(resource.owner, @scopes, @resources) }
   claim every _, bearer in @names.bearers { is_among(bearer, @scopes, @resources) }
@@ -81,34 +72,18 @@ spec fn is_older(older: Map<ResourceId, Holds>, id: ResourceId, hold: HoldEntry)
   older.get(id) is some(held) and held.has(hold)
 }
 
-// Whether each scope comes after its parent, is one of its children, and doesn't outlive it.
-spec fn are_nested(scopes: [ScopeEntry]) -> Bool {
-  (every at, scope in scopes {
-    if scope.parent is some(outer) {
-      Int(outer) < at
-        and (any child in scopes[Int(outer)].children { Int(child) == at })
-        and (scopes[Int(outer)].closed is none or scope.closed is not none)
-    }
-  })
-    and every at, scope in scopes {
-      every child in scope.children {
-        Int(child) < scopes.size and scopes[Int(child)].parent is some(outer) and Int(outer) == at
-      }
-    }
-}
-
-spec fn is_among(owner: Owner, scopes: [ScopeEntry], resources: [ResourceEntry]) -> Bool {
+spec fn is_among(owner: Owner, scopes: Scopes, resources: [ResourceEntry]) -> Bool {
   match owner {
-    :scope(scope) => Int(scope) < scopes.size
+    :scope(scope) => Int(scope) < scopes.entries.size
     :resource(resource) => Int(resource) < resources.size
   }
 }
 
 pub spec fn Ledger.has(self, owner: Owner) -> Bool { is_among(owner, @scopes, @resources) }
 
-spec fn lives(owner: Owner, scopes: [ScopeEntry], resources: [ResourceEntry]) -> Bool {
+spec fn lives(owner: Owner, scopes: Scopes, resources: [ResourceEntry]) -> Bool {
   match owner {
-    :scope(id) => scopes.get(Int(id)) is some(scope) and scope.closed is none
+    :scope(id) => scopes.entries.get(Int(id)) is some(scope) and scope.closed is none
     :resource(id) => resources.get(Int(id)) is some(resource) and resource.released is none
   }
 }
@@ -230,8 +205,8 @@ pub spec fn Ledger.says_the_same_as(self, was: Ledger) -> Bool {
 
 // Whether all that the ledger records happened before this time.
 pub spec fn Ledger.is_before(self, now: Int) -> Bool {
-  @scopes.size + @resources.size <= now
-    and (every scope in @scopes {
+  @scopes.entries.size + @resources.size <= now
+    and (every scope in @scopes.entries {
       if scope.closed is some(end) { end < now }
     })
     and every resource in @resources {
@@ -341,79 +316,24 @@ pub fn Ledger.find_ownerless(edit self, resources: [ResourceId]) -> List<Resourc
   ownerless
 }
 
-// A scope inside a closed one is closed from the start, so no scope outlives its parent.
 pub fn Ledger.open(edit self, name: Str, parent: ScopeId?, now: Size) {
-  proved require @scopes.size < max_events and if parent is some(outer) { @has(:scope(outer)) }
+  proved require @scopes.entries.size < max_events
+    and if parent is some(outer) { @has(:scope(outer)) }
   claim @has_the_holds_of(old self)
 
   @refuse_if_in_use(name)
-  scope = ScopeId(@scopes.size)
-  @scopes.push(ScopeEntry { name, opened: now, parent })
+  scope = @scopes.open(name, parent, now)
   @names.give(name, :scope(scope))
-  if parent is some(outer) {
-    outer.children.push(scope)
-    scope.closed = outer.closed
-  }
 }
 
 // Closes a scope and those inside it, and returns the ones that were open.
 pub fn Ledger.close(edit self, outermost: ScopeId, now: Size) -> List<ScopeId> {
   proved require @has(:scope(outermost))
-  spec was = old @scopes
-  claim @is_after_closing(old self, outermost, now) and @has_the_holds_of(old self)
-  claim every id in result {
-    @has(:scope(id)) and was[Int(id)].closed is none and @scopes[Int(id)].closed == now
-  }
+  claim identical(self, Ledger { ..old self, scopes: @scopes }) and @has_the_holds_of(old self)
+  claim @scopes.is_after_closing(old @scopes, outermost, now)
+  claim @scopes.has_just_closed(old @scopes, result, now)
 
-  claim every at, scope in @scopes {
-    scope.closed == was[at].closed or any id in result { Int(id) == at }
-  }
-
-  if outermost.closed is not none { return [] }
-  outermost.closed = now
-
-  // The list is also the queue of scopes whose children are yet to be closed.
-  var closed: List<ScopeId> = [outermost]
-  for done in 0..@scopes.size {
-    invariant is_closing(@scopes, was, closed, outermost, now) and done <= closed.size
-    invariant every i in 0..done { are_closed(@scopes, was[Int(closed[i])].children) }
-
-    scope = closed.get(done) else break
-    for nth in 0..scope.children.size {
-      invariant is_closing(@scopes, was, closed, outermost, now)
-      invariant every i in 0..done { are_closed(@scopes, was[Int(closed[i])].children) }
-      invariant are_closed(@scopes, was[Int(scope)].children[..nth])
-
-      child = scope.children[nth]
-      if child.closed is not none { continue }
-      child.closed = now
-      closed.push(child)
-    }
-  }
-
-  closed
-}
-
-// Whether all that has changed is that one scope is closed, and so is each whose parent is.
-pub spec fn Ledger.is_after_closing(self, was: Ledger, outermost: ScopeId, now: Size) -> Bool {
-  identical(@resources, was.resources)
-    and identical(@names, was.names)
-    and identical(@received, was.received)
-    and identical(@older, was.older)
-    and differ_by_closing(@scopes, was.scopes, now)
-    and every at, scope in @scopes {
-      (scope.closed is not none)
-        == (was.scopes[at].closed is not none
-          or at == Int(outermost)
-          or scope.parent is some(outer) and @scopes.get(Int(outer))?.closed is not none)
-    }
-}
-
-// Whether the scopes are as they were, except that some which were open have been closed now.
-spec fn differ_by_closing(scopes: [ScopeEntry], was: [ScopeEntry], now: Size) -> Bool {
-  scopes.size == was.size and every at, scope in scopes {
-    scope == was[at] or was[at].closed is none and scope == ScopeEntry { ..was[at], closed: now }
-  }
+  @scopes.close(outermost, now)
 }
 
 // It may take the name of an unreleased resource, or a leak that happens twice would get no report.

@@ -31,19 +31,6 @@ test "only a resource can take a name whose bearer hasn't ended, and only from a
     and ledger.names.find_resource("file") != second
 }
 
-test "closing a scope closes the open ones inside it, and no others" {
-  var ledger = Ledger.new()
-  ledger.open("outer", none, 0)
-  ledger.open("other", none, 1)
-  ledger.open("early", ledger.names.find_scope("outer"), 2)
-  ledger.open("middle", ledger.names.find_scope("outer"), 3)
-  ledger.open("inner", ledger.names.find_scope("middle"), 4)
-  expect ledger.close(ledger.names.find_scope("early"), 5).size == 1
-  expect ledger.close(ledger.names.find_scope("outer"), 6).size == 3
-  ledger.open("too late", ledger.names.find_scope("inner"), 7)
-  expect ledger.scopes.map(scope => scope.closed) == [6, none, 5, 6, 6, 6]
-}
-
 // The scopes a and b hold a file: a since events 2 and 4, and b since 3 and 5.
 fn with_a_shared_file() -> (Ledger, ResourceId, Owner, Owner) {
   var ledger = Ledger.new()

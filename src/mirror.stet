@@ -8,12 +8,13 @@ import ./events { Event }
 import ./findings { Finding }
 import ./history
 import ./holds { HoldEntry }
-import ./ledger { Ledger, Owner, ResourceEntry, ResourceId, ScopeId, max_events }
+import ./ledger { Ledger, Owner, ResourceEntry, ResourceId, max_events }
+import ./scopes { ScopeId }
 
 // The thing in the trace that an id stands for.
 pub spec fn thing_of(ledger: Ledger, id: Owner) -> Int? {
   match id {
-    :scope(scope) => Int((try ledger.scopes.get(Int(scope))).opened)
+    :scope(scope) => Int((try ledger.scopes.entries.get(Int(scope))).opened)
     :resource(resource) => Int((try ledger.resources.get(Int(resource))).acquired)
   }
 }
@@ -22,7 +23,7 @@ pub spec fn thing_of(ledger: Ledger, id: Owner) -> Int? {
 pub spec fn mirrors(ledger: Ledger, events: [Event], now: Int) -> Bool {
   has_its_things(ledger, events, now)
     and has_its_names(ledger, events, now)
-    and (every scope in ledger.scopes {
+    and (every scope in ledger.scopes.entries {
       is_time(scope.closed, history.closed_at(events, now, scope.opened))
     })
     and (every resource in ledger.resources {
@@ -52,13 +53,13 @@ spec fn are_times(noted: [Size], real: [Int]) -> Bool {
 
 // Whether each entry is of a different event, and no acquisition is left out.
 spec fn has_its_things(ledger: Ledger, events: [Event], now: Int) -> Bool {
-  (every at, scope in ledger.scopes {
+  (every at, scope in ledger.scopes.entries {
     scope.opened < now
       and history.is_scope(events, scope.opened)
       and scope.name == events[scope.opened].subject
       and history.parent_of(events, scope.opened)
         == (if scope.parent is some(outer) { thing_of(ledger, :scope(outer)) } else { none })
-      and every earlier in 0..at { ledger.scopes[earlier].opened < scope.opened }
+      and every earlier in 0..at { ledger.scopes.entries[earlier].opened < scope.opened }
   })
     and (every at, resource in ledger.resources {
       resource.acquired < now

@@ -1,6 +1,7 @@
 // What each name in a trace means, which is the latest scope or resource to be given it.
 
-import ./ledger { Owner, ResourceId, ScopeId, max_events }
+import ./ledger { Owner, ResourceId, max_events }
+import ./scopes { ScopeId }
 
 pub type NameProblem =
   | unknown(Text)

@@ -8,9 +8,10 @@ import ./events { Event, Step }
 import ./findings { Finding }
 import ./history
 import ./holds { HoldEntry }
-import ./ledger { Ledger, Owner, ResourceId, ScopeId, max_events }
+import ./ledger { Ledger, Owner, ResourceId, max_events }
 import ./mirror { mirrors, thing_of }
 import ./names { NameProblem }
+import ./scopes { ScopeId }
 
 // README.md says when each is reported, and what its cause is.
 pub table FaultKind     | title: Str {
@@ -151,9 +152,9 @@ fn Replay.close(edit self, scope: ScopeId) {
   prove @has_blamed(old self)
   spec was = @ledger
   closed = @ledger.close(scope, @now)
-  prove every at, inner in @ledger.scopes {
+  prove every at, inner in @ledger.scopes.entries {
     (inner.closed is not none)
-      == (was.scopes[at].closed is not none or history.closes(@events, @now, inner.opened))
+      == (was.scopes.entries[at].closed is not none or history.closes(@events, @now, inner.opened))
   } by {
     mirror.closes_within(was, @ledger, @events, @now, scope, at)
   }

@@ -10,14 +10,20 @@ pub proof fn closes_within(
   outermost: ScopeId,
   at: Int,
 ) {
-  require has_its_things(was, events, now), was.has(:scope(outermost)), 0 <= at < ledger.scopes.size
-  require ledger.is_after_closing(was, outermost, now)
-  claim (ledger.scopes[at].closed is not none)
-    == (was.scopes[at].closed is not none
-      or history.is_within(events, was.scopes[at].opened, was.scopes[Int(outermost)].opened))
+  require has_its_things(was, events, now),
+    was.has(:scope(outermost)),
+    0 <= at < ledger.scopes.entries.size
+  require ledger.scopes.is_after_closing(was.scopes, outermost, now)
+  claim (ledger.scopes.entries[at].closed is not none)
+    == (was.scopes.entries[at].closed is not none
+      or history.is_within(
+        events,
+        was.scopes.entries[at].opened,
+        was.scopes.entries[Int(outermost)].opened,
+      ))
   decreases at
 
-  if was.scopes[at].parent is some(outer) and Int(outer) < at {
+  if was.scopes.entries[at].parent is some(outer) and Int(outer) < at {
     closes_within(was, ledger, events, now, outermost, Int(outer))
   }
 }
