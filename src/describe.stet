@@ -5,7 +5,7 @@ part proofs/describe
 import ./events { Event, Step }
 import ./graph { Graph }
 import ./history
-import ./holds { HoldEntry }
+import ./hold_stack { HoldEntry }
 import ./leaks { Class, Group }
 import ./ledger { Ledger, ResourceId }
 import ./mirror { is_final }

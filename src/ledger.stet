@@ -3,7 +3,7 @@
 
 part proofs/ledger
 
-import ./holds { HoldEntry, Holds }
+import ./hold_stack { HoldEntry, HoldStack }
 import ./names { NameProblem, Names }
 import ./scopes { ScopeId, Scopes }
 
@@ -31,7 +31,7 @@ pub type Ledger {
   // All that each owner has been given a hold on, even if it has since parted with it.
   received: Map<Owner, List<ResourceId>> = Map(),
   // The holds before a resource's newest. One that has never been shared needs no entry.
-  older: Map<ResourceId, Holds> = Map(),
+  older: Map<ResourceId, HoldStack> = Map(),
   // The owners of those holds, less some that were found to have ended or let go.
   sharers: Map<ResourceId, List<Owner>> = Map(),
 }
@@ -68,7 +68,7 @@ pub type Ledger {
     }
   }
 
-spec fn is_older(older: Map<ResourceId, Holds>, id: ResourceId, hold: HoldEntry) -> Bool {
+spec fn is_older(older: Map<ResourceId, HoldStack>, id: ResourceId, hold: HoldEntry) -> Bool {
   older.get(id) is some(held) and held.has(hold)
 }
 
@@ -252,7 +252,7 @@ pub fn Ledger.received_by(self, owner: Owner) -> List<ResourceId> {
 // Returns the holds that remain on a resource, oldest first.
 pub fn Ledger.holds_on(self, resource: ResourceId) -> List<HoldEntry> {
   proved require @has(:resource(resource))
-  claim holds.are_in_order(result)
+  claim hold_stack.are_in_order(result)
   claim every hold: HoldEntry { result.has(hold) == @has_hold(resource, hold) }
 
   if resource.released is not none { return [] }
@@ -361,7 +361,7 @@ pub fn Ledger.retain(edit self, resource: ResourceId, owner: Owner, now: Size) {
   newest = @resources[resource].newest()
   @replace_newest(resource, owner, now)
   @sharers.get_or_insert(resource, []).push(newest.owner)
-  @older.get_or_insert(resource, Holds.new()).push(newest)
+  @older.get_or_insert(resource, HoldStack.new()).push(newest)
 }
 
 // Moves the giver's newest hold, and returns it as it was.

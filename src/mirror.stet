@@ -7,7 +7,7 @@ import ./borrows { Borrows }
 import ./events { Event }
 import ./findings { Finding }
 import ./history
-import ./holds { HoldEntry }
+import ./hold_stack { HoldEntry }
 import ./ledger { Ledger, Owner, ResourceEntry, ResourceId, max_events }
 import ./scopes { ScopeId }
 

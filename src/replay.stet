@@ -7,7 +7,7 @@ import ./borrows { Borrow, Borrows }
 import ./events { Event, Step }
 import ./findings { Finding }
 import ./history
-import ./holds { HoldEntry }
+import ./hold_stack { HoldEntry }
 import ./ledger { Ledger, Owner, ResourceId, max_events }
 import ./mirror { mirrors, thing_of }
 import ./names { NameProblem }

@@ -4,7 +4,7 @@ part of describe
 // There's only one way to put a resource's holds in order.
 proof fn holds_are_listed(ledger: Ledger, events: [Event], id: ResourceId, listed: [HoldEntry]) {
   require is_final(ledger, events), ledger.has(:resource(id))
-  require holds.are_in_order(listed),
+  require hold_stack.are_in_order(listed),
     every hold: HoldEntry { listed.has(hold) == ledger.has_hold(id, hold) }
 
   spec real = history.holds_on(events, events.size, ledger.resources[Int(id)].acquired)

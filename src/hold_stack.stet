@@ -7,7 +7,7 @@ import ./paths { is_rising }
 // A hold as the ledger records it. `since` is the event that gave it.
 pub data HoldEntry { owner: Owner, since: Size }
 
-pub type Holds {
+pub type HoldStack {
   // A dropped hold leaves a gap, so that the later ones needn't move.
   slots: List<HoldEntry?> = [],
   slots_by_owner: Map<Owner, List<Size>> = Map(),
@@ -35,31 +35,31 @@ pub spec fn are_in_order(holds: [HoldEntry]) -> Bool {
   }
 }
 
-pub spec fn Holds.has(self, hold: HoldEntry) -> Bool {
+pub spec fn HoldStack.has(self, hold: HoldEntry) -> Bool {
   any slot in @slots { slot == hold }
 }
 
 // Whether just this hold has gone, or none has.
-pub spec fn Holds.has_dropped(self, was: Holds, dropped: HoldEntry?) -> Bool {
+pub spec fn HoldStack.has_dropped(self, was: HoldStack, dropped: HoldEntry?) -> Bool {
   (if dropped is some(hold) { was.has(hold) })
     and every hold: HoldEntry { @has(hold) == (was.has(hold) and dropped != hold) }
 }
 
-pub fn Holds.new() -> Holds { Holds {} }
+pub fn HoldStack.new() -> HoldStack { HoldStack {} }
 
-pub fn Holds.has_owner(self, owner: Owner) -> Bool {
+pub fn HoldStack.has_owner(self, owner: Owner) -> Bool {
   claim result == any hold: HoldEntry { @has(hold) and hold.owner == owner }
 
   @slots_by_owner.get(owner) is some(slots) and not slots.is_empty()
 }
 
-pub fn Holds.oldest_first(self) -> List<HoldEntry> {
+pub fn HoldStack.oldest_first(self) -> List<HoldEntry> {
   claim are_in_order(result) and every hold: HoldEntry { result.has(hold) == @has(hold) }
 
   @slots.filter_map(slot => slot)
 }
 
-pub fn Holds.push(edit self, hold: HoldEntry) {
+pub fn HoldStack.push(edit self, hold: HoldEntry) {
   proved require every other: HoldEntry {
     if @has(other) { other.since < hold.since }
   }
@@ -70,7 +70,7 @@ pub fn Holds.push(edit self, hold: HoldEntry) {
   @slots.push(hold)
 }
 
-pub fn Holds.drop_newest_of(edit self, owner: Owner) -> HoldEntry? {
+pub fn HoldStack.drop_newest_of(edit self, owner: Owner) -> HoldEntry? {
   claim @has_dropped(old self, result) and if result is some(dropped) { dropped.owner == owner }
   claim every hold: HoldEntry {
     if (old self).has(hold) and hold.owner == owner {
@@ -83,7 +83,7 @@ pub fn Holds.drop_newest_of(edit self, owner: Owner) -> HoldEntry? {
   @slots[at].take()
 }
 
-pub fn Holds.drop_newest(edit self) -> HoldEntry? {
+pub fn HoldStack.drop_newest(edit self) -> HoldEntry? {
   claim @has_dropped(old self, result)
   claim every hold: HoldEntry {
     if (old self).has(hold) {
