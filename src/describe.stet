@@ -25,13 +25,14 @@ pub fn describe_resources(ledger: Ledger, events: [Event], classes: [Class]) -> 
 
   var resources = List<Resource>()
   for at, entry in ledger.resources {
+    newest = ledger.newest_hold(ResourceId(at))
     resources.push(Resource {
       name: entry.name,
       class: classes[at],
       acquired: entry.acquired,
       origin: events[entry.acquired].place,
-      owner: ledger.name_of(entry.owner),
-      received_at: events[entry.owned_since].place,
+      owner: ledger.name_of(newest.owner),
+      received_at: events[newest.since].place,
       holds: describe_holds(ledger, events, ResourceId(at)),
     })
   }

@@ -11,7 +11,10 @@ pub type HoldStack {
   // A dropped hold leaves a gap, so that the later ones needn't move.
   slots: List<HoldEntry?> = [],
   slots_by_owner: Map<Owner, List<Size>> = Map(),
+  // The holds in this many slots have been seen to have owners that have ended.
+  ended_slots: Size = 0,
 }
+  claim @ended_slots <= @slots.size
   claim every at, slot in @slots {
     every earlier in 0..at {
       if slot is some(hold) and @slots[earlier] is some(older) { older.since < hold.since }
@@ -39,9 +42,20 @@ pub spec fn HoldStack.has(self, hold: HoldEntry) -> Bool {
   any slot in @slots { slot == hold }
 }
 
+pub spec fn HoldStack.has_seen_end(self, hold: HoldEntry) -> Bool {
+  any at in 0..@ended_slots { @slots[at] == hold }
+}
+
+pub spec fn HoldStack.has_seen_no_more_than(self, was: HoldStack) -> Bool {
+  every hold: HoldEntry {
+    if @has_seen_end(hold) { was.has_seen_end(hold) }
+  }
+}
+
 // Whether just this hold has gone, or none has.
 pub spec fn HoldStack.has_dropped(self, was: HoldStack, dropped: HoldEntry?) -> Bool {
   (if dropped is some(hold) { was.has(hold) })
+    and @has_seen_no_more_than(was)
     and every hold: HoldEntry { @has(hold) == (was.has(hold) and dropped != hold) }
 }
 
@@ -59,12 +73,40 @@ pub fn HoldStack.oldest_first(self) -> List<HoldEntry> {
   @slots.filter_map(slot => slot)
 }
 
+// An owner that has ended stays so, so each call goes on from where the last one stopped.
+pub fn HoldStack.have_all_ended(edit self, has_ended: pure fn(Owner) -> Bool) -> Bool {
+  proved require every hold: HoldEntry {
+    if @has_seen_end(hold) { has_ended(hold.owner) }
+  }
+
+  claim identical(self, HoldStack { ..old self, ended_slots: @ended_slots })
+  claim every hold: HoldEntry {
+    if @has_seen_end(hold) { has_ended(hold.owner) }
+  }
+
+  claim result == every hold: HoldEntry {
+    if @has(hold) { has_ended(hold.owner) }
+  }
+
+  while @ended_slots < @slots.size {
+    invariant every hold: HoldEntry {
+      if @has_seen_end(hold) { has_ended(hold.owner) }
+    }
+
+    if @slots[@ended_slots] is some(hold) and not has_ended(hold.owner) { return false }
+    @ended_slots += 1
+  }
+
+  true
+}
+
 pub fn HoldStack.push(edit self, hold: HoldEntry) {
   proved require every other: HoldEntry {
     if @has(other) { other.since < hold.since }
   }
 
   claim every other: HoldEntry { @has(other) == (other == hold or (old self).has(other)) }
+  claim @has_seen_no_more_than(old self)
 
   @slots_by_owner.get_or_insert(hold.owner, []).push(@slots.size)
   @slots.push(hold)
@@ -96,6 +138,7 @@ pub fn HoldStack.drop_newest(edit self) -> HoldEntry? {
 
     if @slots[@slots.size - 1] is some(hold) { return @drop_newest_of(hold.owner) }
     _ = @slots.pop()
+    @ended_slots = min(@ended_slots, @slots.size)
   }
 
   none

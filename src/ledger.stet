@@ -3,7 +3,8 @@
 
 part proofs/ledger
 
-import ./hold_stack { HoldEntry, HoldStack }
+import ./hold_stack { HoldEntry }
+import ./holds { Holds }
 import ./names { NameProblem, Names }
 import ./scopes { ScopeId, Scopes }
 
@@ -13,64 +14,38 @@ pub const max_events = 0xffff_ffff
 pub type ResourceId = index of Ledger.resources
 pub type Owner = scope(ScopeId) | resource(ResourceId)
 
-// `owner` and `owned_since` are of its newest hold, or of the last to go if it has been released.
-pub data ResourceEntry {
-  name: Text,
-  acquired: Size,
-  owner: Owner,
-  owned_since: Size,
-  released: Size? = none,
-}
-
-pub fn ResourceEntry.newest(self) -> HoldEntry { HoldEntry { owner: @owner, since: @owned_since } }
+pub data ResourceEntry { name: Text, acquired: Size, released: Size? = none }
 
 pub type Ledger {
+  pub readonly names: Names = Names.new(),
   pub readonly scopes: Scopes = Scopes.new(),
   pub readonly resources: List<ResourceEntry> = [],
-  pub readonly names: Names = Names.new(),
+  pub readonly holds: Holds = Holds.new(),
   // All that each owner has been given a hold on, even if it has since parted with it.
   received: Map<Owner, List<ResourceId>> = Map(),
-  // The holds before a resource's newest. One that has never been shared needs no entry.
-  older: Map<ResourceId, HoldStack> = Map(),
-  // The owners of those holds, less some that were found to have ended or let go.
-  sharers: Map<ResourceId, List<Owner>> = Map(),
 }
+  claim @holds.newest.size == @resources.size
   // No id dangles.
-  claim every resource in @resources { is_among(resource.owner, @scopes, @resources) }
   claim every _, bearer in @names.bearers { is_among(bearer, @scopes, @resources) }
   claim every _, resources in @received {
     every id in resources { Int(id) < @resources.size }
   }
-  // Each resource can be found from its owner.
-  claim every id: ResourceId {
-    if @resources.get(Int(id)) is some(resource) {
-      @received.get(resource.owner) is some(ids) and ids.has(id)
-    }
-  }
-  // The same goes for its older holds, whose living owners are all among its sharers.
+  // Nor does a hold's owner, and each hold can be found from its owner.
   claim every id: ResourceId {
     every hold: HoldEntry {
-      if is_older(@older, id, hold) {
-        @resources.get(Int(id)) is some(resource)
-          and resource.released is none
-          and hold.since < resource.owned_since
-          and is_among(hold.owner, @scopes, @resources)
+      if @holds.has(id, hold) {
+        is_among(hold.owner, @scopes, @resources)
           and @received.get(hold.owner) is some(ids)
           and ids.has(id)
       }
     }
   }
+  // An owner that was seen to have ended has.
   claim every id: ResourceId {
     every hold: HoldEntry {
-      if is_older(@older, id, hold) and lives(hold.owner, @scopes, @resources) {
-        @sharers.get(id) is some(owners) and owners.has(hold.owner)
-      }
+      if @holds.has_seen_end(id, hold) { not lives(hold.owner, @scopes, @resources) }
     }
   }
-
-spec fn is_older(older: Map<ResourceId, HoldStack>, id: ResourceId, hold: HoldEntry) -> Bool {
-  older.get(id) is some(held) and held.has(hold)
-}
 
 spec fn is_among(owner: Owner, scopes: Scopes, resources: [ResourceEntry]) -> Bool {
   match owner {
@@ -90,15 +65,12 @@ spec fn lives(owner: Owner, scopes: Scopes, resources: [ResourceEntry]) -> Bool 
 
 pub spec fn Ledger.is_living(self, owner: Owner) -> Bool { lives(owner, @scopes, @resources) }
 
-// Whether a hold on a resource remains. It mustn't call code, even `Resource.newest`, since it's in
-// `proved require` lines. An importer would have to assume that the call returns, and then couldn't
-// prove `must not panic` or `must terminate`.
+// Whether a hold on a resource remains. It mustn't call code, since it's in `proved require` lines.
+// An importer would have to assume that the call returns, and then couldn't prove `must not panic`
+// or `must terminate`.
 pub spec fn Ledger.has_hold(self, id: ResourceId, hold: HoldEntry) -> Bool {
   opaque
-  @resources.get(Int(id)) is some(resource)
-    and resource.released is none
-    and (hold == HoldEntry { owner: resource.owner, since: resource.owned_since }
-      or is_older(@older, id, hold))
+  @is_living(:resource(id)) and @holds.has(id, hold)
 }
 
 pub spec fn Ledger.has_hold_by(self, id: ResourceId, owner: Owner) -> Bool {
@@ -144,6 +116,7 @@ pub spec fn Ledger.is_owners_newest(self, id: ResourceId, hold: HoldEntry) -> Bo
 pub spec fn Ledger.differs_only_for(self, was: Ledger, id: ResourceId) -> Bool {
   identical(@scopes, was.scopes)
     and identical(@names, was.names)
+    and @holds.differ_only_for(was.holds, id)
     and @resources.size == was.resources.size
     and every at, resource in @resources {
       resource.name == was.resources[at].name
@@ -153,7 +126,7 @@ pub spec fn Ledger.differs_only_for(self, was: Ledger, id: ResourceId) -> Bool {
 }
 
 pub spec fn Ledger.can_give(self, id: ResourceId, owner: Owner, now: Size) -> Bool {
-  @is_living(:resource(id)) and @resources[Int(id)].owned_since < now and @has(owner)
+  @is_living(:resource(id)) and @holds.newest[Int(id)].since < now and @has(owner)
 }
 
 // Whether all that has changed is that a resource has a new hold, perhaps in place of another.
@@ -167,7 +140,7 @@ pub spec fn Ledger.has_given(
   @differs_only_for(was, id)
     and @has_moved_hold(was, id, dropped, added)
     and @is_living(:resource(id))
-    and @resources[Int(id)].newest() == added
+    and @holds.newest[Int(id)] == added
 }
 
 // Whether all that has changed is that a hold has gone, and with it the resource if it was the
@@ -182,9 +155,9 @@ pub spec fn Ledger.has_dropped(
   @differs_only_for(was, id)
     and @has_moved_hold(was, id, dropped, none)
     and @resources.get(Int(id)) is some(resource)
-    and resource.owned_since <= was.resources[Int(id)].owned_since
+    and @holds.newest[Int(id)].since <= was.holds.newest[Int(id)].since
     and (resource.released is none
-      or resource == ResourceEntry { ..was.resources[Int(id)], released: now })
+      or resource.released == now and @holds.newest[Int(id)] == was.holds.newest[Int(id)])
 }
 
 // Whether a resource has been released, or all its owners have ended.
@@ -195,12 +168,12 @@ pub spec fn Ledger.is_ownerless(self, id: ResourceId) -> Bool {
   }
 }
 
-// Whether the ledger says all that it did, though it may have ruled out some sharers.
+// Whether the ledger says all that it did, though it may have seen that more owners have ended.
 pub spec fn Ledger.says_the_same_as(self, was: Ledger) -> Bool {
   identical(@scopes, was.scopes)
     and identical(@resources, was.resources)
     and identical(@names, was.names)
-    and identical(@older, was.older)
+    and @holds.are_the_same_as(was.holds)
 }
 
 // Whether all that the ledger records happened before this time.
@@ -209,10 +182,9 @@ pub spec fn Ledger.is_before(self, now: Int) -> Bool {
     and (every scope in @scopes.entries {
       if scope.closed is some(end) { end < now }
     })
+    and (every hold in @holds.newest { hold.since < now })
     and every resource in @resources {
-      resource.acquired < now
-        and resource.owned_since < now
-        and if resource.released is some(end) { end < now }
+      resource.acquired < now and if resource.released is some(end) { end < now }
     }
 }
 
@@ -255,9 +227,14 @@ pub fn Ledger.holds_on(self, resource: ResourceId) -> List<HoldEntry> {
   claim hold_stack.are_in_order(result)
   claim every hold: HoldEntry { result.has(hold) == @has_hold(resource, hold) }
 
-  if resource.released is not none { return [] }
-  older = @older.get(resource) else return [@resources[resource].newest()]
-  older.oldest_first() + [@resources[resource].newest()]
+  if resource.released is none { @holds.on(resource) } else { [] }
+}
+
+// Returns a resource's newest hold, or the last to go if it has been released.
+pub fn Ledger.newest_hold(self, resource: ResourceId) -> HoldEntry {
+  proved require @has(:resource(resource))
+
+  @holds.newest[Int(resource)]
 }
 
 pub fn Ledger.is_owner(self, resource: ResourceId, who: Owner) -> Bool {
@@ -265,33 +242,34 @@ pub fn Ledger.is_owner(self, resource: ResourceId, who: Owner) -> Bool {
   claim result == @has_hold_by(resource, who)
 
   proof @holds_are_sound()
-  resource.released is none
-    and (who == resource.owner or @older.get(resource) is some(older) and older.has_owner(who))
+  resource.released is none and @holds.has_owner(resource, who)
 }
 
-// Returns when a resource's last owner ended, if all its other owners have ended too. It forgets
-// the sharers that it rules out, so that asking again and again takes linear time in all.
+// Returns when a resource's last owner ended, if all its other owners have ended too.
 pub fn Ledger.orphaned_at(edit self, resource: ResourceId) -> Size? {
   proved require @is_living(:resource(resource))
   claim @says_the_same_as(old self)
   claim result
     == if (old self).is_ownerless(resource) {
-      @end_of(@resources[Int(resource)].owner)
+      @end_of(@holds.newest[Int(resource)].owner)
     } else {
       none
     }
 
   proof @holds_are_sound()
-  end = try @end_of(resource.owner)
-  while @sharers.get(resource)?.last() is some(sharer) {
-    decreases @sharers.get(resource)?.size else 0
-    invariant @says_the_same_as(old self)
-
-    if @is_owner(resource, sharer) and @end_of(sharer) is none { return none }
-    if edit @sharers.get(resource) is some(sharers) { _ = sharers.pop() }
+  if not @holds.have_all_ended(resource, owner => has_ended(owner, @scopes, @resources)) {
+    return none
   }
 
-  end
+  @end_of(@newest_hold(resource).owner)
+}
+
+// This takes just the parts of a ledger that it reads, so that the holds can change meanwhile.
+fn has_ended(owner: Owner, scopes: Scopes, resources: [ResourceEntry]) -> Bool {
+  match owner {
+    :scope(id) => scopes.entries.get(Int(id))?.closed is not none
+    :resource(id) => resources.get(Int(id))?.released is not none
+  }
 }
 
 // Returns those of the resources that have been released, or whose owners have all ended.
@@ -309,7 +287,7 @@ pub fn Ledger.find_ownerless(edit self, resources: [ResourceId]) -> List<Resourc
       ownerless.has(id) == (resources[..done].has(id) and (old self).is_ownerless(id))
     }
 
-    proof @sharers_change_nothing(old self)
+    proof @seen_ends_change_nothing(old self)
     if (resource.released else @orphaned_at(resource)) is not none { ownerless.push(resource) }
   }
 
@@ -349,7 +327,8 @@ pub fn Ledger.acquire(edit self, name: Str, owner: Owner, now: Size) {
 
   if @names.bearers.get(name) is some(:scope(_)) { @refuse_if_in_use(name) }
   resource = ResourceId(@resources.size)
-  @resources.push(ResourceEntry { name, acquired: now, owner, owned_since: now })
+  @resources.push(ResourceEntry { name, acquired: now })
+  @holds.begin(HoldEntry { owner, since: now })
   @names.give(name, :resource(resource))
   @received.get_or_insert(owner, []).push(resource)
 }
@@ -358,10 +337,8 @@ pub fn Ledger.retain(edit self, resource: ResourceId, owner: Owner, now: Size) {
   proved require @can_give(resource, owner, now)
   claim @has_given(old self, resource, none, HoldEntry { owner, since: now })
 
-  newest = @resources[resource].newest()
-  @replace_newest(resource, owner, now)
-  @sharers.get_or_insert(resource, []).push(newest.owner)
-  @older.get_or_insert(resource, HoldStack.new()).push(newest)
+  @received.get_or_insert(owner, []).push(resource)
+  @holds.push(resource, HoldEntry { owner, since: now })
 }
 
 // Moves the giver's newest hold, and returns it as it was.
@@ -376,15 +353,8 @@ pub fn Ledger.transfer(
   claim result.owner == giver and (old self).is_owners_newest(resource, result)
   claim @has_given(old self, resource, result, HoldEntry { owner: heir, since: now })
 
-  newest = @resources[resource].newest()
-  if giver == newest.owner {
-    @replace_newest(resource, heir, now)
-    return newest
-  }
-
-  moved = @release(resource, giver, now)
-  @retain(resource, heir, now)
-  moved
+  @received.get_or_insert(heir, []).push(resource)
+  @holds.hand_over(resource, giver, HoldEntry { owner: heir, since: now })
 }
 
 // Drops an owner's newest hold and returns it. The resource is released if no other remains.
@@ -393,27 +363,9 @@ pub fn Ledger.release(edit self, resource: ResourceId, owner: Owner, now: Size) 
   claim result.owner == owner and (old self).is_owners_newest(resource, result)
   claim @has_dropped(old self, resource, result, now)
 
-  newest = @resources[resource].newest()
-  if edit @older.get(resource) is some(older) {
-    if owner != newest.owner { return older.drop_newest_of(owner) else never }
-
-    if older.drop_newest() is some(next) {
-      resource.owner = next.owner
-      resource.owned_since = next.since
-      return newest
-    }
-  }
-
+  if @holds.drop(resource, owner) is some(dropped) { return dropped }
   resource.released = now
-  newest
-}
-
-fn Ledger.replace_newest(edit self, resource: ResourceId, owner: Owner, now: Size) {
-  proved require @can_give(resource, owner, now)
-
-  resource.owner = owner
-  resource.owned_since = now
-  @received.get_or_insert(owner, []).push(resource)
+  @newest_hold(resource)
 }
 
 // A scope can only take a name, or lose its own, once that name's latest bearer has ended.

@@ -80,3 +80,17 @@ test "a resource is orphaned once each owner has ended or let go" {
 
   expect ledger.orphaned_at(file) == 6
 }
+
+test "a new hold is looked at, even if it takes the place of holds whose owners had ended" {
+  (start, file, a, b) = with_a_shared_file()
+  var ledger = start
+  _ = ledger.close(ledger.names.find_scope("a"), 6)
+  _ = ledger.close(ledger.names.find_scope("b"), 7)
+  expect ledger.orphaned_at(file) == 7
+
+  for now in 8..=9 { _ = ledger.release(file, b, now) }
+  ledger.open("c", none, 10)
+  ledger.retain(file, ledger.names.find_owner("c"), 11)
+  ledger.retain(file, a, 12)
+  expect ledger.orphaned_at(file) is none
+}

@@ -8,7 +8,7 @@ import ./events { Event }
 import ./findings { Finding }
 import ./history
 import ./hold_stack { HoldEntry }
-import ./ledger { Ledger, Owner, ResourceEntry, ResourceId, max_events }
+import ./ledger { Ledger, Owner, ResourceId, max_events }
 import ./scopes { ScopeId }
 
 // The thing in the trace that an id stands for.
@@ -29,9 +29,10 @@ pub spec fn mirrors(ledger: Ledger, events: [Event], now: Int) -> Bool {
     and (every resource in ledger.resources {
       is_time(resource.released, history.released_at(events, now, resource.acquired))
     })
-    and every resource in ledger.resources {
-      resource.owned_since == history.received_at(events, now, resource.acquired)
-        and thing_of(ledger, resource.owner) == history.receiver(events, resource.owned_since)
+    and every at, resource in ledger.resources {
+      newest = ledger.holds.newest[at]
+      newest.since == history.received_at(events, now, resource.acquired)
+        and thing_of(ledger, newest.owner) == history.receiver(events, newest.since)
     }
 }
 

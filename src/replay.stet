@@ -211,7 +211,7 @@ fn Replay.judge_transfer(edit self, resource: ResourceId, giver: Owner, heir: Ow
   if resource.released is some(release) {
     @blame(:late_use, release)
   } else if not @ledger.is_owner(resource, giver) {
-    @blame(:not_the_owner, resource.owned_since)
+    @blame(:not_the_owner, @ledger.newest_hold(resource).since)
   } else if (@ledger.end_of(giver) else @ledger.end_of(heir)) is some(end) {
     @blame(:owner_ended, end)
   }
@@ -321,7 +321,7 @@ fn Replay.judge_release(edit self, resource: ResourceId, releaser: Owner) {
   } else if not @ledger.is_owner(resource, releaser) {
     match @last_release_calls.get((resource, releaser)) {
       some(release) => @blame(:double_release, release)
-      none => @blame(:not_the_owner, resource.owned_since)
+      none => @blame(:not_the_owner, @ledger.newest_hold(resource).since)
     }
   } else if releaser is :scope(scope) and scope.closed is some(end) {
     // Only a scope can be too late. A released resource may go on to release what it owns, as a
@@ -341,7 +341,7 @@ fn Replay.judge_borrows(edit self, affected: [ResourceId], was: ProofOnly<Replay
   proof stays_applied(was, old self, self)
   proof holds_are_applied(was, self)
   prove mirror.leaves_ownerless(@ledger, was.ledger, resources) by {
-    @ledger.sharers_change_nothing(old @ledger)
+    @ledger.seen_ends_change_nothing(old @ledger)
   }
 
   spec unjudged = @borrows
@@ -366,7 +366,7 @@ fn Replay.owner_to_take_from(self, resource: ResourceId, actor: Owner) -> Owner 
   proved require @ledger.is_living(:resource(resource))
   claim @ledger.has_hold_by(resource, result)
 
-  if @ledger.is_owner(resource, actor) { actor } else { resource.owner }
+  if @ledger.is_owner(resource, actor) { actor } else { @ledger.newest_hold(resource).owner }
 }
 
 // Returns when it became too late to touch a resource, because it, its user or all its owners

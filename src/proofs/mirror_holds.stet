@@ -108,7 +108,7 @@ pub proof fn taken_hold_agrees(
     events[now].action is :transfer(_, _) | :release(_)
   require ledger.is_owners_newest(id, taken)
   require taken.owner
-    == if ledger.has_hold_by(id, actor) { actor } else { ledger.resources[Int(id)].owner }
+    == if ledger.has_hold_by(id, actor) { actor } else { ledger.holds.newest[Int(id)].owner }
 
   spec thing = ledger.resources[Int(id)].acquired
   claim history.hold_taken(events, now, thing) == Int(taken.since)
@@ -190,16 +190,17 @@ pub proof fn ledger_follows_holds(
 
   spec earlier = was.resources[Int(id)]
   spec entry = ledger.resources[Int(id)]
+  spec newest = ledger.holds.newest[Int(id)]
 
   require history.moves_holds(events, now, earlier.acquired)
-  require entry.released is none or entry == ResourceEntry { ..earlier, released: now }
+  require entry.released is none or entry.released == now and newest == was.holds.newest[Int(id)]
 
   claim mirrors(ledger, events, now + 1)
 
   prove every owner: Owner { thing_of(ledger, owner) == thing_of(was, owner) }
   prove is_time(entry.released, history.released_at(events, now + 1, entry.acquired))
-      and entry.owned_since == history.received_at(events, now + 1, entry.acquired)
-      and thing_of(ledger, entry.owner) == history.receiver(events, entry.owned_since) by {
+      and newest.since == history.received_at(events, now + 1, entry.acquired)
+      and thing_of(ledger, newest.owner) == history.receiver(events, newest.since) by {
     holds_agree(ledger, events, now + 1, id)
     ledger.holds_are_sound()
     history.holds_keep_alive(events, now + 1, entry.acquired)

@@ -50,7 +50,7 @@ spec fn Replay.has_only_blamed(self, earlier: Replay) -> Bool {
   identical(self, Replay { ..earlier, faults: @faults }) and @has_blamed(earlier)
 }
 
-// Whether all that has changed is that the ledger has ruled out some sharers.
+// Whether all that has changed is that the ledger has seen that more owners have ended.
 spec fn Replay.says_the_same_as(self, earlier: Replay) -> Bool {
   identical(self, Replay { ..earlier, ledger: @ledger })
     and @ledger.says_the_same_as(earlier.ledger)
@@ -99,14 +99,14 @@ proof fn stays_ready(earlier: Replay, state: Replay) {
   require earlier.is_ready(), state.says_the_same_as(earlier)
   claim state.is_ready() and state.ledger.has_the_holds_of(earlier.ledger)
 
-  state.ledger.sharers_change_nothing(earlier.ledger)
+  state.ledger.seen_ends_change_nothing(earlier.ledger)
 }
 
 proof fn stays_applied(was: Replay, earlier: Replay, state: Replay) {
   require earlier.has_applied(was), state.says_the_same_as(earlier)
   claim state.has_applied(was)
 
-  state.ledger.sharers_change_nothing(earlier.ledger)
+  state.ledger.seen_ends_change_nothing(earlier.ledger)
 }
 
 proof fn holds_are_applied(was: Replay, state: Replay) {
@@ -203,7 +203,7 @@ spec fn Replay.would_take(self, resource: ResourceId, actor: Owner, hold: HoldEn
       == if @ledger.has_hold_by(resource, actor) {
         actor
       } else {
-        @ledger.resources[Int(resource)].owner
+        @ledger.holds.newest[Int(resource)].owner
       }
 }
 
