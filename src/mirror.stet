@@ -1,7 +1,7 @@
 // Says when what the replay has noted is right about a trace. It proves that it stays so after each
 // event.
 
-part proofs/mirror, proofs/mirror_holds
+part proofs/mirror, proofs/mirror_holds, proofs/mirror_times
 
 import ./borrows { Borrows }
 import ./events { Event }
@@ -9,6 +9,7 @@ import ./findings { Finding }
 import ./history
 import ./hold_stack { HoldEntry }
 import ./ledger { Ledger, Owner, ResourceId, max_events }
+import ./replay { Times }
 import ./scopes { ScopeId }
 
 // The thing in the trace that an id stands for.
@@ -122,7 +123,7 @@ pub spec fn has_its_borrows(borrows: Borrows, ledger: Ledger, events: [Event], n
 }
 
 pub spec fn has_its_partings(
-  last_partings: Map<(ResourceId, Owner), Size>,
+  last_partings: Times,
   ledger: Ledger,
   events: [Event],
   now: Int,
@@ -142,7 +143,7 @@ pub spec fn has_its_partings(
 
 // Whether each one's latest release of each unreleased resource has been noted.
 pub spec fn has_its_release_calls(
-  last_release_calls: Map<(ResourceId, Owner), Size>,
+  last_release_calls: Times,
   ledger: Ledger,
   events: [Event],
   now: Int,
@@ -177,6 +178,10 @@ pub spec fn changes_holds(events: [Event], now: Int) -> Bool {
     or findings.subject_of(events, now) is some(resource)
       and history.moves_holds(events, now, resource)
       and history.released_at(events, now, resource) is none
+}
+
+pub spec fn has_the_same_ids(ledger: Ledger, was: Ledger) -> Bool {
+  every id: Owner { thing_of(ledger, id) == thing_of(was, id) }
 }
 
 // Whether the ids stand for what they did, apart from a new one for the event at `now`.

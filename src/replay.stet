@@ -35,6 +35,9 @@ pub BadTrace is Shown {
 
 pub data Outcome { ledger: Ledger, faults: List<Fault> }
 
+// When each scope or resource last did something with a resource.
+pub type Times = Map<(ResourceId, Owner), Size>
+
 type Replay {
   events: [Event],
   now: Size = 0,
@@ -42,9 +45,9 @@ type Replay {
   borrows: Borrows = Borrows.new(),
   faults: List<Fault> = [],
   // When each one last gave back a borrow of a resource or had a hold on it taken, by whoever.
-  last_partings: Map<(ResourceId, Owner), Size> = Map(),
+  last_partings: Times = Map(),
   // When each one last called release on a resource that outlived the call, whoever's hold went.
-  last_release_calls: Map<(ResourceId, Owner), Size> = Map(),
+  last_release_calls: Times = Map(),
 }
   claim are_quoted(@faults, @events)
 

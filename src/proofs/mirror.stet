@@ -52,28 +52,6 @@ pub proof fn borrows_carry_over(
   claim has_its_borrows(after, ledger, events, now + 1)
 }
 
-pub proof fn parting_is_noted(
-  last_partings: Map<(ResourceId, Owner), Size>,
-  after: Map<(ResourceId, Owner), Size>,
-  was: Ledger,
-  ledger: Ledger,
-  events: [Event],
-  now: Size,
-  resource: ResourceId,
-  former: Owner,
-) {
-  require has_its_partings(last_partings, was, events, now), has_its_things(was, events, now)
-  require every id: Owner { thing_of(ledger, id) == thing_of(was, id) }
-  require was.has(:resource(resource)),
-    thing_of(was, :resource(resource)) == findings.subject_of(events, now)
-  require was.has(former), thing_of(was, former) == findings.parter(events, now)
-  require every key: (ResourceId, Owner) {
-    after.get(key) == if key == (resource, former) { some(now) } else { last_partings.get(key) }
-  }
-
-  claim has_its_partings(after, ledger, events, now + 1)
-}
-
 pub proof fn actor_has_its_borrows(
   borrows: Borrows,
   ledger: Ledger,

@@ -1,4 +1,4 @@
-// Lemmas that carry the ledger's holds, and who has released what, over one event.
+// Lemmas that carry the ledger's holds over one event.
 part of mirror
 
 pub proof fn holds_agree(ledger: Ledger, events: [Event], now: Int, id: ResourceId) {
@@ -151,10 +151,10 @@ pub proof fn moved_hold_is_noted(
     events[now].action is :release(_)
   }
 
-  claim every id: Owner { thing_of(ledger, id) == thing_of(was, id) }
+  claim has_the_same_ids(ledger, was)
   claim has_its_holds(ledger, events, now + 1)
 
-  prove every id: Owner { thing_of(ledger, id) == thing_of(was, id) }
+  prove has_the_same_ids(ledger, was)
   prove are_holds_of(ledger, resource, history.holds_on(events, now + 1, thing), events) by {
     holds_agree(was, events, now, resource)
     history.holds_keep_alive(events, now, thing)
@@ -197,7 +197,7 @@ pub proof fn ledger_follows_holds(
 
   claim mirrors(ledger, events, now + 1)
 
-  prove every owner: Owner { thing_of(ledger, owner) == thing_of(was, owner) }
+  prove has_the_same_ids(ledger, was)
   prove is_time(entry.released, history.released_at(events, now + 1, entry.acquired))
       and newest.since == history.received_at(events, now + 1, entry.acquired)
       and thing_of(ledger, newest.owner) == history.receiver(events, newest.since) by {
@@ -205,39 +205,4 @@ pub proof fn ledger_follows_holds(
     ledger.holds_are_sound()
     history.holds_keep_alive(events, now + 1, entry.acquired)
   }
-}
-
-pub proof fn release_calls_carry_over(
-  last_release_calls: Map<(ResourceId, Owner), Size>,
-  was: Ledger,
-  ledger: Ledger,
-  events: [Event],
-  now: Size,
-) {
-  require has_its_release_calls(last_release_calls, was, events, now),
-    keeps_ids(ledger, was, now),
-    not is_partial_release(events, now)
-  claim has_its_release_calls(last_release_calls, ledger, events, now + 1)
-}
-
-pub proof fn release_call_is_noted(
-  last_release_calls: Map<(ResourceId, Owner), Size>,
-  after: Map<(ResourceId, Owner), Size>,
-  was: Ledger,
-  ledger: Ledger,
-  events: [Event],
-  now: Size,
-  resource: ResourceId,
-  releaser: Owner,
-) {
-  require has_its_release_calls(last_release_calls, was, events, now),
-    has_its_things(was, events, now)
-  require every id: Owner { thing_of(ledger, id) == thing_of(was, id) }
-  require are_acting(resource, releaser, was, events, now), events[now].action is :release(_)
-  require every key: (ResourceId, Owner) {
-    after.get(key)
-      == if key == (resource, releaser) { some(now) } else { last_release_calls.get(key) }
-  }
-
-  claim has_its_release_calls(after, ledger, events, now + 1)
 }

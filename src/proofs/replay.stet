@@ -174,19 +174,6 @@ spec fn is_expiry(time: Size?, events: [Event], now: Int) -> Bool {
     )
 }
 
-// Whether a map is as it was, but for the time of one key.
-spec fn has_noted(
-  after: Map<(ResourceId, Owner), Size>,
-  before: Map<(ResourceId, Owner), Size>,
-  resource: ResourceId,
-  who: Owner,
-  now: Size,
-) -> Bool {
-  every key: (ResourceId, Owner) {
-    after.get(key) == if key == (resource, who) { some(now) } else { before.get(key) }
-  }
-}
-
 // Whether it's the same event as in that state, whose fault has been noted, and no borrow touched.
 spec fn Replay.is_partway_from(self, was: Replay) -> Bool {
   identical(@events, was.events)
@@ -241,7 +228,7 @@ proof fn transfer_is_applied(
   require was.is_ready_for(resource, giver), events[now].action is :transfer(_, _)
   require was.would_take(resource, giver, moved), mirror.is_given(added, was.ledger, events, now)
   require state.is_partway_from(was), state.ledger.has_given(was.ledger, resource, moved, added)
-  require has_noted(state.last_partings, was.last_partings, resource, moved.owner, now),
+  require mirror.has_noted(state.last_partings, was.last_partings, resource, moved.owner, now),
     identical(state.last_release_calls, was.last_release_calls)
 
   claim state.is_ready_to_judge(was, [resource])
@@ -269,8 +256,10 @@ proof fn release_is_applied(
   require was.would_take(resource, releaser, dropped)
   require state.is_partway_from(was), state.ledger.has_dropped(was.ledger, resource, dropped, now)
   require if state.ledger.is_living(:resource(resource)) {
-    has_noted(state.last_partings, was.last_partings, resource, dropped.owner, now)
-      and has_noted(state.last_release_calls, was.last_release_calls, resource, releaser, now)
+    mirror.has_noted(state.last_partings, was.last_partings, resource, dropped.owner, now)
+      and mirror.has_noted(
+        state.last_release_calls, was.last_release_calls, resource, releaser, now,
+      )
   } else {
     identical(state.last_partings, was.last_partings)
       and identical(state.last_release_calls, was.last_release_calls)
