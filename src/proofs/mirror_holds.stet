@@ -1,14 +1,14 @@
 // Lemmas that carry the ledger's holds over one event.
 part of mirror
 
+spec fn has_holds_on(ledger: Ledger, id: ResourceId, events: [Event], now: Int) -> Bool {
+  ledger.resources.get(Int(id)) is some(resource)
+    and are_holds_of(ledger, id, history.holds_on(events, now, resource.acquired), events)
+}
+
 pub proof fn holds_agree(ledger: Ledger, events: [Event], now: Int, id: ResourceId) {
   require has_its_holds(ledger, events, now), ledger.has(:resource(id))
-  claim are_holds_of(
-    ledger,
-    id,
-    history.holds_on(events, now, ledger.resources[Int(id)].acquired),
-    events,
-  )
+  claim has_holds_on(ledger, id, events, now)
 }
 
 pub proof fn owners_agree(ledger: Ledger, events: [Event], now: Int, id: ResourceId, owner: Owner) {
@@ -22,21 +22,57 @@ pub proof fn owners_agree(ledger: Ledger, events: [Event], now: Int, id: Resourc
   ids_are_distinct(ledger, events, now)
 }
 
-// A resource keeps its holds through an event that doesn't move them.
+// Whether neither an event nor the ledger has moved a resource's holds.
+spec fn leaves_alone(
+  was: Ledger,
+  ledger: Ledger,
+  events: [Event],
+  now: Size,
+  id: ResourceId,
+) -> Bool {
+  was.resources.get(Int(id)) is some(resource)
+    and not (history.moves_holds(events, now, resource.acquired) and was.is_living(:resource(id)))
+    and every hold: HoldEntry { ledger.has_hold(id, hold) == was.has_hold(id, hold) }
+}
+
 proof fn holds_are_kept(was: Ledger, ledger: Ledger, events: [Event], now: Size, id: ResourceId) {
   require mirrors(was, events, now), has_its_holds(was, events, now), keeps_ids(ledger, was, now)
-  require was.has(:resource(id)),
-    every hold: HoldEntry { ledger.has_hold(id, hold) == was.has_hold(id, hold) }
+  require leaves_alone(was, ledger, events, now, id)
 
   spec thing = was.resources[Int(id)].acquired
-
-  require not (history.moves_holds(events, now, thing) and was.is_living(:resource(id)))
-
   claim thing_of(ledger, :resource(id)) == Int(thing)
   claim are_holds_of(ledger, id, history.holds_on(events, now + 1, thing), events)
 
   holds_agree(was, events, now, id)
   history.holds_keep_alive(events, now, thing)
+}
+
+// An event changes the holds of one resource at most. So if those are right after it, all are.
+proof fn all_holds_are_noted(
+  was: Ledger,
+  ledger: Ledger,
+  events: [Event],
+  now: Size,
+  changed: ResourceId?,
+) {
+  require mirrors(was, events, now), has_its_holds(was, events, now), keeps_ids(ledger, was, now)
+  require every id: ResourceId {
+    if ledger.has(:resource(id)) {
+      if id == changed {
+        has_holds_on(ledger, id, events, now + 1)
+      } else {
+        leaves_alone(was, ledger, events, now, id)
+      }
+    }
+  }
+
+  claim has_its_holds(ledger, events, now + 1)
+
+  prove every id: ResourceId {
+    if ledger.has(:resource(id)) { has_holds_on(ledger, id, events, now + 1) }
+  } by {
+    if id != changed { holds_are_kept(was, ledger, events, now, id) }
+  }
 }
 
 pub proof fn holds_carry_over(was: Ledger, ledger: Ledger, events: [Event], now: Size) {
@@ -46,18 +82,7 @@ pub proof fn holds_carry_over(was: Ledger, ledger: Ledger, events: [Event], now:
     not changes_holds(events, now)
   claim has_its_holds(ledger, events, now + 1)
 
-  prove every id: ResourceId {
-    if ledger.has(:resource(id)) {
-      are_holds_of(
-        ledger,
-        id,
-        history.holds_on(events, now + 1, ledger.resources[Int(id)].acquired),
-        events,
-      )
-    }
-  } by {
-    holds_are_kept(was, ledger, events, now, id)
-  }
+  all_holds_are_noted(was, ledger, events, now, none)
 }
 
 pub proof fn first_hold_is_noted(
@@ -74,18 +99,7 @@ pub proof fn first_hold_is_noted(
   require ledger.has_moved_hold(was, resource, none, added), is_given(added, was, events, now)
   claim has_its_holds(ledger, events, now + 1)
 
-  prove every id: ResourceId {
-    if ledger.has(:resource(id)) {
-      are_holds_of(
-        ledger,
-        id,
-        history.holds_on(events, now + 1, ledger.resources[Int(id)].acquired),
-        events,
-      )
-    }
-  } by {
-    if id != resource { holds_are_kept(was, ledger, events, now, id) }
-  }
+  all_holds_are_noted(was, ledger, events, now, resource)
 }
 
 pub spec fn is_given(hold: HoldEntry, ledger: Ledger, events: [Event], now: Int) -> Bool {
@@ -163,18 +177,7 @@ pub proof fn moved_hold_is_noted(
     prove if added is some(hold) { ledger.has_hold(resource, hold) }
   }
 
-  prove every id: ResourceId {
-    if ledger.has(:resource(id)) {
-      are_holds_of(
-        ledger,
-        id,
-        history.holds_on(events, now + 1, ledger.resources[Int(id)].acquired),
-        events,
-      )
-    }
-  } by {
-    if id != resource { holds_are_kept(was, ledger, events, now, id) }
-  }
+  all_holds_are_noted(was, ledger, events, now, resource)
 }
 
 // Once a resource's holds are right, so are its last owner and whether it's released.
