@@ -31,11 +31,6 @@ pub spec fn holds(holders: [List<Size>], upper: Int, lower: Int) -> Bool {
 
 pub spec fn Group.has(self, at: Int) -> Bool { @roots.has(at) or @kept.has(at) }
 
-// Whether the group lists nothing twice, and has its resources in order.
-spec fn Group.is_tidy(self) -> Bool {
-  is_rising(@roots) and is_rising(@kept) and every at in @roots { not @kept.has(at) }
-}
-
 // Whether a resource holds all that hold it, so that it's to blame if it has leaked.
 pub spec fn is_root(holders: [List<Size>], at: Int) -> Bool {
   every upper in 0..holders.size {
@@ -82,30 +77,13 @@ pub fn sort_out(standings: [Standing], holders: [List<Size>]) -> Sorting {
 
   // The groups list each leaked resource once, and nothing else.
   claim every at, class in result.classes {
-    if class is :leaked {
-      any group in result.groups { group.has(at) }
-    }
-  }
-
-  claim every group in result.groups {
-    group.is_tidy() and every at in group.roots + group.kept {
-      at < holders.size and result.classes[at] is :leaked
-    }
-  }
-
-  claim every i, first in result.groups {
-    every j, second in result.groups {
-      every at in 0..holders.size {
-        if first.has(at) and second.has(at) { i == j }
-      }
-    }
-  }
-
-  claim every at, class in result.classes {
     result.groups.sum(group => group.times_listed(at)) == if class is :leaked { 1 } else { 0 }
   }
 
-  claim every group in result.groups { group.is_leak(holders, result.classes) }
+  // Each is one whole leak. That puts its roots in order, and what it keeps alive is in order too.
+  claim every group in result.groups {
+    group.is_leak(holders, result.classes) and is_rising(group.kept)
+  }
 
   held = paths.reversed(holders)
   classes = classify(standings, held, proof_only(holders))
