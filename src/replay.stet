@@ -287,6 +287,10 @@ fn Replay.use(edit self, resource: ResourceId, user: Owner) {
   proof mirror.actor_has_its_borrows(@borrows, @ledger, @events, @now, resource, user)
   expiry = @expiry(resource, user)
   proof mirror.owners_agree(@ledger, @events, @now, resource, user)
+
+  // The cause of a fault has to be an earlier event. Saying so here saves a long search.
+  prove if expiry is some(cause) { cause < @now }
+  prove if @last_partings.get((resource, user)) is some(cause) { cause < @now }
   if (expiry else @parting(resource, user)) is some(cause) { @blame(:late_use, cause) }
   prove @has_blamed(old self)
 }
