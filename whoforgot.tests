@@ -1,49 +1,21 @@
-import ./src/script { script }
-
-fn names(resources: [Resource]) -> Text { resources.map(resource => resource.name).join(" ") }
-
-// Returns each leak's kind, its roots, what they keep alive and the index of its cause.
-fn leaks_of(text: Str) -> List<(LeakKind, Text, Text, Int)> {
-  audit(script(text)).origins
-    .flat_map(origin => origin.leaks)
-    .map(leak => (leak.kind, names(leak.roots), names(leak.keeps_alive), Int(leak.cause.index)))
+import ./tests/helpers {
+  captured_view, classes_of, faults_of, holds_of, leaks_in, numbered_report_of, outline, report_of,
+  request, script,
 }
-
-fn indexes(resources: [Resource]) -> List<Int> { resources.map(resource => Int(resource.acquired)) }
-
-// As leaks_of, for resources that share names. Each is given by the event that acquired it.
-fn indexed_leaks_of(text: Str) -> List<(LeakKind, List<Int>, List<Int>, Int)> {
-  audit(script(text)).origins
-    .flat_map(origin => origin.leaks)
-    .map(leak => (leak.kind, indexes(leak.roots), indexes(leak.keeps_alive), Int(leak.cause.index)))
-}
-
-fn classes_of(text: Str) -> List<Class> {
-  audit(script(text)).resources.map(resource => resource.class)
-}
-
-fn faults_of(text: Str) -> List<(FaultKind, Int, Int)> {
-  audit(script(text)).faults
-    .map(fault => (fault.kind, Int(fault.step.index), Int(fault.cause.index)))
-}
-
-// The start of README.md's example.
-const request = "open request @ serve.stet:10; acquire connection request @ serve.stet:11; "
-  + "acquire buffer connection @ net.stet:40"
 
 expect audit([]).is_clean()
 
 test "each resource is released, still owned or leaked" {
-  result =
-    audit(script("open a; open b a; acquire x a; acquire y a; acquire z b; release x a; close b"))
-  expect result.resources.map(resource => resource.class) == [:released, :owned, :leaked]
-  expect Class.all.all(class => result.count(class) == 1)
+  report =
+    report_of("open a; open b a; acquire x a; acquire y a; acquire z b; release x a; close b")
+  expect classes_of(report) == [:released, :owned, :leaked]
+  expect Class.all.all(class => report.count(class) == 1)
 }
 
 test "a report is clean unless it has a fault or a leak" {
-  expect audit(script("open a; acquire x a")).is_clean()
-  expect not audit(script("open a; acquire x a; close a")).is_clean()
-  expect not audit(script("open a; acquire x a; release x a; release x a")).is_clean()
+  expect report_of("open a; acquire x a").is_clean()
+  expect not report_of("open a; acquire x a; close a").is_clean()
+  expect not report_of("open a; acquire x a; release x a; release x a").is_clean()
 }
 
 test "a resource says where it came from, who had it last, and who still has a hold" {
@@ -68,58 +40,60 @@ test "a resource says where it came from, who had it last, and who still has a h
 }
 
 test "what a leak holds is listed under it" {
-  expect leaks_of("open a; acquire z a; acquire x a; acquire y x; transfer z a y; close a")
-    == [(:forgotten, "x", "z y", 5)]
+  report = report_of("open a; acquire z a; acquire x a; acquire y x; transfer z a y; close a")
+  expect leaks_in(report.origins) == [(:forgotten, "x#2", "z#1 y#3", 5)]
 }
 
 test "what a released resource leaves behind is a root leak" {
-  expect leaks_of("open a; acquire x a; acquire y x; acquire z y; release x a")
-    == [(:forgotten, "y", "z", 4)]
+  report = report_of("open a; acquire x a; acquire y x; acquire z y; release x a")
+  expect leaks_in(report.origins) == [(:forgotten, "y#2", "z#3", 4)]
 }
 
 test "what's handed out of a scope before it closes isn't leaked" {
-  expect leaks_of("open a; open b a; acquire x b; acquire y x; transfer x b a; close b") == []
+  report = report_of("open a; open b a; acquire x b; acquire y x; transfer x b a; close b")
+  expect leaks_in(report.origins) == []
 }
 
 test "a borrow keeps nothing alive" {
-  expect leaks_of("open a; open b a; acquire x b; borrow x a; close b")
-    == [(:forgotten, "x", "", 4)]
+  report = report_of("open a; open b a; acquire x b; borrow x a; close b")
+  expect leaks_in(report.origins) == [(:forgotten, "x#2", "", 4)]
 }
 
 test "a ring is reported once, even while its scope is open" {
-  expect leaks_of("open a; acquire x a; acquire y x; acquire z y; acquire w y; transfer x a z")
-    == [(:ring, "x y z", "w", 5)]
-  expect leaks_of("open a; acquire x a; transfer x a x") == [(:ring, "x", "", 2)]
+  report = report_of("open a; acquire x a; acquire y x; acquire z y; acquire w y; transfer x a z")
+  expect leaks_in(report.origins) == [(:ring, "x#1 y#2 z#3", "w#4", 5)]
+  expect leaks_in(report_of("open a; acquire x a; transfer x a x").origins)
+    == [(:ring, "x#1", "", 2)]
 }
 
 test "a ring that's been broken is no longer one" {
   ring = "open a; acquire x a; acquire y x; transfer x a y"
-  expect leaks_of("{ring}; transfer y x a") == []
-  expect leaks_of("{ring}; release x y") == [(:forgotten, "y", "", 4)]
-  expect audit(script("{ring}; release x y; release y x")).is_clean()
+  expect leaks_in(report_of("{ring}; transfer y x a").origins) == []
+  expect leaks_in(report_of("{ring}; release x y").origins) == [(:forgotten, "y#2", "", 4)]
+  expect report_of("{ring}; release x y; release y x").is_clean()
 }
 
 test "a new scope with an old name doesn't inherit the old one's leaks" {
-  expect leaks_of("open a; acquire x a; close a; open a") == [(:forgotten, "x", "", 2)]
+  report = report_of("open a; acquire x a; close a; open a")
+  expect leaks_in(report.origins) == [(:forgotten, "x#1", "", 2)]
 }
 
 test "leaks are grouped by their root's origin, with the worst origin first" {
-  result = audit(
-    script(
-      "open a; acquire v a @ p:9; acquire w a @ p:2; acquire x a @ p:1; acquire y a @ p:2; "
-        + "acquire z y @ p:1; close a"
-    )
+  report = report_of(
+    "open a; acquire v a @ p:9; acquire w a @ p:2; acquire x a @ p:1; acquire y a @ p:2; "
+      + "acquire z y @ p:1; close a"
   )
 
-  expect result.origins.map(origin => (origin.place, origin.leaks.size, origin.lost_count()))
+  expect report.origins.map(origin => (origin.place, origin.leaks.size, origin.lost_count()))
     == [("p:2", 2, 3), ("p:9", 1, 1), ("p:1", 1, 1)]
 }
 
 test "a leak that happens twice is reported twice" {
   leaky = "{request}; close request @ serve.stet:20"
-  twice = "{leaky}; {leaky}"
-  expect indexed_leaks_of(twice) == [(:forgotten, [1], [2], 3), (:forgotten, [5], [6], 7)]
-  expect "{audit(script(twice))}" == """
+  twice = report_of("{leaky}; {leaky}")
+  expect leaks_in(twice.origins)
+    == [(:forgotten, "connection#1", "buffer#2", 3), (:forgotten, "connection#5", "buffer#6", 7)]
+  expect "{twice}" == """
     4 resources: 0 released, 0 still owned, 4 leaked. 0 faults.
 
     2 leaks from serve.stet:11, losing 4 resources
@@ -134,74 +108,76 @@ test "a leak that happens twice is reported twice" {
 
 test "a handle that's overwritten is still owned, and leaks when its scope closes" {
   overwritten = "open s; acquire buf s @ a:2; acquire buf s @ a:3; release buf s"
-  expect classes_of(overwritten) == [:owned, :released]
-  expect audit(script(overwritten)).is_clean()
+  report = report_of(overwritten)
+  expect classes_of(report) == [:owned, :released]
+  expect report.is_clean()
 
-  closed = "{overwritten}; close s"
+  closed = report_of("{overwritten}; close s")
   expect classes_of(closed) == [:leaked, :released] and faults_of(closed) == []
-  expect indexed_leaks_of(closed) == [(:forgotten, [1], [], 4)]
-  expect audit(script(closed)).origins.map(origin => origin.place) == ["a:2"]
+  expect leaks_in(closed.origins) == [(:forgotten, "buf#1", "", 4)]
+  expect closed.origins.map(origin => origin.place) == ["a:2"]
 }
 
 test "a request that tidies up doesn't release what an earlier one forgot" {
-  trace = "{request}; close request; "
-    + "{request}; release buffer connection; release connection request; close request"
-  expect classes_of(trace) == [:leaked, :leaked, :released, :released] and faults_of(trace) == []
-  expect indexed_leaks_of(trace) == [(:forgotten, [1], [2], 3)]
+  report = report_of(
+    "{request}; close request; "
+      + "{request}; release buffer connection; release connection request; close request"
+  )
+  expect classes_of(report) == [:leaked, :leaked, :released, :released] and faults_of(report) == []
+  expect leaks_in(report.origins) == [(:forgotten, "connection#1", "buffer#2", 3)]
 }
 
 test "a ring that's made twice is reported twice" {
   ring = "acquire a s; acquire b a; transfer a s b"
-  twice = "open s; {ring}; {ring}"
-  expect indexed_leaks_of(twice) == [(:ring, [1, 2], [], 3), (:ring, [4, 5], [], 6)]
+  twice = report_of("open s; {ring}; {ring}")
+  expect leaks_in(twice.origins) == [(:ring, "a#1 b#2", "", 3), (:ring, "a#4 b#5", "", 6)]
   expect faults_of(twice) == []
 }
 
 test "an acquisition that gives its own name as its owner is held by the old resource" {
-  expect indexed_leaks_of("open s; acquire node s; acquire node node; close s")
-    == [(:forgotten, [1], [2], 3)]
+  report = report_of("open s; acquire node s; acquire node node; close s")
+  expect leaks_in(report.origins) == [(:forgotten, "node#1", "node#2", 3)]
 }
 
 test "a resource that has lost its name is still borrowed" {
-  trace = "open s; open t; acquire buf s; borrow buf t; acquire buf s; release buf s; close s"
-  expect faults_of(trace) == [(:borrow_outlives_owner, 6, 3)]
-  expect classes_of(trace) == [:leaked, :released]
+  report =
+    report_of("open s; open t; acquire buf s; borrow buf t; acquire buf s; release buf s; close s")
+  expect faults_of(report) == [(:borrow_outlives_owner, 6, 3)]
+  expect classes_of(report) == [:leaked, :released]
 }
 
 test "a resource that has lost its name still borrows" {
-  trace = "open s; acquire x s; acquire y s; borrow x y; acquire y s; release y s; release x s"
-  expect faults_of(trace) == [(:borrow_outlives_owner, 6, 3)]
+  report =
+    report_of("open s; acquire x s; acquire y s; borrow x y; acquire y s; release y s; release x s")
+  expect faults_of(report) == [(:borrow_outlives_owner, 6, 3)]
 }
 
 test "a name doesn't go back to the old resource, even if both were meant to live at once" {
-  trace = "open s; open t; acquire c s; acquire c t; release c s; release c t; close s"
-  expect faults_of(trace) == [(:not_the_owner, 4, 3), (:double_release, 5, 4)]
-  expect classes_of(trace) == [:leaked, :released]
-  expect indexed_leaks_of(trace) == [(:forgotten, [2], [], 6)]
+  report = report_of("open s; open t; acquire c s; acquire c t; release c s; release c t; close s")
+  expect faults_of(report) == [(:not_the_owner, 4, 3), (:double_release, 5, 4)]
+  expect classes_of(report) == [:leaked, :released]
+  expect leaks_in(report.origins) == [(:forgotten, "c#2", "", 6)]
 }
 
 test "scopes stay strict about names, but only a name's latest bearer counts" {
   start = "open s; acquire x s; acquire x s"
   (event, name) = each(("open x", "x"), ("open x s", "x"), ("acquire s s", "s"), ("open s", "s"))
-  expect audit(script("{start}; {event}")) fails BadTrace {
+  expect report_of("{start}; {event}") fails BadTrace {
     step: Step { index: 3, .. },
     problem: :in_use(taken),
   } and taken == name
 
-  freed = "{start}; release x s; open x"
-  expect classes_of(freed) == [:owned, :released] and audit(script(freed)).is_clean()
+  freed = report_of("{start}; release x s; open x")
+  expect classes_of(freed) == [:owned, :released] and freed.is_clean()
 }
 
 test "a trace that can't be understood gets no report" {
-  expect audit(script("open a; acquire x a; release z a")) fails BadTrace {
-    problem: :unknown("z"),
-    ..,
-  }
+  expect report_of("open a; acquire x a; release z a") fails BadTrace { problem: :unknown("z"), .. }
 }
 
 test "a clean report is one line" {
   expect "{audit([])}" == "0 resources: 0 released, 0 still owned, 0 leaked. 0 faults."
-  expect "{audit(script("open a; acquire x a"))}"
+  expect "{report_of("open a; acquire x a")}"
     == "1 resource: 0 released, 1 still owned, 0 leaked. 0 faults."
 }
 
@@ -224,48 +200,39 @@ test "every count of a thousand or more is printed with commas" {
 }
 
 test "a forgotten leak that a caller built prints all of its roots, however many" {
-  found = audit(script("open a; acquire x a; acquire y a; close a"))
+  found = report_of("open a; acquire x a; acquire y a; close a")
   leak = Leak { ..found.origins[0].leaks[0], roots: copy found.resources[..each(0..=2)] }
   text = "{Report { ..found, origins: [Origin { place: "here", leaks: [leak] }] }}"
   expect text.count(" forgot ") == leak.roots.size
 }
 
-// Audits a script, in which each event's place is p: and its index.
-fn placed(text: Str) -> Report {
-  var trace = script(text)
-  for at in 0..trace.size { trace[at].place = "p:{at}" }
-  audit(trace)
-}
-
-// Returns the first resource's holds: each one's owner, the event that gave it and the owner's end.
-fn holds_of(text: Str) -> List<(Text, Size, Size?)> {
-  placed(text).resources[0].holds
-    .map(hold => (hold.owner, hold.given.index, hold.owner_ended?.index))
-}
-
 test "a buffer that two scopes share and each release is clean" {
   shared = "open s; open t; acquire buf s; retain buf t; release buf s; close s; use buf t"
-  expect classes_of(shared) == [:owned] and holds_of(shared) == [("t", 3, none)]
+  report = report_of(shared)
+  expect classes_of(report) == [:owned] and holds_of(report) == [("t", 3, none)]
 
-  done = "{shared}; release buf t; close t"
+  done = numbered_report_of("{shared}; release buf t; close t")
   expect classes_of(done) == [:released] and holds_of(done) == []
-  expect placed(done).resources[0] is Resource { owner: "t", received_at: "p:3", .. }
-  expect placed(shared).is_clean() and placed(done).is_clean()
+  expect done.resources[0] is Resource { owner: "t", received_at: "p:3", .. }
+  expect report.is_clean() and done.is_clean()
 }
 
 test "a second release by one owner takes the other's hold" {
-  trace = "open s; open t; acquire buf s; retain buf t; release buf s; use buf s; release buf s; "
-    + "use buf t"
-  expect faults_of(trace) == [(:late_use, 5, 4), (:double_release, 6, 4), (:late_use, 7, 6)]
-  expect classes_of(trace) == [:released]
+  report = report_of(
+    "open s; open t; acquire buf s; retain buf t; release buf s; use buf s; release buf s; "
+      + "use buf t"
+  )
+  expect faults_of(report) == [(:late_use, 5, 4), (:double_release, 6, 4), (:late_use, 7, 6)]
+  expect classes_of(report) == [:released]
 }
 
 test "every owner that forgot a hold is blamed" {
   trace = "open s; open t; acquire buf s; retain buf s; retain buf s; release buf s; "
     + "transfer buf s t; close t; close s"
-  expect indexed_leaks_of(trace) == [(:forgotten, [2], [], 7)]
-  expect holds_of(trace) == [("s", 2, 8), ("t", 6, 7)]
-  expect "{placed(trace)}" == """
+  report = report_of(trace)
+  expect leaks_in(report.origins) == [(:forgotten, "buf#2", "", 7)]
+  expect holds_of(report) == [("s", 2, 8), ("t", 6, 7)]
+  expect "{numbered_report_of(trace)}" == """
     1 resource: 0 released, 0 still owned, 1 leaked. 0 faults.
 
     1 leak from p:2, losing 1 resource
@@ -277,12 +244,13 @@ test "every owner that forgot a hold is blamed" {
 }
 
 test "an object whose callback captures it is a ring once its scope lets go or ends" {
-  captured = "open s; acquire view s; acquire callback view; retain view callback"
-  expect classes_of(captured) == [:owned, :owned] and placed(captured).is_clean()
+  held = report_of(captured_view)
+  expect classes_of(held) == [:owned, :owned] and held.is_clean()
 
-  trace = "{captured}; {each("release view s", "close s")}"
-  expect indexed_leaks_of(trace) == [(:ring, [1, 2], [], 3)] and faults_of(trace) == []
-  expect "{placed("{captured}; close s")}" == """
+  report = report_of("{captured_view}; {each("release view s", "close s")}")
+  expect leaks_in(report.origins) == [(:ring, "view#1 callback#2", "", 3)]
+    and faults_of(report) == []
+  expect "{numbered_report_of("{captured_view}; close s")}" == """
     2 resources: 0 released, 0 still owned, 2 leaked. 0 faults.
 
     1 leak from p:1, losing 2 resources
@@ -296,8 +264,9 @@ test "an object whose callback captures it is a ring once its scope lets go or e
 
 test "what two leaks hold is listed and counted under the first alone" {
   trace = "open s; acquire a s; acquire b s; acquire buf b; retain buf a; retain buf s; close s"
-  expect indexed_leaks_of(trace) == [(:forgotten, [1], [3], 6), (:forgotten, [2], [], 6)]
-  expect "{placed(trace)}" == """
+  expect leaks_in(report_of(trace).origins)
+    == [(:forgotten, "a#1", "buf#3", 6), (:forgotten, "b#2", "", 6)]
+  expect "{numbered_report_of(trace)}" == """
     3 resources: 0 released, 0 still owned, 3 leaked. 0 faults.
 
     1 leak from p:1, losing 2 resources
@@ -316,62 +285,55 @@ test "what two leaks hold is listed and counted under the first alone" {
 
 test "loops that share a member are one ring, until another leak holds them" {
   loops = "open s; acquire a s; acquire b a; acquire c a; retain a b; retain a c; release a s"
-  expect indexed_leaks_of(loops) == [(:ring, [1, 2, 3], [], 5)]
+  expect leaks_in(report_of(loops).origins) == [(:ring, "a#1 b#2 c#3", "", 5)]
 
-  held = "{loops}; acquire x s; retain c x; close s"
-  expect indexed_leaks_of(held) == [(:forgotten, [7], [1, 2, 3], 9)] and faults_of(held) == []
+  held = report_of("{loops}; acquire x s; retain c x; close s")
+  expect leaks_in(held.origins) == [(:forgotten, "x#7", "a#1 b#2 c#3", 9)] and faults_of(held) == []
 }
 
 test "a borrow lasts as long as any owner does" {
   borrowed = "open s; open t; open u; acquire buf s; retain buf t; borrow buf u; close s; use buf u"
-  expect classes_of(borrowed) == [:owned] and placed(borrowed).is_clean()
+  report = report_of(borrowed)
+  expect classes_of(report) == [:owned] and report.is_clean()
 
-  dropped = "{borrowed}; release buf t"
+  dropped = report_of("{borrowed}; release buf t")
   expect faults_of(dropped) == [(:borrow_outlives_owner, 8, 5)]
-  expect indexed_leaks_of(dropped) == [(:forgotten, [3], [], 6)]
+  expect leaks_in(dropped.origins) == [(:forgotten, "buf#3", "", 6)]
 }
 
 test "a stranger's release counts, and a retain doesn't bring back what's released" {
   trace = "open s; open t; open u; acquire buf s; retain buf t; release buf u; release buf s; "
     + "retain buf t"
-  expect faults_of(trace) == [(:not_the_owner, 5, 4), (:late_use, 7, 6)]
-  expect classes_of(trace) == [:released] and placed(trace).resources[0].owner == "s"
-  expect placed("{trace}; retain t s") fails BadTrace {
+  report = report_of(trace)
+  expect faults_of(report) == [(:not_the_owner, 5, 4), (:late_use, 7, 6)]
+  expect classes_of(report) == [:released] and report.resources[0].owner == "s"
+  expect numbered_report_of("{trace}; retain t s") fails BadTrace {
     step: Step { index: 8, .. },
     problem: :not_a_resource("t"),
   }
 }
 
 test "what an open scope holds by any path is owned, whoever else forgot it" {
-  trace =
+  report = report_of(
     "open s; open t; acquire a s; acquire b t; acquire buf a; retain buf b; retain buf t; close t"
-  expect classes_of(trace) == [:owned, :leaked, :owned]
-  expect indexed_leaks_of(trace) == [(:forgotten, [3], [], 7)]
+  )
+  expect classes_of(report) == [:owned, :leaked, :owned]
+  expect leaks_in(report.origins) == [(:forgotten, "b#3", "", 7)]
 }
 
 test "a ring's cause is a member's hold, even if an ended owner has a newer one" {
-  expect indexed_leaks_of("open s; acquire x s; retain x x; retain x s; close s")
-    == [(:ring, [1], [], 2)]
-}
-
-// Returns each origin's place, the first roots of its leaks, and how many resources it lost.
-fn outline(origins: [Origin]) -> List<(Text, List<Int>, Int)> {
-  origins.map(origin => {
-    (origin.place, origin.leaks.map(leak => Int(leak.roots[0].acquired)), origin.lost_count())
-  })
+  report = report_of("open s; acquire x s; retain x x; retain x s; close s")
+  expect leaks_in(report.origins) == [(:ring, "x#1", "", 2)]
 }
 
 const logger = "open s; acquire log s @ lib:1; acquire buf log @ lib:2; close s"
 
 test "an accepted leak takes what it holds with it, and leaves the report clean" {
-  result = audit(script(logger), accepted: ["lib:1"])
-  expect result.is_clean() and result.origins == [] and result.count(:leaked) == 2
-  expect outline(result.accepted) == [("lib:1", [1], 2)]
-
-  leak = result.accepted[0].leaks[0]
-  expect leak.kind is :forgotten and leak.cause.index == 3
-  expect indexes(leak.roots) == [1] and indexes(leak.keeps_alive) == [2]
-  expect "{result}" == """
+  report = report_of(logger, accepted: ["lib:1"])
+  expect report.is_clean() and report.origins == [] and report.count(:leaked) == 2
+  expect outline(report.accepted) == [("lib:1", [1], 2)]
+  expect leaks_in(report.accepted) == [(:forgotten, "log#1", "buf#2", 3)]
+  expect "{report}" == """
     2 resources: 0 released, 0 still owned, 2 leaked. 0 faults.
 
     1 accepted leak from lib:1, losing 2 resources
@@ -379,18 +341,17 @@ test "an accepted leak takes what it holds with it, and leaves the report clean"
 }
 
 test "only the exact place of a root accepts its leak" {
-  result = audit(script(logger), accepted: ["lib:2", "lib:", "lib:10", "LIB:1", "lib:1 ", ""])
-  expect result.accepted == [] and not result.is_clean()
-  expect result == audit(script(logger)) and "{result}" == "{audit(script(logger))}"
+  report = report_of(logger, accepted: ["lib:2", "lib:", "lib:10", "LIB:1", "lib:1 ", ""])
+  expect report.accepted == [] and not report.is_clean()
+  expect report == report_of(logger) and "{report}" == "{report_of(logger)}"
 }
 
 test "a new leak shows among accepted ones" {
-  trace =
-    script("open s; acquire log s @ lib:1; acquire file s @ app:1; acquire log s @ lib:1; close s")
-  result = audit(trace, accepted: ["lib:1", "lib:1"])
-  expect outline(result.accepted) == [("lib:1", [1, 3], 2)]
-  expect outline(result.origins) == [("app:1", [2], 1)] and not result.is_clean()
-  expect "{result}" == """
+  trace = "open s; acquire log s @ lib:1; acquire file s @ app:1; acquire log s @ lib:1; close s"
+  report = report_of(trace, accepted: ["lib:1", "lib:1"])
+  expect outline(report.accepted) == [("lib:1", [1, 3], 2)]
+  expect outline(report.origins) == [("app:1", [2], 1)] and not report.is_clean()
+  expect "{report}" == """
     3 resources: 0 released, 0 still owned, 3 leaked. 0 faults.
 
     1 leak from app:1, losing 1 resource
@@ -401,36 +362,32 @@ test "a new leak shows among accepted ones" {
     """
 }
 
-const captured_view = "open s; acquire view s @ lib:1; acquire callback view @ app:1; "
-  + "retain view callback; release view s"
-
 test "a ring is accepted only if all of its members' places are" {
-  trace = script(captured_view)
-  expect indexed_leaks_of(captured_view) == [(:ring, [1, 2], [], 3)]
+  trace = "{captured_view}; release view s"
+  expect leaks_in(report_of(trace).origins) == [(:ring, "view#1 callback#2", "", 3)]
 
-  partly = audit(trace, accepted: [each("lib:1", "app:1")])
-  expect partly == audit(trace) and not partly.is_clean()
+  partly = report_of(trace, accepted: [each("lib:1", "app:1")])
+  expect partly == report_of(trace) and not partly.is_clean()
 
-  wholly = audit(trace, accepted: ["lib:1", "app:1"])
+  wholly = report_of(trace, accepted: ["lib:1", "app:1"])
   expect wholly.is_clean() and wholly.accepted == partly.origins
   expect "{wholly}".ends_with("\n\n1 accepted leak from lib:1, losing 2 resources")
 }
 
 test "an accepted place doesn't excuse a fault" {
-  trace = script("open s; acquire log s @ lib:1; close s; use log s @ lib:1")
-  result = audit(trace, accepted: ["lib:1"])
-  expect outline(result.accepted) == [("lib:1", [1], 1)] and result.origins == []
-  expect result.faults.map(fault => (fault.kind, fault.step.index, fault.cause.index))
-    == [(:late_use, 3, 2)]
-  expect not result.is_clean()
+  trace = "open s; acquire log s @ lib:1; close s; use log s @ lib:1"
+  report = report_of(trace, accepted: ["lib:1"])
+  expect outline(report.accepted) == [("lib:1", [1], 1)] and report.origins == []
+  expect faults_of(report) == [(:late_use, 3, 2)]
+  expect not report.is_clean()
 }
 
 test "what's still owned isn't accepted, and the worst accepted origin is first" {
   trace = "open s; acquire a s @ lib:1; acquire b s @ lib:2; acquire c b @ app:1"
-  owned = audit(script(trace), accepted: ["lib:1", "lib:2"])
+  owned = report_of(trace, accepted: ["lib:1", "lib:2"])
   expect owned.count(:owned) == 3 and owned.accepted == [] and owned.is_clean()
 
-  closed = audit(script("{trace}; close s"), accepted: ["lib:1", "lib:2"])
+  closed = report_of("{trace}; close s", accepted: ["lib:1", "lib:2"])
   expect outline(closed.accepted) == [("lib:2", [2], 2), ("lib:1", [1], 1)] and closed.is_clean()
   expect "{closed}" == """
     3 resources: 0 released, 0 still owned, 3 leaked. 0 faults.
@@ -442,129 +399,126 @@ test "what's still owned isn't accepted, and the worst accepted origin is first"
 }
 
 test "one place can have both accepted leaks and others, which are ranked apart" {
-  trace = "{captured_view}; acquire log s @ lib:1; acquire x s @ app:2; acquire y x; acquire z x; "
-    + "acquire cache s @ lib:2; acquire entry cache; close s"
-  result = audit(script(trace), accepted: ["lib:1", "lib:2"])
-  expect outline(result.origins) == [("app:2", [6], 3), ("lib:1", [1], 2)]
-  expect outline(result.accepted) == [("lib:2", [9], 2), ("lib:1", [5], 1)]
+  trace = "{captured_view}; release view s; acquire log s @ lib:1; acquire x s @ app:2; "
+    + "acquire y x; acquire z x; acquire cache s @ lib:2; acquire entry cache; close s"
+  report = report_of(trace, accepted: ["lib:1", "lib:2"])
+  expect outline(report.origins) == [("app:2", [6], 3), ("lib:1", [1], 2)]
+  expect outline(report.accepted) == [("lib:2", [9], 2), ("lib:1", [5], 1)]
 }
 
 test "what two leaks hold stays under the first, whichever is accepted" {
-  trace =
-    script("open s; acquire a s @ p:1; acquire b s @ p:2; acquire buf b; retain buf a; close s")
-  first = audit(trace, accepted: ["p:1"])
+  trace = "open s; acquire a s @ p:1; acquire b s @ p:2; acquire buf b; retain buf a; close s"
+  first = report_of(trace, accepted: ["p:1"])
   expect outline(first.accepted) == [("p:1", [1], 2)]
   expect outline(first.origins) == [("p:2", [2], 1)]
 
-  second = audit(trace, accepted: ["p:2"])
+  second = report_of(trace, accepted: ["p:2"])
   expect second.origins == first.accepted and second.accepted == first.origins
 
-  both = audit(trace, accepted: ["p:1", "p:2"])
+  both = report_of(trace, accepted: ["p:1", "p:2"])
   expect both.accepted == first.accepted + second.accepted
 }
 
 test "a thousand accepted leaks are one line, with commas" {
-  trace = script("open s; {"acquire log s @ lib:1; ".repeat(1000)}close s")
-  expect "{audit(trace, accepted: ["lib:1"])}".lines()[1..]
+  trace = "open s; {"acquire log s @ lib:1; ".repeat(1000)}close s"
+  expect "{report_of(trace, accepted: ["lib:1"])}".lines()[1..]
     == ["", "1,000 accepted leaks from lib:1, losing 1,000 resources"]
 }
 
 test "what an earlier leak holds too isn't counted under an accepted one" {
   trace = "open s; acquire file s @ app:1; acquire log s @ lib:1; acquire buf log; "
     + "retain buf file; close s"
-  result = audit(script(trace), accepted: ["lib:1"])
-  expect outline(result.origins) == [("app:1", [1], 2)] and result.faults == []
-  expect names(result.origins[0].leaks[0].keeps_alive) == "buf"
-  expect "{result}".ends_with("\n\n1 accepted leak from lib:1, losing 1 resource")
+  report = report_of(trace, accepted: ["lib:1"])
+  expect outline(report.origins) == [("app:1", [1], 2)] and report.faults == []
+  expect leaks_in(report.origins) == [(:forgotten, "file#1", "buf#3", 5)]
+  expect "{report}".ends_with("\n\n1 accepted leak from lib:1, losing 1 resource")
 }
 
 // The rest are limits that README.md gives. In each, the trace can't show what was meant.
 
 test "an inner scope gets no fault for using what its parent has handed away" {
   trace = "open s; open t; open i s; acquire buf s; transfer buf s t; use buf i"
-  expect audit(script(trace)).is_clean()
-  expect faults_of("{trace}; use buf s") == [(:late_use, 6, 4)]
+  expect report_of(trace).is_clean()
+  expect faults_of(report_of("{trace}; use buf s")) == [(:late_use, 6, 4)]
 }
 
 test "a use of what's held through another resource is late, unless it's borrowed" {
   handed = "open s; acquire conn s; acquire buf s; transfer buf s conn"
-  expect faults_of("{handed}; use buf s") == [(:late_use, 4, 3)]
-  expect audit(script("{handed}; borrow buf s; use buf s")).is_clean()
+  expect faults_of(report_of("{handed}; use buf s")) == [(:late_use, 4, 3)]
+  expect report_of("{handed}; borrow buf s; use buf s").is_clean()
 }
 
 test "a known leak with a borrow inside it isn't clean, unless an open scope is given it" {
   inside = "acquire buf log; borrow log buf; close s"
   leaked = "open s; acquire log s @ lib:1; {inside}"
-  result = audit(script(leaked), accepted: ["lib:1"])
-  expect outline(result.accepted) == [("lib:1", [1], 2)] and result.origins == []
-  expect faults_of(leaked) == [(:borrow_outlives_owner, 4, 3)]
-  expect result.faults == audit(script(leaked)).faults and not result.is_clean()
+  report = report_of(leaked, accepted: ["lib:1"])
+  expect outline(report.accepted) == [("lib:1", [1], 2)] and report.origins == []
+  expect faults_of(report) == [(:borrow_outlives_owner, 4, 3)]
+  expect report.faults == report_of(leaked).faults and not report.is_clean()
 
   kept = "open process; open s; acquire log process @ lib:1; {inside}"
-  expect classes_of(kept) == [:owned, :owned]
-  expect audit(script(kept), accepted: ["lib:1"]).is_clean()
+  expect classes_of(report_of(kept)) == [:owned, :owned]
+  expect report_of(kept, accepted: ["lib:1"]).is_clean()
 }
 
 test "a borrow of a leak's part gets no fault while its direct owner lasts" {
   trace = "open s; open t; acquire log s @ lib:1; acquire buf log; borrow buf t; close s; use buf t"
-  expect audit(script(trace), accepted: ["lib:1"]).is_clean()
+  expect report_of(trace, accepted: ["lib:1"]).is_clean()
 
-  result = audit(script("{trace}; release buf log"), accepted: ["lib:1"])
-  expect result.faults.map(fault => (fault.kind, fault.step.index, fault.cause.index))
-    == [(:borrow_outlives_owner, 7, 4)]
+  report = report_of("{trace}; release buf log", accepted: ["lib:1"])
+  expect faults_of(report) == [(:borrow_outlives_owner, 7, 4)]
 }
 
 test "a resource that retains itself is a ring of one, which can still be borrowed and used" {
-  trace = "open s; open t; acquire x s; retain x x; close s; borrow x t; use x t"
-  expect faults_of(trace) == [] and leaks_of(trace) == [(:ring, "x", "", 3)]
+  report = report_of("open s; open t; acquire x s; retain x x; close s; borrow x t; use x t")
+  expect faults_of(report) == [] and leaks_in(report.origins) == [(:ring, "x#2", "", 3)]
 }
 
 test "handing a resource to its present owner is where that owner got it" {
-  trace = "open s; acquire x s @ a:1; transfer x s s @ a:2; close s"
-  expect faults_of(trace) == [] and leaks_of(trace) == [(:forgotten, "x", "", 3)]
+  report = report_of("open s; acquire x s @ a:1; transfer x s s @ a:2; close s")
+  expect faults_of(report) == [] and leaks_in(report.origins) == [(:forgotten, "x#1", "", 3)]
 
-  result = audit(script(trace))
-  expect outline(result.origins) == [("a:1", [1], 1)]
-  expect "{result}".lines().has("  s forgot x, which it got at a:2")
+  expect outline(report.origins) == [("a:1", [1], 1)]
+  expect "{report}".lines().has("  s forgot x, which it got at a:2")
 }
 
 test "a released resource may release its part after every scope has closed, but not use it" {
   start = "open s; acquire conn s; acquire buf conn; release conn s; close s"
-  tidy = "{start}; release buf conn"
-  expect classes_of(tidy) == [:released, :released] and audit(script(tidy)).is_clean()
+  tidy = report_of("{start}; release buf conn")
+  expect classes_of(tidy) == [:released, :released] and tidy.is_clean()
 
-  late = "{start}; use buf conn; release buf conn"
+  late = report_of("{start}; use buf conn; release buf conn")
   expect classes_of(late) == [:released, :released] and faults_of(late) == [(:late_use, 5, 3)]
 }
 
 test "a scope that's opened inside a closed one is closed from the start" {
-  trace = "open s; close s; open i s; acquire x i"
-  expect faults_of(trace) == [(:owner_ended, 2, 1), (:owner_ended, 3, 1)]
-  expect leaks_of(trace) == [(:forgotten, "x", "", 1)]
+  report = report_of("open s; close s; open i s; acquire x i")
+  expect faults_of(report) == [(:owner_ended, 2, 1), (:owner_ended, 3, 1)]
+  expect leaks_in(report.origins) == [(:forgotten, "x#3", "", 1)]
 }
 
 test "a borrower that has ended can give back what it borrowed, but only once" {
   trace = "open s; open t; acquire x s; borrow x t; close t; give_back x t"
-  expect audit(script(trace)).is_clean()
-  expect faults_of("{trace}; give_back x t") == [(:not_borrowed, 6, 5)]
+  expect report_of(trace).is_clean()
+  expect faults_of(report_of("{trace}; give_back x t")) == [(:not_borrowed, 6, 5)]
 }
 
 test "a ring whose members are released isn't a leak, even after its scope has closed" {
   ring = "open s; acquire a s; acquire b a; retain a b; release a s; close s"
-  expect faults_of(ring) == [] and leaks_of(ring) == [(:ring, "a b", "", 3)]
+  report = report_of(ring)
+  expect faults_of(report) == [] and leaks_in(report.origins) == [(:ring, "a#1 b#2", "", 3)]
 
-  undone = "{ring}; release a b; release b a"
-  expect classes_of(undone) == [:released, :released] and audit(script(undone)).is_clean()
+  undone = report_of("{ring}; release a b; release b a")
+  expect classes_of(undone) == [:released, :released] and undone.is_clean()
 }
 
 test "borrows of accepted leaks are faults, in order, and are printed before those leaks" {
   trace =
     "open s; open t; acquire x s @ lib:2; acquire y s @ lib:1; borrow y t; borrow x t; close s"
-  result = audit(script(trace), accepted: ["lib:1", "lib:2"])
-  expect result.faults.map(fault => (fault.kind, fault.step.index, fault.cause.index))
-    == [(:borrow_outlives_owner, 6, 4), (:borrow_outlives_owner, 6, 5)]
-  expect not result.is_clean()
-  expect "{result}" == """
+  report = report_of(trace, accepted: ["lib:1", "lib:2"])
+  expect faults_of(report) == [(:borrow_outlives_owner, 6, 4), (:borrow_outlives_owner, 6, 5)]
+  expect not report.is_clean()
+  expect "{report}" == """
     2 resources: 0 released, 0 still owned, 2 leaked. 2 faults.
 
     borrow outlives its owner: s closes at here (event 6)

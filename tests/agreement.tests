@@ -3,6 +3,7 @@ import random
 import whoforgot {
   Action, BadTrace, Class, Event, FaultKind, Leak, LeakKind, Origin, Report, Resource, Step, audit,
 }
+import ./helpers { faults_of }
 import ./model { Model, Refused }
 
 type Name = a | b | c | d | e | f | g
@@ -67,8 +68,7 @@ fn refusal(events: [Event], accepted: [Str]) -> BadTrace? {
 
 fn expect_agreement(report: Report, plain: Model, accepted: [Str]) {
   expect report.resources == plain.resources()
-  expect report.faults.map(fault => (fault.kind, fault.step.index, fault.cause.index))
-    == plain.faults
+  expect faults_of(report) == plain.faults
 
   leaks = plain.leaks()
   others = leaks.filter(leak => not plain.accepts(accepted, leak))
