@@ -51,6 +51,12 @@ pub fn faults_of(report: Report) -> List<(FaultKind, Size, Size)> {
   report.faults.map(fault => (fault.kind, fault.step.index, fault.cause.index))
 }
 
+// Three events come before those that are given: the scopes a and b open, and then a acquires the
+// resource x.
+pub fn faults_after_start(text: Str) -> List<(FaultKind, Size, Size)> {
+  faults_of(report_of("open a; open b; acquire x a; {text}"))
+}
+
 // Returns the first resource's holds: each one's owner, the event that gave it and the owner's end.
 pub fn holds_of(report: Report) -> List<(Text, Size, Size?)> {
   report.resources[0].holds.map(hold => (hold.owner, hold.given.index, hold.owner_ended?.index))

@@ -1,6 +1,10 @@
 // Names that are used again, and traces that are refused for their names.
 import whoforgot { BadTrace, Step }
-import ./helpers { classes_of, faults_of, leaks_in, report_of, request }
+import ./helpers { classes_of, faults_after_start, faults_of, leaks_in, report_of, request }
+
+test "a name that's used again means the new resource" {
+  expect faults_after_start("release x a; acquire x b; use x b; release x b") == []
+}
 
 test "a new scope with an old name doesn't inherit the old one's leaks" {
   report = report_of("open a; acquire x a; close a; open a")
@@ -92,4 +96,22 @@ test "scopes stay strict about names, but only a name's latest bearer counts" {
 
 test "a trace that can't be understood gets no report" {
   expect report_of("open a; acquire x a; release z a") fails BadTrace { problem: :unknown("z"), .. }
+}
+
+test "a trace that can't be understood is refused, and says where" {
+  expect faults_after_start("use y a") fails BadTrace { problem: :unknown("y"), .. }
+  expect faults_after_start("transfer x a c") fails BadTrace { problem: :unknown("c"), .. }
+  expect faults_after_start("open x") fails BadTrace { problem: :in_use("x"), .. }
+  expect faults_after_start("acquire a b") fails BadTrace { problem: :in_use("a"), .. }
+  expect faults_after_start("open c x") fails BadTrace { problem: :not_a_scope("x"), .. }
+  expect faults_after_start("release b a") fails BadTrace { problem: :not_a_resource("b"), .. }
+
+  message = {
+    _ = faults_after_start("close x @ a:9")
+    ""
+  } catch bad {
+    "{bad}"
+  }
+
+  expect message == `can't audit "x closes at a:9 (event 3)": x is a resource, and not a scope`
 }
