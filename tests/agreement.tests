@@ -170,50 +170,54 @@ fn random_moves(seed: Int, verbs: [Verb]) -> List<Move> {
   })
 }
 
-// Generated traces are mostly too short for rings and borrows to meet, so these are longer.
+// Generated traces are mostly too short for rings and borrows to meet, so this compares longer
+// ones, and returns their reports. A verb that's given twice is drawn twice as often, and the
+// traces take turns with the lists of accepted places.
+fn compare_long_traces(verbs: [Verb], accepted: [List<Str>] = [[]]) -> List<Report> {
+  List.filled_by(300, seed => compare(random_moves(seed, verbs), accepted[seed % accepted.size]))
+}
+
+fn unaccepted_leaks(reports: [Report]) -> List<Leak> {
+  reports.flat_map(report => report.origins.flat_map(origin => origin.leaks))
+}
+
 test "the audit agrees with the model on long traces, which show every kind of trouble" {
   set_time_limit(120s)
-  verbs: List<Verb> =
-    Verb.all.filter(verb => verb != :retain) + [:acquire, :acquire, :transfer, :transfer, :borrow]
-  var fault_kinds = Set<FaultKind>(), leak_shapes = Set<(LeakKind, Bool, Bool)>()
-  for seed in 0..300 {
-    report = compare(random_moves(seed, verbs))
-    for fault in report.faults { fault_kinds.add(fault.kind) }
-    for leak in report.origins.flat_map(origin => origin.leaks) {
-      leak_shapes.add((leak.kind, leak.roots.size > 1, leak.keeps_alive.size > 1))
-    }
-  }
 
-  expect fault_kinds == Set.of(FaultKind.all)
-  expect leak_shapes.has((:forgotten, false, true)) and leak_shapes.has((:ring, true, true))
+  // With no retain, each release ends its resource and each transfer moves its only hold. Most real
+  // resources are like that, but few stay so for long in the other tests' traces.
+  unshared = Verb.all.filter(verb => verb != :retain)
+  reports = compare_long_traces(unshared + [:acquire, :acquire, :transfer, :transfer, :borrow])
+
+  faults = reports.flat_map(report => report.faults)
+  expect Set.of(faults.map(fault => fault.kind)) == Set.of(FaultKind.all)
+
+  large = unaccepted_leaks(reports).filter(leak => leak.keeps_alive.size > 1)
+  expect large.any(leak => leak.kind is :forgotten and leak.roots.size == 1)
+  expect large.any(leak => leak.kind is :ring and leak.roots.size > 1)
 }
 
 test "the audit agrees with the model on long traces that share resources" {
   set_time_limit(120s)
   verbs: List<Verb> = Verb.all + [:acquire, :retain, :retain, :retain, :release, :transfer, :borrow]
-  var shared_roots = Set<LeakKind>(), shared_below = Set<LeakKind>()
-  for seed in 0..300 {
-    for leak in compare(random_moves(seed, verbs)).origins.flat_map(origin => origin.leaks) {
-      if leak.roots.any(root => root.holds.size > 1) { shared_roots.add(leak.kind) }
-      if leak.keeps_alive.any(held => held.holds.size > 1) { shared_below.add(leak.kind) }
-    }
+  leaks = unaccepted_leaks(compare_long_traces(verbs))
+  for kind in LeakKind.all {
+    expect leaks.any(leak => leak.kind == kind and leak.roots.any(root => root.holds.size > 1))
+    expect leaks.any(
+      leak => leak.kind == kind and leak.keeps_alive.any(held => held.holds.size > 1)
+    )
   }
-
-  expect shared_roots == Set.of(LeakKind.all) and shared_below == Set.of(LeakKind.all)
 }
 
 test "the audit agrees with the model on long traces with accepted places" {
   set_time_limit(120s)
   verbs: List<Verb> = Verb.all + [:acquire, :acquire, :retain, :retain, :transfer, :transfer]
-  var has_accepted_ring = false, has_divided_place = false
-  for seed in 0..300 {
-    accepted: List<Str> = if seed % 2 == 0 { ["here"] } else { ["here", "there"] }
-    report = compare(random_moves(seed, verbs), accepted)
-    for origin in report.accepted {
-      if origin.leaks.any(leak => leak.roots.size > 1) { has_accepted_ring = true }
-      if report.origins.any(other => other.place == origin.place) { has_divided_place = true }
-    }
-  }
+  reports = compare_long_traces(verbs, accepted: [["here"], ["here", "there"]])
 
-  expect has_accepted_ring and has_divided_place
+  // Some ring is accepted, and some place has both accepted leaks and others.
+  accepted = reports.flat_map(report => report.accepted)
+  expect accepted.any(origin => origin.leaks.any(leak => leak.roots.size > 1))
+  expect reports.any(report => {
+    report.accepted.any(origin => report.origins.any(other => other.place == origin.place))
+  })
 }
