@@ -1,6 +1,6 @@
 // Audits large traces, in the shapes that would make a careless audit take quadratic time or run
-// out of stack. Each shape records its events, and returns the whole report that they should get.
-// An argument sets their size.
+// out of stack. Each shape records its events, and returns the whole report that they should get
+// with nothing accepted. An argument sets their size.
 import whoforgot { Class, Fault, FaultKind, Hold, Leak, Origin, Report, Resource, Step, Trace }
 
 // A trace is timed against one that's this many times smaller. If the time were quadratic, an event
@@ -8,6 +8,8 @@ import whoforgot { Class, Fault, FaultKind, Hold, Leak, Origin, Report, Resource
 const scale = 50
 const max_slowdown = 12
 const timing_attempts = 5
+
+type Accepted = no_origin | every_other_origin | every_origin
 
 data WrongReport { shape: Text, part: Text }
 data NotLinear { shape: Text, small: Duration, large: Duration }
@@ -60,6 +62,24 @@ fn forgotten(take root: Resource, take cause: Step) -> Leak {
   Leak { kind: :forgotten, roots: [root], cause, keeps_alive: [] }
 }
 
+// The report of a trace whose leaks all have their first root from one place.
+fn with_one_origin(
+  take resources: List<Resource>,
+  place: Str,
+  take leaks: List<Leak>,
+  take faults: List<Fault> = [],
+) -> Report {
+  Report { resources, faults, origins: [Origin { place, leaks }] }
+}
+
+// Closes the scope that owns the first link of a chain, which keeps all the rest alive.
+fn forget_chain(edit trace: Trace, take links: List<Resource>) -> Report {
+  cause = close(edit trace, "test")
+  leave_behind(edit links[0], cause)
+  leak = Leak { ..forgotten(links[0], cause), keeps_alive: copy links[1..] }
+  with_one_origin(links, "first:1", [leak])
+}
+
 // Each resource is acquired by the one before it.
 fn add_links(edit trace: Trace, size: Int) -> List<Resource> {
   open(edit trace, "test")
@@ -72,11 +92,8 @@ fn add_links(edit trace: Trace, size: Int) -> List<Resource> {
 }
 
 fn chain(edit trace: Trace, size: Int) -> Report {
-  var resources = add_links(edit trace, size)
-  cause = close(edit trace, "test")
-  leave_behind(edit resources[0], cause)
-  leak = Leak { ..forgotten(resources[0], cause), keeps_alive: copy resources[1..] }
-  Report { resources, faults: [], origins: [Origin { place: "first:1", leaks: [leak] }] }
+  links = add_links(edit trace, size)
+  forget_chain(edit trace, links)
 }
 
 fn owned_chain(edit trace: Trace, size: Int) -> Report {
@@ -100,7 +117,7 @@ fn ring(edit trace: Trace, size: Int) -> Report {
   }
 
   _ = close(edit trace, "test")
-  Report { resources, faults: [], origins: [Origin { place: "first:1", leaks: [leak] }] }
+  with_one_origin(resources, "first:1", [leak])
 }
 
 // Each scope forgets a resource. Those of the inner half share an origin, which so comes first.
@@ -215,7 +232,7 @@ fn leaky_requests(edit trace: Trace, size: Int) -> Report {
     leaks.push(Leak { ..forgotten(connection, cause), keeps_alive: [buffer] })
   }
 
-  Report { resources, faults: [], origins: [Origin { place: "serve:1", leaks }] }
+  with_one_origin(resources, "serve:1", leaks)
 }
 
 // One scope overwrites a handle again and again, and another has borrowed each of its values.
@@ -233,21 +250,18 @@ fn overwritten_handle(edit trace: Trace, size: Int) -> Report {
   for edit resource in resources { leave_behind(edit resource, step) }
   faults = borrows.map(cause => Fault { kind: :borrow_outlives_owner, step, cause })
   leaks = resources.map(root => forgotten(root, step))
-  Report { resources, faults, origins: [Origin { place: "handle:1", leaks }] }
+  with_one_origin(resources, "handle:1", leaks, faults)
 }
 
 // Each resource takes the name of the one that acquires it.
 fn chain_of_one_name(edit trace: Trace, size: Int) -> Report {
   open(edit trace, "test")
-  var resources: List<Resource> = [acquire(edit trace, "node", "test", "first:1", :leaked)]
+  var links: List<Resource> = [acquire(edit trace, "node", "test", "first:1", :leaked)]
   for _ in 1..size {
-    resources.push(acquire(edit trace, "node", "node", "next:1", :leaked))
+    links.push(acquire(edit trace, "node", "node", "next:1", :leaked))
   }
 
-  cause = close(edit trace, "test")
-  leave_behind(edit resources[0], cause)
-  leak = Leak { ..forgotten(resources[0], cause), keeps_alive: copy resources[1..] }
-  Report { resources, faults: [], origins: [Origin { place: "first:1", leaks: [leak] }] }
+  forget_chain(edit trace, links)
 }
 
 // Every scope retains one buffer. The oldest third release it, oldest first. The rest close, newest
@@ -276,8 +290,7 @@ fn crowd_of_owners(edit trace: Trace, size: Int) -> Report {
   }
 
   buffer.holds.remove_range(0, third)
-  leak = forgotten(buffer, cause)
-  Report { resources: [buffer], faults, origins: [Origin { place: "buffer:1", leaks: [leak] }] }
+  with_one_origin([buffer], "buffer:1", [forgotten(buffer, cause)], faults)
 }
 
 // One scope's holds lie under as many of another's. It hands them all over, and then that one
@@ -298,8 +311,7 @@ fn buried_holds(edit trace: Trace, size: Int) -> Report {
 
   cause = close(edit trace, "heir")
   leave_behind(edit buffer, cause)
-  leak = forgotten(buffer, cause)
-  Report { resources: [buffer], faults: [], origins: [Origin { place: "buffer:1", leaks: [leak] }] }
+  with_one_origin([buffer], "buffer:1", [forgotten(buffer, cause)])
 }
 
 // Each leak retains the start of one chain, which only the first of them lists.
@@ -315,7 +327,7 @@ fn shared_chain(edit trace: Trace, size: Int) -> Report {
   for edit user in resources[size..] { leave_behind(edit user, cause) }
   var leaks = resources[size..].map(root => forgotten(root, cause))
   leaks[0].keeps_alive = copy resources[..size]
-  Report { resources, faults: [], origins: [Origin { place: "user:1", leaks }] }
+  with_one_origin(resources, "user:1", leaks)
 }
 
 // Each link of a chain retains the one before it, and all those loops are one ring.
@@ -325,11 +337,11 @@ fn ring_of_loops(edit trace: Trace, size: Int) -> Report {
   cause = last_step(trace)
   resources[0].holds[0].owner_ended = close(edit trace, "test")
   leak = Leak { kind: :ring, roots: resources, cause, keeps_alive: [] }
-  Report { resources, faults: [], origins: [Origin { place: "first:1", leaks: [leak] }] }
+  with_one_origin(resources, "first:1", [leak])
 }
 
-// Each leak has a place of its own, and every other one is accepted.
-fn many_accepted_places(edit trace: Trace, size: Int) -> Report {
+// Each leak has a place of its own.
+fn many_places(edit trace: Trace, size: Int) -> Report {
   open(edit trace, "test")
   var resources = List<Resource>()
   for n in 0..size {
@@ -338,23 +350,29 @@ fn many_accepted_places(edit trace: Trace, size: Int) -> Report {
 
   cause = close(edit trace, "test")
   for edit resource in resources { leave_behind(edit resource, cause) }
-
-  var origins = List<Origin>(), accepted = List<Origin>()
-  for n, root in resources {
-    origin = Origin { place: root.origin, leaks: [forgotten(root, cause)] }
-    if n % 2 == 0 { accepted.push(origin) } else { origins.push(origin) }
-  }
-
-  Report { resources, faults: [], origins, accepted }
+  origins = resources.map(root => Origin { place: root.origin, leaks: [forgotten(root, cause)] })
+  Report { resources, faults: [], origins }
 }
 
-fn all_accepted(take report: Report) -> Report {
-  Report {
-    resources: report.resources,
-    faults: report.faults,
-    origins: [],
-    accepted: report.origins,
+table is_accepted(accepted: Accepted, is_even: Bool) -> Bool {
+  :no_origin          | _ => false
+  :every_other_origin | _ => is_even
+  :every_origin       | _ => true
+}
+
+// Returns what a shape's report should be once some of its origins are accepted.
+fn accept(take report: Report, which: Accepted) -> Report {
+  Report { resources, faults, origins: found, .. } = take report
+  var origins = List<Origin>(), accepted = List<Origin>()
+  for n, origin in take found {
+    if is_accepted(which, is_even: n % 2 == 0) {
+      accepted.push(origin)
+    } else {
+      origins.push(origin)
+    }
   }
+
+  Report { resources, faults, origins, accepted }
 }
 
 // The place of each root of an accepted leak, with any repeats.
@@ -378,9 +396,14 @@ fn lines_for(resources: [Resource]) -> Int {
 }
 
 // Checks a shape's report, and returns how long it took to make and print it.
-fn check_report(shape: Str, size: Int, record: fn(edit Trace, Int) -> Report) -> Duration {
+fn check_report(
+  shape: Str,
+  size: Int,
+  record: fn(edit Trace, Int) -> Report,
+  which: Accepted,
+) -> Duration {
   var trace = Trace.new()
-  expected = record(edit trace, size)
+  expected = accept(record(edit trace, size), which)
   accepted = accepted_places(expected)
 
   start = Clock.monotonic()
@@ -397,10 +420,15 @@ fn check_report(shape: Str, size: Int, record: fn(edit Trace, Int) -> Report) ->
 }
 
 // A busy machine can spoil a timing, so it's tried again. Quadratic time would fail every attempt.
-fn check_shape(shape: Str, size: Int, record: fn(edit Trace, Int) -> Report) {
+fn check_shape(
+  shape: Str,
+  size: Int,
+  record: fn(edit Trace, Int) -> Report,
+  accepted: Accepted = :no_origin,
+) {
   for attempt in 1..=timing_attempts {
-    small = check_report(shape, size / scale, record)
-    large = check_report(shape, size, record)
+    small = check_report(shape, size / scale, record, accepted)
+    large = check_report(shape, size, record, accepted)
     Console.print("{shape}: {small} for {size / scale}, and {large} for {size}")
     if large <= small * (scale * max_slowdown) { return }
     if attempt == timing_attempts { fail NotLinear { shape, small, large } }
@@ -429,11 +457,7 @@ fn main() {
   check_shape("buried holds", size, buried_holds)
   check_shape("shared chain", size, shared_chain)
   check_shape("ring of loops", size, ring_of_loops)
-  check_shape("many accepted places", size, many_accepted_places)
-  check_shape(
-    "accepted shared chain",
-    size,
-    (edit trace, n) => all_accepted(shared_chain(edit trace, n)),
-  )
-  check_shape("accepted ring", size, (edit trace, n) => all_accepted(ring(edit trace, n)))
+  check_shape("many accepted places", size, many_places, accepted: :every_other_origin)
+  check_shape("accepted shared chain", size, shared_chain, accepted: :every_origin)
+  check_shape("accepted ring", size, ring, accepted: :every_origin)
 }
