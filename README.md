@@ -1,11 +1,22 @@
 # whoforgot
 
-A Stet package that audits a trace of acquiring, sharing, handing over and releasing resources. It
-catches double releases, late uses and borrows that outlive their owners, and it separates the root
-leaks from what's merely held by one.
+Handles, subscriptions and buffers get passed around until nobody is sure who should close them.
+This Stet package finds out who forgot. Your test records a *trace* of its code acquiring, sharing,
+handing over and releasing resources, and the package audits it. The audit catches double releases,
+late uses and borrows that outlive their owners. It also separates the root leaks from what's merely
+held by one, so that you know which release to add.
 
-Add it to your project with `stet add PATH/TO/THIS/FOLDER local/whoforgot`. Then record what your
-code does, usually from the fakes that hand out its handles, and audit the trace:
+## A first audit
+Record what your code does, usually from the fakes that hand out its handles, and pass the events to
+`audit`. To try that, make a project and add the package to it:
+
+```sh
+stet new first_audit tool empty
+cd first_audit
+stet add PATH/TO/THIS/FOLDER local/whoforgot
+```
+Save this program as src/main.stet, and run `stet run src/main.stet`. It prints the text below it.
+The other two examples on this page are whole programs too, and run in the same way.
 
 ```stet
 import local/whoforgot { Trace }
@@ -29,7 +40,8 @@ fn main() {
     left behind when request closes at serve.stet:20 (event 3)
     keeps alive: buffer from net.stet:40, held by connection
 ```
-[demo/main.stet](demo/main.stet) is a longer example, with faults and a ring.
+[demo/main.stet](demo/main.stet) is a longer example, with faults and a ring. To see its report, run
+`stet run demo/main.stet` in this package's folder.
 
 A program that audits a trace can be proved and released like any other, even if it says
 `must not panic` or `must terminate`. Stet proves again what it relies on from this package, so with
@@ -63,103 +75,38 @@ the reverse. It also fails if an event takes a name whose latest bearer is an op
 scope under one whose latest bearer is an unreleased resource, and for a trace of 2^32 events or
 more. It takes any list of `Event`s, so you can also build one from a log.
 
-- **Give resources that live at once different names.** A trace can't show that two were meant to
-  share one, so it isn't refused, and every later event is taken to be about the newer. If two
-  scopes each acquire `c` and then each release it, you get false faults, such as a double release,
-  and a false leak once the first scope closes.
-- **It's safest never to use a name again,** as with `"socket {serial}"` and not just a file
-  descriptor. Otherwise a stale use or release of the old resource counts as one of the new, and may
-  go unreported.
-- **Record a release after its destructor has run.** A released resource may still release what it
-  owns, but using that or handing it over is a fault. So is a borrow, by one of its parts, of it or
-  of another part.
-- **A use is judged by what the user itself has had.** One that never owned or borrowed a living
-  resource gets no fault for using it, so long as neither the user nor all the owners have ended.
-  That goes even for an inner scope whose parent has handed it away. One that has parted with it
-  gets a late use, even if it still holds it through another resource. Record a borrow to avoid
-  that.
-- **A borrow is judged by the resource's direct owners.** If a scope closes and leaks a logger,
-  another scope can go on borrowing and using the logger's buffer with no fault. If that leak is
-  [accepted](#accepting-a-known-leak), the report is clean.
-
-## Several owners
-Record a `retain` wherever a reference count goes up. Here a view's callback captures the view:
-
-```stet
-trace.open("screen", at: "ui.stet:5")
-trace.acquire("view", owner: "screen", at: "ui.stet:6")
-trace.acquire("callback", owner: "view", at: "view.stet:20")
-trace.retain("view", owner: "callback", at: "view.stet:21")
-trace.close("screen", at: "ui.stet:9")
-```
-```text
-2 resources: 0 released, 0 still owned, 2 leaked. 0 faults.
-
-1 leak from ui.stet:6, losing 2 resources
-  a ring of 2, formed when callback retains view at view.stet:21 (event 3)
-    in the ring: view from ui.stet:6, with 2 holds
-      screen got a hold at ui.stet:6, and ended without releasing view when screen closes at ui.stet:9 (event 4)
-      callback got a hold at view.stet:21
-    in the ring: callback from view.stet:20, held by view
-```
-A leaked resource with several holds gets a line for each, so you see everyone who has to let go.
-
-## Accepting a known leak
-If you can't mend a leak, give the place where its root is acquired. Here a library never frees its
-logger:
-
-```stet
-trace.open("test", at: "app.stet:5")
-trace.acquire("logger", owner: "test", at: "lib.stet:1")
-trace.acquire("buffer", owner: "logger", at: "lib.stet:2")
-trace.close("test", at: "app.stet:9")
-
-report = whoforgot.audit(trace.events, accepted: ["lib.stet:1"])  // This report is clean.
-```
-```text
-2 resources: 0 released, 0 still owned, 2 leaked. 0 faults.
-
-1 accepted leak from lib.stet:1, losing 2 resources
-```
-A leak is *accepted* if every one of its roots was acquired at an accepted place, so a ring needs
-the places of all its members. Places match by their exact text, and one that matches nothing or is
-given twice does no harm. An accepted leak's resources are still classed as leaked, and a fault is
-never accepted.
-
-An accepted leak takes with it what it keeps alive, even a resource of yours that you also forgot to
-release. So watch its count to see whether it grows. That count leaves out whatever an earlier leak
-holds too, which is counted under the earlier one. Nor is there a fault if another scope goes on
-borrowing what it keeps alive, since [only direct owners count](#recording).
-
-**A known leak with a borrow inside it is never clean.** If a leaked logger's buffer borrows the
-logger, that borrow outlives its owner, and accepting the leak doesn't remove the fault. To avoid
-that, give the logger to a scope that stays open, such as one for the whole process.
-
 ## The report
+A report prints as text, and you can also read its fields. `report.is_clean()` is true if it has no
+fault, and no leak that you haven't accepted.
+
 `report.resources` has every resource that was acquired, with its class:
-- **released**, even if by the wrong owner or too late.
-- **owned**, if a scope that's still open holds it, directly or through unreleased resources, even
-  if another owner forgot its hold. That counts as clean, so close your outermost scope before you
-  audit, to have everything accounted for.
-- **leaked**, otherwise.
+- It's **released** if its last hold has gone, even if that was by the wrong owner or too late.
+- It's **owned** if a scope that's still open holds it, directly or through unreleased resources,
+  even if another owner forgot its hold. That counts as clean, so close your outermost scope before
+  you audit, to have everything accounted for.
+- Otherwise it's **leaked**.
 
 A resource's `holds` are those that remain, oldest first. Each has its `owner`, the step at which it
 was `given`, and the step at which that `owner_ended`, if it has. The resource's own `owner` is its
 *last owner*. That and `received_at` are of its newest hold, or of the last to go.
 
-`report.origins` groups the leaks that aren't accepted by the origin of their first root, and starts
-with the origin that lost the most resources. `report.accepted` does the same for the accepted ones.
-A leak's `kind` says what its `roots` are:
-- **forgotten:** one resource whose owners have all ended. The `cause` is its last owner's end.
-- **ring:** resources that each hold all the others, however indirectly, and that no unreleased
-  resource outside them holds. Loops that share a member are one ring. The `cause` is the event that
-  gave the newest hold of a member on a member.
+`report.origins` groups leaks by the origin of their first root, and starts with the origin that
+lost the most resources. The leaks that you've [accepted](#accepting-a-known-leak) are left out, and
+`report.accepted` groups those in the same way. A leak's `roots` are the resources that are to blame
+for it, and its `kind` says why:
+- A **forgotten** leak has one root, whose owners have all ended. The `cause` is its last owner's
+  end.
+- A **ring**'s roots each hold all the others, however indirectly, and no unreleased resource
+  outside them holds one. Loops that share a member are one ring. The `cause` is the event that gave
+  the newest hold of a member on a member.
 
 A leak's `keeps_alive` is the other leaked resources that its roots hold, which may include loops.
 What several leaks hold is listed and counted only under the one whose first root was acquired
 first, whichever of them are accepted.
 
-`report.faults` has each fault's `kind`, its `step`, and the earlier event that's its `cause`:
+## Faults
+A *fault* is an event that was wrong. `report.faults` has each fault's `kind`, its `step`, and the
+earlier event that's its `cause`:
 
 | Kind | When | Its cause |
 |-|-|-|
@@ -178,6 +125,93 @@ audit goes on after a fault, and the event takes effect unless its resource was 
 release or a transfer by one that has no hold takes the resource's newest, as a real count would
 drop. One *parts with* a resource by giving back a borrow, or by losing a hold to a transfer or a
 release. The release that ends the resource doesn't count as parting with it.
+
+## Several owners
+Record a `retain` wherever a reference count goes up. Here a view's callback captures the view:
+
+```stet
+import local/whoforgot { Trace }
+
+fn main() {
+  var trace = Trace.new()
+  trace.open("screen", at: "ui.stet:5")
+  trace.acquire("view", owner: "screen", at: "ui.stet:6")
+  trace.acquire("callback", owner: "view", at: "view.stet:20")
+  trace.retain("view", owner: "callback", at: "view.stet:21")
+  trace.close("screen", at: "ui.stet:9")
+
+  Console.print("{whoforgot.audit(trace.events)}")
+}
+```
+```text
+2 resources: 0 released, 0 still owned, 2 leaked. 0 faults.
+
+1 leak from ui.stet:6, losing 2 resources
+  a ring of 2, formed when callback retains view at view.stet:21 (event 3)
+    in the ring: view from ui.stet:6, with 2 holds
+      screen got a hold at ui.stet:6, and ended without releasing view when screen closes at ui.stet:9 (event 4)
+      callback got a hold at view.stet:21
+    in the ring: callback from view.stet:20, held by view
+```
+A leaked resource with several holds gets a line for each, so you see everyone who has to let go.
+
+## Accepting a known leak
+If you can't mend a leak, give the place where its root is acquired. Here a library never frees its
+logger:
+
+```stet
+import local/whoforgot { Trace }
+
+fn main() {
+  var trace = Trace.new()
+  trace.open("test", at: "app.stet:5")
+  trace.acquire("logger", owner: "test", at: "lib.stet:1")
+  trace.acquire("buffer", owner: "logger", at: "lib.stet:2")
+  trace.close("test", at: "app.stet:9")
+
+  report = whoforgot.audit(trace.events, accepted: ["lib.stet:1"])  // This report is clean.
+  Console.print("{report}")
+}
+```
+```text
+2 resources: 0 released, 0 still owned, 2 leaked. 0 faults.
+
+1 accepted leak from lib.stet:1, losing 2 resources
+```
+A leak is *accepted* if every one of its roots was acquired at an accepted place, so a ring needs
+the places of all its members. Places match by their exact text, and one that matches nothing or is
+given twice does no harm. An accepted leak's resources are still classed as leaked, and a fault is
+never accepted.
+
+An accepted leak takes with it what it keeps alive, even a resource of yours that you also forgot to
+release. So watch its count to see whether it grows. That count leaves out whatever an earlier leak
+holds too, which is counted under the earlier one. Nor is there a fault if another scope goes on
+borrowing what it keeps alive, since [only direct owners count](#limits).
+
+## Limits
+A trace doesn't always show what you meant, so the audit can miss a mistake or report a false one.
+
+- **Give resources that live at once different names.** A trace can't show that two were meant to
+  share one, so it isn't refused, and every later event is taken to be about the newer. If two
+  scopes each acquire `c` and then each release it, you get false faults, such as a double release,
+  and a false leak once the first scope closes.
+- **It's safest never to use a name again,** as with `"socket {serial}"` and not just a file
+  descriptor. Otherwise a stale use or release of the old resource counts as one of the new, and may
+  go unreported.
+- **Record a release after its destructor has run.** A released resource may still release what it
+  owns, but using that or handing it over is a fault. So is a borrow, by one of its parts, of it or
+  of another part.
+- **A use is judged by what the user itself has had.** One that never owned or borrowed a living
+  resource gets no fault for using it, so long as neither the user nor all the owners have ended.
+  That goes even for an inner scope whose parent has handed it away. One that has parted with it
+  gets a late use, even if it still holds it through another resource. Record a borrow to avoid
+  that.
+- **A borrow is judged by the resource's direct owners.** If a scope closes and leaks a logger,
+  another scope can go on borrowing and using the logger's buffer with no fault. If that leak is
+  [accepted](#accepting-a-known-leak), the report is clean.
+- **A known leak with a borrow inside it is never clean.** If a leaked logger's buffer borrows the
+  logger, that borrow outlives its owner, and accepting the leak doesn't remove the fault. To avoid
+  that, give the logger to a scope that stays open, such as one for the whole process.
 
 Time and memory grow about linearly with the number of events. A million take about a second. Keep
 names and places to a short line, since each fault, leak and hold has its own copy of the events
@@ -212,7 +246,7 @@ These are proved of `audit` itself, for every list of events and of accepted pla
   resource in a clean report is from an accepted place, or is kept alive by one that is.
 
 All of these take a name to mean its latest bearer. If you meant an earlier one, a real fault or
-leak can be missed, or a false one reported, as [Recording](#recording) explains.
+leak can be missed, or a false one reported, as [Limits](#limits) explains.
 
 The proofs judge a report by rules that are written apart from the code:
 [src/history.stet](src/history.stet) for names, scopes and holds,
@@ -222,14 +256,14 @@ does. For that, `audit` is compared with a plain model after each event of gener
 proofs also rely on Stet's standard library, and don't cover running out of memory.
 
 These are only tested:
-- Against that model: which `problem` a `BadTrace` gives, and the order of an origin's leaks, of the
+- The model checks which `problem` a `BadTrace` gives, and the order of an origin's leaks, of the
   resources in a leak and of origins that tie.
-- On the same traces, and by examples: the printed text, and `Report.count`.
-- By an example: that each of `Trace`'s calls records its event.
-- By a script: that time grows about linearly, for chains, rings, nests of scopes, crowds of borrows
-  or faults, leaks under one name, holds on one resource, leaks that share a chain and leaks with
-  accepted places, of 100,000 each. It checks their whole reports too. Memory isn't tested.
-- By a script: that an outside user can prove and release a program that audits a trace.
+- The same traces, and examples, check the printed text and `Report.count`.
+- An example checks that each of `Trace`'s calls records its event.
+- A script checks that time grows about linearly, for chains, rings, nests of scopes, crowds of
+  borrows or faults, leaks under one name, holds on one resource, leaks that share a chain and leaks
+  with accepted places, of 100,000 each. It checks their whole reports too. Memory isn't tested.
+- Another script checks that an outside user can prove and release a program that audits a trace.
 
 No rule is left to a check at run time.
 
