@@ -1,7 +1,7 @@
 // Holds on one resource, in the order in which they were given. Dropping the newest, or an owner's
 // newest, takes constant time on average.
 
-import ./ledger { Owner }
+import ./ledger { Ends, Owner }
 import ./paths { is_rising }
 
 // A hold as the ledger records it. `since` is the event that gave it.
@@ -74,26 +74,26 @@ pub fn HoldStack.oldest_first(self) -> List<HoldEntry> {
 }
 
 // An owner that has ended stays so, so each call goes on from where the last one stopped.
-pub fn HoldStack.have_all_ended(edit self, has_ended: pure fn(Owner) -> Bool) -> Bool {
+pub fn HoldStack.have_all_ended(edit self, ends: Ends) -> Bool {
   proved require every hold: HoldEntry {
-    if @has_seen_end(hold) { has_ended(hold.owner) }
+    if @has_seen_end(hold) { not ends.is_living(hold.owner) }
   }
 
   claim identical(self, HoldStack { ..old self, ended_slots: @ended_slots })
   claim every hold: HoldEntry {
-    if @has_seen_end(hold) { has_ended(hold.owner) }
+    if @has_seen_end(hold) { not ends.is_living(hold.owner) }
   }
 
   claim result == every hold: HoldEntry {
-    if @has(hold) { has_ended(hold.owner) }
+    if @has(hold) { not ends.is_living(hold.owner) }
   }
 
   while @ended_slots < @slots.size {
     invariant every hold: HoldEntry {
-      if @has_seen_end(hold) { has_ended(hold.owner) }
+      if @has_seen_end(hold) { not ends.is_living(hold.owner) }
     }
 
-    if @slots[@ended_slots] is some(hold) and not has_ended(hold.owner) { return false }
+    if @slots[@ended_slots] is some(hold) and not ends.has_ended(hold.owner) { return false }
     @ended_slots += 1
   }
 

@@ -5,7 +5,7 @@
 // Other modules needn't know which shape a hold is in.
 
 import ./hold_stack { HoldEntry, HoldStack }
-import ./ledger { Owner, ResourceId, max_events }
+import ./ledger { Ends, Owner, ResourceId, max_events }
 
 // A resource's only hold is never dropped from here, so a released one keeps the last to go.
 pub type Holds {
@@ -43,21 +43,17 @@ pub fn Holds.has_owner(self, resource: ResourceId, owner: Owner) -> Bool {
 
 // Whether all of a resource's owners have ended. It remembers those that it finds to have, so that
 // asking again and again takes linear time in all.
-pub fn Holds.have_all_ended(
-  edit self,
-  resource: ResourceId,
-  has_ended: pure fn(Owner) -> Bool,
-) -> Bool {
-  proved require Int(resource) < @newest.size and @has_only_seen_true_ends(has_ended)
-  claim @are_the_same_as(old self) and @has_only_seen_true_ends(has_ended)
+pub fn Holds.have_all_ended(edit self, resource: ResourceId, ends: Ends) -> Bool {
+  proved require Int(resource) < @newest.size and @has_only_seen_true_ends(ends)
+  claim @are_the_same_as(old self) and @has_only_seen_true_ends(ends)
   claim result == every hold: HoldEntry {
-    if (old self).has(resource, hold) { has_ended(hold.owner) }
+    if (old self).has(resource, hold) { not ends.is_living(hold.owner) }
   }
 
   prove @has(resource, @newest[Int(resource)])
-  if not has_ended(@newest[Int(resource)].owner) { return false }
+  if not ends.has_ended(@newest[Int(resource)].owner) { return false }
   edit older = @older.get(resource) else return true
-  older.have_all_ended(has_ended)
+  older.have_all_ended(ends)
 }
 
 // Adds a resource, with its first hold.
@@ -122,10 +118,10 @@ pub spec fn Holds.has_seen_end(self, id: ResourceId, hold: HoldEntry) -> Bool {
   @older.get(id) is some(older) and older.has_seen_end(hold)
 }
 
-pub spec fn Holds.has_only_seen_true_ends(self, has_ended: pure fn(Owner) -> Bool) -> Bool {
+pub spec fn Holds.has_only_seen_true_ends(self, ends: Ends) -> Bool {
   every id: ResourceId {
     every hold: HoldEntry {
-      if @has_seen_end(id, hold) { has_ended(hold.owner) }
+      if @has_seen_end(id, hold) { not ends.is_living(hold.owner) }
     }
   }
 }

@@ -6,7 +6,7 @@ part ledger_terms, proofs/ledger
 import ./hold_stack { HoldEntry }
 import ./holds { Holds }
 import ./names { NameProblem, Names }
-import ./scopes { ScopeId, Scopes }
+import ./scopes { ScopeEntry, ScopeId, Scopes }
 
 // An id has 32 bits, and each event makes at most one.
 pub const max_events = 0xffff_ffff
@@ -15,6 +15,19 @@ pub type ResourceId = index of Ledger.resources
 pub type Owner = scope(ScopeId) | resource(ResourceId)
 
 pub data ResourceEntry { name: Text, acquired: Size, released: Size? = none }
+
+// The parts of a ledger that say who has ended, which can be read while its holds change. A closure
+// would do, but a `proved require` that calls one stops an importer from proving `must not panic`.
+pub data Ends { scopes: read Scopes, resources: [ResourceEntry] }
+
+pub fn Ends.has_ended(self, owner: Owner) -> Bool {
+  claim result == not @is_living(owner)
+
+  match owner {
+    :scope(id) => @scopes.entries.get(Int(id)) is not some(ScopeEntry { closed: none, .. })
+    :resource(id) => @resources.get(Int(id)) is not some(ResourceEntry { released: none, .. })
+  }
+}
 
 pub type Ledger {
   pub readonly names: Names = Names.new(),
@@ -116,19 +129,11 @@ pub fn Ledger.orphaned_at(edit self, resource: ResourceId) -> Size? {
     }
 
   proof @holds_are_sound()
-  if not @holds.have_all_ended(resource, owner => has_ended(owner, @scopes, @resources)) {
+  if not @holds.have_all_ended(resource, Ends { scopes: @scopes, resources: @resources }) {
     return none
   }
 
   @end_of(@newest_hold(resource).owner)
-}
-
-// This takes just the parts of a ledger that it reads, so that the holds can change meanwhile.
-fn has_ended(owner: Owner, scopes: Scopes, resources: [ResourceEntry]) -> Bool {
-  match owner {
-    :scope(id) => scopes.entries.get(Int(id))?.closed is not none
-    :resource(id) => resources.get(Int(id))?.released is not none
-  }
 }
 
 // Returns those of the resources that have been released, or whose owners have all ended.

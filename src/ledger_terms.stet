@@ -17,6 +17,8 @@ spec fn lives(owner: Owner, scopes: Scopes, resources: [ResourceEntry]) -> Bool 
   }
 }
 
+pub spec fn Ends.is_living(self, owner: Owner) -> Bool { lives(owner, @scopes, @resources) }
+
 pub spec fn Ledger.is_living(self, owner: Owner) -> Bool { lives(owner, @scopes, @resources) }
 
 // Whether a hold on a resource remains. It mustn't call code, since it's in `proved require` lines.
