@@ -147,8 +147,10 @@ pub fn audit(trace: [Event], accepted: [Str] = []) -> Report fails BadTrace {
     // An accepted leak would have a root, and so an accepted place.
     prove result.accepted.is_empty()
 
-    // The rest is the two claims above, when no place is accepted.
+    // With no leaked resource there's no root, and so no origin.
     report.an_origin_means_an_unaccepted_root(result, accepted, trace)
+
+    // A leaked resource in a clean report would be held from an accepted place.
     if result.is_clean() { report.accepted_roots_hold_the_rest(result, accepted, trace) }
   }
 

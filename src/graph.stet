@@ -29,10 +29,6 @@ pub fn Graph.new(ledger: Ledger, events: [Event]) -> Graph {
   size = ledger.resources.size
   holders = List.filled_by(size, at => holders_of(ledger, trace, ResourceId(at)))
   standings = List.filled_by(size, at => standing_of(ledger, trace, ResourceId(at)))
-  prove every at, uppers in holders {
-    every upper in uppers { paths.has_edge(holders, at, upper) }
-  }
-
   Graph { events, entries: ledger.resources, standings, holders }
 }
 

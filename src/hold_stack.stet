@@ -89,10 +89,6 @@ pub fn HoldStack.have_all_ended(edit self, ends: Ends) -> Bool {
   }
 
   while @ended_slots < @slots.size {
-    invariant every hold: HoldEntry {
-      if @has_seen_end(hold) { not ends.is_living(hold.owner) }
-    }
-
     if @slots[@ended_slots] is some(hold) and not ends.has_ended(hold.owner) { return false }
     @ended_slots += 1
   }

@@ -36,7 +36,6 @@ pub fn Holds.has_owner(self, resource: ResourceId, owner: Owner) -> Bool {
   proved require Int(resource) < @newest.size
   claim result == any hold: HoldEntry { @has(resource, hold) and hold.owner == owner }
 
-  prove @has(resource, @newest[Int(resource)])
   @newest[Int(resource)].owner == owner
     or @older.get(resource) is some(older) and older.has_owner(owner)
 }
@@ -50,7 +49,6 @@ pub fn Holds.have_all_ended(edit self, resource: ResourceId, ends: Ends) -> Bool
     if (old self).has(resource, hold) { not ends.is_living(hold.owner) }
   }
 
-  prove @has(resource, @newest[Int(resource)])
   if not ends.has_ended(@newest[Int(resource)].owner) { return false }
   edit older = @older.get(resource) else return true
   older.have_all_ended(ends)

@@ -113,7 +113,6 @@ pub fn Ledger.is_owner(self, resource: ResourceId, who: Owner) -> Bool {
   proved require @has(:resource(resource))
   claim result == @has_hold_by(resource, who)
 
-  proof @holds_are_sound()
   resource.released is none and @holds.has_owner(resource, who)
 }
 
@@ -128,7 +127,6 @@ pub fn Ledger.orphaned_at(edit self, resource: ResourceId) -> Size? {
       none
     }
 
-  proof @holds_are_sound()
   if not @holds.have_all_ended(resource, Ends { scopes: @scopes, resources: @resources }) {
     return none
   }
@@ -146,7 +144,6 @@ pub fn Ledger.find_ownerless(edit self, resources: [ResourceId]) -> List<Resourc
 
   var ownerless = List<ResourceId>()
   for done, resource in resources {
-    invariant @says_the_same_as(old self)
     invariant every id: ResourceId {
       ownerless.has(id) == (resources[..done].has(id) and (old self).is_ownerless(id))
     }

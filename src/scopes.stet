@@ -53,7 +53,6 @@ pub fn Scopes.close(edit self, outermost: ScopeId, now: Size) -> List<ScopeId> {
     scope = closed.get(done) else break
     for nth in 0..scope.children.size {
       invariant is_closing(@entries, was, closed, outermost, now)
-      invariant every i in 0..done { are_closed(@entries, was[Int(closed[i])].children) }
       invariant are_closed(@entries, was[Int(scope)].children[..nth])
 
       child = scope.children[nth]

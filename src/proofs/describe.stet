@@ -175,6 +175,7 @@ proof fn picked_roots_are_roots(
         any other in roots { other.acquired == top.acquired }
       }
     } by {
+      // An owner of a root holds it, and so is a root too.
       paths.edge_leads(graph.holders, at, upper)
       prove group.roots.has(upper)
     }

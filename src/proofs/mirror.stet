@@ -91,8 +91,6 @@ pub proof fn borrow_is_noted(
   }
 
   claim has_its_borrows(after, ledger, events, now + 1)
-
-  ids_are_distinct(ledger, events, now)
 }
 
 pub proof fn ownerless_agree(ledger: Ledger, events: [Event], now: Int, id: ResourceId) {

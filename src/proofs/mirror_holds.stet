@@ -18,7 +18,10 @@ pub proof fn owners_agree(ledger: Ledger, events: [Event], now: Int, id: Resourc
     and ledger.has_hold_by(id, owner)
       == history.is_owner(events, now, ledger.resources[Int(id)].acquired, who)
 
+  // The ledger and the trace have the same holds.
   holds_agree(ledger, events, now, id)
+
+  // No two owners in the ledger are the same one in the trace.
   ids_are_distinct(ledger, events, now)
 }
 
@@ -168,7 +171,6 @@ pub proof fn moved_hold_is_noted(
   claim has_the_same_ids(ledger, was)
   claim has_its_holds(ledger, events, now + 1)
 
-  prove has_the_same_ids(ledger, was)
   prove are_holds_of(ledger, resource, history.holds_on(events, now + 1, thing), events) by {
     holds_agree(was, events, now, resource)
     history.holds_keep_alive(events, now, thing)

@@ -55,7 +55,6 @@ pub proof fn accepted_roots_hold_the_rest(found: Report, places: [Str], events: 
     } by {
       root = leak.roots[0]
       prove found.resources.has(root) and places.has(events[root.acquired].place)
-      prove history.holds(events, root.acquired, resource.acquired)
     }
   }
 }
