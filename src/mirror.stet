@@ -1,5 +1,4 @@
-// Says when what the replay has noted is right about a trace. It proves that it stays so after each
-// event.
+// Says when the replay's state is right about a trace, and proves that each event keeps it so.
 
 part proofs/mirror, proofs/mirror_holds, proofs/mirror_times
 
