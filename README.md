@@ -269,7 +269,7 @@ No rule is left to a check at run time.
 
 ## Checking the package
 `stet prove --thorough` and then `stet test --thorough --scripts` check it from the inside. To try
-it as an outside user gets it, run [slow/outside_user.sh](slow/outside_user.sh), which takes about a
+it as an outside user gets it, run [slow/outside_user.sh](slow/outside_user.sh), which takes up to a
 quarter of an hour. It puts three programs in new projects, each with only what `stet add` gives it:
 this page's first example, [one that reads a log](slow/audit_log.stet) and
 [one that mustn't panic or hang](slow/strict.stet). Each has to be proved and released from an empty
